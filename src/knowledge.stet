@@ -9,3 +9,24 @@ pub data GuideDetails { machine: Name, summary: Paragraph }
 
 // Customers can only start a case from a guide that's published.
 pub data Guide { details: GuideDetails, is_published: Bool = false }
+
+pub type Question = Text
+  where not it.is_blank() and it.char_count() <= 200, "Ask a question of up to 200 characters."
+
+pub type Minutes = Int where 1 <= it <= 1_440, "Enter whole minutes, from 1 to 1,440."
+
+pub data CheckDetails { question: Question, instructions: Paragraph, minutes: Minutes }
+
+// What a check would show if the machine had a certain fault.
+pub type Outcome = yes | no | either
+
+// `outcomes` is by fault id.
+pub data Check { id: Text, details: CheckDetails, outcomes: Map<Text, Outcome> = Map() }
+
+// A fault that nobody has thought about yet must not be ruled out, so it could give either answer.
+pub fn Check.outcome(self, fault_id: Str) -> Outcome {
+  claim if result != :either { @outcomes.get(fault_id) == result }
+  claim if @outcomes.get(fault_id) is some(listed) { result == listed }
+
+  @outcomes.get(fault_id) else :either
+}

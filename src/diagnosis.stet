@@ -1,0 +1,108 @@
+// Chooses the next check, and narrows the suspects by its answer. These are pure functions.
+import ./knowledge { Check, Outcome }
+
+// How common a fault is, compared with the others. Even one that has never been seen has a chance.
+pub type Weight = Int where it >= 1
+
+// A fault that hasn't been ruled out.
+pub data Suspect { fault_id: Text, weight: Weight }
+
+pub type Reply = yes | no | declined
+
+// Whether one suspect would give yes and another no, so that either answer rules something out.
+pub fn separates(check: Check, suspects: [Suspect]) -> Bool {
+  claim result == (any a in suspects {
+    any b in suspects {
+      check.outcome(a.fault_id) == :yes and check.outcome(b.fault_id) == :no
+    }
+  })
+
+  suspects.any(suspect => check.outcome(suspect.fault_id) == :yes)
+    and suspects.any(suspect => check.outcome(suspect.fault_id) == :no)
+}
+
+pub table rules_out(reply: Reply, outcome: Outcome) -> Bool {
+  :yes | :no  => true
+  :no  | :yes => true
+  _    | _    => false
+}
+
+// The suspects that are left after a reply.
+pub fn narrow(suspects: [Suspect], check: Check, reply: Reply) -> List<Suspect> {
+  // No suspect is added, and none stays that would have given the other answer.
+  claim every suspect in result {
+    suspects.has(suspect)
+      and not (reply == :yes and check.outcome(suspect.fault_id) == :no)
+      and not (reply == :no and check.outcome(suspect.fault_id) == :yes)
+  }
+
+  // The real fault is never lost by a customer who answers truthfully, or who declines.
+  claim every suspect in suspects {
+    if could_reply(check.outcome(suspect.fault_id), reply) { result.has(suspect) }
+  }
+
+  // Doing a check that was offered is never a waste of time, and never leaves her with no suspect.
+  claim if separates(check, suspects) and reply != :declined { 0 < result.size < suspects.size }
+
+  suspects.filter(suspect => not rules_out(reply, check.outcome(suspect.fault_id)))
+}
+
+spec fn could_reply(outcome: Outcome, reply: Reply) -> Bool {
+  match outcome {
+    :yes => reply != :no
+    :no => reply != :yes
+    :either => true
+  }
+}
+
+// How many suspects a check is expected to rule out, times twice their total weight. Scaling it
+// keeps it whole, so that two checks compare exactly.
+fn gain(check: Check, suspects: [Suspect]) -> Int {
+  yeses = suspects.count(suspect => check.outcome(suspect.fault_id) == :yes)
+  noes = suspects.count(suspect => check.outcome(suspect.fault_id) == :no)
+  suspects.sum(suspect => match check.outcome(suspect.fault_id) {
+    :yes => suspect.weight * 2 * noes
+    :no => suspect.weight * 2 * yeses
+    :either => suspect.weight * (noes + yeses)  // It gives each answer half of the time.
+  })
+}
+
+spec fn is_as_useful(check: Check, other: Check, suspects: [Suspect]) -> Bool {
+  gain(check, suspects) * other.details.minutes >= gain(other, suspects) * check.details.minutes
+}
+
+// Whether `check` rules out more faults per minute than `other`, or as many and is over sooner.
+fn beats(check: Check, other: Check, suspects: [Suspect]) -> Bool {
+  (minutes, other_minutes) = (check.details.minutes, other.details.minutes)
+  (mine, theirs) = (gain(check, suspects) * other_minutes, gain(other, suspects) * minutes)
+  mine > theirs or (mine == theirs and minutes < other_minutes)
+}
+
+// `tried` has the ids of the checks that were answered or declined. A tie goes to the earlier one.
+pub fn next_check(checks: [Check], suspects: [Suspect], tried: [Text]) -> Check? {
+  claim if result is some(next) {
+    checks.has(next) and separates(next, suspects) and not tried.has(next.id)
+  }
+
+  // While a useful check is left, one is offered, and no other rules out more per minute.
+  claim every other in checks {
+    if separates(other, suspects) and not tried.has(other.id) {
+      result is some(next) and is_as_useful(next, other, suspects)
+    }
+  }
+
+  var best: Check? = none
+  for at, check in checks {
+    invariant every other in checks[..at] {
+      if separates(other, suspects) and not tried.has(other.id) {
+        best is some(leader) and is_as_useful(leader, other, suspects)
+      }
+    }
+
+    if tried.has(check.id) or not separates(check, suspects) { continue }
+    if best is some(leader) and not beats(check, leader, suspects) { continue }
+    best = check
+  }
+
+  best
+}
