@@ -21,3 +21,9 @@ fieldset[name=code] { display: contents }
 .tile { display: flex; flex-direction: column; gap: .5rem; color: inherit; text-decoration: none; overflow-wrap: anywhere }
 .tile > p { flex: 1 }
 a.tile:hover { border-color: var(--ring) }
+.back { display: inline-flex; align-items: center; gap: .25rem; color: var(--muted-foreground); text-decoration: none }
+.two-lines { display: grid; gap: .125rem; padding-block: .375rem; overflow-wrap: anywhere }
+.two-lines > :first-child { font-weight: 550 }
+.two-lines small { color: var(--muted-foreground) }
+.panel-intro > p { flex: 1 1 20rem }
+hgroup { overflow-wrap: anywhere }

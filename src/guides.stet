@@ -1,19 +1,24 @@
 // The technicians' guides, one for each machine.
-import calls
+import calls { Edit }
 import unicode
 import server/backend { Staff, Tx }
+import ./access
 import ./knowledge { Guide, GuideDetails }
 import ./state { State }
 
 pub data ListedGuide { key id: Text, details: GuideDetails, is_published: Bool }
 
-export query list(_: Staff, db: State) -> List<ListedGuide> {
-  listed = db.guides.all().map(row => {
-    guide = row.value()
-    ListedGuide { id: row.key(), details: guide.details, is_published: guide.is_published }
-  })
+fn listed(id: Str, guide: Guide) -> ListedGuide {
+  ListedGuide { id, details: guide.details, is_published: guide.is_published }
+}
 
-  listed.sorted_by(guide => unicode.name_key(guide.details.machine))
+export query list(_: Staff, db: State) -> List<ListedGuide> {
+  guides = db.guides.all().map(row => listed(row.key(), row.value()))
+  guides.sorted_by(guide => unicode.name_key(guide.details.machine))
+}
+
+export query one(staff: Staff, db: State, id: Text) -> ListedGuide {
+  listed(id, access.guide(db, staff, id))
 }
 
 export mutation add(_: Staff, edit db: State, edit tx: Tx, details: GuideDetails) -> Text {
@@ -21,6 +26,19 @@ export mutation add(_: Staff, edit db: State, edit tx: Tx, details: GuideDetails
   check_name_is_free(db, id, details.machine)
   db.guides.insert(id, Guide { details })
   id
+}
+
+export mutation update(
+  staff: Staff,
+  edit db: State,
+  id: Text,
+  change: Edit<GuideDetails>,
+) -> GuideDetails {
+  guide = access.guide(db, staff, id)
+  details = change.over(guide.details)
+  check_name_is_free(db, id, details.machine)
+  db.guides.put(id, Guide { ..guide, details })
+  details
 }
 
 // A customer couldn't tell which of two guides with the same name is for her machine.

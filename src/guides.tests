@@ -29,3 +29,19 @@ test "a customer can't list or add guides" with scenarios {
     expect ann.send(adding) fails e and e.kind is :forbidden
   })
 }
+
+test "a guide is renamed, unless someone else has changed it meanwhile" with scenarios, test_tabs {
+  play(() => {
+    (tom, _) = invited("tom", :technician)
+    lamp = GuideDetails { machine: "Lamp", summary: "" }
+    id = tom.send(Server.guides.add(lamp))
+    tab = tom.open_tab("/guides/{id}")
+    tab.click("Edit guide")
+    tab.type("Machine", "Desk lamp")
+    tab.click("Save")
+    expect tab.texts(css("h1")) == ["Desk lamp"]
+
+    late = Edit.of(lamp, GuideDetails { ..lamp, machine: "Torch" })
+    expect tom.send(Server.guides.update(id, late)) fails e and e.code == "changed_elsewhere"
+  })
+}

@@ -10,6 +10,12 @@ pub data GuideDetails { machine: Name, summary: Paragraph }
 // Customers can only start a case from a guide that's published.
 pub data Guide { details: GuideDetails, is_published: Bool = false }
 
+pub data FaultDetails { name: Name, fix: Paragraph }
+
+// Cases and counts refer to a fault, so it's never deleted. One that's retired is left out of new
+// cases.
+pub data Fault { id: Text, details: FaultDetails, is_retired: Bool = false }
+
 pub type Question = Text
   where not it.is_blank() and it.char_count() <= 200, "Ask a question of up to 200 characters."
 

@@ -3,7 +3,7 @@
 import server/members
 import server/saved_state
 import server/store
-import ./knowledge { Guide }
+import ./knowledge { Fault, Guide }
 import ./roles { Role }
 
 // A form shows the message that follows each `where`.
@@ -13,10 +13,15 @@ pub type UserName = Text
 pub type State {
   // By user id. Show these to others, and not email addresses.
   pub names: store.Table<Text, UserName> = store.Table(),
-  pub guides: store.Table<Text, Guide> = store.Table(),  // by id
+  pub guides: store.Table<Text, Guide> = store.Table(),          // by id
+  pub faults: store.Table<(Text, Text), Fault> = store.Table(),  // by guide id and id
 }
 
 pub State is store.Tables
+
+pub fn State.faults_of(self, guide_id: Str) -> List<Fault> {
+  @faults.all().under(guide_id).values()
+}
 
 pub const database = saved_state.Database<State>.new()
 
@@ -40,7 +45,7 @@ pub State is saved_state.Stored {
   // nothing is saved. To add a rule, copy one of these, and test it in state.tests.
   fn rules(before: State, after: State, edit tx: saved_state.Tx) {
     // A new table won't compile until it's listed here. Give it a rule, or write `name: _`.
-    State { names, guides } = after
+    State { names, guides, faults } = after
 
     only_own_name = names.all_changes(before.names, (member_id, _, _) => member_id == tx.user_id)
     tx.guard_rule(
@@ -48,9 +53,14 @@ pub State is saved_state.Stored {
       only_own_name or tx.role >= Role.technician.rank(),
     )
 
-    only_technicians_write =
-      tx.role >= Role.technician.rank() or guides.all_changes(before.guides, (_, _, _) => false)
+    only_technicians_write = tx.role >= Role.technician.rank()
+      or (guides.all_changes(before.guides, (_, _, _) => false)
+        and faults.all_changes(before.faults, (_, _, _) => false))
     kept_guides = tx.keeps_rule("only technicians write guides", only_technicians_write)
     proved require kept_guides
+
+    faults_stay = faults.all_changes(before.faults, (_, _, fault) => fault is not none)
+    kept_faults = tx.keeps_rule("a fault is never deleted", faults_stay)
+    proved require kept_faults
   }
 }

@@ -1,5 +1,6 @@
 // The technicians' list of guides.
 import icons { Icon }
+import router
 import widgets/dialog
 import ../../src/guides { ListedGuide }
 import ./layout { Field, FormButtons, LongField, Shell }
@@ -41,8 +42,8 @@ view NewGuideDialog(on.close) {
   <dialog.Dialog aria-label="New guide" on.close={on.close()}>
     <form
       on.submit={
-        _ = await Server.guides.add(form)
-        on.close()
+        id = await Server.guides.add(form)
+        router.push("/guides/{id}")
       }
     >
       <h2>"New guide"</h2>

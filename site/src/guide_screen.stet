@@ -1,0 +1,52 @@
+// Where technicians write one guide.
+import editing { Draft }
+import widgets/dialog
+import ../../src/guides { ListedGuide }
+import ./fault_list { FaultList }
+import ./layout { BackLink, Field, FormButtons, LongField, Shell }
+import ../../src/faults
+
+view GuideScreen(id: Text) at "/guides/{id}" in Shell {
+  live guide = await Server.guides.one(id)
+  live faults = await Server.faults.list(id)
+
+  <title>{@guide.details.machine}</title>
+  <BackLink href="/guides" label="All guides"/>
+  <GuideHeader guide={@guide}/>
+  <FaultList guide_id={id} listed={@faults}/>
+}
+
+view GuideHeader(guide: ListedGuide) {
+  var is_editing = false
+
+  <header>
+    <hgroup>
+      <h1>{guide.details.machine}</h1>
+      <p>{guide.details.summary}</p>
+    </hgroup>
+    <button class="ghost" on.click={@is_editing = true}>"Edit guide"</button>
+  </header>
+  if @is_editing {
+    <GuideEditor guide={guide} on.close={@is_editing = false}/>
+  }
+}
+
+view GuideEditor(guide: ListedGuide, on.close) {
+  var draft = Draft.of(guide.details)
+
+  <dialog.Dialog aria-label="Edit this guide" on.close={on.close()}>
+    <form
+      edits={edit @draft}
+      key={guide.id}
+      on.submit={
+        await Server.guides.update(guide.id, form)
+        on.close()
+      }
+    >
+      <h2>"Edit this guide"</h2>
+      <Field label="Machine" value={edit @draft.machine} required autofocus/>
+      <LongField label="What it covers" value={edit @draft.summary}/>
+      <FormButtons submit="Save" on.cancel={on.close()}/>
+    </form>
+  </dialog.Dialog>
+}
