@@ -27,3 +27,14 @@ a.tile:hover { border-color: var(--ring) }
 .two-lines small { color: var(--muted-foreground) }
 .panel-intro > p { flex: 1 1 20rem }
 hgroup { overflow-wrap: anywhere }
+
+/* Neither answer is good or bad news, so they aren't green and red. */
+.answer-yes { background-color: var(--selected); color: var(--primary-text) }
+.answer-no { background-color: var(--warning-soft); color: var(--warning) }
+.answer-either { background-color: transparent; color: var(--muted-foreground) }
+
+/* The grid of results */
+.results { max-height: 75vh }
+.results th, .results th * { white-space: normal; vertical-align: bottom }
+.results td:first-child { min-width: min(16rem, 38vw) }
+.outcome { min-width: 5.25rem; border-color: transparent; box-shadow: none; font-weight: 550 }

@@ -2,7 +2,7 @@
 // test the user themselves. Only a technician or an admin can be a `Staff`.
 import calls
 import server/backend { Staff }
-import ./knowledge { Fault, Guide }
+import ./knowledge { Check, Fault, Guide }
 import ./state { State }
 
 pub fn guide(db: State, _: Staff, id: Str) -> Guide {
@@ -11,4 +11,8 @@ pub fn guide(db: State, _: Staff, id: Str) -> Guide {
 
 pub fn fault(db: State, _: Staff, guide_id: Str, id: Str) -> Fault {
   db.faults.get((guide_id, id)) else fail calls.not_found("That fault isn't in this guide.")
+}
+
+pub fn check(db: State, _: Staff, guide_id: Str, id: Str) -> Check {
+  db.checks.get((guide_id, id)) else fail calls.not_found("That check has been deleted.")
 }

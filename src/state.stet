@@ -3,7 +3,7 @@
 import server/members
 import server/saved_state
 import server/store
-import ./knowledge { Fault, Guide }
+import ./knowledge { Check, Fault, Guide }
 import ./roles { Role }
 
 // A form shows the message that follows each `where`.
@@ -15,12 +15,17 @@ pub type State {
   pub names: store.Table<Text, UserName> = store.Table(),
   pub guides: store.Table<Text, Guide> = store.Table(),          // by id
   pub faults: store.Table<(Text, Text), Fault> = store.Table(),  // by guide id and id
+  pub checks: store.Table<(Text, Text), Check> = store.Table(),  // by guide id and id
 }
 
 pub State is store.Tables
 
 pub fn State.faults_of(self, guide_id: Str) -> List<Fault> {
   @faults.all().under(guide_id).values()
+}
+
+pub fn State.checks_of(self, guide_id: Str) -> List<Check> {
+  @checks.all().under(guide_id).values()
 }
 
 pub const database = saved_state.Database<State>.new()
@@ -45,7 +50,7 @@ pub State is saved_state.Stored {
   // nothing is saved. To add a rule, copy one of these, and test it in state.tests.
   fn rules(before: State, after: State, edit tx: saved_state.Tx) {
     // A new table won't compile until it's listed here. Give it a rule, or write `name: _`.
-    State { names, guides, faults } = after
+    State { names, guides, faults, checks } = after
 
     only_own_name = names.all_changes(before.names, (member_id, _, _) => member_id == tx.user_id)
     tx.guard_rule(
@@ -55,7 +60,8 @@ pub State is saved_state.Stored {
 
     only_technicians_write = tx.role >= Role.technician.rank()
       or (guides.all_changes(before.guides, (_, _, _) => false)
-        and faults.all_changes(before.faults, (_, _, _) => false))
+        and faults.all_changes(before.faults, (_, _, _) => false)
+        and checks.all_changes(before.checks, (_, _, _) => false))
     kept_guides = tx.keeps_rule("only technicians write guides", only_technicians_write)
     proved require kept_guides
 

@@ -1,5 +1,6 @@
 // These tests break each rule in `State.rules` on purpose. The mutations never do, so nothing else
 // would notice if a rule were weakened or removed. The same works for a rule that you add.
+import ./diagnosis { check_with }
 
 fn fault(id: Str) -> Fault {
   Fault { id, details: knowledge.FaultDetails { name: "Fault {id}", fix: "" } }
@@ -26,6 +27,7 @@ test "only technicians write guides" {
   expect is_allowed("tom", Role.technician.rank(), current => current.guides.put("lamp", guide))
   expect not is_allowed("ann", current => current.guides.put("lamp", guide))
   expect not is_allowed("ann", current => current.faults.put(("lamp", "9"), fault("9")))
+  expect not is_allowed("ann", current => current.checks.put(("lamp", "9"), check_with("9", 1, [])))
 }
 
 test "a fault is never deleted" {

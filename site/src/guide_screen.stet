@@ -1,19 +1,45 @@
 // Where technicians write one guide.
 import editing { Draft }
 import widgets/dialog
+import widgets/tabs
+import ../../src/checks
 import ../../src/guides { ListedGuide }
+import ./check_list { CheckList }
 import ./fault_list { FaultList }
 import ./layout { BackLink, Field, FormButtons, LongField, Shell }
+import ./result_grid { ResultGrid }
 import ../../src/faults
 
-view GuideScreen(id: Text) at "/guides/{id}" in Shell {
+table Tab | label: Str {
+  faults  | "Faults"
+  checks  | "Checks"
+  results | "Results"
+}
+
+view GuideScreen(id: Text, edit tab: Tab = :faults) at "/guides/{id}" in Shell {
   live guide = await Server.guides.one(id)
   live faults = await Server.faults.list(id)
+  live checks = await Server.checks.list(id)
 
   <title>{@guide.details.machine}</title>
   <BackLink href="/guides" label="All guides"/>
   <GuideHeader guide={@guide}/>
-  <FaultList guide_id={id} listed={@faults}/>
+  <tabs.Tabs
+    id="guide"
+    aria-label="Parts of the guide"
+    items={Tab.all}
+    selected={@tab}
+    on.select={@tab = value}
+  >
+    view label(item) { {item.label} }
+  </tabs.Tabs>
+  <tabs.Panel id="guide" class="stack">
+    match @tab {
+      :faults => <FaultList guide_id={id} listed={@faults}/>
+      :checks => <CheckList guide_id={id} listed={@checks}/>
+      :results => <ResultGrid guide_id={id} rows={@checks} across={@faults}/>
+    }
+  </tabs.Panel>
 }
 
 view GuideHeader(guide: ListedGuide) {

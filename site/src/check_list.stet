@@ -1,0 +1,122 @@
+// A guide's checks, with the forms that add and edit one.
+import calls
+import editing { Draft }
+import icons { Icon }
+import extra/data_table
+import widgets/dialog
+import widgets/menus
+import widgets/toasts
+import ../../src/checks { ListedCheck }
+import ../../src/knowledge { CheckDetails }
+import ./layout { Field, FormButtons, LongField }
+
+pub view CheckList(guide_id: Str, listed: List<ListedCheck>) {
+  live columns = [
+    data_table.column("details.question", "Check", cell_class: "wrap"),
+    data_table.column("details.minutes", "Minutes"),
+    data_table.actions_column("Actions"),
+  ]
+  live table = data_table.table(listed, check => check.id, @columns, is_paged: false)
+  var is_adding = false
+  var edited_id: Text? = none
+
+  <div class="row panel-intro">
+    <p class="muted">
+      "What a customer can try. She's offered whichever rules out the most faults per minute."
+    </p>
+    <button on.click={@is_adding = true}><Icon name={icons.plus}/>"Add a check"</button>
+  </div>
+  <data_table.Table
+    table={@table}
+    label="The guide's checks"
+    empty="Add a question that tells two faults apart."
+  >
+    view cell(check, field) {
+      match field {
+        "details.question" => <div class="two-lines">
+          <span>{check.details.question}</span>
+          <small>{check.details.instructions}</small>
+        </div>
+        "actions" => <CheckMenu guide_id={guide_id} check={check} on.edit={@edited_id = check.id}/>
+        else => "{@table.cell_text(check, field)}"
+      }
+    }
+  </data_table.Table>
+  if @is_adding {
+    <NewCheckDialog guide_id={guide_id} on.close={@is_adding = false}/>
+  }
+  if listed.first_where(it => it.id == @edited_id) is some(check) {
+    <CheckEditor guide_id={guide_id} check={check} on.close={@edited_id = none}/>
+  }
+}
+
+view CheckMenu(guide_id: Str, check: ListedCheck, on.edit) {
+  live decision = calls.deciding_on(check.details)
+
+  action delete() {
+    skip if running
+
+    title = "Delete “{check.details.question}”?"
+    detail = "It won't be offered again. Cases that have tried it keep their answers."
+    if await dialog.confirm(title, detail, accept: "Delete check", is_destructive: true) {
+      await Server.checks.delete(guide_id, check.id, @decision.seen)
+    }
+  }
+
+  <menus.Menu class="ghost icon" aria-label="Actions for {check.details.question}">
+    view label() { <Icon name={icons.ellipsis}/> }
+    <menus.MenuItem on.click={on.edit()}>"Edit"</menus.MenuItem>
+    <menus.MenuItem on.click={delete()}>"Delete"</menus.MenuItem>
+  </menus.Menu>
+}
+
+view NewCheckDialog(guide_id: Str, on.close) {
+  var draft = Draft<CheckDetails>.blank()
+
+  <dialog.Dialog aria-label="New check" on.close={on.close()}>
+    <form
+      edits={edit @draft}
+      key={guide_id}
+      on.submit={
+        _ = await Server.checks.add(guide_id, form)
+        toasts.show("Added. Now give it results, so that it can be offered.")
+        on.close()
+      }
+    >
+      <h2>"New check"</h2>
+      <CheckFields check={edit @draft}/>
+      <FormButtons submit="Add" on.cancel={on.close()}/>
+    </form>
+  </dialog.Dialog>
+}
+
+view CheckEditor(guide_id: Str, check: ListedCheck, on.close) {
+  var draft = Draft.of(check.details)
+
+  <dialog.Dialog aria-label="Edit this check" on.close={on.close()}>
+    <form
+      edits={edit @draft}
+      key={check.id}
+      on.submit={
+        await Server.checks.update(guide_id, check.id, form)
+        on.close()
+      }
+    >
+      <h2>"Edit this check"</h2>
+      <CheckFields check={edit @draft}/>
+      <FormButtons submit="Save" on.cancel={on.close()}/>
+    </form>
+  </dialog.Dialog>
+}
+
+view CheckFields(edit check: Draft<CheckDetails>) {
+  <Field
+    label="Yes-or-no question"
+    value={edit @check.question}
+    required
+    autofocus
+    autocomplete="off"
+  />
+  <LongField label="How to find out" value={edit @check.instructions}/>
+  <Field label="Minutes it takes" inputmode="numeric" value={edit @check.minutes} required/>
+}

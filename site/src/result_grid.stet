@@ -1,0 +1,56 @@
+// The result that each fault would give for each check. A pick is saved at once.
+import extra/data_table
+import ../../src/checks { Cell, ListedCheck }
+import ../../src/faults { ListedFault }
+
+pub view ResultGrid(guide_id: Str, rows: List<ListedCheck>, across: [ListedFault]) {
+  live columns = columns_for(across)
+  live table = data_table.table(rows, check => check.id, @columns, is_paged: false)
+
+  <p class="muted">
+    "What would the customer answer if this were the fault? Leave it at Either if you can't be sure, and no answer will rule the fault out."
+  </p>
+  <data_table.Table
+    table={@table}
+    label="Each fault's results"
+    class="pin-first results"
+    cards={false}
+    empty="Add some faults and checks first."
+  >
+    view cell(check, field) {
+      if field == "details.question" {
+        {check.details.question}
+      } else if across.first_where(it => it.id == field) is some(fault) {
+        <OutcomePicker guide_id={guide_id} check={check} fault={fault}/>
+      }
+    }
+  </data_table.Table>
+}
+
+fn columns_for(listed: [ListedFault]) -> List<data_table.Column> {
+  var columns: List<data_table.Column> = [
+    data_table.column("details.question", "Check", cell_class: "wrap"),
+  ]
+  for fault in listed.filter(it => not it.is_retired) {
+    columns.push(data_table.column(fault.id, fault.details.name, has_data: false))
+  }
+
+  columns
+}
+
+view OutcomePicker(guide_id: Str, check: ListedCheck, fault: ListedFault) {
+  live cell = Cell { guide_id, check_id: check.id, fault_id: fault.id }
+  live saved = check.outcomes.first_where(it => it.fault_id == fault.id)?.outcome else :either
+  live outcome = Server.checks.set_outcome.pending_for(@cell)?.outcome else @saved
+
+  <select
+    class="outcome answer-{@outcome.name}"
+    aria-label="{fault.details.name}: {check.details.question}"
+    value={@outcome}
+    on.change={Server.checks.set_outcome(@cell, value)}
+  >
+    <option value="yes">"Yes"</option>
+    <option value="no">"No"</option>
+    <option value="either">"Either"</option>
+  </select>
+}

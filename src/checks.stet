@@ -1,0 +1,80 @@
+// A guide's checks, and the result that each fault would give.
+import calls { Edit, Seen }
+import fields
+import unicode
+import server/backend { Staff, Tx }
+import ./access
+import ./knowledge { Check, CheckDetails, Outcome }
+import ./state { State }
+
+pub data FaultOutcome { fault_id: Text, outcome: Outcome }
+pub data ListedCheck { key id: Text, details: CheckDetails, outcomes: List<FaultOutcome> }
+
+pub ListedCheck is fields.Fields
+
+// Where a check meets a fault, in the grid of results.
+pub data Cell { guide_id: Text, check_id: Text, fault_id: Text }
+
+export query list(_: Staff, db: State, guide_id: Text) -> List<ListedCheck> {
+  db.checks_of(guide_id).map(check => ListedCheck {
+    id: check.id,
+    details: check.details,
+    outcomes: check.outcomes.map((fault_id, outcome) => FaultOutcome { fault_id, outcome }),
+  })
+}
+
+export mutation add(
+  staff: Staff,
+  edit db: State,
+  edit tx: Tx,
+  guide_id: Text,
+  details: CheckDetails,
+) -> Text {
+  _ = access.guide(db, staff, guide_id)
+  id = tx.new_id()
+  check_question_is_new(db.checks_of(guide_id), id, details.question)
+  db.checks.insert((guide_id, id), Check { id, details })
+  id
+}
+
+export mutation update(
+  staff: Staff,
+  edit db: State,
+  guide_id: Text,
+  id: Text,
+  change: Edit<CheckDetails>,
+) -> CheckDetails {
+  check = access.check(db, staff, guide_id, id)
+  details = change.over(check.details)
+  check_question_is_new(db.checks_of(guide_id), id, details.question)
+  db.checks.put((guide_id, id), Check { ..check, details })
+  details
+}
+
+export mutation set_outcome(staff: Staff, edit db: State, cell: Cell, outcome: Outcome) {
+  _ = access.fault(db, staff, cell.guide_id, cell.fault_id)
+  var check = access.check(db, staff, cell.guide_id, cell.check_id)
+  check.outcomes[cell.fault_id] = outcome
+  db.checks.put((cell.guide_id, cell.check_id), check)
+}
+
+export mutation delete(
+  staff: Staff,
+  edit db: State,
+  guide_id: Text,
+  id: Text,
+  seen: Seen<CheckDetails>,
+) {
+  seen.check_unchanged(access.check(db, staff, guide_id, id).details)
+  db.checks.remove((guide_id, id))
+}
+
+// To a customer who had declined a check, its twin would be that check coming back.
+fn check_question_is_new(checks: [Check], id: Str, question: Str) {
+  if checks.any(
+    other => other.id != id
+      and unicode.name_key(other.details.question) == unicode.name_key(question)
+  ) {
+    fail calls.invalid("This guide already asks that.", field: "question")
+  }
+}
