@@ -6,7 +6,6 @@
 /* Signing in */
 .doorway { padding-top: 10vh }
 .doorway .brand { display: flex; justify-content: center; align-items: center; gap: .5rem; font-size: 1.4rem; font-weight: 650; color: var(--foreground); text-decoration: none }
-.brand svg { color: var(--primary-text) }
 .sign-in { width: 100%; max-width: 24rem; margin-inline: auto }
 .signed-out { visibility: hidden }
 .sign-in-again { width: 26rem; border: 0; background: none; box-shadow: none }
@@ -25,7 +24,9 @@ a.tile:hover { border-color: var(--ring) }
 .two-lines { display: grid; gap: .125rem; padding-block: .375rem; overflow-wrap: anywhere }
 .two-lines > :first-child { font-weight: 550 }
 .two-lines small { color: var(--muted-foreground) }
-.panel-intro > p { flex: 1 1 20rem }
+.panel-intro { justify-content: space-between }
+.stats .wordy { grid-column: span 2; flex-grow: 2 }
+.stats .wordy dd { font-size: 1.125rem; line-height: 1.5; white-space: normal }
 hgroup { overflow-wrap: anywhere }
 
 /* Neither answer is good or bad news, so they aren't green and red. */
@@ -35,6 +36,6 @@ hgroup { overflow-wrap: anywhere }
 
 /* The grid of results */
 .results { max-height: 75vh }
-.results th, .results th * { white-space: normal; vertical-align: bottom }
-.results td:first-child { min-width: min(16rem, 38vw) }
+.results th, .results th * { white-space: normal }
+.results td { padding-block: .5rem }
 .outcome { min-width: 5.25rem; border-color: transparent; box-shadow: none; font-weight: 550 }

@@ -7,7 +7,9 @@ import ./checks
 import ./faults
 import ./guides
 import ./people
+import ./publishing
 import ./reset
+import ./sample
 import ./state { database }
 
 // To keep one user from filling the server, add `calls_per_tenant` (`stet doc OVERLOAD`).
@@ -24,7 +26,9 @@ pub fn add(edit router: backend.Router) {
   faults.add_routes(edit router)
   guides.add_routes(edit router)
   people.add_routes(edit router)
+  publishing.add_routes(edit router)
   reset.add_routes(edit router)
+  sample.add_routes(edit router)
   backend.add_sign_out(edit router, database)
   router.background(() => account_mail.send_codes(database))
   router.background(() => account_mail.send_links(database))

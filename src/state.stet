@@ -3,6 +3,7 @@
 import server/members
 import server/saved_state
 import server/store
+import ./diagnosis { Suspect }
 import ./knowledge { Check, Fault, Guide }
 import ./roles { Role }
 
@@ -22,6 +23,15 @@ pub State is store.Tables
 
 pub fn State.faults_of(self, guide_id: Str) -> List<Fault> {
   @faults.all().under(guide_id).values()
+}
+
+pub fn State.current_faults(self, guide_id: Str) -> List<Fault> {
+  @faults_of(guide_id).filter(fault => not fault.is_retired)
+}
+
+// The suspects that a new case would start with.
+pub fn State.first_suspects(self, guide_id: Str) -> List<Suspect> {
+  @current_faults(guide_id).map(fault => Suspect { fault_id: fault.id, weight: 1 })
 }
 
 pub fn State.checks_of(self, guide_id: Str) -> List<Check> {

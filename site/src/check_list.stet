@@ -13,7 +13,7 @@ import ./layout { Field, FormButtons, LongField }
 pub view CheckList(guide_id: Str, listed: List<ListedCheck>) {
   live columns = [
     data_table.column("details.question", "Check", cell_class: "wrap"),
-    data_table.column("details.minutes", "Minutes"),
+    data_table.column("details.minutes", "Minutes", width: 110),
     data_table.actions_column("Actions"),
   ]
   live table = data_table.table(listed, check => check.id, @columns, is_paged: false)

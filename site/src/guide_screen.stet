@@ -4,8 +4,10 @@ import widgets/dialog
 import widgets/tabs
 import ../../src/checks
 import ../../src/guides { ListedGuide }
+import ../../src/publishing
 import ./check_list { CheckList }
 import ./fault_list { FaultList }
+import ./guide_review { LookAlikeWarning, PublishedBadge }
 import ./layout { BackLink, Field, FormButtons, LongField, Shell }
 import ./result_grid { ResultGrid }
 import ../../src/faults
@@ -20,10 +22,18 @@ view GuideScreen(id: Text, edit tab: Tab = :faults) at "/guides/{id}" in Shell {
   live guide = await Server.guides.one(id)
   live faults = await Server.faults.list(id)
   live checks = await Server.checks.list(id)
+  live review = await Server.publishing.review(id)
 
   <title>{@guide.details.machine}</title>
   <BackLink href="/guides" label="All guides"/>
   <GuideHeader guide={@guide}/>
+  <dl class="stats">
+    <div><dt>"Faults"</dt><dd>"{@faults.count(fault => not fault.is_retired)}"</dd></div>
+    <div><dt>"Checks"</dt><dd>"{@checks.size}"</dd></div>
+    <div class="wordy">
+      <dt>"A new case starts with"</dt><dd>{@review.first_question else "No check yet"}</dd>
+    </div>
+  </dl>
   <tabs.Tabs
     id="guide"
     aria-label="Parts of the guide"
@@ -40,6 +50,11 @@ view GuideScreen(id: Text, edit tab: Tab = :faults) at "/guides/{id}" in Shell {
       :results => <ResultGrid guide_id={id} rows={@checks} across={@faults}/>
     }
   </tabs.Panel>
+
+  // This comes last, so that the grid doesn't move as its results are filled in.
+  if not @checks.is_empty() and not @review.look_alikes.is_empty() {
+    <LookAlikeWarning pairs={@review.look_alikes}/>
+  }
 }
 
 view GuideHeader(guide: ListedGuide) {
@@ -47,10 +62,18 @@ view GuideHeader(guide: ListedGuide) {
 
   <header>
     <hgroup>
-      <h1>{guide.details.machine}</h1>
+      <div class="row">
+        <h1>{guide.details.machine}</h1><PublishedBadge is_published={guide.is_published}/>
+      </div>
       <p>{guide.details.summary}</p>
     </hgroup>
     <button class="ghost" on.click={@is_editing = true}>"Edit guide"</button>
+    <button
+      class.primary={not guide.is_published}
+      on.click={await Server.publishing.set_published(guide.id, not guide.is_published)}
+    >
+      if guide.is_published { "Unpublish" } else { "Publish" }
+    </button>
   </header>
   if @is_editing {
     <GuideEditor guide={guide} on.close={@is_editing = false}/>

@@ -3,6 +3,8 @@ import icons { Icon }
 import router
 import widgets/dialog
 import ../../src/guides { ListedGuide }
+import ../../src/sample
+import ./guide_review { PublishedBadge }
 import ./layout { Field, FormButtons, LongField, Shell }
 
 view GuidesScreen() at "/guides" in Shell {
@@ -22,7 +24,15 @@ view GuidesScreen() at "/guides" in Shell {
   if @listed.is_empty() {
     <div class="empty">
       <h2>"No guides yet"</h2>
-      <p>"Write one for the machine that you're asked about most."</p>
+      <p>"Write one for the machine that you're asked about most, or look at a finished one."</p>
+      <button
+        on.click={
+          id = await Server.sample.add()
+          router.push("/guides/{id}")
+        }
+      >
+        "Add a sample guide"
+      </button>
     </div>
   }
   <div class="tiles">
@@ -35,6 +45,7 @@ view GuideTile(guide: ListedGuide) {
   <a class="card tile" href="/guides/{guide.id}" aria-label={guide.details.machine}>
     <h2>{guide.details.machine}</h2>
     <p class="muted">{guide.details.summary}</p>
+    <div><PublishedBadge is_published={guide.is_published}/></div>
   </a>
 }
 

@@ -29,10 +29,10 @@ pub view ResultGrid(guide_id: Str, rows: List<ListedCheck>, across: [ListedFault
 
 fn columns_for(listed: [ListedFault]) -> List<data_table.Column> {
   var columns: List<data_table.Column> = [
-    data_table.column("details.question", "Check", cell_class: "wrap"),
+    data_table.column("details.question", "Check", width: 220, cell_class: "wrap"),
   ]
   for fault in listed.filter(it => not it.is_retired) {
-    columns.push(data_table.column(fault.id, fault.details.name, has_data: false))
+    columns.push(data_table.column(fault.id, fault.details.name, width: 112, has_data: false))
   }
 
   columns

@@ -1,0 +1,45 @@
+// A guide that's small enough to work out by hand, for the scenes of other modules.
+import server/scenarios { TestClient }
+import ./checks { Cell }
+import ./faults
+import ./guides
+import ./knowledge { CheckDetails, FaultDetails, GuideDetails, Outcome }
+import ./people { invited }
+import ./publishing
+
+// Tom is the technician who wrote it. `fault_ids` is by name, and `check_ids` by question.
+pub data Lamp {
+  tom: TestClient,
+  id: Text,
+  fault_ids: Map<Text, Text> = Map(),
+  check_ids: Map<Text, Text> = Map(),
+}
+
+pub fn published_lamp() -> Lamp {
+  (tom, _) = invited("tom", :technician)
+  id = tom.send(Server.guides.add(GuideDetails { machine: "Lamp", summary: "It won't light." }))
+  var lamp = Lamp { tom, id }
+  for name in ["Unplugged", "Dead bulb", "Blown fuse", "Broken switch"] { lamp.add_fault(name) }
+  lamp.add_check("Is the shade dusty?", 1, [:yes, :yes, :either, :yes])
+  lamp.add_check("Does the switch click?", 5, [:yes, :yes, :yes, :no])
+  lamp.add_check("Does the bulb rattle?", 3, [:no, :yes, :no, :no])
+  lamp.add_check("Is it plugged in?", 2, [:no, :yes, :yes, :yes])
+  lamp.tom.send(Server.publishing.set_published(lamp.id, true))
+  lamp
+}
+
+pub fn Lamp.add_fault(edit self, name: Str) {
+  details = FaultDetails { name, fix: "The fix for {name}." }
+  @fault_ids[name] = @tom.send(Server.faults.add(@id, details))
+}
+
+// `outcomes` is in the order that the faults were added.
+pub fn Lamp.add_check(edit self, question: Str, minutes: Int, outcomes: [Outcome]) {
+  check_id = @tom.send(Server.checks.add(@id, CheckDetails { question, instructions: "", minutes }))
+  for at, outcome in outcomes {
+    cell = Cell { guide_id: @id, check_id, fault_id: @fault_ids.value_at(at) }
+    @tom.send(Server.checks.set_outcome(cell, outcome))
+  }
+
+  @check_ids[question] = check_id
+}

@@ -1,0 +1,51 @@
+import test_tabs { css }
+import server/scenarios
+import ./checks
+import ./guides
+import ./knowledge { GuideDetails }
+import ./lamp { published_lamp }
+import ./main { play }
+import ./people { invited }
+
+test "a guide isn't published until a check separates two of its faults" with scenarios {
+  play(() => {
+    (tom, _) = invited("tom", :technician)
+    id = tom.send(Server.guides.add(GuideDetails { machine: "Lamp", summary: "" }))
+    expect tom.send(Server.publishing.set_published(id, true)) fails e
+      and e.message.starts_with("First add a check")
+  })
+}
+
+test "a technician is told of current faults that no check tells apart" with scenarios, test_tabs {
+  play(() => {
+    guide = published_lamp()
+    cell = checks.Cell {
+      guide_id: guide.id,
+      check_id: guide.check_ids["Does the switch click?"],
+      fault_id: guide.fault_ids["Blown fuse"],
+    }
+
+    guide.tom.send(Server.checks.set_outcome(cell, :either))
+    tab = guide.tom.open_tab("/guides/{guide.id}")
+    expect tab.texts(css(".alert li")) == ["Blown fuse and Broken switch"]
+    expect tab.texts(css(".stats dd")) == ["4", "4", "Is it plugged in?"]
+
+    tab.click("Actions for Blown fuse")
+    tab.click("Retire")
+    expect tab.count(css(".alert")) == 0
+    expect tab.texts(css(".stats dd")) == ["3", "4", "Is it plugged in?"]
+  })
+}
+
+test "the sample tells all its faults apart, and is a draft until it's published"
+    with scenarios, test_tabs {
+  play(() => {
+    tab = invited("tom", :technician).0.open_tab("/guides")
+    tab.click("Add a sample guide")
+    expect tab.is_visible("Paper jam") and tab.count(css(".alert")) == 0
+    expect tab.is_visible("Draft")
+    tab.click("Publish")
+    tab.click("All guides")
+    expect tab.is_visible("Published")
+  })
+}
