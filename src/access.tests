@@ -1,9 +1,15 @@
+import calls { Edit }
 import server/access_test { Customer }
-import server/scenarios { anonymous }
+import server/scenarios { TestClient, anonymous }
 import server/two_worlds
 import ./account { joined, signed_in }
+import ./cases { case_with }
+import ./guides
+import ./knowledge { GuideDetails }
 import ./main { play }
 import ./people { invited }
+import ./publishing
+import ./sample
 
 // This fails if a user can see or change what's another's, or use what's only for staff. It finds
 // each export by itself. What the app is meant to share is listed here.
@@ -12,6 +18,7 @@ test "each route keeps users apart" with scenarios {
   access_test.run(play, set_up_users, [
     :shared("/_calls/account/join"),
     :shared("/_calls/reset/*"),
+    :shared_input("POST /_calls/cases/start", "guide_id"),  // A published guide is for everyone.
   ])
 }
 
@@ -44,6 +51,7 @@ fn set_up_users(name: Str) -> Customer {
   expect signed_out.post("/_calls/sign_out", "").status() == 204
   ((clerk, _), (leaver, leaver_id)) =
     (invited("clerk-{name}", :technician), invited("left-{name}", :technician))
+  _ = case_with(user, published_sample(admin), [:no])
   Customer {
     people: [user],
     staff: [copy admin, copy clerk],  // They may see every user's data.
@@ -54,4 +62,14 @@ fn set_up_users(name: Str) -> Customer {
     refused: [(signed_out, "/_calls/account/my_name"), (clerk, only_for_admins)],
     leavers: [(leaver, admin.new_call(Server.people.set_disabled(leaver_id, true)))],
   }
+}
+
+// The test's own calls may spoil a guide, so each set-up publishes a new one, with a new name.
+fn published_sample(admin: TestClient) -> Text {
+  id = admin.send(Server.sample.add())
+  details = admin.send(Server.guides.one(id)).details
+  machine = "Printer {admin.send(Server.guides.list()).size}"
+  _ = admin.send(Server.guides.update(id, Edit.of(details, GuideDetails { ..details, machine })))
+  admin.send(Server.publishing.set_published(id, true))
+  id
 }

@@ -3,6 +3,8 @@ import server/backend
 import server/http
 import ./account
 import ./account_mail
+import ./case_view
+import ./cases
 import ./checks
 import ./faults
 import ./guides
@@ -22,6 +24,8 @@ pub fn config() -> http.Config {
 // A file's add_routes serves its queries and mutations.
 pub fn add(edit router: backend.Router) {
   account.add_routes(edit router)
+  case_view.add_routes(edit router)
+  cases.add_routes(edit router)
   checks.add_routes(edit router)
   faults.add_routes(edit router)
   guides.add_routes(edit router)

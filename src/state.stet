@@ -1,15 +1,24 @@
 // What the server saves, and the rules that it follows. Rows are held in memory, and each change is
 // synced to a log on disk before the reply is sent.
 import server/members
+import server/private_rows { Private }
 import server/saved_state
 import server/store
+import ./case_file { Case }
+import ./case_rules
 import ./diagnosis { Suspect }
-import ./knowledge { Check, Fault, Guide }
+import ./knowledge { Check, Fault, FaultDetails, Guide }
 import ./roles { Role }
 
 // A form shows the message that follows each `where`.
 pub type UserName = Text
   where not it.is_blank() and it.char_count() <= 100, "Enter a name of up to 100 characters."
+
+pub data CaseIndexes { customer: store.Index<Text> }
+
+pub CaseIndexes is store.Indexes<Text, Private<Case>> {
+  fn add_keys(edit self, _id: Text, stored: Private<Case>) { @customer.add(stored.owner) }
+}
 
 pub type State {
   // By user id. Show these to others, and not email addresses.
@@ -17,9 +26,20 @@ pub type State {
   pub guides: store.Table<Text, Guide> = store.Table(),          // by id
   pub faults: store.Table<(Text, Text), Fault> = store.Table(),  // by guide id and id
   pub checks: store.Table<(Text, Text), Check> = store.Table(),  // by guide id and id
+
+  // By id. Each is owned by its customer.
+  pub cases: store.Table<Text, Private<Case>, store.InMemory, CaseIndexes> = store.Table(),
 }
 
 pub State is store.Tables
+
+pub fn State.machine(self, guide_id: Str) -> Text {
+  @guides.get(guide_id)?.details.machine else panic("a guide is never deleted")
+}
+
+pub fn State.fault_details(self, guide_id: Str, id: Str) -> FaultDetails {
+  @faults.get((guide_id, id))?.details else panic("a fault is never deleted")
+}
 
 pub fn State.faults_of(self, guide_id: Str) -> List<Fault> {
   @faults.all().under(guide_id).values()
@@ -60,7 +80,7 @@ pub State is saved_state.Stored {
   // nothing is saved. To add a rule, copy one of these, and test it in state.tests.
   fn rules(before: State, after: State, edit tx: saved_state.Tx) {
     // A new table won't compile until it's listed here. Give it a rule, or write `name: _`.
-    State { names, guides, faults, checks } = after
+    State { names, guides, faults, checks, cases } = after
 
     only_own_name = names.all_changes(before.names, (member_id, _, _) => member_id == tx.user_id)
     tx.guard_rule(
@@ -76,7 +96,55 @@ pub State is saved_state.Stored {
     proved require kept_guides
 
     faults_stay = faults.all_changes(before.faults, (_, _, fault) => fault is not none)
-    kept_faults = tx.keeps_rule("a fault is never deleted", faults_stay)
+      and guides.all_changes(before.guides, (_, _, guide) => guide is not none)
+    kept_faults = tx.keeps_rule("a guide or a fault is never deleted", faults_stay)
     proved require kept_faults
+
+    keeps_history = cases.all_changes(
+      before.cases,
+      (_, was, now) => was is none or was?.owner == now?.owner,
+    ) and all_case_edits(before, after, (_, was, now) => case_rules.keeps_history(was, now))
+    kept_history = tx.keeps_rule("what was tried is never rewritten or lost", keeps_history)
+    proved require kept_history
+
+    only_own = cases.all_new_values(before.cases, row => row.owner, owner => owner == tx.user_id)
+      and all_case_edits(before, after, (owner, _, _) => owner == tx.user_id)
+    kept_only_own = tx.keeps_rule("only its customer works through a case", only_own)
+    proved require kept_only_own
+
+    is_useful = all_case_edits(before, after, (_, was, now) => {
+      case_rules.adds_only_a_useful_check(was, now, id => before.checks.get((was.guide_id, id)))
+    })
+
+    kept_useful =
+      tx.keeps_rule("each check is new to its case, and separates two suspects", is_useful)
+    proved require kept_useful
+
+    shrinks =
+      all_case_edits(before, after, (_, was, now) => case_rules.suspects_only_shrink(was, now))
+    kept_shrinks = tx.keeps_rule("the list of suspects only shrinks", shrinks)
+    proved require kept_shrinks
   }
+}
+
+// The rules have to look inside every case. This is private, so no query can.
+fn opened(stored: Private<Case>) -> read Case {
+  stored.read(private_rows.read_as(stored.owner)) else never
+}
+
+// Whether `rule(owner, was, now)` holds for each case that was saved. A new case is compared with
+// one in which nothing has happened yet.
+fn all_case_edits(before: State, after: State, rule: fn(Str, Case, Case) -> Bool) -> Bool {
+  after.cases.all_changes(before.cases, (_, old_row, new_row) => {
+    row = new_row else return true
+    now = opened(row)
+    match old_row {
+      some(was) => rule(row.owner, opened(was), now)
+      none => rule(
+        row.owner,
+        Case { guide_id: now.guide_id, started_at: now.started_at, suspects: now.suspects },
+        now,
+      )
+    }
+  })
 }

@@ -1,15 +1,45 @@
 // These tests break each rule in `State.rules` on purpose. The mutations never do, so nothing else
 // would notice if a rule were weakened or removed. The same works for a rule that you add.
-import ./diagnosis { check_with }
+import ./diagnosis { check_with, weighing }
 
 fn fault(id: Str) -> Fault {
   Fault { id, details: knowledge.FaultDetails { name: "Fault {id}", fix: "" } }
 }
 
-// Returns whether the rules let `user_id` make this edit.
+const technician = Role.technician.rank()
+
+// A lamp has three faults. Check "a" singles out the first, "b" the second, and "vague" none. Ann
+// has declined "a" in her case.
+fn sample_state() -> State {
+  var sample = State {}
+  for id in ["0", "1", "2"] { sample.faults.put(("lamp", id), fault(id)) }
+  sample.checks.put(("lamp", "a"), check_with("a", 1, [:yes, :no, :no]))
+  sample.checks.put(("lamp", "b"), check_with("b", 1, [:no, :yes, :no]))
+  sample.checks.put(("lamp", "vague"), check_with("vague", 1, [:yes, :yes, :either]))
+  sample.cases.put("case", Private("ann", new_case()))
+  reply_to(edit sample, "a", :declined)
+  sample
+}
+
+fn new_case() -> Case {
+  Case { guide_id: "lamp", started_at: Moment.epoch(), suspects: weighing([1, 1, 1]) }
+}
+
+fn edit_case(edit current: State, change: fn(edit Case)) {
+  stored = current.cases.get("case") else never
+  var case = copy opened(stored)
+  change(edit case)
+  current.cases.put("case", Private("ann", case))
+}
+
+fn reply_to(edit current: State, check_id: Str, reply: diagnosis.Reply) {
+  check = current.checks.get(("lamp", check_id)) else never
+  edit_case(edit current, case => case.record(check, reply))
+}
+
+// Returns whether the rules let `user_id` make this edit to the sample.
 fn is_allowed(user_id: Str, role: Int = 0, make_edit: fn(edit State)) -> Bool {
-  var before = State {}
-  before.faults.put(("lamp", "0"), fault("0"))
+  before = sample_state()
   var after = copy before, tx = saved_state.fake_tx(user_id, Moment.epoch(), role)
   make_edit(edit after)
   saved_state.run_rules(before, after, edit tx)
@@ -19,21 +49,49 @@ fn is_allowed(user_id: Str, role: Int = 0, make_edit: fn(edit State)) -> Bool {
 test "only staff can set someone else's name" {
   expect is_allowed("ann", current => current.names.put("ann", "Ann"))
   expect not is_allowed("bo", current => current.names.put("ann", "Ann"))
-  expect is_allowed("bo", Role.technician.rank(), current => current.names.put("ann", "Ann"))
+  expect is_allowed("bo", technician, current => current.names.put("ann", "Ann"))
 }
 
 test "only technicians write guides" {
   guide = Guide { details: knowledge.GuideDetails { machine: "Lamp", summary: "" } }
-  expect is_allowed("tom", Role.technician.rank(), current => current.guides.put("lamp", guide))
+  expect is_allowed("tom", technician, current => current.guides.put("lamp", guide))
   expect not is_allowed("ann", current => current.guides.put("lamp", guide))
   expect not is_allowed("ann", current => current.faults.put(("lamp", "9"), fault("9")))
   expect not is_allowed("ann", current => current.checks.put(("lamp", "9"), check_with("9", 1, [])))
 }
 
 test "a fault is never deleted" {
+  expect not is_allowed("tom", technician, current => current.faults.remove(("lamp", "0")))
+}
+
+test "only its customer works through a case" {
+  expect is_allowed("ann", current => reply_to(edit current, "b", :yes))
+  expect not is_allowed("bo", each(0, technician), current => reply_to(edit current, "b", :yes))
+  expect is_allowed("bo", current => current.cases.put("new", Private("bo", new_case())))
   expect not is_allowed(
-    "tom",
-    Role.technician.rank(),
-    current => current.faults.remove(("lamp", "0")),
+    "bo",
+    each(0, technician),
+    current => current.cases.put("new", Private("ann", new_case())),
   )
+}
+
+test "each check is new to its case, and separates two suspects" {
+  expect not is_allowed("ann", current => reply_to(edit current, each("a", "vague"), :yes))
+  expect not is_allowed("ann", current => {
+    for _ in 0..2 { reply_to(edit current, "b", :declined) }
+  })
+}
+
+test "what was tried is never rewritten or lost" {
+  expect not is_allowed("ann", current => current.cases.remove("case"))
+  expect not is_allowed("ann", current => edit_case(edit current, case => case.steps.clear()))
+  expect not is_allowed("ann", current => edit_case(edit current, case => {
+    case.steps[0].reply = :yes
+  }))
+}
+
+test "the list of suspects only shrinks" {
+  expect not is_allowed("ann", current => edit_case(edit current, case => {
+    case.suspects = weighing([1, 1, 1, 1])
+  }))
 }

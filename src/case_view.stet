@@ -1,0 +1,65 @@
+// A case as it's shown to its customer and to technicians.
+import server/backend { User }
+import ./access
+import ./case_file { Case, Step }
+import ./diagnosis { Reply }
+import ./knowledge { Check, CheckDetails }
+import ./state { State }
+
+// The check that a customer is replying to.
+pub data Asked { check_id: Text, details: CheckDetails }
+
+pub fn Asked.new(check: Check) -> Asked { Asked { check_id: check.id, details: check.details } }
+
+pub data Offer { asked: Asked, ruled_out_by_yes: Int, ruled_out_by_no: Int }
+pub data RankedSuspect { key fault_id: Text, name: Text, fix: Text, percent: Int }
+
+// `ruled_out` has the faults' names.
+pub data TriedCheck { key check_id: Text, asked: CheckDetails, reply: Reply, ruled_out: List<Text> }
+
+pub data CaseView {
+  id: Text,
+  machine: Text,
+  started_at: Moment,
+  offer: Offer?,
+  suspects: List<RankedSuspect>,
+  tried: List<TriedCheck>,
+}
+
+export query one(user: User, db: State, id: Text) -> CaseView {
+  case = access.case_to_read(db, user, id)
+  CaseView {
+    id,
+    machine: db.machine(case.guide_id),
+    started_at: case.started_at,
+    offer: case.next_check(db.checks_of(case.guide_id)).map(check => offer(case, check)),
+    suspects: ranked_suspects(db, case),
+    tried: case.steps.map(step => tried_check(db, case.guide_id, step)),
+  }
+}
+
+fn offer(case: Case, check: Check) -> Offer {
+  Offer {
+    asked: Asked(check),
+    ruled_out_by_yes: case.suspects.size - diagnosis.narrow(case.suspects, check, :yes).size,
+    ruled_out_by_no: case.suspects.size - diagnosis.narrow(case.suspects, check, :no).size,
+  }
+}
+
+fn ranked_suspects(db: State, case: Case) -> List<RankedSuspect> {
+  total = case.suspects.sum(suspect => suspect.weight)
+  case.suspects.sorted_by(suspect => -suspect.weight).map(suspect => {
+    fault = db.fault_details(case.guide_id, suspect.fault_id)
+    percent = (suspect.weight * 100 + total / 2) / total
+    RankedSuspect { fault_id: suspect.fault_id, name: fault.name, fix: fault.fix, percent }
+  })
+}
+
+fn tried_check(db: State, guide_id: Str, step: Step) -> TriedCheck {
+  TriedCheck {
+    check_id: step.check_id,
+    asked: step.asked,
+    reply: step.reply,
+    ruled_out: step.ruled_out.map(fault_id => Text(db.fault_details(guide_id, fault_id).name)),
+  }
+}

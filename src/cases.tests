@@ -1,0 +1,125 @@
+import tasks
+import server/scenarios { TestClient, anonymous, kill }
+import ./account { joined }
+import ./case_view { CaseView }
+import ./checks
+import ./faults
+import ./knowledge { CheckDetails }
+import ./lamp { published_lamp }
+import ./main { play }
+import ./publishing
+
+pub fn shown(person: TestClient, id: Str) -> CaseView { person.send(Server.case_view.one(id)) }
+
+pub fn asked(person: TestClient, id: Str) -> Asked {
+  shown(person, id).offer?.asked else panic("no check is on offer")
+}
+
+// Starts a case, gives these replies in turn, and returns its id.
+pub fn case_with(customer: TestClient, guide_id: Str, replies: [Reply]) -> Text {
+  id = customer.send(Server.cases.start(guide_id))
+  for answer in replies {
+    customer.send(Server.cases.reply(id, Seen.of(asked(customer, id)), answer))
+  }
+
+  id
+}
+
+fn suspect_names(customer: TestClient, id: Str) -> List<Text> {
+  shown(customer, id).suspects.map(suspect => suspect.name)
+}
+
+test "each useful check is offered once, quickest first, and the useless one never" with scenarios {
+  play(() => {
+    (guide, ann) = (published_lamp(), joined("ann"))
+    id = case_with(ann, guide.id, [:declined, :declined, :declined])
+    kill()
+    scenarios.start([])
+    case = shown(ann, id)
+    expect case.tried.map(it => Text(it.asked.question))
+      == ["Is it plugged in?", "Does the bulb rattle?", "Does the switch click?"]
+    expect case.offer is none and case.suspects.size == 4
+  })
+}
+
+test "of two replies to one check that are sent together, only one is kept" with scenarios {
+  play(() => {
+    (guide, ann) = (published_lamp(), joined("ann"))
+    id = case_with(ann, guide.id, [])
+    (seen, answers) = (Seen.of(asked(ann, id)), [Reply.yes, Reply.declined])
+    simulate(only: [], () => {
+      replies = tasks.map_index(2, i => ann.post_call(Server.cases.reply(id, seen, answers[i])))
+      expect replies.count(it => it.status() == 200) == 1
+      expect replies.count(it => it.contains("no longer the next check")) == 1
+      expect shown(ann, id).tried.size == 1
+    })
+  })
+}
+
+test "editing a guide doesn't change what an answer meant, or bring its check back" with scenarios {
+  play(() => {
+    var guide = published_lamp()
+    ann = joined("ann")
+    id = case_with(ann, guide.id, [:yes])
+    before = shown(ann, id)
+    plug = before.tried[0]
+
+    reworded =
+      calls.Edit.of(plug.asked, CheckDetails { ..plug.asked, question: "Is it unplugged?" })
+    _ = guide.tom.send(Server.checks.update(guide.id, plug.check_id, reworded))
+    cell = checks.Cell {
+      guide_id: guide.id,
+      check_id: plug.check_id,
+      fault_id: guide.fault_ids["Dead bulb"],
+    }
+
+    guide.tom.send(Server.checks.set_outcome(cell, :no))
+    guide.add_fault("Loose wire")
+    guide.tom.send(Server.faults.set_retired(guide.id, guide.fault_ids["Blown fuse"], true))
+    expect shown(ann, id) == before
+    expect suspect_names(ann, case_with(ann, guide.id, []))
+      == ["Unplugged", "Dead bulb", "Broken switch", "Loose wire"]
+  })
+}
+
+test "an answer to a question that has just been reworded is refused" with scenarios {
+  play(() => {
+    (guide, ann) = (published_lamp(), joined("ann"))
+    id = case_with(ann, guide.id, [])
+    seen = asked(ann, id)
+    reworded =
+      calls.Edit.of(seen.details, CheckDetails { ..seen.details, question: "Is it unplugged?" })
+    _ = guide.tom.send(Server.checks.update(guide.id, seen.check_id, reworded))
+    expect ann.send(Server.cases.reply(id, Seen.of(seen), :yes)) fails e and e.message == moved_on
+  })
+}
+
+test "a stranger can't see a case, and only its customer can reply" with scenarios {
+  play(() => {
+    (guide, ann, bo) = (published_lamp(), joined("ann"), joined("bo"))
+    id = case_with(ann, guide.id, [])
+    replying = Server.cases.reply(id, Seen.of(asked(guide.tom, id)), :yes)
+    expect bo.send(Server.case_view.one(id)) fails e and e.kind is :not_found
+    expect bo.send(replying) fails e and e.kind is :not_found
+    expect guide.tom.send(replying) fails e and e.kind is :not_found
+    expect anonymous().send(replying) fails e and e.kind is :signed_out
+  })
+}
+
+test "a guide that's unpublished, or has no faults left, takes no new cases" with scenarios {
+  play(() => {
+    (guide, ann) = (published_lamp(), joined("ann"))
+    earlier = case_with(ann, guide.id, [])
+    if each(true, false) {
+      guide.tom.send(Server.publishing.set_published(guide.id, false))
+    } else {
+      for _, id in guide.fault_ids {
+        guide.tom.send(Server.faults.set_retired(guide.id, id, true))
+      }
+    }
+
+    expect ann.send(Server.cases.start(guide.id)) fails e and e.kind is :not_found
+    ann.send(Server.cases.reply(earlier, Seen.of(asked(ann, earlier)), :no))
+    expect suspect_names(ann, earlier) == ["Unplugged"]
+  })
+}
