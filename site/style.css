@@ -39,3 +39,29 @@ hgroup { overflow-wrap: anywhere }
 .results th, .results th * { white-space: normal }
 .results td { padding-block: .5rem }
 .outcome { min-width: 5.25rem; border-color: transparent; box-shadow: none; font-weight: 550 }
+
+/* A case */
+.case { display: grid; gap: 2rem 3rem; grid-template-columns: minmax(0, 1fr); overflow-wrap: anywhere }
+.case-past { --gap: 2rem }
+.case-past > * { --gap: .75rem }
+@media (min-width: 56rem) {
+  .case { grid-template: auto 1fr / minmax(0, 1fr) 21rem; align-items: start }
+  .case > .suspects { grid-area: 1 / 2 / span 2 }
+}
+.spotlight { display: grid; gap: 1rem; max-width: none; padding: clamp(1rem, 3vw, 1.75rem); border-top: 4px solid var(--primary) }
+.spotlight h2 { font-size: 1.5rem; line-height: 1.25; outline: none }
+.eyebrow { color: var(--primary-text); font-weight: 600 }
+.written { white-space: pre-line; font-size: 1rem }
+.choices { display: grid; grid-template-columns: repeat(auto-fit, minmax(9.5rem, 1fr)); gap: .625rem }
+.choices label { display: flex; align-items: center; gap: .625rem; width: auto; padding: .875rem 1rem; border: 1px solid var(--input); border-radius: var(--radius); font-size: 1rem; font-weight: 550; cursor: pointer }
+.choices label:hover { background: var(--muted) }
+.choices label:has(:checked) { border-color: var(--primary); background: var(--selected) }
+
+/* Suspects */
+.suspects :is(ol, ul) { display: grid; gap: .875rem; margin: 0; padding: 0; list-style: none }
+.suspects .ruled-out { gap: .375rem; padding-top: 1rem; border-top: 1px solid var(--border); color: var(--muted-foreground) }
+.suspect { display: grid; grid-template-columns: 1fr auto; gap: .375rem 1rem }
+.suspect strong { font-weight: 550 }
+.bar { grid-column: 1 / -1; height: .375rem; border-radius: 1rem; background: var(--accent) }
+.bar > div { height: 100%; border-radius: inherit; background: var(--chart-1) }
+@media (prefers-reduced-motion: no-preference) { .bar > div { transition: width .4s } }

@@ -18,6 +18,7 @@ test "each route keeps users apart" with scenarios {
   access_test.run(play, set_up_users, [
     :shared("/_calls/account/join"),
     :shared("/_calls/reset/*"),
+    :shared_reply("POST /_calls/cases/machines"),
     :shared_input("POST /_calls/cases/start", "guide_id"),  // A published guide is for everyone.
   ])
 }

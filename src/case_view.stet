@@ -38,6 +38,14 @@ export query one(user: User, db: State, id: Text) -> CaseView {
   }
 }
 
+// What a case has found, in a few words for a list.
+pub fn finding(db: State, case: Case) -> Text {
+  match case.suspects {
+    [only] => "Probably: {db.fault_details(case.guide_id, only.fault_id).name}"
+    else => "{case.suspects.size} suspects left"
+  }
+}
+
 fn offer(case: Case, check: Check) -> Offer {
   Offer {
     asked: Asked(check),

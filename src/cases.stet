@@ -1,12 +1,37 @@
 // What a customer does with her own cases.
 import calls { Seen }
-import server/backend { Tx }
+import unicode
+import server/backend { Tx, User }
 import server/private_rows { Private }
 import ./access
 import ./case_file { Case }
 import ./case_view { Asked }
 import ./diagnosis { Reply }
+import ./knowledge { GuideDetails }
 import ./state { State }
+
+pub data Machine { key guide_id: Text, details: GuideDetails }
+pub data OwnCase { key id: Text, machine: Text, started_at: Moment, finding: Text }
+
+export query machines(_: User, db: State) -> List<Machine> {
+  db.guides.all()
+    .map(row => Machine { guide_id: row.key(), details: row.value().details })
+    .filter(machine => access.is_offered(db, machine.guide_id))
+    .sorted_by(machine => unicode.name_key(machine.details.machine))
+}
+
+export query mine(user: User, db: State) -> List<OwnCase> {
+  ids = db.cases.all_with_key(it => it.customer, user.id).keys()
+  ids.reversed().map(id => {
+    case = access.case_to_read(db, user, id)
+    OwnCase {
+      id,
+      machine: db.machine(case.guide_id),
+      started_at: case.started_at,
+      finding: case_view.finding(db, case),
+    }
+  })
+}
 
 export mutation start(edit db: State, edit tx: Tx, guide_id: Text) -> Text {
   if not access.is_offered(db, guide_id) {

@@ -4,6 +4,7 @@ import calls { CallError }
 import site
 import ./layout { Doorway }
 import ./account_screen
+import ./case_screen
 import ./guide_screen
 import ./guides_screen
 import ./home_screen

@@ -1,0 +1,51 @@
+// The check that's on offer.
+import calls
+import icons { Icon }
+import ../../src/case_view { CaseView, Offer }
+import ../../src/cases
+import ../../src/diagnosis { Reply }
+
+table choice_label(reply: Reply) -> Str {
+  :yes      => "Yes"
+  :no       => "No"
+  :declined => "I'd rather not"
+}
+
+// A reply is final, so it takes a choice and then a press. With one button for each, a double click
+// would answer the next check too.
+pub view CheckCard(case: CaseView, offer: Offer) {
+  live check = offer.asked.details
+  live decision = calls.deciding_on(offer.asked)
+  var chosen: Reply? = none
+
+  <form
+    class="card spotlight"
+    data-never-store=""
+    on.submit={
+      if @chosen is some(reply) { await Server.cases.reply(case.id, @decision.seen, reply) }
+    }
+  >
+    <div class="row eyebrow">
+      <span>"Check {case.tried.size + 1}"</span>
+      <span class="badge end">
+        <Icon name={icons.clock}/>"About {@check.minutes.with_noun("minute", "minutes")}"
+      </span>
+    </div>
+    <h2 id="question" tabindex="-1" autofocus>{@check.question}</h2>
+    if not @check.instructions.is_blank() { <p class="written">{@check.instructions}</p> }
+    <div class="choices" role="radiogroup" aria-labelledby="question">
+      for reply in Reply.all {
+        <label>
+          <input type="radio" name="reply" checked={@chosen == reply} on.change={@chosen = reply}/>
+          {choice_label(reply)}
+        </label>
+      }
+    </div>
+    <div class="row">
+      <small class="muted payoff">
+        "Of {case.suspects.size} suspects, a yes rules out {offer.ruled_out_by_yes} and a no rules out {offer.ruled_out_by_no}."
+      </small>
+      <button class="primary end" disabled={@chosen is none}>"Continue"</button>
+    </div>
+  </form>
+}

@@ -1,0 +1,81 @@
+// These read a case back from its page.
+import test_tabs { BrowserTab, css, open_tab }
+import server/scenarios { becomes_true, wait }
+import ./account { join_by_form, joined }
+import ./cases { case_with, shown }
+import ./lamp { published_lamp }
+import ./main { play }
+import ./sample
+
+pub fn answer(tab: BrowserTab, choice: Str) {
+  tab.click(css("label", text: choice))
+  tab.click("Continue")
+}
+
+test "a customer joins, and sees the suspects shrink as she answers" with scenarios, test_tabs {
+  play(() => {
+    (_, tab) = (published_lamp(), open_tab("/"))
+    join_by_form(tab, "ann")
+    tab.click("Find the fault: Lamp")
+    expect tab.texts(css("#question")) == ["Is it plugged in?"]
+      and tab.is_visible("About 2 minutes")
+    expect tab.is_visible("Of 4 suspects, a yes rules out 1 and a no rules out 3.")
+    expect tab.texts(css(".suspect .number")) == ["25%", "25%", "25%", "25%"]
+
+    answer(tab, "Yes")
+    expect tab.is_visible("Check 2") and tab.is_visible("3 of 4 suspects left")
+    expect tab.is_disabled("Continue")
+    answer(tab, "I'd rather not")
+    answer(tab, "No")
+    expect tab.count(css("#question")) == 0
+    expect tab.texts(css(".suspect strong")) == ["Broken switch"]
+    expect tab.texts(css(".ruled-out li")) == ["Unplugged", "Dead bulb", "Blown fuse"]
+    expect tab.texts(css(".tried .badge")) == ["Yes", "Declined", "No"]
+    expect tab.texts(css(".tried small"))
+      == ["Ruled out: Unplugged", "Ruled out: Dead bulb, Blown fuse"]
+    expect tab.is_visible("About 7 minutes of checks")
+  })
+}
+
+test "the first screen lists published guides, and just her own cases, newest first"
+    with scenarios, test_tabs {
+  play(() => {
+    ann = joined("ann")
+    tab = ann.open_tab("/")
+    expect tab.is_visible("The help desk hasn't published any guides yet.")
+
+    guide = published_lamp()
+    _ = guide.tom.send(Server.sample.add())
+    _ = case_with(ann, guide.id, [:no])
+    _ = case_with(ann, guide.id, [:yes])
+    _ = case_with(joined("bo"), guide.id, [])
+    tab.reload()
+    expect tab.texts(css(".tile h2")) == ["Lamp"]
+    expect tab.texts(css(".finding")) == ["3 suspects left", "Probably: Unplugged"]
+  })
+}
+
+test "an answer is saved once, whatever the network does" with scenarios, test_tabs {
+  play(() => {
+    (guide, ann) = (published_lamp(), joined("ann"))
+    id = case_with(ann, guide.id, [])
+    tab = ann.open_tab("/cases/{id}")
+    tab.set_network(each(:lost_request(1), :lost_reply(1), :repeat(5s)))
+    answer(tab, "Yes")
+    wait(45s)
+    expect shown(ann, id).tried.size == 1
+    expect tab.texts(css("#question")) == ["Does the bulb rattle?"]
+  })
+}
+
+test "a choice isn't carried over to a check that takes its place" with scenarios, test_tabs {
+  play(() => {
+    var guide = published_lamp()
+    ann = joined("ann")
+    tab = ann.open_tab("/cases/{case_with(ann, guide.id, [])}")
+    tab.click(css("label", text: "Yes"))
+    guide.add_check("Is it warm?", 1, [:yes, :yes, :no, :no])
+    expect becomes_true(15s, () => tab.is_visible("Is it warm?"))
+    expect tab.is_disabled("Continue")
+  })
+}
