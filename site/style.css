@@ -51,6 +51,8 @@ hgroup { overflow-wrap: anywhere }
 .spotlight { display: grid; gap: 1rem; max-width: none; padding: clamp(1rem, 3vw, 1.75rem); border-top: 4px solid var(--primary) }
 .spotlight h2 { font-size: 1.5rem; line-height: 1.25; outline: none }
 .eyebrow { color: var(--primary-text); font-weight: 600 }
+.solved { border-top-color: var(--success-mark) }
+.solved .eyebrow { color: var(--success) }
 .written { white-space: pre-line; font-size: 1rem }
 .choices { display: grid; grid-template-columns: repeat(auto-fit, minmax(9.5rem, 1fr)); gap: .625rem }
 .choices label { display: flex; align-items: center; gap: .625rem; width: auto; padding: .875rem 1rem; border: 1px solid var(--input); border-radius: var(--radius); font-size: 1rem; font-weight: 550; cursor: pointer }

@@ -6,6 +6,12 @@ import ./knowledge { Check, CheckDetails }
 // faults that it ruled out, so that editing the guide can't change what the answer meant.
 pub data Step { check_id: Text, asked: CheckDetails, reply: Reply, ruled_out: List<Text> }
 
+// How it's going, in the customer's opinion.
+pub type Progress = checking | needs_help | fixed(fault_id: Text)
+
+// Who ended a case, and when.
+pub data Ending { by: Text, at: Moment }
+
 // The suspects' weights are fixed when the case starts. Otherwise a confirmation in another case
 // could swap the check while the customer is away doing it.
 pub data Case {
@@ -13,6 +19,9 @@ pub data Case {
   started_at: Moment,
   suspects: List<Suspect>,
   steps: List<Step> = [],
+  failed_fixes: List<Text> = [],  // by fault id
+  progress: Progress = :checking,
+  ending: Ending? = none,
 }
 
 pub fn Case.has_tried(self, check_id: Str) -> Bool { @steps.any(step => step.check_id == check_id) }
@@ -24,6 +33,7 @@ pub fn Case.next_check(self, checks: [Check]) -> Check? {
       and (every step in @steps { step.check_id != next.id })
   }
 
+  if @ending is not none or @progress is :fixed(_) { return none }
   diagnosis.next_check(checks, @suspects, @steps.map(step => step.check_id))
 }
 
@@ -33,4 +43,14 @@ pub fn Case.record(edit self, check: Check, reply: Reply) {
     .map(suspect => suspect.fault_id)
   @steps.push(Step { check_id: check.id, asked: check.details, reply, ruled_out })
   @suspects = diagnosis.narrow(@suspects, check, reply)
+}
+
+// The fault stays a suspect, since its fix may have been done wrong. A customer who has run out of
+// fixes goes to the technicians without having to ask.
+pub fn Case.record_failed_fix(edit self, fault_id: Str) {
+  if not @failed_fixes.has(fault_id) { @failed_fixes.push(fault_id) }
+  if @progress is :fixed(other) and other != fault_id { return }
+
+  has_run_out = @suspects.all(suspect => @failed_fixes.has(suspect.fault_id))
+  @progress = if has_run_out or @progress is :needs_help { :needs_help } else { :checking }
 }

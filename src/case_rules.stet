@@ -4,7 +4,9 @@ import ./diagnosis
 import ./knowledge { Check }
 
 pub fn keeps_history(was: Case, now: Case) -> Bool {
-  now.guide_id == was.guide_id and now.steps.starts_with(was.steps)
+  now.guide_id == was.guide_id
+    and now.steps.starts_with(was.steps)
+    and now.failed_fixes.starts_with(was.failed_fixes)
 }
 
 pub fn suspects_only_shrink(was: Case, now: Case) -> Bool {

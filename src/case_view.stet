@@ -1,7 +1,8 @@
 // A case as it's shown to its customer and to technicians.
 import server/backend { User }
 import ./access
-import ./case_file { Case, Step }
+import ./account
+import ./case_file { Case, Ending, Step }
 import ./diagnosis { Reply }
 import ./knowledge { Check, CheckDetails }
 import ./state { State }
@@ -12,15 +13,33 @@ pub data Asked { check_id: Text, details: CheckDetails }
 pub fn Asked.new(check: Check) -> Asked { Asked { check_id: check.id, details: check.details } }
 
 pub data Offer { asked: Asked, ruled_out_by_yes: Int, ruled_out_by_no: Int }
-pub data RankedSuspect { key fault_id: Text, name: Text, fix: Text, percent: Int }
+
+// What the customer has said about a fault's fix.
+pub type FixReport = untried | failed | worked
+
+pub data RankedSuspect {
+  key fault_id: Text,
+  name: Text,
+  fix: Text,
+  percent: Int,
+  report: FixReport,
+}
 
 // `ruled_out` has the faults' names.
 pub data TriedCheck { key check_id: Text, asked: CheckDetails, reply: Reply, ruled_out: List<Text> }
+
+// These are in the order that a technician should attend to them.
+pub type Status = needs_help | fixed | checking | confirmed | closed
+
+// `by` is a name.
+pub data Conclusion { by: Text, at: Moment }
 
 pub data CaseView {
   id: Text,
   machine: Text,
   started_at: Moment,
+  status: Status,
+  conclusion: Conclusion?,
   offer: Offer?,
   suspects: List<RankedSuspect>,
   tried: List<TriedCheck>,
@@ -32,14 +51,33 @@ export query one(user: User, db: State, id: Text) -> CaseView {
     id,
     machine: db.machine(case.guide_id),
     started_at: case.started_at,
+    status: status(case),
+    conclusion: case.ending.map(ending => conclusion(db, ending)),
     offer: case.next_check(db.checks_of(case.guide_id)).map(check => offer(case, check)),
     suspects: ranked_suspects(db, case),
     tried: case.steps.map(step => tried_check(db, case.guide_id, step)),
   }
 }
 
+pub fn status(case: Case) -> Status {
+  if case.ending is not none { return :closed }
+  match case.progress {
+    :checking => :checking
+    :needs_help => :needs_help
+    :fixed(_) => :fixed
+  }
+}
+
+fn conclusion(db: State, ending: Ending) -> Conclusion {
+  Conclusion { by: account.name_of(db, ending.by), at: ending.at }
+}
+
 // What a case has found, in a few words for a list.
 pub fn finding(db: State, case: Case) -> Text {
+  if case.progress is :fixed(fault_id) {
+    return "Probably: {db.fault_details(case.guide_id, fault_id).name}"
+  }
+
   match case.suspects {
     [only] => "Probably: {db.fault_details(case.guide_id, only.fault_id).name}"
     else => "{case.suspects.size} suspects left"
@@ -59,8 +97,19 @@ fn ranked_suspects(db: State, case: Case) -> List<RankedSuspect> {
   case.suspects.sorted_by(suspect => -suspect.weight).map(suspect => {
     fault = db.fault_details(case.guide_id, suspect.fault_id)
     percent = (suspect.weight * 100 + total / 2) / total
-    RankedSuspect { fault_id: suspect.fault_id, name: fault.name, fix: fault.fix, percent }
+    RankedSuspect {
+      fault_id: suspect.fault_id,
+      name: fault.name,
+      fix: fault.fix,
+      percent,
+      report: fix_report(case, suspect.fault_id),
+    }
   })
+}
+
+fn fix_report(case: Case, fault_id: Str) -> FixReport {
+  if case.progress == :fixed(fault_id) { return :worked }
+  if case.failed_fixes.has(fault_id) { :failed } else { :untried }
 }
 
 fn tried_check(db: State, guide_id: Str, step: Step) -> TriedCheck {

@@ -79,3 +79,37 @@ test "a choice isn't carried over to a check that takes its place" with scenario
     expect tab.is_disabled("Continue")
   })
 }
+
+test "fixes are offered in turn, and a case that runs out of them goes to a technician"
+    with scenarios, test_tabs {
+  play(() => {
+    (guide, ann) = (published_lamp(), joined("ann"))
+    tab = ann.open_tab("/cases/{case_with(ann, guide.id, [:yes, :no, :declined])}")
+    expect tab.is_visible("The fix for Blown fuse.")
+    tab.double_click("That didn't help")
+    expect tab.is_visible("The fix for Broken switch.") and tab.is_visible("In progress")
+    tab.click("That fixed it")
+    expect tab.texts(css(".suspect .badge")) == ["Fix didn't help", "Fix worked"]
+    expect tab.is_visible("Fixed, to be confirmed")
+    tab.click("The problem is back")
+    expect tab.is_visible("A technician will take it from here")
+      and tab.is_visible("Needs a technician")
+  })
+}
+
+test "a customer asks for help, goes on checking, tries a hunch and closes her case"
+    with scenarios, test_tabs {
+  play(() => {
+    (guide, ann) = (published_lamp(), joined("ann"))
+    tab = ann.open_tab("/cases/{case_with(ann, guide.id, [])}")
+    tab.click("Ask a technician")
+    answer(tab, "Yes")
+    expect tab.is_visible("Needs a technician") and tab.is_visible("Does the bulb rattle?")
+    tab.click("See the fix for Blown fuse")
+    tab.click("That fixed it")
+    expect tab.texts(css(".spotlight h2")) == ["Blown fuse"]
+    tab.click("Close case")
+    tab.click("Close it")
+    expect tab.has_text(css(".spotlight"), "Closed by ann")
+  })
+}

@@ -4,14 +4,15 @@ import unicode
 import server/backend { Tx, User }
 import server/private_rows { Private }
 import ./access
-import ./case_file { Case }
-import ./case_view { Asked }
+import ./account
+import ./case_file { Case, Ending }
+import ./case_view { Asked, Status }
 import ./diagnosis { Reply }
 import ./knowledge { GuideDetails }
 import ./state { State }
 
 pub data Machine { key guide_id: Text, details: GuideDetails }
-pub data OwnCase { key id: Text, machine: Text, started_at: Moment, finding: Text }
+pub data OwnCase { key id: Text, machine: Text, started_at: Moment, status: Status, finding: Text }
 
 export query machines(_: User, db: State) -> List<Machine> {
   db.guides.all()
@@ -28,6 +29,7 @@ export query mine(user: User, db: State) -> List<OwnCase> {
       id,
       machine: db.machine(case.guide_id),
       started_at: case.started_at,
+      status: case_view.status(case),
       finding: case_view.finding(db, case),
     }
   })
@@ -48,10 +50,51 @@ const moved_on = "That's no longer the next check, so your reply wasn't saved."
 
 // Only the check that's on offer can be replied to, and only as the customer read it.
 export mutation reply(edit db: State, edit tx: Tx, id: Text, seen: Seen<Asked>, answer: Reply) {
-  var case = access.own_case(db, tx, id)
+  var case = open_case(db, tx, id)
   check = db.checks.get((case.guide_id, seen.value.check_id)) else fail calls.invalid(moved_on)
   seen.check_unchanged(Asked(check), moved_on)
   if case.next_check(db.checks_of(case.guide_id)) != check { fail calls.invalid(moved_on) }
   case.record(check, answer)
   db.cases.put(id, Private(tx.user_id, case))
+}
+
+export mutation report_fix(
+  edit db: State,
+  edit tx: Tx,
+  id: Text,
+  fault_id: Text,
+  has_worked: Bool,
+) {
+  var case = open_case(db, tx, id)
+  if not case.suspects.any(suspect => suspect.fault_id == fault_id) {
+    fail calls.invalid("That fault isn't one of the suspects that are left.")
+  }
+
+  if has_worked { case.progress = :fixed(fault_id) } else { case.record_failed_fix(fault_id) }
+  db.cases.put(id, Private(tx.user_id, case))
+}
+
+export mutation ask_for_help(edit db: State, edit tx: Tx, id: Text) {
+  case = open_case(db, tx, id)
+  if case.progress is :fixed(_) {
+    fail calls.invalid("You've already said that this is fixed.")
+  }
+
+  db.cases.put(id, Private(tx.user_id, Case { ..case, progress: :needs_help }))
+}
+
+export mutation close(edit db: State, edit tx: Tx, id: Text) {
+  ending = Ending { by: tx.user_id, at: tx.now }
+  db.cases.put(id, Private(tx.user_id, Case { ..open_case(db, tx, id), ending }))
+}
+
+fn open_case(db: State, tx: Tx, id: Str) -> Case {
+  case = access.own_case(db, tx, id)
+  check_still_open(db, case)
+  case
+}
+
+pub fn check_still_open(db: State, case: Case) {
+  ending = case.ending else return
+  fail calls.invalid("{account.name_of(db, ending.by)} has already closed this case.")
 }

@@ -123,3 +123,25 @@ test "a guide that's unpublished, or has no faults left, takes no new cases" wit
     expect suspect_names(ann, earlier) == ["Unplugged"]
   })
 }
+
+test "the server refuses what the page no longer offers" with scenarios {
+  play(() => {
+    (guide, ann) = (published_lamp(), joined("ann"))
+    out_of_turn = Seen.of(asked(ann, case_with(ann, guide.id, [:yes, :no])))
+    id = case_with(ann, guide.id, [:yes])
+    expect ann.send(Server.cases.reply(id, out_of_turn, :no)) fails e and e.message == moved_on
+    expect ann.send(Server.cases.report_fix(id, guide.fault_ids["Unplugged"], true)) fails e
+      and e.message.contains("isn't one of the suspects")
+
+    replying = Server.cases.reply(id, Seen.of(asked(ann, id)), :no)
+    fixing = Server.cases.report_fix(id, guide.fault_ids["Dead bulb"], true)
+    ann.send(fixing)
+    expect ann.send(replying) fails e and e.message == moved_on
+    expect ann.send(Server.cases.ask_for_help(id)) fails e and e.message.contains("this is fixed")
+
+    ann.send(Server.cases.close(id))
+    for call in [replying, fixing, Server.cases.ask_for_help(id), Server.cases.close(id)] {
+      expect ann.send(call) fails e and e.message == "ann has already closed this case."
+    }
+  })
+}

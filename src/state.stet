@@ -124,6 +124,10 @@ pub State is saved_state.Stored {
       all_case_edits(before, after, (_, was, now) => case_rules.suspects_only_shrink(was, now))
     kept_shrinks = tx.keeps_rule("the list of suspects only shrinks", shrinks)
     proved require kept_shrinks
+
+    stays_ended = all_case_edits(before, after, (_, was, _) => was.ending is none)
+    kept_ended = tx.keeps_rule("a case that has ended never changes again", stays_ended)
+    proved require kept_ended
   }
 }
 

@@ -39,7 +39,10 @@ fn reply_to(edit current: State, check_id: Str, reply: diagnosis.Reply) {
 
 // Returns whether the rules let `user_id` make this edit to the sample.
 fn is_allowed(user_id: Str, role: Int = 0, make_edit: fn(edit State)) -> Bool {
-  before = sample_state()
+  is_allowed_from(sample_state(), user_id, role, make_edit)
+}
+
+fn is_allowed_from(before: State, user_id: Str, role: Int, make_edit: fn(edit State)) -> Bool {
   var after = copy before, tx = saved_state.fake_tx(user_id, Moment.epoch(), role)
   make_edit(edit after)
   saved_state.run_rules(before, after, edit tx)
@@ -93,5 +96,17 @@ test "what was tried is never rewritten or lost" {
 test "the list of suspects only shrinks" {
   expect not is_allowed("ann", current => edit_case(edit current, case => {
     case.suspects = weighing([1, 1, 1, 1])
+  }))
+}
+
+test "a case that has ended never changes again" {
+  var before = sample_state()
+  edit_case(edit before, case => {
+    case.ending = case_file.Ending { by: "ann", at: Moment.epoch() }
+  })
+
+  expect not is_allowed_from(before, "ann", 0, current => reply_to(edit current, "b", :yes))
+  expect not is_allowed_from(before, "ann", 0, current => edit_case(edit current, case => {
+    case.ending = none
   }))
 }

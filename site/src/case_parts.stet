@@ -2,7 +2,8 @@
 import ../../src/case_view { CaseView, RankedSuspect, TriedCheck }
 import ../../src/diagnosis { Reply }
 
-pub view SuspectList(case: CaseView) {
+// `buttons` is drawn with each suspect.
+pub view SuspectList(case: CaseView, buttons: view(RankedSuspect)) {
   live ruled_out = case.tried.flat_map(check => check.ruled_out)
 
   <aside class="stack suspects" aria-label="Suspects">
@@ -13,7 +14,9 @@ pub view SuspectList(case: CaseView) {
       <p>"Likeliest first, going by the cases that technicians have confirmed."</p>
     </hgroup>
     <ol>
-      for suspect in case.suspects { <SuspectRow suspect={suspect}/> }
+      for suspect in case.suspects {
+        <SuspectRow suspect={suspect}>buttons(suspect)</SuspectRow>
+      }
     </ol>
     if not @ruled_out.is_empty() {
       <ul class="ruled-out" aria-label="Ruled out">
@@ -23,9 +26,14 @@ pub view SuspectList(case: CaseView) {
   </aside>
 }
 
-view SuspectRow(suspect: RankedSuspect) {
+view SuspectRow(suspect: RankedSuspect, children: view()) {
   <li class="suspect">
-    <strong>{suspect.name}</strong>
+    <div class="row">
+      <strong>{suspect.name}</strong>
+      if suspect.report is :failed { <span class="badge warning">"Fix didn't help"</span> }
+      if suspect.report is :worked { <span class="badge success">"Fix worked"</span> }
+      children()
+    </div>
     <span class="muted number">
       if suspect.percent == 0 { "<1%" } else { "{suspect.percent}%" }
     </span>

@@ -1,8 +1,13 @@
 // Where a customer works through her case.
+import icons { Icon }
+import widgets/dialog
 import widgets/relative_time { RelativeTime }
-import ../../src/case_view
+import ../../src/case_view { CaseView, RankedSuspect }
+import ../../src/cases
 import ./case_parts { SuspectList, TriedList }
+import ./case_status { ConclusionCard, StatusBadge }
 import ./check_card { CheckCard }
+import ./fix_cards { Fix, FixCard, FixedCard, WaitingCard }
 import ./layout { BackLink, Shell }
 
 view CaseScreen(id: Text) at "/cases/{id}" in Shell {
@@ -12,17 +17,72 @@ view CaseScreen(id: Text) at "/cases/{id}" in Shell {
   <BackLink href="/" label="Your cases"/>
   <header>
     <hgroup>
-      <h1>{@case.machine}</h1>
+      <div class="row"><h1>{@case.machine}</h1><StatusBadge status={@case.status}/></div>
       <p>"Started "<RelativeTime at={@case.started_at} is_past={true}/></p>
     </hgroup>
+    if @case.conclusion is none { <CaseButtons case={@case}/> }
   </header>
   <div class="case">
-    <div class="stack case-now">
-      if @case.offer is some(offer) {
-        <CheckCard key={offer.asked.check_id} case={@case} offer={offer}/>
+    <NextStep case={@case}/>
+    <SuspectList case={@case}>
+      view buttons(suspect) {
+        if @case.conclusion is none { <FixButton case_id={id} suspect={suspect}/> }
       }
-    </div>
-    <SuspectList case={@case}/>
+    </SuspectList>
     <div class="stack case-past"><TriedList tried={@case.tried}/></div>
   </div>
+}
+
+view NextStep(case: CaseView) {
+  if case.conclusion is some(conclusion) {
+    <ConclusionCard conclusion={conclusion}/>
+  } else if case.suspects.first_where(it => it.report is :worked) is some(suspect) {
+    <FixedCard case_id={case.id} suspect={suspect}/>
+  } else if case.offer is some(offer) {
+    <CheckCard key={offer.asked.check_id} case={case} offer={offer}/>
+  } else if case.suspects.first_where(it => it.report is :untried) is some(suspect) {
+    <FixCard key={suspect.fault_id} case={case} suspect={suspect}/>
+  } else {
+    <WaitingCard/>
+  }
+}
+
+view CaseButtons(case: CaseView) {
+  action close() {
+    skip if running
+
+    detail = "Technicians won't look into it, and it can't be reopened."
+    if await dialog.confirm("Close this case?", detail, accept: "Close it", is_destructive: true) {
+      await Server.cases.close(case.id)
+    }
+  }
+
+  <button class="ghost" on.click={close()}>"Close case"</button>
+  if case.status is :checking {
+    <button on.click={await Server.cases.ask_for_help(case.id)}>
+      <Icon name={icons.headset}/>"Ask a technician"
+    </button>
+  }
+}
+
+// A customer who has a hunch needn't finish the checks before she tries a fix.
+view FixButton(case_id: Str, suspect: RankedSuspect) {
+  var is_open = false
+
+  <button class="link end" aria-label="See the fix for {suspect.name}" on.click={@is_open = true}>
+    "See the fix"
+  </button>
+  if @is_open {
+    <dialog.Dialog aria-label="The fix for {suspect.name}" on.close={@is_open = false}>
+      <div class="stack">
+        <div class="row">
+          <h2>{suspect.name}</h2>
+          <button class="ghost icon end" aria-label="Back to the case" on.click={@is_open = false}>
+            <Icon name={icons.x}/>
+          </button>
+        </div>
+        <Fix case_id={case_id} suspect={suspect} on.report={@is_open = false}/>
+      </div>
+    </dialog.Dialog>
+  }
 }

@@ -11,8 +11,7 @@ table choice_label(reply: Reply) -> Str {
   :declined => "I'd rather not"
 }
 
-// A reply is final, so it takes a choice and then a press. With one button for each, a double click
-// would answer the next check too.
+// A reply is final, so it takes a choice and then a press, which leaves room to mend a slip.
 pub view CheckCard(case: CaseView, offer: Offer) {
   live check = offer.asked.details
   live decision = calls.deciding_on(offer.asked)

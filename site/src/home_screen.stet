@@ -3,6 +3,7 @@ import icons { Icon }
 import router
 import widgets/relative_time { RelativeTime }
 import ../../src/cases { Machine, OwnCase }
+import ./case_status { StatusBadge }
 import ./layout { Shell }
 
 view HomeScreen() at "/" in Shell {
@@ -60,5 +61,6 @@ view OwnCaseRow(case: OwnCase) {
         <RelativeTime at={case.started_at} is_past={true}/>
       </small>
     </div>
+    <StatusBadge status={case.status}/>
   </li>
 }

@@ -1,0 +1,59 @@
+// What a customer sees in place of a check, once there's a fix to try or the case has an outcome.
+import ../../src/case_view { CaseView, RankedSuspect }
+import ../../src/cases
+
+pub view FixCard(case: CaseView, suspect: RankedSuspect) {
+  <div class="card spotlight">
+    <p class="eyebrow">
+      if case.suspects.size == 1 {
+        "Your answers point to"
+      } else {
+        "No checks are left. The next suspect to try is"
+      }
+    </p>
+    <h2 tabindex="-1" autofocus>{suspect.name}</h2>
+    <Fix case_id={case.id} suspect={suspect}/>
+  </div>
+}
+
+pub view Fix(case_id: Str, suspect: RankedSuspect, on.report) {
+  action report(has_worked: Bool) {
+    skip if running
+
+    await Server.cases.report_fix(case_id, suspect.fault_id, has_worked)
+    on.report()
+  }
+
+  <p class="written">
+    if suspect.fix.is_blank() {
+      "The guide has no fix for this, so you may want to ask a technician."
+    } else {
+      {suspect.fix}
+    }
+  </p>
+  <div class="row">
+    <button class="primary" on.click={report(true)}>"That fixed it"</button>
+    <button on.click={report(false)}>"That didn't help"</button>
+  </div>
+}
+
+pub view WaitingCard() {
+  <div class="card spotlight">
+    <p class="eyebrow">"Over to us"</p>
+    <h2>"A technician will take it from here"</h2>
+    <p class="written">"They can see everything you've tried, so you won't have to repeat it."</p>
+  </div>
+}
+
+pub view FixedCard(case_id: Str, suspect: RankedSuspect) {
+  <div class="card spotlight solved">
+    <p class="eyebrow">"You fixed it"</p>
+    <h2>{suspect.name}</h2>
+    <p class="written">"Once a technician confirms this, it will help the next customer too."</p>
+    <div>
+      <button on.click={await Server.cases.report_fix(case_id, suspect.fault_id, false)}>
+        "The problem is back"
+      </button>
+    </div>
+  </div>
+}
