@@ -58,3 +58,9 @@ pub fn own_case(db: State, tx: Tx, id: Str) -> Case {
   stored = db.cases.get(id) else fail calls.not_found(no_such_case)
   stored.read(private_rows.read_as(tx.user_id)) else fail calls.not_found(no_such_case)
 }
+
+pub fn owner_and_case(db: State, staff: Staff, id: Str) -> (Text, Case) {
+  stored = db.cases.get(id) else fail calls.not_found(no_such_case)
+  case = visible(User.of_staff(staff), stored) else fail calls.not_found(no_such_case)
+  (stored.owner, case)
+}

@@ -9,8 +9,8 @@ pub data Step { check_id: Text, asked: CheckDetails, reply: Reply, ruled_out: Li
 // How it's going, in the customer's opinion.
 pub type Progress = checking | needs_help | fixed(fault_id: Text)
 
-// Who ended a case, and when.
-pub data Ending { by: Text, at: Moment }
+// Who ended a case, and when. It has a fault if a technician confirmed one.
+pub data Ending { by: Text, at: Moment, fault_id: Text? = none }
 
 // The suspects' weights are fixed when the case starts. Otherwise a confirmation in another case
 // could swap the check while the customer is away doing it.
@@ -23,6 +23,8 @@ pub data Case {
   progress: Progress = :checking,
   ending: Ending? = none,
 }
+
+pub fn Case.confirmed_fault(self) -> Text? { @ending?.fault_id }
 
 pub fn Case.has_tried(self, check_id: Str) -> Bool { @steps.any(step => step.check_id == check_id) }
 

@@ -2,9 +2,9 @@
 import server/backend { User }
 import ./access
 import ./account
-import ./case_file { Case, Ending, Step }
+import ./case_file { Case, Ending, Progress, Step }
 import ./diagnosis { Reply }
-import ./knowledge { Check, CheckDetails }
+import ./knowledge { Check, CheckDetails, FaultDetails }
 import ./state { State }
 
 // The check that a customer is replying to.
@@ -32,13 +32,26 @@ pub data TriedCheck { key check_id: Text, asked: CheckDetails, reply: Reply, rul
 pub type Status = needs_help | fixed | checking | confirmed | closed
 
 // `by` is a name.
-pub data Conclusion { by: Text, at: Moment }
+pub data Conclusion { by: Text, at: Moment, fault: FaultDetails? }
+
+// How far a case had got when a technician decided on it.
+pub data Standing { case_id: Text, checks_tried: Int, fixes_failed: Int, progress: Progress }
+
+pub fn Standing.new(case_id: Str, case: Case) -> Standing {
+  Standing {
+    case_id,
+    checks_tried: case.steps.size,
+    fixes_failed: case.failed_fixes.size,
+    progress: case.progress,
+  }
+}
 
 pub data CaseView {
   id: Text,
   machine: Text,
   started_at: Moment,
   status: Status,
+  standing: Standing,
   conclusion: Conclusion?,
   offer: Offer?,
   suspects: List<RankedSuspect>,
@@ -52,7 +65,8 @@ export query one(user: User, db: State, id: Text) -> CaseView {
     machine: db.machine(case.guide_id),
     started_at: case.started_at,
     status: status(case),
-    conclusion: case.ending.map(ending => conclusion(db, ending)),
+    standing: Standing(id, case),
+    conclusion: case.ending.map(ending => conclusion(db, case.guide_id, ending)),
     offer: case.next_check(db.checks_of(case.guide_id)).map(check => offer(case, check)),
     suspects: ranked_suspects(db, case),
     tried: case.steps.map(step => tried_check(db, case.guide_id, step)),
@@ -60,6 +74,7 @@ export query one(user: User, db: State, id: Text) -> CaseView {
 }
 
 pub fn status(case: Case) -> Status {
+  if case.confirmed_fault() is not none { return :confirmed }
   if case.ending is not none { return :closed }
   match case.progress {
     :checking => :checking
@@ -68,12 +83,14 @@ pub fn status(case: Case) -> Status {
   }
 }
 
-fn conclusion(db: State, ending: Ending) -> Conclusion {
-  Conclusion { by: account.name_of(db, ending.by), at: ending.at }
+fn conclusion(db: State, guide_id: Str, ending: Ending) -> Conclusion {
+  fault = ending.fault_id.map(id => db.fault_details(guide_id, id))
+  Conclusion { by: account.name_of(db, ending.by), at: ending.at, fault }
 }
 
 // What a case has found, in a few words for a list.
 pub fn finding(db: State, case: Case) -> Text {
+  if case.confirmed_fault() is some(id) { return db.fault_details(case.guide_id, id).name }
   if case.progress is :fixed(fault_id) {
     return "Probably: {db.fault_details(case.guide_id, fault_id).name}"
   }

@@ -96,5 +96,8 @@ fn open_case(db: State, tx: Tx, id: Str) -> Case {
 
 pub fn check_still_open(db: State, case: Case) {
   ending = case.ending else return
-  fail calls.invalid("{account.name_of(db, ending.by)} has already closed this case.")
+  name = account.name_of(db, ending.by)
+  fault_id = ending.fault_id else fail calls.invalid("{name} has already closed this case.")
+  fault = db.fault_details(case.guide_id, fault_id)
+  fail calls.invalid("{name} has already confirmed this case as “{fault.name}”.")
 }

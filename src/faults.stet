@@ -7,7 +7,7 @@ import ./access
 import ./knowledge { Fault, FaultDetails }
 import ./state { State }
 
-pub data ListedFault { key id: Text, details: FaultDetails, is_retired: Bool }
+pub data ListedFault { key id: Text, details: FaultDetails, is_retired: Bool, times_confirmed: Int }
 
 pub ListedFault is fields.Fields
 
@@ -16,6 +16,7 @@ export query list(_: Staff, db: State, guide_id: Text) -> List<ListedFault> {
     id: fault.id,
     details: fault.details,
     is_retired: fault.is_retired,
+    times_confirmed: db.times_confirmed(fault.id),
   })
 }
 

@@ -28,12 +28,12 @@ test "a technician is told of current faults that no check tells apart" with sce
     guide.tom.send(Server.checks.set_outcome(cell, :either))
     tab = guide.tom.open_tab("/guides/{guide.id}")
     expect tab.texts(css(".alert li")) == ["Blown fuse and Broken switch"]
-    expect tab.texts(css(".stats dd")) == ["4", "4", "Is it plugged in?"]
+    expect tab.texts(css(".stats dd")) == ["4", "4", "0", "Is it plugged in?"]
 
     tab.click("Actions for Blown fuse")
     tab.click("Retire")
     expect tab.count(css(".alert")) == 0
-    expect tab.texts(css(".stats dd")) == ["3", "4", "Is it plugged in?"]
+    expect tab.texts(css(".stats dd")) == ["3", "4", "0", "Is it plugged in?"]
   })
 }
 

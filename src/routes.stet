@@ -6,6 +6,7 @@ import ./account_mail
 import ./case_view
 import ./cases
 import ./checks
+import ./desk
 import ./faults
 import ./guides
 import ./people
@@ -27,6 +28,7 @@ pub fn add(edit router: backend.Router) {
   case_view.add_routes(edit router)
   cases.add_routes(edit router)
   checks.add_routes(edit router)
+  desk.add_routes(edit router)
   faults.add_routes(edit router)
   guides.add_routes(edit router)
   people.add_routes(edit router)

@@ -14,10 +14,15 @@ import ./roles { Role }
 pub type UserName = Text
   where not it.is_blank() and it.char_count() <= 100, "Enter a name of up to 100 characters."
 
-pub data CaseIndexes { customer: store.Index<Text> }
+pub data CaseIndexes { customer: store.Index<Text>, confirmed_fault: store.Index<Text> }
 
 pub CaseIndexes is store.Indexes<Text, Private<Case>> {
-  fn add_keys(edit self, _id: Text, stored: Private<Case>) { @customer.add(stored.owner) }
+  fn add_keys(edit self, _id: Text, stored: Private<Case>) {
+    @customer.add(stored.owner)
+    if stored.read_for_index(@confirmed_fault).confirmed_fault() is some(fault_id) {
+      @confirmed_fault.add(fault_id)
+    }
+  }
 }
 
 pub type State {
@@ -49,9 +54,15 @@ pub fn State.current_faults(self, guide_id: Str) -> List<Fault> {
   @faults_of(guide_id).filter(fault => not fault.is_retired)
 }
 
+// This counts the cases themselves. There's no counter that a case could add to twice.
+pub fn State.times_confirmed(self, fault_id: Str) -> Int {
+  @cases.count_by(it => it.confirmed_fault, fault_id)
+}
+
 // The suspects that a new case would start with.
 pub fn State.first_suspects(self, guide_id: Str) -> List<Suspect> {
-  @current_faults(guide_id).map(fault => Suspect { fault_id: fault.id, weight: 1 })
+  @current_faults(guide_id)
+    .map(fault => Suspect { fault_id: fault.id, weight: @times_confirmed(fault.id) + 1 })
 }
 
 pub fn State.checks_of(self, guide_id: Str) -> List<Check> {
@@ -81,14 +92,12 @@ pub State is saved_state.Stored {
   fn rules(before: State, after: State, edit tx: saved_state.Tx) {
     // A new table won't compile until it's listed here. Give it a rule, or write `name: _`.
     State { names, guides, faults, checks, cases } = after
+    is_technician = tx.role >= Role.technician.rank()
 
     only_own_name = names.all_changes(before.names, (member_id, _, _) => member_id == tx.user_id)
-    tx.guard_rule(
-      "only staff can set someone else's name",
-      only_own_name or tx.role >= Role.technician.rank(),
-    )
+    tx.guard_rule("only staff can set someone else's name", only_own_name or is_technician)
 
-    only_technicians_write = tx.role >= Role.technician.rank()
+    only_technicians_write = is_technician
       or (guides.all_changes(before.guides, (_, _, _) => false)
         and faults.all_changes(before.faults, (_, _, _) => false)
         and checks.all_changes(before.checks, (_, _, _) => false))
@@ -108,7 +117,10 @@ pub State is saved_state.Stored {
     proved require kept_history
 
     only_own = cases.all_new_values(before.cases, row => row.owner, owner => owner == tx.user_id)
-      and all_case_edits(before, after, (owner, _, _) => owner == tx.user_id)
+      and all_case_edits(before, after, (owner, was, now) => {
+        owner == tx.user_id or (is_technician and now == Case { ..was, ending: now.ending })
+      })
+
     kept_only_own = tx.keeps_rule("only its customer works through a case", only_own)
     proved require kept_only_own
 
@@ -128,6 +140,15 @@ pub State is saved_state.Stored {
     stays_ended = all_case_edits(before, after, (_, was, _) => was.ending is none)
     kept_ended = tx.keeps_rule("a case that has ended never changes again", stays_ended)
     proved require kept_ended
+
+    is_sound = all_case_edits(before, after, (_, _, now) => {
+      fault_id = now.confirmed_fault() else return true
+      is_technician and faults.has((now.guide_id, fault_id))
+    })
+
+    kept_sound =
+      tx.keeps_rule("only a technician confirms a fault, from the case's guide", is_sound)
+    proved require kept_sound
   }
 }
 

@@ -110,3 +110,26 @@ test "a case that has ended never changes again" {
     case.ending = none
   }))
 }
+
+fn confirm(edit current: State, fault_id: Str, by: Str = "tom") {
+  ending = case_file.Ending { by, at: Moment.epoch(), fault_id }
+  edit_case(edit current, case => { case.ending = ending })
+}
+
+test "only a technician confirms a fault, from the case's guide" {
+  expect is_allowed("tom", technician, current => confirm(edit current, "1"))
+  expect not is_allowed("ann", current => confirm(edit current, "1"))
+  expect not is_allowed("tom", technician, current => confirm(edit current, "9"))
+}
+
+test "each confirmed case counts exactly once" {
+  var before = sample_state()
+  confirm(edit before, "1")
+  expect before.times_confirmed("1") == 1 and before.times_confirmed("2") == 0
+  expect not is_allowed_from(
+    before,
+    "una",
+    technician,
+    current => confirm(edit current, each("1", "2"), by: "una"),
+  )
+}

@@ -22,10 +22,17 @@ pub view StatusBadge(status: Status) {
 }
 
 pub view ConclusionCard(conclusion: Conclusion) {
-  <div class="card spotlight">
+  live verb = if conclusion.fault is none { "Closed" } else { "Confirmed" }
+
+  <div class="card spotlight" class.solved={conclusion.fault is not none}>
     <p class="eyebrow">
-      "Closed by {conclusion.by}, "<RelativeTime at={conclusion.at} is_past={true}/>
+      "{@verb} by {conclusion.by}, "<RelativeTime at={conclusion.at} is_past={true}/>
     </p>
-    <h2>"No fault was confirmed"</h2>
+    if conclusion.fault is some(fault) {
+      <h2>{fault.name}</h2>
+      <p class="written">{fault.fix}</p>
+    } else {
+      <h2>"No fault was confirmed"</h2>
+    }
   </div>
 }

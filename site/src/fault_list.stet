@@ -10,6 +10,7 @@ import ./layout { Field, FormButtons, LongField }
 pub view FaultList(guide_id: Str, listed: List<ListedFault>) {
   live columns = [
     data_table.column("details.name", "Fault", cell_class: "wrap"),
+    data_table.column("times_confirmed", "Confirmed cases", width: 160),
     data_table.actions_column("Actions"),
   ]
   live table = data_table.table(listed, fault => fault.id, @columns, is_paged: false)

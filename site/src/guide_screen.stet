@@ -30,6 +30,7 @@ view GuideScreen(id: Text, edit tab: Tab = :faults) at "/guides/{id}" in Shell {
   <dl class="stats">
     <div><dt>"Faults"</dt><dd>"{@faults.count(fault => not fault.is_retired)}"</dd></div>
     <div><dt>"Checks"</dt><dd>"{@checks.size}"</dd></div>
+    <div><dt>"Confirmed cases"</dt><dd>"{@faults.sum(fault => fault.times_confirmed)}"</dd></div>
     <div class="wordy">
       <dt>"A new case starts with"</dt><dd>{@review.first_question else "No check yet"}</dd>
     </div>
