@@ -58,7 +58,7 @@ fn set_up_users(name: Str) -> Customer {
     staff: [copy admin, copy clerk],  // They may see every user's data.
     staff_only: [
       "/_calls/people/*", "/_calls/guides/*", "/_calls/faults/*", "/_calls/checks/*",
-      "/_calls/publishing/*", "/_calls/sample/*", "/_calls/desk/*",
+      "/_calls/publishing/*", "/_calls/sample/*", "/_calls/desk/*", "/_calls/queue/*",
     ],
     refused: [(signed_out, "/_calls/account/my_name"), (clerk, only_for_admins)],
     leavers: [(leaver, admin.new_call(Server.people.set_disabled(leaver_id, true)))],

@@ -26,6 +26,10 @@ pub data Case {
 
 pub fn Case.confirmed_fault(self) -> Text? { @ending?.fault_id }
 
+pub fn Case.is_suspected(self, fault_id: Str) -> Bool {
+  @suspects.any(suspect => suspect.fault_id == fault_id)
+}
+
 pub fn Case.has_tried(self, check_id: Str) -> Bool { @steps.any(step => step.check_id == check_id) }
 
 pub fn Case.next_check(self, checks: [Check]) -> Check? {

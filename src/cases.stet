@@ -66,7 +66,7 @@ export mutation report_fix(
   has_worked: Bool,
 ) {
   var case = open_case(db, tx, id)
-  if not case.suspects.any(suspect => suspect.fault_id == fault_id) {
+  if not case.is_suspected(fault_id) {
     fail calls.invalid("That fault isn't one of the suspects that are left.")
   }
 

@@ -3,10 +3,29 @@ import calls { Seen }
 import server/backend { Staff, Tx }
 import server/private_rows { Private }
 import ./access
+import ./account
 import ./case_file { Case, Ending }
 import ./case_view { Standing }
 import ./cases
 import ./state { State }
+
+// A fault that could be confirmed. `ruled_out_by` is a question.
+pub data Choice { key fault_id: Text, name: Text, is_suspect: Bool, ruled_out_by: Text? }
+
+// What a technician is shown of a case, beyond what its customer is.
+pub data Briefing { customer: Text, guide_id: Text, choices: List<Choice> }
+
+export query briefing(staff: Staff, db: State, id: Text) -> Briefing {
+  (owner, case) = access.owner_and_case(db, staff, id)
+  choices = db.faults_of(case.guide_id).map(fault => Choice {
+    fault_id: fault.id,
+    name: fault.details.name,
+    is_suspect: case.is_suspected(fault.id),
+    ruled_out_by: case.steps.first_where(step => step.ruled_out.has(fault.id))?.asked.question,
+  })
+
+  Briefing { customer: account.name_of(db, owner), guide_id: case.guide_id, choices }
+}
 
 // The real fault may be any in the guide, even one that an answer ruled out or that was added
 // later.

@@ -1,6 +1,6 @@
 import tasks
 import test_tabs { css }
-import server/scenarios { TestClient }
+import server/scenarios { TestClient, becomes_true }
 import ./account { joined }
 import ./cases { asked, case_with, shown }
 import ./faults
@@ -104,5 +104,58 @@ test "confirmed faults rank higher for later customers, and earlier ones aren't 
     office = guide.tom.open_tab("/guides/{guide.id}")
     expect office.texts(css("td:nth-child(2)")) == ["0", "3", "0", "0"]
     expect office.texts(css(".stats dd")) == ["4", "4", "3", "Does the bulb rattle?"]
+  })
+}
+
+// ## Through the page
+
+test "a technician sees all that was tried, and confirms a fault that was ruled out"
+    with scenarios, test_tabs {
+  play(() => {
+    (guide, ann) = (published_lamp(), joined("ann"))
+    id = case_with(ann, guide.id, [:declined, :yes])
+    ann.send(Server.cases.report_fix(id, guide.fault_ids["Dead bulb"], false))
+    (home, office) = (ann.open_tab("/cases/{id}"), guide.tom.open_tab("/desk/{id}"))
+    expect office.texts(css(".tried li span"))
+      == ["Is it plugged in?", "Declined", "Does the bulb rattle?", "Yes"]
+    expect office.is_visible("Fix didn't help") and office.is_disabled("Confirm fault")
+    expect office.count(css(`optgroup[label="Still suspected"] option`)) == 1
+
+    office.type("Real fault", "Blown fuse")
+    expect office.has_text(css(".alert"), "“Does the bulb rattle?” ruled this out")
+    office.click("Confirm fault")
+    office.click("Yes, confirm it")
+    expect counts(guide) == [0, 0, 1, 0]
+    expect becomes_true(15s, () => home.is_visible("The fix for Blown fuse."))
+    expect home.has_text(css(".spotlight"), "Confirmed by tom")
+    home.click("Your cases")
+    expect home.texts(css(".finding, .case-status")) == ["Blown fuse", "Confirmed"]
+  })
+}
+
+test "the slower of two technicians is told who confirmed the case" with scenarios, test_tabs {
+  play(() => {
+    guide = published_lamp()
+    id = case_with(joined("ann"), guide.id, [])
+    slow = invited("una", :technician).0.open_tab("/desk/{id}")
+    slow.type("Real fault", "Blown fuse")
+    slow.click("Confirm fault")
+    slow.set_network(:late_request(2s))
+    slow.click("Yes, confirm it")
+    guide.tom.send(confirming(guide, id, "Dead bulb"))
+    expect becomes_true(15s, () => slow.screen().contains("tom has already confirmed this case"))
+    expect counts(guide) == [0, 1, 0, 0]
+  })
+}
+
+test "a technician closes a case that was abandoned long ago" with scenarios, test_tabs {
+  play(() => {
+    guide = published_lamp()
+    id = case_with(joined("ann"), guide.id, [:yes])
+    scenarios.wait(48h)
+    office = account.signed_in("tom").open_tab("/desk/{id}")
+    office.click("Close without a fault")
+    office.click("Close it")
+    expect office.is_visible("No fault was confirmed") and counts(guide) == [0, 0, 0, 0]
   })
 }

@@ -11,6 +11,7 @@ import ./faults
 import ./guides
 import ./people
 import ./publishing
+import ./queue
 import ./reset
 import ./sample
 import ./state { database }
@@ -33,6 +34,7 @@ pub fn add(edit router: backend.Router) {
   guides.add_routes(edit router)
   people.add_routes(edit router)
   publishing.add_routes(edit router)
+  queue.add_routes(edit router)
   reset.add_routes(edit router)
   sample.add_routes(edit router)
   backend.add_sign_out(edit router, database)

@@ -14,14 +14,19 @@ import ./roles { Role }
 pub type UserName = Text
   where not it.is_blank() and it.char_count() <= 100, "Enter a name of up to 100 characters."
 
-pub data CaseIndexes { customer: store.Index<Text>, confirmed_fault: store.Index<Text> }
+pub data CaseIndexes {
+  customer: store.Index<Text>,
+  unsolved: store.Index<Text>,  // by customer
+  ended_at: store.Index<Moment>,
+  confirmed_fault: store.Index<Text>,
+}
 
 pub CaseIndexes is store.Indexes<Text, Private<Case>> {
   fn add_keys(edit self, _id: Text, stored: Private<Case>) {
     @customer.add(stored.owner)
-    if stored.read_for_index(@confirmed_fault).confirmed_fault() is some(fault_id) {
-      @confirmed_fault.add(fault_id)
-    }
+    ending = stored.read_for_index(@ended_at).ending else return @unsolved.add(stored.owner)
+    @ended_at.add(ending.at)
+    if ending.fault_id is some(fault_id) { @confirmed_fault.add(fault_id) }
   }
 }
 

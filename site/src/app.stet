@@ -5,10 +5,12 @@ import site
 import ./layout { Doorway }
 import ./account_screen
 import ./case_screen
+import ./desk_screen
 import ./guide_screen
 import ./guides_screen
 import ./home_screen
 import ./people_screen
+import ./queue_screen
 import ./reset_screens
 import ./sign_in { SignInForm }
 

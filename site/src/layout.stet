@@ -6,6 +6,7 @@ import widgets/dialog
 import widgets/menus
 import widgets/toasts
 import ../../src/account
+import ../../src/queue
 import ./sign_in { SignInAgain }
 
 // Goes around every screen.
@@ -36,27 +37,40 @@ pub view Doorway(children: view()) in Layout {
 pub view Shell(children: view()) in Layout {
   live name = await Server.account.my_name()
   live is_technician = await Server.account.is_technician()
-  live section = router.segments().first() else ""
 
   task live { await Server.follow_changes() }
 
   <div class="shell">
     <header>
       <Brand/>
-      if @is_technician {
-        <nav>
-          <a href="/guides" aria-current={if @section == "guides" { "page" }}>
-            <Icon name={icons.book_open}/>"Guides"
-          </a>
-          <a href="/people" aria-current={if @section == "people" { "page" }}>
-            <Icon name={icons.users}/>"People"
-          </a>
-        </nav>
-      }
+      if @is_technician { <TechnicianNav/> }
       <div class="row end"><AccountMenu name={@name}/></div>
     </header>
     <main class="flow">children()</main>
   </div>
+}
+
+view TechnicianNav() {
+  live waiting = Server.queue.waiting_count()
+  live section = router.segments().first() else "cases"
+
+  <nav>
+    <a href="/desk" aria-current={if @section == "desk" { "page" }}>
+      <Icon name={icons.inbox}/>"Desk"
+      if @waiting is some(count) and count > 0 {
+        <span class="badge warning" title="Cases waiting for a technician">"{count}"</span>
+      }
+    </a>
+    <a href="/guides" aria-current={if @section == "guides" { "page" }}>
+      <Icon name={icons.book_open}/>"Guides"
+    </a>
+    <a href="/" aria-current={if @section == "cases" { "page" }}>
+      <Icon name={icons.wrench}/>"Troubleshoot"
+    </a>
+    <a href="/people" aria-current={if @section == "people" { "page" }}>
+      <Icon name={icons.users}/>"People"
+    </a>
+  </nav>
 }
 
 view Brand() {
