@@ -67,3 +67,9 @@ hgroup { overflow-wrap: anywhere }
 .bar { grid-column: 1 / -1; height: .375rem; border-radius: 1rem; background: var(--accent) }
 .bar > div { height: 100%; border-radius: inherit; background: var(--chart-1) }
 @media (prefers-reduced-motion: no-preference) { .bar > div { transition: width .4s } }
+
+/* Messages */
+.message { display: grid; grid-template-columns: auto 1fr; gap: .75rem; padding-block: .25rem }
+.message p { white-space: pre-line }
+.composer { display: grid; grid-template-columns: 1fr auto; align-items: end; gap: .5rem; max-width: none }
+.composer textarea { display: block; width: 100%; max-width: none }

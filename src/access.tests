@@ -1,12 +1,13 @@
-import calls { Edit }
+import calls { Edit, Seen }
 import server/access_test { Customer }
 import server/scenarios { TestClient, anonymous }
 import server/two_worlds
 import ./account { joined, signed_in }
-import ./cases { case_with }
+import ./cases { asked, case_with }
 import ./guides
 import ./knowledge { GuideDetails }
 import ./main { play }
+import ./messages
 import ./people { invited }
 import ./publishing
 import ./sample
@@ -24,8 +25,7 @@ test "each route keeps users apart" with scenarios {
 }
 
 // The test above lets a `:shared` route send anything. This one plays a scene twice, changing only
-// a secret, and fails if any route then sends an outsider something different. Copy it for each
-// thing that your app hides, such as a private title or a bid.
+// a secret, and fails if any route then sends an outsider something different.
 test "only staff can tell what a member's email address is" with scenarios {
   set_time_limit(5m)
   two_worlds.run(play, worlds => {
@@ -35,6 +35,27 @@ test "only staff can tell what a member's email address is" with scenarios {
       outsiders: [bo, anonymous()],
       () => admin.post_call(Server.people.invite("Ann", "ann@example.com", :customer)),
       () => admin.post_call(Server.people.invite("Ann", "amy@example.com", :customer)),
+    )
+  })
+}
+
+test "another customer can't tell what Ann answered or wrote" with scenarios {
+  set_time_limit(5m)
+  two_worlds.run(play, worlds => {
+    (guide_id, ann, bo) = (published_sample(signed_in("admin")), joined("ann"), joined("bo"))
+    (id, _) = (case_with(ann, guide_id, []), case_with(bo, guide_id, []))
+    seen = Seen.of(asked(ann, id))
+    _ = worlds.secretly_either(
+      owner: ann,
+      outsiders: [bo, anonymous()],
+      () => {
+        ann.send(Server.cases.reply(id, seen, :yes))
+        ann.post_call(Server.messages.send_to_desk(id, "I spilled tea on it."))
+      },
+      () => {
+        ann.send(Server.cases.reply(id, seen, :no))
+        ann.post_call(Server.messages.send_to_desk(id, "I dropped it."))
+      },
     )
   })
 }
@@ -52,13 +73,15 @@ fn set_up_users(name: Str) -> Customer {
   expect signed_out.post("/_calls/sign_out", "").status() == 204
   ((clerk, _), (leaver, leaver_id)) =
     (invited("clerk-{name}", :technician), invited("left-{name}", :technician))
-  _ = case_with(user, published_sample(admin), [:no])
+  case_id = case_with(user, published_sample(admin), [:no])
+  user.send(Server.messages.send_to_desk(case_id, "This is {name}'s printer."))
   Customer {
     people: [user],
     staff: [copy admin, copy clerk],  // They may see every user's data.
     staff_only: [
       "/_calls/people/*", "/_calls/guides/*", "/_calls/faults/*", "/_calls/checks/*",
       "/_calls/publishing/*", "/_calls/sample/*", "/_calls/desk/*", "/_calls/queue/*",
+      "/_calls/messages/send_to_customer",
     ],
     refused: [(signed_out, "/_calls/account/my_name"), (clerk, only_for_admins)],
     leavers: [(leaver, admin.new_call(Server.people.set_disabled(leaver_id, true)))],

@@ -12,6 +12,11 @@ pub type Progress = checking | needs_help | fixed(fault_id: Text)
 // Who ended a case, and when. It has a fault if a technician confirmed one.
 pub data Ending { by: Text, at: Moment, fault_id: Text? = none }
 
+pub type MessageText = Text
+  where not it.is_blank() and it.char_count() <= 2_000, "Write a message of up to 2,000 characters."
+
+pub data Message { author_id: Text, text: MessageText, sent_at: Moment }
+
 // The suspects' weights are fixed when the case starts. Otherwise a confirmation in another case
 // could swap the check while the customer is away doing it.
 pub data Case {

@@ -17,7 +17,7 @@ import ./people
 import ./routes
 import ./state { database }
 
-// Only these functions can look inside a saved case. This doesn't cover a copy that one returns.
+// Only these functions can look inside a saved case or message. This doesn't cover a copy of one.
 claim never uses private_rows.read_as except [access.visible, access.own_case, state.State.rules]
 
 fn main() {

@@ -1,6 +1,6 @@
 // The technicians' lists of cases.
 import fields
-import server/backend { Staff }
+import server/backend { Staff, User }
 import ./access
 import ./account
 import ./case_view { Status }
@@ -14,6 +14,7 @@ pub data QueuedCase {
   finding: Text,
   checks_tried: Int,
   started_at: Moment,
+  is_unanswered: Bool,
 }
 
 pub QueuedCase is fields.Fields
@@ -46,5 +47,11 @@ fn queued(db: State, staff: Staff, id: Str) -> QueuedCase {
     finding: case_view.finding(db, case),
     checks_tried: case.steps.size,
     started_at: case.started_at,
+    is_unanswered: last_author(db, staff, id) == owner,
   }
+}
+
+fn last_author(db: State, staff: Staff, case_id: Str) -> Text? {
+  latest = db.messages.all().under(case_id).reversed().limit(1).values()
+  access.visible(User.of_staff(staff), try latest.first())?.author_id
 }

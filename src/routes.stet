@@ -9,6 +9,7 @@ import ./checks
 import ./desk
 import ./faults
 import ./guides
+import ./messages
 import ./people
 import ./publishing
 import ./queue
@@ -32,6 +33,7 @@ pub fn add(edit router: backend.Router) {
   desk.add_routes(edit router)
   faults.add_routes(edit router)
   guides.add_routes(edit router)
+  messages.add_routes(edit router)
   people.add_routes(edit router)
   publishing.add_routes(edit router)
   queue.add_routes(edit router)

@@ -4,7 +4,7 @@ import server/members
 import server/private_rows { Private }
 import server/saved_state
 import server/store
-import ./case_file { Case }
+import ./case_file { Case, Message }
 import ./case_rules
 import ./diagnosis { Suspect }
 import ./knowledge { Check, Fault, FaultDetails, Guide }
@@ -39,6 +39,9 @@ pub type State {
 
   // By id. Each is owned by its customer.
   pub cases: store.Table<Text, Private<Case>, store.InMemory, CaseIndexes> = store.Table(),
+
+  // By case id and id. Each is owned by the case's customer, whoever wrote it.
+  pub messages: store.Table<(Text, Text), Private<Message>> = store.Table(),
 }
 
 pub State is store.Tables
@@ -96,7 +99,7 @@ pub State is saved_state.Stored {
   // nothing is saved. To add a rule, copy one of these, and test it in state.tests.
   fn rules(before: State, after: State, edit tx: saved_state.Tx) {
     // A new table won't compile until it's listed here. Give it a rule, or write `name: _`.
-    State { names, guides, faults, checks, cases } = after
+    State { names, guides, faults, checks, cases, messages } = after
     is_technician = tx.role >= Role.technician.rank()
 
     only_own_name = names.all_changes(before.names, (member_id, _, _) => member_id == tx.user_id)
@@ -154,11 +157,25 @@ pub State is saved_state.Stored {
     kept_sound =
       tx.keeps_rule("only a technician confirms a fault, from the case's guide", is_sound)
     proved require kept_sound
+
+    is_own_message = messages.all_changes(before.messages, ((case_id, _), was, now) => {
+      row = now else return false
+      was is none
+        and opened(row).author_id == tx.user_id
+        and cases.get(case_id)?.owner == row.owner
+        and (row.owner == tx.user_id or is_technician)
+    })
+
+    kept_messages = tx.keeps_rule(
+      "only a case's customer and technicians add messages, as themselves",
+      is_own_message,
+    )
+    proved require kept_messages
   }
 }
 
-// The rules have to look inside every case. This is private, so no query can.
-fn opened(stored: Private<Case>) -> read Case {
+// The rules have to look inside every row. This is private, so no query can.
+fn opened<T>(stored: Private<T>) -> read T {
   stored.read(private_rows.read_as(stored.owner)) else never
 }
 

@@ -133,3 +133,20 @@ test "each confirmed case counts exactly once" {
     current => confirm(edit current, each("1", "2"), by: "una"),
   )
 }
+
+fn add_message(edit current: State, author_id: Str, owner: Str = "ann") {
+  message = Message { author_id, text: "Hello", sent_at: Moment.epoch() }
+  current.messages.put(("case", "1"), Private(owner, message))
+}
+
+test "only a case's customer and technicians add messages, as themselves" {
+  expect is_allowed("ann", current => add_message(edit current, "ann"))
+  expect is_allowed("tom", technician, current => add_message(edit current, "tom"))
+  expect not is_allowed("tom", technician, current => add_message(edit current, "ann"))
+  expect not is_allowed("bo", current => add_message(edit current, "bo", owner: each("ann", "bo")))
+
+  var before = sample_state()
+  add_message(edit before, "tom")
+  expect not is_allowed_from(before, "ann", 0, current => add_message(edit current, "ann"))
+  expect not is_allowed_from(before, "ann", 0, current => current.messages.remove(("case", "1")))
+}

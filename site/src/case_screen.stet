@@ -4,14 +4,17 @@ import widgets/dialog
 import widgets/relative_time { RelativeTime }
 import ../../src/case_view { CaseView, RankedSuspect }
 import ../../src/cases
+import ../../src/messages
 import ./case_parts { SuspectList, TriedList }
 import ./case_status { ConclusionCard, StatusBadge }
 import ./check_card { CheckCard }
+import ./conversation { Conversation }
 import ./fix_cards { Fix, FixCard, FixedCard, WaitingCard }
 import ./layout { BackLink, Shell }
 
 view CaseScreen(id: Text) at "/cases/{id}" in Shell {
   live case = await Server.case_view.one(id)
+  live thread = await Server.messages.list(id)
 
   <title>{@case.machine}</title>
   <BackLink href="/" label="Your cases"/>
@@ -29,7 +32,15 @@ view CaseScreen(id: Text) at "/cases/{id}" in Shell {
         if @case.conclusion is none { <FixButton case_id={id} suspect={suspect}/> }
       }
     </SuspectList>
-    <div class="stack case-past"><TriedList tried={@case.tried}/></div>
+    <div class="stack case-past">
+      <TriedList tried={@case.tried}/>
+      <Conversation
+        case_id={id}
+        thread={@thread}
+        side={:customer}
+        is_open={@case.conclusion is none}
+      />
+    </div>
   </div>
 }
 

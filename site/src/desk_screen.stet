@@ -4,12 +4,15 @@ import widgets/dialog
 import widgets/relative_time { RelativeTime }
 import ../../src/case_view { CaseView }
 import ../../src/desk { Choice }
+import ../../src/messages
 import ./case_parts { SuspectList, TriedList }
 import ./case_status { ConclusionCard, StatusBadge }
+import ./conversation { Conversation }
 import ./layout { BackLink, Shell }
 
 view DeskScreen(id: Text) at "/desk/{id}" in Shell {
   live case = await Server.case_view.one(id)
+  live thread = await Server.messages.list(id)
   live briefing = await Server.desk.briefing(id)
 
   <title>"{@briefing.customer}: {@case.machine}"</title>
@@ -28,7 +31,10 @@ view DeskScreen(id: Text) at "/desk/{id}" in Shell {
       <ConfirmCard case={@case} choices={@briefing.choices}/>
     }
     <SuspectList case={@case}/>
-    <div class="stack case-past"><TriedList tried={@case.tried}/></div>
+    <div class="stack case-past">
+      <TriedList tried={@case.tried}/>
+      <Conversation case_id={id} thread={@thread} side={:desk} is_open={@case.conclusion is none}/>
+    </div>
   </div>
 }
 

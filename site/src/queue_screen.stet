@@ -1,4 +1,5 @@
 // The technicians' list of cases.
+import icons { Icon }
 import extra/data_table { DataTable, FilterOption }
 import widgets/relative_time { RelativeTime }
 import widgets/tabs
@@ -64,7 +65,12 @@ view CaseTable(tab: Tab, rows: List<QueuedCase>?, statuses: List<Status>) {
   <DataTable table={@table} label="{tab.label} cases" empty={tab.empty}>
     view cell(case, field) {
       match field {
-        "customer" => <a class="row-link" href="/desk/{case.id}">{case.customer}</a>
+        "customer" => <span class="row">
+          <a class="row-link" href="/desk/{case.id}">{case.customer}</a>
+          if case.is_unanswered and tab is :unsolved {
+            <span class="badge"><Icon name={icons.message_circle}/>"Unanswered"</span>
+          }
+        </span>
         "status" => <StatusBadge status={case.status}/>
         "started_at" => <RelativeTime at={case.started_at} is_past={true}/>
         else => "{@table.cell_text(case, field)}"

@@ -1,0 +1,48 @@
+import test_tabs { css }
+import server/scenarios { becomes_true }
+import ./account { joined }
+import ./cases { case_with }
+import ./lamp { published_lamp }
+import ./main { play }
+
+test "a customer's message brings a technician, whose reply she sees" with scenarios, test_tabs {
+  play(() => {
+    (guide, ann) = (published_lamp(), joined("ann"))
+    home = ann.open_tab("/cases/{case_with(ann, guide.id, [])}")
+    home.type("Your message", "It smells hot.")
+    home.click("Send")
+    expect home.is_visible("Needs a technician") and home.value("Your message") == ""
+
+    office = guide.tom.open_tab("/desk")
+    expect office.is_visible("Unanswered")
+    office.click("ann")
+    office.type("Your message", "Unplug it now.")
+    office.click("Send")
+    office.click("All cases")
+    expect not office.is_visible("Unanswered")
+
+    expect becomes_true(15s, () => home.is_visible("Unplug it now."))
+    expect home.texts(css(".message strong, .message .badge, .message p"))
+      == ["ann", "It smells hot.", "tom", "Help desk", "Unplug it now."]
+  })
+}
+
+test "a stranger can't read or write messages, and nobody writes once a case has ended"
+    with scenarios {
+  play(() => {
+    (guide, ann, bo) = (published_lamp(), joined("ann"), joined("bo"))
+    id = case_with(ann, guide.id, [])
+    (asking, replying) =
+      (Server.messages.send_to_desk(id, "Help!"), Server.messages.send_to_customer(id, "Hello."))
+    ann.send(asking)
+    expect bo.send(Server.messages.list(id)) fails e and e.kind is :not_found
+    expect bo.send(asking) fails e and e.kind is :not_found
+    expect bo.send(replying) fails e and e.kind is :forbidden
+
+    ann.send(Server.cases.close(id))
+    expect ann.send(asking) fails e and e.message.contains("already closed")
+    expect guide.tom.send(replying) fails e and e.message.contains("already closed")
+    expect ann.send(Server.messages.list(id)).size == 1
+    expect ann.send(Server.messages.list(case_with(ann, guide.id, []))).is_empty()
+  })
+}
