@@ -1,4 +1,5 @@
 // One customer's hunt for one fault.
+import unicode
 import ./diagnosis { Reply, Suspect }
 import ./knowledge { Check, CheckDetails }
 
@@ -45,7 +46,11 @@ pub fn Case.next_check(self, checks: [Check]) -> Check? {
   }
 
   if @ending is not none or @progress is :fixed(_) { return none }
-  diagnosis.next_check(checks, @suspects, @steps.map(step => step.check_id))
+
+  // A check that's deleted and added again has a new id, but is the same one to the customer.
+  asked = @steps.map(step => unicode.name_key(step.asked.question))
+  unasked = checks.filter(check => not asked.has(unicode.name_key(check.details.question)))
+  diagnosis.next_check(unasked, @suspects, @steps.map(step => step.check_id))
 }
 
 pub fn Case.record(edit self, check: Check, reply: Reply) {

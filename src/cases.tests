@@ -145,3 +145,15 @@ test "the server refuses what the page no longer offers" with scenarios {
     }
   })
 }
+
+test "a declined check doesn't return by being deleted and added again" with scenarios {
+  play(() => {
+    var guide = published_lamp()
+    ann = joined("ann")
+    before = shown(ann, case_with(ann, guide.id, [:declined]))
+    plug = before.tried[0]
+    guide.tom.send(Server.checks.delete(guide.id, plug.check_id, Seen.of(plug.asked)))
+    guide.add_check("is it plugged in?", 1, [:no, :yes, :yes, :yes])
+    expect shown(ann, before.id) == before
+  })
+}
