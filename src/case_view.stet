@@ -56,6 +56,7 @@ pub data CaseView {
   offer: Offer?,
   suspects: List<RankedSuspect>,
   tried: List<TriedCheck>,
+  failed_fixes: List<Text>,  // by fault name
 }
 
 export query one(user: User, db: State, id: Text) -> CaseView {
@@ -69,7 +70,8 @@ export query one(user: User, db: State, id: Text) -> CaseView {
     conclusion: case.ending.map(ending => conclusion(db, case.guide_id, ending)),
     offer: case.next_check(db.checks_of(case.guide_id)).map(check => offer(case, check)),
     suspects: ranked_suspects(db, case),
-    tried: case.steps.map(step => tried_check(db, case.guide_id, step)),
+    tried: case.steps.map(step => tried_check(db, case, step)),
+    failed_fixes: case.failed_fixes.map(fault_id => fault_name(db, case, fault_id)),
   }
 }
 
@@ -90,15 +92,16 @@ fn conclusion(db: State, guide_id: Str, ending: Ending) -> Conclusion {
 
 // What a case has found, in a few words for a list.
 pub fn finding(db: State, case: Case) -> Text {
-  if case.confirmed_fault() is some(id) { return db.fault_details(case.guide_id, id).name }
-  if case.progress is :fixed(fault_id) {
-    return "Probably: {db.fault_details(case.guide_id, fault_id).name}"
-  }
+  if case.confirmed_fault() is some(id) { return fault_name(db, case, id) }
+  if case.progress is :fixed(id) { return "Probably: {fault_name(db, case, id)}" }
 
-  match case.suspects {
-    [only] => "Probably: {db.fault_details(case.guide_id, only.fault_id).name}"
-    else => "{case.suspects.size} suspects left"
-  }
+  [only] = case.suspects else return "{case.suspects.size} suspects left"
+  name = fault_name(db, case, only.fault_id)
+  if case.failed_fixes.has(only.fault_id) { "Fix didn't help: {name}" } else { "Probably: {name}" }
+}
+
+fn fault_name(db: State, case: Case, fault_id: Str) -> Text {
+  db.fault_details(case.guide_id, fault_id).name
 }
 
 fn offer(case: Case, check: Check) -> Offer {
@@ -129,11 +132,11 @@ fn fix_report(case: Case, fault_id: Str) -> FixReport {
   if case.failed_fixes.has(fault_id) { :failed } else { :untried }
 }
 
-fn tried_check(db: State, guide_id: Str, step: Step) -> TriedCheck {
+fn tried_check(db: State, case: Case, step: Step) -> TriedCheck {
   TriedCheck {
     check_id: step.check_id,
     asked: step.asked,
     reply: step.reply,
-    ruled_out: step.ruled_out.map(fault_id => Text(db.fault_details(guide_id, fault_id).name)),
+    ruled_out: step.ruled_out.map(fault_id => fault_name(db, case, fault_id)),
   }
 }

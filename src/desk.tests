@@ -115,9 +115,16 @@ test "a technician sees all that was tried, and confirms a fault that was ruled 
     (guide, ann) = (published_lamp(), joined("ann"))
     id = case_with(ann, guide.id, [:declined, :yes])
     ann.send(Server.cases.report_fix(id, guide.fault_ids["Dead bulb"], false))
+    expect ann.send(Server.cases.mine())[0].finding == "Fix didn't help: Dead bulb"
     (home, office) = (ann.open_tab("/cases/{id}"), guide.tom.open_tab("/desk/{id}"))
-    expect office.texts(css(".tried li span"))
-      == ["Is it plugged in?", "Declined", "Does the bulb rattle?", "Yes"]
+    expect office.texts(css(".tried li span")) == [
+      "Is it plugged in?",
+      "Declined",
+      "Does the bulb rattle?",
+      "Yes",
+      "The fix for Dead bulb",
+      "Didn't help",
+    ]
     expect office.is_visible("Fix didn't help") and office.is_disabled("Confirm fault")
     expect office.count(css(`optgroup[label="Still suspected"] option`)) == 1
 
@@ -157,5 +164,16 @@ test "a technician closes a case that was abandoned long ago" with scenarios, te
     office.click("Close without a fault")
     office.click("Close it")
     expect office.is_visible("No fault was confirmed") and counts(guide) == [0, 0, 0, 0]
+  })
+}
+
+test "a fix that didn't help is still listed once its fault is ruled out"
+    with scenarios, test_tabs {
+  play(() => {
+    (guide, ann) = (published_lamp(), joined("ann"))
+    id = case_with(ann, guide.id, [])
+    ann.send(Server.cases.report_fix(id, guide.fault_ids["Dead bulb"], false))
+    ann.send(Server.cases.reply(id, Seen.of(asked(ann, id)), :no))
+    expect guide.tom.open_tab("/desk/{id}").is_visible("The fix for Dead bulb")
   })
 }

@@ -47,28 +47,38 @@ table reply_label(reply: Reply) -> Str {
   :declined => "Declined"
 }
 
-pub view TriedList(tried: [TriedCheck]) {
-  live minutes =
-    tried.filter(check => check.reply != :declined).sum(check => Int(check.asked.minutes))
+pub view TriedList(case: CaseView) {
+  live done = case.tried.filter(check => check.reply != :declined)
+  live minutes = @done.sum(check => Int(check.asked.minutes))
 
-  if tried.is_empty() { return }
   <section class="stack tried">
     <div class="row">
       <h2>"Already tried"</h2>
-      <span class="muted end">"About {@minutes.with_noun("minute", "minutes")} of checks"</span>
-    </div>
-    <ol class="list">
-      for check in tried {
-        <li>
-          <div>
-            <span>{check.asked.question}</span>
-            if not check.ruled_out.is_empty() {
-              <small>"Ruled out: {check.ruled_out.join(", ")}"</small>
-            }
-          </div>
-          <span class="badge answer-{check.reply.name}">{reply_label(check.reply)}</span>
-        </li>
+      if @minutes > 0 {
+        <span class="muted end">"About {@minutes.with_noun("minute", "minutes")} of checks"</span>
       }
-    </ol>
+    </div>
+    if case.tried.is_empty() and case.failed_fixes.is_empty() {
+      <p class="muted">"Nothing yet."</p>
+    } else {
+      <ol class="list">
+        for check in case.tried { <TriedRow check={check}/> }
+        for name in case.failed_fixes {
+          <li>
+            <div><span>"The fix for {name}"</span></div><span class="badge">"Didn't help"</span>
+          </li>
+        }
+      </ol>
+    }
   </section>
+}
+
+view TriedRow(check: TriedCheck) {
+  <li>
+    <div>
+      <span>{check.asked.question}</span>
+      if not check.ruled_out.is_empty() { <small>"Ruled out: {check.ruled_out.join(", ")}"</small> }
+    </div>
+    <span class="badge answer-{check.reply.name}">{reply_label(check.reply)}</span>
+  </li>
 }

@@ -33,7 +33,7 @@ view CaseScreen(id: Text) at "/cases/{id}" in Shell {
       }
     </SuspectList>
     <div class="stack case-past">
-      <TriedList tried={@case.tried}/>
+      <TriedList case={@case}/>
       <Conversation
         case_id={id}
         thread={@thread}

@@ -32,7 +32,7 @@ view DeskScreen(id: Text) at "/desk/{id}" in Shell {
     }
     <SuspectList case={@case}/>
     <div class="stack case-past">
-      <TriedList tried={@case.tried}/>
+      <TriedList case={@case}/>
       <Conversation case_id={id} thread={@thread} side={:desk} is_open={@case.conclusion is none}/>
     </div>
   </div>
