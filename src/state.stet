@@ -5,10 +5,10 @@ import server/private_rows { Private }
 import server/saved_state
 import server/store
 import ./case_file { Case, Message }
-import ./case_rules
 import ./diagnosis { Suspect }
 import ./knowledge { Check, Fault, FaultDetails, Guide }
 import ./roles { Role }
+import ./rules
 
 // A form shows the message that follows each `where`.
 pub type UserName = Text
@@ -84,8 +84,7 @@ pub const store_options: saved_state.Options = saved_state.Options {
   members: members.Options {
     token_transport: :cookie,
     names: :confirmed_emails,
-    // So that an admin who leaves can be removed by another. Any admin can then demote or disable
-    // the rest, so say that in your README.
+    // So that an admin who leaves can be removed by another.
     top_role: Role.admin.rank(),
   },
 }
@@ -96,102 +95,59 @@ pub State is saved_state.Stored {
   staff_role = Role.technician.rank()  // The lowest rank for an export that takes `Staff`.
 
   // This runs after every change, whichever mutation, job or sign-up made it. If a rule is broken,
-  // nothing is saved. To add a rule, copy one of these, and test it in state.tests.
+  // nothing is saved. state.tests breaks each one on purpose.
   fn rules(before: State, after: State, edit tx: saved_state.Tx) {
-    // A new table won't compile until it's listed here. Give it a rule, or write `name: _`.
-    State { names, guides, faults, checks, cases, messages } = after
-    is_technician = tx.role >= Role.technician.rank()
+    // A new table won't compile until it's listed here. Give it a rule too.
+    State { names: _, guides: _, faults: _, checks: _, cases: _, messages: _ } = after
 
-    only_own_name = names.all_changes(before.names, (member_id, _, _) => member_id == tx.user_id)
-    tx.guard_rule("only staff can set someone else's name", only_own_name or is_technician)
+    tx.guard_rule("only staff can set someone else's name", rules.may_set_names(before, after, tx))
 
-    only_technicians_write = is_technician
-      or (guides.all_changes(before.guides, (_, _, _) => false)
-        and faults.all_changes(before.faults, (_, _, _) => false)
-        and checks.all_changes(before.checks, (_, _, _) => false))
-    kept_guides = tx.keeps_rule("only technicians write guides", only_technicians_write)
-    proved require kept_guides
+    kept_authors =
+      tx.keeps_rule("only technicians write guides", rules.may_write_guides(before, after, tx))
+    proved require kept_authors
 
-    faults_stay = faults.all_changes(before.faults, (_, _, fault) => fault is not none)
-      and guides.all_changes(before.guides, (_, _, guide) => guide is not none)
-    kept_faults = tx.keeps_rule("a guide or a fault is never deleted", faults_stay)
+    kept_faults =
+      tx.keeps_rule("a guide or a fault is never deleted", rules.keeps_faults(before, after))
     proved require kept_faults
 
-    keeps_history = cases.all_changes(
-      before.cases,
-      (_, was, now) => was is none or was?.owner == now?.owner,
-    ) and all_case_edits(before, after, (_, was, now) => case_rules.keeps_history(was, now))
-    kept_history = tx.keeps_rule("what was tried is never rewritten or lost", keeps_history)
+    kept_owners = tx.keeps_rule(
+      "only its customer works through a case",
+      rules.may_change_cases(before, after, tx),
+    )
+    proved require kept_owners
+
+    kept_history =
+      tx.keeps_rule("what was tried is never rewritten or lost", rules.keeps_history(before, after))
     proved require kept_history
 
-    only_own = cases.all_new_values(before.cases, row => row.owner, owner => owner == tx.user_id)
-      and all_case_edits(before, after, (owner, was, now) => {
-        owner == tx.user_id or (is_technician and now == Case { ..was, ending: now.ending })
-      })
+    kept_checks = tx.keeps_rule(
+      "each check is new to its case, and separates two suspects",
+      rules.tries_useful_checks(before, after),
+    )
+    proved require kept_checks
 
-    kept_only_own = tx.keeps_rule("only its customer works through a case", only_own)
-    proved require kept_only_own
+    kept_suspects = tx.keeps_rule(
+      "the suspects only shrink, and only as the answers say",
+      rules.narrows_by_answers(before, after),
+    )
+    proved require kept_suspects
 
-    is_useful = all_case_edits(before, after, (_, was, now) => {
-      case_rules.adds_only_a_useful_check(was, now, id => before.checks.get((was.guide_id, id)))
-    })
+    kept_endings = tx.keeps_rule(
+      "a case that has ended never changes again",
+      rules.leaves_ended_cases(before, after),
+    )
+    proved require kept_endings
 
-    kept_useful =
-      tx.keeps_rule("each check is new to its case, and separates two suspects", is_useful)
-    proved require kept_useful
-
-    shrinks =
-      all_case_edits(before, after, (_, was, now) => case_rules.suspects_only_shrink(was, now))
-    kept_shrinks = tx.keeps_rule("the list of suspects only shrinks", shrinks)
-    proved require kept_shrinks
-
-    stays_ended = all_case_edits(before, after, (_, was, _) => was.ending is none)
-    kept_ended = tx.keeps_rule("a case that has ended never changes again", stays_ended)
-    proved require kept_ended
-
-    is_sound = all_case_edits(before, after, (_, _, now) => {
-      fault_id = now.confirmed_fault() else return true
-      is_technician and faults.has((now.guide_id, fault_id))
-    })
-
-    kept_sound =
-      tx.keeps_rule("only a technician confirms a fault, from the case's guide", is_sound)
-    proved require kept_sound
-
-    is_own_message = messages.all_changes(before.messages, ((case_id, _), was, now) => {
-      row = now else return false
-      was is none
-        and opened(row).author_id == tx.user_id
-        and cases.get(case_id)?.owner == row.owner
-        and (row.owner == tx.user_id or is_technician)
-    })
+    kept_confirmations = tx.keeps_rule(
+      "only a technician confirms a fault, from the case's guide",
+      rules.may_confirm(before, after, tx),
+    )
+    proved require kept_confirmations
 
     kept_messages = tx.keeps_rule(
       "only a case's customer and technicians add messages, as themselves",
-      is_own_message,
+      rules.may_add_messages(before, after, tx),
     )
     proved require kept_messages
   }
-}
-
-// The rules have to look inside every row. This is private, so no query can.
-fn opened<T>(stored: Private<T>) -> read T {
-  stored.read(private_rows.read_as(stored.owner)) else never
-}
-
-// Whether `rule(owner, was, now)` holds for each case that was saved. A new case is compared with
-// one in which nothing has happened yet.
-fn all_case_edits(before: State, after: State, rule: fn(Str, Case, Case) -> Bool) -> Bool {
-  after.cases.all_changes(before.cases, (_, old_row, new_row) => {
-    row = new_row else return true
-    now = opened(row)
-    match old_row {
-      some(was) => rule(row.owner, opened(was), now)
-      none => rule(
-        row.owner,
-        Case { guide_id: now.guide_id, started_at: now.started_at, suspects: now.suspects },
-        now,
-      )
-    }
-  })
 }

@@ -27,7 +27,7 @@ fn new_case() -> Case {
 
 fn edit_case(edit current: State, change: fn(edit Case)) {
   stored = current.cases.get("case") else never
-  var case = copy opened(stored)
+  var case = copy rules.opened(stored)
   change(edit case)
   current.cases.put("case", Private("ann", case))
 }
@@ -93,7 +93,12 @@ test "what was tried is never rewritten or lost" {
   }))
 }
 
-test "the list of suspects only shrinks" {
+test "the suspects only shrink, and only as the answers say" {
+  expect not is_allowed("ann", current => {
+    if each(true, false) { reply_to(edit current, "b", :declined) }
+    edit_case(edit current, case => case.suspects.truncate(2))
+  })
+
   expect not is_allowed("ann", current => edit_case(edit current, case => {
     case.suspects = weighing([1, 1, 1, 1])
   }))

@@ -1,0 +1,108 @@
+// What each rule in `State.rules` tests. They compare the State before a change with the one after.
+import server/private_rows { Private }
+import server/saved_state { Tx }
+import ./case_file { Case }
+import ./diagnosis
+import ./roles { Role }
+import ./state { State }
+
+fn is_by_technician(tx: Tx) -> Bool { tx.role >= Role.technician.rank() }
+
+pub fn may_set_names(before: State, after: State, tx: Tx) -> Bool {
+  is_by_technician(tx) or after.names.all_changes(before.names, (id, _, _) => id == tx.user_id)
+}
+
+// ## Guides
+
+pub fn may_write_guides(before: State, after: State, tx: Tx) -> Bool {
+  is_by_technician(tx)
+    or (after.guides.all_changes(before.guides, (_, _, _) => false)
+      and after.faults.all_changes(before.faults, (_, _, _) => false)
+      and after.checks.all_changes(before.checks, (_, _, _) => false))
+}
+
+pub fn keeps_faults(before: State, after: State) -> Bool {
+  after.faults.all_changes(before.faults, (_, _, fault) => fault is not none)
+    and after.guides.all_changes(before.guides, (_, _, guide) => guide is not none)
+}
+
+// ## Cases
+
+// All that a technician can do to someone else's case is end it.
+pub fn may_change_cases(before: State, after: State, tx: Tx) -> Bool {
+  after.cases.all_new_values(before.cases, row => row.owner, owner => owner == tx.user_id)
+    and all_case_edits(before, after, (owner, was, now) => {
+      owner == tx.user_id or (is_by_technician(tx) and now == Case { ..was, ending: now.ending })
+    })
+}
+
+pub fn keeps_history(before: State, after: State) -> Bool {
+  after.cases.all_changes(before.cases, (_, was, now) => was is none or was?.owner == now?.owner)
+    and all_case_edits(before, after, (_, was, now) => {
+      now.guide_id == was.guide_id
+        and now.steps.starts_with(was.steps)
+        and now.failed_fixes.starts_with(was.failed_fixes)
+    })
+}
+
+pub fn tries_useful_checks(before: State, after: State) -> Bool {
+  all_case_edits(before, after, (_, was, now) => {
+    added = now.steps.get(was.steps.size) else return true
+    check = before.checks.get((was.guide_id, added.check_id)) else return false
+    now.steps.size == was.steps.size + 1
+      and not was.has_tried(added.check_id)
+      and diagnosis.separates(check, was.suspects)
+  })
+}
+
+pub fn narrows_by_answers(before: State, after: State) -> Bool {
+  all_case_edits(before, after, (_, was, now) => {
+    added = now.steps.get(was.steps.size) else return now.suspects == was.suspects
+    check = before.checks.get((was.guide_id, added.check_id)) else return false
+    now.suspects == diagnosis.narrow(was.suspects, check, added.reply)
+      and now.suspects.all(suspect => was.suspects.has(suspect))
+  })
+}
+
+pub fn leaves_ended_cases(before: State, after: State) -> Bool {
+  all_case_edits(before, after, (_, was, _) => was.ending is none)
+}
+
+pub fn may_confirm(before: State, after: State, tx: Tx) -> Bool {
+  all_case_edits(before, after, (_, _, now) => {
+    fault_id = now.confirmed_fault() else return true
+    is_by_technician(tx) and after.faults.has((now.guide_id, fault_id))
+  })
+}
+
+// Whether `rule(owner, was, now)` holds for each case that was saved. A new case is compared with
+// one in which nothing has happened yet.
+fn all_case_edits(before: State, after: State, rule: fn(Str, Case, Case) -> Bool) -> Bool {
+  after.cases.all_changes(before.cases, (_, old_row, new_row) => {
+    row = new_row else return true
+    now = opened(row)
+    if old_row is some(was) { return rule(row.owner, opened(was), now) }
+
+    untouched = Case { guide_id: now.guide_id, started_at: now.started_at, suspects: now.suspects }
+    rule(row.owner, untouched, now)
+  })
+}
+
+// ## Messages
+
+pub fn may_add_messages(before: State, after: State, tx: Tx) -> Bool {
+  after.messages.all_changes(before.messages, ((case_id, _), was, now) => {
+    row = now else return false
+    was is none
+      and opened(row).author_id == tx.user_id
+      and after.cases.get(case_id)?.owner == row.owner
+      and (row.owner == tx.user_id or is_by_technician(tx))
+  })
+}
+
+// The rules have to look inside every row. The claim in main.stet stops a query from calling this.
+pub fn opened<T>(stored: Private<T>) -> read T {
+  from stored
+
+  stored.read(private_rows.read_as(stored.owner)) else never
+}
