@@ -35,9 +35,16 @@ export query mine(user: User, db: State) -> List<OwnCase> {
   })
 }
 
+// Anyone can join, so without a limit one person could bury the desk.
+const most_unsolved_cases = 20
+
 export mutation start(edit db: State, edit tx: Tx, guide_id: Text) -> Text {
   if not access.is_offered(db, guide_id) {
     fail calls.not_found("That guide isn't available right now.")
+  }
+
+  if db.cases.count_by(it => it.unsolved, tx.user_id) >= most_unsolved_cases {
+    fail calls.invalid("You have {most_unsolved_cases} unsolved cases. Close one to start another.")
   }
 
   id = tx.new_id()

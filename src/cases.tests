@@ -157,3 +157,15 @@ test "a declined check doesn't return by being deleted and added again" with sce
     expect shown(ann, before.id) == before
   })
 }
+
+test "a customer can have twenty unsolved cases at a time" with scenarios {
+  play(() => {
+    (guide, ann) = (published_lamp(), joined("ann"))
+    starting = Server.cases.start(guide.id)
+    ids = List.filled_by(20, _ => ann.send(starting))
+    expect ann.send(starting) fails e and e.message.starts_with("You have 20 unsolved cases.")
+    _ = joined("bo").send(starting)
+    ann.send(Server.cases.close(ids[0]))
+    _ = ann.send(starting)
+  })
+}
