@@ -51,6 +51,8 @@ pub fn case_to_read(db: State, user: User, id: Str) -> Case {
   visible(user, stored) else fail calls.not_found(no_such_case)
 }
 
+pub fn owns_case(db: State, user: User, id: Str) -> Bool { db.cases.get(id)?.owner == user.id }
+
 // A case of the customer who is making this change.
 pub fn own_case(db: State, tx: Tx, id: Str) -> Case {
   claim if succeeds { db.cases.row(id)?.owner == tx.user_id }

@@ -48,6 +48,7 @@ pub fn Standing.new(case_id: Str, case: Case) -> Standing {
 
 pub data CaseView {
   id: Text,
+  is_own: Bool,
   machine: Text,
   started_at: Moment,
   status: Status,
@@ -63,6 +64,7 @@ export query one(user: User, db: State, id: Text) -> CaseView {
   case = access.case_to_read(db, user, id)
   CaseView {
     id,
+    is_own: access.owns_case(db, user, id),
     machine: db.machine(case.guide_id),
     started_at: case.started_at,
     status: status(case),

@@ -177,3 +177,11 @@ test "a fix that didn't help is still listed once its fault is ruled out"
     expect guide.tom.open_tab("/desk/{id}").is_visible("The fix for Dead bulb")
   })
 }
+
+test "a customer's link takes a technician to the desk" with scenarios, test_tabs {
+  play(() => {
+    guide = published_lamp()
+    id = case_with(joined("ann"), guide.id, [])
+    expect guide.tom.open_tab("/cases/{id}").address() == "/desk/{id}"
+  })
+}

@@ -1,5 +1,6 @@
 // Where a customer works through her case.
 import icons { Icon }
+import router
 import widgets/dialog
 import widgets/relative_time { RelativeTime }
 import ../../src/case_view { CaseView, RankedSuspect }
@@ -15,6 +16,11 @@ import ./layout { BackLink, Shell }
 view CaseScreen(id: Text) at "/cases/{id}" in Shell {
   live case = await Server.case_view.one(id)
   live thread = await Server.messages.list(id)
+
+  // A customer may send a technician the address of her own screen.
+  task live {
+    if not @case.is_own { router.replace("/desk/{id}") }
+  }
 
   <title>{@case.machine}</title>
   <BackLink href="/" label="Your cases"/>
