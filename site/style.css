@@ -5,7 +5,12 @@
 
 /* Signing in */
 .doorway { padding-top: 10vh }
-.doorway .brand { display: flex; justify-content: center; align-items: center; gap: .5rem; font-size: 1.4rem; font-weight: 650; color: var(--foreground); text-decoration: none }
+main .brand { display: flex; align-items: center; gap: .5rem; font-size: 1.25rem; font-weight: 650; color: var(--primary-text); text-decoration: none }
+.welcome { display: grid; grid-template-columns: repeat(auto-fit, minmax(min(22rem, 100%), 1fr)); place-content: center; align-items: center; gap: 2rem 3rem; max-width: 60rem; min-height: 90dvh; margin-inline: auto; padding: 2rem 1rem }
+.welcome h1 { font-size: clamp(2rem, 5vw, 3rem); line-height: 1.1 }
+.welcome ul { display: grid; gap: .875rem; margin: 1rem 0 0; padding: 0; font-size: 1rem; list-style: none }
+.welcome li { display: flex; gap: .75rem; color: var(--muted-foreground) }
+.welcome li svg { flex: none; margin-top: .2em; color: var(--primary-text) }
 .sign-in { width: 100%; max-width: 24rem; margin-inline: auto }
 .signed-out { visibility: hidden }
 .sign-in-again { width: 26rem; border: 0; background: none; box-shadow: none }
@@ -18,6 +23,8 @@ fieldset[name=code] { display: contents }
 .short-form { max-width: 28rem }
 .tiles { display: grid; grid-template-columns: repeat(auto-fill, minmax(min(19rem, 100%), 1fr)); gap: 1rem }
 .tile { display: flex; flex-direction: column; gap: .5rem; color: inherit; text-decoration: none; overflow-wrap: anywhere }
+.tile > * { margin-block: 0 }
+.tile > div { padding-top: .5rem }
 .tile > p { flex: 1 }
 a.tile:hover { border-color: var(--ring) }
 .back { display: inline-flex; align-items: center; gap: .25rem; color: var(--muted-foreground); text-decoration: none }
@@ -25,7 +32,11 @@ a.tile:hover { border-color: var(--ring) }
 .two-lines > :first-child { font-weight: 550 }
 .two-lines small { color: var(--muted-foreground) }
 .panel-intro { justify-content: space-between }
-.stats .wordy { grid-column: span 2; flex-grow: 2 }
+.stats .wordy { grid-column: span 2 }
+@media (max-width: 40rem) {
+  .stats { grid-template-columns: auto auto auto }
+  .stats .wordy { grid-column: 1 / -1 }
+}
 .stats .wordy dd { font-size: 1.125rem; line-height: 1.5; white-space: normal }
 hgroup { overflow-wrap: anywhere }
 
@@ -49,13 +60,15 @@ hgroup { overflow-wrap: anywhere }
   .case > .suspects { grid-area: 1 / 2 / span 2 }
 }
 .spotlight { display: grid; gap: 1rem; max-width: none; padding: clamp(1rem, 3vw, 1.75rem); border-top: 4px solid var(--primary) }
+.spotlight > * { margin-block: 0 }
 .spotlight h2 { font-size: 1.5rem; line-height: 1.25; outline: none }
 .eyebrow { color: var(--primary-text); font-weight: 600 }
 .solved { border-top-color: var(--success-mark) }
 .solved .eyebrow { color: var(--success) }
 .written { white-space: pre-line; font-size: 1rem }
-.choices { display: grid; grid-template-columns: repeat(auto-fit, minmax(9.5rem, 1fr)); gap: .625rem }
-.choices label { display: flex; align-items: center; gap: .625rem; width: auto; padding: .875rem 1rem; border: 1px solid var(--input); border-radius: var(--radius); font-size: 1rem; font-weight: 550; cursor: pointer }
+.choices { display: flex; flex-wrap: wrap; gap: .625rem }
+.choices input { margin: 0 }
+.choices label { display: flex; flex: 1 1 9rem; align-items: center; gap: .625rem; width: auto; padding: .875rem 1rem; border: 1px solid var(--input); border-radius: var(--radius); font-size: 1rem; font-weight: 550; cursor: pointer }
 .choices label:hover { background: var(--muted) }
 .choices label:has(:checked) { border-color: var(--primary); background: var(--selected) }
 

@@ -41,7 +41,7 @@ pub view CheckCard(case: CaseView, offer: Offer) {
       }
     </div>
     <div class="row">
-      <small class="muted payoff">
+      <small class="muted">
         "Of {case.suspects.size} suspects, a yes rules out {offer.ruled_out_by_yes} and a no rules out {offer.ruled_out_by_no}."
       </small>
       <button class="primary end" disabled={@chosen is none}>"Continue"</button>

@@ -22,7 +22,7 @@ pub view CheckList(guide_id: Str, listed: List<ListedCheck>) {
 
   <div class="row panel-intro">
     <p class="muted">
-      "What a customer can try. She's offered whichever rules out the most faults per minute."
+      "What customers can try. They're offered whichever rules out the most faults per minute."
     </p>
     <button on.click={@is_adding = true}><Icon name={icons.plus}/>"Add a check"</button>
   </div>

@@ -25,7 +25,7 @@ view HomeScreen() at "/" in Shell {
   if not @mine.is_empty() {
     <section>
       <h2>"Your cases"</h2>
-      <ul class="list own-cases">
+      <ul class="list">
         for case in @mine { <OwnCaseRow case={case}/> }
       </ul>
     </section>

@@ -25,7 +25,7 @@ pub view Layout(children: view()) {
   if Server.session_ended { <title>"Sign in again"</title> }
 }
 
-// Goes around the screens that a visitor can see.
+// Goes around the screens for resetting a password.
 pub view Doorway(children: view()) in Layout {
   <main class="flow narrow doorway">
     <Brand/>
@@ -58,7 +58,7 @@ view TechnicianNav() {
     <a href="/desk" aria-current={if @section == "desk" { "page" }}>
       <Icon name={icons.inbox}/>"Desk"
       if @waiting is some(count) and count > 0 {
-        <span class="badge warning" title="Cases waiting for a technician">"{count}"</span>
+        <span class="badge" title="Cases waiting for a technician">"{count}"</span>
       }
     </a>
     <a href="/guides" aria-current={if @section == "guides" { "page" }}>
@@ -73,7 +73,7 @@ view TechnicianNav() {
   </nav>
 }
 
-view Brand() {
+pub view Brand() {
   <a class="brand" href="/"><Icon name={icons.split}/>"Next Check"</a>
 }
 

@@ -8,10 +8,7 @@ pub view SignInForm() {
   var is_joining = false
 
   <div class="card stack sign-in">
-    <hgroup>
-      <h1>"Find the fault, fast"</h1>
-      <p>"One quick check at a time, with a technician behind it."</p>
-    </hgroup>
+    <h2>"Welcome"</h2>
     if @is_joining {
       <JoinForm/>
     } else {
