@@ -59,14 +59,19 @@ pub fn Case.record(edit self, check: Check, reply: Reply) {
     .map(suspect => suspect.fault_id)
   @steps.push(Step { check_id: check.id, asked: check.details, reply, ruled_out })
   @suspects = diagnosis.narrow(@suspects, check, reply)
+  @hand_over_if_stuck()
 }
 
-// The fault stays a suspect, since its fix may have been done wrong. A customer who has run out of
-// fixes goes to the technicians without having to ask.
+// The fault stays a suspect, since its fix may have been done wrong.
 pub fn Case.record_failed_fix(edit self, fault_id: Str) {
   if not @failed_fixes.has(fault_id) { @failed_fixes.push(fault_id) }
-  if @progress is :fixed(other) and other != fault_id { return }
+  if @progress == :fixed(fault_id) { @progress = :checking }
+  @hand_over_if_stuck()
+}
 
-  has_run_out = @suspects.all(suspect => @failed_fixes.has(suspect.fault_id))
-  @progress = if has_run_out or @progress is :needs_help { :needs_help } else { :checking }
+// A customer who has tried every suspect's fix goes to the technicians without having to ask.
+fn Case.hand_over_if_stuck(edit self) {
+  if @progress is :checking and @suspects.all(suspect => @failed_fixes.has(suspect.fault_id)) {
+    @progress = :needs_help
+  }
 }

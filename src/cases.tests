@@ -169,3 +169,14 @@ test "a customer can have twenty unsolved cases at a time" with scenarios {
     _ = ann.send(starting)
   })
 }
+
+test "an answer that leaves only a fault whose fix has failed brings a technician" with scenarios {
+  play(() => {
+    (guide, ann) = (published_lamp(), joined("ann"))
+    id = case_with(ann, guide.id, [])
+    ann.send(Server.cases.report_fix(id, guide.fault_ids["Unplugged"], false))
+    expect shown(ann, id).status is :checking
+    ann.send(Server.cases.reply(id, Seen.of(asked(ann, id)), :no))
+    expect shown(ann, id).status is :needs_help
+  })
+}

@@ -3,6 +3,7 @@ import icons { Icon }
 import router
 import widgets/dialog
 import widgets/relative_time { RelativeTime }
+import widgets/toasts
 import ../../src/case_view { CaseView, RankedSuspect }
 import ../../src/cases
 import ../../src/messages
@@ -76,7 +77,12 @@ view CaseButtons(case: CaseView) {
 
   <button class="ghost" on.click={close()}>"Close case"</button>
   if case.status is :checking {
-    <button on.click={await Server.cases.ask_for_help(case.id)}>
+    <button
+      on.click={
+        await Server.cases.ask_for_help(case.id)
+        toasts.show("Your case is with the technicians. You can carry on while you wait.")
+      }
+    >
       <Icon name={icons.headset}/>"Ask a technician"
     </button>
   }
