@@ -1,0 +1,78 @@
+#!/usr/bin/env python3
+"""Runs 600 cases through a guide of 60 faults and 30 checks, on the built server."""
+import http.cookiejar, json, os, random, subprocess, time, urllib.request, uuid
+
+URL = os.environ["URL"]
+FAULTS, CHECKS, CASES = 60, 30, 600
+browser = urllib.request.build_opener(
+    urllib.request.ProxyHandler({}),
+    urllib.request.HTTPCookieProcessor(
+        http.cookiejar.CookieJar(http.cookiejar.DefaultCookiePolicy(secure_protocols=("http",)))
+    ),
+)
+
+
+def call(export, **arguments):
+    headers = {"Content-Type": "application/json", "Origin": URL, "Idempotency-Key": uuid.uuid4().hex}
+    request = urllib.request.Request(f"{URL}/_calls/{export}", json.dumps(arguments).encode(), headers)
+    with browser.open(request, timeout=30) as reply:
+        return json.loads(reply.read() or "null")
+
+
+def wait_until_serving():
+    for _ in range(300):
+        try:
+            return browser.open(f"{URL}/healthz", timeout=5).close()
+        except OSError:
+            time.sleep(0.1)
+    raise SystemExit("The server didn't start.")
+
+
+def write_guide():
+    """Returns the guide's id, and each fault's answers by check id."""
+    coin = random.Random(1)
+    guide_id = call("guides/add", details={"machine": "Press", "summary": ""})
+    answers = {}
+    for n in range(FAULTS):
+        answers[call("faults/add", guide_id=guide_id, details={"name": f"Fault {n}", "fix": ""})] = {}
+    for n in range(CHECKS):
+        details = {"question": f"Check {n}?", "instructions": "x" * 2000, "minutes": n % 5 + 1}
+        check_id = call("checks/add", guide_id=guide_id, details=details)
+        for fault_id, by_check in answers.items():
+            by_check[check_id] = coin.choice(["yes", "no"])
+            cell = {"guide_id": guide_id, "check_id": check_id, "fault_id": fault_id}
+            call("checks/set_outcome", cell=cell, outcome=by_check[check_id])
+    call("publishing/set_published", id=guide_id, is_published=True)
+    return guide_id, answers
+
+
+def find_and_confirm(guide_id, fault_id, answers):
+    id = call("cases/start", guide_id=guide_id)
+    while (case := call("case_view/one", id=id)).get("offer"):
+        asked = case["offer"]["asked"]
+        call("cases/reply", id=id, seen=asked, answer=answers[asked["check_id"]])
+    assert [suspect["fault_id"] for suspect in case["suspects"]] == [fault_id]
+    call("desk/confirm", seen=case["standing"], fault_id=fault_id)
+
+
+def main():
+    wait_until_serving()
+    call("account/sign_in", email="admin@example.com", password="a-long-password")
+    guide_id, answers = write_guide()
+    assert call("publishing/review", guide_id=guide_id)["look_alikes"] == []
+    for fault_id in list(answers) * (CASES // FAULTS):
+        find_and_confirm(guide_id, fault_id, answers[fault_id])
+
+    counts = [fault["times_confirmed"] for fault in call("faults/list", guide_id=guide_id)]
+    assert counts == [CASES // FAULTS] * FAULTS
+    assert call("queue/unsolved") == [] and len(call("queue/recently_ended")) == 500
+
+
+settings = {"ADMIN_EMAIL": "admin@example.com", "ADMIN_PASSWORD": "a-long-password"}
+with open("server.log", "w") as log:
+    server = subprocess.Popen([os.environ["PROGRAM"]], env=os.environ | settings, stdout=log, stderr=log)
+try:
+    main()
+finally:
+    server.terminate()
+    server.wait()
