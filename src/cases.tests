@@ -180,3 +180,17 @@ test "an answer that leaves only a fault whose fix has failed brings a technicia
     expect shown(ann, id).status is :needs_help
   })
 }
+
+test "a failed fix doesn't undo a call for help, or another fix that worked" with scenarios {
+  play(() => {
+    (guide, ann) = (published_lamp(), joined("ann"))
+    id = case_with(ann, guide.id, [])
+    failing = Server.cases.report_fix(id, guide.fault_ids["Unplugged"], false)
+    ann.send(Server.cases.ask_for_help(id))
+    ann.send(failing)
+    expect shown(ann, id).status is :needs_help
+    ann.send(Server.cases.report_fix(id, guide.fault_ids["Dead bulb"], true))
+    ann.send(failing)
+    expect shown(ann, id).status is :fixed and shown(ann, id).failed_fixes == ["Unplugged"]
+  })
+}

@@ -3,6 +3,7 @@ import server/scenarios { TestClient, wait }
 import ./faults
 import ./guides
 import ./knowledge { FaultDetails, GuideDetails }
+import ./lamp { published_lamp }
 import ./main { play }
 import ./people { invited }
 
@@ -77,5 +78,14 @@ test "a check that has just been rewritten isn't deleted unread" with scenarios 
     _ = tom.send(Server.checks.update(guide_id, check_id, rewrite))
     expect tom.send(Server.checks.delete(guide_id, check_id, Seen.of(is_it_lit))) fails e
       and e.code == "changed_elsewhere"
+  })
+}
+
+test "the grid shows each fault's own result" with scenarios, test_tabs {
+  play(() => {
+    guide = published_lamp()
+    tab = guide.tom.open_tab("/guides/{guide.id}?tab=results")
+    row = guide.fault_ids.keys().map(name => tab.value("{name}: Does the bulb rattle?"))
+    expect row == ["no", "yes", "no", "no"]
   })
 }

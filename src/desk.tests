@@ -185,3 +185,20 @@ test "a customer's link takes a technician to the desk" with scenarios, test_tab
     expect guide.tom.open_tab("/cases/{id}").address() == "/desk/{id}"
   })
 }
+
+test "the fix that worked is chosen already, and confirming it shifts the chances"
+    with scenarios, test_tabs {
+  play(() => {
+    (guide, ann) = (published_lamp(), joined("ann"))
+    id = case_with(ann, guide.id, [])
+    ann.send(Server.cases.report_fix(id, guide.fault_ids["Broken switch"], true))
+    office = guide.tom.open_tab("/desk/{id}")
+    office.click("Confirm fault")
+    office.click("Yes, confirm it")
+    expect counts(guide) == [0, 0, 0, 1]
+
+    home = ann.open_tab("/cases/{case_with(ann, guide.id, [:yes, :no, :declined])}")
+    expect home.texts(css(".suspect .number")) == ["67%", "33%"]
+    expect home.is_visible("The fix for Broken switch.")
+  })
+}

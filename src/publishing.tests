@@ -49,3 +49,13 @@ test "the sample tells all its faults apart, and is a draft until it's published
     expect tab.is_visible("Published")
   })
 }
+
+// Each new fault looks like the four old ones and the other new one, which makes nine pairs.
+test "a long list of faults that look alike is cut short" with scenarios, test_tabs {
+  play(() => {
+    var guide = published_lamp()
+    for name in ["Loose wire", "Power cut"] { guide.add_fault(name) }
+    lines = guide.tom.open_tab("/guides/{guide.id}").texts(css(".alert li"))
+    expect lines.size == 6 and lines[0] == "Unplugged and Loose wire" and lines[5] == "4 more pairs"
+  })
+}
