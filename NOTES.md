@@ -7,14 +7,17 @@ The brief is silent on these. Each says what the app does for now.
 - **Does every fault give a definite result?** No. A result is yes, no or either, and it's either until a technician says otherwise. No answer rules out a fault whose result is either.
 - **Can a customer take back an answer?** No, since the check would then return. She can tell a technician, or close the case and start another.
 - **Can a confirmation be corrected?** No. The page asks first, and then it's final.
+- **May a technician confirm their own case?** Yes, since they may be running it for someone on the phone.
+- **Is a customer mailed about a reply or a confirmation?** No. It shows on her case, at once if she has that open.
 
 ## Rules that always hold
 ### Who may see and do what
 - A visitor can only join, sign in and reset a password.
-- A customer sees the published guides' names and her own cases. She never sees anyone else's case.
+- A customer sees the published guides' names and summaries, and her own cases. She never sees anyone else's case.
 - Only the customer whose case it is answers or declines its checks.
 - Only technicians write guides, see every case, and confirm faults.
 - Only a case's customer and the technicians read or write its messages, each in their own name.
+- Technicians invite and disable customers.
 - An admin is a technician who also gives out roles.
 
 ### Checks
@@ -29,3 +32,19 @@ The brief is silent on these. Each says what the app does for now.
 - Nothing else changes a count. A customer's word that a fix worked doesn't.
 - The confirmed fault is one from the case's own guide.
 - A case that's confirmed or closed never changes again.
+
+## Other rules
+- A suspect's weight is its count of confirmed cases plus one, and its percentage is its share of the remaining suspects' weight. A fault whose result is either is taken to give each answer half of the time.
+- If two checks tie, the quicker one is offered, and then the one that was added first.
+- A case takes its suspects and their weights when it starts. A fault that's added, retired or confirmed later doesn't change them.
+- Edits to checks and fixes reach open cases at once. An answer to a check that has just changed is refused.
+- A fault can be retired and restored, and a guide unpublished, but neither can be deleted. A check can be.
+- A guide can be published once a check separates two of its faults. One that's unpublished, or whose faults are all retired, takes no new cases, and its open ones go on.
+- No two guides have the same name, and nor do two faults or two questions in a guide.
+- A check takes from 1 to 1,440 whole minutes. A machine's or a fault's name has up to 80 characters, a question 200, and any other text 2,000.
+- A customer can try any suspect's fix at any time. When no useful check is left, she's offered the fixes, likeliest first. A fix that fails doesn't rule its fault out.
+- A case needs a technician once its customer asks for one, writes a message while it's in progress, or has tried every remaining suspect's fix. She can go on with the checks meanwhile.
+- A technician can confirm any fault in the guide, even one that was ruled out. They have to look again first if the customer has tried more, or the status has changed.
+- A customer or a technician can close a case with no fault. It adds to no count, and an ended case takes no more messages.
+- A customer can have 20 unsolved cases at a time.
+- The desk lists every unsolved case, those that need a technician first and then by age, and the 500 that ended last.
