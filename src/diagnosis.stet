@@ -47,7 +47,7 @@ pub fn narrow(suspects: [Suspect], check: Check, reply: Reply) -> List<Suspect> 
   suspects.filter(suspect => not rules_out(reply, check.outcome(suspect.fault_id)))
 }
 
-spec fn could_reply(outcome: Outcome, reply: Reply) -> Bool {
+pub spec fn could_reply(outcome: Outcome, reply: Reply) -> Bool {
   match outcome {
     :yes => reply != :no
     :no => reply != :yes
@@ -55,9 +55,44 @@ spec fn could_reply(outcome: Outcome, reply: Reply) -> Bool {
   }
 }
 
+// ## What "the best check" means
+// These are written from NOTES.md, and share nothing with the code that scores a check.
+
+// The chance, in halves, that a fault with this result leads to this reply.
+spec fn chance_of(reply: Reply, outcome: Outcome) -> Int {
+  if outcome == :either { 1 } else if could_reply(outcome, reply) { 2 } else { 0 }
+}
+
+pub spec fn count_ruled_out(check: Check, reply: Reply, suspects: [Suspect]) -> Int {
+  suspects.count(suspect => not could_reply(check.outcome(suspect.fault_id), reply))
+}
+
+// Imagines each suspect being the real fault, and giving each answer. The sum isn't divided by
+// twice the total weight, which is the same for every check.
+spec fn expected_gain(check: Check, suspects: [Suspect]) -> Int {
+  suspects.sum(real => {
+    outcome = check.outcome(real.fault_id)
+    real.weight * chance_of(:yes, outcome) * count_ruled_out(check, :yes, suspects)
+      + real.weight * chance_of(:no, outcome) * count_ruled_out(check, :no, suspects)
+  })
+}
+
+// Faults per minute decide, and then minutes, and then which was added first.
+pub spec fn is_as_good(check: Check, other: Check, suspects: [Suspect]) -> Bool {
+  (minutes, other_minutes) = (check.details.minutes, other.details.minutes)
+  lead = expected_gain(check, suspects) * other_minutes - expected_gain(other, suspects) * minutes
+  if lead != 0 { return lead > 0 }
+  if minutes != other_minutes { return minutes < other_minutes }
+  check.id <= other.id
+}
+
+// ## Choosing it
+
 // How many suspects a check is expected to rule out, times twice their total weight. Scaling it
 // keeps it whole, so that two checks compare exactly.
 fn gain(check: Check, suspects: [Suspect]) -> Int {
+  claim result == expected_gain(check, suspects)
+
   yeses = suspects.count(suspect => check.outcome(suspect.fault_id) == :yes)
   noes = suspects.count(suspect => check.outcome(suspect.fault_id) == :no)
   suspects.sum(suspect => match check.outcome(suspect.fault_id) {
@@ -67,27 +102,27 @@ fn gain(check: Check, suspects: [Suspect]) -> Int {
   })
 }
 
-spec fn is_as_useful(check: Check, other: Check, suspects: [Suspect]) -> Bool {
-  gain(check, suspects) * other.details.minutes >= gain(other, suspects) * check.details.minutes
-}
-
-// Whether `check` rules out more faults per minute than `other`, or as many and is over sooner.
+// Whether `check` rules out more faults per minute than `other`. A tie goes to the quicker one, and
+// then to the one that was added first, whose id sorts earlier.
 fn beats(check: Check, other: Check, suspects: [Suspect]) -> Bool {
+  claim result == not is_as_good(other, check, suspects)
+
   (minutes, other_minutes) = (check.details.minutes, other.details.minutes)
   (mine, theirs) = (gain(check, suspects) * other_minutes, gain(other, suspects) * minutes)
-  mine > theirs or (mine == theirs and minutes < other_minutes)
+  if mine != theirs { return mine > theirs }
+  minutes < other_minutes or (minutes == other_minutes and check.id < other.id)
 }
 
-// `tried` has the ids of the checks that were answered or declined. A tie goes to the earlier one.
+// `tried` has the ids of the checks that were answered or declined.
 pub fn next_check(checks: [Check], suspects: [Suspect], tried: [Text]) -> Check? {
   claim if result is some(next) {
     checks.has(next) and separates(next, suspects) and not tried.has(next.id)
   }
 
-  // While a useful check is left, one is offered, and no other rules out more per minute.
+  // While a useful check is left, one is offered, and no other is better.
   claim every other in checks {
     if separates(other, suspects) and not tried.has(other.id) {
-      result is some(next) and is_as_useful(next, other, suspects)
+      result is some(next) and is_as_good(next, other, suspects)
     }
   }
 
@@ -95,7 +130,7 @@ pub fn next_check(checks: [Check], suspects: [Suspect], tried: [Text]) -> Check?
   for at, check in checks {
     invariant every other in checks[..at] {
       if separates(other, suspects) and not tried.has(other.id) {
-        best is some(leader) and is_as_useful(leader, other, suspects)
+        best is some(leader) and is_as_good(leader, other, suspects)
       }
     }
 

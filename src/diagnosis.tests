@@ -1,3 +1,4 @@
+import random
 import ./knowledge { CheckDetails, Minutes }
 
 // The faults' ids are "0", "1" and so on, in the order of `outcomes`.
@@ -23,11 +24,22 @@ test "an even split wins, unless it takes too much longer" {
   expect chosen([check_with("half", 5, halves), single], [1, 1, 1, 1]) == "single"
 }
 
-test "a tie goes to the quicker check, and then to the earlier one" {
+test "a tie goes to the quicker check, and then to the one that was added first" {
   half = check_with("half", 4, [:yes, :yes, :no, :no])
   single = check_with("single", 3, [:yes, :no, :no, :no])
   expect chosen([half, single], [1, 1, 1, 1]) == "single"
   expect chosen([half, Check { ..half, id: "twin" }], [1, 1, 1, 1]) == "half"
+  expect chosen([single, half], [1, 1, 1, 1]) == "single"
+  expect chosen([Check { ..half, id: "twin" }, half], [1, 1, 1, 1]) == "half"
+}
+
+test "one confirmed case in a billion decides between two checks that each take a day" {
+  checks = [
+    check_with("first", 1_440, [:yes, :no, :no]),
+    check_with("second", 1_440, [:no, :yes, :no]),
+  ]
+  expect chosen(checks, [1_000_000_000, 1_000_000_000, 1]) == "first"
+  expect chosen(checks, [1_000_000_000, 1_000_000_001, 1]) == "second"
 }
 
 // Singling out a fault of weight 4 rules out 4/7 × 3 + 3/7 × 1, which is more than 2.
@@ -86,4 +98,28 @@ test "the chosen check has the model's best rate" (
   for other in checks.filter(check => separates(check, suspects)) {
     expect rate >= modeled_rate(other, suspects) - 1e-9
   }
+}
+
+// With so few values, checks often tie.
+type Tiny = Int where 1 <= it <= 4
+
+test "declining every check offers the useful ones in the model's order, ties included" (
+  weights: [Tiny; 4],
+  drawn: [(Tiny, [Outcome; 4]); 10],
+  seed: u64,
+) {
+  suspects = weighing(weights.map(it => Int(it)))
+  var checks = List.filled_by(drawn.size, i => check_with("{i}", drawn[i].0, drawn[i].1))
+  expected = checks.filter(check => separates(check, suspects)).sorted_by(check => {
+    millionths = (modeled_rate(check, suspects) * 1e6).round().to_int() else never
+    (-millionths, Int(check.details.minutes))
+  })
+
+  var shuffler = random.new(seed), offered = List<Text>()
+  shuffler.shuffle(edit checks)
+  for _ in 0..=checks.size {
+    if next_check(checks, suspects, offered) is some(next) { offered.push(next.id) }
+  }
+
+  expect offered == expected.map(check => check.id)
 }
