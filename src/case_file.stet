@@ -38,11 +38,25 @@ pub fn Case.is_suspected(self, fault_id: Str) -> Bool {
 
 pub fn Case.has_tried(self, check_id: Str) -> Bool { @steps.any(step => step.check_id == check_id) }
 
+// The hunt is still on, the check separates two suspects, and she hasn't met it or its question.
+pub spec fn Case.could_offer(self, check: Check) -> Bool {
+  @ending is none
+    and @progress is not :fixed(_)
+    and diagnosis.separates(check, @suspects)
+    and (every step in @steps {
+      step.check_id != check.id
+        and unicode.name_key(step.asked.question) != unicode.name_key(check.details.question)
+    })
+}
+
 pub fn Case.next_check(self, checks: [Check]) -> Check? {
-  claim if result is some(next) {
-    checks.has(next)
-      and diagnosis.separates(next, @suspects)
-      and (every step in @steps { step.check_id != next.id })
+  claim if result is some(next) { checks.has(next) and @could_offer(next) }
+
+  // While a useful check is left, one is offered, and no other is better.
+  claim every other in checks {
+    if @could_offer(other) {
+      result is some(next) and diagnosis.is_as_good(next, other, @suspects)
+    }
   }
 
   if @ending is not none or @progress is :fixed(_) { return none }
@@ -53,7 +67,19 @@ pub fn Case.next_check(self, checks: [Check]) -> Check? {
   diagnosis.next_check(unasked, @suspects, @steps.map(step => step.check_id))
 }
 
+// Whether this is what `was` becomes by one reply. Its progress may change too.
+pub spec fn Case.follows(self, was: Case, check: Check, reply: Reply) -> Bool {
+  @steps.size == was.steps.size + 1
+    and @steps.starts_with(was.steps)
+    and @steps[was.steps.size].check_id == check.id
+    and @steps[was.steps.size].reply == reply
+    and @suspects == diagnosis.narrow(was.suspects, check, reply)
+    and self == Case { ..was, steps: @steps, suspects: @suspects, progress: @progress }
+}
+
 pub fn Case.record(edit self, check: Check, reply: Reply) {
+  claim @follows(old self, check, reply)
+
   ruled_out = @suspects
     .filter(suspect => diagnosis.rules_out(reply, check.outcome(suspect.fault_id)))
     .map(suspect => suspect.fault_id)

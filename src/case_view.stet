@@ -61,6 +61,13 @@ pub data CaseView {
 }
 
 export query one(user: User, db: State, id: Text) -> CaseView {
+  claim succeeds
+    == (db.cases.row(id) is some(row) and (row.owner == user.id or access.is_technician(user)))
+  claim if succeeds and db.saved_case(id) is some(saved) {
+    result.offer?.asked
+      == db.next_check(saved).map(next => Asked { check_id: next.id, details: next.details })
+  }
+
   case = access.case_to_read(db, user, id)
   CaseView {
     id,
@@ -70,7 +77,7 @@ export query one(user: User, db: State, id: Text) -> CaseView {
     status: status(case),
     standing: Standing(id, case),
     conclusion: case.ending.map(ending => conclusion(db, case.guide_id, ending)),
-    offer: case.next_check(db.checks_of(case.guide_id)).map(check => offer(case, check)),
+    offer: db.next_check(case).map(check => offer(case, check)),
     suspects: ranked_suspects(db, case),
     tried: case.steps.map(step => tried_check(db, case, step)),
     failed_fixes: case.failed_fixes.map(fault_id => fault_name(db, case, fault_id)),
@@ -107,6 +114,10 @@ fn fault_name(db: State, case: Case, fault_id: Str) -> Text {
 }
 
 fn offer(case: Case, check: Check) -> Offer {
+  claim result.asked == Asked { check_id: check.id, details: check.details }
+  claim result.ruled_out_by_yes == diagnosis.count_ruled_out(check, :yes, case.suspects)
+  claim result.ruled_out_by_no == diagnosis.count_ruled_out(check, :no, case.suspects)
+
   Offer {
     asked: Asked(check),
     ruled_out_by_yes: case.suspects.size - diagnosis.narrow(case.suspects, check, :yes).size,

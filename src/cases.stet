@@ -57,12 +57,36 @@ const moved_on = "That's no longer the next check, so your reply wasn't saved."
 
 // Only the check that's on offer can be replied to, and only as the customer read it.
 export mutation reply(edit db: State, edit tx: Tx, id: Text, seen: Seen<Asked>, answer: Reply) {
+  claim succeeds
+    == ((old db).cases.row(id)?.owner == tx.user_id
+      and (old db).saved_case(id) is some(was)
+      and (old db).checks.row((was.guide_id, seen.value.check_id)) is some(named)
+      and (old db).next_check(was) == named
+      and seen.value == Asked { check_id: named.id, details: named.details })
+
+  claim if succeeds
+      and (old db).saved_case(id) is some(was)
+      and (old db).checks.row((was.guide_id, seen.value.check_id)) is some(named) {
+    not was.has_tried(named.id) and diagnosis.separates(named, was.suspects)
+  }
+
+  // The stored rules can't see a request, so they can't tell that it's her answer that was saved.
+  claim if succeeds {
+    (old db).saved_case(id) is some(was)
+      and (old db).checks.row((was.guide_id, seen.value.check_id)) is some(named)
+      and db.saved_case(id) is some(now)
+      and now.follows(was, named, answer)
+  }
+
   var case = open_case(db, tx, id)
   check = db.checks.get((case.guide_id, seen.value.check_id)) else fail calls.invalid(moved_on)
   seen.check_unchanged(Asked(check), moved_on)
-  if case.next_check(db.checks_of(case.guide_id)) != check { fail calls.invalid(moved_on) }
+  if db.next_check(case) != check { fail calls.invalid(moved_on) }
+  prove identical(db.saved_case(id), some(case))
   case.record(check, answer)
+  spec recorded = case
   db.cases.put(id, Private(tx.user_id, case))
+  prove identical(db.saved_case(id), some(recorded))
 }
 
 export mutation report_fix(

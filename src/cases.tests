@@ -42,6 +42,22 @@ test "each useful check is offered once, quickest first, and the useless one nev
   })
 }
 
+// Each of these rules out as many faults per minute as the plug does.
+test "checks that tie are offered in the order that they were added, across a restart"
+    with scenarios {
+  play(() => {
+    var guide = published_lamp()
+    guide.add_check("Any hum?", 2, [:no, :no, :yes, :no])
+    kill()
+    scenarios.start([])
+    guide.add_check("A smell?", 2, [:no, :no, :no, :yes])
+    ann = joined("ann")
+    case = shown(ann, case_with(ann, guide.id, [:declined, :declined, :declined]))
+    expect case.tried.map(it => Text(it.asked.question))
+      == ["Is it plugged in?", "Any hum?", "A smell?"]
+  })
+}
+
 test "of two replies to one check that are sent together, only one is kept" with scenarios {
   play(() => {
     (guide, ann) = (published_lamp(), joined("ann"))

@@ -73,8 +73,36 @@ pub fn State.first_suspects(self, guide_id: Str) -> List<Suspect> {
     .map(fault => Suspect { fault_id: fault.id, weight: @times_confirmed(fault.id) + 1 })
 }
 
+spec fn State.has_check(self, guide_id: Str, check: Check) -> Bool {
+  any (key, saved) in @checks.entries() { key.0 == guide_id and saved == check }
+}
+
 pub fn State.checks_of(self, guide_id: Str) -> List<Check> {
+  claim every check in result { @has_check(guide_id, check) }
+  claim every id: Text {
+    if @checks.row((guide_id, id)) is some(saved) {
+      any check in result { identical(check, saved) }
+    }
+  }
+
   @checks.all().under(guide_id).values()
+}
+
+// A case as it's saved, whoever is asking. Only a claim can call this.
+pub spec fn State.saved_case(self, id: Str) -> Case? { rules.opened(try @cases.row(id)) }
+
+// The check that a case's customer is offered.
+pub fn State.next_check(self, case: Case) -> Check? {
+  claim if result is some(next) { case.could_offer(next) and @has_check(case.guide_id, next) }
+
+  // No check that's saved in the case's guide is overlooked.
+  claim every id: Text {
+    if @checks.row((case.guide_id, id)) is some(other) and case.could_offer(other) {
+      result is some(next) and diagnosis.is_as_good(next, other, case.suspects)
+    }
+  }
+
+  case.next_check(@checks_of(case.guide_id))
 }
 
 pub const database = saved_state.Database<State>.new()
