@@ -71,8 +71,11 @@ pub fn Case.next_check(self, checks: [Check]) -> Check? {
 pub spec fn Case.follows(self, was: Case, check: Check, reply: Reply) -> Bool {
   @steps.size == was.steps.size + 1
     and @steps.starts_with(was.steps)
-    and @steps[was.steps.size].check_id == check.id
-    and @steps[was.steps.size].reply == reply
+    and @steps.get(was.steps.size) is some(step)
+    and step.check_id == check.id
+    and step.asked == check.details
+    and step.reply == reply
+    and step.ruled_out == diagnosis.contradicted(was.suspects, check, reply)
     and @suspects == diagnosis.narrow(was.suspects, check, reply)
     and self == Case { ..was, steps: @steps, suspects: @suspects, progress: @progress }
 }

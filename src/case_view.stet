@@ -68,6 +68,13 @@ export query one(user: User, db: State, id: Text) -> CaseView {
       == db.next_check(saved).map(next => Asked { check_id: next.id, details: next.details })
   }
 
+  claim if succeeds and db.saved_case(id) is some(saved) {
+    result.tried.size == saved.steps.size
+      and (every i in 0..saved.steps.size {
+        shows_step(db, saved.guide_id, result.tried[i], saved.steps[i])
+      })
+  }
+
   case = access.case_to_read(db, user, id)
   CaseView {
     id,
@@ -145,7 +152,19 @@ fn fix_report(case: Case, fault_id: Str) -> FixReport {
   if case.failed_fixes.has(fault_id) { :failed } else { :untried }
 }
 
+spec fn shows_step(db: State, guide_id: Str, shown: TriedCheck, step: Step) -> Bool {
+  shown.asked == step.asked
+    and shown.reply == step.reply
+    and shown.ruled_out.size == step.ruled_out.size
+    and (every i in 0..step.ruled_out.size {
+      db.faults.row((guide_id, step.ruled_out[i])) is some(fault)
+        and shown.ruled_out[i] == fault.details.name
+    })
+}
+
 fn tried_check(db: State, case: Case, step: Step) -> TriedCheck {
+  claim shows_step(db, case.guide_id, result, step)
+
   TriedCheck {
     check_id: step.check_id,
     asked: step.asked,

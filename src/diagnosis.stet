@@ -41,6 +41,9 @@ pub fn narrow(suspects: [Suspect], check: Check, reply: Reply) -> List<Suspect> 
     if could_reply(check.outcome(suspect.fault_id), reply) { result.has(suspect) }
   }
 
+  // None is repeated or moved.
+  claim result == suspects.filter(suspect => could_reply(check.outcome(suspect.fault_id), reply))
+
   // Doing a check that was offered is never a waste of time, and never leaves her with no suspect.
   claim if separates(check, suspects) and reply != :declined { 0 < result.size < suspects.size }
 
@@ -53,6 +56,14 @@ pub spec fn could_reply(outcome: Outcome, reply: Reply) -> Bool {
     :no => reply != :yes
     :either => true
   }
+}
+
+// The ids of the suspects that would have given the other answer. This is for rules and claims, so
+// it doesn't call `rules_out`, where a slip would then change them along with the code.
+pub fn contradicted(suspects: [Suspect], check: Check, reply: Reply) -> List<Text> {
+  suspects
+    .filter(suspect => (reply, check.outcome(suspect.fault_id)) is (:yes, :no) | (:no, :yes))
+    .map(suspect => suspect.fault_id)
 }
 
 // ## What "the best check" means

@@ -55,6 +55,22 @@ pub fn tries_useful_checks(before: State, after: State) -> Bool {
   })
 }
 
+pub fn tries_offered_checks(before: State, after: State) -> Bool {
+  all_case_edits(before, after, (_, was, now) => {
+    added = now.steps.get(was.steps.size) else return true
+    before.next_check(was)?.id == added.check_id
+  })
+}
+
+pub fn records_steps_truly(before: State, after: State) -> Bool {
+  all_case_edits(before, after, (_, was, now) => {
+    added = now.steps.get(was.steps.size) else return true
+    check = before.checks.get((was.guide_id, added.check_id)) else return false
+    added.asked == check.details
+      and added.ruled_out == diagnosis.contradicted(was.suspects, check, added.reply)
+  })
+}
+
 pub fn narrows_by_answers(before: State, after: State) -> Bool {
   all_case_edits(before, after, (_, was, now) => {
     added = now.steps.get(was.steps.size) else return now.suspects == was.suspects

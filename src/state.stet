@@ -154,6 +154,18 @@ pub State is saved_state.Stored {
     )
     proved require kept_checks
 
+    kept_order = tx.keeps_rule(
+      "only the check that's on offer is replied to",
+      rules.tries_offered_checks(before, after),
+    )
+    proved require kept_order
+
+    kept_steps = tx.keeps_rule(
+      "a step has its check's words, and just the faults that its reply ruled out",
+      rules.records_steps_truly(before, after),
+    )
+    proved require kept_steps
+
     kept_suspects = tx.keeps_rule(
       "the suspects only shrink, and only as the answers say",
       rules.narrows_by_answers(before, after),

@@ -43,10 +43,19 @@ fn is_allowed(user_id: Str, role: Int = 0, make_edit: fn(edit State)) -> Bool {
 }
 
 fn is_allowed_from(before: State, user_id: Str, role: Int, make_edit: fn(edit State)) -> Bool {
+  broken_rule_from(before, user_id, role, make_edit) is none
+}
+
+// Returns the name of the first rule that refuses this edit to the sample.
+fn broken_rule(user_id: Str, role: Int = 0, make_edit: fn(edit State)) -> Text? {
+  broken_rule_from(sample_state(), user_id, role, make_edit)
+}
+
+fn broken_rule_from(before: State, user_id: Str, role: Int, make_edit: fn(edit State)) -> Text? {
   var after = copy before, tx = saved_state.fake_tx(user_id, Moment.epoch(), role)
   make_edit(edit after)
   saved_state.run_rules(before, after, edit tx)
-  tx.broken_rule is none  // It's an Error, whose text() is the rule's message, or else its name.
+  tx.broken_rule.map(rule => "{rule}")
 }
 
 test "only staff can set someone else's name" {
@@ -83,6 +92,43 @@ test "each check is new to its case, and separates two suspects" {
   expect not is_allowed("ann", current => {
     for _ in 0..2 { reply_to(edit current, "b", :declined) }
   })
+}
+
+test "only the check that's on offer is replied to" {
+  rule = "only the check that's on offer is replied to"
+  var before = sample_state(), twin = check_with("a twin", 1, [:yes, :no, :no])
+  twin.details.question = "A?"
+  for check in [
+    twin,
+    check_with("slow", 2, [:no, :no, :yes]),
+    check_with("tied", 1, [:no, :no, :yes]),
+  ] {
+    before.checks.put(("lamp", check.id), check)
+  }
+
+  expect is_allowed_from(before, "ann", 0, current => reply_to(edit current, "b", :no))
+  for id in ["a twin", "slow", "tied"] {
+    expect broken_rule_from(before, "ann", 0, current => reply_to(edit current, id, :no)) == rule
+  }
+}
+
+test "a step has its check's words, and just the faults that its reply ruled out" {
+  broken = broken_rule("ann", current => {
+    reply_to(edit current, "b", :yes)
+    edit_case(edit current, case => {
+      edit step = case.steps[1]
+      expect step.ruled_out == ["0", "2"]
+      match each(0..5) {
+        0 => step.asked.question = "Something else?"
+        1 => step.asked.minutes = 9
+        2 => step.ruled_out = ["0"]
+        3 => step.ruled_out = ["0", "1", "2"]
+        else => step.ruled_out = ["1"]
+      }
+    })
+  })
+
+  expect broken == "a step has its check's words, and just the faults that its reply ruled out"
 }
 
 test "what was tried is never rewritten or lost" {
