@@ -45,6 +45,10 @@ pub fn keeps_history(before: State, after: State) -> Bool {
     })
 }
 
+pub fn leaves_ended_cases(before: State, after: State) -> Bool {
+  all_case_edits(before, after, (_, was, _) => was.ending is none)
+}
+
 pub fn tries_useful_checks(before: State, after: State) -> Bool {
   all_case_edits(before, after, (_, was, now) => {
     added = now.steps.get(was.steps.size) else return true
@@ -78,10 +82,6 @@ pub fn narrows_by_answers(before: State, after: State) -> Bool {
     now.suspects == diagnosis.narrow(was.suspects, check, added.reply)
       and now.suspects.all(suspect => was.suspects.has(suspect))
   })
-}
-
-pub fn leaves_ended_cases(before: State, after: State) -> Bool {
-  all_case_edits(before, after, (_, was, _) => was.ending is none)
 }
 
 pub fn may_confirm(before: State, after: State, tx: Tx) -> Bool {

@@ -148,6 +148,12 @@ pub State is saved_state.Stored {
       tx.keeps_rule("what was tried is never rewritten or lost", rules.keeps_history(before, after))
     proved require kept_history
 
+    kept_endings = tx.keeps_rule(
+      "a case that has ended never changes again",
+      rules.leaves_ended_cases(before, after),
+    )
+    proved require kept_endings
+
     kept_checks = tx.keeps_rule(
       "each check is new to its case, and separates two suspects",
       rules.tries_useful_checks(before, after),
@@ -171,12 +177,6 @@ pub State is saved_state.Stored {
       rules.narrows_by_answers(before, after),
     )
     proved require kept_suspects
-
-    kept_endings = tx.keeps_rule(
-      "a case that has ended never changes again",
-      rules.leaves_ended_cases(before, after),
-    )
-    proved require kept_endings
 
     kept_confirmations = tx.keeps_rule(
       "only a technician confirms a fault, from the case's guide",

@@ -12,6 +12,8 @@ const technician = Role.technician.rank()
 // has declined "a" in her case.
 fn sample_state() -> State {
   var sample = State {}
+  details = knowledge.GuideDetails { machine: "Lamp", summary: "" }
+  sample.guides.put("lamp", Guide { details, is_published: true })
   for id in ["0", "1", "2"] { sample.faults.put(("lamp", id), fault(id)) }
   sample.checks.put(("lamp", "a"), check_with("a", 1, [:yes, :no, :no]))
   sample.checks.put(("lamp", "b"), check_with("b", 1, [:no, :yes, :no]))
@@ -37,21 +39,28 @@ fn reply_to(edit current: State, check_id: Str, reply: diagnosis.Reply) {
   edit_case(edit current, case => case.record(check, reply))
 }
 
-// Returns whether the rules let `user_id` make this edit to the sample.
-fn is_allowed(user_id: Str, role: Int = 0, make_edit: fn(edit State)) -> Bool {
-  is_allowed_from(sample_state(), user_id, role, make_edit)
+// Whether the rules let `user_id` make this edit.
+fn is_allowed(
+  user_id: Str,
+  role: Int = 0,
+  before: State = sample_state(),
+  make_edit: fn(edit State),
+) -> Bool {
+  first_broken(before, user_id, role, make_edit) is none
 }
 
-fn is_allowed_from(before: State, user_id: Str, role: Int, make_edit: fn(edit State)) -> Bool {
-  broken_rule_from(before, user_id, role, make_edit) is none
+// The rules overlap, so a test names the one that it means. Otherwise another could cover for it.
+fn breaks(
+  rule: Str,
+  user_id: Str,
+  role: Int = 0,
+  before: State = sample_state(),
+  make_edit: fn(edit State),
+) -> Bool {
+  first_broken(before, user_id, role, make_edit) == rule
 }
 
-// Returns the name of the first rule that refuses this edit to the sample.
-fn broken_rule(user_id: Str, role: Int = 0, make_edit: fn(edit State)) -> Text? {
-  broken_rule_from(sample_state(), user_id, role, make_edit)
-}
-
-fn broken_rule_from(before: State, user_id: Str, role: Int, make_edit: fn(edit State)) -> Text? {
+fn first_broken(before: State, user_id: Str, role: Int, make_edit: fn(edit State)) -> Text? {
   var after = copy before, tx = saved_state.fake_tx(user_id, Moment.epoch(), role)
   make_edit(edit after)
   saved_state.run_rules(before, after, edit tx)
@@ -59,37 +68,50 @@ fn broken_rule_from(before: State, user_id: Str, role: Int, make_edit: fn(edit S
 }
 
 test "only staff can set someone else's name" {
+  rule = "only staff can set someone else's name"
   expect is_allowed("ann", current => current.names.put("ann", "Ann"))
-  expect not is_allowed("bo", current => current.names.put("ann", "Ann"))
+  expect breaks(rule, "bo", current => current.names.put("ann", "Ann"))
   expect is_allowed("bo", technician, current => current.names.put("ann", "Ann"))
 }
 
 test "only technicians write guides" {
+  rule = "only technicians write guides"
   guide = Guide { details: knowledge.GuideDetails { machine: "Lamp", summary: "" } }
   expect is_allowed("tom", technician, current => current.guides.put("lamp", guide))
-  expect not is_allowed("ann", current => current.guides.put("lamp", guide))
-  expect not is_allowed("ann", current => current.faults.put(("lamp", "9"), fault("9")))
-  expect not is_allowed("ann", current => current.checks.put(("lamp", "9"), check_with("9", 1, [])))
+  expect breaks(rule, "ann", current => current.guides.put("lamp", guide))
+  expect breaks(rule, "ann", current => current.faults.put(("lamp", "9"), fault("9")))
+  expect breaks(rule, "ann", current => current.checks.put(("lamp", "9"), check_with("9", 1, [])))
 }
 
-test "a fault is never deleted" {
-  expect not is_allowed("tom", technician, current => current.faults.remove(("lamp", "0")))
+test "a guide or a fault is never deleted" {
+  rule = "a guide or a fault is never deleted"
+  expect breaks(rule, "tom", technician, current => current.faults.remove(("lamp", "0")))
+  expect breaks(rule, "tom", technician, current => current.guides.remove("lamp"))
+  expect is_allowed("tom", technician, current => current.checks.remove(("lamp", "a")))
 }
 
 test "only its customer works through a case" {
+  rule = "only its customer works through a case"
   expect is_allowed("ann", current => reply_to(edit current, "b", :yes))
-  expect not is_allowed("bo", each(0, technician), current => reply_to(edit current, "b", :yes))
+  expect breaks(rule, "bo", each(0, technician), current => reply_to(edit current, "b", :yes))
   expect is_allowed("bo", current => current.cases.put("new", Private("bo", new_case())))
-  expect not is_allowed(
+  expect breaks(
+    rule,
     "bo",
     each(0, technician),
     current => current.cases.put("new", Private("ann", new_case())),
   )
+
+  expect breaks(rule, "tom", technician, current => {
+    edit_case(edit current, case => { case.progress = :fixed("1") })
+    confirm(edit current, "1")
+  })
 }
 
 test "each check is new to its case, and separates two suspects" {
-  expect not is_allowed("ann", current => reply_to(edit current, each("a", "vague"), :yes))
-  expect not is_allowed("ann", current => {
+  rule = "each check is new to its case, and separates two suspects"
+  expect breaks(rule, "ann", current => reply_to(edit current, each("a", "vague"), :yes))
+  expect breaks(rule, "ann", current => {
     for _ in 0..2 { reply_to(edit current, "b", :declined) }
   })
 }
@@ -106,14 +128,15 @@ test "only the check that's on offer is replied to" {
     before.checks.put(("lamp", check.id), check)
   }
 
-  expect is_allowed_from(before, "ann", 0, current => reply_to(edit current, "b", :no))
+  expect is_allowed("ann", before: before, current => reply_to(edit current, "b", :no))
   for id in ["a twin", "slow", "tied"] {
-    expect broken_rule_from(before, "ann", 0, current => reply_to(edit current, id, :no)) == rule
+    expect breaks(rule, "ann", before: before, current => reply_to(edit current, id, :no))
   }
 }
 
 test "a step has its check's words, and just the faults that its reply ruled out" {
-  broken = broken_rule("ann", current => {
+  rule = "a step has its check's words, and just the faults that its reply ruled out"
+  expect breaks(rule, "ann", current => {
     reply_to(edit current, "b", :yes)
     edit_case(edit current, case => {
       edit step = case.steps[1]
@@ -127,37 +150,46 @@ test "a step has its check's words, and just the faults that its reply ruled out
       }
     })
   })
-
-  expect broken == "a step has its check's words, and just the faults that its reply ruled out"
 }
 
 test "what was tried is never rewritten or lost" {
-  expect not is_allowed("ann", current => current.cases.remove("case"))
-  expect not is_allowed("ann", current => edit_case(edit current, case => case.steps.clear()))
-  expect not is_allowed("ann", current => edit_case(edit current, case => {
+  rule = "what was tried is never rewritten or lost"
+  expect breaks(rule, "ann", current => current.cases.remove("case"))
+  expect breaks(rule, "ann", current => edit_case(edit current, case => case.steps.clear()))
+  expect breaks(rule, "ann", current => edit_case(edit current, case => {
     case.steps[0].reply = :yes
   }))
+
+  expect breaks(rule, "ann", current => edit_case(edit current, case => { case.guide_id = "fan" }))
+
+  var before = sample_state()
+  edit_case(edit before, case => case.record_failed_fix("0"))
+  expect breaks(rule, "ann", before: before, current => {
+    edit_case(edit current, case => case.failed_fixes.clear())
+  })
 }
 
 test "the suspects only shrink, and only as the answers say" {
-  expect not is_allowed("ann", current => {
+  rule = "the suspects only shrink, and only as the answers say"
+  expect breaks(rule, "ann", current => {
     if each(true, false) { reply_to(edit current, "b", :declined) }
     edit_case(edit current, case => case.suspects.truncate(2))
   })
 
-  expect not is_allowed("ann", current => edit_case(edit current, case => {
-    case.suspects = weighing([1, 1, 1, 1])
+  expect breaks(rule, "ann", current => edit_case(edit current, case => {
+    case.suspects = if each(true, false) { weighing([1, 1, 1, 1]) } else { weighing([1, 2, 1]) }
   }))
 }
 
 test "a case that has ended never changes again" {
+  rule = "a case that has ended never changes again"
   var before = sample_state()
   edit_case(edit before, case => {
     case.ending = case_file.Ending { by: "ann", at: Moment.epoch() }
   })
 
-  expect not is_allowed_from(before, "ann", 0, current => reply_to(edit current, "b", :yes))
-  expect not is_allowed_from(before, "ann", 0, current => edit_case(edit current, case => {
+  expect breaks(rule, "ann", before: before, current => reply_to(edit current, "b", :yes))
+  expect breaks(rule, "ann", before: before, current => edit_case(edit current, case => {
     case.ending = none
   }))
 }
@@ -168,19 +200,22 @@ fn confirm(edit current: State, fault_id: Str, by: Str = "tom") {
 }
 
 test "only a technician confirms a fault, from the case's guide" {
+  rule = "only a technician confirms a fault, from the case's guide"
   expect is_allowed("tom", technician, current => confirm(edit current, "1"))
-  expect not is_allowed("ann", current => confirm(edit current, "1"))
-  expect not is_allowed("tom", technician, current => confirm(edit current, "9"))
+  expect breaks(rule, "ann", current => confirm(edit current, "1"))
+  expect breaks(rule, "tom", technician, current => confirm(edit current, "9"))
 }
 
 test "each confirmed case counts exactly once" {
+  rule = "a case that has ended never changes again"
   var before = sample_state()
   confirm(edit before, "1")
   expect before.times_confirmed("1") == 1 and before.times_confirmed("2") == 0
-  expect not is_allowed_from(
-    before,
+  expect breaks(
+    rule,
     "una",
     technician,
+    before: before,
     current => confirm(edit current, each("1", "2"), by: "una"),
   )
 }
@@ -191,13 +226,14 @@ fn add_message(edit current: State, author_id: Str, owner: Str = "ann") {
 }
 
 test "only a case's customer and technicians add messages, as themselves" {
+  rule = "only a case's customer and technicians add messages, as themselves"
   expect is_allowed("ann", current => add_message(edit current, "ann"))
   expect is_allowed("tom", technician, current => add_message(edit current, "tom"))
-  expect not is_allowed("tom", technician, current => add_message(edit current, "ann"))
-  expect not is_allowed("bo", current => add_message(edit current, "bo", owner: each("ann", "bo")))
+  expect breaks(rule, "tom", technician, current => add_message(edit current, "ann"))
+  expect breaks(rule, "bo", current => add_message(edit current, "bo", owner: each("ann", "bo")))
 
   var before = sample_state()
   add_message(edit before, "tom")
-  expect not is_allowed_from(before, "ann", 0, current => add_message(edit current, "ann"))
-  expect not is_allowed_from(before, "ann", 0, current => current.messages.remove(("case", "1")))
+  expect breaks(rule, "ann", before: before, current => add_message(edit current, "ann"))
+  expect breaks(rule, "ann", before: before, current => current.messages.remove(("case", "1")))
 }
