@@ -3,7 +3,7 @@ import server/backend { User }
 import ./access
 import ./account
 import ./case_file { Case, Ending, Progress, Step }
-import ./diagnosis { Reply }
+import ./diagnosis { Reply, Suspect }
 import ./knowledge { Check, CheckDetails, FaultDetails }
 import ./state { State }
 
@@ -75,6 +75,10 @@ export query one(user: User, db: State, id: Text) -> CaseView {
       })
   }
 
+  claim if succeeds and db.saved_case(id) is some(saved) {
+    shows_ranked(result.suspects, saved.suspects)
+  }
+
   case = access.case_to_read(db, user, id)
   CaseView {
     id,
@@ -132,7 +136,27 @@ fn offer(case: Case, check: Check) -> Offer {
   }
 }
 
+// Whether `shown` has just these suspects, with the common ones first, and each one's share.
+spec fn shows_ranked(shown: [RankedSuspect], suspects: [Suspect]) -> Bool {
+  total = suspects.sum(suspect => suspect.weight)
+  any order: List<Suspect> {
+    is_permutation(order, suspects)
+      and (every i in 1..order.size { order[i - 1].weight >= order[i].weight })
+      and shown.size == order.size
+      and (every i in 0..order.size {
+        shown[i].fault_id == order[i].fault_id
+          and is_nearest_percent(shown[i].percent, order[i].weight, total)
+      })
+  }
+}
+
+spec fn is_nearest_percent(percent: Int, part: Int, whole: Int) -> Bool {
+  -whole <= 2 * (percent * whole - part * 100) <= whole
+}
+
 fn ranked_suspects(db: State, case: Case) -> List<RankedSuspect> {
+  claim shows_ranked(result, case.suspects)
+
   total = case.suspects.sum(suspect => suspect.weight)
   case.suspects.sorted_by(suspect => -suspect.weight).map(suspect => {
     fault = db.fault_details(case.guide_id, suspect.fault_id)

@@ -2,7 +2,7 @@
 import server/private_rows { Private }
 import server/saved_state { Tx }
 import ./case_file { Case }
-import ./diagnosis
+import ./diagnosis { Suspect }
 import ./roles { Role }
 import ./state { State }
 
@@ -34,6 +34,21 @@ pub fn may_change_cases(before: State, after: State, tx: Tx) -> Bool {
     and all_case_edits(before, after, (owner, was, now) => {
       owner == tx.user_id or (is_by_technician(tx) and now == Case { ..was, ending: now.ending })
     })
+}
+
+// This doesn't call `first_suspects`, or a slip there would change the rule along with the code.
+pub fn starts_with_every_fault(before: State, after: State) -> Bool {
+  after.cases.all_changes(before.cases, (_, was, now) => {
+    if was is not none { return true }
+    case = opened(now else return true)
+    current = before.faults_of(case.guide_id).filter(fault => not fault.is_retired)
+    before.guides.get(case.guide_id)?.is_published == true
+      and not case.suspects.is_empty()
+      and case.suspects == current.map(fault => Suspect {
+        fault_id: fault.id,
+        weight: before.times_confirmed(fault.id) + 1,
+      })
+  })
 }
 
 pub fn keeps_history(before: State, after: State) -> Bool {

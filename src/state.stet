@@ -69,6 +69,22 @@ pub fn State.times_confirmed(self, fault_id: Str) -> Int {
 
 // The suspects that a new case would start with.
 pub fn State.first_suspects(self, guide_id: Str) -> List<Suspect> {
+  // No current fault is missed, however rare.
+  claim every id: Text {
+    if @faults.row((guide_id, id)) is some(fault) and not fault.is_retired {
+      any suspect in result { suspect.fault_id == fault.id }
+    }
+  }
+
+  // None is retired, or another machine's.
+  claim every suspect in result {
+    any (key, fault) in @faults.entries() {
+      key.0 == guide_id and fault.id == suspect.fault_id and not fault.is_retired
+    }
+  }
+
+  claim every suspect in result { suspect.weight == @times_confirmed(suspect.fault_id) + 1 }
+
   @current_faults(guide_id)
     .map(fault => Suspect { fault_id: fault.id, weight: @times_confirmed(fault.id) + 1 })
 }
@@ -143,6 +159,12 @@ pub State is saved_state.Stored {
       rules.may_change_cases(before, after, tx),
     )
     proved require kept_owners
+
+    kept_starts = tx.keeps_rule(
+      "a case starts with a published guide's current faults, weighed by their counts",
+      rules.starts_with_every_fault(before, after),
+    )
+    proved require kept_starts
 
     kept_history =
       tx.keeps_rule("what was tried is never rewritten or lost", rules.keeps_history(before, after))

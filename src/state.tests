@@ -108,6 +108,34 @@ test "only its customer works through a case" {
   })
 }
 
+fn start_case(edit current: State, weights: [Int]) {
+  current.cases.put("new", Private("bo", Case { ..new_case(), suspects: weighing(weights) }))
+}
+
+test "a case starts with a published guide's current faults, weighed by their counts" {
+  rule = "a case starts with a published guide's current faults, weighed by their counts"
+  var before = sample_state()
+  confirm(edit before, "1")
+  before.faults.put(("lamp", "3"), Fault { ..fault("3"), is_retired: true })
+  before.faults.put(("torch", "4"), fault("4"))
+  expect is_allowed("bo", before: before, current => start_case(edit current, [1, 2, 1]))
+
+  wrong: List<List<Int>> = [[], [1, 2], [1, 1, 1], [1, 3, 1], [2, 1, 1], [1, 2, 1, 1]]
+  for weights in wrong {
+    expect breaks(rule, "bo", before: before, current => start_case(edit current, weights))
+  }
+
+  _ = before.guides.update("lamp", guide => { guide.is_published = false })
+  expect breaks(rule, "bo", before: before, current => start_case(edit current, [1, 2, 1]))
+
+  before = sample_state()
+  for id in ["0", "1", "2"] {
+    before.faults.put(("lamp", id), Fault { ..fault(id), is_retired: true })
+  }
+
+  expect breaks(rule, "bo", before: before, current => start_case(edit current, []))
+}
+
 test "each check is new to its case, and separates two suspects" {
   rule = "each check is new to its case, and separates two suspects"
   expect breaks(rule, "ann", current => reply_to(edit current, each("a", "vague"), :yes))
