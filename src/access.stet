@@ -18,6 +18,13 @@ pub fn is_technician(user: User) -> Bool {
 
 // Whether customers can see a guide, and start a case from it.
 pub fn is_offered(db: State, guide_id: Str) -> Bool {
+  claim every id: Text {
+    if db.guides.row(guide_id)?.is_published == true
+        and db.faults.row((guide_id, id))?.is_retired == false {
+      result
+    }
+  }
+
   db.guides.get(guide_id)?.is_published == true and not db.current_faults(guide_id).is_empty()
 }
 

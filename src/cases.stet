@@ -39,6 +39,14 @@ export query mine(user: User, db: State) -> List<OwnCase> {
 const most_unsolved_cases = 20
 
 export mutation start(edit db: State, edit tx: Tx, guide_id: Text) -> Text {
+  claim succeeds
+    == (access.is_offered(old db, guide_id)
+      and (old db).cases.count_by(it => it.unsolved, tx.user_id) < 20)
+  claim if succeeds {
+    db.saved_case(result)
+      == Case { guide_id, started_at: tx.now, suspects: (old db).first_suspects(guide_id) }
+  }
+
   if not access.is_offered(db, guide_id) {
     fail calls.not_found("That guide isn't available right now.")
   }

@@ -7,6 +7,7 @@ import ./account
 import ./case_file { Case, Ending }
 import ./case_view { Standing }
 import ./cases
+import ./roles { Role }
 import ./state { State }
 
 // A fault that could be confirmed. `ruled_out_by` is a question.
@@ -36,6 +37,17 @@ export mutation confirm(
   seen: Seen<Standing>,
   fault_id: Text,
 ) {
+  // A technician whose screen is up to date can confirm any of the guide's faults in an open case.
+  claim if staff.role >= Role.technician.rank() {
+    succeeds
+      == ((old db).saved_case(seen.value.case_id) is some(was)
+        and was.ending is none
+        and (old db).faults.row((was.guide_id, fault_id)) is not none
+        and seen.value.checks_tried == was.steps.size
+        and seen.value.fixes_failed == was.failed_fixes.size
+        and seen.value.progress == was.progress)
+  }
+
   // It adds one to this fault's count, and nothing to any other. The store counts up to 1 << 50.
   claim if succeeds {
     db.times_confirmed(fault_id) == min(old db.times_confirmed(fault_id) + 1, 1 << 50)

@@ -23,6 +23,11 @@ pub data CaseIndexes {
 
 pub CaseIndexes is store.Indexes<Text, Private<Case>> {
   fn add_keys(edit self, _id: Text, stored: Private<Case>) {
+    claim every id: Text {
+      @confirmed_fault.has(id)
+        == ((old @confirmed_fault).has(id) or rules.opened(stored).ending?.fault_id == id)
+    }
+
     @customer.add(stored.owner)
     ending = stored.read_for_index(@ended_at).ending else return @unsolved.add(stored.owner)
     @ended_at.add(ending.at)
@@ -65,6 +70,16 @@ pub fn State.current_faults(self, guide_id: Str) -> List<Fault> {
 // This counts the cases themselves. There's no counter that a case could add to twice.
 pub fn State.times_confirmed(self, fault_id: Str) -> Int {
   @cases.count_by(it => it.confirmed_fault, fault_id)
+}
+
+// A count is the size of a set of cases, each confirmed as that fault, and `add_keys` claims that
+// none is left out. The rules then keep each of those cases as it is.
+pub proof fn counts_only_confirmed_cases(db: State, fault_id: Text, id: Text) {
+  spec counted = db.cases.rows_with(it => it.confirmed_fault, fault_id)
+  claim db.times_confirmed(fault_id) == min(counted.size(), 1 << 50)
+  claim if counted.has(id) {
+    db.saved_case(id) is some(case) and case.ending?.fault_id == fault_id
+  }
 }
 
 // The suspects that a new case would start with.
