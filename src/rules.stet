@@ -26,6 +26,16 @@ pub fn keeps_faults(before: State, after: State) -> Bool {
     and after.guides.all_changes(before.guides, (_, _, guide) => guide is not none)
 }
 
+// A check that was saved under another id would be offered, and then refuse every reply.
+pub fn keeps_ids(before: State, after: State) -> Bool {
+  after.faults.all_changes(before.faults, ((_, id), was, now) => {
+    now is none or now?.id == id or now?.id == was?.id
+  })
+    and after.checks.all_changes(before.checks, ((_, id), was, now) => {
+      now is none or now?.id == id or now?.id == was?.id
+    })
+}
+
 // ## Cases
 
 // All that a technician can do to someone else's case is end it.
@@ -106,6 +116,13 @@ pub fn may_confirm(before: State, after: State, tx: Tx) -> Bool {
   })
 }
 
+pub fn signs_endings(before: State, after: State, tx: Tx) -> Bool {
+  all_case_edits(before, after, (_, _, now) => {
+    ending = now.ending else return true
+    ending.by == tx.user_id and ending.at == tx.now
+  })
+}
+
 // Whether `rule(owner, was, now)` holds for each case that was saved. A new case is compared with
 // one in which nothing has happened yet.
 fn all_case_edits(before: State, after: State, rule: fn(Str, Case, Case) -> Bool) -> Bool {
@@ -128,6 +145,12 @@ pub fn may_add_messages(before: State, after: State, tx: Tx) -> Bool {
       and opened(row).author_id == tx.user_id
       and after.cases.get(case_id)?.owner == row.owner
       and (row.owner == tx.user_id or is_by_technician(tx))
+  })
+}
+
+pub fn writes_on_open_cases(before: State, after: State) -> Bool {
+  after.messages.all_changes(before.messages, ((case_id, _), _, _) => {
+    opened(before.cases.get(case_id) else return true).ending is none
   })
 }
 

@@ -169,6 +169,10 @@ pub State is saved_state.Stored {
       tx.keeps_rule("a guide or a fault is never deleted", rules.keeps_faults(before, after))
     proved require kept_faults
 
+    kept_ids =
+      tx.keeps_rule("a fault or a check is saved under its own id", rules.keeps_ids(before, after))
+    proved require kept_ids
+
     kept_owners = tx.keeps_rule(
       "only its customer works through a case",
       rules.may_change_cases(before, after, tx),
@@ -221,10 +225,22 @@ pub State is saved_state.Stored {
     )
     proved require kept_confirmations
 
+    kept_signatures = tx.keeps_rule(
+      "a case says who really ended it, and when",
+      rules.signs_endings(before, after, tx),
+    )
+    proved require kept_signatures
+
     kept_messages = tx.keeps_rule(
       "only a case's customer and technicians add messages, as themselves",
       rules.may_add_messages(before, after, tx),
     )
     proved require kept_messages
+
+    kept_silence = tx.keeps_rule(
+      "a case that has ended takes no messages",
+      rules.writes_on_open_cases(before, after),
+    )
+    proved require kept_silence
   }
 }

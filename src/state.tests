@@ -90,6 +90,17 @@ test "a guide or a fault is never deleted" {
   expect is_allowed("tom", technician, current => current.checks.remove(("lamp", "a")))
 }
 
+test "a fault or a check is saved under its own id" {
+  rule = "a fault or a check is saved under its own id"
+  expect breaks(rule, "tom", technician, current => {
+    current.faults.put(("lamp", each("0", "new")), fault("9"))
+  })
+
+  expect breaks(rule, "tom", technician, current => {
+    current.checks.put(("lamp", each("a", "new")), check_with("9", 1, []))
+  })
+}
+
 test "only its customer works through a case" {
   rule = "only its customer works through a case"
   expect is_allowed("ann", current => reply_to(edit current, "b", :yes))
@@ -234,6 +245,14 @@ test "only a technician confirms a fault, from the case's guide" {
   expect breaks(rule, "tom", technician, current => confirm(edit current, "9"))
 }
 
+test "a case says who really ended it, and when" {
+  rule = "a case says who really ended it, and when"
+  expect breaks(rule, "una", technician, current => confirm(edit current, "1", by: "tom"))
+  expect breaks(rule, "ann", current => edit_case(edit current, case => {
+    case.ending = case_file.Ending { by: "ann", at: Moment.epoch() + 1h }
+  }))
+}
+
 test "each confirmed case counts exactly once" {
   rule = "a case that has ended never changes again"
   var before = sample_state()
@@ -264,4 +283,11 @@ test "only a case's customer and technicians add messages, as themselves" {
   add_message(edit before, "tom")
   expect breaks(rule, "ann", before: before, current => add_message(edit current, "ann"))
   expect breaks(rule, "ann", before: before, current => current.messages.remove(("case", "1")))
+}
+
+test "a case that has ended takes no messages" {
+  (rule, author) = ("a case that has ended takes no messages", each("ann", "tom"))
+  var before = sample_state()
+  confirm(edit before, "1")
+  expect breaks(rule, author, technician, before, current => add_message(edit current, author))
 }
