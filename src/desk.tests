@@ -9,12 +9,12 @@ import ./main { play }
 import ./people { invited }
 import ./sample
 
-fn confirming(guide: Lamp, id: Str, fault: Str) -> calls.ExportCall<()> {
+pub fn confirming(guide: Lamp, id: Str, fault: Str) -> calls.ExportCall<()> {
   Server.desk.confirm(Seen.of(shown(guide.tom, id).standing), guide.fault_ids[fault])
 }
 
 // The counts of Unplugged, Dead bulb, Blown fuse and Broken switch.
-fn counts(guide: Lamp) -> List<Int> {
+pub fn counts(guide: Lamp) -> List<Int> {
   guide.tom.send(Server.faults.list(guide.id)).map(fault => fault.times_confirmed)
 }
 

@@ -1,0 +1,96 @@
+// People act on one case at the same moment. Whoever wins, everyone has to be told the truth, and
+// the case and the counts have to agree with what they were told.
+import calls { ExportCall, Seen }
+import tasks
+import server/scenarios { Reply, TestClient }
+import ./account { joined }
+import ./cases { asked, case_with, shown }
+import ./desk { confirming, counts }
+import ./lamp { published_lamp }
+import ./main { play }
+import ./messages
+import ./people { invited }
+
+// Sends two calls together, with each in turn leaving first.
+fn race(one: (TestClient, ExportCall<()>), other: (TestClient, ExportCall<()>)) -> (Reply, Reply) {
+  first = each(0, 1)
+  sent = if first == 0 { [one, other] } else { [other, one] }
+  replies = simulate(only: [], () => tasks.map_index(2, i => sent[i].0.post_call(sent[i].1)))
+  (replies[first], replies[1 - first])
+}
+
+test "a confirmation races a closing, and the case ends just one way" with scenarios {
+  play(() => {
+    (guide, ann) = (published_lamp(), joined("ann"))
+    id = case_with(ann, guide.id, [])
+    name = each("ann", "una")
+    closing = if name == "ann" {
+      (copy ann, Server.cases.close(id))
+    } else {
+      (invited(name, :technician).0, Server.desk.close(Seen.of(shown(ann, id).standing)))
+    }
+
+    (confirmed, closed) = race((guide.tom, confirming(guide, id, "Dead bulb")), closing)
+    case = shown(ann, id)
+    if confirmed.status() == 200 {
+      expect closed.contains("tom has already confirmed this case as")
+      expect case.status is :confirmed and case.conclusion?.by == "tom"
+      expect counts(guide) == [0, 1, 0, 0]
+    } else {
+      expect closed.status() == 200 and confirmed.contains("{name} has already closed this case.")
+      expect case.status is :closed and case.conclusion?.by == name
+      expect counts(guide) == [0, 0, 0, 0]
+    }
+  })
+}
+
+// Her answer rules out the very fault that's being confirmed.
+test "a confirmation races a reply, and never passes over an answer unread" with scenarios {
+  play(() => {
+    (guide, ann) = (published_lamp(), joined("ann"))
+    id = case_with(ann, guide.id, [])
+    replying = Server.cases.reply(id, Seen.of(asked(ann, id)), :no)
+    (confirmed, replied) = race((guide.tom, confirming(guide, id, "Dead bulb")), (ann, replying))
+    case = shown(ann, id)
+    if confirmed.status() == 200 {
+      expect replied.contains("tom has already confirmed this case as")
+      expect case.status is :confirmed and case.tried.is_empty() and case.suspects.size == 4
+    } else {
+      expect replied.status() == 200 and confirmed.contains("The customer has done more")
+      expect case.status is :checking and case.tried.size == 1 and case.suspects.size == 1
+      expect counts(guide) == [0, 0, 0, 0]
+      guide.tom.send(confirming(guide, id, "Dead bulb"))
+    }
+
+    expect counts(guide) == [0, 1, 0, 0]
+  })
+}
+
+test "a confirmation races a first message, and only one of them is saved" with scenarios {
+  play(() => {
+    (guide, ann) = (published_lamp(), joined("ann"))
+    id = case_with(ann, guide.id, [])
+    writing = Server.messages.send_to_desk(id, "The bulb is new.")
+    (confirmed, written) = race((guide.tom, confirming(guide, id, "Dead bulb")), (ann, writing))
+    (status, thread) = (shown(ann, id).status, ann.send(Server.messages.list(id)))
+    if confirmed.status() == 200 {
+      expect written.contains("tom has already confirmed this case as")
+      expect status is :confirmed and thread.is_empty() and counts(guide) == [0, 1, 0, 0]
+    } else {
+      expect written.status() == 200 and confirmed.contains("The customer has done more")
+      expect status is :needs_help and thread.size == 1 and counts(guide) == [0, 0, 0, 0]
+    }
+  })
+}
+
+test "two new cases race for a customer's twentieth place, and one gets it" with scenarios {
+  play(() => {
+    (guide, ann) = (published_lamp(), joined("ann"))
+    starting = Server.cases.start(guide.id)
+    for _ in 0..19 { _ = ann.send(starting) }
+    replies = simulate(only: [], () => tasks.map_index(2, _ => ann.post_call(starting)))
+    expect replies.count(it => it.status() == 200) == 1
+    expect replies.count(it => it.contains("You have 20 unsolved cases.")) == 1
+    expect ann.send(Server.cases.mine()).size == 20
+  })
+}
