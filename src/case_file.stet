@@ -28,6 +28,7 @@ pub data Case {
   failed_fixes: List<Text> = [],  // by fault id
   progress: Progress = :checking,
   ending: Ending? = none,
+  needed_help_before_fix: Bool = false,
 }
 
 pub fn Case.confirmed_fault(self) -> Text? { @ending?.fault_id }
@@ -91,10 +92,18 @@ pub fn Case.record(edit self, check: Check, reply: Reply) {
   @hand_over_if_stuck()
 }
 
+pub fn Case.record_working_fix(edit self, fault_id: Str) {
+  if @progress is :needs_help { @needed_help_before_fix = true }
+  @progress = :fixed(fault_id)
+}
+
 // The fault stays a suspect, since its fix may have been done wrong.
 pub fn Case.record_failed_fix(edit self, fault_id: Str) {
   if not @failed_fixes.has(fault_id) { @failed_fixes.push(fault_id) }
-  if @progress == :fixed(fault_id) { @progress = :checking }
+  if @progress == :fixed(fault_id) {
+    @progress = if @needed_help_before_fix { :needs_help } else { :checking }
+  }
+
   @hand_over_if_stuck()
 }
 

@@ -109,7 +109,7 @@ export mutation report_fix(
     fail calls.invalid("That fault isn't one of the suspects that are left.")
   }
 
-  if has_worked { case.progress = :fixed(fault_id) } else { case.record_failed_fix(fault_id) }
+  if has_worked { case.record_working_fix(fault_id) } else { case.record_failed_fix(fault_id) }
   db.cases.put(id, Private(tx.user_id, case))
 }
 

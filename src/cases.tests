@@ -8,6 +8,7 @@ import ./knowledge { CheckDetails }
 import ./lamp { published_lamp }
 import ./main { play }
 import ./publishing
+import ./queue
 
 pub fn shown(person: TestClient, id: Str) -> CaseView { person.send(Server.case_view.one(id)) }
 
@@ -208,5 +209,20 @@ test "a failed fix doesn't undo a call for help, or another fix that worked" wit
     ann.send(Server.cases.report_fix(id, guide.fault_ids["Dead bulb"], true))
     ann.send(failing)
     expect shown(ann, id).status is :fixed and shown(ann, id).failed_fixes == ["Unplugged"]
+  })
+}
+
+test "a call for help still stands when a fix works and then the problem comes back"
+    with scenarios {
+  play(() => {
+    (guide, ann, has_asked) = (published_lamp(), joined("ann"), each(true, false))
+    id = case_with(ann, guide.id, [])
+    if has_asked { ann.send(Server.cases.ask_for_help(id)) }
+    for has_worked in [true, true, false] {
+      ann.send(Server.cases.report_fix(id, guide.fault_ids["Dead bulb"], has_worked))
+    }
+
+    expect shown(ann, id).status == if has_asked { :needs_help } else { :checking }
+    expect guide.tom.send(Server.queue.waiting_count()) == if has_asked { 1 } else { 0 }
   })
 }
