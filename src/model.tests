@@ -1,0 +1,251 @@
+// Plays drawn actions on the server and on a plain model of NOTES.md, and compares what a
+// technician sees after each. The model calls none of the server's code.
+import calls { Edit, ExportCall, Seen }
+import random
+import server/scenarios { TestClient, kill, start }
+import ./account { joined }
+import ./case_view { Status }
+import ./cases { shown }
+import ./checks { Cell }
+import ./desk { confirming, counts }
+import ./diagnosis { Reply }
+import ./faults
+import ./knowledge { CheckDetails, Outcome }
+import ./lamp { Lamp, published_lamp }
+import ./main { play }
+import ./messages
+import ./queue
+
+// ## The model
+
+data PlainFault { name: Text, count: Int = 0, is_retired: Bool = false }
+data PlainCheck { question: Text, minutes: Int, outcomes: Map<Text, Outcome> }  // by fault name
+data PlainStep { question: Text, minutes: Int, reply: Reply, ruled_out: List<Text> }
+
+data PlainCase {
+  id: Text,
+  suspects: List<PlainFault>,
+  steps: List<PlainStep> = [],
+  failed_fixes: List<Text> = [],
+  working_fix: Text? = none,
+  needs_help: Bool = false,
+  ended_as: Status? = none,
+}
+
+fn PlainCheck.ruled_out(self, case: PlainCase, reply: Reply) -> List<Text> {
+  if reply == :declined { return [] }
+  opposite: Outcome = if reply == :yes { :no } else { :yes }
+  case.suspects.map(it => it.name).filter(name => @outcomes.get(name) == opposite)
+}
+
+// Imagines two customers for each unit of each suspect's weight, and adds up what they'd rule out
+// in an hour. Every check here divides an hour, so ties are exact.
+fn PlainCheck.hourly_score(self, case: PlainCase) -> Int {
+  case.suspects.sum(real => {
+    replies: [Reply; 2] = match @outcomes.get(real.name) {
+      some(:yes) => [:yes, :yes]
+      some(:no) => [:no, :no]
+      else => [:yes, :no]
+    }
+
+    (real.count + 1) * replies.sum(reply => @ruled_out(case, reply).size) * (60 / @minutes)
+  })
+}
+
+fn PlainCase.offer(self, checks: [PlainCheck]) -> PlainCheck? {
+  if @ended_as is not none or @working_fix is not none { return none }
+  useful = checks.filter(check => {
+    not @steps.any(step => step.question == check.question)
+      and [Reply.yes, :no].all(reply => not check.ruled_out(self, reply).is_empty())
+  })
+
+  useful.sorted_by(check => (-check.hourly_score(self), check.minutes)).first()
+}
+
+fn PlainCase.status(self) -> Status {
+  if @ended_as is some(status) { return status }
+  if @working_fix is not none { return :fixed }
+  is_stuck = @suspects.all(it => @failed_fixes.has(it.name))
+  if @needs_help or is_stuck { :needs_help } else { :checking }
+}
+
+// ## Acting on both
+
+// One guide, and Ann's cases in it.
+data World {
+  guide: Lamp,
+  ann: TestClient,
+  faults: List<PlainFault>,
+  checks: List<PlainCheck>,
+  cases: List<PlainCase> = [],
+}
+
+fn new_world() -> World {
+  guide = published_lamp()
+  names = Map.of(guide.fault_ids.keys(), name => (guide.fault_ids[name], name))
+  listed = guide.tom.send(Server.checks.list(guide.id)).map(check => PlainCheck {
+    question: check.details.question,
+    minutes: check.details.minutes,
+    outcomes: Map.of(check.outcomes, it => (names[it.fault_id], it.outcome)),
+  })
+
+  World {
+    guide,
+    ann: joined("ann"),
+    faults: names.values().map(name => PlainFault { name }),
+    checks: listed,
+  }
+}
+
+// Sends a call, expects the server to take it only if it's valid, and returns whether it was.
+fn is_taken(client: TestClient, call: ExportCall<()>, is_valid: Bool) -> Bool {
+  if is_valid { client.send(call) } else { expect client.send(call) fails e and e.kind is :invalid }
+  is_valid
+}
+
+type CaseAction = reply(Reply) | try_fix(has_worked: Bool) | ask | write | close | confirm
+
+fn World.act_on_case(edit self, at: Int, fault_at: Int, action: CaseAction) {
+  edit case = @cases[at]
+  (id, name, is_open) = (copy case.id, copy @faults[fault_at].name, case.ended_as is none)
+  match action {
+    :reply(reply) => {
+      check = case.offer(@checks) else return
+      @ann.send(Server.cases.reply(id, Seen.of(cases.asked(@ann, id)), reply))
+      ruled_out = check.ruled_out(case, reply)
+      case.suspects.retain(it => not ruled_out.has(it.name))
+      case.steps.push(PlainStep {
+        question: check.question,
+        minutes: check.minutes,
+        reply,
+        ruled_out,
+      })
+    }
+    :try_fix(has_worked) => {
+      call = Server.cases.report_fix(id, @guide.fault_ids[name], has_worked)
+      if not is_taken(@ann, call, is_open and case.suspects.any(it => it.name == name)) { return }
+      if has_worked {
+        case.working_fix = name
+      } else {
+        if case.working_fix == name { case.working_fix = none }
+        if not case.failed_fixes.has(name) { case.failed_fixes.push(name) }
+      }
+    }
+    :ask => if is_taken(@ann, Server.cases.ask_for_help(id), is_open and case.working_fix is none) {
+      case.needs_help = true
+    }
+    :write => if is_taken(@ann, Server.messages.send_to_desk(id, "Hello?"), is_open) {
+      if case.working_fix is none { case.needs_help = true }
+    }
+    :close => if is_taken(@ann, Server.cases.close(id), is_open) { case.ended_as = :closed }
+    :confirm => if is_taken(@guide.tom, confirming(@guide, id, name), is_open) {
+      case.ended_as = :confirmed
+      @faults[fault_at].count += 1
+    }
+  }
+}
+
+type GuideEdit = add_fault | retire_or_restore | set_result(Outcome) | retime(Int) | add_again
+
+fn World.edit_guide(edit self, at: Int, fault_at: Int, change: GuideEdit) {
+  (tom, guide_id, check, name) =
+    (copy @guide.tom, copy @guide.id, copy @checks[at], copy @faults[fault_at].name)
+  (check_id, fault_id) = (copy @guide.check_ids[check.question], copy @guide.fault_ids[name])
+  details = CheckDetails { question: check.question, instructions: "", minutes: check.minutes }
+  match change {
+    :add_fault => {
+      added = PlainFault { name: "Fault {@faults.size}" }
+      @guide.add_fault(added.name)
+      @faults.push(added)
+    }
+    :retire_or_restore => {
+      @faults[fault_at].is_retired = not @faults[fault_at].is_retired
+      tom.send(Server.faults.set_retired(guide_id, fault_id, @faults[fault_at].is_retired))
+    }
+    :set_result(outcome) => {
+      tom.send(Server.checks.set_outcome(Cell { guide_id, check_id, fault_id }, outcome))
+      @checks[at].outcomes[name] = outcome
+    }
+    :retime(minutes) => {
+      retimed = Edit.of(details, CheckDetails { ..details, minutes })
+      _ = tom.send(Server.checks.update(guide_id, check_id, retimed))
+      @checks[at].minutes = minutes
+    }
+    :add_again => {
+      tom.send(Server.checks.delete(guide_id, check_id, Seen.of(details)))
+      outcomes = @faults.map(fault => check.outcomes.get(fault.name) else :either)
+      @guide.add_check(check.question, check.minutes, outcomes)
+      @checks.remove(at)
+      @checks.push(check)
+    }
+  }
+}
+
+fn World.start_case(edit self) {
+  (call, suspects) = (Server.cases.start(@guide.id), @faults.filter(it => not it.is_retired))
+  if suspects.is_empty() {
+    expect @ann.send(call) fails e and e.kind is :not_found
+  } else {
+    @cases.push(PlainCase { id: @ann.send(call), suspects })
+  }
+}
+
+// ## Comparing them
+
+fn World.compare_case(self, case: PlainCase) {
+  view = shown(@guide.tom, case.id)
+  expect view.status == case.status() and view.failed_fixes == case.failed_fixes
+  expect view.offer.map(it => Text(it.asked.details.question)) == case.offer(@checks)?.question
+  expect case.steps == view.tried.map(it => PlainStep {
+    question: it.asked.question,
+    minutes: it.asked.minutes,
+    reply: it.reply,
+    ruled_out: it.ruled_out,
+  })
+
+  ranked = case.suspects.sorted_by(it => -it.count)
+  expect view.suspects.map(it => it.name) == ranked.map(it => it.name)
+  for choice in @guide.tom.send(Server.desk.briefing(case.id)).choices {
+    expect choice.is_suspect == case.suspects.any(it => it.name == choice.name)
+    expect choice.ruled_out_by
+      == case.steps.first_where(it => it.ruled_out.has(choice.name))?.question
+  }
+}
+
+test "the server agrees with a plain model, while the guide changes under its cases" (seed: u64)
+    with scenarios {
+  set_time_limit(5m)
+  on_cases: List<CaseAction> = [
+    :reply(:yes), :reply(:no), :reply(:declined), :reply(:yes), :reply(:no), :reply(:declined),
+    :try_fix(true), :try_fix(false), :try_fix(false), :ask, :write, :close, :confirm, :confirm,
+  ]
+  on_guide: List<GuideEdit> = [
+    :add_fault, :retire_or_restore, :set_result(:yes), :set_result(:no), :set_result(:either),
+    :retime(2), :retime(3), :add_again,
+  ]
+  play(() => {
+    var world = new_world(), dice = random.new(seed)
+    world.start_case()
+    for _ in 0..50 {
+      // The two newest cases take turns, so that one can be confirmed while the other is open.
+      (at, fault_at) = (max(world.cases.size - 1 - dice.below(2), 0), dice.below(world.faults.size))
+      match dice.below(8) {
+        0 => world.start_case()
+        1 | 2 => world.edit_guide(dice.below(4), fault_at, on_guide[dice.below(on_guide.size)])
+        else => world.act_on_case(at, fault_at, on_cases[dice.below(on_cases.size)])
+      }
+
+      world.compare_case(world.cases[at])
+    }
+
+    kill()
+    start([])
+    for case in world.cases { world.compare_case(case) }
+    expect counts(world.guide) == world.faults.map(fault => fault.count)
+    unsolved = [Status.needs_help, :fixed, :checking].flat_map(
+      status => world.cases.filter(it => it.status() == status)
+    )
+    expect world.guide.tom.send(Server.queue.unsolved()).map(it => it.id)
+      == unsolved.map(it => it.id)
+  })
+}
