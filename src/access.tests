@@ -4,8 +4,10 @@ import server/scenarios { TestClient, anonymous }
 import server/two_worlds
 import ./account { joined, signed_in }
 import ./cases { asked, case_with }
+import ./desk { confirming }
 import ./guides
 import ./knowledge { GuideDetails }
+import ./lamp { published_lamp }
 import ./main { play }
 import ./messages
 import ./people { invited }
@@ -42,7 +44,7 @@ test "only staff can tell what a member's email address is" with scenarios {
 test "another customer can't tell what Ann answered or wrote" with scenarios {
   set_time_limit(5m)
   two_worlds.run(play, worlds => {
-    (guide_id, ann, bo) = (published_sample(signed_in("admin")), joined("ann"), joined("bo"))
+    (guide_id, ann, bo) = (published_sample(signed_in("admin")), joined("ann"), invited("bo").0)
     (id, _) = (case_with(ann, guide_id, []), case_with(bo, guide_id, []))
     seen = Seen.of(asked(ann, id))
     _ = worlds.secretly_either(
@@ -56,6 +58,34 @@ test "another customer can't tell what Ann answered or wrote" with scenarios {
         ann.send(Server.cases.reply(id, seen, :no))
         ann.post_call(Server.messages.send_to_desk(id, "I dropped it."))
       },
+    )
+  })
+}
+
+test "another customer can't tell that Ann has a case, whether it's open or closed" with scenarios {
+  set_time_limit(5m)
+  two_worlds.run(play, worlds => {
+    (guide, ann, bo) = (published_lamp(), joined("ann"), joined("bo"))
+    _ = case_with(bo, guide.id, [])
+    _ = worlds.secretly(owner: ann, outsiders: [bo, anonymous()], () => {
+      ann.send(Server.cases.close(case_with(ann, guide.id, [:no])))
+      ann.post_call(Server.cases.start(guide.id))
+    })
+  })
+}
+
+// A new case is meant to learn from the confirmation, so this guide takes no more.
+test "another customer can't tell which fault Ann's case was confirmed as" with scenarios {
+  set_time_limit(5m)
+  two_worlds.run(play, worlds => {
+    (guide, ann, bo) = (published_lamp(), joined("ann"), joined("bo"))
+    (id, _) = (case_with(ann, guide.id, []), case_with(bo, guide.id, []))
+    guide.tom.send(Server.publishing.set_published(guide.id, false))
+    _ = worlds.secretly_either(
+      owner: ann,
+      outsiders: [bo, anonymous()],
+      () => guide.tom.post_call(confirming(guide, id, "Dead bulb")),
+      () => guide.tom.post_call(confirming(guide, id, "Blown fuse")),
     )
   })
 }

@@ -131,7 +131,13 @@ fn all_case_edits(before: State, after: State, rule: fn(Str, Case, Case) -> Bool
     now = opened(row)
     if old_row is some(was) { return rule(row.owner, opened(was), now) }
 
-    untouched = Case { guide_id: now.guide_id, started_at: now.started_at, suspects: now.suspects, needed_help_before_fix: false }
+    untouched = Case {
+      guide_id: now.guide_id,
+      started_at: now.started_at,
+      suspects: now.suspects,
+      needed_help_before_fix: false,
+    }
+
     rule(row.owner, untouched, now)
   })
 }
