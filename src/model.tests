@@ -217,7 +217,8 @@ test "the server agrees with a plain model, while the guide changes under its ca
   set_time_limit(5m)
   on_cases: List<CaseAction> = [
     :reply(:yes), :reply(:no), :reply(:declined), :reply(:yes), :reply(:no), :reply(:declined),
-    :try_fix(true), :try_fix(false), :try_fix(false), :ask, :write, :close, :confirm, :confirm,
+    :try_fix(true), :try_fix(true), :try_fix(false), :try_fix(false), :try_fix(false),
+    :ask, :write, :close, :confirm, :confirm,
   ]
   on_guide: List<GuideEdit> = [
     :add_fault, :retire_or_restore, :set_result(:yes), :set_result(:no), :set_result(:either),
@@ -228,7 +229,16 @@ test "the server agrees with a plain model, while the guide changes under its ca
     world.start_case()
     for _ in 0..50 {
       // The two newest cases take turns, so that one can be confirmed while the other is open.
-      (at, fault_at) = (max(world.cases.size - 1 - dice.below(2), 0), dice.below(world.faults.size))
+      at = max(world.cases.size - 1 - dice.below(2), 0)
+
+      // A fix that has worked is named more often, or its problem would hardly ever come back.
+      worked = world.faults.find_where(it => world.cases[at].working_fix == it.name)
+      fault_at = if worked is some(i) and dice.below(4) > 0 {
+        i
+      } else {
+        dice.below(world.faults.size)
+      }
+
       match dice.below(8) {
         0 => world.start_case()
         1 | 2 => world.edit_guide(dice.below(4), fault_at, on_guide[dice.below(on_guide.size)])
