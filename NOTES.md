@@ -6,6 +6,8 @@ The brief is silent on these. Each says what the app does for now.
 - **What does "rules out the most faults" mean before the answer is known?** It's the number of suspects that the check is expected to rule out, with each answer weighted by how common its faults are.
 - **Does every fault give a definite result?** No. A result is yes, no or either, and it's either until a technician says otherwise. No answer rules out a fault whose result is either.
 - **Can a customer take back an answer?** No, since the check would then return. She can tell a technician, or close the case and start another.
+- **What if a check's results change while a customer is doing it?** If it's still the check on offer, her answer is taken and read by the new results, since the question that she answered is the same.
+- **May a customer learn anything from other people's cases?** Only through the counts. A new case's percentages show which faults have been confirmed, but not for whom.
 - **Can a confirmation be corrected?** No. The page asks first, and then it's final.
 - **May a technician confirm their own case?** Yes, since they may be running it for someone on the phone.
 - **Is a customer mailed about a reply or a confirmation?** No. It shows on her case, at once if she has that open.
@@ -37,7 +39,7 @@ The brief is silent on these. Each says what the app does for now.
 - A suspect's weight is its count of confirmed cases plus one, and its percentage is its share of the remaining suspects' weight. A fault whose result is either is taken to give each answer half of the time.
 - If two checks tie, the quicker one is offered, and then the one that was added first.
 - A case takes its suspects and their weights when it starts. A fault that's added, retired or confirmed later doesn't change them.
-- Edits to checks and fixes reach open cases at once. An answer to a check that has just changed is refused.
+- Edits to checks and fixes reach open cases at once. An answer is refused if its check's words or minutes have just changed, or it's no longer the one on offer.
 - A fault can be retired and restored, and a guide unpublished, but neither can be deleted. A check can be.
 - A guide can be published once a check separates two of its faults. One that's unpublished, or whose faults are all retired, takes no new cases, and its open ones go on.
 - No two guides have the same name, and nor do two faults or two questions in a guide.

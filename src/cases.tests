@@ -111,6 +111,28 @@ test "an answer to a question that has just been reworded is refused" with scena
   })
 }
 
+test "an answer to a check that has just been deleted is refused" with scenarios {
+  play(() => {
+    (guide, ann) = (published_lamp(), joined("ann"))
+    id = case_with(ann, guide.id, [])
+    seen = asked(ann, id)
+    guide.tom.send(Server.checks.delete(guide.id, seen.check_id, Seen.of(seen.details)))
+    expect ann.send(Server.cases.reply(id, Seen.of(seen), :yes)) fails e and e.message == moved_on
+  })
+}
+
+test "an answer is read by a result that has just been corrected" with scenarios {
+  play(() => {
+    (guide, ann) = (published_lamp(), joined("ann"))
+    id = case_with(ann, guide.id, [])
+    (seen, fault_id) = (asked(ann, id), guide.fault_ids["Blown fuse"])
+    cell = checks.Cell { guide_id: guide.id, check_id: seen.check_id, fault_id }
+    guide.tom.send(Server.checks.set_outcome(cell, :no))
+    ann.send(Server.cases.reply(id, Seen.of(seen), :yes))
+    expect shown(ann, id).tried[0].ruled_out == ["Unplugged", "Blown fuse"]
+  })
+}
+
 test "a stranger can't see a case, and only its customer can reply" with scenarios {
   play(() => {
     (guide, ann, bo) = (published_lamp(), joined("ann"), joined("bo"))

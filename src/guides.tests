@@ -1,6 +1,10 @@
 import test_tabs { css }
 import server/scenarios
 import ./account { joined }
+import ./checks
+import ./faults
+import ./knowledge { CheckDetails, FaultDetails }
+import ./lamp { Lamp, published_lamp }
 import ./main { play }
 import ./people { invited }
 
@@ -43,5 +47,27 @@ test "a guide is renamed, unless someone else has changed it meanwhile" with sce
 
     late = Edit.of(lamp, GuideDetails { ..lamp, machine: "Torch" })
     expect tom.send(Server.guides.update(id, late)) fails e and e.code == "changed_elsewhere"
+  })
+}
+
+test "a guide, a fault or a check can't be renamed to match another" with scenarios {
+  play(() => {
+    Lamp { tom, id, .. } = published_lamp()
+    kettle = GuideDetails { machine: "Kettle", summary: "" }
+    kettle_id = tom.send(Server.guides.add(kettle))
+    to_lamp = Edit.of(kettle, GuideDetails { ..kettle, machine: " LAMP " })
+    expect tom.send(Server.guides.update(kettle_id, to_lamp)) fails e
+      and e.message == "That machine already has a guide."
+
+    fault = copy tom.send(Server.faults.list(id))[0]
+    to_bulb = Edit.of(fault.details, FaultDetails { ..fault.details, name: "dead bulb" })
+    expect tom.send(Server.faults.update(id, fault.id, to_bulb)) fails e
+      and e.message == "This guide already has that fault."
+
+    check = copy tom.send(Server.checks.list(id))[0]
+    to_plug =
+      Edit.of(check.details, CheckDetails { ..check.details, question: "is it plugged in?" })
+    expect tom.send(Server.checks.update(id, check.id, to_plug)) fails e
+      and e.message == "This guide already asks that."
   })
 }
