@@ -72,6 +72,7 @@ export mutation reply(edit db: State, edit tx: Tx, id: Text, seen: Seen<Asked>, 
       and (old db).next_check(was) == named
       and seen.value == Asked { check_id: named.id, details: named.details })
 
+  // The stored rules' proofs need this, since they see only these claims.
   claim if succeeds
       and (old db).saved_case(id) is some(was)
       and (old db).checks.row((was.guide_id, seen.value.check_id)) is some(named) {
@@ -89,7 +90,11 @@ export mutation reply(edit db: State, edit tx: Tx, id: Text, seen: Seen<Asked>, 
   var case = open_case(db, tx, id)
   check = db.checks.get((case.guide_id, seen.value.check_id)) else fail calls.invalid(moved_on)
   seen.check_unchanged(Asked(check), moved_on)
-  if db.next_check(case) != check { fail calls.invalid(moved_on) }
+  offered = db.next_check(case) else fail calls.invalid(moved_on)
+  if offered != check { fail calls.invalid(moved_on) }
+
+  // `next_check` only makes its claims of `offered`.
+  proof diagnosis.equal_checks_separate_alike(offered, check, case.suspects)
   prove identical(db.saved_case(id), some(case))
   case.record(check, answer)
   spec recorded = case

@@ -48,6 +48,10 @@ export mutation confirm(
         and seen.value.progress == was.progress)
   }
 
+  claim if succeeds {
+    db.saved_case(seen.value.case_id) is some(now) and now.ending?.fault_id == fault_id
+  }
+
   // It adds one to this fault's count, and nothing to any other. The store counts up to 1 << 50.
   claim if succeeds {
     db.times_confirmed(fault_id) == min(old db.times_confirmed(fault_id) + 1, 1 << 50)

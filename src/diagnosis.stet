@@ -21,6 +21,17 @@ pub fn separates(check: Check, suspects: [Suspect]) -> Bool {
     and suspects.any(suspect => check.outcome(suspect.fault_id) == :no)
 }
 
+// A proof can't use one of two equal checks for the other, since their Maps' orders may differ.
+pub proof fn equal_checks_separate_alike(one: Check, other: Check, suspects: [Suspect]) {
+  require one == other
+  claim separates(one, suspects) == separates(other, suspects)
+
+  // This is all that `separates` reads of a check.
+  prove every suspect in suspects {
+    one.outcome(suspect.fault_id) == other.outcome(suspect.fault_id)
+  }
+}
+
 pub table rules_out(reply: Reply, outcome: Outcome) -> Bool {
   :yes | :no  => true
   :no  | :yes => true
