@@ -95,7 +95,6 @@ export mutation reply(edit db: State, edit tx: Tx, id: Text, seen: Seen<Asked>, 
 
   // `next_check` only makes its claims of `offered`.
   proof diagnosis.equal_checks_separate_alike(offered, check, case.suspects)
-  prove identical(db.saved_case(id), some(case))
   case.record(check, answer)
   spec recorded = case
   db.cases.put(id, Private(tx.user_id, case))

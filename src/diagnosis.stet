@@ -150,6 +150,7 @@ pub fn next_check(checks: [Check], suspects: [Suspect], tried: [Text]) -> Check?
 
   var best: Check? = none
   for at, check in checks {
+    // `best` is as good as every useful check so far.
     invariant every other in checks[..at] {
       if separates(other, suspects) and not tried.has(other.id) {
         best is some(leader) and is_as_good(leader, other, suspects)
