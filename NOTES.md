@@ -27,11 +27,13 @@ The brief is silent on these. Each says what the app does for now.
 - Of those checks, it's the one that's expected to rule out the most faults per minute.
 - An answered or declined check never returns in that case.
 - The list of suspects only shrinks. An answer rules out just the faults that would have given the other one, and declining rules out nothing.
+- A check that was tried is kept as it was asked, with the reply and just the faults that it ruled out.
 - What a customer has tried is never rewritten or lost, even if the guide changes.
 
 ### Counts
 - A case adds to the fault counts exactly once, when it's confirmed, even if two technicians confirm it together.
 - Nothing else changes a count. A customer's word that a fix worked doesn't.
+- A new case suspects all of its guide's current faults, and lists the commonest first.
 - The confirmed fault is one from the case's own guide.
 - A case that's confirmed or closed never changes again.
 

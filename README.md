@@ -11,21 +11,44 @@ To check it, run `stet prove --thorough` and `stet test --thorough --scripts`. Y
 [NOTES.md](NOTES.md) has the rules and the open questions. In src/, start with diagnosis.stet, which chooses the checks, and then state.stet, rules.stet and access.stet. The screens are in site/src/.
 
 ## What's proved
-Of every change that the server can save:
-- A check that's answered or declined is new to its case, and separated two of its suspects.
+Of every change that the server can save, where each is also checked as it runs:
+- A case starts from a published guide, with just its current faults, each weighing its count plus one.
+- A check that's answered or declined was the one on offer, is new to its case, and separated two of its suspects.
+- It's saved in the words that it had then, with just the suspects that would have given the other answer as the ones ruled out.
 - The suspects only shrink, and only as the answers say. What was tried is never rewritten or lost.
-- Only its customer works through a case. Only a technician writes a guide or confirms a fault, and that fault is from the case's guide.
-- A case that's confirmed or closed never changes again, so it can't be confirmed twice.
-- Only a case's customer and technicians add messages to it, in their own names.
+- Only its customer works through a case. Only a technician writes a guide or confirms a fault, and that fault is from the case's guide. No guide or fault is deleted.
+- A case that's confirmed or closed says who ended it and when, and never changes again, so it can't be confirmed twice.
+- Only a case's customer and technicians add messages to it, in their own names, and not once it has ended.
 
-Of single functions, when they return:
-- The check that's chosen is untried, and separates two suspects. If such a check is among those given, one is chosen, and no other has a better score per minute. That the score is the expected number of faults ruled out is only tested, against a slow model.
+Of the case that the server sends to a screen:
+- The check on offer is from the case's guide, separates two suspects, and is untried. So is its question, even if the check was deleted and added again.
+- While the guide has such a check, one is offered, unless the case has ended or a fix has worked.
+- No other such check is expected to rule out more faults per minute. A tie goes to the quicker one, and then to the earlier id.
+- Just the case's suspects are listed, the commonest first, each with its share to the nearest percent.
+- Every check that was tried is listed in order, with its saved words and reply, and the names of the faults that it ruled out.
+- Its customer and the technicians get it, and everyone else is refused. Starting or changing someone else's case makes no difference to what a customer gets, or to how she's refused.
+
+Of single requests and functions:
+- A customer with fewer than 20 unsolved cases can start one, in any published guide that has a current fault.
+- Her reply to the check on offer is taken, and the answer that's saved is the one that she sent.
 - A truthful answer never rules out the real fault, if the guide is right. Answering a check that separates two suspects rules out at least one, and leaves at least one.
-- A confirmation adds one to its fault's count, and nothing to any other. One that's refused adds nothing.
-- Apart from the rules, only two functions can open a saved case or message, and they open it only for its customer or a technician. Whose a case is, when it ended and its confirmed fault are also in indexes, and that those stay hidden is only tested.
+- A technician whose screen is up to date can confirm an open case as any of its guide's faults.
+- A confirmation adds one to its fault's count, and nothing to any other. One that's refused adds nothing. No case is counted unless it's confirmed as that fault.
+- Apart from the rules and the indexes, only two functions can open a saved case or message, and they open it only for its customer or a technician.
+
+### Where the proofs stop
+- They're about calls that return, and not about a panic or the time that a call takes.
+- They trust Stet's libraries: the store, signing in, that a later id sorts after an earlier one, and `name_key`, which says whether two questions are the same. A check that's added again in other words counts as a new one.
+- The rules are about changes, so rows that an earlier release saved aren't looked at again.
+
+## What's only checked as it runs
+Only a technician can set someone else's name.
 
 ## What's only tested
-Everything else, including fetching the checks to choose from, recognizing one that was deleted and added again, ranking by the counts, and all that the page shows. The tests have technicians confirming together, crashes, lost replies, screens that are behind, and strangers who call the server directly.
+- A case's status, its list of failed fixes, the order of suspects that tie, the desk's lists, and the warning that an answer ruled out the fault being confirmed. src/model.tests compares most of these with a plain model, on drawn histories in which the guide changes under open cases.
+- That the other routes give away nothing of another customer's case: whether it exists, what she answered or wrote, or what it was confirmed as. The percentages in a new case do reflect the counts, as they're meant to.
+- That names and questions are unique, when a guide may be published, accounts and roles, and all that the page shows.
+- Crashes, lost replies, screens that are behind, and races: two replies, two starts, and a confirmation against another, a closing, a reply or a message. Each race is run in only some of its possible orders.
 
 ## Ready-made parts that it doesn't use
 - The grid of results is a data table with a select in each cell. The table's `grid` edits a row's own fields, and these columns are a guide's faults.
