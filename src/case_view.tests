@@ -80,6 +80,24 @@ test "a choice isn't carried over to a check that takes its place" with scenario
   })
 }
 
+test "a customer who was away doing a check doesn't answer the one that took its place"
+    with scenarios, test_tabs {
+  play(() => {
+    var guide = published_lamp()
+    ann = joined("ann")
+    id = case_with(ann, guide.id, [])
+    tab = ann.open_tab("/cases/{id}")
+    expect tab.is_visible("Is it plugged in?")
+    guide.add_check("Is it warm?", 1, [:yes, :yes, :no, :no])
+    wait(2m)
+    answer(tab, "Yes")
+    expect shown(ann, id).tried.is_empty() and tab.screen().contains("That wasn't saved")
+
+    answer(tab, "No")
+    expect tab.texts(css(".tried li span")) == ["Is it warm?", "No"]
+  })
+}
+
 test "fixes are offered in turn, and a case that runs out of them goes to a technician"
     with scenarios, test_tabs {
   play(() => {
