@@ -1,8 +1,10 @@
 // These read a case back from its page.
+import calls { Edit, Seen }
 import test_tabs { BrowserTab, css, open_tab }
 import server/scenarios { becomes_true, wait }
 import ./account { join_by_form, joined }
-import ./cases { case_with, shown }
+import ./cases { asked, case_with, shown }
+import ./checks { Cell }
 import ./lamp { published_lamp }
 import ./main { play }
 import ./sample
@@ -65,6 +67,8 @@ test "an answer is saved once, whatever the network does" with scenarios, test_t
     wait(45s)
     expect shown(ann, id).tried.size == 1
     expect tab.texts(css("#question")) == ["Does the bulb rattle?"]
+    answer(tab, "No")
+    expect shown(ann, id).tried.size == 2
   })
 }
 
@@ -95,6 +99,47 @@ test "a customer who was away doing a check doesn't answer the one that took its
 
     answer(tab, "No")
     expect tab.texts(css(".tried li span")) == ["Is it warm?", "No"]
+  })
+}
+
+type Meanwhile = reworded | slowed | result_changed | replaced | answered_elsewhere
+
+test "an answer is stopped just when the check on offer isn't the one that she first read"
+    with scenarios, test_tabs {
+  set_time_limit(5m)
+  play(() => {
+    var guide = published_lamp()
+    ann = joined("ann")
+
+    // She's at the first useful check or the last, which leaves her with none if it goes.
+    id = case_with(ann, guide.id, List.filled(each(0, 2), Reply.declined))
+    (tab, first_read) = (ann.open_tab("/cases/{id}"), asked(ann, id))
+    Asked { check_id, details } = first_read
+    match Meanwhile.all[each(0..Meanwhile.all.size)] {
+      :reworded => {
+        change = Edit.of(details, CheckDetails { ..details, question: "Is it warm?" })
+        _ = guide.tom.send(Server.checks.update(guide.id, check_id, change))
+      }
+      :slowed => {
+        change = Edit.of(details, CheckDetails { ..details, minutes: 60 })
+        _ = guide.tom.send(Server.checks.update(guide.id, check_id, change))
+      }
+      :result_changed => {
+        cell = Cell { guide_id: guide.id, check_id, fault_id: guide.fault_ids["Unplugged"] }
+        guide.tom.send(Server.checks.set_outcome(cell, :either))
+      }
+      :replaced => {
+        guide.tom.send(Server.checks.delete(guide.id, check_id, Seen.of(details)))
+        wait(1m)
+      }
+      :answered_elsewhere => ann.send(Server.cases.reply(id, Seen.of(first_read), :declined))
+    }
+
+    guide.add_check("Any hum?", 30, [:yes, :yes, :no, :no])  // so that she still has one to answer
+    wait(1m)
+    (is_same, steps) = (asked(ann, id) == first_read, shown(ann, id).tried.size)
+    answer(tab, "Yes")
+    expect shown(ann, id).tried.size == if is_same { steps + 1 } else { steps }
   })
 }
 
