@@ -41,7 +41,7 @@ The brief is silent on these. Each says what the app does for now.
 - A suspect's weight is its count of confirmed cases plus one, and its percentage is its share of the remaining suspects' weight. A fault whose result is either is taken to give each answer half of the time.
 - If two checks tie, the quicker one is offered, and then the one that was added first.
 - A case takes its suspects and their weights when it starts. A fault that's added, retired or confirmed later doesn't change them.
-- Edits to checks and fixes reach open cases at once. An answer is refused if its check's words or minutes have just changed, or it's no longer the one on offer.
+- Edits to checks and fixes reach open cases at once. If the check on her screen is reworded, retimed or replaced by another, her next answer isn't saved, and she's asked to look again.
 - A fault can be retired and restored, and a guide unpublished, but neither can be deleted. A check can be.
 - A guide can be published once a check separates two of its faults. One that's unpublished, or whose faults are all retired, takes no new cases, and its open ones go on.
 - No two guides have the same name, and nor do two faults or two questions in a guide.

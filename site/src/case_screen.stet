@@ -1,11 +1,13 @@
 // Where a customer works through her case.
+import calls
 import icons { Icon }
 import router
 import widgets/dialog
 import widgets/relative_time { RelativeTime }
 import widgets/toasts
-import ../../src/case_view { CaseView, RankedSuspect }
+import ../../src/case_view { Asked, CaseView, RankedSuspect }
 import ../../src/cases
+import ../../src/knowledge { CheckDetails }
 import ../../src/messages
 import ./case_parts { SuspectList, TriedList }
 import ./case_status { ConclusionCard, StatusBadge }
@@ -51,13 +53,27 @@ view CaseScreen(id: Text) at "/cases/{id}" in Shell {
   </div>
 }
 
+// This stands for the check while none is on offer, and is never shown or sent.
+const no_check = Asked {
+  check_id: "",
+  details: CheckDetails { question: "None", instructions: "", minutes: 1 },
+}
+
 view NextStep(case: CaseView) {
+  // This outlasts each card, so it notices if one check takes another's place while she's away.
+  live decision = calls.deciding_on(case.offer?.asked else no_check)
+
   if case.conclusion is some(conclusion) {
     <ConclusionCard conclusion={conclusion}/>
   } else if case.suspects.first_where(it => it.report is :worked) is some(suspect) {
     <FixedCard case_id={case.id} suspect={suspect}/>
   } else if case.offer is some(offer) {
-    <CheckCard key={offer.asked.check_id} case={case} offer={offer}/>
+    <CheckCard
+      key={offer.asked.check_id}
+      case={case}
+      offer={offer}
+      on.reply={await Server.cases.reply(case.id, @decision.seen, value)}
+    />
   } else if case.suspects.first_where(it => it.report is :untried) is some(suspect) {
     <FixCard key={suspect.fault_id} case={case} suspect={suspect}/>
   } else {

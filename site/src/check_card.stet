@@ -1,8 +1,6 @@
 // The check that's on offer.
-import calls
 import icons { Icon }
 import ../../src/case_view { CaseView, Offer }
-import ../../src/cases
 import ../../src/diagnosis { Reply }
 
 table choice_label(reply: Reply) -> Str {
@@ -12,17 +10,14 @@ table choice_label(reply: Reply) -> Str {
 }
 
 // A reply is final, so it takes a choice and then a press, which leaves room to mend a slip.
-pub view CheckCard(case: CaseView, offer: Offer) {
+pub view CheckCard(case: CaseView, offer: Offer, on.reply: Reply) {
   live check = offer.asked.details
-  live decision = calls.deciding_on(offer.asked)
   var chosen: Reply? = none
 
   <form
     class="card spotlight"
     data-never-store=""
-    on.submit={
-      if @chosen is some(reply) { await Server.cases.reply(case.id, @decision.seen, reply) }
-    }
+    on.submit={if @chosen is some(reply) { await on.reply(reply) }}
   >
     <div class="row eyebrow">
       <span>"Check {case.tried.size + 1}"</span>
