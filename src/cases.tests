@@ -234,6 +234,20 @@ test "a failed fix doesn't undo a call for help, or another fix that worked" wit
   })
 }
 
+test "a fix that seemed to work is still listed once she says that another did" with scenarios {
+  play(() => {
+    (guide, ann) = (published_lamp(), joined("ann"))
+    id = case_with(ann, guide.id, [])
+    for name in ["Dead bulb", "Blown fuse", "Blown fuse"] {
+      ann.send(Server.cases.report_fix(id, guide.fault_ids[name], true))
+    }
+
+    case = shown(guide.tom, id)
+    expect case.status is :fixed and case.failed_fixes == ["Dead bulb"]
+    expect case.suspects.map(it => it.report) == [:untried, :failed, :worked, :untried]
+  })
+}
+
 test "a call for help still stands when a fix works and then the problem comes back"
     with scenarios {
   play(() => {
