@@ -67,7 +67,14 @@ pub fn keeps_history(before: State, after: State) -> Bool {
       now.guide_id == was.guide_id
         and now.steps.starts_with(was.steps)
         and now.failed_fixes.starts_with(was.failed_fixes)
+        and keeps_working_fix(was, now)
     })
+}
+
+// A fix that was said to work stays in the case, either as that or as one that failed after all.
+fn keeps_working_fix(was: Case, now: Case) -> Bool {
+  :fixed(fault_id) = was.progress else return true
+  now.progress == was.progress or now.failed_fixes.has(fault_id)
 }
 
 pub fn leaves_ended_cases(before: State, after: State) -> Bool {

@@ -206,6 +206,11 @@ test "what was tried is never rewritten or lost" {
   expect breaks(rule, "ann", before: before, current => {
     edit_case(edit current, case => case.failed_fixes.clear())
   })
+
+  edit_case(edit before, case => case.record_working_fix("1"))
+  expect breaks(rule, "ann", before: before, current => edit_case(edit current, case => {
+    case.progress = each(:checking, :needs_help, :fixed("2"))
+  }))
 }
 
 test "the suspects only shrink, and only as the answers say" {
