@@ -93,6 +93,8 @@ pub fn Case.record(edit self, check: Check, reply: Reply) {
 }
 
 pub fn Case.record_working_fix(edit self, fault_id: Str) {
+  // If it took another fix, the one that had seemed to work didn't.
+  if copy @progress is :fixed(earlier) and earlier != fault_id { @record_failed_fix(earlier) }
   if @progress is :needs_help { @needed_help_before_fix = true }
   @progress = :fixed(fault_id)
 }

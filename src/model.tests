@@ -125,6 +125,12 @@ fn World.act_on_case(edit self, at: Int, fault_at: Int, action: CaseAction) {
       call = Server.cases.report_fix(id, @guide.fault_ids[name], has_worked)
       if not is_taken(@ann, call, is_open and case.suspects.any(it => it.name == name)) { return }
       if has_worked {
+        if case.working_fix is some(earlier)
+            and earlier != name
+            and not case.failed_fixes.has(earlier) {
+          case.failed_fixes.push(earlier)
+        }
+
         case.working_fix = name
       } else {
         if case.working_fix == name { case.working_fix = none }
