@@ -1,9 +1,10 @@
 import test_tabs { css }
 import server/scenarios { becomes_true }
 import ./account { joined }
-import ./cases { case_with }
+import ./cases { case_with, shown }
 import ./lamp { published_lamp }
 import ./main { play }
+import ./queue
 
 test "a customer's message brings a technician, whose reply she sees" with scenarios, test_tabs {
   play(() => {
@@ -24,6 +25,21 @@ test "a customer's message brings a technician, whose reply she sees" with scena
     expect becomes_true(15s, () => home.is_visible("Unplug it now."))
     expect home.texts(css(".message strong, .message .badge, .message p"))
       == ["ann", "It smells hot.", "tom", "Help desk", "Unplug it now."]
+  })
+}
+
+test "a message brings a technician, whether she says that the problem is back before it or after"
+    with scenarios {
+  play(() => {
+    (guide, ann) = (published_lamp(), joined("ann"))
+    (id, bulb) = (case_with(ann, guide.id, []), guide.fault_ids["Dead bulb"])
+    ann.send(Server.cases.report_fix(id, bulb, true))
+    writing = Server.messages.send_to_desk(id, "It has gone out again. Please help.")
+    relapse = Server.cases.report_fix(id, bulb, false)
+    order = if each(true, false) { [relapse, writing] } else { [writing, relapse] }
+    for call in order { ann.send(call) }
+    expect shown(ann, id).status is :needs_help
+    expect guide.tom.send(Server.queue.waiting_count()) == 1
   })
 }
 
