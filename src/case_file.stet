@@ -68,7 +68,7 @@ pub fn Case.next_check(self, checks: [Check]) -> Check? {
   diagnosis.next_check(unasked, @suspects, @steps.map(step => step.check_id))
 }
 
-// Whether this is what `was` becomes by one reply. Its progress may change too.
+// Whether this is what `was` becomes by one reply, which may hand it to the technicians.
 pub spec fn Case.follows(self, was: Case, check: Check, reply: Reply) -> Bool {
   @steps.size == was.steps.size + 1
     and @steps.starts_with(was.steps)
@@ -78,6 +78,7 @@ pub spec fn Case.follows(self, was: Case, check: Check, reply: Reply) -> Bool {
     and step.reply == reply
     and step.ruled_out == diagnosis.contradicted(was.suspects, check, reply)
     and @suspects == diagnosis.narrow(was.suspects, check, reply)
+    and (@progress == was.progress or (was.progress is :checking and @progress is :needs_help))
     and self == Case { ..was, steps: @steps, suspects: @suspects, progress: @progress }
 }
 

@@ -167,6 +167,19 @@ pub fn writes_on_open_cases(before: State, after: State) -> Bool {
   })
 }
 
+// A technician who writes in their own case may be doing so for the desk.
+pub fn keeps_calls_for_help(before: State, after: State, tx: Tx) -> Bool {
+  all_case_edits(before, after, (_, was, now) => wants_help(now) or not wants_help(was))
+    and after.messages.all_changes(before.messages, ((case_id, _), _, _) => {
+      is_by_technician(tx) or wants_help(opened(after.cases.get(case_id) else return false))
+    })
+}
+
+// Whether it needs a technician, or will if the problem comes back.
+fn wants_help(case: Case) -> Bool {
+  case.progress is :needs_help or (case.progress is :fixed(_) and case.needed_help_before_fix)
+}
+
 // The rules have to look inside every row. The claim in main.stet stops a query from calling this.
 pub fn opened<T>(stored: Private<T>) -> read T {
   from stored

@@ -242,5 +242,11 @@ pub State is saved_state.Stored {
       rules.writes_on_open_cases(before, after),
     )
     proved require kept_silence
+
+    kept_calls = tx.keeps_rule(
+      "a customer who has asked for help or written is never left to carry on alone",
+      rules.keeps_calls_for_help(before, after, tx),
+    )
+    proved require kept_calls
   }
 }

@@ -277,9 +277,15 @@ fn add_message(edit current: State, author_id: Str, owner: Str = "ann") {
   current.messages.put(("case", "1"), Private(owner, message))
 }
 
+fn waiting_state() -> State {
+  var waiting = sample_state()
+  edit_case(edit waiting, case => { case.progress = :needs_help })
+  waiting
+}
+
 test "only a case's customer and technicians add messages, as themselves" {
   rule = "only a case's customer and technicians add messages, as themselves"
-  expect is_allowed("ann", current => add_message(edit current, "ann"))
+  expect is_allowed("ann", before: waiting_state(), current => add_message(edit current, "ann"))
   expect is_allowed("tom", technician, current => add_message(edit current, "tom"))
   expect breaks(rule, "tom", technician, current => add_message(edit current, "ann"))
   expect breaks(rule, "bo", current => add_message(edit current, "bo", owner: each("ann", "bo")))
@@ -295,4 +301,17 @@ test "a case that has ended takes no messages" {
   var before = sample_state()
   confirm(edit before, "1")
   expect breaks(rule, author, technician, before, current => add_message(edit current, author))
+}
+
+test "a customer who has asked for help or written is never left to carry on alone" {
+  rule = "a customer who has asked for help or written is never left to carry on alone"
+  forgetful: case_file.Progress = each(:checking, :fixed("1"))
+  expect breaks(rule, "ann", before: waiting_state(), current => {
+    edit_case(edit current, case => { case.progress = forgetful })
+  })
+
+  expect breaks(rule, "ann", current => {
+    edit_case(edit current, case => { case.progress = forgetful })
+    add_message(edit current, "ann")
+  })
 }
