@@ -28,7 +28,7 @@ pub data Case {
   failed_fixes: List<Text> = [],  // by fault id
   progress: Progress = :checking,
   ending: Ending? = none,
-  needed_help_before_fix: Bool = false,
+  needed_help_before_fix: Bool = false,  // or she has written since it
 }
 
 pub fn Case.confirmed_fault(self) -> Text? { @ending?.fault_id }
@@ -91,6 +91,11 @@ pub fn Case.record(edit self, check: Check, reply: Reply) {
   @steps.push(Step { check_id: check.id, asked: check.details, reply, ruled_out })
   @suspects = diagnosis.narrow(@suspects, check, reply)
   @hand_over_if_stuck()
+}
+
+// While a fix is working, the call waits for the problem to come back.
+pub fn Case.call_for_help(edit self) {
+  if @progress is :fixed(_) { @needed_help_before_fix = true } else { @progress = :needs_help }
 }
 
 pub fn Case.record_working_fix(edit self, fault_id: Str) {

@@ -24,9 +24,10 @@ export query list(user: User, db: State, case_id: Text) -> List<ShownMessage> {
 
 // Writing is a way of asking for help, since technicians look at cases in progress last.
 export mutation send_to_desk(edit db: State, edit tx: Tx, case_id: Text, text: MessageText) {
-  case = access.own_case(db, tx, case_id)
+  var case = access.own_case(db, tx, case_id)
   cases.check_still_open(db, case)
-  if case.progress is :checking { cases.ask_for_help(edit db, edit tx, case_id) }
+  case.call_for_help()
+  db.cases.put(case_id, Private(tx.user_id, case))
   save(edit db, edit tx, case_id, owner: copy tx.user_id, text)
 }
 

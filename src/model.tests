@@ -141,7 +141,7 @@ fn World.act_on_case(edit self, at: Int, fault_at: Int, action: CaseAction) {
       case.needs_help = true
     }
     :write => if is_taken(@ann, Server.messages.send_to_desk(id, "Hello?"), is_open) {
-      if case.working_fix is none { case.needs_help = true }
+      case.needs_help = true
     }
     :close => if is_taken(@ann, Server.cases.close(id), is_open) { case.ended_as = :closed }
     :confirm => if is_taken(@guide.tom, confirming(@guide, id, name), is_open) {
