@@ -6,6 +6,7 @@ import ./cases { asked, case_with, shown }
 import ./faults
 import ./lamp { Lamp, published_lamp }
 import ./main { play }
+import ./messages
 import ./people { invited }
 import ./sample
 
@@ -152,6 +153,29 @@ test "the slower of two technicians is told who confirmed the case" with scenari
     guide.tom.send(confirming(guide, id, "Dead bulb"))
     expect becomes_true(15s, () => slow.screen().contains("tom has already confirmed this case"))
     expect counts(guide) == [0, 1, 0, 0]
+  })
+}
+
+test "a confirmation waits for a message that came while it was being asked about"
+    with scenarios, test_tabs {
+  play(() => {
+    (guide, ann) = (published_lamp(), joined("ann"))
+    id = case_with(ann, guide.id, [])
+    ann.send(Server.cases.report_fix(id, guide.fault_ids["Dead bulb"], true))
+    office = guide.tom.open_tab("/desk/{id}")
+    office.click("Confirm fault")
+    ann.send(Server.messages.send_to_desk(id, "Sorry, it was the fuse that I changed."))
+    scenarios.wait(each(0s, 1m))
+    office.click("Yes, confirm it")
+    expect counts(guide) == [0, 0, 0, 0]
+
+    // His own message doesn't hold him up.
+    office.type("Your message", "Thanks for saying.")
+    office.click("Send")
+    office.type("Real fault", "Blown fuse")
+    office.click("Confirm fault")
+    office.click("Yes, confirm it")
+    expect counts(guide) == [0, 0, 1, 0]
   })
 }
 
