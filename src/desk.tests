@@ -2,11 +2,12 @@ import tasks
 import test_tabs { css }
 import server/scenarios { TestClient, becomes_true }
 import ./account { joined }
+import ./case_view { CaseView }
 import ./cases { asked, case_with, shown }
 import ./faults
 import ./lamp { Lamp, published_lamp }
 import ./main { play }
-import ./messages
+import ./messages { ShownMessage }
 import ./people { invited }
 import ./sample
 
@@ -79,6 +80,63 @@ test "a case isn't confirmed as another machine's fault, or from a screen that's
     ann.send(moves[each(0..3)])
     for call in [Server.desk.confirm(seen, bulb), Server.desk.close(seen)] {
       expect guide.tom.send(call) fails e and e.message.starts_with("The customer has done more")
+    }
+  })
+}
+
+// All that a technician's screen says of a case.
+fn on_screen(guide: Lamp, id: Str) -> (CaseView, List<ShownMessage>) {
+  (shown(guide.tom, id), guide.tom.send(Server.messages.list(id)))
+}
+
+type Move = reply | fail_fix | fix | fix_another | ask | write | write_back
+
+// A move may be refused, or change nothing.
+fn try_move(guide: Lamp, ann: TestClient, id: Str, move: Move) {
+  (bulb, fuse) = (guide.fault_ids["Dead bulb"], guide.fault_ids["Blown fuse"])
+  _ = match move {
+    :reply => {
+      offer = shown(ann, id).offer else return
+      ann.post_call(Server.cases.reply(id, Seen.of(offer.asked), :declined))
+    }
+    :fail_fix => ann.post_call(Server.cases.report_fix(id, bulb, false))
+    :fix => ann.post_call(Server.cases.report_fix(id, bulb, true))
+    :fix_another => ann.post_call(Server.cases.report_fix(id, fuse, true))
+    :ask => ann.post_call(Server.cases.ask_for_help(id))
+    :write => ann.post_call(Server.messages.send_to_desk(id, "It smells hot."))
+    :write_back => guide.tom.post_call(Server.messages.send_to_customer(id, "Try the fuse."))
+  }
+}
+
+test "after any two moves, a case is ended just if the second left its screen as it was"
+    with scenarios {
+  set_time_limit(5m)
+  play(() => {
+    (guide, ann, is_confirming) = (published_lamp(), joined("ann"), each(true, false))
+    for earlier in Move.all {
+      for later in Move.all {
+        id = case_with(ann, guide.id, [])
+        try_move(guide, ann, id, earlier)
+        (first, first_thread) = on_screen(guide, id)
+        try_move(guide, ann, id, later)
+        (now, thread) = on_screen(guide, id)
+        is_unchanged =
+          first == CaseView { ..now, standing: first.standing } and first_thread == thread
+
+        seen = Seen.of(first.standing)
+        ending = if is_confirming {
+          Server.desk.confirm(seen, guide.fault_ids["Dead bulb"])
+        } else {
+          Server.desk.close(seen)
+        }
+
+        if is_unchanged {
+          guide.tom.send(ending)
+        } else {
+          expect guide.tom.send(ending) fails e and e.code == "changed_elsewhere"
+          ann.send(Server.cases.close(id))
+        }
+      }
     }
   })
 }
