@@ -48,7 +48,7 @@ The brief is silent on these. Each says what the app does for now.
 - A check takes from 1 to 1,440 whole minutes. A machine's or a fault's name has up to 80 characters, a question 200, and any other text 2,000.
 - A customer can try any suspect's fix at any time. When no useful check is left, she's offered the fixes, likeliest first. A fix that fails doesn't rule its fault out. If she says that one worked and then that another did, the first is listed as having failed.
 - A case needs a technician once its customer asks for one, writes a message, or has tried every remaining suspect's fix. She can go on with the checks meanwhile. While a fix is working it's shown as fixed, and it needs one again if the problem comes back.
-- A technician can confirm any fault in the guide, even one that was ruled out. They have to look again first if the customer has tried more, or the status has changed.
+- A technician can confirm any fault in the guide, even one that was ruled out. Before they confirm or close a case, they have to look again if the customer has tried more, a message has come, or the status has changed.
 - A customer or a technician can close a case with no fault. It adds to no count, and an ended case takes no more messages.
 - A customer can have 20 unsolved cases at a time.
 - The desk lists every unsolved case, those that need a technician first and then by age, and the 500 that ended last.

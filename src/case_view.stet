@@ -35,13 +35,14 @@ pub type Status = needs_help | fixed | checking | confirmed | closed
 pub data Conclusion { by: Text, at: Moment, fault: FaultDetails? }
 
 // How far a case had got when a technician decided on it.
-pub data Standing { case_id: Text, checks_tried: Int, fixes_failed: Int, progress: Progress }
+pub data Standing { case_id: Text, checks_tried: Int, fixes_failed: Int, messages_sent: Int, progress: Progress }
 
-pub fn Standing.new(case_id: Str, case: Case) -> Standing {
+pub fn Standing.new(db: State, case_id: Str, case: Case) -> Standing {
   Standing {
     case_id,
     checks_tried: case.steps.size,
     fixes_failed: case.failed_fixes.size,
+    messages_sent: db.message_count(case_id),
     progress: case.progress,
   }
 }
@@ -86,7 +87,7 @@ export query one(user: User, db: State, id: Text) -> CaseView {
     machine: db.machine(case.guide_id),
     started_at: case.started_at,
     status: status(case),
-    standing: Standing(id, case),
+    standing: Standing(db, id, case),
     conclusion: case.ending.map(ending => conclusion(db, case.guide_id, ending)),
     offer: db.next_check(case).map(check => offer(case, check)),
     suspects: ranked_suspects(db, case),

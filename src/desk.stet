@@ -45,6 +45,7 @@ export mutation confirm(
         and (old db).faults.row((was.guide_id, fault_id)) is not none
         and seen.value.checks_tried == was.steps.size
         and seen.value.fixes_failed == was.failed_fixes.size
+        and seen.value.messages_sent == (old db).messages.all().under(seen.value.case_id).count()
         and seen.value.progress == was.progress)
   }
 
@@ -78,8 +79,8 @@ fn case_to_end(db: State, staff: Staff, seen: Seen<Standing>) -> (Text, Case) {
   (owner, case) = access.owner_and_case(db, staff, id)
   cases.check_still_open(db, case)
   seen.check_unchanged(
-    Standing(id, case),
-    "The customer has done more since you looked. Have another look first.",
+    Standing(db, id, case),
+    "More has happened since you looked. Have another look first.",
   )
   (owner, case)
 }

@@ -79,7 +79,7 @@ test "a case isn't confirmed as another machine's fault, or from a screen that's
     ]
     ann.send(moves[each(0..3)])
     for call in [Server.desk.confirm(seen, bulb), Server.desk.close(seen)] {
-      expect guide.tom.send(call) fails e and e.message.starts_with("The customer has done more")
+      expect guide.tom.send(call) fails e and e.message.starts_with("More has happened")
     }
   })
 }

@@ -56,7 +56,7 @@ test "a confirmation races a reply, and never passes over an answer unread" with
       expect replied.contains("tom has already confirmed this case as")
       expect case.status is :confirmed and case.tried.is_empty() and case.suspects.size == 4
     } else {
-      expect replied.status() == 200 and confirmed.contains("The customer has done more")
+      expect replied.status() == 200 and confirmed.contains("More has happened")
       expect case.status is :checking and case.tried.size == 1 and case.suspects.size == 1
       expect counts(guide) == [0, 0, 0, 0]
       guide.tom.send(confirming(guide, id, "Dead bulb"))
@@ -66,10 +66,11 @@ test "a confirmation races a reply, and never passes over an answer unread" with
   })
 }
 
-test "a confirmation races a first message, and only one of them is saved" with scenarios {
+test "a confirmation races a message, and only one of them is saved" with scenarios {
   play(() => {
     (guide, ann) = (published_lamp(), joined("ann"))
     id = case_with(ann, guide.id, [])
+    if each(false, true) { ann.send(Server.cases.ask_for_help(id)) }
     writing = Server.messages.send_to_desk(id, "The bulb is new.")
     (confirmed, written) = race((guide.tom, confirming(guide, id, "Dead bulb")), (ann, writing))
     (status, thread) = (shown(ann, id).status, ann.send(Server.messages.list(id)))
@@ -77,7 +78,7 @@ test "a confirmation races a first message, and only one of them is saved" with 
       expect written.contains("tom has already confirmed this case as")
       expect status is :confirmed and thread.is_empty() and counts(guide) == [0, 1, 0, 0]
     } else {
-      expect written.status() == 200 and confirmed.contains("The customer has done more")
+      expect written.status() == 200 and confirmed.contains("More has happened")
       expect status is :needs_help and thread.size == 1 and counts(guide) == [0, 0, 0, 0]
     }
   })

@@ -119,6 +119,8 @@ pub fn State.checks_of(self, guide_id: Str) -> List<Check> {
   @checks.all().under(guide_id).values()
 }
 
+pub fn State.message_count(self, case_id: Str) -> Int { @messages.all().under(case_id).count() }
+
 // A case as it's saved, whoever is asking. Only a claim can call this.
 pub spec fn State.saved_case(self, id: Str) -> Case? { rules.opened(try @cases.row(id)) }
 
