@@ -192,7 +192,7 @@ test "a declined check doesn't return by being deleted and added again" with sce
     before = shown(ann, case_with(ann, guide.id, [:declined]))
     plug = before.tried[0]
     guide.tom.send(Server.checks.delete(guide.id, plug.check_id, Seen.of(plug.asked)))
-    guide.add_check("is it plugged in?", 1, [:no, :yes, :yes, :yes])
+    guide.add_check(each("is it plugged in?", "Is it  plugged in?"), 1, [:no, :yes, :yes, :yes])
     expect shown(ann, before.id) == before
   })
 }
