@@ -1,6 +1,9 @@
+import random
 import test_tabs { css }
+import unicode
 import server/scenarios
 import ./account { joined }
+import ./cases { case_with, shown }
 import ./checks
 import ./faults
 import ./knowledge { CheckDetails, FaultDetails }
@@ -69,5 +72,45 @@ test "a guide, a fault or a check can't be renamed to match another" with scenar
       Edit.of(check.details, CheckDetails { ..check.details, question: "is it plugged in?" })
     expect tom.send(Server.checks.update(id, check.id, to_plug)) fails e
       and e.message == "This guide already asks that."
+  })
+}
+
+// The same words to a reader, as they might be typed again, or pasted from a manual.
+fn retyped(text: Str, seed: u64) -> Text {
+  gaps: [Str] = [" ", "  ", "\t", "\u{a0}", " \u{202f}"]
+  unseen: [Str] = ["\u{ad}", "\u{200b}", "\u{200e}", "\u{2060}", "\u{feff}"]
+  var dice = random.new(seed), typed = ""
+  for c in " {text} ".chars {
+    if dice.below(8) == 0 { typed.add(unseen[dice.below(unseen.size)]) }
+    if c == ' ' {
+      typed.add(gaps[dice.below(gaps.size)])
+    } else {
+      typed.push_char(if dice.below(4) == 0 { unicode.upper_char(c) } else { c })
+    }
+  }
+
+  typed
+}
+
+test "words that read the same never make a second guide, fault or check" (seed: u64)
+    with scenarios {
+  set_time_limit(5m)
+  play(() => {
+    var guide = published_lamp()
+    (tom, ann, question) = (copy guide.tom, joined("ann"), retyped("Is it plugged in?", seed))
+    _ = tom.send(Server.guides.add(GuideDetails { machine: "Desk fan", summary: "" }))
+    for twin in [
+      Server.guides.add(GuideDetails { machine: retyped("Desk fan", seed), summary: "" }),
+      Server.faults.add(guide.id, FaultDetails { name: retyped("Dead bulb", seed), fix: "" }),
+      Server.checks.add(guide.id, CheckDetails { question, instructions: "", minutes: 1 }),
+    ] {
+      expect tom.send(twin) fails e and e.message.contains("already")
+    }
+
+    declined = shown(ann, case_with(ann, guide.id, [:declined]))
+    plug = declined.tried[0]
+    tom.send(Server.checks.delete(guide.id, plug.check_id, calls.Seen.of(plug.asked)))
+    guide.add_check(question, 1, [:no, :yes, :yes, :yes])
+    expect shown(ann, declined.id) == declined
   })
 }
