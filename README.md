@@ -38,7 +38,8 @@ Of single requests and functions:
 
 ### Where the proofs stop
 - They're about calls that return, and not about a panic or the time that a call takes.
-- They trust Stet's libraries: the store, signing in, that a later id sorts after an earlier one, and `name_key`, which says whether two questions are the same. A check that's added again in other words counts as a new one.
+- They trust Stet's libraries: the store, signing in, and that a later id sorts after an earlier one.
+- Whether two questions read the same is only tested. A check that's added again in other words counts as a new one.
 - The rules are about changes, so rows that an earlier release saved aren't looked at again.
 
 ## What's only checked as it runs

@@ -1,7 +1,6 @@
 // One customer's hunt for one fault.
-import unicode
 import ./diagnosis { Reply, Suspect }
-import ./knowledge { Check, CheckDetails }
+import ./knowledge { Check, CheckDetails, wording_key }
 
 // A check that was answered or declined. It keeps the check as it was asked, and the ids of the
 // faults that it ruled out, so that editing the guide can't change what the answer meant.
@@ -46,7 +45,7 @@ pub spec fn Case.could_offer(self, check: Check) -> Bool {
     and diagnosis.separates(check, @suspects)
     and (every step in @steps {
       step.check_id != check.id
-        and unicode.name_key(step.asked.question) != unicode.name_key(check.details.question)
+        and wording_key(step.asked.question) != wording_key(check.details.question)
     })
 }
 
@@ -63,8 +62,8 @@ pub fn Case.next_check(self, checks: [Check]) -> Check? {
   if @ending is not none or @progress is :fixed(_) { return none }
 
   // A check that's deleted and added again has a new id, but is the same one to the customer.
-  asked = @steps.map(step => unicode.name_key(step.asked.question))
-  unasked = checks.filter(check => not asked.has(unicode.name_key(check.details.question)))
+  asked = @steps.map(step => wording_key(step.asked.question))
+  unasked = checks.filter(check => not asked.has(wording_key(check.details.question)))
   diagnosis.next_check(unasked, @suspects, @steps.map(step => step.check_id))
 }
 

@@ -1,6 +1,5 @@
 // What a customer does with her own cases.
 import calls { Seen }
-import unicode
 import server/backend { Tx, User }
 import server/private_rows { Private }
 import ./access
@@ -8,7 +7,7 @@ import ./account
 import ./case_file { Case, Ending }
 import ./case_view { Asked, Status }
 import ./diagnosis { Reply }
-import ./knowledge { GuideDetails }
+import ./knowledge { GuideDetails, wording_key }
 import ./state { State }
 
 pub data Machine { key guide_id: Text, details: GuideDetails }
@@ -18,7 +17,7 @@ export query machines(_: User, db: State) -> List<Machine> {
   db.guides.all()
     .map(row => Machine { guide_id: row.key(), details: row.value().details })
     .filter(machine => access.is_offered(db, machine.guide_id))
-    .sorted_by(machine => unicode.name_key(machine.details.machine))
+    .sorted_by(machine => wording_key(machine.details.machine))
 }
 
 export query mine(user: User, db: State) -> List<OwnCase> {

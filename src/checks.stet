@@ -1,10 +1,9 @@
 // A guide's checks, and the result that each fault would give.
 import calls { Edit, Seen }
 import fields
-import unicode
 import server/backend { Staff, Tx }
 import ./access
-import ./knowledge { Check, CheckDetails, Outcome }
+import ./knowledge { Check, CheckDetails, Outcome, wording_key }
 import ./state { State }
 
 pub data FaultOutcome { fault_id: Text, outcome: Outcome }
@@ -73,7 +72,7 @@ export mutation delete(
 fn check_question_is_new(checks: [Check], id: Str, question: Str) {
   if checks.any(
     other => other.id != id
-      and unicode.name_key(other.details.question) == unicode.name_key(question)
+      and wording_key(other.details.question) == wording_key(question)
   ) {
     fail calls.invalid("This guide already asks that.", field: "question")
   }

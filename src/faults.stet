@@ -1,10 +1,9 @@
 // The faults that a guide's machine can have.
 import calls { Edit }
 import fields
-import unicode
 import server/backend { Staff, Tx }
 import ./access
-import ./knowledge { Fault, FaultDetails }
+import ./knowledge { Fault, FaultDetails, wording_key }
 import ./state { State }
 
 pub data ListedFault { key id: Text, details: FaultDetails, is_retired: Bool, times_confirmed: Int }
@@ -62,7 +61,7 @@ export mutation set_retired(
 // A fault that's listed twice would have its count split between the two.
 fn check_name_is_free(faults: [Fault], id: Str, name: Str) {
   for other in faults {
-    if other.id != id and unicode.name_key(other.details.name) == unicode.name_key(name) {
+    if other.id != id and wording_key(other.details.name) == wording_key(name) {
       fail calls.invalid("This guide already has that fault.", field: "name")
     }
   }

@@ -1,9 +1,8 @@
 // The technicians' guides, one for each machine.
 import calls { Edit }
-import unicode
 import server/backend { Staff, Tx }
 import ./access
-import ./knowledge { Guide, GuideDetails }
+import ./knowledge { Guide, GuideDetails, wording_key }
 import ./state { State }
 
 pub data ListedGuide { key id: Text, details: GuideDetails, is_published: Bool }
@@ -14,7 +13,7 @@ fn listed(id: Str, guide: Guide) -> ListedGuide {
 
 export query list(_: Staff, db: State) -> List<ListedGuide> {
   guides = db.guides.all().map(row => listed(row.key(), row.value()))
-  guides.sorted_by(guide => unicode.name_key(guide.details.machine))
+  guides.sorted_by(guide => wording_key(guide.details.machine))
 }
 
 export query one(staff: Staff, db: State, id: Text) -> ListedGuide {
@@ -43,9 +42,9 @@ export mutation update(
 
 // A customer couldn't tell which of two guides with the same name is for her machine.
 fn check_name_is_free(db: State, id: Str, machine: Str) {
-  name = unicode.name_key(machine)
+  name = wording_key(machine)
   for row in db.guides.all() {
-    if row.key() != id and unicode.name_key(row.value().details.machine) == name {
+    if row.key() != id and wording_key(row.value().details.machine) == name {
       fail calls.invalid("That machine already has a guide.", field: "machine")
     }
   }
