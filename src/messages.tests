@@ -62,3 +62,18 @@ test "a stranger can't read or write messages, and nobody writes once a case has
     expect ann.send(Server.messages.list(case_with(ann, guide.id, []))).is_empty()
   })
 }
+
+test "a customer can't bury a case in messages, and the desk can still answer her" with scenarios {
+  set_time_limit(5m)
+  play(() => {
+    (guide, ann) = (published_lamp(), joined("ann"))
+    id = case_with(ann, guide.id, [])
+    writing = Server.messages.send_to_desk(id, "Hello?")
+    for _ in 0..500 { ann.send(writing) }
+    expect ann.send(writing) fails e and e.message.starts_with("This case has 500 messages")
+
+    guide.tom.send(Server.messages.send_to_customer(id, "We'll ring you."))
+    expect ann.send(Server.messages.list(id)).size == 501
+    ann.send(Server.messages.send_to_desk(case_with(ann, guide.id, []), "Hello again."))
+  })
+}
