@@ -245,6 +245,12 @@ pub State is saved_state.Stored {
     )
     proved require kept_silence
 
+    kept_limit = tx.keeps_rule(
+      "a customer can't write in a case that's full",
+      rules.limits_messages(before, after, tx),
+    )
+    proved require kept_limit
+
     kept_calls = tx.keeps_rule(
       "a customer who has asked for help or written is never left to carry on alone",
       rules.keeps_calls_for_help(before, after, tx),

@@ -303,6 +303,21 @@ test "a case that has ended takes no messages" {
   expect breaks(rule, author, technician, before, current => add_message(edit current, author))
 }
 
+test "a customer can't write in a case that's full" {
+  rule = "a customer can't write in a case that's full"
+  var before = waiting_state()
+  message = Message { author_id: "ann", text: "Hello", sent_at: Moment.epoch() }
+  for n in 0..499 {
+    before.messages.put(("case", "earlier {n}"), Private("ann", message))
+  }
+
+  expect is_allowed("ann", before: before, current => add_message(edit current, "ann"))
+
+  before.messages.put(("case", "last"), Private("ann", message))
+  expect breaks(rule, "ann", before: before, current => add_message(edit current, "ann"))
+  expect is_allowed("tom", technician, before, current => add_message(edit current, "tom"))
+}
+
 test "a customer who has asked for help or written is never left to carry on alone" {
   rule = "a customer who has asked for help or written is never left to carry on alone"
   forgetful: case_file.Progress = each(:checking, :fixed("1"))
