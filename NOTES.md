@@ -50,5 +50,5 @@ The brief is silent on these. Each says what the app does for now.
 - A case needs a technician once its customer asks for one, writes a message, or has tried every remaining suspect's fix. She can go on with the checks meanwhile. While a fix is working it's shown as fixed, and it needs one again if the problem comes back.
 - A technician can confirm any fault in the guide, even one that was ruled out. Before they confirm or close a case, they have to look again if the customer has tried more, a message has come, or the status has changed.
 - A customer or a technician can close a case with no fault. It adds to no count, and an ended case takes no more messages.
-- A customer can have 20 unsolved cases at a time.
+- A customer can have 20 unsolved cases at a time. Once a case has 500 messages, only the desk can write in it.
 - The desk lists every unsolved case, those that need a technician first and then by age, and the 500 that ended last.

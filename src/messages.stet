@@ -1,9 +1,10 @@
 // The conversation between a case's customer and the technicians.
+import calls
 import server/backend { Staff, Tx, User }
 import server/private_rows { Private }
 import ./access
 import ./account
-import ./case_file { Message, MessageText }
+import ./case_file { Message, MessageText, most_messages }
 import ./cases
 import ./state { State }
 
@@ -26,6 +27,10 @@ export query list(user: User, db: State, case_id: Text) -> List<ShownMessage> {
 export mutation send_to_desk(edit db: State, edit tx: Tx, case_id: Text, text: MessageText) {
   var case = access.own_case(db, tx, case_id)
   cases.check_still_open(db, case)
+  if db.message_count(case_id) >= most_messages {
+    fail calls.invalid("This case has {most_messages} messages. Start another case to write more.")
+  }
+
   case.call_for_help()
   db.cases.put(case_id, Private(tx.user_id, case))
   save(edit db, edit tx, case_id, owner: copy tx.user_id, text)
