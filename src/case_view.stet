@@ -35,7 +35,13 @@ pub type Status = needs_help | fixed | checking | confirmed | closed
 pub data Conclusion { by: Text, at: Moment, fault: FaultDetails? }
 
 // How far a case had got when a technician decided on it.
-pub data Standing { case_id: Text, checks_tried: Int, fixes_failed: Int, messages_sent: Int, progress: Progress }
+pub data Standing {
+  case_id: Text,
+  checks_tried: Int,
+  fixes_failed: Int,
+  messages_sent: Int,
+  progress: Progress,
+}
 
 pub fn Standing.new(db: State, case_id: Str, case: Case) -> Standing {
   Standing {
@@ -78,6 +84,12 @@ export query one(user: User, db: State, id: Text) -> CaseView {
 
   claim if succeeds and db.saved_case(id) is some(saved) {
     shows_ranked(result.suspects, saved.suspects)
+      and shows_own_fixes(db, saved.guide_id, result.suspects)
+  }
+
+  // This is what `desk.confirm` takes for a screen that's up to date.
+  claim if succeeds and db.saved_case(id) is some(saved) {
+    result.standing == Standing(db, id, saved)
   }
 
   case = access.case_to_read(db, user, id)
@@ -155,8 +167,17 @@ spec fn is_nearest_percent(percent: Int, part: Int, whole: Int) -> Bool {
   -whole <= 2 * (percent * whole - part * 100) <= whole
 }
 
+spec fn shows_own_fixes(db: State, guide_id: Str, shown: [RankedSuspect]) -> Bool {
+  every suspect in shown {
+    db.faults.row((guide_id, suspect.fault_id)) is some(fault)
+      and suspect.name == fault.details.name
+      and suspect.fix == fault.details.fix
+  }
+}
+
 fn ranked_suspects(db: State, case: Case) -> List<RankedSuspect> {
   claim shows_ranked(result, case.suspects)
+  claim shows_own_fixes(db, case.guide_id, result)
 
   total = case.suspects.sum(suspect => suspect.weight)
   case.suspects.sorted_by(suspect => -suspect.weight).map(suspect => {

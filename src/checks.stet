@@ -71,8 +71,7 @@ export mutation delete(
 // To a customer who had declined a check, its twin would be that check coming back.
 fn check_question_is_new(checks: [Check], id: Str, question: Str) {
   if checks.any(
-    other => other.id != id
-      and wording_key(other.details.question) == wording_key(question)
+    other => other.id != id and wording_key(other.details.question) == wording_key(question)
   ) {
     fail calls.invalid("This guide already asks that.", field: "question")
   }

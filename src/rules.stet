@@ -168,10 +168,9 @@ pub fn writes_on_open_cases(before: State, after: State) -> Bool {
 }
 
 pub fn limits_messages(before: State, after: State, tx: Tx) -> Bool {
-  is_by_technician(tx)
-    or after.messages.all_changes(before.messages, ((case_id, _), _, _) => {
-      before.message_count(case_id) < case_file.most_messages
-    })
+  is_by_technician(tx) or after.messages.all_changes(before.messages, ((case_id, _), _, _) => {
+    before.message_count(case_id) < case_file.most_messages
+  })
 }
 
 // A technician who writes in their own case may be doing so for the desk.

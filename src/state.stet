@@ -28,6 +28,11 @@ pub CaseIndexes is store.Indexes<Text, Private<Case>> {
         == ((old @confirmed_fault).has(id) or rules.opened(stored).ending?.fault_id == id)
     }
 
+    claim every id: Text {
+      @unsolved.has(id)
+        == ((old @unsolved).has(id) or (stored.owner == id and rules.opened(stored).ending is none))
+    }
+
     @customer.add(stored.owner)
     ending = stored.read_for_index(@ended_at).ending else return @unsolved.add(stored.owner)
     @ended_at.add(ending.at)
