@@ -6,10 +6,14 @@ The brief is silent on these. Each says what the app does for now.
 - **What does "rules out the most faults" mean before the answer is known?** It's the number of suspects that the check is expected to rule out, with each answer weighted by how common its faults are.
 - **Does every fault give a definite result?** No. A result is yes, no or either, and it's either until a technician says otherwise. No answer rules out a fault whose result is either.
 - **Can a customer take back an answer?** No, since the check would then return. She can tell a technician, or close the case and start another.
-- **What if a check's results change while a customer is doing it?** If it's still the check on offer, her answer is taken and read by the new results, since the question that she answered is the same.
-- **May a customer learn anything from other people's cases?** Only through the counts. A new case's percentages show which faults have been confirmed, but not for whom.
-- **Can a confirmation be corrected?** No. The page asks first, and then it's final.
-- **May a technician confirm their own case?** Yes, since they may be running it for someone on the phone.
+- **What if a check's results change while a customer is doing it?** If it's still the check on offer, her answer is taken and read by the new results, since the question that she answered is the same. It may then rule out more or fewer faults than her screen said.
+- **Should customers get a guide that's half edited?** They do, since each edit is saved at once, and unpublishing doesn't pause open cases. If "Is it plugged in?" becomes "Is it unplugged?", a true answer rules out the real fault until the results are changed too. A retired fault has to be restored before its results can be. The alternative is a draft whose edits are published together.
+- **Is a check that's added again in other words a new check?** Yes, so a customer who declined the old one is offered it. That includes one that was reworded after she met it, and then deleted and added again. Editing a check never brings it back. The alternative is to retire and restore checks, as with faults.
+- **What if a fix is rewritten after a customer has read it?** Her report stands, so the desk may see "Didn't help" beside a fix that she never tried in its new form. The alternative is to keep its words in the case, as with a check, and offer the new ones.
+- **How much may one customer store?** There's no limit on cases that she starts and closes, and anyone can join. So a script can fill the server's memory, or push other people's cases off "Recently ended". Technicians can disable the account. The alternatives are a daily quota, or joining only by invitation (share/joining.stet).
+- **May a customer learn anything from other people's cases?** Only through the counts. A new case's percentages show which faults have been confirmed, but not for whom. The alternative is to show only the order.
+- **Can a confirmation be corrected?** No. The page asks first, and then it's final, so a wrong one stays in the counts.
+- **May a technician confirm their own case?** Yes, since they may be running it for someone on the phone. So one technician can raise a count as far as they like.
 - **Is a customer mailed about a reply or a confirmation?** No. It shows on her case, at once if she has that open.
 
 ## Rules that always hold
@@ -28,7 +32,8 @@ The brief is silent on these. Each says what the app does for now.
 - An answered or declined check never returns in that case.
 - The list of suspects only shrinks. An answer rules out just the faults that would have given the other one, and declining rules out nothing.
 - A check that was tried is kept as it was asked, with the reply and just the faults that it ruled out.
-- What a customer has tried is never rewritten or lost, even if the guide changes.
+- What a customer has tried is never lost, even if the guide changes.
+- Once a customer has asked for help or written, her case waits for a technician until it ends.
 
 ### Counts
 - A case adds to the fault counts exactly once, when it's confirmed, even if two technicians confirm it together.
