@@ -143,6 +143,19 @@ test "an answer is stopped just when the check on offer isn't the one that she f
   })
 }
 
+test "a customer whose problem comes back goes straight on with the checks"
+    with scenarios, test_tabs {
+  play(() => {
+    (guide, ann) = (published_lamp(), joined("ann"))
+    tab = ann.open_tab("/cases/{case_with(ann, guide.id, [])}")
+    tab.click("See the fix for Blown fuse")
+    tab.click("That fixed it")
+    tab.click("The problem is back")
+    answer(tab, "Yes")
+    expect tab.is_visible("Check 2") and tab.is_focused(css("#question"))
+  })
+}
+
 test "fixes are offered in turn, and a case that runs out of them goes to a technician"
     with scenarios, test_tabs {
   play(() => {
