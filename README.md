@@ -20,7 +20,7 @@ Of every change that the server can save, where each is also checked as it runs:
 - Once a customer has asked for help or written, her case never goes back to "In progress".
 - Only its customer works through a case. Only a technician writes a guide or confirms a fault, and that fault is from the case's guide. No guide or fault is deleted.
 - A case that's confirmed or closed says who ended it and when, and never changes again, so it can't be confirmed twice.
-- Only a case's customer and technicians add messages to it, in their own names, and not once it has ended. A customer can't add to 500 of them.
+- Only a case's customer and technicians add messages to it, in their own names, and not once it has ended. Once it has 500, its customer can't add more.
 
 Of the case that the server sends to a screen:
 - The check on offer is from the case's guide, separates two suspects, and is untried. So is its question, even if the check was deleted and added again.

@@ -17,7 +17,7 @@ pub type MessageText = Text
 
 pub data Message { author_id: Text, text: MessageText, sent_at: Moment }
 
-// A case's screen loads all of its messages, so a customer can't add to this many.
+// A case's screen loads all of its messages, so a customer can't write once it has this many.
 pub const most_messages = 500
 
 // The suspects' weights are fixed when the case starts. Otherwise a confirmation in another case
