@@ -3,23 +3,16 @@
 ## Open questions
 The brief is silent on these. Each says what the app does for now.
 
-- **What does "rules out the most faults" mean before the answer is known?** It's the number of suspects that the check is expected to rule out, with each answer weighted by how common its faults are.
-- **Does every fault give a definite result?** No. A result is yes, no or either, and it's either until a technician says otherwise. No answer rules out a fault whose result is either.
-- **Can a customer take back an answer?** No, since the check would then return. She can tell a technician, or close the case and start another.
-- **What if a check's results change while a customer is doing it?** If it's still the check on offer, her answer is taken and read by the new results, since the question that she answered is the same. It may then rule out more or fewer faults than her screen said.
 - **Should customers get a guide that's half edited?** They do, since each edit is saved at once, and unpublishing doesn't pause open cases. If "Is it plugged in?" becomes "Is it unplugged?", a true answer rules out the real fault until the results are changed too. A retired fault has to be restored before its results can be. The alternative is a draft whose edits are published together.
 - **Is a check that's added again in other words a new check?** Yes, so a customer who declined the old one is offered it. That includes one that was reworded after she met it, and then deleted and added again. Editing a check never brings it back. The alternative is to retire and restore checks, as with faults.
 - **What if a fix is rewritten after a customer has read it?** Her report stands, so the desk may see "Didn't help" beside a fix that she never tried in its new form. The alternative is to keep its words in the case, as with a check, and offer the new ones.
 - **How much may one customer store?** There's no limit on cases that she starts and closes, and anyone can join. So a script can fill the server's memory, or push other people's cases off "Recently ended". Technicians can disable the account. The alternatives are a daily quota, or joining only by invitation (share/joining.stet).
-- **May a customer learn anything from other people's cases?** Only through the counts. A new case's percentages show which faults have been confirmed, but not for whom. The alternative is to show only the order.
-- **Can a confirmation be corrected?** No. The page asks first, and then it's final, so a wrong one stays in the counts.
-- **May a technician confirm their own case?** Yes, since they may be running it for someone on the phone. So one technician can raise a count as far as they like.
-- **Is a customer mailed about a reply or a confirmation?** No. It shows on her case, at once if she has that open.
 
 ## Rules that always hold
 ### Who may see and do what
 - A visitor can only join, sign in and reset a password.
 - A customer sees the published guides' names and summaries, and her own cases. She never sees anyone else's case.
+- She learns from other people's cases only through the counts. A new case's percentages show which faults have been confirmed, but not for whom.
 - Only the customer whose case it is answers or declines its checks.
 - Only technicians write guides, see every case, and confirm faults.
 - Only a case's customer and the technicians read or write its messages, each in their own name.
@@ -28,7 +21,9 @@ The brief is silent on these. Each says what the app does for now.
 
 ### Checks
 - The next check always separates at least two remaining faults: one would give yes, and another no.
-- Of those checks, it's the one that's expected to rule out the most faults per minute.
+- Of those checks, it's the one that's expected to rule out the most faults per minute, with each answer weighted by how common its faults are.
+- A result is yes, no or either, and it's either until a technician says otherwise. No answer rules out a fault whose result is either.
+- An answer is final. A customer who gave the wrong one can tell a technician, or close the case and start another.
 - An answered or declined check never returns in that case.
 - The list of suspects only shrinks. An answer rules out just the faults that would have given the other one, and declining rules out nothing.
 - A check that was tried is kept as it was asked, with the reply and just the faults that it ruled out.
@@ -40,20 +35,23 @@ The brief is silent on these. Each says what the app does for now.
 - Nothing else changes a count. A customer's word that a fix worked doesn't.
 - A new case suspects all of its guide's current faults, and lists the commonest first.
 - The confirmed fault is one from the case's own guide.
-- A case that's confirmed or closed never changes again.
+- A case that's confirmed or closed never changes again, so a wrong confirmation stays in the counts.
 
 ## Other rules
 - A suspect's weight is its count of confirmed cases plus one, and its percentage is its share of the remaining suspects' weight. A fault whose result is either is taken to give each answer half of the time.
 - If two checks tie, the quicker one is offered, and then the one that was added first.
 - A case takes its suspects and their weights when it starts. A fault that's added, retired or confirmed later doesn't change them.
 - Edits to checks and fixes reach open cases at once. If the check on her screen is reworded, retimed or replaced by another, her next answer isn't saved, and she's asked to look again.
+- If only its results change, and it's still the check on offer, her answer is taken and read by the new results. It may then rule out more or fewer faults than her screen said.
 - A fault can be retired and restored, and a guide unpublished, but neither can be deleted. A check can be.
 - A guide can be published once a check separates two of its faults. One that's unpublished, or whose faults are all retired, takes no new cases, and its open ones go on.
 - No two guides have the same name, and nor do two faults or two questions in a guide. Capitals, extra spaces and characters that don't show make no difference.
 - A check takes from 1 to 1,440 whole minutes. A machine's or a fault's name has up to 80 characters, a question 200, and any other text 2,000.
 - A customer can try any suspect's fix at any time. When no useful check is left, she's offered the fixes, likeliest first. A fix that fails doesn't rule its fault out. If she says that one worked and then that another did, the first is listed as having failed.
 - A case needs a technician once its customer asks for one, writes a message, or has tried every remaining suspect's fix. She can go on with the checks meanwhile. While a fix is working it's shown as fixed, and it needs one again if the problem comes back.
-- A technician can confirm any fault in the guide, even one that was ruled out. Before they confirm or close a case, they have to look again if the customer has tried more, a message has come, or the status has changed.
+- A technician can confirm any fault in the guide, even one that was ruled out, and even in their own case. Before they confirm or close a case, they have to look again if the customer has tried more, a message has come, or the status has changed.
 - A customer or a technician can close a case with no fault. It adds to no count, and an ended case takes no more messages.
-- A customer can have 20 unsolved cases at a time. Once a case has 500 messages, only the desk can write in it.
+- A customer can have 20 unsolved cases at a time.
+- Once a case has 500 messages, only the desk can write in it.
+- A customer isn't mailed about a reply or a confirmation. It shows on her case, at once if she has that open.
 - The desk lists every unsolved case, those that need a technician first and then by age, and the 500 that ended last.
