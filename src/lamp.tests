@@ -15,10 +15,14 @@ pub data Lamp {
   check_ids: Map<Text, Text> = Map(),
 }
 
-pub fn published_lamp() -> Lamp {
+fn empty_lamp() -> Lamp {
   (tom, _) = invited("tom", :technician)
   id = tom.send(Server.guides.add(GuideDetails { machine: "Lamp", summary: "It won't light." }))
-  var lamp = Lamp { tom, id }
+  Lamp { tom, id }
+}
+
+pub fn published_lamp() -> Lamp {
+  var lamp = empty_lamp()
   for name in ["Unplugged", "Dead bulb", "Blown fuse", "Broken switch"] { lamp.add_fault(name) }
   lamp.add_check("Is the shade dusty?", 1, [:yes, :yes, :either, :yes])
   lamp.add_check("Does the switch click?", 5, [:yes, :yes, :yes, :no])
@@ -28,8 +32,20 @@ pub fn published_lamp() -> Lamp {
   lamp
 }
 
-pub fn Lamp.add_fault(edit self, name: Str) {
-  details = FaultDetails { name, fix: "The fix for {name}." }
+// Two answers of yes leave Dead bulb.
+pub fn three_fault_lamp() -> Lamp {
+  var lamp = empty_lamp()
+  lamp.add_fault("Unplugged")
+  lamp.add_fault("Dead bulb", fix: "Tighten the bulb.")
+  lamp.add_fault("Blown fuse")
+  lamp.add_check("Is it plugged in?", 1, [:no, :yes, :yes])
+  lamp.add_check("Does the bulb rattle?", 3, [:no, :yes, :no])
+  lamp.tom.send(Server.publishing.set_published(lamp.id, true))
+  lamp
+}
+
+pub fn Lamp.add_fault(edit self, name: Str, fix: Text? = none) {
+  details = FaultDetails { name, fix: fix else "The fix for {name}." }
   @fault_ids[name] = @tom.send(Server.faults.add(@id, details))
 }
 
