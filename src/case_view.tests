@@ -116,14 +116,8 @@ test "an answer is stopped just when the check on offer isn't the one that she f
     (tab, first_read) = (ann.open_tab("/cases/{id}"), asked(ann, id))
     Asked { check_id, details } = first_read
     match Meanwhile.all[each(0..Meanwhile.all.size)] {
-      :reworded => {
-        change = Edit.of(details, CheckDetails { ..details, question: "Is it warm?" })
-        _ = guide.tom.send(Server.checks.update(guide.id, check_id, change))
-      }
-      :slowed => {
-        change = Edit.of(details, CheckDetails { ..details, minutes: 60 })
-        _ = guide.tom.send(Server.checks.update(guide.id, check_id, change))
-      }
+      :reworded => guide.reword(check_id, "Is it warm?", :keep)
+      :slowed => guide.edit_check(check_id, CheckDetails { ..details, minutes: 60 })
       :result_changed => {
         cell = Cell { guide_id: guide.id, check_id, fault_id: guide.fault_ids["Unplugged"] }
         guide.tom.send(Server.checks.set_outcome(cell, :either))

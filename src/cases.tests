@@ -4,7 +4,6 @@ import ./account { joined }
 import ./case_view { CaseView }
 import ./checks
 import ./faults
-import ./knowledge { CheckDetails }
 import ./lamp { published_lamp }
 import ./main { play }
 import ./publishing
@@ -81,9 +80,7 @@ test "editing a guide doesn't change what an answer meant, or bring its check ba
     before = shown(ann, id)
     plug = before.tried[0]
 
-    reworded =
-      calls.Edit.of(plug.asked, CheckDetails { ..plug.asked, question: "Is it unplugged?" })
-    _ = guide.tom.send(Server.checks.update(guide.id, plug.check_id, reworded))
+    guide.reword(plug.check_id, "Is it unplugged?", :keep)
     cell = checks.Cell {
       guide_id: guide.id,
       check_id: plug.check_id,
@@ -104,9 +101,7 @@ test "an answer to a question that has just been reworded is refused" with scena
     (guide, ann) = (published_lamp(), joined("ann"))
     id = case_with(ann, guide.id, [])
     seen = asked(ann, id)
-    reworded =
-      calls.Edit.of(seen.details, CheckDetails { ..seen.details, question: "Is it unplugged?" })
-    _ = guide.tom.send(Server.checks.update(guide.id, seen.check_id, reworded))
+    guide.reword(seen.check_id, "Is it unplugged?", :swap)
     expect ann.send(Server.cases.reply(id, Seen.of(seen), :yes)) fails e and e.message == moved_on
   })
 }

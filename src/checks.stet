@@ -36,18 +36,45 @@ export mutation add(
   id
 }
 
+// What becomes of a check's results when its question is reworded.
+pub type ResultsChoice = keep | swap | clear
+
 export mutation update(
   staff: Staff,
   edit db: State,
   guide_id: Text,
   id: Text,
   change: Edit<CheckDetails>,
+  results: ResultsChoice?,
 ) -> CheckDetails {
+  // New words come with the results that were chosen for them, for every fault, retired or not.
+  claim if succeeds {
+    (old db).checks.row((guide_id, id)) is some(was)
+      and db.checks.row((guide_id, id)) is some(now)
+      and now.details == result
+      and if wording_key(now.details.question) == wording_key(was.details.question) {
+        has_chosen_results(now, was, :keep)
+      } else {
+        results is some(choice) and has_chosen_results(now, was, choice)
+      }
+  }
+
   check = access.check(db, staff, guide_id, id)
   details = change.over(check.details)
   check_question_is_new(db.checks_of(guide_id), id, details.question)
   db.checks.put((guide_id, id), Check { ..check, details })
   details
+}
+
+spec fn has_chosen_results(now: Check, was: Check, choice: ResultsChoice) -> Bool {
+  every fault_id: Text {
+    (before, after) = (was.outcome(fault_id), now.outcome(fault_id))
+    match choice {
+      :keep => after == before
+      :swap => (after == :yes) == (before == :no) and (after == :no) == (before == :yes)
+      :clear => after == :either
+    }
+  }
 }
 
 export mutation set_outcome(staff: Staff, edit db: State, cell: Cell, outcome: Outcome) {

@@ -75,7 +75,7 @@ test "a check that has just been rewritten isn't deleted unread" with scenarios 
     (tom, _) = invited("tom", :technician)
     Cell { guide_id, check_id, .. } = one_cell(tom)
     rewrite = Edit.of(is_it_lit, CheckDetails { ..is_it_lit, minutes: 5 })
-    _ = tom.send(Server.checks.update(guide_id, check_id, rewrite))
+    _ = tom.send(Server.checks.update(guide_id, check_id, rewrite, none))
     expect tom.send(Server.checks.delete(guide_id, check_id, Seen.of(is_it_lit))) fails e
       and e.code == "changed_elsewhere"
   })

@@ -55,7 +55,8 @@ test "a guide is renamed, unless someone else has changed it meanwhile" with sce
 
 test "a guide, a fault or a check can't be renamed to match another" with scenarios {
   play(() => {
-    Lamp { tom, id, .. } = published_lamp()
+    guide = published_lamp()
+    Lamp { tom, id, .. } = guide
     kettle = GuideDetails { machine: "Kettle", summary: "" }
     kettle_id = tom.send(Server.guides.add(kettle))
     to_lamp = Edit.of(kettle, GuideDetails { ..kettle, machine: " LAMP " })
@@ -67,10 +68,7 @@ test "a guide, a fault or a check can't be renamed to match another" with scenar
     expect tom.send(Server.faults.update(id, fault.id, to_bulb)) fails e
       and e.message == "This guide already has that fault."
 
-    check = copy tom.send(Server.checks.list(id))[0]
-    to_plug =
-      Edit.of(check.details, CheckDetails { ..check.details, question: "is it plugged in?" })
-    expect tom.send(Server.checks.update(id, check.id, to_plug)) fails e
+    expect guide.reword(guide.check_ids["Is the shade dusty?"], "is it plugged in?", :keep) fails e
       and e.message == "This guide already asks that."
   })
 }

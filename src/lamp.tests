@@ -1,6 +1,7 @@
 // A guide that's small enough to work out by hand, for the scenes of other modules.
+import calls { Edit }
 import server/scenarios { TestClient }
-import ./checks { Cell }
+import ./checks { Cell, ListedCheck, ResultsChoice }
 import ./faults
 import ./guides
 import ./knowledge { CheckDetails, FaultDetails, GuideDetails, Outcome }
@@ -58,4 +59,17 @@ pub fn Lamp.add_check(edit self, question: Str, minutes: Int, outcomes: [Outcome
   }
 
   @check_ids[question] = check_id
+}
+
+pub fn Lamp.listed_check(self, id: Str) -> ListedCheck {
+  @tom.send(Server.checks.list(@id)).first_where(it => it.id == id) else panic("no such check")
+}
+
+pub fn Lamp.edit_check(self, id: Str, details: CheckDetails, results: ResultsChoice? = none) {
+  check = @listed_check(id)
+  _ = @tom.send(Server.checks.update(@id, id, Edit.of(check.details, details), results))
+}
+
+pub fn Lamp.reword(self, id: Str, question: Str, results: ResultsChoice?) {
+  @edit_check(id, CheckDetails { ..@listed_check(id).details, question }, results)
 }

@@ -173,8 +173,7 @@ fn World.edit_guide(edit self, at: Int, fault_at: Int, change: GuideEdit) {
       @checks[at].outcomes[name] = outcome
     }
     :retime(minutes) => {
-      retimed = Edit.of(details, CheckDetails { ..details, minutes })
-      _ = tom.send(Server.checks.update(guide_id, check_id, retimed))
+      @guide.edit_check(check_id, CheckDetails { ..details, minutes })
       @checks[at].minutes = minutes
     }
     :add_again => {
