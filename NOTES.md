@@ -3,7 +3,6 @@
 ## Open questions
 The brief is silent on these. Each says what the app does for now.
 
-- **Should customers get a guide that's half edited?** They do, since each edit is saved at once, and unpublishing doesn't pause open cases. If "Is it plugged in?" becomes "Is it unplugged?", a true answer rules out the real fault until the results are changed too. A retired fault has to be restored before its results can be. The alternative is a draft whose edits are published together.
 - **Is a check that's added again in other words a new check?** Yes, so a customer who declined the old one is offered it. That includes one that was reworded after she met it, and then deleted and added again. Editing a check never brings it back. The alternative is to retire and restore checks, as with faults.
 - **What if a fix is rewritten after a customer has read it?** Her report stands, so the desk may see "Didn't help" beside a fix that she never tried in its new form. The alternative is to keep its words in the case, as with a check, and offer the new ones.
 - **How much may one customer store?** There's no limit on cases that she starts and closes, and anyone can join. So a script can fill the server's memory, or push other people's cases off "Recently ended". Technicians can disable the account. The alternatives are a daily quota, or joining only by invitation (share/joining.stet).
@@ -24,6 +23,7 @@ The brief is silent on these. Each says what the app does for now.
 - Of those checks, it's the one that's expected to rule out the most faults per minute, with each answer weighted by how common its faults are.
 - A result is yes, no or either, and it's either until a technician says otherwise. No answer rules out a fault whose result is either.
 - An answer is final. A customer who gave the wrong one can tell a technician, or close the case and start another.
+- No customer gets a check's new question with results that its edit replaced.
 - An answered or declined check never returns in that case.
 - The list of suspects only shrinks. An answer rules out just the faults that would have given the other one, and declining rules out nothing.
 - A check that was tried is kept as it was asked, with the reply and just the faults that it ruled out.
@@ -43,6 +43,7 @@ The brief is silent on these. Each says what the app does for now.
 - A case takes its suspects and their weights when it starts. A fault that's added, retired or confirmed later doesn't change them.
 - Edits to checks and fixes reach open cases at once. If the check on her screen is reworded, retimed or replaced by another, her next answer isn't saved, and she's asked to look again.
 - If only its results change, and it's still the check on offer, her answer is taken and read by the new results. It may then rule out more or fewer faults than her screen said.
+- A technician who changes how a question reads has to choose what becomes of its results: keep them, swap Yes and No, or clear them all to Either. Nothing is chosen beforehand. The choice covers retired faults too, and is saved together with the new words. Changing only capitals, extra spaces, instructions or minutes asks nothing.
 - A fault can be retired and restored, and a guide unpublished, but neither can be deleted. A check can be.
 - A guide can be published once a check separates two of its faults. One that's unpublished, or whose faults are all retired, takes no new cases, and its open ones go on.
 - No two guides have the same name, and nor do two faults or two questions in a guide. Capitals, extra spaces and characters that don't show make no difference.

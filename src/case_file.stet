@@ -1,6 +1,7 @@
 // One customer's hunt for one fault.
+import ../share/wording { wording_key }
 import ./diagnosis { Reply, Suspect }
-import ./knowledge { Check, CheckDetails, wording_key }
+import ./knowledge { Check, CheckDetails }
 
 // A check that was answered or declined. It keeps the check as it was asked, and the ids of the
 // faults that it ruled out, so that editing the guide can't change what the answer meant.

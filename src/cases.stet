@@ -2,12 +2,13 @@
 import calls { Seen }
 import server/backend { Tx, User }
 import server/private_rows { Private }
+import ../share/wording { wording_key }
 import ./access
 import ./account
 import ./case_file { Case, Ending }
 import ./case_view { Asked, Status }
 import ./diagnosis { Reply }
-import ./knowledge { GuideDetails, wording_key }
+import ./knowledge { GuideDetails }
 import ./state { State }
 
 pub data Machine { key guide_id: Text, details: GuideDetails }

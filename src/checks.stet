@@ -2,8 +2,9 @@
 import calls { Edit, Seen }
 import fields
 import server/backend { Staff, Tx }
+import ../share/wording { wording_key }
 import ./access
-import ./knowledge { Check, CheckDetails, Outcome, wording_key }
+import ./knowledge { Check, CheckDetails, Outcome }
 import ./state { State }
 
 pub data FaultOutcome { fault_id: Text, outcome: Outcome }
@@ -59,11 +60,24 @@ export mutation update(
       }
   }
 
-  check = access.check(db, staff, guide_id, id)
+  var check = access.check(db, staff, guide_id, id)
   details = change.over(check.details)
   check_question_is_new(db.checks_of(guide_id), id, details.question)
+  if wording_key(details.question) != wording_key(check.details.question) {
+    choice =
+      results else fail calls.invalid("Choose what becomes of its results.", field: "results")
+    for _, edit outcome in check.outcomes { outcome = outcome_after(choice, outcome) }
+  }
+
   db.checks.put((guide_id, id), Check { ..check, details })
   details
+}
+
+table outcome_after(choice: ResultsChoice, outcome: Outcome) -> Outcome {
+  :keep | _    => outcome
+  :swap | :yes => :no
+  :swap | :no  => :yes
+  _     | _    => :either
 }
 
 spec fn has_chosen_results(now: Check, was: Check, choice: ResultsChoice) -> Bool {

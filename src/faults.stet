@@ -2,8 +2,9 @@
 import calls { Edit }
 import fields
 import server/backend { Staff, Tx }
+import ../share/wording { wording_key }
 import ./access
-import ./knowledge { Fault, FaultDetails, wording_key }
+import ./knowledge { Fault, FaultDetails }
 import ./state { State }
 
 pub data ListedFault { key id: Text, details: FaultDetails, is_retired: Bool, times_confirmed: Int }

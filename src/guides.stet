@@ -1,8 +1,9 @@
 // The technicians' guides, one for each machine.
 import calls { Edit }
 import server/backend { Staff, Tx }
+import ../share/wording { wording_key }
 import ./access
-import ./knowledge { Guide, GuideDetails, wording_key }
+import ./knowledge { Guide, GuideDetails }
 import ./state { State }
 
 pub data ListedGuide { key id: Text, details: GuideDetails, is_published: Bool }

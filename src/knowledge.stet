@@ -1,5 +1,4 @@
 // What technicians write down about a machine. A form shows the message that follows each `where`.
-import unicode
 
 pub type Name = Text
   where not it.is_blank() and it.char_count() <= 80, "Enter a name of up to 80 characters."
@@ -37,12 +36,3 @@ pub fn Check.outcome(self, fault_id: Str) -> Outcome {
 
   @outcomes.get(fault_id) else :either
 }
-
-// Names or questions that read the same have the same key. It ignores capitals, the kind and number
-// of spaces between words, and characters that don't show.
-pub fn wording_key(text: Str) -> Text {
-  visible = unicode.split_where(text, unicode.is_default_ignorable).join("")
-  unicode.name_key(unicode.words(visible).join(" "))
-}
-
-expect wording_key(" Tray\u{a0} 1 2 is emp\u{ad}ty") == "tray 1 2 is empty"

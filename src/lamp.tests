@@ -8,7 +8,7 @@ import ./knowledge { CheckDetails, FaultDetails, GuideDetails, Outcome }
 import ./people { invited }
 import ./publishing
 
-// Tom is the technician who wrote it. `fault_ids` is by name, and `check_ids` by question.
+// Tom is the technician who wrote it. `fault_ids` is by name, and `check_ids` by first question.
 pub data Lamp {
   tom: TestClient,
   id: Text,
@@ -72,4 +72,10 @@ pub fn Lamp.edit_check(self, id: Str, details: CheckDetails, results: ResultsCho
 
 pub fn Lamp.reword(self, id: Str, question: Str, results: ResultsChoice?) {
   @edit_check(id, CheckDetails { ..@listed_check(id).details, question }, results)
+}
+
+// A check's results, in the order that the faults were added.
+pub fn Lamp.results(self, check_id: Str) -> List<Outcome> {
+  listed = @listed_check(check_id).outcomes
+  @fault_ids.values().map(id => listed.first_where(it => it.fault_id == id)?.outcome else :either)
 }

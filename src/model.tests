@@ -6,7 +6,7 @@ import server/scenarios { TestClient, kill, start }
 import ./account { joined }
 import ./case_view { Status }
 import ./cases { shown }
-import ./checks { Cell }
+import ./checks { Cell, ResultsChoice }
 import ./desk { confirming, counts }
 import ./diagnosis { Reply }
 import ./faults
@@ -19,13 +19,16 @@ import ./queue
 // ## The model
 
 data PlainFault { name: Text, count: Int = 0, is_retired: Bool = false }
-data PlainCheck { question: Text, minutes: Int, outcomes: Map<Text, Outcome> }  // by fault name
+
+// `outcomes` is by fault name.
+data PlainCheck { id: Text, question: Text, minutes: Int, outcomes: Map<Text, Outcome> }
 data PlainStep { question: Text, minutes: Int, reply: Reply, ruled_out: List<Text> }
 
 data PlainCase {
   id: Text,
   suspects: List<PlainFault>,
   steps: List<PlainStep> = [],
+  met_check_ids: List<Text> = [],
   failed_fixes: List<Text> = [],
   working_fix: Text? = none,
   needs_help: Bool = false,
@@ -55,7 +58,8 @@ fn PlainCheck.hourly_score(self, case: PlainCase) -> Int {
 fn PlainCase.offer(self, checks: [PlainCheck]) -> PlainCheck? {
   if @ended_as is not none or @working_fix is not none { return none }
   useful = checks.filter(check => {
-    not @steps.any(step => step.question == check.question)
+    not @met_check_ids.has(check.id)
+      and not @steps.any(step => step.question == check.question)
       and [Reply.yes, :no].all(reply => not check.ruled_out(self, reply).is_empty())
   })
 
@@ -84,6 +88,7 @@ fn new_world() -> World {
   guide = published_lamp()
   names = Map.of(guide.fault_ids.keys(), name => (guide.fault_ids[name], name))
   listed = guide.tom.send(Server.checks.list(guide.id)).map(check => PlainCheck {
+    id: check.id,
     question: check.details.question,
     minutes: check.details.minutes,
     outcomes: Map.of(check.outcomes, it => (names[it.fault_id], it.outcome)),
@@ -114,6 +119,7 @@ fn World.act_on_case(edit self, at: Int, fault_at: Int, action: CaseAction) {
       @ann.send(Server.cases.reply(id, Seen.of(cases.asked(@ann, id)), reply))
       ruled_out = check.ruled_out(case, reply)
       case.suspects.retain(it => not ruled_out.has(it.name))
+      case.met_check_ids.push(check.id)
       case.steps.push(PlainStep {
         question: check.question,
         minutes: check.minutes,
@@ -151,12 +157,18 @@ fn World.act_on_case(edit self, at: Int, fault_at: Int, action: CaseAction) {
   }
 }
 
-type GuideEdit = add_fault | retire_or_restore | set_result(Outcome) | retime(Int) | add_again
+type GuideEdit =
+  | add_fault
+  | retire_or_restore
+  | set_result(Outcome)
+  | retime(Int)
+  | reword(ResultsChoice)
+  | add_again
 
 fn World.edit_guide(edit self, at: Int, fault_at: Int, change: GuideEdit) {
   (tom, guide_id, check, name) =
     (copy @guide.tom, copy @guide.id, copy @checks[at], copy @faults[fault_at].name)
-  (check_id, fault_id) = (copy @guide.check_ids[check.question], copy @guide.fault_ids[name])
+  (check_id, fault_id) = (copy check.id, copy @guide.fault_ids[name])
   details = CheckDetails { question: check.question, instructions: "", minutes: check.minutes }
   match change {
     :add_fault => {
@@ -176,12 +188,22 @@ fn World.edit_guide(edit self, at: Int, fault_at: Int, change: GuideEdit) {
       @guide.edit_check(check_id, CheckDetails { ..details, minutes })
       @checks[at].minutes = minutes
     }
+    :reword(choice) => {
+      @checks[at].question += "?"
+      @guide.reword(check_id, @checks[at].question, choice)
+      if choice is :clear { @checks[at].outcomes = Map() }
+      for fault, outcome in check.outcomes {
+        if choice is :swap and outcome != :either {
+          @checks[at].outcomes[fault] = if outcome is :yes { :no } else { :yes }
+        }
+      }
+    }
     :add_again => {
       tom.send(Server.checks.delete(guide_id, check_id, Seen.of(details)))
       outcomes = @faults.map(fault => check.outcomes.get(fault.name) else :either)
       @guide.add_check(check.question, check.minutes, outcomes)
       @checks.remove(at)
-      @checks.push(check)
+      @checks.push(PlainCheck { ..check, id: @guide.check_ids[check.question] })
     }
   }
 }
@@ -227,7 +249,7 @@ test "the server agrees with a plain model, while the guide changes under its ca
   ]
   on_guide: List<GuideEdit> = [
     :add_fault, :retire_or_restore, :set_result(:yes), :set_result(:no), :set_result(:either),
-    :retime(2), :retime(3), :add_again,
+    :retime(2), :retime(3), :reword(:keep), :reword(:swap), :reword(:clear), :add_again,
   ]
   play(() => {
     var world = new_world(), dice = random.new(seed)

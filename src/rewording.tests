@@ -1,9 +1,12 @@
 // A technician changes how a question reads, while customers are using its guide.
 import calls { Seen }
-import test_tabs { BrowserTab }
+import test_tabs { BrowserTab, css }
 import server/scenarios { TestClient }
 import ./account { joined }
+import ./case_view { answer }
 import ./cases { asked, case_with, shown }
+import ./faults
+import ./knowledge { CheckDetails }
 import ./lamp { Lamp, three_fault_lamp }
 import ./main { play }
 
@@ -28,5 +31,69 @@ test "a true answer keeps the real fault, though its question has just been turn
     is_turned = seen.details.question == "Is it unplugged?"
     ann.send(Server.cases.reply(id, Seen.of(seen), if is_turned { :yes } else { :no }))
     expect shown(ann, id).suspects.map(it => it.name) == ["Unplugged"]
+  })
+}
+
+test "a swap comes with the new words, covers a retired fault, and leaves earlier answers alone"
+    with scenarios, test_tabs {
+  play(() => {
+    (guide, ann, bo) = (three_fault_lamp(), joined("ann"), joined("bo"))
+    (hers, his) = (case_with(ann, guide.id, []), case_with(bo, guide.id, [:yes]))
+    guide.tom.send(Server.faults.set_retired(guide.id, guide.fault_ids["Blown fuse"], true))
+    office = open_form(guide.tom, guide, "Is it plugged in?")
+    office.type("Yes-or-no question", "Is it unplugged?")
+    office.click("Swap Yes and No")
+    office.click("Save")
+    expect guide.results(guide.check_ids["Is it plugged in?"]) == [:yes, :no, :no]
+
+    home = ann.open_tab("/cases/{hers}")
+    expect home.texts(css("#question")) == ["Is it unplugged?"]
+    answer(home, "Yes")
+    expect home.texts(css(".suspect strong, .suspect .number")) == ["Unplugged", "100%"]
+
+    expect shown(bo, his).suspects.map(it => it.name) == ["Dead bulb", "Blown fuse"]
+    expect shown(bo, his).tried[0].asked.question == "Is it plugged in?"
+    expect asked(bo, his).details.question == "Does the bulb rattle?"
+  })
+}
+
+test "new words aren't saved until there's a choice, and none is made beforehand"
+    with scenarios, test_tabs {
+  play(() => {
+    (guide, ann) = (three_fault_lamp(), joined("ann"))
+    plug = guide.listed_check(guide.check_ids["Is it plugged in?"])
+    office = open_form(guide.tom, guide, "Is it plugged in?")
+    office.type("Yes-or-no question", "Is it unplugged?")
+    office.click("Swap Yes and No")
+    office.reload()
+    office.click("Actions for Is it plugged in?")
+    office.click("Edit")
+    office.type("Yes-or-no question", "Is the socket live?")
+    office.click("Save")
+    expect office.is_visible("Choose what becomes of its results.")
+    expect guide.listed_check(plug.id) == plug
+
+    office.click("Clear them all to Either")
+    office.click("Save")
+    expect guide.listed_check(plug.id).details.question == "Is the socket live?"
+    expect guide.results(plug.id) == [:either, :either, :either]
+    expect asked(ann, case_with(ann, guide.id, [])).details.question == "Does the bulb rattle?"
+  })
+}
+
+test "changing only capitals, spaces, instructions or minutes asks nothing, and keeps the results"
+    with scenarios, test_tabs {
+  play(() => {
+    guide = three_fault_lamp()
+    rattle = guide.check_ids["Does the bulb rattle?"]
+    office = open_form(guide.tom, guide, "Does the bulb rattle?")
+    office.type("Yes-or-no question", "Does the  BULB rattle?")
+    office.type("How to find out", "Shake it.")
+    office.type("Minutes it takes", "4")
+    expect not office.is_visible("Keep them")
+    office.click("Save")
+    expect guide.listed_check(rattle).details
+      == CheckDetails { question: "Does the  BULB rattle?", instructions: "Shake it.", minutes: 4 }
+    expect guide.results(rattle) == [:no, :yes, :no]
   })
 }

@@ -6,7 +6,8 @@ import extra/data_table
 import widgets/dialog
 import widgets/menus
 import widgets/toasts
-import ../../src/checks { ListedCheck }
+import ../../share/wording { wording_key }
+import ../../src/checks { ListedCheck, ResultsChoice }
 import ../../src/knowledge { CheckDetails }
 import ./layout { Field, FormButtons, LongField }
 
@@ -92,6 +93,7 @@ view NewCheckDialog(guide_id: Str, on.close) {
 
 view CheckEditor(guide_id: Str, check: ListedCheck, on.close) {
   var draft = Draft.of(check.details)
+  live is_reworded = wording_key(@draft.question.text()) != wording_key(check.details.question)
 
   <dialog.Dialog aria-label="Edit this check" on.close={on.close()}>
     <form
@@ -104,9 +106,29 @@ view CheckEditor(guide_id: Str, check: ListedCheck, on.close) {
     >
       <h2>"Edit this check"</h2>
       <CheckFields check={edit @draft}/>
+      if @is_reworded { <ResultsChooser/> }
       <FormButtons submit="Save" on.cancel={on.close()}/>
     </form>
   </dialog.Dialog>
+}
+
+table choice_label(choice: ResultsChoice) -> Str {
+  :keep  => "Keep them"
+  :swap  => "Swap Yes and No"
+  :clear => "Clear them all to Either"
+}
+
+// The choice isn't stored on the device, or it could come back already made.
+view ResultsChooser() {
+  <fieldset name="results">
+    <legend>"The question reads differently. What becomes of its results?"</legend>
+    for choice in ResultsChoice.all {
+      <label>
+        <input type="radio" name="results" value={choice.name} data-never-store=""/>
+        {choice_label(choice)}
+      </label>
+    }
+  </fieldset>
 }
 
 view CheckFields(edit check: Draft<CheckDetails>) {
