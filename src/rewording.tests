@@ -1,7 +1,7 @@
 // A technician changes how a question reads, while customers are using its guide.
 import calls { Seen }
 import test_tabs { BrowserTab, css }
-import server/scenarios { TestClient }
+import server/scenarios { TestClient, wait }
 import ./account { joined }
 import ./case_view { answer }
 import ./cases { asked, case_with, shown }
@@ -9,6 +9,7 @@ import ./faults
 import ./knowledge { CheckDetails }
 import ./lamp { Lamp, three_fault_lamp }
 import ./main { play }
+import ./people { invited }
 
 fn open_form(technician: TestClient, guide: Lamp, question: Str) -> BrowserTab {
   tab = technician.open_tab("/guides/{guide.id}?tab=checks")
@@ -95,5 +96,69 @@ test "changing only capitals, spaces, instructions or minutes asks nothing, and 
     expect guide.listed_check(rattle).details
       == CheckDetails { question: "Does the  BULB rattle?", instructions: "Shake it.", minutes: 4 }
     expect guide.results(rattle) == [:no, :yes, :no]
+  })
+}
+
+test "of two technicians who turn a question around, the second is refused"
+    with scenarios, test_tabs {
+  play(() => {
+    (guide, (una, _)) = (three_fault_lamp(), invited("una", :technician))
+    (his, hers) =
+      (open_form(guide.tom, guide, "Is it plugged in?"), open_form(una, guide, "Is it plugged in?"))
+    for office in [his, hers] {
+      office.type("Yes-or-no question", "Is it unplugged?")
+      office.click("Swap Yes and No")
+    }
+
+    his.click("Save")
+    wait(each(0s, 1m))  // Her page may have heard of his edit.
+    for _ in 0..2 {
+      hers.click("Save")
+      wait(5s)
+      expect hers.is_visible("Edit this check")
+    }
+
+    expect hers.screen().contains("Someone has changed this question")
+    expect guide.results(guide.check_ids["Is it plugged in?"]) == [:yes, :no, :no]
+  })
+}
+
+test "a choice isn't applied to results that were set for a question that she never opened"
+    with scenarios, test_tabs {
+  play(() => {
+    (guide, (una, _)) = (three_fault_lamp(), invited("una", :technician))
+    plug = guide.check_ids["Is it plugged in?"]
+    office = open_form(una, guide, "Is it plugged in?")
+    guide.reword(plug, "Is it unplugged?", :swap)
+    if each(false, true) { guide.reword(plug, "Is it plugged in?", :keep) }
+    wait(1m)
+    office.type("Yes-or-no question", "Is the plug out?")
+    office.click("Swap Yes and No")
+    office.click("Save")
+    expect guide.results(plug) == [:yes, :no, :no]
+    expect office.screen().contains("Someone has changed this question")
+
+    office.click("Cancel")
+    office.click("Actions for {guide.listed_check(plug).details.question}")
+    office.click("Edit")
+    office.type("Yes-or-no question", "Is the plug out?")
+    office.click("Keep them")
+    office.click("Save")
+    expect guide.listed_check(plug).details.question == "Is the plug out?"
+  })
+}
+
+test "a result that was picked for the old words doesn't land on the new ones"
+    with scenarios, test_tabs {
+  play(() => {
+    (guide, (una, _)) = (three_fault_lamp(), invited("una", :technician))
+    plug = guide.check_ids["Is it plugged in?"]
+    grid = una.open_tab("/guides/{guide.id}?tab=results")
+    grid.set_network(:late_request(5s))
+    grid.type("Blown fuse: Is it plugged in?", "no")
+    guide.reword(plug, "Is the fuse black?", :clear)
+    wait(10s)
+    expect guide.results(plug) == [:either, :either, :either]
+    expect grid.screen().contains("Someone has changed this question")
   })
 }
