@@ -118,10 +118,7 @@ test "an answer is stopped just when the check on offer isn't the one that she f
     match Meanwhile.all[each(0..Meanwhile.all.size)] {
       :reworded => guide.reword(check_id, "Is it warm?", :keep)
       :slowed => guide.edit_check(check_id, CheckDetails { ..details, minutes: 60 })
-      :result_changed => {
-        cell = Cell { guide_id: guide.id, check_id, fault_id: guide.fault_ids["Unplugged"] }
-        guide.tom.send(Server.checks.set_outcome(cell, :either))
-      }
+      :result_changed => guide.set_result(check_id, "Unplugged", :either)
       :replaced => {
         guide.tom.send(Server.checks.delete(guide.id, check_id, Seen.of(details)))
         wait(1m)

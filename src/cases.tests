@@ -81,13 +81,7 @@ test "editing a guide doesn't change what an answer meant, or bring its check ba
     plug = before.tried[0]
 
     guide.reword(plug.check_id, "Is it unplugged?", :keep)
-    cell = checks.Cell {
-      guide_id: guide.id,
-      check_id: plug.check_id,
-      fault_id: guide.fault_ids["Dead bulb"],
-    }
-
-    guide.tom.send(Server.checks.set_outcome(cell, :no))
+    guide.set_result(plug.check_id, "Dead bulb", :no)
     guide.add_fault("Loose wire")
     guide.tom.send(Server.faults.set_retired(guide.id, guide.fault_ids["Blown fuse"], true))
     expect shown(ann, id) == before
@@ -120,9 +114,8 @@ test "an answer is read by a result that has just been corrected" with scenarios
   play(() => {
     (guide, ann) = (published_lamp(), joined("ann"))
     id = case_with(ann, guide.id, [])
-    (seen, fault_id) = (asked(ann, id), guide.fault_ids["Blown fuse"])
-    cell = checks.Cell { guide_id: guide.id, check_id: seen.check_id, fault_id }
-    guide.tom.send(Server.checks.set_outcome(cell, :no))
+    seen = asked(ann, id)
+    guide.set_result(seen.check_id, "Blown fuse", :no)
     ann.send(Server.cases.reply(id, Seen.of(seen), :yes))
     expect shown(ann, id).tried[0].ruled_out == ["Unplugged", "Blown fuse"]
   })

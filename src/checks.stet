@@ -8,7 +8,13 @@ import ./knowledge { Check, CheckDetails, Outcome }
 import ./state { State }
 
 pub data FaultOutcome { fault_id: Text, outcome: Outcome }
-pub data ListedCheck { key id: Text, details: CheckDetails, outcomes: List<FaultOutcome> }
+
+pub data ListedCheck {
+  key id: Text,
+  details: CheckDetails,
+  outcomes: List<FaultOutcome>,
+  question_revision: Int,
+}
 
 pub ListedCheck is fields.Fields
 
@@ -20,6 +26,7 @@ export query list(_: Staff, db: State, guide_id: Text) -> List<ListedCheck> {
     id: check.id,
     details: check.details,
     outcomes: check.outcomes.map((fault_id, outcome) => FaultOutcome { fault_id, outcome }),
+    question_revision: check.question_revision,
   })
 }
 
@@ -45,9 +52,14 @@ export mutation update(
   edit db: State,
   guide_id: Text,
   id: Text,
+  revision: Int,
   change: Edit<CheckDetails>,
   results: ResultsChoice?,
 ) -> CheckDetails {
+  claim if succeeds {
+    (old db).checks.row((guide_id, id))?.question_revision == revision
+  }
+
   // New words come with the results that were chosen for them, for every fault, retired or not.
   claim if succeeds {
     (old db).checks.row((guide_id, id)) is some(was)
@@ -91,7 +103,17 @@ spec fn has_chosen_results(now: Check, was: Check, choice: ResultsChoice) -> Boo
   }
 }
 
-export mutation set_outcome(staff: Staff, edit db: State, cell: Cell, outcome: Outcome) {
+export mutation set_outcome(
+  staff: Staff,
+  edit db: State,
+  cell: Cell,
+  revision: Int,
+  outcome: Outcome,
+) {
+  claim if succeeds {
+    (old db).checks.row((cell.guide_id, cell.check_id))?.question_revision == revision
+  }
+
   _ = access.fault(db, staff, cell.guide_id, cell.fault_id)
   var check = access.check(db, staff, cell.guide_id, cell.check_id)
   check.outcomes[cell.fault_id] = outcome

@@ -66,7 +66,7 @@ test "a check can't have a result for another machine's fault" with scenarios {
   play(() => {
     (tom, _) = invited("tom", :technician)
     mixed = Cell { ..one_cell(tom), fault_id: one_cell(tom, "Torch").fault_id }
-    expect tom.send(Server.checks.set_outcome(mixed, :yes)) fails e and e.kind is :not_found
+    expect tom.send(Server.checks.set_outcome(mixed, 0, :yes)) fails e and e.kind is :not_found
   })
 }
 
@@ -75,7 +75,7 @@ test "a check that has just been rewritten isn't deleted unread" with scenarios 
     (tom, _) = invited("tom", :technician)
     Cell { guide_id, check_id, .. } = one_cell(tom)
     rewrite = Edit.of(is_it_lit, CheckDetails { ..is_it_lit, minutes: 5 })
-    _ = tom.send(Server.checks.update(guide_id, check_id, rewrite, none))
+    _ = tom.send(Server.checks.update(guide_id, check_id, 0, rewrite, none))
     expect tom.send(Server.checks.delete(guide_id, check_id, Seen.of(is_it_lit))) fails e
       and e.code == "changed_elsewhere"
   })

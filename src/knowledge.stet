@@ -26,8 +26,14 @@ pub data CheckDetails { question: Question, instructions: Paragraph, minutes: Mi
 // What a check would show if the machine had a certain fault.
 pub type Outcome = yes | no | either
 
-// `outcomes` is by fault id.
-pub data Check { id: Text, details: CheckDetails, outcomes: Map<Text, Outcome> = Map() }
+pub data Check {
+  id: Text,
+  details: CheckDetails,
+  outcomes: Map<Text, Outcome> = Map(),  // by fault id
+
+  // This shows that the question has changed, even if it was then changed back.
+  question_revision: Int = 0,
+}
 
 // A fault that nobody has thought about yet must not be ruled out, so it could give either answer.
 pub fn Check.outcome(self, fault_id: Str) -> Outcome {

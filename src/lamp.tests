@@ -1,5 +1,5 @@
 // A guide that's small enough to work out by hand, for the scenes of other modules.
-import calls { Edit }
+import calls { Edit, Seen }
 import server/scenarios { TestClient }
 import ./checks { Cell, ListedCheck, ResultsChoice }
 import ./faults
@@ -55,7 +55,7 @@ pub fn Lamp.add_check(edit self, question: Str, minutes: Int, outcomes: [Outcome
   check_id = @tom.send(Server.checks.add(@id, CheckDetails { question, instructions: "", minutes }))
   for at, outcome in outcomes {
     cell = Cell { guide_id: @id, check_id, fault_id: @fault_ids.value_at(at) }
-    @tom.send(Server.checks.set_outcome(cell, outcome))
+    @tom.send(Server.checks.set_outcome(cell, 0, outcome))
   }
 
   @check_ids[question] = check_id
@@ -67,11 +67,18 @@ pub fn Lamp.listed_check(self, id: Str) -> ListedCheck {
 
 pub fn Lamp.edit_check(self, id: Str, details: CheckDetails, results: ResultsChoice? = none) {
   check = @listed_check(id)
-  _ = @tom.send(Server.checks.update(@id, id, Edit.of(check.details, details), results))
+  (revision, change) = (check.question_revision, Edit.of(check.details, details))
+  _ = @tom.send(Server.checks.update(@id, id, revision, change, results))
 }
 
 pub fn Lamp.reword(self, id: Str, question: Str, results: ResultsChoice?) {
   @edit_check(id, CheckDetails { ..@listed_check(id).details, question }, results)
+}
+
+pub fn Lamp.set_result(self, check_id: Str, fault: Str, outcome: Outcome) {
+  cell = Cell { guide_id: @id, check_id, fault_id: @fault_ids[fault] }
+  revision = @listed_check(check_id).question_revision
+  @tom.send(Server.checks.set_outcome(cell, revision, outcome))
 }
 
 // A check's results, in the order that the faults were added.

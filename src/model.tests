@@ -181,7 +181,7 @@ fn World.edit_guide(edit self, at: Int, fault_at: Int, change: GuideEdit) {
       tom.send(Server.faults.set_retired(guide_id, fault_id, @faults[fault_at].is_retired))
     }
     :set_result(outcome) => {
-      tom.send(Server.checks.set_outcome(Cell { guide_id, check_id, fault_id }, outcome))
+      @guide.set_result(check_id, name, outcome)
       @checks[at].outcomes[name] = outcome
     }
     :retime(minutes) => {

@@ -1,6 +1,5 @@
 import test_tabs { css }
 import server/scenarios
-import ./checks
 import ./guides
 import ./knowledge { GuideDetails }
 import ./lamp { published_lamp }
@@ -19,13 +18,7 @@ test "a guide isn't published until a check separates two of its faults" with sc
 test "a technician is told of current faults that no check tells apart" with scenarios, test_tabs {
   play(() => {
     guide = published_lamp()
-    cell = checks.Cell {
-      guide_id: guide.id,
-      check_id: guide.check_ids["Does the switch click?"],
-      fault_id: guide.fault_ids["Blown fuse"],
-    }
-
-    guide.tom.send(Server.checks.set_outcome(cell, :either))
+    guide.set_result(guide.check_ids["Does the switch click?"], "Blown fuse", :either)
     tab = guide.tom.open_tab("/guides/{guide.id}")
     expect tab.texts(css(".alert li")) == ["Blown fuse and Broken switch"]
     expect tab.texts(css(".stats dd")) == ["4", "4", "0", "Is it plugged in?"]

@@ -36,6 +36,18 @@ pub fn keeps_ids(before: State, after: State) -> Bool {
     })
 }
 
+// Otherwise results that were meant for one question could be saved with another.
+pub fn revises_questions(before: State, after: State) -> Bool {
+  after.checks.all_changes(before.checks, (_, old_row, new_row) => {
+    (some(was), some(now)) = (old_row, new_row) else return true
+    if now.details.question == was.details.question {
+      now.question_revision == was.question_revision
+    } else {
+      now.question_revision > was.question_revision
+    }
+  })
+}
+
 // ## Cases
 
 // All that a technician can do to someone else's case is end it.

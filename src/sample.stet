@@ -18,6 +18,7 @@ export mutation add(staff: Staff, edit db: State, edit tx: Tx) -> Text {
         staff,
         edit db,
         Cell { guide_id, check_id, fault_id: fault_ids[at] },
+        revision: 0,
         outcome,
       )
     }

@@ -180,6 +180,12 @@ pub State is saved_state.Stored {
       tx.keeps_rule("a fault or a check is saved under its own id", rules.keeps_ids(before, after))
     proved require kept_ids
 
+    kept_revisions = tx.keeps_rule(
+      "a question gets a new revision just when it changes",
+      rules.revises_questions(before, after),
+    )
+    proved require kept_revisions
+
     kept_owners = tx.keeps_rule(
       "only its customer works through a case",
       rules.may_change_cases(before, after, tx),

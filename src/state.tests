@@ -101,6 +101,20 @@ test "a fault or a check is saved under its own id" {
   })
 }
 
+test "a question gets a new revision just when it changes" {
+  rule = "a question gets a new revision just when it changes"
+  var check = check_with("a", 2, [])
+  (check.details.question, check.question_revision) = (each("a?", "A?"), each(-1, 0, 1))
+  is_right = (check.details.question[..], check.question_revision) is ("a?", 0) | ("A?", 1)
+  broken = first_broken(
+    sample_state(),
+    "tom",
+    technician,
+    current => current.checks.put(("lamp", "a"), check),
+  )
+  expect broken == if is_right { none } else { some(rule) }
+}
+
 test "only its customer works through a case" {
   rule = "only its customer works through a case"
   expect is_allowed("ann", current => reply_to(edit current, "b", :yes))

@@ -47,7 +47,7 @@ pub view CheckList(guide_id: Str, listed: List<ListedCheck>) {
     <NewCheckDialog guide_id={guide_id} on.close={@is_adding = false}/>
   }
   if listed.first_where(it => it.id == @edited_id) is some(check) {
-    <CheckEditor guide_id={guide_id} check={check} on.close={@edited_id = none}/>
+    <CheckEditor key={check.id} guide_id={guide_id} check={check} on.close={@edited_id = none}/>
   }
 }
 
@@ -93,6 +93,9 @@ view NewCheckDialog(guide_id: Str, on.close) {
 
 view CheckEditor(guide_id: Str, check: ListedCheck, on.close) {
   var draft = Draft.of(check.details)
+
+  // Unlike the draft, this doesn't follow others' edits.
+  var opened_revision = check.question_revision
   live is_reworded = wording_key(@draft.question.text()) != wording_key(check.details.question)
 
   <dialog.Dialog aria-label="Edit this check" on.close={on.close()}>
@@ -100,7 +103,7 @@ view CheckEditor(guide_id: Str, check: ListedCheck, on.close) {
       edits={edit @draft}
       key={check.id}
       on.submit={
-        await Server.checks.update(guide_id, check.id, form)
+        await Server.checks.update(guide_id, check.id, @opened_revision, form)
         on.close()
       }
     >

@@ -1,4 +1,5 @@
 // The result that each fault would give for each check. A pick is saved at once.
+import calls { Seen }
 import extra/data_table
 import ../../src/checks { Cell, ListedCheck }
 import ../../src/faults { ListedFault }
@@ -47,7 +48,7 @@ view OutcomePicker(guide_id: Str, check: ListedCheck, fault: ListedFault) {
     class="outcome answer-{@outcome.name}"
     aria-label="{fault.details.name}: {check.details.question}"
     value={@outcome}
-    on.change={Server.checks.set_outcome(@cell, value)}
+    on.change={Server.checks.set_outcome(@cell, check.question_revision, value)}
   >
     <option value="yes">"Yes"</option>
     <option value="no">"No"</option>
