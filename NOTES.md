@@ -44,6 +44,7 @@ The brief is silent on these. Each says what the app does for now.
 - Edits to checks and fixes reach open cases at once. If the check on her screen is reworded, retimed or replaced by another, her next answer isn't saved, and she's asked to look again.
 - If only its results change, and it's still the check on offer, her answer is taken and read by the new results. It may then rule out more or fewer faults than her screen said.
 - A technician who changes how a question reads has to choose what becomes of its results: keep them, swap Yes and No, or clear them all to Either. Nothing is chosen beforehand. The choice covers retired faults too, and is saved together with the new words. Changing only capitals, extra spaces, instructions or minutes asks nothing.
+- An edit to a check is refused if someone has changed its question since the form was opened, even if they changed it back. So is a result that was picked for a question that has since changed.
 - A fault can be retired and restored, and a guide unpublished, but neither can be deleted. A check can be.
 - A guide can be published once a check separates two of its faults. One that's unpublished, or whose faults are all retired, takes no new cases, and its open ones go on.
 - No two guides have the same name, and nor do two faults or two questions in a guide. Capitals, extra spaces and characters that don't show make no difference.

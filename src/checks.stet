@@ -73,8 +73,13 @@ export mutation update(
   }
 
   var check = access.check(db, staff, guide_id, id)
+  if check.question_revision != revision {
+    fail calls.invalid("Someone has changed this question. Cancel, and open it again.")
+  }
+
   details = change.over(check.details)
   check_question_is_new(db.checks_of(guide_id), id, details.question)
+  if details.question != check.details.question { check.question_revision += 1 }
   if wording_key(details.question) != wording_key(check.details.question) {
     choice =
       results else fail calls.invalid("Choose what becomes of its results.", field: "results")
@@ -116,6 +121,10 @@ export mutation set_outcome(
 
   _ = access.fault(db, staff, cell.guide_id, cell.fault_id)
   var check = access.check(db, staff, cell.guide_id, cell.check_id)
+  if check.question_revision != revision {
+    fail calls.invalid("Someone has changed this question, so that result wasn't saved.")
+  }
+
   check.outcomes[cell.fault_id] = outcome
   db.checks.put((cell.guide_id, cell.check_id), check)
 }

@@ -1,11 +1,13 @@
 // People act on one case at the same moment. Whoever wins, everyone has to be told the truth, and
 // the case and the counts have to agree with what they were told.
-import calls { ExportCall, Seen }
+import calls { Edit, ExportCall, Seen }
 import tasks
 import server/scenarios { Reply, TestClient }
 import ./account { joined }
 import ./cases { asked, case_with, shown }
+import ./checks
 import ./desk { confirming, counts }
+import ./knowledge { CheckDetails }
 import ./lamp { published_lamp }
 import ./main { play }
 import ./messages
@@ -93,5 +95,30 @@ test "two new cases race for a customer's twentieth place, and one gets it" with
     expect replies.count(it => it.status() == 200) == 1
     expect replies.count(it => it.contains("You have 20 unsolved cases.")) == 1
     expect ann.send(Server.cases.mine()).size == 20
+  })
+}
+
+// Her lamp is unplugged, and she has read the old words.
+test "two rewordings race an answer, and neither swaps the results twice or misreads her"
+    with scenarios {
+  play(() => {
+    (guide, ann, (una, _)) = (published_lamp(), joined("ann"), invited("una", :technician))
+    id = case_with(ann, guide.id, [])
+    plug = asked(ann, id)
+    change = Edit.of(plug.details, CheckDetails { ..plug.details, question: "Is it unplugged?" })
+    rewording = Server.checks.update(guide.id, plug.check_id, 0, change, :swap)
+    replying = Server.cases.reply(id, Seen.of(plug), :no)
+    sent = [guide.tom.new_call(rewording), una.new_call(rewording), ann.new_call(replying)]
+    order = if each(true, false) { [0, 1, 2] } else { [2, 1, 0] }
+    replies = simulate(only: [], () => tasks.map_index(3, i => sent[order[i]].send()))
+    (edits, replied) = ([replies[order[0]], replies[order[1]]], replies[order[2]])
+    expect edits.count(it => it.status() == 200) == 1
+    expect edits.count(it => it.contains("Someone has changed this question")) == 1
+    expect guide.results(plug.check_id) == [:yes, :no, :no, :no]
+    if replied.status() == 200 {
+      expect shown(ann, id).suspects.map(it => it.name) == ["Unplugged"]
+    } else {
+      expect replied.contains("no longer the next check") and shown(ann, id).tried.is_empty()
+    }
   })
 }

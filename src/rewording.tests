@@ -112,7 +112,9 @@ test "of two technicians who turn a question around, the second is refused"
 
     his.click("Save")
     wait(each(0s, 1m))  // Her page may have heard of his edit.
-    for _ in 0..2 {
+
+    // The form stops one of the first two presses itself, in its own words.
+    for _ in 0..3 {
       hers.click("Save")
       wait(5s)
       expect hers.is_visible("Edit this check")
