@@ -50,6 +50,16 @@ pub fn Lamp.add_fault(edit self, name: Str, fix: Text? = none) {
   @fault_ids[name] = @tom.send(Server.faults.add(@id, details))
 }
 
+pub fn Lamp.fault_details(self, name: Str) -> FaultDetails {
+  listed = @tom.send(Server.faults.list(@id))
+  listed.first_where(it => it.details.name == name)?.details else panic("no such fault")
+}
+
+pub fn Lamp.rewrite_fix(self, name: Str, fix: Str) {
+  change = Edit.of(@fault_details(name), FaultDetails { name, fix })
+  _ = @tom.send(Server.faults.update(@id, @fault_ids[name], change))
+}
+
 // `outcomes` is in the order that the faults were added.
 pub fn Lamp.add_check(edit self, question: Str, minutes: Int, outcomes: [Outcome]) {
   check_id = @tom.send(Server.checks.add(@id, CheckDetails { question, instructions: "", minutes }))
