@@ -4,7 +4,7 @@ import calls { Edit, ExportCall, Seen }
 import random
 import server/scenarios { TestClient, kill, start }
 import ./account { joined }
-import ./case_view { Status }
+import ./case_view { FixReport, Status }
 import ./cases { shown }
 import ./checks { Cell, ResultsChoice }
 import ./desk { confirming, counts }
@@ -18,10 +18,11 @@ import ./queue
 
 // ## The model
 
-data PlainFault { name: Text, count: Int = 0, is_retired: Bool = false }
+data PlainFault { name: Text, fix: Text, count: Int = 0, is_retired: Bool = false }
 
 // `outcomes` is by fault name.
 data PlainCheck { id: Text, question: Text, minutes: Int, outcomes: Map<Text, Outcome> }
+data PlainFix { fault: Text, words: Text }
 data PlainStep { question: Text, minutes: Int, reply: Reply, ruled_out: List<Text> }
 
 data PlainCase {
@@ -29,8 +30,8 @@ data PlainCase {
   suspects: List<PlainFault>,
   steps: List<PlainStep> = [],
   met_check_ids: List<Text> = [],
-  failed_fixes: List<Text> = [],
-  working_fix: Text? = none,
+  failed_fixes: List<PlainFix> = [],
+  working_fix: PlainFix? = none,
   needs_help: Bool = false,
   ended_as: Status? = none,
 }
@@ -69,8 +70,31 @@ fn PlainCase.offer(self, checks: [PlainCheck]) -> PlainCheck? {
 fn PlainCase.status(self) -> Status {
   if @ended_as is some(status) { return status }
   if @working_fix is not none { return :fixed }
-  is_stuck = @suspects.all(it => @failed_fixes.has(it.name))
-  if @needs_help or is_stuck { :needs_help } else { :checking }
+  if @needs_help { :needs_help } else { :checking }
+}
+
+// Here, fixes that read the same differ only in capitals.
+fn PlainFix.reads_as(self, fault: Str, words: Str) -> Bool {
+  @fault == fault and @words.equals_no_case_ascii(words)
+}
+
+fn PlainCase.has_failed(self, fault: Str, words: Str) -> Bool {
+  @failed_fixes.any(it => it.reads_as(fault, words))
+}
+
+fn PlainCase.list_as_failed(edit self, fix: PlainFix) {
+  if not @has_failed(fix.fault, fix.words) { @failed_fixes.push(fix) }
+}
+
+fn PlainCase.report_on(self, fault: PlainFault) -> FixReport {
+  if @working_fix is some(fix) and fix.reads_as(fault.name, fault.fix) { return :worked }
+  if @has_failed(fault.name, fault.fix) { :failed } else { :untried }
+}
+
+// This is only judged when she acts, since rewriting a fix changes no case's status.
+fn PlainCase.judge_if_stuck(edit self, faults_now: [PlainFault]) {
+  left = faults_now.filter(fault => @suspects.any(it => it.name == fault.name))
+  if @working_fix is none and left.all(it => @has_failed(it.name, it.fix)) { @needs_help = true }
 }
 
 // ## Acting on both
@@ -97,7 +121,7 @@ fn new_world() -> World {
   World {
     guide,
     ann: joined("ann"),
-    faults: names.values().map(name => PlainFault { name }),
+    faults: names.values().map(name => PlainFault { name, fix: "The fix for {name}." }),
     checks: listed,
   }
 }
@@ -126,22 +150,23 @@ fn World.act_on_case(edit self, at: Int, fault_at: Int, action: CaseAction) {
         reply,
         ruled_out,
       })
+
+      case.judge_if_stuck(@faults)
     }
     :try_fix(has_worked) => {
       call = Server.cases.report_fix(id, @guide.fault_ids[name], has_worked)
       if not is_taken(@ann, call, is_open and case.suspects.any(it => it.name == name)) { return }
-      if has_worked {
-        if case.working_fix is some(earlier)
-            and earlier != name
-            and not case.failed_fixes.has(earlier) {
-          case.failed_fixes.push(earlier)
-        }
+      fix = PlainFix { fault: name, words: @faults[fault_at].fix }
+      was_working = case.report_on(@faults[fault_at]) is :worked
 
-        case.working_fix = name
-      } else {
-        if case.working_fix == name { case.working_fix = none }
-        if not case.failed_fixes.has(name) { case.failed_fixes.push(name) }
+      // Either this one has stopped working, or it has taken another's place.
+      if has_worked != was_working and case.working_fix.take() is some(earlier) {
+        case.list_as_failed(earlier)
       }
+
+      if has_worked and not was_working { case.working_fix = fix }
+      if not has_worked { case.list_as_failed(fix) }
+      case.judge_if_stuck(@faults)
     }
     :ask => if is_taken(@ann, Server.cases.ask_for_help(id), is_open and case.working_fix is none) {
       case.needs_help = true
@@ -160,6 +185,7 @@ fn World.act_on_case(edit self, at: Int, fault_at: Int, action: CaseAction) {
 type GuideEdit =
   | add_fault
   | retire_or_restore
+  | rewrite_fix(Text)
   | set_result(Outcome)
   | retime(Int)
   | reword(ResultsChoice)
@@ -172,13 +198,17 @@ fn World.edit_guide(edit self, at: Int, fault_at: Int, change: GuideEdit) {
   details = CheckDetails { question: check.question, instructions: "", minutes: check.minutes }
   match change {
     :add_fault => {
-      added = PlainFault { name: "Fault {@faults.size}" }
-      @guide.add_fault(added.name)
+      added = PlainFault { name: "Fault {@faults.size}", fix: "" }
+      @guide.add_fault(added.name, added.fix)
       @faults.push(added)
     }
     :retire_or_restore => {
       @faults[fault_at].is_retired = not @faults[fault_at].is_retired
       tom.send(Server.faults.set_retired(guide_id, fault_id, @faults[fault_at].is_retired))
+    }
+    :rewrite_fix(words) => {
+      @guide.rewrite_fix(name, words)
+      @faults[fault_at].fix = words
     }
     :set_result(outcome) => {
       @guide.set_result(check_id, name, outcome)
@@ -221,7 +251,7 @@ fn World.start_case(edit self) {
 
 fn World.compare_case(self, case: PlainCase) {
   view = shown(@guide.tom, case.id)
-  expect view.status == case.status() and view.failed_fixes == case.failed_fixes
+  expect view.status == case.status() and view.failed_fixes == case.failed_fixes.map(it => it.fault)
   expect view.offer.map(it => Text(it.asked.details.question)) == case.offer(@checks)?.question
   expect case.steps == view.tried.map(it => PlainStep {
     question: it.asked.question,
@@ -232,6 +262,11 @@ fn World.compare_case(self, case: PlainCase) {
 
   ranked = case.suspects.sorted_by(it => -it.count)
   expect view.suspects.map(it => it.name) == ranked.map(it => it.name)
+  for suspect in view.suspects {
+    fault = @faults.first_where(it => it.name == suspect.name) else never
+    expect suspect.report == case.report_on(fault)
+  }
+
   for choice in @guide.tom.send(Server.desk.briefing(case.id)).choices {
     expect choice.is_suspect == case.suspects.any(it => it.name == choice.name)
     expect choice.ruled_out_by
@@ -250,6 +285,7 @@ test "the server agrees with a plain model, while the guide changes under its ca
   on_guide: List<GuideEdit> = [
     :add_fault, :retire_or_restore, :set_result(:yes), :set_result(:no), :set_result(:either),
     :retime(2), :retime(3), :reword(:keep), :reword(:swap), :reword(:clear), :add_again,
+    :rewrite_fix("Tap it."), :rewrite_fix("TAP IT."), :rewrite_fix("Shake it."), :rewrite_fix(""),
   ]
   play(() => {
     var world = new_world(), dice = random.new(seed)
@@ -258,9 +294,11 @@ test "the server agrees with a plain model, while the guide changes under its ca
       // The two newest cases take turns, so that one can be confirmed while the other is open.
       at = max(world.cases.size - 1 - dice.below(2), 0)
 
-      // A fix that has worked is named more often, or its problem would hardly ever come back.
-      worked = world.faults.find_where(it => world.cases[at].working_fix == it.name)
-      fault_at = if worked is some(i) and dice.below(4) > 0 {
+      // The fix that she tried last is named more often, or it would hardly ever come up again.
+      latest =
+        world.cases[at].working_fix?.fault else world.cases[at].failed_fixes.last()?.fault else ""
+      tried = world.faults.find_where(it => it.name == latest)
+      fault_at = if tried is some(i) and dice.below(4) > 0 {
         i
       } else {
         dice.below(world.faults.size)
@@ -284,5 +322,30 @@ test "the server agrees with a plain model, while the guide changes under its ca
     )
     expect world.guide.tom.send(Server.queue.unsolved()).map(it => it.id)
       == unsolved.map(it => it.id)
+  })
+}
+
+// The histories above seldom try one fix in several wordings, or run out of fixes.
+test "the server agrees with the model, while two suspects' fixes are tried and rewritten" (
+  seed: u64,
+) with scenarios {
+  set_time_limit(5m)
+  wordings: List<Text> = ["Tap it.", "TAP IT.", "Shake it."]
+  play(() => {
+    var world = new_world(), dice = random.new(seed)
+    for at in 0..4 {
+      // These answers leave the last two faults.
+      world.start_case()
+      for reply in [Reply.yes, :no] { world.act_on_case(at, 0, :reply(reply)) }
+      for _ in 0..12 {
+        fault_at = 2 + dice.below(2)
+        match dice.below(5) {
+          0 | 1 => world.edit_guide(0, fault_at, :rewrite_fix(wordings[dice.below(3)]))
+          else => world.act_on_case(at, fault_at, :try_fix(dice.below(2) == 0))
+        }
+
+        world.compare_case(world.cases[at])
+      }
+    }
   })
 }
