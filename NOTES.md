@@ -4,7 +4,6 @@
 The brief is silent on these. Each says what the app does for now.
 
 - **Is a check that's added again in other words a new check?** Yes, so a customer who declined the old one is offered it. That includes one that was reworded after she met it, and then deleted and added again. Editing a check never brings it back. The alternative is to retire and restore checks, as with faults.
-- **What if a fix is rewritten after a customer has read it?** Her report stands, so the desk may see "Didn't help" beside a fix that she never tried in its new form. The alternative is to keep its words in the case, as with a check, and offer the new ones.
 - **How much may one customer store?** There's no limit on cases that she starts and closes, and anyone can join. So a script can fill the server's memory, or push other people's cases off "Recently ended". Technicians can disable the account. The alternatives are a daily quota, or joining only by invitation (share/joining.stet).
 
 ## Rules that always hold
@@ -27,7 +26,7 @@ The brief is silent on these. Each says what the app does for now.
 - An answered or declined check never returns in that case.
 - The list of suspects only shrinks. An answer rules out just the faults that would have given the other one, and declining rules out nothing.
 - A check that was tried is kept as it was asked, with the reply and just the faults that it ruled out.
-- What a customer has tried is never lost, even if the guide changes.
+- What a customer has tried, check or fix, is never rewritten or lost, even if the guide changes.
 - Once a customer has asked for help or written, her case waits for a technician until it ends.
 
 ### Counts
@@ -50,6 +49,9 @@ The brief is silent on these. Each says what the app does for now.
 - No two guides have the same name, and nor do two faults or two questions in a guide. Capitals, extra spaces and characters that don't show make no difference.
 - A check takes from 1 to 1,440 whole minutes. A machine's or a fault's name has up to 80 characters, a question 200, and any other text 2,000.
 - A customer can try any suspect's fix at any time. When no useful check is left, she's offered the fixes, likeliest first. A fix that fails doesn't rule its fault out. If she says that one worked and then that another did, the first is listed as having failed.
+- A report keeps the fix's words as she read them, and her screen and the desk's list each wording that she tried, once. A fix that now reads differently from all of those is untried, both for offering it and for judging whether she has tried every fix. A report that was saved with no words stands for its fault's fix, however that reads.
+- "The problem is back" is always taken in an open case, and is about the words that had worked.
+- Rewriting a fix changes no case's status by itself.
 - A case needs a technician once its customer asks for one, writes a message, or has tried every remaining suspect's fix. She can go on with the checks meanwhile. While a fix is working it's shown as fixed, and it needs one again if the problem comes back.
 - A technician can confirm any fault in the guide, even one that was ruled out, and even in their own case. Before they confirm or close a case, they have to look again if the customer has tried more, a message has come, or the status has changed.
 - A customer or a technician can close a case with no fault. It adds to no count, and an ended case takes no more messages.

@@ -1,4 +1,5 @@
 // One customer's hunt for one fault.
+import server/store
 import ../share/wording { wording_key }
 import ./diagnosis { Reply, Suspect }
 import ./knowledge { Check, CheckDetails }
@@ -7,8 +8,26 @@ import ./knowledge { Check, CheckDetails }
 // faults that it ruled out, so that editing the guide can't change what the answer meant.
 pub data Step { check_id: Text, asked: CheckDetails, reply: Reply, ruled_out: List<Text> }
 
+// A fault's fix, in the words that a customer read. An earlier release saved only the fault's id,
+// so its reports have no words.
+pub data FixWording { fault_id: Text, words: Text? }
+
+pub FixWording is store.Row {
+  version = 2
+  fn upgrade(take fault_id: Text) -> FixWording { FixWording { fault_id, words: none } }
+}
+
+pub fn FixWording.reads_as(self, other: FixWording) -> Bool {
+  @fault_id == other.fault_id and @words.map(wording_key) == other.words.map(wording_key)
+}
+
+// A report that has no words stands for its fault's fix, however that reads.
+fn FixWording.stands_for(self, fix: FixWording) -> Bool {
+  if @words is none { @fault_id == fix.fault_id } else { @reads_as(fix) }
+}
+
 // How it's going, in the customer's opinion.
-pub type Progress = checking | needs_help | fixed(fault_id: Text)
+pub type Progress = checking | needs_help | fixed(FixWording)
 
 // Who ended a case, and when. It has a fault if a technician confirmed one.
 pub data Ending { by: Text, at: Moment, fault_id: Text? = none }
@@ -28,7 +47,7 @@ pub data Case {
   started_at: Moment,
   suspects: List<Suspect>,
   steps: List<Step> = [],
-  failed_fixes: List<Text> = [],  // by fault id
+  failed_fixes: List<FixWording> = [],
   progress: Progress = :checking,
   ending: Ending? = none,
   needed_help_before_fix: Bool = false,  // or she has written since it
@@ -38,6 +57,18 @@ pub fn Case.confirmed_fault(self) -> Text? { @ending?.fault_id }
 
 pub fn Case.is_suspected(self, fault_id: Str) -> Bool {
   @suspects.any(suspect => suspect.fault_id == fault_id)
+}
+
+pub fn Case.working_fix(self) -> FixWording? {
+  if @progress is :fixed(fix) { fix } else { none }
+}
+
+pub fn Case.is_fixed_by(self, fix: FixWording) -> Bool {
+  @progress is :fixed(working) and working.stands_for(fix)
+}
+
+pub fn Case.has_failed(self, fix: FixWording) -> Bool {
+  @failed_fixes.any(failed => failed.stands_for(fix))
 }
 
 pub fn Case.has_tried(self, check_id: Str) -> Bool { @steps.any(step => step.check_id == check_id) }
@@ -93,7 +124,6 @@ pub fn Case.record(edit self, check: Check, reply: Reply) {
     .map(suspect => suspect.fault_id)
   @steps.push(Step { check_id: check.id, asked: check.details, reply, ruled_out })
   @suspects = diagnosis.narrow(@suspects, check, reply)
-  @hand_over_if_stuck()
 }
 
 // While a fix is working, the call waits for the problem to come back.
@@ -101,26 +131,34 @@ pub fn Case.call_for_help(edit self) {
   if @progress is :fixed(_) { @needed_help_before_fix = true } else { @progress = :needs_help }
 }
 
-pub fn Case.record_working_fix(edit self, fault_id: Str) {
-  // If it took another fix, the one that had seemed to work didn't.
-  if copy @progress is :fixed(earlier) and earlier != fault_id { @record_failed_fix(earlier) }
+pub fn Case.record_working_fix(edit self, fix: FixWording) {
+  if @is_fixed_by(fix) { return }
+
+  @record_relapse()  // If it took another fix, the one that had seemed to work didn't.
   if @progress is :needs_help { @needed_help_before_fix = true }
-  @progress = :fixed(fault_id)
+  @progress = :fixed(fix)
 }
 
 // The fault stays a suspect, since its fix may have been done wrong.
-pub fn Case.record_failed_fix(edit self, fault_id: Str) {
-  if not @failed_fixes.has(fault_id) { @failed_fixes.push(fault_id) }
-  if @progress == :fixed(fault_id) {
-    @progress = if @needed_help_before_fix { :needs_help } else { :checking }
-  }
+pub fn Case.record_failed_fix(edit self, fix: FixWording) {
+  if @is_fixed_by(fix) { @record_relapse() }
+  @list_as_failed(fix)
+}
 
-  @hand_over_if_stuck()
+// If a fix was working, it has failed after all.
+pub fn Case.record_relapse(edit self) {
+  fix = @working_fix() else return
+  @list_as_failed(fix)
+  @progress = if @needed_help_before_fix { :needs_help } else { :checking }
+}
+
+fn Case.list_as_failed(edit self, fix: FixWording) {
+  if not @failed_fixes.any(failed => failed.reads_as(fix)) { @failed_fixes.push(fix) }
 }
 
 // A customer who has tried every suspect's fix goes to the technicians without having to ask.
-fn Case.hand_over_if_stuck(edit self) {
-  if @progress is :checking and @suspects.all(suspect => @failed_fixes.has(suspect.fault_id)) {
+pub fn Case.hand_over_if_stuck(edit self, current_fixes: [FixWording]) {
+  if @progress is :checking and current_fixes.all(fix => @has_failed(fix)) {
     @progress = :needs_help
   }
 }

@@ -2,7 +2,7 @@
 import server/backend { User }
 import ./access
 import ./account
-import ./case_file { Case, Ending, Progress, Step }
+import ./case_file { Case, Ending, FixWording, Progress, Step }
 import ./diagnosis { Reply, Suspect }
 import ./knowledge { Check, CheckDetails, FaultDetails }
 import ./state { State }
@@ -14,7 +14,7 @@ pub fn Asked.new(check: Check) -> Asked { Asked { check_id: check.id, details: c
 
 pub data Offer { asked: Asked, ruled_out_by_yes: Int, ruled_out_by_no: Int }
 
-// What the customer has said about a fault's fix.
+// What the customer has said about a fault's fix, as it reads now.
 pub type FixReport = untried | failed | worked
 
 pub data RankedSuspect {
@@ -27,6 +27,9 @@ pub data RankedSuspect {
 
 // `ruled_out` has the faults' names.
 pub data TriedCheck { key check_id: Text, asked: CheckDetails, reply: Reply, ruled_out: List<Text> }
+
+// `name` is its fault's.
+pub data TriedFix { name: Text, fix: FixWording }
 
 // These are in the order that a technician should attend to them.
 pub type Status = needs_help | fixed | checking | confirmed | closed
@@ -64,7 +67,8 @@ pub data CaseView {
   offer: Offer?,
   suspects: List<RankedSuspect>,
   tried: List<TriedCheck>,
-  failed_fixes: List<Text>,  // by fault name
+  failed_fixes: List<TriedFix>,
+  working_fix: TriedFix?,
 }
 
 export query one(user: User, db: State, id: Text) -> CaseView {
@@ -104,7 +108,8 @@ export query one(user: User, db: State, id: Text) -> CaseView {
     offer: db.next_check(case).map(check => offer(case, check)),
     suspects: ranked_suspects(db, case),
     tried: case.steps.map(step => tried_check(db, case, step)),
-    failed_fixes: case.failed_fixes.map(fault_id => fault_name(db, case, fault_id)),
+    failed_fixes: case.failed_fixes.map(fix => tried_fix(db, case, fix)),
+    working_fix: case.working_fix().map(fix => tried_fix(db, case, fix)),
   }
 }
 
@@ -126,11 +131,12 @@ fn conclusion(db: State, guide_id: Str, ending: Ending) -> Conclusion {
 // What a case has found, in a few words for a list.
 pub fn finding(db: State, case: Case) -> Text {
   if case.confirmed_fault() is some(id) { return fault_name(db, case, id) }
-  if case.progress is :fixed(id) { return "Probably: {fault_name(db, case, id)}" }
+  if case.progress is :fixed(fix) { return "Probably: {fault_name(db, case, fix.fault_id)}" }
 
   [only] = case.suspects else return "{case.suspects.size} suspects left"
   name = fault_name(db, case, only.fault_id)
-  if case.failed_fixes.has(only.fault_id) { "Fix didn't help: {name}" } else { "Probably: {name}" }
+  has_failed = case.has_failed(db.current_fix(case.guide_id, only.fault_id))
+  if has_failed { "Fix didn't help: {name}" } else { "Probably: {name}" }
 }
 
 fn fault_name(db: State, case: Case, fault_id: Str) -> Text {
@@ -188,14 +194,18 @@ fn ranked_suspects(db: State, case: Case) -> List<RankedSuspect> {
       name: fault.name,
       fix: fault.fix,
       percent,
-      report: fix_report(case, suspect.fault_id),
+      report: fix_report(case, FixWording { fault_id: suspect.fault_id, words: fault.fix }),
     }
   })
 }
 
-fn fix_report(case: Case, fault_id: Str) -> FixReport {
-  if case.progress == :fixed(fault_id) { return :worked }
-  if case.failed_fixes.has(fault_id) { :failed } else { :untried }
+fn fix_report(case: Case, fix: FixWording) -> FixReport {
+  if case.is_fixed_by(fix) { return :worked }
+  if case.has_failed(fix) { :failed } else { :untried }
+}
+
+fn tried_fix(db: State, case: Case, fix: FixWording) -> TriedFix {
+  TriedFix { name: fault_name(db, case, fix.fault_id), fix }
 }
 
 spec fn shows_step(db: State, guide_id: Str, shown: TriedCheck, step: Step) -> Bool {

@@ -5,7 +5,7 @@ import server/private_rows { Private }
 import ../share/wording { wording_key }
 import ./access
 import ./account
-import ./case_file { Case, Ending }
+import ./case_file { Case, Ending, FixWording }
 import ./case_view { Asked, Status }
 import ./diagnosis { Reply }
 import ./knowledge { GuideDetails }
@@ -96,6 +96,7 @@ export mutation reply(edit db: State, edit tx: Tx, id: Text, seen: Seen<Asked>, 
   // `next_check` only makes its claims of `offered`.
   proof diagnosis.equal_checks_separate_alike(offered, check, case.suspects)
   case.record(check, answer)
+  case.hand_over_if_stuck(db.current_fixes(case))
   spec recorded = case
   db.cases.put(id, Private(tx.user_id, case))
   prove identical(db.saved_case(id), some(recorded))
@@ -113,7 +114,21 @@ export mutation report_fix(
     fail calls.invalid("That fault isn't one of the suspects that are left.")
   }
 
-  if has_worked { case.record_working_fix(fault_id) } else { case.record_failed_fix(fault_id) }
+  fix = db.current_fix(case.guide_id, fault_id)
+  if has_worked { case.record_working_fix(fix) } else { case.record_failed_fix(fix) }
+  case.hand_over_if_stuck(db.current_fixes(case))
+  db.cases.put(id, Private(tx.user_id, case))
+}
+
+// The problem is back. `fix` is the one that had worked, whatever the guide says now.
+export mutation report_relapse(edit db: State, edit tx: Tx, id: Text, fix: FixWording) {
+  var case = open_case(db, tx, id)
+
+  // If her screen is behind, that fix is already listed as failed, and another may be working.
+  if not case.is_fixed_by(fix) { return }
+
+  case.record_relapse()
+  case.hand_over_if_stuck(db.current_fixes(case))
   db.cases.put(id, Private(tx.user_id, case))
 }
 

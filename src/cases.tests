@@ -218,7 +218,8 @@ test "a failed fix doesn't undo a call for help, or another fix that worked" wit
     expect shown(ann, id).status is :needs_help
     ann.send(Server.cases.report_fix(id, guide.fault_ids["Dead bulb"], true))
     ann.send(failing)
-    expect shown(ann, id).status is :fixed and shown(ann, id).failed_fixes == ["Unplugged"]
+    expect shown(ann, id).status is :fixed
+      and shown(ann, id).failed_fixes.map(it => it.name) == ["Unplugged"]
   })
 }
 
@@ -231,7 +232,7 @@ test "a fix that seemed to work is still listed once she says that another did" 
     }
 
     case = shown(guide.tom, id)
-    expect case.status is :fixed and case.failed_fixes == ["Dead bulb"]
+    expect case.status is :fixed and case.failed_fixes.map(it => it.name) == ["Dead bulb"]
     expect case.suspects.map(it => it.report) == [:untried, :failed, :worked, :untried]
   })
 }

@@ -89,7 +89,7 @@ fn on_screen(guide: Lamp, id: Str) -> (CaseView, List<ShownMessage>) {
   (shown(guide.tom, id), guide.tom.send(Server.messages.list(id)))
 }
 
-type Move = reply | fail_fix | fix | fix_another | ask | write | write_back
+type Move = reply | fail_fix | fix | fix_another | relapse | ask | write | write_back
 
 // A move may be refused, or change nothing.
 fn try_move(guide: Lamp, ann: TestClient, id: Str, move: Move) {
@@ -102,6 +102,10 @@ fn try_move(guide: Lamp, ann: TestClient, id: Str, move: Move) {
     :fail_fix => ann.post_call(Server.cases.report_fix(id, bulb, false))
     :fix => ann.post_call(Server.cases.report_fix(id, bulb, true))
     :fix_another => ann.post_call(Server.cases.report_fix(id, fuse, true))
+    :relapse => {
+      working = shown(ann, id).working_fix else return
+      ann.post_call(Server.cases.report_relapse(id, working.fix))
+    }
     :ask => ann.post_call(Server.cases.ask_for_help(id))
     :write => ann.post_call(Server.messages.send_to_desk(id, "It smells hot."))
     :write_back => guide.tom.post_call(Server.messages.send_to_customer(id, "Try the fuse."))

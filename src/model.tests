@@ -4,7 +4,7 @@ import calls { Edit, ExportCall, Seen }
 import random
 import server/scenarios { TestClient, kill, start }
 import ./account { joined }
-import ./case_view { FixReport, Status }
+import ./case_view { FixReport, Status, TriedFix }
 import ./cases { shown }
 import ./checks { Cell, ResultsChoice }
 import ./desk { confirming, counts }
@@ -132,7 +132,7 @@ fn is_taken(client: TestClient, call: ExportCall<()>, is_valid: Bool) -> Bool {
   is_valid
 }
 
-type CaseAction = reply(Reply) | try_fix(has_worked: Bool) | ask | write | close | confirm
+type CaseAction = reply(Reply) | try_fix(has_worked: Bool) | relapse | ask | write | close | confirm
 
 fn World.act_on_case(edit self, at: Int, fault_at: Int, action: CaseAction) {
   edit case = @cases[at]
@@ -166,6 +166,12 @@ fn World.act_on_case(edit self, at: Int, fault_at: Int, action: CaseAction) {
 
       if has_worked and not was_working { case.working_fix = fix }
       if not has_worked { case.list_as_failed(fix) }
+      case.judge_if_stuck(@faults)
+    }
+    :relapse => {
+      fix = shown(@ann, id).working_fix?.fix else return
+      if not is_taken(@ann, Server.cases.report_relapse(id, fix), is_open) { return }
+      case.list_as_failed(case.working_fix.take() else never)
       case.judge_if_stuck(@faults)
     }
     :ask => if is_taken(@ann, Server.cases.ask_for_help(id), is_open and case.working_fix is none) {
@@ -249,9 +255,15 @@ fn World.start_case(edit self) {
 
 // ## Comparing them
 
+fn plain_fix(tried: TriedFix) -> PlainFix {
+  PlainFix { fault: tried.name, words: tried.fix.words else panic("a new report has words") }
+}
+
 fn World.compare_case(self, case: PlainCase) {
   view = shown(@guide.tom, case.id)
-  expect view.status == case.status() and view.failed_fixes == case.failed_fixes.map(it => it.fault)
+  expect view.status == case.status()
+  expect view.failed_fixes.map(plain_fix) == case.failed_fixes
+  expect view.working_fix.map(plain_fix) == case.working_fix
   expect view.offer.map(it => Text(it.asked.details.question)) == case.offer(@checks)?.question
   expect case.steps == view.tried.map(it => PlainStep {
     question: it.asked.question,
@@ -280,7 +292,7 @@ test "the server agrees with a plain model, while the guide changes under its ca
   on_cases: List<CaseAction> = [
     :reply(:yes), :reply(:no), :reply(:declined), :reply(:yes), :reply(:no), :reply(:declined),
     :try_fix(true), :try_fix(true), :try_fix(false), :try_fix(false), :try_fix(false),
-    :ask, :write, :close, :confirm, :confirm,
+    :relapse, :relapse, :ask, :write, :close, :confirm, :confirm,
   ]
   on_guide: List<GuideEdit> = [
     :add_fault, :retire_or_restore, :set_result(:yes), :set_result(:no), :set_result(:either),
@@ -339,8 +351,9 @@ test "the server agrees with the model, while two suspects' fixes are tried and 
       for reply in [Reply.yes, :no] { world.act_on_case(at, 0, :reply(reply)) }
       for _ in 0..12 {
         fault_at = 2 + dice.below(2)
-        match dice.below(5) {
+        match dice.below(6) {
           0 | 1 => world.edit_guide(0, fault_at, :rewrite_fix(wordings[dice.below(3)]))
+          2 => world.act_on_case(at, fault_at, :relapse)
           else => world.act_on_case(at, fault_at, :try_fix(dice.below(2) == 0))
         }
 

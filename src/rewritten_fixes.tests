@@ -2,7 +2,7 @@
 import test_tabs { css }
 import server/scenarios { wait }
 import ./account { joined }
-import ./cases { case_with }
+import ./cases { case_with, shown }
 import ./lamp { three_fault_lamp }
 import ./main { play }
 
@@ -31,5 +31,48 @@ test "a failed fix keeps its words, and its new ones are offered as untried"
       expect tab.texts(css(".tried-fix small, .tried-fix .badge"))
         == ["Tighten the bulb.", "Didn't help", "Replace the bulb.", "Worked"]
     }
+  })
+}
+
+test "a problem that comes back is about the words that had worked" with scenarios, test_tabs {
+  play(() => {
+    (guide, bo) = (three_fault_lamp(), joined("bo"))
+    id = case_with(bo, guide.id, [:yes, :yes])
+    home = bo.open_tab("/cases/{id}")
+    home.click("That fixed it")
+    wait(1m)
+    guide.rewrite_fix("Dead bulb", "Replace the bulb.")
+    wait(each(0s, 1m))  // His page may have heard of the edit.
+    office = guide.tom.open_tab("/desk/{id}")
+    for tab in [home, office] {
+      expect tab.is_visible("Fixed, to be confirmed")
+      expect tab.texts(css(".tried-fix small, .tried-fix .badge"))
+        == ["Tighten the bulb.", "Worked"]
+    }
+
+    expect office.value("Real fault") == guide.fault_ids["Dead bulb"]
+    home.click("The problem is back")
+    expect home.texts(css(".tried-fix small, .tried-fix .badge"))
+      == ["Tighten the bulb.", "Didn't help"]
+    expect home.texts(css(".spotlight .written")) == ["Replace the bulb."]
+    expect home.is_visible("In progress")
+  })
+}
+
+test "a problem that's reported again from a screen that's behind is taken, and changes nothing"
+    with scenarios {
+  play(() => {
+    (guide, bo) = (three_fault_lamp(), joined("bo"))
+    id = case_with(bo, guide.id, [])
+    bo.send(Server.cases.report_fix(id, guide.fault_ids["Dead bulb"], true))
+    relapse = Server.cases.report_relapse(id, shown(bo, id).working_fix?.fix else never)
+    bo.send(relapse)
+    if each(false, true) {
+      bo.send(Server.cases.report_fix(id, guide.fault_ids["Blown fuse"], true))
+    }
+
+    before = shown(bo, id)
+    bo.send(relapse)
+    expect shown(bo, id) == before
   })
 }

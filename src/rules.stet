@@ -1,7 +1,7 @@
 // What each rule in `State.rules` tests. They compare the State before a change with the one after.
 import server/private_rows { Private }
 import server/saved_state { Tx }
-import ./case_file { Case }
+import ./case_file { Case, FixWording }
 import ./diagnosis { Suspect }
 import ./roles { Role }
 import ./state { State }
@@ -85,8 +85,21 @@ pub fn keeps_history(before: State, after: State) -> Bool {
 
 // A fix that was said to work stays in the case, either as that or as one that failed after all.
 fn keeps_working_fix(was: Case, now: Case) -> Bool {
-  :fixed(fault_id) = was.progress else return true
-  now.progress == was.progress or now.failed_fixes.has(fault_id)
+  :fixed(fix) = was.progress else return true
+  now.progress == was.progress or now.failed_fixes.any(failed => failed.reads_as(fix))
+}
+
+pub fn records_fixes_truly(before: State, after: State) -> Bool {
+  all_case_edits(before, after, (_, was, now) => {
+    now.failed_fixes.all(fix => was.failed_fixes.has(fix) or could_report(before, was, fix))
+      and could_report(before, was, now.working_fix() else return true)
+  })
+}
+
+fn could_report(before: State, case: Case, fix: FixWording) -> Bool {
+  if case.progress == :fixed(fix) { return true }
+  fault = before.faults.get((case.guide_id, fix.fault_id)) else return false
+  case.is_suspected(fix.fault_id) and fix.words == fault.details.fix
 }
 
 pub fn leaves_ended_cases(before: State, after: State) -> Bool {

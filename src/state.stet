@@ -4,7 +4,7 @@ import server/members
 import server/private_rows { Private }
 import server/saved_state
 import server/store
-import ./case_file { Case, Message }
+import ./case_file { Case, FixWording, Message }
 import ./diagnosis { Suspect }
 import ./knowledge { Check, Fault, FaultDetails, Guide }
 import ./roles { Role }
@@ -62,6 +62,15 @@ pub fn State.machine(self, guide_id: Str) -> Text {
 
 pub fn State.fault_details(self, guide_id: Str, id: Str) -> FaultDetails {
   @faults.get((guide_id, id))?.details else panic("a fault is never deleted")
+}
+
+pub fn State.current_fix(self, guide_id: Str, fault_id: Str) -> FixWording {
+  FixWording { fault_id, words: @fault_details(guide_id, fault_id).fix }
+}
+
+// The fixes for the suspects that are left, as they read now.
+pub fn State.current_fixes(self, case: Case) -> List<FixWording> {
+  case.suspects.map(suspect => @current_fix(case.guide_id, suspect.fault_id))
 }
 
 pub fn State.faults_of(self, guide_id: Str) -> List<Fault> {
@@ -225,6 +234,12 @@ pub State is saved_state.Stored {
       rules.records_steps_truly(before, after),
     )
     proved require kept_steps
+
+    kept_fixes = tx.keeps_rule(
+      "a report has a suspect's fix as it read then, or the one that had worked",
+      rules.records_fixes_truly(before, after),
+    )
+    proved require kept_fixes
 
     kept_suspects = tx.keeps_rule(
       "the suspects only shrink, and only as the answers say",

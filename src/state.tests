@@ -3,8 +3,10 @@
 import ./diagnosis { check_with, weighing }
 
 fn fault(id: Str) -> Fault {
-  Fault { id, details: knowledge.FaultDetails { name: "Fault {id}", fix: "" } }
+  Fault { id, details: knowledge.FaultDetails { name: "Fault {id}", fix: "Tap it." } }
 }
+
+fn fix_for(fault_id: Str, words: Text? = "Tap it.") -> FixWording { FixWording { fault_id, words } }
 
 const technician = Role.technician.rank()
 
@@ -128,7 +130,7 @@ test "only its customer works through a case" {
   )
 
   expect breaks(rule, "tom", technician, current => {
-    edit_case(edit current, case => { case.progress = :fixed("1") })
+    edit_case(edit current, case => { case.progress = :fixed(fix_for("1")) })
     confirm(edit current, "1")
   })
 }
@@ -216,15 +218,39 @@ test "what was tried is never rewritten or lost" {
   expect breaks(rule, "ann", current => edit_case(edit current, case => { case.guide_id = "fan" }))
 
   var before = sample_state()
-  edit_case(edit before, case => case.record_failed_fix("0"))
+  edit_case(edit before, case => case.record_failed_fix(fix_for("0")))
   expect breaks(rule, "ann", before: before, current => {
     edit_case(edit current, case => case.failed_fixes.clear())
   })
 
-  edit_case(edit before, case => case.record_working_fix("1"))
   expect breaks(rule, "ann", before: before, current => edit_case(edit current, case => {
-    case.progress = each(:checking, :needs_help, :fixed("2"))
+    case.failed_fixes[0].words = "Shake it."
   }))
+
+  edit_case(edit before, case => case.record_working_fix(fix_for("1")))
+  expect breaks(rule, "ann", before: before, current => edit_case(edit current, case => {
+    case.progress =
+      each(:checking, :needs_help, :fixed(fix_for("2")), :fixed(fix_for("1", "Shake it.")))
+  }))
+}
+
+test "a report has a suspect's fix as it read then, or the one that had worked" {
+  rule = "a report has a suspect's fix as it read then, or the one that had worked"
+  var before = sample_state()
+  reply_to(edit before, "b", :no)
+  edit_case(edit before, case => case.record_working_fix(fix_for("0", "Its old words.")))
+  expect is_allowed("ann", before: before, current => {
+    edit_case(edit current, case => case.record_relapse())
+  })
+
+  has_worked = each(true, false)
+  for fix in [fix_for("0"), fix_for("0", "Shake it."), fix_for("0", none), fix_for("1")] {
+    broken = first_broken(before, "ann", 0, current => edit_case(edit current, case => {
+      if has_worked { case.record_working_fix(fix) } else { case.record_failed_fix(fix) }
+    }))
+
+    expect broken == if fix == fix_for("0") { none } else { some(rule) }
+  }
 }
 
 test "the suspects only shrink, and only as the answers say" {
@@ -334,7 +360,7 @@ test "a customer can't write in a case that's full" {
 
 test "a customer who has asked for help or written is never left to carry on alone" {
   rule = "a customer who has asked for help or written is never left to carry on alone"
-  forgetful: case_file.Progress = each(:checking, :fixed("1"))
+  forgetful: case_file.Progress = each(:checking, :fixed(fix_for("1")))
   expect breaks(rule, "ann", before: waiting_state(), current => {
     edit_case(edit current, case => { case.progress = forgetful })
   })

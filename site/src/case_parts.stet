@@ -1,5 +1,5 @@
 // What a case has found so far.
-import ../../src/case_view { CaseView, RankedSuspect, TriedCheck }
+import ../../src/case_view { CaseView, RankedSuspect, TriedCheck, TriedFix }
 import ../../src/diagnosis { Reply }
 
 // `buttons` is drawn with each suspect.
@@ -58,16 +58,13 @@ pub view TriedList(case: CaseView) {
         <span class="muted end">"About {@minutes.with_noun("minute", "minutes")} of checks"</span>
       }
     </div>
-    if case.tried.is_empty() and case.failed_fixes.is_empty() {
+    if case.tried.is_empty() and case.failed_fixes.is_empty() and case.working_fix is none {
       <p class="muted">"Nothing yet."</p>
     } else {
       <ol class="list">
         for check in case.tried { <TriedRow check={check}/> }
-        for name in case.failed_fixes {
-          <li>
-            <div><span>"The fix for {name}"</span></div><span class="badge">"Didn't help"</span>
-          </li>
-        }
+        for i, tried in case.failed_fixes key i { <TriedFixRow tried={tried} has_worked={false}/> }
+        if case.working_fix is some(tried) { <TriedFixRow tried={tried} has_worked={true}/> }
       </ol>
     }
   </section>
@@ -80,5 +77,21 @@ view TriedRow(check: TriedCheck) {
       if not check.ruled_out.is_empty() { <small>"Ruled out: {check.ruled_out.join(", ")}"</small> }
     </div>
     <span class="badge answer-{check.reply.name}">{reply_label(check.reply)}</span>
+  </li>
+}
+
+view TriedFixRow(tried: TriedFix, has_worked: Bool) {
+  <li class="tried-fix">
+    <div>
+      <span>"The fix for {tried.name}"</span>
+      if tried.fix.words is some(words) {
+        <small>
+          if words.is_blank() { "The guide had no fix for this." } else { {words} }
+        </small>
+      }
+    </div>
+    <span class="badge" class.success={has_worked}>
+      if has_worked { "Worked" } else { "Didn't help" }
+    </span>
   </li>
 }

@@ -65,8 +65,8 @@ view NextStep(case: CaseView) {
 
   if case.conclusion is some(conclusion) {
     <ConclusionCard conclusion={conclusion}/>
-  } else if case.suspects.first_where(it => it.report is :worked) is some(suspect) {
-    <FixedCard case_id={case.id} suspect={suspect}/>
+  } else if case.working_fix is some(working) {
+    <FixedCard case_id={case.id} working={working}/>
   } else if case.offer is some(offer) {
     <CheckCard
       key={offer.asked.check_id}

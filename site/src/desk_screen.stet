@@ -40,7 +40,7 @@ view DeskScreen(id: Text) at "/desk/{id}" in Shell {
 
 view ConfirmCard(case: CaseView, choices: [Choice]) {
   live decision = calls.deciding_on(case.standing)
-  var fault_id: Text = case.suspects.first_where(it => it.report is :worked)?.fault_id else ""
+  var fault_id: Text = case.working_fix?.fix.fault_id else ""
   live chosen = choices.first_where(choice => choice.fault_id == @fault_id)
 
   action confirm() {

@@ -1,5 +1,5 @@
 // What a customer sees in place of a check, once there's a fix to try or the case has an outcome.
-import ../../src/case_view { CaseView, RankedSuspect }
+import ../../src/case_view { CaseView, RankedSuspect, TriedFix }
 import ../../src/cases
 
 pub view FixCard(case: CaseView, suspect: RankedSuspect) {
@@ -45,13 +45,13 @@ pub view WaitingCard() {
   </div>
 }
 
-pub view FixedCard(case_id: Str, suspect: RankedSuspect) {
+pub view FixedCard(case_id: Str, working: TriedFix) {
   <div class="card spotlight solved">
     <p class="eyebrow">"You fixed it"</p>
-    <h2>{suspect.name}</h2>
+    <h2>{working.name}</h2>
     <p class="written">"Once a technician confirms this, it will help the next customer too."</p>
     <div>
-      <button on.click={await Server.cases.report_fix(case_id, suspect.fault_id, false)}>
+      <button on.click={await Server.cases.report_relapse(case_id, working.fix)}>
         "The problem is back"
       </button>
     </div>

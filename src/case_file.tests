@@ -1,0 +1,33 @@
+import bytes
+
+// A case as it was saved before reports had words.
+type EarlierProgress = checking | needs_help | fixed(fault_id: Text)
+
+data EarlierCase {
+  guide_id: Text = "lamp",
+  started_at: Moment = Moment.epoch(),
+  suspects: List<Suspect> = [],
+  failed_fixes: List<Text>,
+  progress: EarlierProgress,
+}
+
+test "a report that was saved with no words stands, however its fix now reads" {
+  var saved = List<u8>()
+  bytes.write_row(EarlierCase { failed_fixes: ["fuse"], progress: :fixed("bulb") }, edit saved)
+  var case = bytes.read_row<Case>(saved) else panic("it doesn't open")
+  fuse = FixWording { fault_id: "fuse", words: "Replace it." }
+  bulb = FixWording { ..fuse, fault_id: "bulb" }
+  expect case.has_failed(fuse) and not case.has_failed(bulb)
+  expect case.is_fixed_by(bulb) and not case.is_fixed_by(fuse)
+
+  case.record_working_fix(bulb)
+  expect not case.has_failed(bulb)
+
+  case.record_relapse()
+  case.hand_over_if_stuck([fuse, bulb])
+  expect case.progress is :needs_help
+
+  case.record_failed_fix(fuse)
+  expect case.failed_fixes
+    == [FixWording { ..fuse, words: none }, FixWording { ..bulb, words: none }, fuse]
+}
