@@ -3,6 +3,7 @@ import test_tabs { css }
 import server/scenarios { wait }
 import ./account { joined }
 import ./cases { case_with, shown }
+import ./diagnosis { Reply }
 import ./lamp { three_fault_lamp }
 import ./main { play }
 
@@ -74,5 +75,41 @@ test "a problem that's reported again from a screen that's behind is taken, and 
     before = shown(bo, id)
     bo.send(relapse)
     expect shown(bo, id) == before
+  })
+}
+
+test "a report on words that have just been replaced is stopped" with scenarios, test_tabs {
+  set_time_limit(5m)
+  play(() => {
+    (guide, ann) = (three_fault_lamp(), joined("ann"))
+    (button, is_hunch) = (each("That didn't help", "That fixed it"), each(false, true))
+    id = case_with(ann, guide.id, List.filled(if is_hunch { 0 } else { 2 }, Reply.yes))
+    home = ann.open_tab("/cases/{id}")
+    if is_hunch { home.click("See the fix for Dead bulb") }
+    guide.rewrite_fix("Dead bulb", "Replace the bulb.")
+    before = shown(ann, id)
+    wait(each(0s, 1m))  // Her page may have heard of the edit.
+    home.click(button)
+    expect shown(ann, id) == before and home.screen().contains("wasn't saved")
+
+    wait(5s)
+    home.click(button)
+    expect home.texts(css(".tried-fix small")) == ["Replace the bulb."]
+  })
+}
+
+test "a customer who was away trying a fix doesn't report on the one that took its place"
+    with scenarios, test_tabs {
+  play(() => {
+    (guide, ann) = (three_fault_lamp(), joined("ann"))
+    home = ann.open_tab("/cases/{case_with(ann, guide.id, [:yes, :declined])}")
+    home.click("That didn't help")
+    expect home.texts(css(".spotlight h2")) == ["Blown fuse"]
+      and home.is_focused(css(".spotlight h2"))
+    wait(1m)
+    guide.rewrite_fix("Dead bulb", "Replace the bulb.")
+    wait(1m)
+    home.click("That fixed it")
+    expect home.is_visible("In progress") and home.screen().contains("wasn't saved")
   })
 }
