@@ -102,14 +102,24 @@ export mutation reply(edit db: State, edit tx: Tx, id: Text, seen: Seen<Asked>, 
   prove identical(db.saved_case(id), some(recorded))
 }
 
+// A fix can only be reported on as the customer read it.
 export mutation report_fix(
   edit db: State,
   edit tx: Tx,
   id: Text,
-  fault_id: Text,
+  seen: Seen<FixWording>,
   has_worked: Bool,
 ) {
+  claim succeeds
+    == ((old db).cases.row(id)?.owner == tx.user_id
+      and (old db).saved_case(id) is some(was)
+      and was.ending is none
+      and was.is_suspected(seen.value.fault_id)
+      and (old db).faults.row((was.guide_id, seen.value.fault_id)) is some(fault)
+      and seen.value.words == fault.details.fix)
+
   var case = open_case(db, tx, id)
+  fault_id = seen.value.fault_id
   if not case.is_suspected(fault_id) {
     fail calls.invalid("That fault isn't one of the suspects that are left.")
   }

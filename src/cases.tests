@@ -157,11 +157,11 @@ test "the server refuses what the page no longer offers" with scenarios {
     out_of_turn = Seen.of(asked(ann, case_with(ann, guide.id, [:yes, :no])))
     id = case_with(ann, guide.id, [:yes])
     expect ann.send(Server.cases.reply(id, out_of_turn, :no)) fails e and e.message == moved_on
-    expect ann.send(Server.cases.report_fix(id, guide.fault_ids["Unplugged"], true)) fails e
+    expect ann.send(Server.cases.report_fix(id, guide.fix("Unplugged"), true)) fails e
       and e.message.contains("isn't one of the suspects")
 
     replying = Server.cases.reply(id, Seen.of(asked(ann, id)), :no)
-    fixing = Server.cases.report_fix(id, guide.fault_ids["Dead bulb"], true)
+    fixing = Server.cases.report_fix(id, guide.fix("Dead bulb"), true)
     ann.send(fixing)
     expect ann.send(replying) fails e and e.message == moved_on
     expect ann.send(Server.cases.ask_for_help(id)) fails e and e.message.contains("this is fixed")
@@ -201,7 +201,7 @@ test "an answer that leaves only a fault whose fix has failed brings a technicia
   play(() => {
     (guide, ann) = (published_lamp(), joined("ann"))
     id = case_with(ann, guide.id, [])
-    ann.send(Server.cases.report_fix(id, guide.fault_ids["Unplugged"], false))
+    ann.send(Server.cases.report_fix(id, guide.fix("Unplugged"), false))
     expect shown(ann, id).status is :checking
     ann.send(Server.cases.reply(id, Seen.of(asked(ann, id)), :no))
     expect shown(ann, id).status is :needs_help
@@ -212,11 +212,11 @@ test "a failed fix doesn't undo a call for help, or another fix that worked" wit
   play(() => {
     (guide, ann) = (published_lamp(), joined("ann"))
     id = case_with(ann, guide.id, [])
-    failing = Server.cases.report_fix(id, guide.fault_ids["Unplugged"], false)
+    failing = Server.cases.report_fix(id, guide.fix("Unplugged"), false)
     ann.send(Server.cases.ask_for_help(id))
     ann.send(failing)
     expect shown(ann, id).status is :needs_help
-    ann.send(Server.cases.report_fix(id, guide.fault_ids["Dead bulb"], true))
+    ann.send(Server.cases.report_fix(id, guide.fix("Dead bulb"), true))
     ann.send(failing)
     expect shown(ann, id).status is :fixed
       and shown(ann, id).failed_fixes.map(it => it.name) == ["Unplugged"]
@@ -228,7 +228,7 @@ test "a fix that seemed to work is still listed once she says that another did" 
     (guide, ann) = (published_lamp(), joined("ann"))
     id = case_with(ann, guide.id, [])
     for name in ["Dead bulb", "Blown fuse", "Blown fuse"] {
-      ann.send(Server.cases.report_fix(id, guide.fault_ids[name], true))
+      ann.send(Server.cases.report_fix(id, guide.fix(name), true))
     }
 
     case = shown(guide.tom, id)
@@ -244,7 +244,7 @@ test "a call for help still stands when a fix works and then the problem comes b
     id = case_with(ann, guide.id, [])
     if has_asked { ann.send(Server.cases.ask_for_help(id)) }
     for has_worked in [true, true, false] {
-      ann.send(Server.cases.report_fix(id, guide.fault_ids["Dead bulb"], has_worked))
+      ann.send(Server.cases.report_fix(id, guide.fix("Dead bulb"), has_worked))
     }
 
     expect shown(ann, id).status == if has_asked { :needs_help } else { :checking }

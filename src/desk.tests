@@ -52,7 +52,7 @@ test "a fix that worked doesn't count, and nor does a closed case" with scenario
   play(() => {
     (guide, ann) = (published_lamp(), joined("ann"))
     id = case_with(ann, guide.id, [:no])
-    ann.send(Server.cases.report_fix(id, guide.fault_ids["Unplugged"], true))
+    ann.send(Server.cases.report_fix(id, guide.fix("Unplugged"), true))
     expect ann.send(confirming(guide, id, "Unplugged")) fails e and e.kind is :forbidden
     guide.tom.send(Server.desk.close(Seen.of(shown(ann, id).standing)))
     expect guide.tom.send(confirming(guide, id, "Unplugged")) fails e
@@ -74,7 +74,7 @@ test "a case isn't confirmed as another machine's fault, or from a screen that's
     bulb = guide.fault_ids["Dead bulb"]
     moves = [
       Server.cases.reply(id, Seen.of(asked(ann, id)), :no),
-      Server.cases.report_fix(id, bulb, false),
+      Server.cases.report_fix(id, guide.fix("Dead bulb"), false),
       Server.cases.ask_for_help(id),
     ]
     ann.send(moves[each(0..3)])
@@ -93,15 +93,14 @@ type Move = reply | fail_fix | fix | fix_another | relapse | ask | write | write
 
 // A move may be refused, or change nothing.
 fn try_move(guide: Lamp, ann: TestClient, id: Str, move: Move) {
-  (bulb, fuse) = (guide.fault_ids["Dead bulb"], guide.fault_ids["Blown fuse"])
   _ = match move {
     :reply => {
       offer = shown(ann, id).offer else return
       ann.post_call(Server.cases.reply(id, Seen.of(offer.asked), :declined))
     }
-    :fail_fix => ann.post_call(Server.cases.report_fix(id, bulb, false))
-    :fix => ann.post_call(Server.cases.report_fix(id, bulb, true))
-    :fix_another => ann.post_call(Server.cases.report_fix(id, fuse, true))
+    :fail_fix => ann.post_call(Server.cases.report_fix(id, guide.fix("Dead bulb"), false))
+    :fix => ann.post_call(Server.cases.report_fix(id, guide.fix("Dead bulb"), true))
+    :fix_another => ann.post_call(Server.cases.report_fix(id, guide.fix("Blown fuse"), true))
     :relapse => {
       working = shown(ann, id).working_fix else return
       ann.post_call(Server.cases.report_relapse(id, working.fix))
@@ -177,7 +176,7 @@ test "a technician sees all that was tried, and confirms a fault that was ruled 
   play(() => {
     (guide, ann) = (published_lamp(), joined("ann"))
     id = case_with(ann, guide.id, [:declined, :yes])
-    ann.send(Server.cases.report_fix(id, guide.fault_ids["Dead bulb"], false))
+    ann.send(Server.cases.report_fix(id, guide.fix("Dead bulb"), false))
     expect ann.send(Server.cases.mine())[0].finding == "Fix didn't help: Dead bulb"
     (home, office) = (ann.open_tab("/cases/{id}"), guide.tom.open_tab("/desk/{id}"))
     expect office.texts(css(".tried li span")) == [
@@ -223,7 +222,7 @@ test "a confirmation waits for a message that came while it was being asked abou
   play(() => {
     (guide, ann) = (published_lamp(), joined("ann"))
     id = case_with(ann, guide.id, [])
-    ann.send(Server.cases.report_fix(id, guide.fault_ids["Dead bulb"], true))
+    ann.send(Server.cases.report_fix(id, guide.fix("Dead bulb"), true))
     office = guide.tom.open_tab("/desk/{id}")
     office.click("Confirm fault")
     ann.send(Server.messages.send_to_desk(id, "Sorry, it was the fuse that I changed."))
@@ -258,7 +257,7 @@ test "a fix that didn't help is still listed once its fault is ruled out"
   play(() => {
     (guide, ann) = (published_lamp(), joined("ann"))
     id = case_with(ann, guide.id, [])
-    ann.send(Server.cases.report_fix(id, guide.fault_ids["Dead bulb"], false))
+    ann.send(Server.cases.report_fix(id, guide.fix("Dead bulb"), false))
     ann.send(Server.cases.reply(id, Seen.of(asked(ann, id)), :no))
     expect guide.tom.open_tab("/desk/{id}").is_visible("The fix for Dead bulb")
   })
@@ -277,7 +276,7 @@ test "the fix that worked is chosen already, and confirming it shifts the chance
   play(() => {
     (guide, ann) = (published_lamp(), joined("ann"))
     id = case_with(ann, guide.id, [])
-    ann.send(Server.cases.report_fix(id, guide.fault_ids["Broken switch"], true))
+    ann.send(Server.cases.report_fix(id, guide.fix("Broken switch"), true))
     office = guide.tom.open_tab("/desk/{id}")
     office.click("Confirm fault")
     office.click("Yes, confirm it")

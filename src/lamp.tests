@@ -1,6 +1,7 @@
 // A guide that's small enough to work out by hand, for the scenes of other modules.
 import calls { Edit, Seen }
 import server/scenarios { TestClient }
+import ./case_file { FixWording }
 import ./checks { Cell, ListedCheck, ResultsChoice }
 import ./faults
 import ./guides
@@ -50,9 +51,14 @@ pub fn Lamp.add_fault(edit self, name: Str, fix: Text? = none) {
   @fault_ids[name] = @tom.send(Server.faults.add(@id, details))
 }
 
-pub fn Lamp.fault_details(self, name: Str) -> FaultDetails {
+fn Lamp.fault_details(self, name: Str) -> FaultDetails {
   listed = @tom.send(Server.faults.list(@id))
   listed.first_where(it => it.details.name == name)?.details else panic("no such fault")
+}
+
+// A fault's fix, as a customer would read it now.
+pub fn Lamp.fix(self, name: Str) -> Seen<FixWording> {
+  Seen.of(FixWording { fault_id: @fault_ids[name], words: @fault_details(name).fix })
 }
 
 pub fn Lamp.rewrite_fix(self, name: Str, fix: Str) {

@@ -32,10 +32,10 @@ test "a message brings a technician, whether she says that the problem is back b
     with scenarios {
   play(() => {
     (guide, ann) = (published_lamp(), joined("ann"))
-    (id, bulb) = (case_with(ann, guide.id, []), guide.fault_ids["Dead bulb"])
+    (id, bulb) = (case_with(ann, guide.id, []), guide.fix("Dead bulb"))
     ann.send(Server.cases.report_fix(id, bulb, true))
     writing = Server.messages.send_to_desk(id, "It has gone out again. Please help.")
-    relapse = Server.cases.report_fix(id, bulb, false)
+    relapse = Server.cases.report_relapse(id, bulb.value)
     order = if each(true, false) { [relapse, writing] } else { [writing, relapse] }
     for call in order { ann.send(call) }
     expect shown(ann, id).status is :needs_help

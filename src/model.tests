@@ -154,7 +154,7 @@ fn World.act_on_case(edit self, at: Int, fault_at: Int, action: CaseAction) {
       case.judge_if_stuck(@faults)
     }
     :try_fix(has_worked) => {
-      call = Server.cases.report_fix(id, @guide.fault_ids[name], has_worked)
+      call = Server.cases.report_fix(id, @guide.fix(name), has_worked)
       if not is_taken(@ann, call, is_open and case.suspects.any(it => it.name == name)) { return }
       fix = PlainFix { fault: name, words: @faults[fault_at].fix }
       was_working = case.report_on(@faults[fault_at]) is :worked

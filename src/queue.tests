@@ -15,9 +15,7 @@ test "the desk lists unsolved cases by need and then by age, apart from ended on
     _ = case_with(bo, guide.id, [])
     wait(1m)
     _ = case_with(ann, guide.id, [:yes, :no])
-    ann.send(
-      Server.cases.report_fix(case_with(ann, guide.id, [:no]), guide.fault_ids["Unplugged"], true)
-    )
+    ann.send(Server.cases.report_fix(case_with(ann, guide.id, [:no]), guide.fix("Unplugged"), true))
     bo.send(Server.cases.ask_for_help(case_with(bo, guide.id, [:yes, :declined, :declined])))
     for customer in [ann, bo] {
       customer.send(Server.cases.close(case_with(customer, guide.id, [])))

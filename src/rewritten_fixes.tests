@@ -65,11 +65,11 @@ test "a problem that's reported again from a screen that's behind is taken, and 
   play(() => {
     (guide, bo) = (three_fault_lamp(), joined("bo"))
     id = case_with(bo, guide.id, [])
-    bo.send(Server.cases.report_fix(id, guide.fault_ids["Dead bulb"], true))
+    bo.send(Server.cases.report_fix(id, guide.fix("Dead bulb"), true))
     relapse = Server.cases.report_relapse(id, shown(bo, id).working_fix?.fix else never)
     bo.send(relapse)
     if each(false, true) {
-      bo.send(Server.cases.report_fix(id, guide.fault_ids["Blown fuse"], true))
+      bo.send(Server.cases.report_fix(id, guide.fix("Blown fuse"), true))
     }
 
     before = shown(bo, id)

@@ -1,4 +1,6 @@
 // What a customer sees in place of a check, once there's a fix to try or the case has an outcome.
+import calls
+import ../../src/case_file { FixWording }
 import ../../src/case_view { CaseView, RankedSuspect, TriedFix }
 import ../../src/cases
 
@@ -17,10 +19,12 @@ pub view FixCard(case: CaseView, suspect: RankedSuspect) {
 }
 
 pub view Fix(case_id: Str, suspect: RankedSuspect, on.report) {
+  live decision = calls.deciding_on(FixWording { fault_id: suspect.fault_id, words: suspect.fix })
+
   action report(has_worked: Bool) {
     skip if running
 
-    await Server.cases.report_fix(case_id, suspect.fault_id, has_worked)
+    await Server.cases.report_fix(case_id, @decision.seen, has_worked)
     on.report()
   }
 
