@@ -50,6 +50,7 @@ The brief is silent on these. Each says what the app does for now.
 - A check takes from 1 to 1,440 whole minutes. A machine's or a fault's name has up to 80 characters, a question 200, and any other text 2,000.
 - A customer can try any suspect's fix at any time. When no useful check is left, she's offered the fixes, likeliest first. A fix that fails doesn't rule its fault out. If she says that one worked and then that another did, the first is listed as having failed.
 - A report keeps the fix's words as she read them, and her screen and the desk's list each wording that she tried, once. A fix that now reads differently from all of those is untried, both for offering it and for judging whether she has tried every fix. A report that was saved with no words stands for its fault's fix, however that reads.
+- If the fix on her screen is rewritten or replaced by another, her next report isn't saved, and she's asked to look again.
 - "The problem is back" is always taken in an open case, and is about the words that had worked.
 - Rewriting a fix changes no case's status by itself.
 - A case needs a technician once its customer asks for one, writes a message, or has tried every remaining suspect's fix. She can go on with the checks meanwhile. While a fix is working it's shown as fixed, and it needs one again if the problem comes back.

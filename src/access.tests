@@ -3,7 +3,8 @@ import server/access_test { Customer }
 import server/scenarios { TestClient, anonymous }
 import server/two_worlds
 import ./account { joined, signed_in }
-import ./cases { asked, case_with }
+import ./case_file { FixWording }
+import ./cases { asked, case_with, shown }
 import ./desk { confirming }
 import ./guides
 import ./knowledge { GuideDetails }
@@ -79,7 +80,8 @@ test "another customer can't tell which fault Ann's case was confirmed as" with 
   set_time_limit(5m)
   two_worlds.run(play, worlds => {
     (guide, ann, bo) = (published_lamp(), joined("ann"), joined("bo"))
-    (id, _) = (case_with(ann, guide.id, []), case_with(bo, guide.id, []))
+    (id, his) = (case_with(ann, guide.id, []), case_with(bo, guide.id, []))
+    bo.send(Server.cases.report_fix(his, guide.fix("Dead bulb"), false))
     guide.tom.send(Server.publishing.set_published(guide.id, false))
     _ = worlds.secretly_either(
       owner: ann,
@@ -104,6 +106,10 @@ fn set_up_users(name: Str) -> Customer {
   ((clerk, _), (leaver, leaver_id)) =
     (invited("clerk-{name}", :technician), invited("left-{name}", :technician))
   case_id = case_with(user, published_sample(admin), [:no])
+  suspect = copy shown(user, case_id).suspects[0]
+  fix = FixWording { fault_id: suspect.fault_id, words: suspect.fix }
+  user.send(Server.cases.report_fix(case_id, Seen.of(fix), true))
+  user.send(Server.cases.report_relapse(case_id, fix))
   user.send(Server.messages.send_to_desk(case_id, "This is {name}'s printer."))
   Customer {
     people: [user],

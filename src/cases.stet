@@ -125,6 +125,10 @@ export mutation report_fix(
   }
 
   fix = db.current_fix(case.guide_id, fault_id)
+  seen.check_unchanged(
+    fix,
+    "That fix has been rewritten, so your report wasn't saved. Have another look.",
+  )
   if has_worked { case.record_working_fix(fix) } else { case.record_failed_fix(fix) }
   case.hand_over_if_stuck(db.current_fixes(case))
   db.cases.put(id, Private(tx.user_id, case))

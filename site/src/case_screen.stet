@@ -75,7 +75,8 @@ view NextStep(case: CaseView) {
       on.reply={await Server.cases.reply(case.id, @decision.seen, value)}
     />
   } else if case.suspects.first_where(it => it.report is :untried) is some(suspect) {
-    <FixCard key={suspect.fault_id} case={case} suspect={suspect}/>
+    // This has no key, so that it notices if one fix takes another's place while she's away.
+    <FixCard case={case} suspect={suspect}/>
   } else {
     <WaitingCard/>
   }

@@ -13,7 +13,7 @@ pub view FixCard(case: CaseView, suspect: RankedSuspect) {
         "No checks are left. The next suspect to try is"
       }
     </p>
-    <h2 tabindex="-1" autofocus>{suspect.name}</h2>
+    <h2 key={suspect.fault_id} tabindex="-1" autofocus>{suspect.name}</h2>
     <Fix case_id={case.id} suspect={suspect}/>
   </div>
 }
