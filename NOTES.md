@@ -52,7 +52,7 @@ The brief is silent on these. Each says what the app does for now.
 - A report keeps the fix's words as she read them, and her screen and the desk's list each wording that she tried, once. A fix that now reads differently from all of those is untried, both for offering it and for judging whether she has tried every fix. A report that was saved with no words stands for its fault's fix, however that reads.
 - If the fix on her screen is rewritten or replaced by another, her next report isn't saved, and she's asked to look again.
 - "The problem is back" is always taken in an open case, and is about the words that had worked.
-- Rewriting a fix changes no case's status by itself.
+- Rewriting a fix changes no case's status by itself. If that leaves a case in progress with nothing to try, her screen tells her to ask a technician.
 - A case needs a technician once its customer asks for one, writes a message, or has tried every remaining suspect's fix. She can go on with the checks meanwhile. While a fix is working it's shown as fixed, and it needs one again if the problem comes back.
 - A technician can confirm any fault in the guide, even one that was ruled out, and even in their own case. Before they confirm or close a case, they have to look again if the customer has tried more, a message has come, or the status has changed.
 - A customer or a technician can close a case with no fault. It adds to no count, and an ended case takes no more messages.

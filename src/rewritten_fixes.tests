@@ -113,3 +113,20 @@ test "a customer who was away trying a fix doesn't report on the one that took i
     expect home.is_visible("In progress") and home.screen().contains("wasn't saved")
   })
 }
+
+test "a fix that's changed back leaves the status alone, and she isn't told that help is coming"
+    with scenarios, test_tabs {
+  play(() => {
+    (guide, bo) = (three_fault_lamp(), joined("bo"))
+    (id, fix) = (case_with(bo, guide.id, [:yes, :yes]), guide.fix("Dead bulb"))
+    bo.send(Server.cases.report_fix(id, fix, true))
+    guide.rewrite_fix("Dead bulb", "Replace the bulb.")
+    bo.send(Server.cases.report_relapse(id, fix.value))
+    guide.rewrite_fix("Dead bulb", "tighten  the bulb.")
+    home = bo.open_tab("/cases/{id}")
+    expect home.is_visible("In progress")
+    expect home.texts(css(".spotlight h2")) == ["You've tried every fix that we have"]
+    home.click("Ask a technician")
+    expect home.texts(css(".spotlight h2")) == ["A technician will take it from here"]
+  })
+}

@@ -41,6 +41,15 @@ pub view Fix(case_id: Str, suspect: RankedSuspect, on.report) {
   </div>
 }
 
+// A fix was changed back to words that she has tried, which doesn't hand her case over.
+pub view NothingLeftCard() {
+  <div class="card spotlight">
+    <p class="eyebrow">"Nothing left to try"</p>
+    <h2>"You've tried every fix that we have"</h2>
+    <p class="written">"Ask a technician, and they'll take it from here."</p>
+  </div>
+}
+
 pub view WaitingCard() {
   <div class="card spotlight">
     <p class="eyebrow">"Over to us"</p>
