@@ -108,7 +108,10 @@ fn set_up_users(name: Str) -> Customer {
   case_id = case_with(user, published_sample(admin), [:no])
   suspect = copy shown(user, case_id).suspects[0]
   fix = FixWording { fault_id: suspect.fault_id, words: suspect.fix }
-  user.send(Server.cases.report_fix(case_id, Seen.of(fix), true))
+  for has_worked in [false, true] {
+    user.send(Server.cases.report_fix(case_id, Seen.of(fix), has_worked))
+  }
+
   user.send(Server.cases.report_relapse(case_id, fix))
   user.send(Server.messages.send_to_desk(case_id, "This is {name}'s printer."))
   Customer {
