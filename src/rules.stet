@@ -21,9 +21,10 @@ pub fn may_write_guides(before: State, after: State, tx: Tx) -> Bool {
       and after.checks.all_changes(before.checks, (_, _, _) => false))
 }
 
-pub fn keeps_faults(before: State, after: State) -> Bool {
+pub fn keeps_guides(before: State, after: State) -> Bool {
   after.faults.all_changes(before.faults, (_, _, fault) => fault is not none)
     and after.guides.all_changes(before.guides, (_, _, guide) => guide is not none)
+    and after.checks.all_changes(before.checks, (_, _, check) => check is not none)
 }
 
 // A check that was saved under another id would be offered, and then refuse every reply.

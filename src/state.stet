@@ -181,9 +181,11 @@ pub State is saved_state.Stored {
       tx.keeps_rule("only technicians write guides", rules.may_write_guides(before, after, tx))
     proved require kept_authors
 
-    kept_faults =
-      tx.keeps_rule("a guide or a fault is never deleted", rules.keeps_faults(before, after))
-    proved require kept_faults
+    kept_guides = tx.keeps_rule(
+      "a guide, a fault or a check is never deleted",
+      rules.keeps_guides(before, after),
+    )
+    proved require kept_guides
 
     kept_ids =
       tx.keeps_rule("a fault or a check is saved under its own id", rules.keeps_ids(before, after))

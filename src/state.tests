@@ -85,11 +85,11 @@ test "only technicians write guides" {
   expect breaks(rule, "ann", current => current.checks.put(("lamp", "9"), check_with("9", 1, [])))
 }
 
-test "a guide or a fault is never deleted" {
-  rule = "a guide or a fault is never deleted"
+test "a guide, a fault or a check is never deleted" {
+  rule = "a guide, a fault or a check is never deleted"
   expect breaks(rule, "tom", technician, current => current.faults.remove(("lamp", "0")))
   expect breaks(rule, "tom", technician, current => current.guides.remove("lamp"))
-  expect is_allowed("tom", technician, current => current.checks.remove(("lamp", "a")))
+  expect breaks(rule, "tom", technician, current => current.checks.remove(("lamp", "a")))
 }
 
 test "a fault or a check is saved under its own id" {
