@@ -3,7 +3,6 @@
 ## Open questions
 The brief is silent on these. Each says what the app does for now.
 
-- **Is a check that's added again in other words a new check?** Yes, so a customer who declined the old one is offered it. That includes one that was reworded after she met it, and then deleted and added again. Editing a check never brings it back. The alternative is to retire and restore checks, as with faults.
 - **How much may one customer store?** There's no limit on cases that she starts and closes, and anyone can join. So a script can fill the server's memory, or push other people's cases off "Recently ended". Technicians can disable the account. The alternatives are a daily quota, or joining only by invitation (share/joining.stet).
 
 ## Rules that always hold
@@ -23,7 +22,7 @@ The brief is silent on these. Each says what the app does for now.
 - A result is yes, no or either, and it's either until a technician says otherwise. No answer rules out a fault whose result is either.
 - An answer is final. A customer who gave the wrong one can tell a technician, or close the case and start another.
 - No customer gets a check's new question with results that its edit replaced.
-- An answered or declined check never returns in that case.
+- An answered or declined check never returns in that case, however it's reworded, retired or restored.
 - The list of suspects only shrinks. An answer rules out just the faults that would have given the other one, and declining rules out nothing.
 - A check that was tried is kept as it was asked, with the reply and just the faults that it ruled out.
 - What a customer has tried, check or fix, is never rewritten or lost, even if the guide changes.
@@ -44,7 +43,8 @@ The brief is silent on these. Each says what the app does for now.
 - If only its results change, and it's still the check on offer, her answer is taken and read by the new results. It may then rule out more or fewer faults than her screen said.
 - A technician who changes how a question reads has to choose what becomes of its results: keep them, swap Yes and No, or clear them all to Either. Nothing is chosen beforehand. The choice covers retired faults too, and is saved together with the new words. Changing only capitals, extra spaces, instructions or minutes asks nothing.
 - An edit to a check is refused if someone has changed its question since the form was opened, even if they changed it back. So is a result that was picked for a question that has since changed.
-- A fault can be retired and restored, and a guide unpublished, but neither can be deleted. A check can be.
+- A fault or a check can be retired and restored, and a guide unpublished, but none can be deleted.
+- A retired check keeps its words and results, and stays in the guide's list, marked, though not in the grid of results. It's offered in no case, open or new, and counts for nothing in publishing or in telling faults apart. Adding its question again is refused, with a message that says to restore it. Once restored it's the same check, with its old place in ties.
 - A guide can be published once a check separates two of its faults. One that's unpublished, or whose faults are all retired, takes no new cases, and its open ones go on.
 - No two guides have the same name, and nor do two faults or two questions in a guide. Capitals, extra spaces and characters that don't show make no difference.
 - A check takes from 1 to 1,440 whole minutes. A machine's or a fault's name has up to 80 characters, a question 200, and any other text 2,000.

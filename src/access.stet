@@ -37,7 +37,7 @@ pub fn fault(db: State, _: Staff, guide_id: Str, id: Str) -> Fault {
 }
 
 pub fn check(db: State, _: Staff, guide_id: Str, id: Str) -> Check {
-  db.checks.get((guide_id, id)) else fail calls.not_found("That check has been deleted.")
+  db.checks.get((guide_id, id)) else fail calls.not_found("That check isn't in this guide.")
 }
 
 // ## Cases

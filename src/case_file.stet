@@ -73,10 +73,12 @@ pub fn Case.has_failed(self, fix: FixWording) -> Bool {
 
 pub fn Case.has_tried(self, check_id: Str) -> Bool { @steps.any(step => step.check_id == check_id) }
 
-// The hunt is still on, the check separates two suspects, and she hasn't met it or its question.
+// The hunt is still on, the check is current and separates two suspects, and she hasn't met it or
+// its question.
 pub spec fn Case.could_offer(self, check: Check) -> Bool {
   @ending is none
     and @progress is not :fixed(_)
+    and not check.is_retired
     and diagnosis.separates(check, @suspects)
     and (every step in @steps {
       step.check_id != check.id
@@ -96,9 +98,11 @@ pub fn Case.next_check(self, checks: [Check]) -> Check? {
 
   if @ending is not none or @progress is :fixed(_) { return none }
 
-  // A check that's deleted and added again has a new id, but is the same one to the customer.
+  // Once a check is reworded, another can take its old question, and would be the same one to her.
   asked = @steps.map(step => wording_key(step.asked.question))
-  unasked = checks.filter(check => not asked.has(wording_key(check.details.question)))
+  unasked = checks.filter(
+    check => not check.is_retired and not asked.has(wording_key(check.details.question))
+  )
   diagnosis.next_check(unasked, @suspects, @steps.map(step => step.check_id))
 }
 

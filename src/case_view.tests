@@ -4,7 +4,6 @@ import test_tabs { BrowserTab, css, open_tab }
 import server/scenarios { becomes_true, wait }
 import ./account { join_by_form, joined }
 import ./cases { asked, case_with, shown }
-import ./checks { Cell }
 import ./lamp { published_lamp }
 import ./main { play }
 import ./sample
@@ -120,7 +119,7 @@ test "an answer is stopped just when the check on offer isn't the one that she f
       :slowed => guide.edit_check(check_id, CheckDetails { ..details, minutes: 60 })
       :result_changed => guide.set_result(check_id, "Unplugged", :either)
       :replaced => {
-        guide.tom.send(Server.checks.delete(guide.id, check_id, Seen.of(details)))
+        guide.set_check_retired(check_id, true)
         wait(1m)
       }
       :answered_elsewhere => ann.send(Server.cases.reply(id, Seen.of(first_read), :declined))

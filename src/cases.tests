@@ -2,7 +2,6 @@ import tasks
 import server/scenarios { TestClient, anonymous, kill }
 import ./account { joined }
 import ./case_view { CaseView }
-import ./checks
 import ./faults
 import ./lamp { published_lamp }
 import ./main { play }
@@ -100,12 +99,12 @@ test "an answer to a question that has just been reworded is refused" with scena
   })
 }
 
-test "an answer to a check that has just been deleted is refused" with scenarios {
+test "an answer to a check that has just been retired is refused" with scenarios {
   play(() => {
     (guide, ann) = (published_lamp(), joined("ann"))
     id = case_with(ann, guide.id, [])
     seen = asked(ann, id)
-    guide.tom.send(Server.checks.delete(guide.id, seen.check_id, Seen.of(seen.details)))
+    guide.set_check_retired(seen.check_id, true)
     expect ann.send(Server.cases.reply(id, Seen.of(seen), :yes)) fails e and e.message == moved_on
   })
 }
@@ -173,13 +172,12 @@ test "the server refuses what the page no longer offers" with scenarios {
   })
 }
 
-test "a declined check doesn't return by being deleted and added again" with scenarios {
+test "a declined question doesn't return when another check takes its old words" with scenarios {
   play(() => {
     var guide = published_lamp()
     ann = joined("ann")
     before = shown(ann, case_with(ann, guide.id, [:declined]))
-    plug = before.tried[0]
-    guide.tom.send(Server.checks.delete(guide.id, plug.check_id, Seen.of(plug.asked)))
+    guide.reword(before.tried[0].check_id, "Is the plug in?", :keep)
     guide.add_check(each("is it plugged in?", "Is it  plugged in?"), 1, [:no, :yes, :yes, :yes])
     expect shown(ann, before.id) == before
   })

@@ -13,6 +13,7 @@ pub data ListedCheck {
   key id: Text,
   details: CheckDetails,
   outcomes: List<FaultOutcome>,
+  is_retired: Bool,
   question_revision: Int,
 }
 
@@ -26,6 +27,7 @@ export query list(_: Staff, db: State, guide_id: Text) -> List<ListedCheck> {
     id: check.id,
     details: check.details,
     outcomes: check.outcomes.map((fault_id, outcome) => FaultOutcome { fault_id, outcome }),
+    is_retired: check.is_retired,
     question_revision: check.question_revision,
   })
 }
@@ -129,22 +131,27 @@ export mutation set_outcome(
   db.checks.put((cell.guide_id, cell.check_id), check)
 }
 
-export mutation delete(
+export mutation set_retired(
   staff: Staff,
   edit db: State,
   guide_id: Text,
   id: Text,
   seen: Seen<CheckDetails>,
+  is_retired: Bool,
 ) {
-  seen.check_unchanged(access.check(db, staff, guide_id, id).details)
-  db.checks.remove((guide_id, id))
+  check = access.check(db, staff, guide_id, id)
+  seen.check_unchanged(check.details)
+  db.checks.put((guide_id, id), Check { ..check, is_retired })
 }
 
 // To a customer who had declined a check, its twin would be that check coming back.
 fn check_question_is_new(checks: [Check], id: Str, question: Str) {
-  if checks.any(
+  twin = checks.first_where(
     other => other.id != id and wording_key(other.details.question) == wording_key(question)
-  ) {
-    fail calls.invalid("This guide already asks that.", field: "question")
+  ) else return
+  if twin.is_retired {
+    fail calls.invalid("A retired check already asks that. Restore it instead.", field: "question")
   }
+
+  fail calls.invalid("This guide already asks that.", field: "question")
 }

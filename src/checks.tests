@@ -16,7 +16,7 @@ fn one_cell(tom: TestClient, machine: Str = "Lamp") -> Cell {
   Cell { guide_id, fault_id, check_id: tom.send(Server.checks.add(guide_id, is_it_lit)) }
 }
 
-test "a technician adds, edits and deletes a check" with scenarios, test_tabs {
+test "a technician adds, edits and retires a check" with scenarios, test_tabs {
   play(() => {
     (tom, _) = invited("tom", :technician)
     tab = tom.open_tab("/guides/{one_cell(tom).guide_id}")
@@ -37,10 +37,10 @@ test "a technician adds, edits and deletes a check" with scenarios, test_tabs {
     tab.type("How to find out", "Touch it.")
     tab.click("Save")
     tab.click("Actions for Is it lit?")
-    tab.click("Delete")
-    tab.click("Delete check")
-    expect tab.texts(css(".two-lines > *")) == ["Is it warm?", "Touch it."]
-    expect tab.texts(css("td:nth-child(2)")) == ["3"]
+    tab.click("Retire")
+    expect tab.texts(css(".two-lines > *"))
+      == ["Is it lit? Retired", "", "Is it warm?", "Touch it."]
+    expect tab.texts(css("td:nth-child(2)")) == ["2", "3"]
   })
 }
 
@@ -70,13 +70,13 @@ test "a check can't have a result for another machine's fault" with scenarios {
   })
 }
 
-test "a check that has just been rewritten isn't deleted unread" with scenarios {
+test "a check that has just been rewritten isn't retired unread" with scenarios {
   play(() => {
     (tom, _) = invited("tom", :technician)
     Cell { guide_id, check_id, .. } = one_cell(tom)
     rewrite = Edit.of(is_it_lit, CheckDetails { ..is_it_lit, minutes: 5 })
     _ = tom.send(Server.checks.update(guide_id, check_id, 0, rewrite, none))
-    expect tom.send(Server.checks.delete(guide_id, check_id, Seen.of(is_it_lit))) fails e
+    expect tom.send(Server.checks.set_retired(guide_id, check_id, Seen.of(is_it_lit), true)) fails e
       and e.code == "changed_elsewhere"
   })
 }

@@ -106,8 +106,10 @@ test "words that read the same never make a second guide, fault or check" (seed:
     }
 
     declined = shown(ann, case_with(ann, guide.id, [:declined]))
-    plug = declined.tried[0]
-    tom.send(Server.checks.delete(guide.id, plug.check_id, calls.Seen.of(plug.asked)))
+    plug = declined.tried[0].check_id
+    guide.set_check_retired(plug, true)
+    expect guide.add_check(question, 1, []) fails e and e.message.contains("Restore it")
+    guide.reword(plug, "Is the plug in?", :keep)
     guide.add_check(question, 1, [:no, :yes, :yes, :yes])
     expect shown(ann, declined.id) == declined
   })

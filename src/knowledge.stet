@@ -26,10 +26,12 @@ pub data CheckDetails { question: Question, instructions: Paragraph, minutes: Mi
 // What a check would show if the machine had a certain fault.
 pub type Outcome = yes | no | either
 
+// Cases know a check by its id, so it's never deleted. One that's retired is offered in no case.
 pub data Check {
   id: Text,
   details: CheckDetails,
   outcomes: Map<Text, Outcome> = Map(),  // by fault id
+  is_retired: Bool = false,
 
   // This shows that the question has changed, even if it was then changed back.
   question_revision: Int = 0,

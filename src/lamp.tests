@@ -91,6 +91,10 @@ pub fn Lamp.reword(self, id: Str, question: Str, results: ResultsChoice?) {
   @edit_check(id, CheckDetails { ..@listed_check(id).details, question }, results)
 }
 
+pub fn Lamp.set_check_retired(self, id: Str, is_retired: Bool) {
+  @tom.send(Server.checks.set_retired(@id, id, Seen.of(@listed_check(id).details), is_retired))
+}
+
 pub fn Lamp.set_result(self, check_id: Str, fault: Str, outcome: Outcome) {
   cell = Cell { guide_id: @id, check_id, fault_id: @fault_ids[fault] }
   revision = @listed_check(check_id).question_revision

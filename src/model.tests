@@ -21,7 +21,14 @@ import ./queue
 data PlainFault { name: Text, fix: Text, count: Int = 0, is_retired: Bool = false }
 
 // `outcomes` is by fault name.
-data PlainCheck { id: Text, question: Text, minutes: Int, outcomes: Map<Text, Outcome> }
+data PlainCheck {
+  id: Text,
+  question: Text,
+  minutes: Int,
+  outcomes: Map<Text, Outcome>,
+  is_retired: Bool = false,
+}
+
 data PlainFix { fault: Text, words: Text }
 data PlainStep { question: Text, minutes: Int, reply: Reply, ruled_out: List<Text> }
 
@@ -59,7 +66,8 @@ fn PlainCheck.hourly_score(self, case: PlainCase) -> Int {
 fn PlainCase.offer(self, checks: [PlainCheck]) -> PlainCheck? {
   if @ended_as is not none or @working_fix is not none { return none }
   useful = checks.filter(check => {
-    not @met_check_ids.has(check.id)
+    not check.is_retired
+      and not @met_check_ids.has(check.id)
       and not @steps.any(step => step.question == check.question)
       and [Reply.yes, :no].all(reply => not check.ruled_out(self, reply).is_empty())
   })
@@ -195,6 +203,7 @@ type GuideEdit =
   | set_result(Outcome)
   | retime(Int)
   | reword(ResultsChoice)
+  | retire_or_restore_check
   | add_again
 
 fn World.edit_guide(edit self, at: Int, fault_at: Int, change: GuideEdit) {
@@ -234,12 +243,14 @@ fn World.edit_guide(edit self, at: Int, fault_at: Int, change: GuideEdit) {
         }
       }
     }
+    :retire_or_restore_check => {
+      @checks[at].is_retired = not check.is_retired
+      @guide.set_check_retired(check_id, not check.is_retired)
+    }
     :add_again => {
-      tom.send(Server.checks.delete(guide_id, check_id, Seen.of(details)))
-      outcomes = @faults.map(fault => check.outcomes.get(fault.name) else :either)
-      @guide.add_check(check.question, check.minutes, outcomes)
-      @checks.remove(at)
-      @checks.push(PlainCheck { ..check, id: @guide.check_ids[check.question] })
+      expect tom.send(Server.checks.add(guide_id, details)) fails e
+        and e.kind is :invalid
+        and e.message.contains("Restore it") == check.is_retired
     }
   }
 }
@@ -296,7 +307,8 @@ test "the server agrees with a plain model, while the guide changes under its ca
   ]
   on_guide: List<GuideEdit> = [
     :add_fault, :retire_or_restore, :set_result(:yes), :set_result(:no), :set_result(:either),
-    :retime(2), :retime(3), :reword(:keep), :reword(:swap), :reword(:clear), :add_again,
+    :retime(2), :retime(3), :reword(:keep), :reword(:swap), :reword(:clear),
+    :retire_or_restore_check, :retire_or_restore_check, :add_again,
     :rewrite_fix("Tap it."), :rewrite_fix("TAP IT."), :rewrite_fix("Shake it."), :rewrite_fix(""),
   ]
   play(() => {

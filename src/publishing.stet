@@ -14,7 +14,7 @@ pub data Review { first_question: Text?, look_alikes: List<LookAlikes> }
 export query review(_: Staff, db: State, guide_id: Text) -> Review {
   Review {
     first_question: first_check(db, guide_id)?.details.question,
-    look_alikes: look_alikes(db.current_faults(guide_id), db.checks_of(guide_id)),
+    look_alikes: look_alikes(db.current_faults(guide_id), db.current_checks(guide_id)),
   }
 }
 
@@ -28,7 +28,7 @@ export mutation set_published(staff: Staff, edit db: State, id: Text, is_publish
 }
 
 fn first_check(db: State, guide_id: Str) -> Check? {
-  diagnosis.next_check(db.checks_of(guide_id), db.first_suspects(guide_id), [])
+  diagnosis.next_check(db.current_checks(guide_id), db.first_suspects(guide_id), [])
 }
 
 fn look_alikes(faults: [Fault], checks: [Check]) -> List<LookAlikes> {

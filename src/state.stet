@@ -133,6 +133,10 @@ pub fn State.checks_of(self, guide_id: Str) -> List<Check> {
   @checks.all().under(guide_id).values()
 }
 
+pub fn State.current_checks(self, guide_id: Str) -> List<Check> {
+  @checks_of(guide_id).filter(check => not check.is_retired)
+}
+
 pub fn State.message_count(self, case_id: Str) -> Int { @messages.all().under(case_id).count() }
 
 // A case as it's saved, whoever is asking. Only a claim can call this.

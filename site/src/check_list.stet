@@ -34,10 +34,7 @@ pub view CheckList(guide_id: Str, listed: List<ListedCheck>) {
   >
     view cell(check, field) {
       match field {
-        "details.question" => <div class="two-lines">
-          <span>{check.details.question}</span>
-          <small>{check.details.instructions}</small>
-        </div>
+        "details.question" => <CheckCell check={check}/>
         "actions" => <CheckMenu guide_id={guide_id} check={check} on.edit={@edited_id = check.id}/>
         else => "{@table.cell_text(check, field)}"
       }
@@ -51,23 +48,29 @@ pub view CheckList(guide_id: Str, listed: List<ListedCheck>) {
   }
 }
 
+view CheckCell(check: ListedCheck) {
+  <div class="two-lines">
+    <span class="row">
+      {check.details.question}
+      if check.is_retired { <span class="badge">"Retired"</span> }
+    </span>
+    <small>{check.details.instructions}</small>
+  </div>
+}
+
 view CheckMenu(guide_id: Str, check: ListedCheck, on.edit) {
   live decision = calls.deciding_on(check.details)
-
-  action delete() {
-    skip if running
-
-    title = "Delete “{check.details.question}”?"
-    detail = "It won't be offered again. Cases that have tried it keep their answers."
-    if await dialog.confirm(title, detail, accept: "Delete check", is_destructive: true) {
-      await Server.checks.delete(guide_id, check.id, @decision.seen)
-    }
-  }
 
   <menus.Menu class="ghost icon" aria-label="Actions for {check.details.question}">
     view label() { <Icon name={icons.ellipsis}/> }
     <menus.MenuItem on.click={on.edit()}>"Edit"</menus.MenuItem>
-    <menus.MenuItem on.click={delete()}>"Delete"</menus.MenuItem>
+    <menus.MenuItem
+      on.click={
+        await Server.checks.set_retired(guide_id, check.id, @decision.seen, not check.is_retired)
+      }
+    >
+      if check.is_retired { "Restore" } else { "Retire" }
+    </menus.MenuItem>
   </menus.Menu>
 }
 

@@ -23,13 +23,14 @@ view GuideScreen(id: Text, edit tab: Tab = :faults) at "/guides/{id}" in Shell {
   live faults = await Server.faults.list(id)
   live checks = await Server.checks.list(id)
   live review = await Server.publishing.review(id)
+  live current_checks = @checks.filter(check => not check.is_retired)
 
   <title>{@guide.details.machine}</title>
   <BackLink href="/guides" label="All guides"/>
   <GuideHeader guide={@guide}/>
   <dl class="stats">
     <div><dt>"Faults"</dt><dd>"{@faults.count(fault => not fault.is_retired)}"</dd></div>
-    <div><dt>"Checks"</dt><dd>"{@checks.size}"</dd></div>
+    <div><dt>"Checks"</dt><dd>"{@current_checks.size}"</dd></div>
     <div><dt>"Confirmed cases"</dt><dd>"{@faults.sum(fault => fault.times_confirmed)}"</dd></div>
     <div class="wordy">
       <dt>"A new case starts with"</dt><dd>{@review.first_question else "No check yet"}</dd>
@@ -48,7 +49,7 @@ view GuideScreen(id: Text, edit tab: Tab = :faults) at "/guides/{id}" in Shell {
     match @tab {
       :faults => <FaultList guide_id={id} listed={@faults}/>
       :checks => <CheckList guide_id={id} listed={@checks}/>
-      :results => <ResultGrid guide_id={id} rows={@checks} across={@faults}/>
+      :results => <ResultGrid guide_id={id} rows={@current_checks} across={@faults}/>
     }
   </tabs.Panel>
 
