@@ -40,6 +40,9 @@ pub data Message { author_id: Text, text: MessageText, sent_at: Moment }
 // A case's screen loads all of its messages, so a customer can't write once it has this many.
 pub const most_messages = 500
 
+// Ended cases count too, or one customer could push everyone else off the desk's list of them.
+pub const most_daily_cases = 30
+
 // The suspects' weights are fixed when the case starts. Otherwise a confirmation in another case
 // could swap the check while the customer is away doing it.
 pub data Case {

@@ -74,6 +74,19 @@ pub fn starts_with_every_fault(before: State, after: State) -> Bool {
   })
 }
 
+// A case that's backdated, or that's started along with another, could slip past the count.
+pub fn limits_starts(before: State, after: State, tx: Tx) -> Bool {
+  after.cases.all_changes(before.cases, (_, old_row, new_row) => {
+    row = new_row else return true
+    if old_row is some(was) { return opened(row).started_at == opened(was).started_at }
+    if is_by_technician(tx) { return true }
+
+    opened(row).started_at == tx.now
+      and after.cases.size() <= before.cases.size() + 1
+      and before.recent_starts(row.owner, tx.now) < case_file.most_daily_cases
+  })
+}
+
 pub fn keeps_history(before: State, after: State) -> Bool {
   after.cases.all_changes(before.cases, (_, was, now) => was is none or was?.owner == now?.owner)
     and all_case_edits(before, after, (_, was, now) => {

@@ -16,7 +16,8 @@ pub type UserName = Text
 
 pub data CaseIndexes {
   customer: store.Index<Text>,
-  unsolved: store.Index<Text>,  // by customer
+  unsolved: store.Index<Text>,           // by customer
+  started: store.Index<(Text, Moment)>,  // by customer and time
   ended_at: store.Index<Moment>,
   confirmed_fault: store.Index<Text>,
 }
@@ -34,6 +35,7 @@ pub CaseIndexes is store.Indexes<Text, Private<Case>> {
     }
 
     @customer.add(stored.owner)
+    @started.add((stored.owner, stored.read_for_index(@started).started_at))
     ending = stored.read_for_index(@ended_at).ending else return @unsolved.add(stored.owner)
     @ended_at.add(ending.at)
     if ending.fault_id is some(fault_id) { @confirmed_fault.add(fault_id) }
@@ -137,6 +139,12 @@ pub fn State.current_checks(self, guide_id: Str) -> List<Check> {
   @checks_of(guide_id).filter(check => not check.is_retired)
 }
 
+// How many cases a person has started in the last day. One that's exactly 24 hours old isn't
+// counted.
+pub fn State.recent_starts(self, user_id: Str, now: Moment) -> Int {
+  @cases.all_by(it => it.started).under(user_id).after((user_id, now - 24h)).count()
+}
+
 pub fn State.message_count(self, case_id: Str) -> Int { @messages.all().under(case_id).count() }
 
 // A case as it's saved, whoever is asking. Only a claim can call this.
@@ -212,6 +220,12 @@ pub State is saved_state.Stored {
       rules.starts_with_every_fault(before, after),
     )
     proved require kept_starts
+
+    kept_quota = tx.keeps_rule(
+      "a customer starts at most 30 cases in any 24 hours",
+      rules.limits_starts(before, after, tx),
+    )
+    proved require kept_quota
 
     kept_history =
       tx.keeps_rule("what was tried is never rewritten or lost", rules.keeps_history(before, after))

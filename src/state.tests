@@ -163,6 +163,35 @@ test "a case starts with a published guide's current faults, weighed by their co
   expect breaks(rule, "bo", before: before, current => start_case(edit current, []))
 }
 
+test "a customer starts at most 30 cases in any 24 hours" {
+  rule = "a customer starts at most 30 cases in any 24 hours"
+  (now, started) = (Moment.epoch(), Private("bo", new_case()))
+  var before = sample_state()
+  for n in 0..29 {
+    // Some are from the future, as they would be if the clock were put back.
+    before.cases.put("{n}", Private("bo", Case { ..new_case(), started_at: now - 23h + 1h * n }))
+  }
+
+  before.cases.put("another's", Private("bob", new_case()))
+  before.cases.put("oldest", Private("bo", Case { ..new_case(), started_at: now - 24h }))
+  expect is_allowed("bo", before: before, current => current.cases.put("new", started))
+  expect breaks(rule, "bo", before: before, current => {
+    for id in ["new", "newer"] { current.cases.put(id, started) }
+  })
+
+  backdated = Private("bo", Case { ..new_case(), started_at: now - 24h })
+  expect breaks(
+    rule,
+    "bo",
+    before: before,
+    current => current.cases.put(each("new", "0"), backdated),
+  )
+
+  before.cases.put("oldest", Private("bo", Case { ..new_case(), started_at: now - 24h + 1ms }))
+  expect breaks(rule, "bo", before: before, current => current.cases.put("new", started))
+  expect is_allowed("bo", technician, before, current => current.cases.put("new", started))
+}
+
 test "each check is new to its case, and separates two suspects" {
   rule = "each check is new to its case, and separates two suspects"
   expect breaks(rule, "ann", current => reply_to(edit current, each("a", "vague"), :yes))
