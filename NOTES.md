@@ -1,9 +1,9 @@
 # Notes
 
 ## Open questions
-The brief is silent on these. Each says what the app does for now.
+Each says what the app does for now.
 
-- **How much may one customer store?** There's no limit on cases that she starts and closes, and anyone can join. So a script can fill the server's memory, or push other people's cases off "Recently ended". Technicians can disable the account. The alternatives are a daily quota, or joining only by invitation (share/joining.stet).
+- **Does a space that splits or joins words change how a text reads?** Yes, since "now here" isn't "nowhere". So it asks for a choice of results, and makes a fix untried. Only the kind and number of spaces between words make no difference.
 
 ## Rules that always hold
 ### Who may see and do what
@@ -57,6 +57,7 @@ The brief is silent on these. Each says what the app does for now.
 - A technician can confirm any fault in the guide, even one that was ruled out, and even in their own case. Before they confirm or close a case, they have to look again if the customer has tried more, a message has come, or the status has changed.
 - A customer or a technician can close a case with no fault. It adds to no count, and an ended case takes no more messages.
 - A customer can have 20 unsolved cases at a time.
+- A customer may start 30 cases in any 24 hours, ended or not. One more is refused, with a message that gives the limit. A case stops counting exactly 24 hours after it started. Technicians and admins have no such quota.
 - Once a case has 500 messages, only the desk can write in it.
 - A customer isn't mailed about a reply or a confirmation. It shows on her case, at once if she has that open.
 - The desk lists every unsolved case, those that need a technician first and then by age, and the 500 that ended last.

@@ -44,6 +44,8 @@ pub fn check(db: State, _: Staff, guide_id: Str, id: Str) -> Check {
 
 const no_such_case = "There's no such case."
 
+pub fn has_daily_quota(tx: Tx) -> Bool { tx.role < Role.technician.rank() }
+
 // Returns none if the row is another customer's.
 pub fn visible<T>(user: User, stored: Private<T>) -> read T? {
   from stored

@@ -5,10 +5,11 @@ import server/private_rows { Private }
 import ../share/wording { wording_key }
 import ./access
 import ./account
-import ./case_file { Case, Ending, FixWording }
+import ./case_file { Case, Ending, FixWording, most_daily_cases }
 import ./case_view { Asked, Status }
 import ./diagnosis { Reply }
 import ./knowledge { GuideDetails }
+import ./roles { Role }
 import ./state { State }
 
 pub data Machine { key guide_id: Text, details: GuideDetails }
@@ -41,7 +42,8 @@ const most_unsolved_cases = 20
 export mutation start(edit db: State, edit tx: Tx, guide_id: Text) -> Text {
   claim succeeds
     == (access.is_offered(old db, guide_id)
-      and (old db).cases.count_by(it => it.unsolved, tx.user_id) < 20)
+      and (old db).cases.count_by(it => it.unsolved, tx.user_id) < 20
+      and (tx.role > Role.customer.rank() or (old db).recent_starts(tx.user_id, tx.now) < 30))
   claim if succeeds {
     db.saved_case(result)
       == Case { guide_id, started_at: tx.now, suspects: (old db).first_suspects(guide_id) }
@@ -49,6 +51,11 @@ export mutation start(edit db: State, edit tx: Tx, guide_id: Text) -> Text {
 
   if not access.is_offered(db, guide_id) {
     fail calls.not_found("That guide isn't available right now.")
+  }
+
+  // This comes first, since closing a case wouldn't help her.
+  if access.has_daily_quota(tx) and db.recent_starts(tx.user_id, tx.now) >= most_daily_cases {
+    fail calls.invalid("You can start up to {most_daily_cases} cases in 24 hours. Try again later.")
   }
 
   if db.cases.count_by(it => it.unsolved, tx.user_id) >= most_unsolved_cases {

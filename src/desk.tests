@@ -115,8 +115,9 @@ test "after any two moves, a case is ended just if the second left its screen as
     with scenarios {
   set_time_limit(5m)
   play(() => {
-    (guide, ann, is_confirming) = (published_lamp(), joined("ann"), each(true, false))
+    (guide, is_confirming) = (published_lamp(), each(true, false))
     for earlier in Move.all {
+      ann = joined("ann-{earlier.name}")  // One customer couldn't start them all in a day.
       for later in Move.all {
         id = case_with(ann, guide.id, [])
         try_move(guide, ann, id, earlier)
