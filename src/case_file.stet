@@ -18,7 +18,8 @@ pub FixWording is store.Row {
 }
 
 pub fn FixWording.reads_as(self, other: FixWording) -> Bool {
-  @fault_id == other.fault_id and @words.map(wording_key) == other.words.map(wording_key)
+  @fault_id == other.fault_id
+    and (@words == other.words or @words.map(wording_key) == other.words.map(wording_key))
 }
 
 // A report that has no words stands for its fault's fix, however that reads.

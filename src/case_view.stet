@@ -1,5 +1,6 @@
 // A case as it's shown to its customer and to technicians.
 import server/backend { User }
+import ../share/wording { wording_key }
 import ./access
 import ./account
 import ./case_file { Case, Ending, FixWording, Progress, Step }
@@ -91,6 +92,13 @@ export query one(user: User, db: State, id: Text) -> CaseView {
       and shows_own_fixes(db, saved.guide_id, result.suspects)
   }
 
+  claim if succeeds and db.saved_case(id) is some(saved) {
+    result.failed_fixes.map(tried => tried.fix) == saved.failed_fixes
+      and result.working_fix?.fix == if saved.progress is :fixed(fix) { some(fix) } else { none }
+  }
+
+  claim if succeeds and db.saved_case(id) is some(saved) { shows_reports(saved, result.suspects) }
+
   // This is what `desk.confirm` takes for a screen that's up to date.
   claim if succeeds and db.saved_case(id) is some(saved) {
     result.standing == Standing(db, id, saved)
@@ -181,9 +189,25 @@ spec fn shows_own_fixes(db: State, guide_id: Str, shown: [RankedSuspect]) -> Boo
   }
 }
 
+// A fix is marked just if she has reported on it in the words that are shown.
+spec fn shows_reports(case: Case, shown: [RankedSuspect]) -> Bool {
+  every suspect in shown {
+    has_worked = case.progress is :fixed(working) and is_about(working, suspect)
+    has_failed = any failed in case.failed_fixes { is_about(failed, suspect) }
+    (suspect.report == :worked) == has_worked
+      and (suspect.report == :untried) == not (has_worked or has_failed)
+  }
+}
+
+spec fn is_about(report: FixWording, suspect: RankedSuspect) -> Bool {
+  report.fault_id == suspect.fault_id
+    and if report.words is some(words) { wording_key(words) == wording_key(suspect.fix) }
+}
+
 fn ranked_suspects(db: State, case: Case) -> List<RankedSuspect> {
   claim shows_ranked(result, case.suspects)
   claim shows_own_fixes(db, case.guide_id, result)
+  claim shows_reports(case, result)
 
   total = case.suspects.sum(suspect => suspect.weight)
   case.suspects.sorted_by(suspect => -suspect.weight).map(suspect => {

@@ -124,6 +124,11 @@ export mutation report_fix(
       and was.is_suspected(seen.value.fault_id)
       and (old db).faults.row((was.guide_id, seen.value.fault_id)) is some(fault)
       and seen.value.words == fault.details.fix)
+  claim if succeeds {
+    db.saved_case(id) is some(now)
+      and now.is_fixed_by(seen.value) == has_worked
+      and (has_worked or (any failed in now.failed_fixes { failed.reads_as(seen.value) }))
+  }
 
   var case = open_case(db, tx, id)
   fault_id = seen.value.fault_id
@@ -138,11 +143,23 @@ export mutation report_fix(
   )
   if has_worked { case.record_working_fix(fix) } else { case.record_failed_fix(fix) }
   case.hand_over_if_stuck(db.current_fixes(case))
+  spec recorded = case
   db.cases.put(id, Private(tx.user_id, case))
+  prove identical(db.saved_case(id), some(recorded))
 }
 
 // The problem is back. `fix` is the one that had worked, whatever the guide says now.
 export mutation report_relapse(edit db: State, edit tx: Tx, id: Text, fix: FixWording) {
+  claim succeeds
+    == ((old db).cases.row(id)?.owner == tx.user_id
+      and (old db).saved_case(id) is some(was)
+      and was.ending is none)
+  claim if succeeds and (old db).saved_case(id)?.progress == :fixed(fix) {
+    db.saved_case(id) is some(now)
+      and now.progress is not :fixed(_)
+      and (any failed in now.failed_fixes { failed.reads_as(fix) })
+  }
+
   var case = open_case(db, tx, id)
 
   // If her screen is behind, that fix is already listed as failed, and another may be working.
@@ -150,7 +167,9 @@ export mutation report_relapse(edit db: State, edit tx: Tx, id: Text, fix: FixWo
 
   case.record_relapse()
   case.hand_over_if_stuck(db.current_fixes(case))
+  spec recorded = case
   db.cases.put(id, Private(tx.user_id, case))
+  prove identical(db.saved_case(id), some(recorded))
 }
 
 export mutation ask_for_help(edit db: State, edit tx: Tx, id: Text) {
