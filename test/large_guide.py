@@ -41,9 +41,34 @@ def write_guide():
         for fault_id, by_check in answers.items():
             by_check[check_id] = coin.choice(["yes", "no"])
             cell = {"guide_id": guide_id, "check_id": check_id, "fault_id": fault_id}
-            call("checks/set_outcome", cell=cell, outcome=by_check[check_id])
+            call("checks/set_outcome", cell=cell, revision=0, outcome=by_check[check_id])
     call("publishing/set_published", id=guide_id, is_published=True)
     return guide_id, answers
+
+
+def turn_checks_around(guide_id, answers):
+    """Rewords every check while it's retired, and swaps its results."""
+    for check in call("checks/list", guide_id=guide_id):
+        which, was = {"guide_id": guide_id, "id": check["id"]}, check["details"]
+        now = was | {"question": f"Not {was['question']}".ljust(200, "?")}
+        call("checks/set_retired", **which, seen=was, is_retired=True)
+        call("checks/update", **which, revision=0, change={"was": was, "now": now}, results="swap")
+        call("checks/set_retired", **which, seen=now, is_retired=False)
+        for by_check in answers.values():
+            by_check[check["id"]] = "no" if by_check[check["id"]] == "yes" else "yes"
+
+
+def try_every_fix_in_three_wordings(guide_id):
+    id, tried = call("cases/start", guide_id=guide_id), []
+    for words in ["a" * 2000, "é" * 2000, "語" * 2000]:
+        for fault in call("faults/list", guide_id=guide_id):
+            change = {"was": fault["details"], "now": fault["details"] | {"fix": words}}
+            call("faults/update", guide_id=guide_id, id=fault["id"], change=change)
+            tried.append({"fault_id": fault["id"], "words": words})
+            call("cases/report_fix", id=id, seen=tried[-1], has_worked=True)
+    call("cases/report_relapse", id=id, fix=tried[-1])
+    assert [failed["fix"] for failed in call("case_view/one", id=id)["failed_fixes"]] == tried
+    call("cases/close", id=id)
 
 
 def find_and_confirm(guide_id, fault_id, answers):
@@ -59,6 +84,8 @@ def main():
     wait_until_serving()
     call("account/sign_in", email="admin@example.com", password="a-long-password")
     guide_id, answers = write_guide()
+    turn_checks_around(guide_id, answers)
+    try_every_fix_in_three_wordings(guide_id)
     assert call("publishing/review", guide_id=guide_id)["look_alikes"] == []
     for fault_id in list(answers) * (CASES // FAULTS):
         find_and_confirm(guide_id, fault_id, answers[fault_id])
