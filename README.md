@@ -10,29 +10,39 @@ To check it, run `stet prove --thorough` and `stet test --thorough --scripts`. Y
 
 [NOTES.md](NOTES.md) has the rules and the open questions. In src/, start with diagnosis.stet, which chooses the checks, and then state.stet, rules.stet and access.stet. The screens are in site/src/.
 
+## Two limits
+- A check that's added in other words is a new one, so it can be offered to a customer who declined the old one. Reword or restore the old one instead.
+- A customer can start 30 cases in 24 hours. But anyone can join, and many accounts together aren't limited.
+
 ## What's proved
 Of every change that the server can save, where each is also checked as it runs:
 - A case starts from a published guide, with just its current faults, each weighing its count plus one.
+- A customer who has 30 recent cases can't start another. Counting those of the last 24 hours is only tested.
 - A check that's answered or declined was the one on offer, is new to its case, and separated two of its suspects.
 - It's saved in the words that it had then, with just the suspects that would have given the other answer as the ones ruled out.
 - The suspects only shrink, and only as the answers say.
-- A check that was tried is never rewritten or lost. A fix that was tried stays in the case, whether it worked or not, though its words aren't kept.
+- A check that was tried is never rewritten or lost. A fix that was tried stays in the case, whether it worked or not, in the words that it had then. Wordings that read the same count as one.
 - Once a customer has asked for help or written, her case never goes back to "In progress".
-- Only its customer works through a case. Only a technician writes a guide or confirms a fault, and that fault is from the case's guide. No guide or fault is deleted.
+- Only its customer works through a case. Only a technician writes a guide or confirms a fault, and that fault is from the case's guide. No guide, fault or check is deleted.
 - A case that's confirmed or closed says who ended it and when, and never changes again, so it can't be confirmed twice.
 - Only a case's customer and technicians add messages to it, in their own names, and not once it has ended. Once it has 500, its customer can't add more.
 
 Of the case that the server sends to a screen:
-- The check on offer is from the case's guide, separates two suspects, and is untried. So is its question, even if the check was deleted and added again.
+- The check on offer is from the case's guide, isn't retired, and separates two suspects. She hasn't tried it, however it has been reworded, retired or restored, and she hasn't met its question in another check.
 - While the guide has such a check, one is offered, unless the case has ended or a fix has worked.
 - No other such check is expected to rule out more faults per minute. A tie goes to the quicker one, and then to the earlier id.
 - Just the case's suspects are listed, the commonest first, each with its own name and fix, and its share to the nearest percent.
 - Every check that was tried is listed in order, with its saved words and reply, and the names of the faults that it ruled out.
+- Every fix that was tried is sent with its saved words. A suspect's fix is marked as tried just if she reported on words that read the same, or if her report was saved before words were kept.
 - Its customer and the technicians get it, and everyone else is refused. Starting or changing someone else's case makes no difference to what a customer gets, or to how she's refused.
 
 Of single requests and functions:
-- A customer with fewer than 20 unsolved cases can start one, in any published guide that has a current fault.
+- A customer with fewer than 20 unsolved cases, and fewer than 30 recent ones, can start one, in any published guide that has a current fault.
 - Her reply to the check on offer is taken, and the answer that's saved is the one that she sent.
+- Her report on a suspect's fix, in an open case, is taken just if it names the fix's current words, and is saved as she sent it.
+- "The problem is back" is always taken in an open case of hers. If the fix that it names was working, that's then listed as failed.
+- An edit that changes how a question reads is only saved along with the choice to keep, swap or clear its results, which is applied to every fault. Any other edit of a check's details leaves its results alone.
+- Neither an edit nor a result is saved if the question has changed since the revision that the request names. That the page names the one that the technician opened is only tested.
 - A truthful answer never rules out the real fault, if the guide is right. Answering a check that separates two suspects rules out at least one, and leaves at least one.
 - A technician whose screen is up to date can confirm an open case as any of its guide's faults. One who has missed a reply, a fix, a message or a call for help can't.
 - A confirmation adds one to its fault's count, and nothing to any other. One that's refused adds nothing. No case is counted unless it's confirmed as that fault.
@@ -41,7 +51,7 @@ Of single requests and functions:
 ### Where the proofs stop
 - They're about calls that return, and not about a panic or the time that a call takes.
 - They trust Stet's libraries: the store, signing in, and that a later id sorts after an earlier one.
-- Whether two questions read the same is only tested. A check that's added again in other words counts as a new one.
+- Whether two questions or two fixes read the same is only tested.
 - In a technician's own case, it isn't proved that a message calls for help, or that messages are limited.
 - The rules are about changes, so rows that an earlier release saved aren't looked at again.
 
@@ -49,11 +59,12 @@ Of single requests and functions:
 Only a technician can set someone else's name.
 
 ## What's only tested
-- That a technician who closes a case from a screen that's behind is stopped, and so is a customer whose check changed while she was away.
-- The status that's shown, that a fix is recorded as she reported it, the order of suspects that tie, the desk's lists, and the warning that an answer ruled out the fault being confirmed. src/model.tests compares most of these with a plain model, on drawn histories in which the guide changes under open cases.
+- That a technician who closes a case from a screen that's behind is stopped, and so is a customer whose check or fix changed while she was away.
+- The status that's shown, whether she has tried every fix, the order of suspects that tie, the desk's lists, and the warning that an answer ruled out the fault being confirmed. src/model.tests compares most of these with a plain model, on drawn histories in which the guide changes under open cases.
 - That the other routes give away nothing of another customer's case: whether it exists, what she answered or wrote, or what it was confirmed as. The percentages in a new case do reflect the counts, as they're meant to.
-- That names and questions are unique, when a guide may be published, accounts and roles, and all that the page shows.
-- Crashes, lost replies, screens that are behind, and races: two replies, two starts, and a confirmation against another, a closing, a reply or a message. Each race is run in only some of its possible orders.
+- That reports which were saved with no words still open.
+- That names and questions are unique, that a retired check keeps its words and results, when a guide may be published, accounts and roles, and all that the page shows.
+- Crashes, lost replies, screens that are behind, and races: two replies, two starts, two rewordings against an answer, and a confirmation against another, a closing, a reply or a message. Each race is run in only some of its possible orders.
 
 ## Ready-made parts that it doesn't use
 - The grid of results is a data table with a select in each cell. The table's `grid` edits a row's own fields, and these columns are a guide's faults.
@@ -66,6 +77,6 @@ Stet's pages are experimental, and `stet doc KNOWN.pages` lists their known bugs
 For a hosting service, run `stet release --verify --target x86_64-linux-gnu` and then `stet deploy docker`, which adds a Dockerfile and out/backup. Ship everything in out/, and give it these settings. `stet doc DEPLOY BACKUPS` has the rest.
 - HOST=0.0.0.0 serves other machines, and PORT is 8080 by default. HOSTS lists the names that people call it by, separated by commas, such as notes.example.com or a router's nas.lan or nas.fritz.box. The server refuses any other, apart from an address or a local name such as localhost.
 - STET_BEHIND_PROXY=https says that a proxy in front of it handles TLS. With no proxy, as on a local network, set it to `none`. Passwords and cookies then travel unencrypted.
-- DATA is the folder that it saves in, which has to be on a disk that lasts. After the first start, set DATA_THERE=1, so that it won't start empty if that disk is missing. Back it up with `out/backup --from FOLDER --to NEW_FOLDER`, and never with cp.
+- DATA is the folder that it saves in, which has to be on a disk that lasts. After the first start, set DATA_THERE=1, so that it won't start empty if that disk is missing. Back it up with `out/backup --from FOLDER --to NEW_FOLDER`, and never with cp. Do that before an upgrade, since an earlier release may refuse what a later one has saved.
 - ADMIN_EMAIL and ADMIN_PASSWORD add an admin. Use an address that's yours, since its mail can reset the password. If no admin can sign in, a new address adds another.
 - SMTP is the mail relay's HOST:PORT, and SMTP_LOGIN is user:password@HOST if it needs a login. MAIL_FROM is the sender's address, and SITE_URL is where a mail's links lead.
