@@ -2,11 +2,19 @@
 import server/store
 import ../share/wording { wording_key }
 import ./diagnosis { Reply, Suspect }
-import ./knowledge { Check, CheckDetails }
+import ./knowledge { Check, CheckDetails, Outcome }
 
-// A check that was answered or declined. It keeps the check as it was asked, and the ids of the
-// faults that it ruled out, so that editing the guide can't change what the answer meant.
-pub data Step { check_id: Text, asked: CheckDetails, reply: Reply, ruled_out: List<Text> }
+// A check that was answered or declined. It keeps the check as it stood when she first replied, so
+// that editing the guide can't change what an answer means.
+pub data Step {
+  check_id: Text,
+  asked: CheckDetails,
+  reply: Reply,
+  ruled_out: List<Text>,  // the ids of the faults that it contradicts, and no earlier step does
+
+  // One for each of the case's starting suspects, in order. A Map by id would double a case's size.
+  outcomes: List<Outcome> = [],
+}
 
 // A fault's fix, in the words that a customer read. An earlier release saved only the fault's id,
 // so its reports have no words.
@@ -55,6 +63,9 @@ pub data Case {
   progress: Progress = :checking,
   ending: Ending? = none,
   needed_help_before_fix: Bool = false,  // or she has written since it
+
+  // An earlier release didn't save these, or its steps' outcomes.
+  starting_suspects: List<Suspect>? = none,
 }
 
 pub fn Case.confirmed_fault(self) -> Text? { @ending?.fault_id }
@@ -73,6 +84,15 @@ pub fn Case.is_fixed_by(self, fix: FixWording) -> Bool {
 
 pub fn Case.has_failed(self, fix: FixWording) -> Bool {
   @failed_fixes.any(failed => failed.stands_for(fix))
+}
+
+pub fn Case.outcomes_of(self, check: Check) -> List<Outcome> {
+  claim if @starting_suspects is some(faults) {
+    result == faults.map(suspect => check.outcome(suspect.fault_id))
+  }
+
+  starting = @starting_suspects else return []
+  starting.map(suspect => check.outcome(suspect.fault_id))
 }
 
 pub fn Case.has_tried(self, check_id: Str) -> Bool { @steps.any(step => step.check_id == check_id) }
@@ -118,6 +138,7 @@ pub spec fn Case.follows(self, was: Case, check: Check, reply: Reply) -> Bool {
     and step.check_id == check.id
     and step.asked == check.details
     and step.reply == reply
+    and step.outcomes == was.outcomes_of(check)
     and step.ruled_out == diagnosis.contradicted(was.suspects, check, reply)
     and @suspects == diagnosis.narrow(was.suspects, check, reply)
     and (@progress == was.progress or (was.progress is :checking and @progress is :needs_help))
@@ -130,7 +151,8 @@ pub fn Case.record(edit self, check: Check, reply: Reply) {
   ruled_out = @suspects
     .filter(suspect => diagnosis.rules_out(reply, check.outcome(suspect.fault_id)))
     .map(suspect => suspect.fault_id)
-  @steps.push(Step { check_id: check.id, asked: check.details, reply, ruled_out })
+  outcomes = @outcomes_of(check)
+  @steps.push(Step { check_id: check.id, asked: check.details, reply, ruled_out, outcomes })
   @suspects = diagnosis.narrow(@suspects, check, reply)
 }
 

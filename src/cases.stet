@@ -45,8 +45,9 @@ export mutation start(edit db: State, edit tx: Tx, guide_id: Text) -> Text {
       and (old db).cases.count_by(it => it.unsolved, tx.user_id) < 20
       and (tx.role > Role.customer.rank() or (old db).recent_starts(tx.user_id, tx.now) < 30))
   claim if succeeds {
+    first = (old db).first_suspects(guide_id)
     db.saved_case(result)
-      == Case { guide_id, started_at: tx.now, suspects: (old db).first_suspects(guide_id) }
+      == Case { guide_id, started_at: tx.now, suspects: first, starting_suspects: first }
   }
 
   if not access.is_offered(db, guide_id) {
@@ -63,7 +64,8 @@ export mutation start(edit db: State, edit tx: Tx, guide_id: Text) -> Text {
   }
 
   id = tx.new_id()
-  case = Case { guide_id, started_at: tx.now, suspects: db.first_suspects(guide_id) }
+  suspects = db.first_suspects(guide_id)
+  case = Case { guide_id, started_at: tx.now, suspects, starting_suspects: suspects }
   db.cases.insert(id, Private(tx.user_id, case))
   id
 }

@@ -3,6 +3,7 @@ import server/private_rows { Private }
 import server/saved_state { Tx }
 import ./case_file { Case, FixWording }
 import ./diagnosis { Suspect }
+import ./evidence
 import ./roles { Role }
 import ./state { State }
 
@@ -67,6 +68,7 @@ pub fn starts_with_every_fault(before: State, after: State) -> Bool {
     current = before.faults_of(case.guide_id).filter(fault => not fault.is_retired)
     before.guides.get(case.guide_id)?.is_published == true
       and not case.suspects.is_empty()
+      and case.starting_suspects == case.suspects
       and case.suspects == current.map(fault => Suspect {
         fault_id: fault.id,
         weight: before.times_confirmed(fault.id) + 1,
@@ -91,6 +93,7 @@ pub fn keeps_history(before: State, after: State) -> Bool {
   after.cases.all_changes(before.cases, (_, was, now) => was is none or was?.owner == now?.owner)
     and all_case_edits(before, after, (_, was, now) => {
       now.guide_id == was.guide_id
+        and now.starting_suspects == was.starting_suspects
         and now.steps.starts_with(was.steps)
         and now.failed_fixes.starts_with(was.failed_fixes)
         and keeps_working_fix(was, now)
@@ -142,6 +145,7 @@ pub fn records_steps_truly(before: State, after: State) -> Bool {
     added = now.steps.get(was.steps.size) else return true
     check = before.checks.get((was.guide_id, added.check_id)) else return false
     added.asked == check.details
+      and added.outcomes == was.outcomes_of(check)
       and added.ruled_out == diagnosis.contradicted(was.suspects, check, added.reply)
   })
 }
@@ -152,6 +156,13 @@ pub fn narrows_by_answers(before: State, after: State) -> Bool {
     check = before.checks.get((was.guide_id, added.check_id)) else return false
     now.suspects == diagnosis.narrow(was.suspects, check, added.reply)
       and now.suspects.all(suspect => was.suspects.has(suspect))
+  })
+}
+
+// A new case has the right suspects, since it has no answers, so every case always does.
+pub fn keeps_suspects_right(before: State, after: State) -> Bool {
+  all_case_edits(before, after, (_, was, now) => {
+    evidence.has_right_suspects(now) or not evidence.has_right_suspects(was)
   })
 }
 
@@ -182,6 +193,7 @@ fn all_case_edits(before: State, after: State, rule: fn(Str, Case, Case) -> Bool
       started_at: now.started_at,
       suspects: now.suspects,
       needed_help_before_fix: false,
+      starting_suspects: now.starting_suspects,
     }
 
     rule(row.owner, untouched, now)

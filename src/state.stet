@@ -250,7 +250,7 @@ pub State is saved_state.Stored {
     proved require kept_order
 
     kept_steps = tx.keeps_rule(
-      "a step has its check's words, and just the faults that its reply ruled out",
+      "a step has its check's words and results, and just the faults that its reply ruled out",
       rules.records_steps_truly(before, after),
     )
     proved require kept_steps
@@ -266,6 +266,12 @@ pub State is saved_state.Stored {
       rules.narrows_by_answers(before, after),
     )
     proved require kept_suspects
+
+    kept_fit = tx.keeps_rule(
+      "the suspects are just the starting faults that no standing answer contradicts",
+      rules.keeps_suspects_right(before, after),
+    )
+    proved require kept_fit
 
     kept_confirmations = tx.keeps_rule(
       "only a technician confirms a fault, from the case's guide",

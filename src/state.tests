@@ -25,8 +25,9 @@ fn sample_state() -> State {
   sample
 }
 
-fn new_case() -> Case {
-  Case { guide_id: "lamp", started_at: Moment.epoch(), suspects: weighing([1, 1, 1]) }
+fn new_case(weights: [Int] = [1, 1, 1]) -> Case {
+  suspects = weighing(weights)
+  Case { guide_id: "lamp", started_at: Moment.epoch(), suspects, starting_suspects: suspects }
 }
 
 fn edit_case(edit current: State, change: fn(edit Case)) {
@@ -136,7 +137,7 @@ test "only its customer works through a case" {
 }
 
 fn start_case(edit current: State, weights: [Int]) {
-  current.cases.put("new", Private("bo", Case { ..new_case(), suspects: weighing(weights) }))
+  current.cases.put("new", Private("bo", new_case(weights)))
 }
 
 test "a case starts with a published guide's current faults, weighed by their counts" {
@@ -150,6 +151,13 @@ test "a case starts with a published guide's current faults, weighed by their co
   wrong: List<List<Int>> = [[], [1, 2], [1, 1, 1], [1, 3, 1], [2, 1, 1], [1, 2, 1, 1]]
   for weights in wrong {
     expect breaks(rule, "bo", before: before, current => start_case(edit current, weights))
+  }
+
+  for starting_suspects in [none, some(weighing([1, 1, 1]))] {
+    case = Case { ..new_case([1, 2, 1]), starting_suspects }
+    expect breaks(rule, "bo", before: before, current => {
+      current.cases.put("new", Private("bo", case))
+    })
   }
 
   _ = before.guides.update("lamp", guide => { guide.is_published = false })
@@ -218,19 +226,21 @@ test "only the check that's on offer is replied to" {
   }
 }
 
-test "a step has its check's words, and just the faults that its reply ruled out" {
-  rule = "a step has its check's words, and just the faults that its reply ruled out"
+test "a step has its check's words and results, and just the faults that its reply ruled out" {
+  rule = "a step has its check's words and results, and just the faults that its reply ruled out"
   expect breaks(rule, "ann", current => {
     reply_to(edit current, "b", :yes)
     edit_case(edit current, case => {
       edit step = case.steps[1]
       expect step.ruled_out == ["0", "2"]
-      match each(0..5) {
+      match each(0..7) {
         0 => step.asked.question = "Something else?"
         1 => step.asked.minutes = 9
         2 => step.ruled_out = ["0"]
         3 => step.ruled_out = ["0", "1", "2"]
-        else => step.ruled_out = ["1"]
+        4 => step.ruled_out = ["1"]
+        5 => step.outcomes[0] = :either
+        else => step.outcomes = []
       }
     })
   })
@@ -245,6 +255,9 @@ test "what was tried is never rewritten or lost" {
   }))
 
   expect breaks(rule, "ann", current => edit_case(edit current, case => { case.guide_id = "fan" }))
+  expect breaks(rule, "ann", current => edit_case(edit current, case => {
+    if each(true, false) { case.starting_suspects = none } else { case.steps[0].outcomes[0] = :no }
+  }))
 
   var before = sample_state()
   edit_case(edit before, case => case.record_failed_fix(fix_for("0")))
@@ -292,6 +305,23 @@ test "the suspects only shrink, and only as the answers say" {
   expect breaks(rule, "ann", current => edit_case(edit current, case => {
     case.suspects = if each(true, false) { weighing([1, 1, 1, 1]) } else { weighing([1, 2, 1]) }
   }))
+}
+
+// The rules before this one stop each of these too, so it's called by itself.
+test "the suspects are just the starting faults that no standing answer contradicts" {
+  before = sample_state()
+  var after = copy before
+  reply_to(edit after, "b", :no)
+  expect rules.keeps_suspects_right(before, after)
+
+  edit_case(edit after, case => match each(0..4) {
+    0 => case.suspects = weighing([1, 1, 1])
+    1 => case.suspects.truncate(1)
+    2 => case.suspects.reverse()
+    else => case.suspects[0].weight = 2
+  })
+
+  expect not rules.keeps_suspects_right(before, after)
 }
 
 test "a case that has ended never changes again" {

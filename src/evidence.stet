@@ -1,0 +1,18 @@
+// What a case's standing answers say of its starting faults, each of which goes by its position.
+// This is for rules and claims, so it shares nothing with the code that works out the suspects.
+import ./case_file { Case, Step }
+
+pub fn refutes(step: Step, at: Int) -> Bool {
+  (step.reply, step.outcomes.get(at)) is (:yes, some(:no)) | (:no, some(:yes))
+}
+
+// The positions of the faults that none of these steps refutes.
+pub fn unrefuted(fault_count: Size, steps: [Step]) -> List<Int> {
+  List.filled_by(fault_count, at => at).filter(at => not steps.any(step => refutes(step, at)))
+}
+
+// Whether its suspects are just its starting faults that no standing answer contradicts.
+pub fn has_right_suspects(case: Case) -> Bool {
+  starting = case.starting_suspects else return true
+  case.suspects == unrefuted(starting.size, case.steps).map(at => starting[at])
+}
