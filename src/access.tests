@@ -5,7 +5,9 @@ import server/two_worlds
 import ./account { joined, signed_in }
 import ./case_file { FixWording }
 import ./cases { asked, case_with, shown }
+import ./corrections { change }
 import ./desk { confirming }
+import ./diagnosis { Reply }
 import ./guides
 import ./knowledge { GuideDetails }
 import ./lamp { published_lamp }
@@ -42,11 +44,21 @@ test "only staff can tell what a member's email address is" with scenarios {
   })
 }
 
-test "another customer can't tell what Ann answered or wrote" with scenarios {
+// This shows `two_worlds` what an outsider's calls look like.
+fn work_through_a_case(outsider: TestClient, guide_id: Str) {
+  id = case_with(outsider, guide_id, [:no])
+  change(outsider, id, 0, :yes)
+  suspect = copy shown(outsider, id).suspects[0]
+  fix = FixWording { fault_id: suspect.fault_id, words: suspect.fix }
+  outsider.send(Server.cases.report_fix(id, Seen.of(fix), false))
+}
+
+test "another customer can't tell what Ann answered, corrected or wrote" with scenarios {
   set_time_limit(5m)
   two_worlds.run(play, worlds => {
     (guide_id, ann, bo) = (published_sample(signed_in("admin")), joined("ann"), invited("bo").0)
-    (id, _) = (case_with(ann, guide_id, []), case_with(bo, guide_id, []))
+    id = case_with(ann, guide_id, [])
+    work_through_a_case(bo, guide_id)
     seen = Seen.of(asked(ann, id))
     _ = worlds.secretly_either(
       owner: ann,
@@ -57,6 +69,7 @@ test "another customer can't tell what Ann answered or wrote" with scenarios {
       },
       () => {
         ann.send(Server.cases.reply(id, seen, :no))
+        change(ann, id, 0, :declined)
         ann.post_call(Server.messages.send_to_desk(id, "I dropped it."))
       },
     )
@@ -67,7 +80,7 @@ test "another customer can't tell that Ann has a case, whether it's open or clos
   set_time_limit(5m)
   two_worlds.run(play, worlds => {
     (guide, ann, bo) = (published_lamp(), joined("ann"), joined("bo"))
-    _ = case_with(bo, guide.id, [])
+    work_through_a_case(bo, guide.id)
     _ = worlds.secretly(owner: ann, outsiders: [bo, anonymous()], () => {
       ann.send(Server.cases.close(case_with(ann, guide.id, [:no])))
       ann.post_call(Server.cases.start(guide.id))
@@ -80,8 +93,8 @@ test "another customer can't tell which fault Ann's case was confirmed as" with 
   set_time_limit(5m)
   two_worlds.run(play, worlds => {
     (guide, ann, bo) = (published_lamp(), joined("ann"), joined("bo"))
-    (id, his) = (case_with(ann, guide.id, []), case_with(bo, guide.id, []))
-    bo.send(Server.cases.report_fix(his, guide.fix("Dead bulb"), false))
+    id = case_with(ann, guide.id, [])
+    work_through_a_case(bo, guide.id)
     guide.tom.send(Server.publishing.set_published(guide.id, false))
     _ = worlds.secretly_either(
       owner: ann,
@@ -106,6 +119,7 @@ fn set_up_users(name: Str) -> Customer {
   ((clerk, _), (leaver, leaver_id)) =
     (invited("clerk-{name}", :technician), invited("left-{name}", :technician))
   case_id = case_with(user, published_sample(admin), [:no])
+  for answer in [Reply.yes, :declined, :no] { change(user, case_id, 0, answer) }
   suspect = copy shown(user, case_id).suspects[0]
   fix = FixWording { fault_id: suspect.fault_id, words: suspect.fix }
   for has_worked in [false, true] {

@@ -9,12 +9,16 @@ import ./knowledge { Check, CheckDetails, Outcome }
 pub data Step {
   check_id: Text,
   asked: CheckDetails,
-  reply: Reply,
+  reply: Reply,  // the one that stands
   ruled_out: List<Text>,  // the ids of the faults that it contradicts, and no earlier step does
 
   // One for each of the case's starting suspects, in order. A Map by id would double a case's size.
   outcomes: List<Outcome> = [],
+  earlier_replies: List<Reply> = [],  // oldest first
 }
+
+// `at` is a fault's position among the case's starting suspects.
+pub fn Step.contradicts(self, at: Int) -> Bool { diagnosis.rules_out(@reply, @outcomes[at]) }
 
 // A fault's fix, in the words that a customer read. An earlier release saved only the fault's id,
 // so its reports have no words.
@@ -52,6 +56,8 @@ pub const most_messages = 500
 // Ended cases count too, or one customer could push everyone else off the desk's list of them.
 pub const most_daily_cases = 30
 
+pub const most_corrections = 20
+
 // The suspects' weights are fixed when the case starts. Otherwise a confirmation in another case
 // could swap the check while the customer is away doing it.
 pub data Case {
@@ -64,7 +70,7 @@ pub data Case {
   ending: Ending? = none,
   needed_help_before_fix: Bool = false,  // or she has written since it
 
-  // An earlier release didn't save these, or its steps' outcomes.
+  // An earlier release didn't save these, or its steps' outcomes, so its answers can't be corrected.
   starting_suspects: List<Suspect>? = none,
 }
 
@@ -85,6 +91,10 @@ pub fn Case.is_fixed_by(self, fix: FixWording) -> Bool {
 pub fn Case.has_failed(self, fix: FixWording) -> Bool {
   @failed_fixes.any(failed => failed.stands_for(fix))
 }
+
+pub fn Case.has_final_answers(self) -> Bool { @starting_suspects is none }
+
+pub fn Case.times_corrected(self) -> Int { @steps.sum(step => step.earlier_replies.size) }
 
 pub fn Case.outcomes_of(self, check: Check) -> List<Outcome> {
   claim if @starting_suspects is some(faults) {
@@ -138,6 +148,7 @@ pub spec fn Case.follows(self, was: Case, check: Check, reply: Reply) -> Bool {
     and step.check_id == check.id
     and step.asked == check.details
     and step.reply == reply
+    and step.earlier_replies.is_empty()
     and step.outcomes == was.outcomes_of(check)
     and step.ruled_out == diagnosis.contradicted(was.suspects, check, reply)
     and @suspects == diagnosis.narrow(was.suspects, check, reply)
@@ -154,6 +165,22 @@ pub fn Case.record(edit self, check: Check, reply: Reply) {
   outcomes = @outcomes_of(check)
   @steps.push(Step { check_id: check.id, asked: check.details, reply, ruled_out, outcomes })
   @suspects = diagnosis.narrow(@suspects, check, reply)
+}
+
+// Replaces one step's reply, and then goes through all of the answers again from the start.
+pub fn Case.correct(edit self, step_at: Int, reply: Reply) {
+  starting = @starting_suspects else panic("its answers are final")
+  edit corrected = @steps[step_at]
+  corrected.earlier_replies.push(corrected.reply)
+  corrected.reply = reply
+
+  var left = List.filled_by(starting.size, at => at)
+  for edit step in @steps {
+    step.ruled_out = left.filter(at => step.contradicts(at)).map(at => starting[at].fault_id)
+    left.retain(at => not step.contradicts(at))
+  }
+
+  @suspects = left.map(at => starting[at])
 }
 
 // While a fix is working, the call waits for the problem to come back.
@@ -186,7 +213,8 @@ fn Case.list_as_failed(edit self, fix: FixWording) {
   if not @failed_fixes.any(failed => failed.reads_as(fix)) { @failed_fixes.push(fix) }
 }
 
-// A customer who has tried every suspect's fix goes to the technicians without having to ask.
+// A customer who has tried every suspect's fix, or has no suspects left, goes to the technicians
+// without having to ask.
 pub fn Case.hand_over_if_stuck(edit self, current_fixes: [FixWording]) {
   if @progress is :checking and current_fixes.all(fix => @has_failed(fix)) {
     @progress = :needs_help

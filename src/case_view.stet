@@ -27,7 +27,7 @@ pub data RankedSuspect {
 }
 
 // `ruled_out` has the faults' names.
-pub data TriedCheck { key check_id: Text, asked: CheckDetails, reply: Reply, ruled_out: List<Text> }
+pub data TriedCheck { key check_id: Text, asked: CheckDetails, reply: Reply, earlier_replies: List<Reply>, ruled_out: List<Text> }
 
 // `name` is its fault's.
 pub data TriedFix { name: Text, fix: FixWording }
@@ -42,6 +42,7 @@ pub data Conclusion { by: Text, at: Moment, fault: FaultDetails? }
 pub data Standing {
   case_id: Text,
   checks_tried: Int,
+  corrections: Int,
   fixes_failed: Int,
   messages_sent: Int,
   progress: Progress,
@@ -51,6 +52,7 @@ pub fn Standing.new(db: State, case_id: Str, case: Case) -> Standing {
   Standing {
     case_id,
     checks_tried: case.steps.size,
+    corrections: case.times_corrected(),
     fixes_failed: case.failed_fixes.size,
     messages_sent: db.message_count(case_id),
     progress: case.progress,
@@ -235,6 +237,7 @@ fn tried_fix(db: State, case: Case, fix: FixWording) -> TriedFix {
 spec fn shows_step(db: State, guide_id: Str, shown: TriedCheck, step: Step) -> Bool {
   shown.asked == step.asked
     and shown.reply == step.reply
+    and shown.earlier_replies == step.earlier_replies
     and shown.ruled_out.size == step.ruled_out.size
     and (every i in 0..step.ruled_out.size {
       db.faults.row((guide_id, step.ruled_out[i])) is some(fault)
@@ -249,6 +252,7 @@ fn tried_check(db: State, case: Case, step: Step) -> TriedCheck {
     check_id: step.check_id,
     asked: step.asked,
     reply: step.reply,
+    earlier_replies: step.earlier_replies,
     ruled_out: step.ruled_out.map(fault_id => fault_name(db, case, fault_id)),
   }
 }

@@ -188,7 +188,7 @@ export mutation close(edit db: State, edit tx: Tx, id: Text) {
   db.cases.put(id, Private(tx.user_id, Case { ..open_case(db, tx, id), ending }))
 }
 
-fn open_case(db: State, tx: Tx, id: Str) -> Case {
+pub fn open_case(db: State, tx: Tx, id: Str) -> Case {
   case = access.own_case(db, tx, id)
   check_still_open(db, case)
   case

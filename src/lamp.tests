@@ -34,6 +34,17 @@ pub fn published_lamp() -> Lamp {
   lamp
 }
 
+// Its checks are offered in this order.
+pub fn three_check_lamp() -> Lamp {
+  var lamp = empty_lamp()
+  for name in ["Unplugged", "Dead bulb", "Blown fuse", "Broken switch"] { lamp.add_fault(name) }
+  lamp.add_check("Is it plugged in?", 1, [:no, :yes, :yes, :yes])
+  lamp.add_check("Does the bulb rattle?", 3, [:no, :yes, :no, :no])
+  lamp.add_check("Does the switch click?", 5, [:yes, :yes, :yes, :no])
+  lamp.tom.send(Server.publishing.set_published(lamp.id, true))
+  lamp
+}
+
 // Two answers of yes leave Dead bulb.
 pub fn three_fault_lamp() -> Lamp {
   var lamp = empty_lamp()

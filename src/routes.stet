@@ -6,6 +6,7 @@ import ./account_mail
 import ./case_view
 import ./cases
 import ./checks
+import ./corrections
 import ./desk
 import ./faults
 import ./guides
@@ -30,6 +31,7 @@ pub fn add(edit router: backend.Router) {
   case_view.add_routes(edit router)
   cases.add_routes(edit router)
   checks.add_routes(edit router)
+  corrections.add_routes(edit router)
   desk.add_routes(edit router)
   faults.add_routes(edit router)
   guides.add_routes(edit router)

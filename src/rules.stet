@@ -1,7 +1,7 @@
 // What each rule in `State.rules` tests. They compare the State before a change with the one after.
 import server/private_rows { Private }
 import server/saved_state { Tx }
-import ./case_file { Case, FixWording }
+import ./case_file { Case, FixWording, Step }
 import ./diagnosis { Suspect }
 import ./evidence
 import ./roles { Role }
@@ -94,10 +94,18 @@ pub fn keeps_history(before: State, after: State) -> Bool {
     and all_case_edits(before, after, (_, was, now) => {
       now.guide_id == was.guide_id
         and now.starting_suspects == was.starting_suspects
-        and now.steps.starts_with(was.steps)
+        and now.steps.size >= was.steps.size
+        and List.filled_by(was.steps.size, i => i).all(i => keeps_step(was.steps[i], now.steps[i]))
         and now.failed_fixes.starts_with(was.failed_fixes)
         and keeps_working_fix(was, now)
     })
+}
+
+// Its reply either stands, or has become the last of the earlier ones.
+fn keeps_step(was: Step, now: Step) -> Bool {
+  (now.check_id, now.asked, now.outcomes) == (was.check_id, was.asked, was.outcomes)
+    and now.earlier_replies
+      == if now.reply == was.reply { was.earlier_replies } else { was.earlier_replies + [was.reply] }
 }
 
 // A fix that was said to work stays in the case, either as that or as one that failed after all.
@@ -146,12 +154,35 @@ pub fn records_steps_truly(before: State, after: State) -> Bool {
     check = before.checks.get((was.guide_id, added.check_id)) else return false
     added.asked == check.details
       and added.outcomes == was.outcomes_of(check)
+      and added.earlier_replies.is_empty()
       and added.ruled_out == diagnosis.contradicted(was.suspects, check, added.reply)
+  })
+}
+
+// Any change to a step that was already saved counts as a correction.
+fn is_correction(was: Case, now: Case) -> Bool { not now.steps.starts_with(was.steps) }
+
+pub fn limits_corrections(before: State, after: State) -> Bool {
+  all_case_edits(before, after, (_, was, now) => {
+    if not is_correction(was, now) { return true }
+    was.starting_suspects is not none
+      and was.progress is not :fixed(_)
+      and now.steps.size == was.steps.size
+      and now.times_corrected() == was.times_corrected() + 1
+      and now.times_corrected() <= case_file.most_corrections
+  })
+}
+
+pub fn rereads_answers(before: State, after: State) -> Bool {
+  all_case_edits(before, after, (_, was, now) => {
+    not is_correction(was, now)
+      or (evidence.has_right_suspects(now) and evidence.has_right_lists(now))
   })
 }
 
 pub fn narrows_by_answers(before: State, after: State) -> Bool {
   all_case_edits(before, after, (_, was, now) => {
+    if is_correction(was, now) { return true }
     added = now.steps.get(was.steps.size) else return now.suspects == was.suspects
     check = before.checks.get((was.guide_id, added.check_id)) else return false
     now.suspects == diagnosis.narrow(was.suspects, check, added.reply)

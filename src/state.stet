@@ -261,8 +261,20 @@ pub State is saved_state.Stored {
     )
     proved require kept_fixes
 
+    kept_corrections = tx.keeps_rule(
+      "a case takes 20 corrections, singly, unless answers are final or a fix is working",
+      rules.limits_corrections(before, after),
+    )
+    proved require kept_corrections
+
+    kept_rereading = tx.keeps_rule(
+      "a correction works out the suspects, and what each check ruled out, afresh",
+      rules.rereads_answers(before, after),
+    )
+    proved require kept_rereading
+
     kept_suspects = tx.keeps_rule(
-      "the suspects only shrink, and only as the answers say",
+      "without a correction, the suspects only shrink, and only as the answers say",
       rules.narrows_by_answers(before, after),
     )
     proved require kept_suspects

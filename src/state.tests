@@ -42,6 +42,10 @@ fn reply_to(edit current: State, check_id: Str, reply: diagnosis.Reply) {
   edit_case(edit current, case => case.record(check, reply))
 }
 
+fn correct(edit current: State, step_at: Int, reply: diagnosis.Reply) {
+  edit_case(edit current, case => case.correct(step_at, reply))
+}
+
 // Whether the rules let `user_id` make this edit.
 fn is_allowed(
   user_id: Str,
@@ -122,6 +126,7 @@ test "only its customer works through a case" {
   rule = "only its customer works through a case"
   expect is_allowed("ann", current => reply_to(edit current, "b", :yes))
   expect breaks(rule, "bo", each(0, technician), current => reply_to(edit current, "b", :yes))
+  expect breaks(rule, "bo", technician, current => correct(edit current, 0, :yes))
   expect is_allowed("bo", current => current.cases.put("new", Private("bo", new_case())))
   expect breaks(
     rule,
@@ -233,14 +238,15 @@ test "a step has its check's words and results, and just the faults that its rep
     edit_case(edit current, case => {
       edit step = case.steps[1]
       expect step.ruled_out == ["0", "2"]
-      match each(0..7) {
+      match each(0..8) {
         0 => step.asked.question = "Something else?"
         1 => step.asked.minutes = 9
         2 => step.ruled_out = ["0"]
         3 => step.ruled_out = ["0", "1", "2"]
         4 => step.ruled_out = ["1"]
         5 => step.outcomes[0] = :either
-        else => step.outcomes = []
+        6 => step.outcomes = []
+        else => step.earlier_replies = [:no]
       }
     })
   })
@@ -260,6 +266,13 @@ test "what was tried is never rewritten or lost" {
   }))
 
   var before = sample_state()
+  correct(edit before, 0, :yes)
+  expect breaks(rule, "ann", before: before, current => edit_case(edit current, case => {
+    case.correct(0, :no)
+    case.steps[0].earlier_replies = each([], [:yes], [:declined], [:yes, :declined])
+  }))
+
+  before = sample_state()
   edit_case(edit before, case => case.record_failed_fix(fix_for("0")))
   expect breaks(rule, "ann", before: before, current => {
     edit_case(edit current, case => case.failed_fixes.clear())
@@ -295,8 +308,55 @@ test "a report has a suspect's fix as it read then, or the one that had worked" 
   }
 }
 
-test "the suspects only shrink, and only as the answers say" {
-  rule = "the suspects only shrink, and only as the answers say"
+test "a case takes 20 corrections, singly, unless answers are final or a fix is working" {
+  rule = "a case takes 20 corrections, singly, unless answers are final or a fix is working"
+  var before = sample_state()
+  expect breaks(rule, "ann", current => {
+    reply_to(edit current, "b", :declined)
+    correct(edit current, 0, :yes)
+  })
+
+  reply_to(edit before, "b", :declined)
+  for n in 0..18 {
+    correct(edit before, 1, if n % 2 == 0 { :yes } else { :no })
+  }
+
+  expect breaks(rule, "ann", before: before, current => {
+    for at in 0..2 { correct(edit current, at, :yes) }
+  })
+
+  correct(edit before, 1, :declined)
+  expect is_allowed("ann", before: before, current => correct(edit current, 0, :yes))
+
+  match each(0..3) {
+    0 => correct(edit before, 1, :yes)
+    1 => edit_case(edit before, case => case.record_working_fix(fix_for("0")))
+    else => edit_case(edit before, case => { case.starting_suspects = none })
+  }
+
+  expect breaks(rule, "ann", before: before, current => edit_case(edit current, case => {
+    (case.steps[0].reply, case.steps[0].earlier_replies) = (:yes, [:declined])
+  }))
+}
+
+test "a correction works out the suspects, and what each check ruled out, afresh" {
+  rule = "a correction works out the suspects, and what each check ruled out, afresh"
+  var before = sample_state()
+  reply_to(edit before, "b", :yes)
+  expect breaks(rule, "ann", before: before, current => edit_case(edit current, case => {
+    case.correct(0, :no)
+    expect case.steps.map(step => step.ruled_out.join(" ")) == ["0", "2"]
+    match each(0..4) {
+      0 => case.suspects = []
+      1 => case.suspects[0].weight = 2
+      2 => case.steps[1].ruled_out = ["0", "2"]
+      else => (case.steps[0].ruled_out, case.steps[1].ruled_out) = ([], ["0", "2"])
+    }
+  }))
+}
+
+test "without a correction, the suspects only shrink, and only as the answers say" {
+  rule = "without a correction, the suspects only shrink, and only as the answers say"
   expect breaks(rule, "ann", current => {
     if each(true, false) { reply_to(edit current, "b", :declined) }
     edit_case(edit current, case => case.suspects.truncate(2))

@@ -1,0 +1,47 @@
+// How a customer changes a reply that she has given.
+import calls { Seen }
+import server/backend { Tx }
+import server/private_rows { Private }
+import ./case_file { most_corrections }
+import ./cases
+import ./diagnosis { Reply }
+import ./state { State }
+
+// A reply as a screen showed it. The count gives away a change even if it was then changed back.
+pub data ShownReply { check_id: Text, times_corrected: Int }
+
+export mutation correct(
+  edit db: State,
+  edit tx: Tx,
+  id: Text,
+  seen: Seen<ShownReply>,
+  answer: Reply,
+) {
+  var case = cases.open_case(db, tx, id)
+  if case.has_final_answers() {
+    fail calls.invalid("This case began before answers could be changed, so its answers are final.")
+  }
+
+  // This comes before the rest, since mending those wouldn't help her.
+  if case.times_corrected() >= most_corrections {
+    fail calls.invalid(
+      "A case takes up to {most_corrections} corrections. Tell a technician instead."
+    )
+  }
+
+  if case.progress is :fixed(_) {
+    fail calls.invalid("You've said that a fix worked. If the problem is back, say so first.")
+  }
+
+  at = case.steps.find_where(step => step.check_id == seen.value.check_id)
+    else fail calls.invalid("You haven't replied to that check.")
+  seen.check_unchanged(
+    ShownReply { ..seen.value, times_corrected: case.steps[at].earlier_replies.size },
+    "That reply has been corrected since you looked, so this wasn't saved. Have another look.",
+  )
+  if case.steps[at].reply == answer { fail calls.invalid("That's already your reply.") }
+
+  case.correct(at, answer)
+  case.hand_over_if_stuck(db.current_fixes(case))
+  db.cases.put(id, Private(tx.user_id, case))
+}
