@@ -4,6 +4,7 @@ import server/scenarios { TestClient, becomes_true }
 import ./account { joined }
 import ./case_view { CaseView }
 import ./cases { asked, case_with, shown }
+import ./corrections { correcting }
 import ./faults
 import ./lamp { Lamp, published_lamp }
 import ./main { play }
@@ -89,7 +90,7 @@ fn on_screen(guide: Lamp, id: Str) -> (CaseView, List<ShownMessage>) {
   (shown(guide.tom, id), guide.tom.send(Server.messages.list(id)))
 }
 
-type Move = reply | fail_fix | fix | fix_another | relapse | ask | write | write_back
+type Move = reply | correct | fail_fix | fix | fix_another | relapse | ask | write | write_back
 
 // A move may be refused, or change nothing.
 fn try_move(guide: Lamp, ann: TestClient, id: Str, move: Move) {
@@ -97,6 +98,10 @@ fn try_move(guide: Lamp, ann: TestClient, id: Str, move: Move) {
     :reply => {
       offer = shown(ann, id).offer else return
       ann.post_call(Server.cases.reply(id, Seen.of(offer.asked), :declined))
+    }
+    :correct => {
+      first = copy shown(ann, id).tried[0]
+      ann.post_call(correcting(ann, id, 0, if first.reply is :yes { :declined } else { :yes }))
     }
     :fail_fix => ann.post_call(Server.cases.report_fix(id, guide.fix("Dead bulb"), false))
     :fix => ann.post_call(Server.cases.report_fix(id, guide.fix("Dead bulb"), true))
@@ -119,7 +124,7 @@ test "after any two moves, a case is ended just if the second left its screen as
     for earlier in Move.all {
       ann = joined("ann-{earlier.name}")  // One customer couldn't start them all in a day.
       for later in Move.all {
-        id = case_with(ann, guide.id, [])
+        id = case_with(ann, guide.id, [:declined])
         try_move(guide, ann, id, earlier)
         (first, first_thread) = on_screen(guide, id)
         try_move(guide, ann, id, later)

@@ -7,6 +7,7 @@ import ./account { joined }
 import ./case_view { FixReport, Status, TriedFix }
 import ./cases { shown }
 import ./checks { Cell, ResultsChoice }
+import ./corrections { correcting }
 import ./desk { confirming, counts }
 import ./diagnosis { Reply }
 import ./faults
@@ -30,29 +31,45 @@ data PlainCheck {
 }
 
 data PlainFix { fault: Text, words: Text }
-data PlainStep { question: Text, minutes: Int, reply: Reply, ruled_out: List<Text> }
+
+// `check` is as it stood when she first replied. Her last reply is the one that stands.
+data PlainStep { check: PlainCheck, replies: List<Reply> }
 
 data PlainCase {
   id: Text,
-  suspects: List<PlainFault>,
+  starting_faults: List<PlainFault>,
   steps: List<PlainStep> = [],
-  met_check_ids: List<Text> = [],
+  corrections: Int = 0,
   failed_fixes: List<PlainFix> = [],
   working_fix: PlainFix? = none,
   needs_help: Bool = false,
   ended_as: Status? = none,
 }
 
-fn PlainCheck.ruled_out(self, case: PlainCase, reply: Reply) -> List<Text> {
-  if reply == :declined { return [] }
+fn PlainCheck.contradicts(self, reply: Reply, fault: Str) -> Bool {
   opposite: Outcome = if reply == :yes { :no } else { :yes }
-  case.suspects.map(it => it.name).filter(name => @outcomes.get(name) == opposite)
+  reply != :declined and @outcomes.get(fault) == opposite
+}
+
+fn PlainStep.reply(self) -> Reply { @replies.last() else panic("a step has a reply") }
+
+fn PlainCase.steps_against(self, fault: Str) -> List<PlainStep> {
+  if not @starting_faults.any(it => it.name == fault) { return [] }
+  @steps.filter(step => step.check.contradicts(step.reply(), fault))
+}
+
+fn PlainCase.suspects(self) -> List<PlainFault> {
+  @starting_faults.filter(fault => @steps_against(fault.name).is_empty())
+}
+
+fn PlainCheck.ruled_out(self, case: PlainCase, reply: Reply) -> List<Text> {
+  case.suspects().map(it => it.name).filter(name => @contradicts(reply, name))
 }
 
 // Imagines two customers for each unit of each suspect's weight, and adds up what they'd rule out
 // in an hour. Every check here divides an hour, so ties are exact.
 fn PlainCheck.hourly_score(self, case: PlainCase) -> Int {
-  case.suspects.sum(real => {
+  case.suspects().sum(real => {
     replies: [Reply; 2] = match @outcomes.get(real.name) {
       some(:yes) => [:yes, :yes]
       some(:no) => [:no, :no]
@@ -67,8 +84,7 @@ fn PlainCase.offer(self, checks: [PlainCheck]) -> PlainCheck? {
   if @ended_as is not none or @working_fix is not none { return none }
   useful = checks.filter(check => {
     not check.is_retired
-      and not @met_check_ids.has(check.id)
-      and not @steps.any(step => step.question == check.question)
+      and not @steps.any(step => step.check.id == check.id or step.check.question == check.question)
       and [Reply.yes, :no].all(reply => not check.ruled_out(self, reply).is_empty())
   })
 
@@ -101,7 +117,7 @@ fn PlainCase.report_on(self, fault: PlainFault) -> FixReport {
 
 // This is only judged when she acts, since rewriting a fix changes no case's status.
 fn PlainCase.judge_if_stuck(edit self, faults_now: [PlainFault]) {
-  left = faults_now.filter(fault => @suspects.any(it => it.name == fault.name))
+  left = faults_now.filter(fault => @suspects().any(it => it.name == fault.name))
   if @working_fix is none and left.all(it => @has_failed(it.name, it.fix)) { @needs_help = true }
 }
 
@@ -140,7 +156,15 @@ fn is_taken(client: TestClient, call: ExportCall<()>, is_valid: Bool) -> Bool {
   is_valid
 }
 
-type CaseAction = reply(Reply) | try_fix(has_worked: Bool) | relapse | ask | write | close | confirm
+type CaseAction =
+  | reply(Reply)
+  | correct(step: Int, to: Reply)
+  | try_fix(has_worked: Bool)
+  | relapse
+  | ask
+  | write
+  | close
+  | confirm
 
 fn World.act_on_case(edit self, at: Int, fault_at: Int, action: CaseAction) {
   edit case = @cases[at]
@@ -149,21 +173,21 @@ fn World.act_on_case(edit self, at: Int, fault_at: Int, action: CaseAction) {
     :reply(reply) => {
       check = case.offer(@checks) else return
       @ann.send(Server.cases.reply(id, Seen.of(cases.asked(@ann, id)), reply))
-      ruled_out = check.ruled_out(case, reply)
-      case.suspects.retain(it => not ruled_out.has(it.name))
-      case.met_check_ids.push(check.id)
-      case.steps.push(PlainStep {
-        question: check.question,
-        minutes: check.minutes,
-        reply,
-        ruled_out,
-      })
-
+      case.steps.push(PlainStep { check, replies: [reply] })
+      case.judge_if_stuck(@faults)
+    }
+    :correct(step, reply) => {
+      is_change = (case.steps.get(step) else return).reply() != reply
+      is_valid = is_open and case.working_fix is none and is_change and case.corrections < 20
+      if not is_taken(@ann, correcting(@ann, id, step, reply), is_valid) { return }
+      case.steps[step].replies.push(reply)
+      case.corrections += 1
+      if case.suspects().is_empty() { case.needs_help = true }
       case.judge_if_stuck(@faults)
     }
     :try_fix(has_worked) => {
       call = Server.cases.report_fix(id, @guide.fix(name), has_worked)
-      if not is_taken(@ann, call, is_open and case.suspects.any(it => it.name == name)) { return }
+      if not is_taken(@ann, call, is_open and case.suspects().any(it => it.name == name)) { return }
       fix = PlainFix { fault: name, words: @faults[fault_at].fix }
       was_working = case.report_on(@faults[fault_at]) is :worked
 
@@ -260,7 +284,7 @@ fn World.start_case(edit self) {
   if suspects.is_empty() {
     expect @ann.send(call) fails e and e.kind is :not_found
   } else {
-    @cases.push(PlainCase { id: @ann.send(call), suspects })
+    @cases.push(PlainCase { id: @ann.send(call), starting_faults: suspects })
   }
 }
 
@@ -276,14 +300,17 @@ fn World.compare_case(self, case: PlainCase) {
   expect view.failed_fixes.map(plain_fix) == case.failed_fixes
   expect view.working_fix.map(plain_fix) == case.working_fix
   expect view.offer.map(it => Text(it.asked.details.question)) == case.offer(@checks)?.question
-  expect case.steps == view.tried.map(it => PlainStep {
-    question: it.asked.question,
-    minutes: it.asked.minutes,
-    reply: it.reply,
-    ruled_out: it.ruled_out,
-  })
+  expect view.tried.size == case.steps.size
+  for at, step in case.steps {
+    tried = view.tried[at]
+    expect tried.asked.question == step.check.question and tried.asked.minutes == step.check.minutes
+    expect tried.earlier_replies + [tried.reply] == step.replies
+    expect tried.ruled_out == case.starting_faults
+      .map(it => it.name)
+      .filter(name => case.steps_against(name).first()?.check.id == step.check.id)
+  }
 
-  ranked = case.suspects.sorted_by(it => -it.count)
+  ranked = case.suspects().sorted_by(it => -it.count)
   expect view.suspects.map(it => it.name) == ranked.map(it => it.name)
   for suspect in view.suspects {
     fault = @faults.first_where(it => it.name == suspect.name) else never
@@ -291,11 +318,17 @@ fn World.compare_case(self, case: PlainCase) {
   }
 
   for choice in @guide.tom.send(Server.desk.briefing(case.id)).choices {
-    expect choice.is_suspect == case.suspects.any(it => it.name == choice.name)
-    expect choice.ruled_out_by
-      == case.steps.first_where(it => it.ruled_out.has(choice.name))?.question
+    expect choice.is_suspect == case.suspects().any(it => it.name == choice.name)
+    expect choice.ruled_out_by == case.steps_against(choice.name).first()?.check.question
   }
 }
+
+const on_guide: List<GuideEdit> = [
+  :add_fault, :retire_or_restore, :set_result(:yes), :set_result(:no), :set_result(:either),
+  :retime(2), :retime(3), :reword(:keep), :reword(:swap), :reword(:clear),
+  :retire_or_restore_check, :retire_or_restore_check, :add_again,
+  :rewrite_fix("Tap it."), :rewrite_fix("TAP IT."), :rewrite_fix("Shake it."), :rewrite_fix(""),
+]
 
 test "the server agrees with a plain model, while the guide changes under its cases" (seed: u64)
     with scenarios {
@@ -304,12 +337,7 @@ test "the server agrees with a plain model, while the guide changes under its ca
     :reply(:yes), :reply(:no), :reply(:declined), :reply(:yes), :reply(:no), :reply(:declined),
     :try_fix(true), :try_fix(true), :try_fix(false), :try_fix(false), :try_fix(false),
     :relapse, :relapse, :ask, :write, :close, :confirm, :confirm,
-  ]
-  on_guide: List<GuideEdit> = [
-    :add_fault, :retire_or_restore, :set_result(:yes), :set_result(:no), :set_result(:either),
-    :retime(2), :retime(3), :reword(:keep), :reword(:swap), :reword(:clear),
-    :retire_or_restore_check, :retire_or_restore_check, :add_again,
-    :rewrite_fix("Tap it."), :rewrite_fix("TAP IT."), :rewrite_fix("Shake it."), :rewrite_fix(""),
+    :correct(0, :yes), :correct(0, :no), :correct(0, :declined), :correct(1, :yes),
   ]
   play(() => {
     var world = new_world(), dice = random.new(seed)
@@ -371,6 +399,31 @@ test "the server agrees with the model, while two suspects' fixes are tried and 
 
         world.compare_case(world.cases[at])
       }
+    }
+  })
+}
+
+// Nor do they often correct one of several answers, run out of suspects, or reach the limit.
+test "the server agrees with the model, while replies are corrected and the guide changes" (
+  seed: u64,
+) with scenarios {
+  set_time_limit(5m)
+  play(() => {
+    var world = new_world(), dice = random.new(seed)
+    world.start_case()
+    world.act_on_case(0, dice.below(4), :confirm)  // so that the next case's weights differ
+    world.start_case()
+    for _ in 0..70 {
+      (fault_at, reply) = (dice.below(world.faults.size), Reply.all[dice.below(3)])
+      step = dice.below(max(world.cases[1].steps.size, 1))
+      match dice.below(10) {
+        0 => world.edit_guide(dice.below(4), fault_at, on_guide[dice.below(on_guide.size)])
+        1 => world.act_on_case(1, fault_at, :try_fix(false))
+        2..=4 => world.act_on_case(1, fault_at, :reply(reply))
+        else => world.act_on_case(1, fault_at, :correct(step, reply))
+      }
+
+      world.compare_case(world.cases[1])
     }
   })
 }

@@ -6,9 +6,10 @@ import server/scenarios { Reply, TestClient }
 import ./account { joined }
 import ./cases { asked, case_with, shown }
 import ./checks
+import ./corrections { change, correcting }
 import ./desk { confirming, counts }
 import ./knowledge { CheckDetails }
-import ./lamp { published_lamp }
+import ./lamp { published_lamp, three_check_lamp }
 import ./main { play }
 import ./messages
 import ./people { invited }
@@ -82,6 +83,64 @@ test "a confirmation races a message, and only one of them is saved" with scenar
     } else {
       expect written.status() == 200 and confirmed.contains("More has happened")
       expect status is :needs_help and thread.size == 1 and counts(guide) == [0, 0, 0, 0]
+    }
+  })
+}
+
+test "two corrections of one reply race, and just one is taken" with scenarios {
+  play(() => {
+    (guide, ann) = (three_check_lamp(), joined("ann"))
+    id = case_with(ann, guide.id, [:yes])
+    change(ann, id, 0, :no)
+    change(ann, id, 0, :yes)
+    (turned, withdrawn) =
+      race((ann, correcting(ann, id, 0, :no)), (ann, correcting(ann, id, 0, :declined)))
+    case = shown(ann, id)
+    expect case.tried[0].earlier_replies == [:yes, :no, :yes]
+    if turned.status() == 200 {
+      expect withdrawn.contains("That reply has been corrected")
+      expect case.tried[0].reply is :no and case.suspects.size == 1
+    } else {
+      expect withdrawn.status() == 200 and turned.contains("That reply has been corrected")
+      expect case.tried[0].reply is :declined and case.suspects.size == 4
+    }
+  })
+}
+
+test "a confirmation races a correction, and the count goes up only if it wins" with scenarios {
+  play(() => {
+    (guide, ann) = (three_check_lamp(), joined("ann"))
+    id = case_with(ann, guide.id, [:no])
+    change(ann, id, 0, :yes)
+    (confirmed, corrected) =
+      race((guide.tom, confirming(guide, id, "Dead bulb")), (ann, correcting(ann, id, 0, :no)))
+    case = shown(ann, id)
+    if confirmed.status() == 200 {
+      expect corrected.contains("tom has already confirmed this case as")
+      expect case.status is :confirmed and case.tried[0].reply is :yes
+      expect counts(guide) == [0, 1, 0, 0]
+    } else {
+      expect corrected.status() == 200 and confirmed.contains("More has happened")
+      expect case.status is :checking and case.tried[0].reply is :no
+      expect counts(guide) == [0, 0, 0, 0]
+    }
+  })
+}
+
+// The rattle is no longer on offer once the correction is saved.
+test "a correction races a reply, and no reply that was taken is lost" with scenarios {
+  play(() => {
+    (guide, ann) = (three_check_lamp(), joined("ann"))
+    id = case_with(ann, guide.id, [:yes])
+    replying = Server.cases.reply(id, Seen.of(asked(ann, id)), :yes)
+    (corrected, replied) = race((ann, correcting(ann, id, 0, :no)), (ann, replying))
+    case = shown(ann, id)
+    expect corrected.status() == 200
+    if replied.status() == 200 {
+      expect case.tried.map(it => it.reply) == [:no, :yes] and case.suspects.is_empty()
+    } else {
+      expect replied.contains("no longer the next check")
+      expect case.tried.map(it => it.reply) == [:no] and case.suspects.size == 1
     }
   })
 }
