@@ -9,7 +9,7 @@ import ./knowledge { Check, CheckDetails, Outcome }
 pub data Step {
   check_id: Text,
   asked: CheckDetails,
-  reply: Reply,  // the one that stands
+  reply: Reply,           // the one that stands
   ruled_out: List<Text>,  // the ids of the faults that it contradicts, and no earlier step does
 
   // One for each of the case's starting suspects, in order. A Map by id would double a case's size.
@@ -70,7 +70,8 @@ pub data Case {
   ending: Ending? = none,
   needed_help_before_fix: Bool = false,  // or she has written since it
 
-  // An earlier release didn't save these, or its steps' outcomes, so its answers can't be corrected.
+  // An earlier release didn't save these, or its steps' outcomes, so its answers can't be
+  // corrected.
   starting_suspects: List<Suspect>? = none,
 }
 

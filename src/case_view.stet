@@ -27,7 +27,13 @@ pub data RankedSuspect {
 }
 
 // `ruled_out` has the faults' names.
-pub data TriedCheck { key check_id: Text, asked: CheckDetails, reply: Reply, earlier_replies: List<Reply>, ruled_out: List<Text> }
+pub data TriedCheck {
+  key check_id: Text,
+  asked: CheckDetails,
+  reply: Reply,
+  earlier_replies: List<Reply>,
+  ruled_out: List<Text>,
+}
 
 // `name` is its fault's.
 pub data TriedFix { name: Text, fix: FixWording }

@@ -21,8 +21,9 @@ pub fn has_right_suspects(case: Case) -> Bool {
 pub fn has_right_lists(case: Case) -> Bool {
   starting = case.starting_suspects else return true
   List.filled_by(case.steps.size, i => i).all(i => {
-    case.steps[i].ruled_out == unrefuted(starting.size, case.steps[..i])
-      .filter(at => refutes(case.steps[i], at))
-      .map(at => starting[at].fault_id)
+    case.steps[i].ruled_out
+      == unrefuted(starting.size, case.steps[..i])
+        .filter(at => refutes(case.steps[i], at))
+        .map(at => starting[at].fault_id)
   })
 }

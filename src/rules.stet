@@ -105,7 +105,11 @@ pub fn keeps_history(before: State, after: State) -> Bool {
 fn keeps_step(was: Step, now: Step) -> Bool {
   (now.check_id, now.asked, now.outcomes) == (was.check_id, was.asked, was.outcomes)
     and now.earlier_replies
-      == if now.reply == was.reply { was.earlier_replies } else { was.earlier_replies + [was.reply] }
+      == if now.reply == was.reply {
+        was.earlier_replies
+      } else {
+        was.earlier_replies + [was.reply]
+      }
 }
 
 // A fix that was said to work stays in the case, either as that or as one that failed after all.

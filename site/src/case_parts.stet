@@ -41,13 +41,14 @@ view SuspectRow(suspect: RankedSuspect, children: view()) {
   </li>
 }
 
-table reply_label(reply: Reply) -> Str {
+pub table reply_label(reply: Reply) -> Str {
   :yes      => "Yes"
   :no       => "No"
   :declined => "Declined"
 }
 
-pub view TriedList(case: CaseView) {
+// `buttons` is drawn with each check.
+pub view TriedList(case: CaseView, buttons: view(TriedCheck)) {
   live done = case.tried.filter(check => check.reply != :declined)
   live minutes = @done.sum(check => Int(check.asked.minutes))
 
@@ -62,7 +63,7 @@ pub view TriedList(case: CaseView) {
       <p class="muted">"Nothing yet."</p>
     } else {
       <ol class="list">
-        for check in case.tried { <TriedRow check={check}/> }
+        for check in case.tried { <TriedRow check={check}>buttons(check)</TriedRow> }
         for i, tried in case.failed_fixes key i { <TriedFixRow tried={tried} has_worked={false}/> }
         if case.working_fix is some(tried) { <TriedFixRow tried={tried} has_worked={true}/> }
       </ol>
@@ -70,12 +71,18 @@ pub view TriedList(case: CaseView) {
   </section>
 }
 
-view TriedRow(check: TriedCheck) {
+view TriedRow(check: TriedCheck, children: view()) {
   <li>
     <div>
       <span>{check.asked.question}</span>
       if not check.ruled_out.is_empty() { <small>"Ruled out: {check.ruled_out.join(", ")}"</small> }
+      if not check.earlier_replies.is_empty() {
+        <small>
+          "Earlier: {check.earlier_replies.map(it => Text(reply_label(it))).join(", ")}"
+        </small>
+      }
     </div>
+    children()
     <span class="badge answer-{check.reply.name}">{reply_label(check.reply)}</span>
   </li>
 }

@@ -13,6 +13,7 @@ import ./case_parts { SuspectList, TriedList }
 import ./case_status { ConclusionCard, StatusBadge }
 import ./check_card { CheckCard }
 import ./conversation { Conversation }
+import ./correction { CorrectButton }
 import ./fix_cards { Fix, FixCard, FixedCard, NothingLeftCard, WaitingCard }
 import ./layout { BackLink, Shell }
 
@@ -42,7 +43,11 @@ view CaseScreen(id: Text) at "/cases/{id}" in Shell {
       }
     </SuspectList>
     <div class="stack case-past">
-      <TriedList case={@case}/>
+      <TriedList case={@case}>
+        view buttons(check) {
+          if @case.conclusion is none { <CorrectButton case_id={id} check={check}/> }
+        }
+      </TriedList>
       <Conversation
         case_id={id}
         thread={@thread}

@@ -2,14 +2,21 @@
 import icons { Icon }
 import ../../src/case_view { CaseView, Offer }
 import ../../src/diagnosis { Reply }
+import ./case_parts { reply_label }
 
-table choice_label(reply: Reply) -> Str {
-  :yes      => "Yes"
-  :no       => "No"
-  :declined => "I'd rather not"
+// `declining` is the label of the choice that gives no answer.
+pub view ReplyChoices(edit chosen: Reply?, declining: Str, ...div) {
+  <div class="choices" role="radiogroup" ...>
+    for reply in Reply.all {
+      <label>
+        <input type="radio" name="reply" checked={@chosen == reply} on.change={@chosen = reply}/>
+        if reply is :declined { {declining} } else { {reply_label(reply)} }
+      </label>
+    }
+  </div>
 }
 
-// A reply is final, so it takes a choice and then a press, which leaves room to mend a slip.
+// A reply stays on record, so it takes a choice and then a press, which leaves room to mend a slip.
 pub view CheckCard(case: CaseView, offer: Offer, on.reply: Reply) {
   live check = offer.asked.details
   var chosen: Reply? = none
@@ -27,14 +34,7 @@ pub view CheckCard(case: CaseView, offer: Offer, on.reply: Reply) {
     </div>
     <h2 id="question" tabindex="-1" autofocus>{@check.question}</h2>
     if not @check.instructions.is_blank() { <p class="written">{@check.instructions}</p> }
-    <div class="choices" role="radiogroup" aria-labelledby="question">
-      for reply in Reply.all {
-        <label>
-          <input type="radio" name="reply" checked={@chosen == reply} on.change={@chosen = reply}/>
-          {choice_label(reply)}
-        </label>
-      }
-    </div>
+    <ReplyChoices chosen={edit @chosen} declining="I'd rather not" aria-labelledby="question"/>
     <div class="row">
       <small class="muted">
         "Of {case.suspects.size} suspects, a yes rules out {offer.ruled_out_by_yes} and a no rules out {offer.ruled_out_by_no}."

@@ -1,0 +1,165 @@
+// A customer corrects her replies through the page.
+import test_tabs { BrowserTab, css }
+import server/scenarios { wait }
+import ./account { joined }
+import ./case_view { answer }
+import ./cases { case_with, shown }
+import ./corrections { change }
+import ./desk { counts }
+import ./knowledge { CheckDetails }
+import ./lamp { three_check_lamp }
+import ./main { play }
+
+const plug = "Is it plugged in?"
+const rattle = "Does the bulb rattle?"
+
+fn open_reply(tab: BrowserTab, question: Str) { tab.click("Change your reply to “{question}”") }
+
+fn save_reply(tab: BrowserTab, choice: Str) {
+  tab.click(css("dialog label", text: choice))
+  tab.click("Change my reply")
+}
+
+fn correct(tab: BrowserTab, question: Str, choice: Str) {
+  open_reply(tab, question)
+  save_reply(tab, choice)
+}
+
+fn suspects(tab: BrowserTab) -> List<Text> { tab.texts(css(".suspect strong, .suspect .number")) }
+
+fn tried(tab: BrowserTab) -> List<Text> { tab.texts(css(".tried li span, .tried li small")) }
+
+test "both screens show a corrected reply with its earlier ones, and she carries on"
+    with scenarios, test_tabs {
+  play(() => {
+    (guide, ann) = (three_check_lamp(), joined("ann"))
+    id = case_with(ann, guide.id, [])
+    home = ann.open_tab("/cases/{id}")
+    answer(home, "No")
+    home.click("That didn't help")
+    correct(home, plug, "Yes")
+    expect home.count(css("dialog")) == 0 and home.texts(css("#question")) == [rattle]
+
+    office = guide.tom.open_tab("/desk/{id}")
+    for tab in [home, office] {
+      expect suspects(tab) == ["Dead bulb", "33%", "Blown fuse", "33%", "Broken switch", "33%"]
+      expect tab.is_visible("3 of 4 suspects left") and tab.is_visible("Needs a technician")
+      expect tried(tab) == [
+        plug, "Ruled out: Unplugged", "Earlier: No", "Yes",
+        "The fix for Unplugged", "The fix for Unplugged.", "Didn't help",
+      ]
+    }
+
+    expect office.count(css(".tried button")) == 0
+    answer(home, "I'd rather not")
+    correct(home, plug, "Withdraw my answer")
+    correct(home, rattle, "Yes")
+    expect tried(home)[..7] == [
+      plug,
+      "Earlier: No, Yes",
+      "Declined",
+      rattle,
+      "Ruled out: Unplugged, Blown fuse, Broken switch",
+      "Earlier: Declined",
+      "Yes",
+    ]
+    expect home.is_visible("About 3 minutes of checks")
+    home.click("That fixed it")
+    expect shown(ann, id).working_fix?.name == "Dead bulb"
+  })
+}
+
+test "withdrawn answers aren't asked again, and the desk's warning names the answer that stands"
+    with scenarios, test_tabs {
+  play(() => {
+    (guide, ann) = (three_check_lamp(), joined("ann"))
+    id = case_with(ann, guide.id, [:yes, :no, :no])
+    home = ann.open_tab("/cases/{id}")
+    correct(home, plug, "Withdraw my answer")
+    office = guide.tom.open_tab("/desk/{id}")
+    office.type("Real fault", "Unplugged")
+    expect office.has_text(css(".alert"), "“Does the switch click?” ruled this out")
+
+    correct(home, "Does the switch click?", "Withdraw my answer")
+    expect home.texts(css(".spotlight h2")) == ["Unplugged"] and home.is_visible("In progress")
+    wait(15s)
+    expect office.count(css(".alert")) == 0
+      and office.value("Real fault") == guide.fault_ids["Unplugged"]
+  })
+}
+
+test "she corrects a retired check in the words that she was asked" with scenarios, test_tabs {
+  play(() => {
+    (guide, ann) = (three_check_lamp(), joined("ann"))
+    check = guide.listed_check(guide.check_ids[plug])
+    guide.edit_check(check.id, CheckDetails { ..check.details, instructions: "Look." })
+    home = ann.open_tab("/cases/{case_with(ann, guide.id, [:no])}")
+    reworded = CheckDetails { ..check.details, question: "Is it unplugged?" }
+    guide.edit_check(check.id, reworded, :swap)
+    guide.set_check_retired(check.id, true)
+    wait(15s)
+
+    open_reply(home, plug)
+    expect home.texts(css("dialog h2, dialog p")) == [plug, "Look."]
+    save_reply(home, "Yes")
+    expect home.texts(css("#question")) == [rattle]
+  })
+}
+
+test "a screen that has missed a correction and its undoing is stopped once"
+    with scenarios, test_tabs {
+  play(() => {
+    (guide, ann) = (three_check_lamp(), joined("ann"))
+    id = case_with(ann, guide.id, [:yes])
+    (second, office) = (ann.open_tab("/cases/{id}"), guide.tom.open_tab("/desk/{id}"))
+    open_reply(second, plug)
+    office.type("Real fault", "Dead bulb")
+    office.click("Confirm fault")
+    change(ann, id, 0, :no)
+    change(ann, id, 0, :yes)
+    wait(each(0s, 1m))  // The screens may have heard by now.
+
+    office.click("Yes, confirm it")
+    save_reply(second, "Withdraw my answer")
+    expect counts(guide) == [0, 0, 0, 0] and shown(ann, id).tried[0].earlier_replies == [:yes, :no]
+    expect second.count(css("dialog [role=alert]")) == 1
+
+    wait(15s)
+    second.click("Change my reply")
+    expect shown(ann, id).tried[0].reply is :declined
+  })
+}
+
+test "a correction is saved once, whatever the network does" with scenarios, test_tabs {
+  play(() => {
+    (guide, ann) = (three_check_lamp(), joined("ann"))
+    home = ann.open_tab("/cases/{case_with(ann, guide.id, [:no])}")
+    home.set_network(each(:lost_request(1), :lost_reply(1), :repeat(5s)))
+    correct(home, plug, "Yes")
+    wait(45s)
+    expect tried(home) == [plug, "Ruled out: Unplugged", "Earlier: No", "Yes"]
+    expect home.count(css("dialog")) == 0
+  })
+}
+
+test "she's told why a correction is refused, and an ended case offers none"
+    with scenarios, test_tabs {
+  play(() => {
+    (guide, ann) = (three_check_lamp(), joined("ann"))
+    home = ann.open_tab("/cases/{case_with(ann, guide.id, [:no])}")
+    correct(home, plug, "No")
+    expect home.has_text(css("dialog"), "That's already your reply.")
+    home.click("Cancel")
+
+    home.click("That fixed it")
+    correct(home, plug, "Yes")
+    expect home.has_text(css("dialog"), "You've said that a fix worked.")
+    home.click("Cancel")
+
+    home.click("The problem is back")
+    correct(home, plug, "Yes")
+    home.click("Close case")
+    home.click("Close it")
+    expect home.is_visible("Earlier: No") and home.count(css(".tried button")) == 0
+  })
+}
