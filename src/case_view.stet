@@ -149,6 +149,8 @@ pub fn finding(db: State, case: Case) -> Text {
   if case.confirmed_fault() is some(id) { return fault_name(db, case, id) }
   if case.progress is :fixed(fix) { return "Probably: {fault_name(db, case, fix.fault_id)}" }
 
+  if case.suspects.is_empty() { return "No fault fits the answers" }
+
   [only] = case.suspects else return "{case.suspects.size} suspects left"
   name = fault_name(db, case, only.fault_id)
   has_failed = case.has_failed(db.current_fix(case.guide_id, only.fault_id))

@@ -88,6 +88,39 @@ test "withdrawn answers aren't asked again, and the desk's warning names the ans
   })
 }
 
+test "both screens and both lists say when no fault fits, and either side can go on"
+    with scenarios, test_tabs {
+  play(() => {
+    (guide, ann) = (three_check_lamp(), joined("ann"))
+    id = case_with(ann, guide.id, [:yes, :yes])
+    home = ann.open_tab("/cases/{id}")
+    correct(home, plug, "No")
+    expect home.texts(css(".spotlight h2")) == ["No fault fits your answers"]
+    expect home.count(css(".spotlight button, .suspects button")) == 0
+    office = guide.tom.open_tab("/desk/{id}")
+    for tab in [home, office] {
+      expect tab.texts(css(".suspects hgroup > *"))
+        == ["0 of 4 suspects left", "No fault fits the answers."]
+      expect tab.is_visible("Needs a technician")
+    }
+
+    for list in [ann.open_tab("/"), guide.tom.open_tab("/desk")] {
+      expect list.is_visible("No fault fits the answers")
+    }
+
+    if each(true, false) {
+      correct(home, rattle, "No")
+      expect suspects(home) == ["Unplugged", "100%"] and home.is_visible("The fix for Unplugged.")
+      expect home.is_visible("Needs a technician")
+    } else {
+      office.type("Real fault", "Dead bulb")
+      office.click("Confirm fault")
+      office.click("Yes, confirm it")
+      expect counts(guide) == [0, 1, 0, 0]
+    }
+  })
+}
+
 test "she corrects a retired check in the words that she was asked" with scenarios, test_tabs {
   play(() => {
     (guide, ann) = (three_check_lamp(), joined("ann"))

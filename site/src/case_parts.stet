@@ -11,7 +11,11 @@ pub view SuspectList(case: CaseView, buttons: view(RankedSuspect)) {
       <h2>
         "{case.suspects.size} of {(case.suspects.size + @ruled_out.size).with_noun("suspect", "suspects")} left"
       </h2>
-      <p>"Likeliest first, going by the cases that technicians have confirmed."</p>
+      if case.suspects.is_empty() {
+        <p>"No fault fits the answers."</p>
+      } else {
+        <p>"Likeliest first, going by the cases that technicians have confirmed."</p>
+      }
     </hgroup>
     <ol>
       for suspect in case.suspects {

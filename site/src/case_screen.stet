@@ -14,7 +14,7 @@ import ./case_status { ConclusionCard, StatusBadge }
 import ./check_card { CheckCard }
 import ./conversation { Conversation }
 import ./correction { CorrectButton }
-import ./fix_cards { Fix, FixCard, FixedCard, NothingLeftCard, WaitingCard }
+import ./fix_cards { Fix, FixCard, FixedCard, NoFaultFitsCard, NothingLeftCard, WaitingCard }
 import ./layout { BackLink, Shell }
 
 view CaseScreen(id: Text) at "/cases/{id}" in Shell {
@@ -82,6 +82,8 @@ view NextStep(case: CaseView) {
   } else if case.suspects.first_where(it => it.report is :untried) is some(suspect) {
     // This has no key, so that it notices if one fix takes another's place while she's away.
     <FixCard case={case} suspect={suspect}/>
+  } else if case.suspects.is_empty() {
+    <NoFaultFitsCard/>
   } else if case.status is :checking {
     <NothingLeftCard/>
   } else {

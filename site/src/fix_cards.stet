@@ -50,6 +50,14 @@ pub view NothingLeftCard() {
   </div>
 }
 
+pub view NoFaultFitsCard() {
+  <div class="card spotlight">
+    <p class="eyebrow">"Over to us"</p>
+    <h2>"No fault fits your answers"</h2>
+    <p class="written">"A technician will take it from here. You can still change a reply."</p>
+  </div>
+}
+
 pub view WaitingCard() {
   <div class="card spotlight">
     <p class="eyebrow">"Over to us"</p>
