@@ -7,14 +7,23 @@ import ./account
 import ./case_file { Case, Ending }
 import ./case_view { Standing }
 import ./cases
+import ./diagnosis { Reply }
 import ./roles { Role }
 import ./state { State }
 
 // A fault that could be confirmed. `ruled_out_by` is a question.
 pub data Choice { key fault_id: Text, name: Text, is_suspect: Bool, ruled_out_by: Text? }
 
+// A starting fault that just one standing answer contradicts.
+pub data NearMiss { key fault_id: Text, name: Text, question: Text, answer: Reply }
+
 // What a technician is shown of a case, beyond what its customer is.
-pub data Briefing { customer: Text, guide_id: Text, choices: List<Choice> }
+pub data Briefing {
+  customer: Text,
+  guide_id: Text,
+  choices: List<Choice>,
+  near_misses: List<NearMiss>,
+}
 
 export query briefing(staff: Staff, db: State, id: Text) -> Briefing {
   (owner, case) = access.owner_and_case(db, staff, id)
@@ -25,7 +34,27 @@ export query briefing(staff: Staff, db: State, id: Text) -> Briefing {
     ruled_out_by: case.steps.first_where(step => step.ruled_out.has(fault.id))?.asked.question,
   })
 
-  Briefing { customer: account.name_of(db, owner), guide_id: case.guide_id, choices }
+  Briefing {
+    customer: account.name_of(db, owner),
+    guide_id: case.guide_id,
+    choices,
+    near_misses: if case.ending is none { near_misses(db, case) } else { [] },
+  }
+}
+
+// The commonest come first, and those that tie keep their starting order.
+fn near_misses(db: State, case: Case) -> List<NearMiss> {
+  starting = case.starting_suspects else return []
+  List
+    .filled_by(starting.size, at => at)
+    .filter(at => case.steps.count(step => step.contradicts(at)) == 1)
+    .sorted_by(at => -starting[at].weight)
+    .map(at => {
+      step = case.steps.first_where(it => it.contradicts(at)) else panic("one step does")
+      fault_id = starting[at].fault_id
+      name = db.fault_details(case.guide_id, fault_id).name
+      NearMiss { fault_id, name, question: step.asked.question, answer: step.reply }
+    })
 }
 
 // The real fault may be any in the guide, even one that an answer ruled out or that was added

@@ -62,6 +62,15 @@ fn PlainCase.suspects(self) -> List<PlainFault> {
   @starting_faults.filter(fault => @steps_against(fault.name).is_empty())
 }
 
+// Each has a fault's name, a question and its answer.
+fn PlainCase.near_misses(self) -> List<(Text, Text, Reply)> {
+  if @ended_as is not none { return [] }
+  @starting_faults.sorted_by(it => -it.count).filter_map(fault => {
+    [only] = @steps_against(fault.name) else return none
+    (fault.name, only.check.question, only.reply())
+  })
+}
+
 fn PlainCheck.ruled_out(self, case: PlainCase, reply: Reply) -> List<Text> {
   case.suspects().map(it => it.name).filter(name => @contradicts(reply, name))
 }
@@ -317,7 +326,9 @@ fn World.compare_case(self, case: PlainCase) {
     expect suspect.report == case.report_on(fault)
   }
 
-  for choice in @guide.tom.send(Server.desk.briefing(case.id)).choices {
+  briefing = @guide.tom.send(Server.desk.briefing(case.id))
+  expect briefing.near_misses.map(it => (it.name, it.question, it.answer)) == case.near_misses()
+  for choice in briefing.choices {
     expect choice.is_suspect == case.suspects().any(it => it.name == choice.name)
     expect choice.ruled_out_by == case.steps_against(choice.name).first()?.check.question
   }

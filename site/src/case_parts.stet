@@ -51,6 +51,10 @@ pub table reply_label(reply: Reply) -> Str {
   :declined => "Declined"
 }
 
+pub view ReplyBadge(reply: Reply) {
+  <span class="badge answer-{reply.name}">{reply_label(reply)}</span>
+}
+
 // `buttons` is drawn with each check.
 pub view TriedList(case: CaseView, buttons: view(TriedCheck)) {
   live done = case.tried.filter(check => check.reply != :declined)
@@ -87,7 +91,7 @@ view TriedRow(check: TriedCheck, children: view()) {
       }
     </div>
     children()
-    <span class="badge answer-{check.reply.name}">{reply_label(check.reply)}</span>
+    <ReplyBadge reply={check.reply}/>
   </li>
 }
 

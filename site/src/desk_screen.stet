@@ -3,9 +3,9 @@ import calls
 import widgets/dialog
 import widgets/relative_time { RelativeTime }
 import ../../src/case_view { CaseView }
-import ../../src/desk { Choice }
+import ../../src/desk { Choice, NearMiss }
 import ../../src/messages
-import ./case_parts { SuspectList, TriedList }
+import ./case_parts { ReplyBadge, SuspectList, TriedList }
 import ./case_status { ConclusionCard, StatusBadge }
 import ./conversation { Conversation }
 import ./layout { BackLink, Shell }
@@ -32,6 +32,7 @@ view DeskScreen(id: Text) at "/desk/{id}" in Shell {
     }
     <SuspectList case={@case}/>
     <div class="stack case-past">
+      <NearMissList misses={@briefing.near_misses}/>
       <TriedList case={@case}/>
       <Conversation case_id={id} thread={@thread} side={:desk} is_open={@case.conclusion is none}/>
     </div>
@@ -88,4 +89,22 @@ view ChoiceGroup(label: Str, choices: List<Choice>) {
   <optgroup label={label}>
     for choice in choices { <option value={choice.fault_id}>{choice.name}</option> }
   </optgroup>
+}
+
+view NearMissList(misses: [NearMiss]) {
+  if misses.is_empty() { return }
+  <section class="stack near-misses">
+    <hgroup>
+      <h2>"Near misses"</h2>
+      <p>"Just one answer rules out each of these, so it may be worth asking about."</p>
+    </hgroup>
+    <ol class="list">
+      for miss in misses {
+        <li>
+          <div><span>{miss.name}</span><small>{miss.question}</small></div>
+          <ReplyBadge reply={miss.answer}/>
+        </li>
+      }
+    </ol>
+  </section>
 }
