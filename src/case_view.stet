@@ -76,6 +76,7 @@ pub data CaseView {
   offer: Offer?,
   suspects: List<RankedSuspect>,
   tried: List<TriedCheck>,
+  has_final_answers: Bool,
   failed_fixes: List<TriedFix>,
   working_fix: TriedFix?,
 }
@@ -124,6 +125,7 @@ export query one(user: User, db: State, id: Text) -> CaseView {
     offer: db.next_check(case).map(check => offer(case, check)),
     suspects: ranked_suspects(db, case),
     tried: case.steps.map(step => tried_check(db, case, step)),
+    has_final_answers: case.has_final_answers(),
     failed_fixes: case.failed_fixes.map(fix => tried_fix(db, case, fix)),
     working_fix: case.working_fix().map(fix => tried_fix(db, case, fix)),
   }

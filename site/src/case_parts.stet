@@ -67,6 +67,11 @@ pub view TriedList(case: CaseView, buttons: view(TriedCheck)) {
         <span class="muted end">"About {@minutes.with_noun("minute", "minutes")} of checks"</span>
       }
     </div>
+    if case.has_final_answers and case.conclusion is none {
+      <p class="muted">
+        "This case began before answers could be changed, so its answers are final."
+      </p>
+    }
     if case.tried.is_empty() and case.failed_fixes.is_empty() and case.working_fix is none {
       <p class="muted">"Nothing yet."</p>
     } else {

@@ -45,7 +45,9 @@ view CaseScreen(id: Text) at "/cases/{id}" in Shell {
     <div class="stack case-past">
       <TriedList case={@case}>
         view buttons(check) {
-          if @case.conclusion is none { <CorrectButton case_id={id} check={check}/> }
+          if @case.conclusion is none and not @case.has_final_answers {
+            <CorrectButton case_id={id} check={check}/>
+          }
         }
       </TriedList>
       <Conversation

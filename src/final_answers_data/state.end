@@ -1,0 +1,2 @@
+
+2284397677 23857 40 2 5238
