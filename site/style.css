@@ -66,7 +66,8 @@ hgroup { overflow-wrap: anywhere }
 .solved { border-top-color: var(--success-mark) }
 .solved .eyebrow { color: var(--success) }
 .written { white-space: pre-line; font-size: 1rem }
-.tried-fix small { white-space: pre-line }
+:is(.tried, .near-misses) li > div > * { white-space: normal }
+.tried .tried-fix small { white-space: pre-line }
 .choices { display: flex; flex-wrap: wrap; gap: .625rem }
 .choices input { margin: 0 }
 .choices label { display: flex; flex: 1 1 9rem; align-items: center; gap: .625rem; width: auto; padding: .875rem 1rem; border: 1px solid var(--input); border-radius: var(--radius); font-size: 1rem; font-weight: 550; cursor: pointer }
