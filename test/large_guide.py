@@ -1,6 +1,6 @@
 #!/usr/bin/env python3
 """Runs 600 cases through a guide of 60 faults and 30 checks, on the built server."""
-import http.cookiejar, json, os, random, subprocess, time, urllib.request, uuid
+import http.cookiejar, json, os, random, subprocess, time, urllib.error, urllib.request, uuid
 
 URL = os.environ["URL"]
 FAULTS, CHECKS, CASES = 60, 30, 600
@@ -71,6 +71,34 @@ def try_every_fix_in_three_wordings(guide_id):
     call("cases/close", id=id)
 
 
+def correct_to_the_limit(guide_id, answers):
+    """Declines every check, and then answers ten wrongly and mends them, one at a time."""
+    id, (real, truth) = call("cases/start", guide_id=guide_id), list(answers.items())[-1]
+    while (case := call("case_view/one", id=id)).get("offer"):
+        call("cases/reply", id=id, seen=case["offer"]["asked"], answer="declined")
+    assert len(case["tried"]) == CHECKS
+
+    standing, last_ten = {}, [tried["check_id"] for tried in case["tried"][-10:]]
+    for times in [0, 1]:
+        for check_id in last_ten:
+            standing[check_id] = truth[check_id] if times else {"yes": "no", "no": "yes"}[truth[check_id]]
+            seen = {"check_id": check_id, "times_corrected": times}
+            call("corrections/correct", id=id, seen=seen, answer=standing[check_id])
+            against = {fault: sum(gives[c] != standing[c] for c in standing) for fault, gives in answers.items()}
+            suspects = [it["fault_id"] for it in call("case_view/one", id=id)["suspects"]]
+            near_misses = [it["fault_id"] for it in call("desk/briefing", id=id)["near_misses"]]
+            assert suspects == [fault for fault, count in against.items() if count == 0]
+            assert near_misses == [fault for fault, count in against.items() if count == 1]
+    assert real in suspects
+
+    try:
+        call("corrections/correct", id=id, seen=seen | {"times_corrected": 2}, answer="declined")
+        raise SystemExit("A twenty-first correction was taken.")
+    except urllib.error.HTTPError as refusal:
+        assert b"up to 20 corrections" in refusal.read()
+    call("cases/close", id=id)
+
+
 def find_and_confirm(guide_id, fault_id, answers):
     id = call("cases/start", guide_id=guide_id)
     while (case := call("case_view/one", id=id)).get("offer"):
@@ -86,6 +114,7 @@ def main():
     guide_id, answers = write_guide()
     turn_checks_around(guide_id, answers)
     try_every_fix_in_three_wordings(guide_id)
+    correct_to_the_limit(guide_id, answers)
     assert call("publishing/review", guide_id=guide_id)["look_alikes"] == []
     for fault_id in list(answers) * (CASES // FAULTS):
         find_and_confirm(guide_id, fault_id, answers[fault_id])
