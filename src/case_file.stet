@@ -2,6 +2,7 @@
 import server/store
 import ../share/wording { wording_key }
 import ./diagnosis { Reply, Suspect }
+import ./evidence
 import ./knowledge { Check, CheckDetails, Outcome }
 
 // A check that was answered or declined. It keeps the check as it stood when she first replied, so
@@ -95,7 +96,11 @@ pub fn Case.has_failed(self, fix: FixWording) -> Bool {
 
 pub fn Case.has_final_answers(self) -> Bool { @starting_suspects is none }
 
-pub fn Case.times_corrected(self) -> Int { @steps.sum(step => step.earlier_replies.size) }
+pub fn Case.times_corrected(self) -> Int {
+  claim result == evidence.corrections_in(@steps)
+
+  @steps.sum(step => step.earlier_replies.size)
+}
 
 pub fn Case.outcomes_of(self, check: Check) -> List<Outcome> {
   claim if @starting_suspects is some(faults) {
@@ -159,6 +164,7 @@ pub spec fn Case.follows(self, was: Case, check: Check, reply: Reply) -> Bool {
 
 pub fn Case.record(edit self, check: Check, reply: Reply) {
   claim @follows(old self, check, reply)
+  claim if evidence.has_right_suspects(old self) { evidence.has_right_suspects(self) }
 
   ruled_out = @suspects
     .filter(suspect => diagnosis.rules_out(reply, check.outcome(suspect.fault_id)))
@@ -166,22 +172,72 @@ pub fn Case.record(edit self, check: Check, reply: Reply) {
   outcomes = @outcomes_of(check)
   @steps.push(Step { check_id: check.id, asked: check.details, reply, ruled_out, outcomes })
   @suspects = diagnosis.narrow(@suspects, check, reply)
+  proof if @starting_suspects is some(starting) {
+    last = @steps.size - 1
+    evidence.only_answers_matter(starting.size, @steps[..last], old @steps)
+    evidence.one_more_step(starting.size, @steps, last)
+    evidence.narrows_alike(
+      starting,
+      evidence.unrefuted(starting.size, old @steps),
+      check,
+      @steps[last],
+    )
+  }
+}
+
+// Whether this is what `was` becomes by one correction, which may hand it to the technicians.
+pub spec fn Case.corrects(self, was: Case, step_at: Int, reply: Reply) -> Bool {
+  @steps.size == was.steps.size
+    and (every i in 0..was.steps.size {
+      expected = Step { ..was.steps[i], ruled_out: @steps[i].ruled_out }
+      if i == step_at {
+        @steps[i] == Step { ..expected, reply, earlier_replies: @steps[i].earlier_replies }
+          and @steps[i].earlier_replies == expected.earlier_replies + [expected.reply]
+      } else {
+        @steps[i] == expected
+      }
+    })
+    and evidence.corrections_in(@steps) == evidence.corrections_in(was.steps) + 1
+    and evidence.has_right_suspects(self)
+    and evidence.has_right_lists(self)
+    and (@progress == was.progress or (was.progress is :checking and @progress is :needs_help))
+    and self == Case { ..was, steps: @steps, suspects: @suspects, progress: @progress }
 }
 
 // Replaces one step's reply, and then goes through all of the answers again from the start.
 pub fn Case.correct(edit self, step_at: Int, reply: Reply) {
+  claim @corrects(old self, step_at, reply)
+
   starting = @starting_suspects else panic("its answers are final")
   edit corrected = @steps[step_at]
   corrected.earlier_replies.push(corrected.reply)
   corrected.reply = reply
 
   var left = List.filled_by(starting.size, at => at)
-  for edit step in @steps {
+  spec replied = @steps
+  prove evidence.corrections_in(replied) == evidence.corrections_in(old @steps) + 1
+  for done, edit step in @steps {
+    invariant @steps.size == replied.size
+    invariant evidence.corrections_in(@steps) == evidence.corrections_in(replied)
+    invariant left == evidence.unrefuted(starting.size, replied[..done])
+    invariant every i in done..replied.size { @steps[i] == replied[i] }
+    invariant every i in 0..done {
+      @steps[i] == Step { ..replied[i], ruled_out: @steps[i].ruled_out }
+        and @steps[i].ruled_out == evidence.first_refuted(starting, replied, i)
+    }
+
+    proof evidence.one_more_step(starting.size, replied, done)
     step.ruled_out = left.filter(at => step.contradicts(at)).map(at => starting[at].fault_id)
     left.retain(at => not step.contradicts(at))
   }
 
   @suspects = left.map(at => starting[at])
+  proof evidence.only_answers_matter(starting.size, @steps, replied)
+  prove every i in 0..replied.size {
+    evidence.first_refuted(starting, @steps, i) == evidence.first_refuted(starting, replied, i)
+  } by {
+    evidence.only_answers_matter(starting.size, @steps[..i], replied[..i])
+  }
 }
 
 // While a fix is working, the call waits for the problem to come back.

@@ -5,6 +5,7 @@ import server/private_rows { Private }
 import ./case_file { most_corrections }
 import ./cases
 import ./diagnosis { Reply }
+import ./evidence
 import ./state { State }
 
 // A reply as a screen showed it. The count gives away a change even if it was then changed back.
@@ -17,6 +18,30 @@ export mutation correct(
   seen: Seen<ShownReply>,
   answer: Reply,
 ) {
+  claim succeeds
+    == ((old db).cases.row(id)?.owner == tx.user_id
+      and (old db).saved_case(id) is some(was)
+      and was.ending is none
+      and was.starting_suspects is not none
+      and was.progress is not :fixed(_)
+      and evidence.corrections_in(was.steps) < 20
+      and was.steps.find_where(step => step.check_id == seen.value.check_id) is some(named)
+      and was.steps[named].earlier_replies.size == seen.value.times_corrected
+      and was.steps[named].reply != answer)
+
+  // The stored rules can't see a request, so they can't tell that it's her answer that was saved.
+  claim if succeeds {
+    (old db).saved_case(id) is some(was)
+      and was.steps.find_where(step => step.check_id == seen.value.check_id) is some(named)
+      and db.saved_case(id) is some(now)
+      and now.corrects(was, named, answer)
+  }
+
+  // She's never left alone with no suspects.
+  claim if succeeds and db.saved_case(id) is some(now) and now.suspects.is_empty() {
+    now.progress is :needs_help
+  }
+
   var case = cases.open_case(db, tx, id)
   if case.has_final_answers() {
     fail calls.invalid("This case began before answers could be changed, so its answers are final.")
@@ -43,5 +68,7 @@ export mutation correct(
 
   case.correct(at, answer)
   case.hand_over_if_stuck(db.current_fixes(case))
+  spec corrected = case
   db.cases.put(id, Private(tx.user_id, case))
+  prove identical(db.saved_case(id), some(corrected))
 }

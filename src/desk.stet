@@ -8,6 +8,7 @@ import ./case_file { Case, Ending }
 import ./case_view { Standing }
 import ./cases
 import ./diagnosis { Reply }
+import ./evidence
 import ./roles { Role }
 import ./state { State }
 
@@ -73,7 +74,7 @@ export mutation confirm(
         and was.ending is none
         and (old db).faults.row((was.guide_id, fault_id)) is not none
         and seen.value.checks_tried == was.steps.size
-        and seen.value.corrections == was.steps.sum(step => step.earlier_replies.size)
+        and seen.value.corrections == evidence.corrections_in(was.steps)
         and seen.value.fixes_failed == was.failed_fixes.size
         and seen.value.messages_sent == (old db).messages.all().under(seen.value.case_id).count()
         and seen.value.progress == was.progress)

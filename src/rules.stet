@@ -95,7 +95,7 @@ pub fn keeps_history(before: State, after: State) -> Bool {
       now.guide_id == was.guide_id
         and now.starting_suspects == was.starting_suspects
         and now.steps.size >= was.steps.size
-        and List.filled_by(was.steps.size, i => i).all(i => keeps_step(was.steps[i], now.steps[i]))
+        and evidence.positions(was.steps.size).all(i => keeps_step(was.steps[i], now.steps[i]))
         and now.failed_fixes.starts_with(was.failed_fixes)
         and keeps_working_fix(was, now)
     })
@@ -104,12 +104,11 @@ pub fn keeps_history(before: State, after: State) -> Bool {
 // Its reply either stands, or has become the last of the earlier ones.
 fn keeps_step(was: Step, now: Step) -> Bool {
   (now.check_id, now.asked, now.outcomes) == (was.check_id, was.asked, was.outcomes)
-    and now.earlier_replies
-      == if now.reply == was.reply {
-        was.earlier_replies
-      } else {
-        was.earlier_replies + [was.reply]
-      }
+    and if now.reply == was.reply {
+      now.earlier_replies == was.earlier_replies
+    } else {
+      now.earlier_replies == was.earlier_replies + [was.reply]
+    }
 }
 
 // A fix that was said to work stays in the case, either as that or as one that failed after all.
@@ -179,8 +178,7 @@ pub fn limits_corrections(before: State, after: State) -> Bool {
 
 pub fn rereads_answers(before: State, after: State) -> Bool {
   all_case_edits(before, after, (_, was, now) => {
-    not is_correction(was, now)
-      or (evidence.has_right_suspects(now) and evidence.has_right_lists(now))
+    not is_correction(was, now) or (evidence.check_suspects(now) and evidence.check_lists(now))
   })
 }
 
@@ -197,7 +195,7 @@ pub fn narrows_by_answers(before: State, after: State) -> Bool {
 // A new case has the right suspects, since it has no answers, so every case always does.
 pub fn keeps_suspects_right(before: State, after: State) -> Bool {
   all_case_edits(before, after, (_, was, now) => {
-    evidence.has_right_suspects(now) or not evidence.has_right_suspects(was)
+    evidence.check_suspects(now) or not evidence.check_suspects(was)
   })
 }
 
