@@ -107,8 +107,6 @@ pub proof fn only_answers_matter(fault_count: Size, steps: [Step], others: [Step
 
   claim unrefuted(fault_count, steps) == unrefuted(fault_count, others)
 
-  prove every at: Int { survives(steps, at) == survives(others, at) }
-
   filter_same(range_list(0, fault_count), at => survives(steps, at), at => survives(others, at))
 }
 
@@ -128,11 +126,6 @@ proof fn filter_twice(left: [Int], steps: [Step], done: Int) {
   require 0 <= done < steps.size
   claim left.filter(at => survives(steps[..done + 1], at))
     == left.filter(at => survives(steps[..done], at)).filter(at => not refutes(steps[done], at))
-
-  prove every at: Int {
-    survives(steps[..done + 1], at)
-      == (survives(steps[..done], at) and not refutes(steps[done], at))
-  }
 
   if left.size > 0 { filter_twice(left[..left.size - 1], steps, done) }
 }
