@@ -1,7 +1,8 @@
 # Notes
 
 ## Open questions
-None.
+- Should a technician be able to pick a check that she has tried, or one that separates none of her suspects? The ticket lets him pick from the whole guide, but SPEC.md says that neither is ever the next check. For now SPEC.md wins: such a pick is refused, with the reason, and one that stops separating her suspects waits.
+- Should her first answer be stopped once a pick has appeared on her open screen, as it is when an edit replaces her check? The ticket's first case takes that answer, so for now it's taken. Her earlier choice is cleared and a notice asks her to look again, but one who misses the notice could give the pick the answer that she meant for the old check.
 
 ## Rules that always hold
 ### Who may see and do what
@@ -10,16 +11,18 @@ None.
 - She learns from other people's cases only through the counts. A new case's percentages show which faults have been confirmed, but not for whom.
 - Only the customer whose case it is answers or declines its checks, or corrects a reply.
 - Only technicians write guides, see every case, and confirm faults.
+- Only a technician makes a pick, in their own name, or takes one back.
 - Only a case's customer and the technicians read or write its messages, each in their own name.
 - Technicians invite and disable customers.
 - An admin is a technician who also gives out roles.
 
 ### Checks
-- The next check always separates at least two remaining faults: one would give yes, and another no.
-- Of those checks, it's the one that's expected to rule out the most faults per minute, with each answer weighted by how common its faults are.
+- The next check always separates at least two remaining faults, even if it was picked: one would give yes, and another no.
+- Of those checks, it's the one that a technician picked for the case. Failing that, it's the one that's expected to rule out the most faults per minute, with each answer weighted by how common its faults are.
+- A pick by itself changes no suspect, reply, status or count, and makes no difference to any other case.
 - A result is yes, no or either, and it's either until a technician says otherwise. No answer rules out a fault whose result is either.
 - No customer gets a check's new question with results that its edit replaced.
-- An answered or declined check never returns in that case, however it's reworded, retired, restored or corrected.
+- An answered or declined check never returns in that case, however it's reworded, retired, restored, corrected or picked.
 - A case's suspects are always just its starting faults that no standing answer contradicts, at their starting weights and order. So once all of her answers are true, and the guide was right, the real fault is among them.
 - An answer contradicts just the faults that would have given the other one, by its check's results as they stood when she first replied. Declining contradicts nothing.
 - A check that was tried keeps its place, and the words that it was asked in. A ruled-out fault is listed under the earliest check whose standing answer contradicts it.
@@ -37,7 +40,7 @@ None.
 - A suspect's weight is its count of confirmed cases plus one, and its percentage is its share of the remaining suspects' weight. A fault whose result is either is taken to give each answer half of the time.
 - If two checks tie, the quicker one is offered, and then the one that was added first.
 - A case takes its suspects and their weights when it starts. A fault that's added, retired or confirmed later doesn't change them.
-- Edits to checks and fixes reach open cases at once. If the check on her screen is reworded, retimed or replaced by another, her next answer isn't saved, and she's asked to look again.
+- Edits to checks and fixes reach open cases at once. If the check on her screen is reworded, retimed or replaced by one that wasn't picked, her next answer isn't saved, and she's asked to look again.
 - If only its results change, and it's still the check on offer, her answer is taken and read by the new results. It may then rule out more or fewer faults than her screen said.
 - A technician who changes how a question reads has to choose what becomes of its results: keep them, swap Yes and No, or clear them all to Either. Nothing is chosen beforehand. The choice covers retired faults too, and is saved together with the new words. Changing only capitals, extra spaces, instructions or minutes asks nothing.
 - A space that splits or joins words is a rewording, of a question or a fix, since "now here" isn't "nowhere". Only the kind and number of spaces between words make no difference.
@@ -53,6 +56,12 @@ None.
 - A correction may leave no suspects. Both screens and the lists of cases then say that no fault fits the answers. She's offered no check or fix, and can correct again.
 - On an open case, the desk's screen lists the near misses: each starting fault that exactly one standing answer contradicts, with that question and answer. They're in the order that suspects would be. Her own screen doesn't list them.
 - In a case that was saved before replies could be corrected, every answer is final, even one that's given later. Both screens say so while it's open, and it has no near misses.
+- On the desk's screen for an open case, a technician can pick one of its guide's checks, listed by question and minutes. Her screen offers it next, and says "Suggested by" and his name. The desk's shows the pick, who made it, and why it's waiting if it is.
+- A case has one pick at most. A later one replaces it, and any technician can take it back, unless it has changed since their screen showed it. Answering or declining its check uses it up.
+- A pick is refused, with the reason, if the case has ended, or if its check is retired, is another guide's, or separates none of her suspects, or if she has replied to that check or to its question.
+- A pick outlasts a restart, a rewording, her corrections and her replies to other checks. It waits while a fix is working, and can be made then. It also waits while its check is retired, separates none of her suspects, or asks a question that she has replied to. Meanwhile checks are chosen as usual.
+- If a pick replaces the check on her screen, her answer to the old one isn't saved, that check doesn't count as tried, and she's asked to look again. Her answer to the pick is taken the first time. Picking the check that she's already on doesn't interrupt her.
+- A pick isn't a message, and doesn't make another technician look again before confirming or closing.
 - A customer can try any suspect's fix at any time. When no useful check is left, she's offered the fixes, likeliest first. A fix that fails doesn't rule its fault out. If she says that one worked and then that another did, the first is listed as having failed.
 - A report keeps the fix's words as she read them, and her screen and the desk's list each wording that she tried, once. A fix that now reads differently from all of those is untried, both for offering it and for judging whether she has tried every fix. A report that was saved with no words stands for its fault's fix, however that reads.
 - If the fix on her screen is rewritten or replaced by another, her next report isn't saved, and she's asked to look again.
