@@ -46,6 +46,9 @@ pub type Progress = checking | needs_help | fixed(FixWording)
 // Who ended a case, and when. It has a fault if a technician confirmed one.
 pub data Ending { by: Text, at: Moment, fault_id: Text? = none }
 
+// The check that a technician wants her to try next. `by` is his id.
+pub data Pick { check_id: Text, by: Text }
+
 pub type MessageText = Text
   where not it.is_blank() and it.char_count() <= 2_000, "Write a message of up to 2,000 characters."
 
@@ -74,6 +77,7 @@ pub data Case {
   // An earlier release didn't save these, or its steps' outcomes, so its answers can't be
   // corrected.
   starting_suspects: List<Suspect>? = none,
+  pick: Pick? = none,
 }
 
 pub fn Case.confirmed_fault(self) -> Text? { @ending?.fault_id }
@@ -113,6 +117,8 @@ pub fn Case.outcomes_of(self, check: Check) -> List<Outcome> {
 
 pub fn Case.has_tried(self, check_id: Str) -> Bool { @steps.any(step => step.check_id == check_id) }
 
+pub fn Case.is_picked(self, check_id: Str) -> Bool { @pick?.check_id == check_id }
+
 // The hunt is still on, the check is current and separates two suspects, and she hasn't met it or
 // its question.
 pub spec fn Case.could_offer(self, check: Check) -> Bool {
@@ -126,14 +132,18 @@ pub spec fn Case.could_offer(self, check: Check) -> Bool {
     })
 }
 
+// A pick goes ahead of every other check, and the rest go by faults per minute.
+pub spec fn Case.may_go_ahead(self, check: Check, other: Check) -> Bool {
+  @pick?.check_id == check.id
+    or (@pick?.check_id != other.id and diagnosis.is_as_good(check, other, @suspects))
+}
+
 pub fn Case.next_check(self, checks: [Check]) -> Check? {
   claim if result is some(next) { checks.has(next) and @could_offer(next) }
 
-  // While a useful check is left, one is offered, and no other is better.
+  // While a useful check is left, one is offered, and no other should go ahead of it.
   claim every other in checks {
-    if @could_offer(other) {
-      result is some(next) and diagnosis.is_as_good(next, other, @suspects)
-    }
+    if @could_offer(other) { result is some(next) and @may_go_ahead(next, other) }
   }
 
   if @ending is not none or @progress is :fixed(_) { return none }
@@ -143,7 +153,11 @@ pub fn Case.next_check(self, checks: [Check]) -> Check? {
   unasked = checks.filter(
     check => not check.is_retired and not asked.has(wording_key(check.details.question))
   )
-  diagnosis.next_check(unasked, @suspects, @steps.map(step => step.check_id))
+
+  // A pick has to be new and useful, like any other check, and waits while it isn't.
+  tried = @steps.map(step => step.check_id)
+  picked = diagnosis.next_check(unasked.filter(check => @is_picked(check.id)), @suspects, tried)
+  if picked is not none { picked } else { diagnosis.next_check(unasked, @suspects, tried) }
 }
 
 // Whether this is what `was` becomes by one reply, which may hand it to the technicians.
@@ -159,7 +173,8 @@ pub spec fn Case.follows(self, was: Case, check: Check, reply: Reply) -> Bool {
     and step.ruled_out == diagnosis.contradicted(was.suspects, check, reply)
     and @suspects == diagnosis.narrow(was.suspects, check, reply)
     and (@progress == was.progress or (was.progress is :checking and @progress is :needs_help))
-    and self == Case { ..was, steps: @steps, suspects: @suspects, progress: @progress }
+    and (if was.pick?.check_id == check.id { @pick is none } else { @pick == was.pick })
+    and self == Case { ..was, steps: @steps, suspects: @suspects, progress: @progress, pick: @pick }
 }
 
 pub fn Case.record(edit self, check: Check, reply: Reply) {
@@ -172,6 +187,7 @@ pub fn Case.record(edit self, check: Check, reply: Reply) {
   outcomes = @outcomes_of(check)
   @steps.push(Step { check_id: check.id, asked: check.details, reply, ruled_out, outcomes })
   @suspects = diagnosis.narrow(@suspects, check, reply)
+  if @is_picked(check.id) { @pick = none }
   proof if @starting_suspects is some(starting) {
     last = @steps.size - 1
     evidence.only_answers_matter(starting.size, @steps[..last], old @steps)

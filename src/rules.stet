@@ -52,11 +52,12 @@ pub fn revises_questions(before: State, after: State) -> Bool {
 
 // ## Cases
 
-// All that a technician can do to someone else's case is end it.
+// All that a technician can do to someone else's case is end it, or change its pick.
 pub fn may_change_cases(before: State, after: State, tx: Tx) -> Bool {
   after.cases.all_new_values(before.cases, row => row.owner, owner => owner == tx.user_id)
     and all_case_edits(before, after, (owner, was, now) => {
-      owner == tx.user_id or (is_by_technician(tx) and now == Case { ..was, ending: now.ending })
+      owner == tx.user_id
+        or (is_by_technician(tx) and now == Case { ..was, ending: now.ending, pick: now.pick })
     })
 }
 
@@ -199,6 +200,25 @@ pub fn keeps_suspects_right(before: State, after: State) -> Bool {
   })
 }
 
+fn uses_up_pick(was: Case, now: Case) -> Bool {
+  added = now.steps.get(was.steps.size) else return false
+  was.pick?.check_id == added.check_id
+}
+
+pub fn may_change_picks(before: State, after: State, tx: Tx) -> Bool {
+  all_case_edits(before, after, (_, was, now) => {
+    if uses_up_pick(was, now) { return now.pick is none }
+    now.pick == was.pick
+      or (is_by_technician(tx) and (now.pick is none or now.pick?.by == tx.user_id))
+  })
+}
+
+pub fn picks_change_nothing_else(before: State, after: State) -> Bool {
+  all_case_edits(before, after, (_, was, now) => {
+    now.pick == was.pick or uses_up_pick(was, now) or now == Case { ..was, pick: now.pick }
+  })
+}
+
 pub fn may_confirm(before: State, after: State, tx: Tx) -> Bool {
   all_case_edits(before, after, (_, _, now) => {
     fault_id = now.confirmed_fault() else return true
@@ -227,6 +247,7 @@ fn all_case_edits(before: State, after: State, rule: fn(Str, Case, Case) -> Bool
       suspects: now.suspects,
       needed_help_before_fix: false,
       starting_suspects: now.starting_suspects,
+      pick: none,
     }
 
     rule(row.owner, untouched, now)

@@ -157,7 +157,7 @@ pub fn State.next_check(self, case: Case) -> Check? {
   // No check that's saved in the case's guide is overlooked.
   claim every id: Text {
     if @checks.row((case.guide_id, id)) is some(other) and case.could_offer(other) {
-      result is some(next) and diagnosis.is_as_good(next, other, case.suspects)
+      result is some(next) and case.may_go_ahead(next, other)
     }
   }
 
@@ -284,6 +284,18 @@ pub State is saved_state.Stored {
       rules.keeps_suspects_right(before, after),
     )
     proved require kept_fit
+
+    kept_pickers = tx.keeps_rule(
+      "only a technician makes a pick or takes one back, and a reply to it uses it up",
+      rules.may_change_picks(before, after, tx),
+    )
+    proved require kept_pickers
+
+    kept_picks = tx.keeps_rule(
+      "a pick changes nothing else in its case",
+      rules.picks_change_nothing_else(before, after),
+    )
+    proved require kept_picks
 
     kept_confirmations = tx.keeps_rule(
       "only a technician confirms a fault, from the case's guide",

@@ -384,6 +384,68 @@ test "the suspects are just the starting faults that no standing answer contradi
   expect not rules.keeps_suspects_right(before, after)
 }
 
+fn pick(edit current: State, check_id: Str, by: Str = "tom") {
+  edit_case(edit current, case => { case.pick = case_file.Pick { check_id, by } })
+}
+
+fn take_back(edit current: State) {
+  edit_case(edit current, case => { case.pick = none })
+}
+
+// Tom has picked "slow", which would otherwise come after "b".
+fn picked_state() -> State {
+  var picked = sample_state()
+  picked.checks.put(("lamp", "slow"), check_with("slow", 9, [:no, :no, :yes]))
+  pick(edit picked, "slow")
+  picked
+}
+
+test "a pick is the check on offer, unless it was tried or separates nothing" {
+  var before = picked_state()
+  expect is_allowed("ann", before: before, current => reply_to(edit current, "slow", :no))
+  expect breaks("only the check that's on offer is replied to", "ann", before: before, current => {
+    reply_to(edit current, "b", :no)
+  })
+
+  pick(edit before, each("a", "vague"))
+  expect is_allowed("ann", before: before, current => reply_to(edit current, "b", :no))
+}
+
+test "only a technician makes a pick or takes one back, and a reply to it uses it up" {
+  rule = "only a technician makes a pick or takes one back, and a reply to it uses it up"
+  expect is_allowed("tom", technician, current => pick(edit current, "b"))
+  expect breaks(rule, "ann", current => pick(edit current, "b", by: each("ann", "tom")))
+  expect breaks(rule, "una", technician, current => pick(edit current, "b", by: "tom"))
+
+  var before = picked_state()
+  expect is_allowed("una", technician, before, current => take_back(edit current))
+  expect breaks(rule, "ann", before: before, current => take_back(edit current))
+  expect breaks(rule, "ann", before: before, current => {
+    reply_to(edit current, "slow", :declined)
+    pick(edit current, "slow")
+  })
+
+  pick(edit before, "vague")
+  expect breaks(rule, "ann", before: before, current => {
+    reply_to(edit current, "b", :no)
+    take_back(edit current)
+  })
+}
+
+test "a pick changes nothing else in its case" {
+  rule = "a pick changes nothing else in its case"
+  expect breaks(rule, "tom", technician, current => {
+    pick(edit current, "b")
+    confirm(edit current, "1")
+  })
+
+  // A technician may do more in a case of her own, but not as part of a pick.
+  expect breaks(rule, "ann", technician, picked_state(), current => {
+    if each(true, false) { take_back(edit current) } else { pick(edit current, "b", by: "ann") }
+    edit_case(edit current, case => case.call_for_help())
+  })
+}
+
 test "a case that has ended never changes again" {
   rule = "a case that has ended never changes again"
   var before = sample_state()
