@@ -134,7 +134,7 @@ fn set_up_users(name: Str) -> Customer {
     staff_only: [
       "/_calls/people/*", "/_calls/guides/*", "/_calls/faults/*", "/_calls/checks/*",
       "/_calls/publishing/*", "/_calls/sample/*", "/_calls/desk/*", "/_calls/queue/*",
-      "/_calls/messages/send_to_customer",
+      "/_calls/messages/send_to_customer", "/_calls/picks/*",
     ],
     refused: [(signed_out, "/_calls/account/my_name"), (clerk, only_for_admins)],
     leavers: [(leaver, admin.new_call(Server.people.set_disabled(leaver_id, true)))],

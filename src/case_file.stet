@@ -119,17 +119,31 @@ pub fn Case.has_tried(self, check_id: Str) -> Bool { @steps.any(step => step.che
 
 pub fn Case.is_picked(self, check_id: Str) -> Bool { @pick?.check_id == check_id }
 
-// The hunt is still on, the check is current and separates two suspects, and she hasn't met it or
-// its question.
-pub spec fn Case.could_offer(self, check: Check) -> Bool {
-  @ending is none
-    and @progress is not :fixed(_)
-    and not check.is_retired
+// The check is current and separates two suspects, and she hasn't met it or its question.
+pub spec fn Case.could_use(self, check: Check) -> Bool {
+  not check.is_retired
     and diagnosis.separates(check, @suspects)
     and (every step in @steps {
       step.check_id != check.id
         and wording_key(step.asked.question) != wording_key(check.details.question)
     })
+}
+
+pub spec fn Case.could_offer(self, check: Check) -> Bool {
+  @ending is none and @progress is not :fixed(_) and @could_use(check)
+}
+
+// Why a check can't be offered, even if it's picked.
+pub type Obstacle = retired | tried | useless
+
+pub fn Case.obstacle_to(self, check: Check) -> Obstacle? {
+  claim (result is none) == @could_use(check)
+
+  if check.is_retired { return :retired }
+  if @has_tried(check.id) { return :tried }
+  if not diagnosis.separates(check, @suspects) { return :useless }
+  question = wording_key(check.details.question)
+  if @steps.any(step => wording_key(step.asked.question) == question) { :tried } else { none }
 }
 
 // A pick goes ahead of every other check, and the rest go by faults per minute.

@@ -13,7 +13,8 @@ pub data Asked { check_id: Text, details: CheckDetails }
 
 pub fn Asked.new(check: Check) -> Asked { Asked { check_id: check.id, details: check.details } }
 
-pub data Offer { asked: Asked, ruled_out_by_yes: Int, ruled_out_by_no: Int }
+// `suggested_by` is the name of the technician who picked it.
+pub data Offer { asked: Asked, ruled_out_by_yes: Int, ruled_out_by_no: Int, suggested_by: Text? }
 
 // What the customer has said about a fault's fix, as it reads now.
 pub type FixReport = untried | failed | worked
@@ -87,6 +88,7 @@ export query one(user: User, db: State, id: Text) -> CaseView {
   claim if succeeds and db.saved_case(id) is some(saved) {
     result.offer?.asked
       == db.next_check(saved).map(next => Asked { check_id: next.id, details: next.details })
+      and if result.offer is some(shown) { names_picker(db, saved, shown) }
   }
 
   claim if succeeds and db.saved_case(id) is some(saved) {
@@ -122,7 +124,7 @@ export query one(user: User, db: State, id: Text) -> CaseView {
     status: status(case),
     standing: Standing(db, id, case),
     conclusion: case.ending.map(ending => conclusion(db, case.guide_id, ending)),
-    offer: db.next_check(case).map(check => offer(case, check)),
+    offer: db.next_check(case).map(check => offer(db, case, check)),
     suspects: ranked_suspects(db, case),
     tried: case.steps.map(step => tried_check(db, case, step)),
     has_final_answers: case.has_final_answers(),
@@ -163,15 +165,27 @@ fn fault_name(db: State, case: Case, fault_id: Str) -> Text {
   db.fault_details(case.guide_id, fault_id).name
 }
 
-fn offer(case: Case, check: Check) -> Offer {
+// An offer has a name just if it's the pick, and then it's the name of whoever made that.
+spec fn names_picker(db: State, case: Case, shown: Offer) -> Bool {
+  if case.pick is some(pick) and pick.check_id == shown.asked.check_id {
+    shown.suggested_by == account.name_of(db, pick.by)
+  } else {
+    shown.suggested_by is none
+  }
+}
+
+fn offer(db: State, case: Case, check: Check) -> Offer {
   claim result.asked == Asked { check_id: check.id, details: check.details }
   claim result.ruled_out_by_yes == diagnosis.count_ruled_out(check, :yes, case.suspects)
   claim result.ruled_out_by_no == diagnosis.count_ruled_out(check, :no, case.suspects)
+  claim names_picker(db, case, result)
 
+  picker = if case.is_picked(check.id) { case.pick?.by } else { none }
   Offer {
     asked: Asked(check),
     ruled_out_by_yes: case.suspects.size - diagnosis.narrow(case.suspects, check, :yes).size,
     ruled_out_by_no: case.suspects.size - diagnosis.narrow(case.suspects, check, :no).size,
+    suggested_by: picker.map(id => account.name_of(db, id)),
   }
 }
 

@@ -70,7 +70,7 @@ export mutation start(edit db: State, edit tx: Tx, guide_id: Text) -> Text {
   id
 }
 
-const moved_on = "That's no longer the next check, so your reply wasn't saved."
+const moved_on = "That's no longer the next check, so your reply wasn't saved. Have another look."
 
 // Only the check that's on offer can be replied to, and only as the customer read it.
 export mutation reply(edit db: State, edit tx: Tx, id: Text, seen: Seen<Asked>, answer: Reply) {

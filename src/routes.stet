@@ -12,6 +12,7 @@ import ./faults
 import ./guides
 import ./messages
 import ./people
+import ./picks
 import ./publishing
 import ./queue
 import ./reset
@@ -37,6 +38,7 @@ pub fn add(edit router: backend.Router) {
   guides.add_routes(edit router)
   messages.add_routes(edit router)
   people.add_routes(edit router)
+  picks.add_routes(edit router)
   publishing.add_routes(edit router)
   queue.add_routes(edit router)
   reset.add_routes(edit router)
