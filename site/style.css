@@ -66,13 +66,14 @@ hgroup { overflow-wrap: anywhere }
 .solved { border-top-color: var(--success-mark) }
 .solved .eyebrow { color: var(--success) }
 .written { white-space: pre-line; font-size: 1rem }
-:is(.tried, .near-misses) li > div > * { white-space: normal }
+:is(.tried, .near-misses, .picking) li > div > * { white-space: normal }
 .tried .tried-fix small { white-space: pre-line }
 .choices { display: flex; flex-wrap: wrap; gap: .625rem }
 .choices input { margin: 0 }
 .choices label { display: flex; flex: 1 1 9rem; align-items: center; gap: .625rem; width: auto; padding: .875rem 1rem; border: 1px solid var(--input); border-radius: var(--radius); font-size: 1rem; font-weight: 550; cursor: pointer }
 .choices label:hover { background: var(--muted) }
 .choices label:has(:checked) { border-color: var(--primary); background: var(--selected) }
+.picking select { width: 100%; min-width: 0; max-width: none }
 
 /* Suspects */
 .suspects :is(ol, ul) { display: grid; gap: .875rem; margin: 0; padding: 0; list-style: none }

@@ -3,10 +3,53 @@ import calls { Seen }
 import server/backend { Staff, Tx }
 import server/private_rows { Private }
 import ./access
+import ./account
 import ./case_file { Case, Obstacle, Pick }
 import ./cases
+import ./knowledge { Check }
 import ./roles { Role }
 import ./state { State }
+
+// One of the guide's checks. A pick of it is refused unless it's usable.
+pub data PickChoice { key check_id: Text, question: Text, minutes: Int, is_usable: Bool }
+
+// `picker` is a name.
+pub data ShownPick { saved: Pick, check: PickChoice, picker: Text, waiting_reason: Text? }
+
+pub data Picking { choices: List<PickChoice>, pick: ShownPick? }
+
+// An ended case has nothing to pick.
+export query on_desk(staff: Staff, db: State, id: Text) -> Picking? {
+  (_, case) = access.owner_and_case(db, staff, id)
+  if case.ending is not none { return none }
+  Picking {
+    choices: db.checks_of(case.guide_id).map(check => choice(case, check)),
+    pick: case.pick.map(pick => shown_pick(db, case, pick)),
+  }
+}
+
+fn choice(case: Case, check: Check) -> PickChoice {
+  PickChoice {
+    check_id: check.id,
+    question: check.details.question,
+    minutes: check.details.minutes,
+    is_usable: case.obstacle_to(check) is none,
+  }
+}
+
+fn shown_pick(db: State, case: Case, pick: Pick) -> ShownPick {
+  check = db.checks.get((case.guide_id, pick.check_id)) else panic("a check is never deleted")
+  ShownPick {
+    saved: pick,
+    check: choice(case, check),
+    picker: account.name_of(db, pick.by),
+    waiting_reason: if case.progress is :fixed(_) {
+      "A fix is working."
+    } else {
+      case.obstacle_to(check).map(obstacle => Text(reason(obstacle)))
+    },
+  }
+}
 
 table reason(obstacle: Obstacle) -> Str {
   :retired => "That check is retired."

@@ -1,19 +1,22 @@
-// Where a technician reads a case, and confirms its fault.
+// Where a technician reads a case, picks its next check, and confirms its fault.
 import calls
 import widgets/dialog
 import widgets/relative_time { RelativeTime }
 import ../../src/case_view { CaseView }
 import ../../src/desk { Choice, NearMiss }
 import ../../src/messages
+import ../../src/picks
 import ./case_parts { ReplyBadge, SuspectList, TriedList }
 import ./case_status { ConclusionCard, StatusBadge }
 import ./conversation { Conversation }
 import ./layout { BackLink, Shell }
+import ./pick_panel { PickPanel }
 
 view DeskScreen(id: Text) at "/desk/{id}" in Shell {
   live case = await Server.case_view.one(id)
   live thread = await Server.messages.list(id)
   live briefing = await Server.desk.briefing(id)
+  live picking = await Server.picks.on_desk(id)
 
   <title>"{@briefing.customer}: {@case.machine}"</title>
   <BackLink href="/desk" label="All cases"/>
@@ -32,6 +35,7 @@ view DeskScreen(id: Text) at "/desk/{id}" in Shell {
     }
     <SuspectList case={@case}/>
     <div class="stack case-past">
+      if @picking is some(picking) { <PickPanel case_id={id} picking={picking}/> }
       <NearMissList misses={@briefing.near_misses}/>
       <TriedList case={@case}/>
       <Conversation case_id={id} thread={@thread} side={:desk} is_open={@case.conclusion is none}/>
