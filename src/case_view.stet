@@ -87,7 +87,7 @@ export query one(user: User, db: State, id: Text) -> CaseView {
     == (db.cases.row(id) is some(row) and (row.owner == user.id or access.is_technician(user)))
   claim if succeeds and db.saved_case(id) is some(saved) {
     result.offer?.asked
-      == db.next_check(saved).map(next => Asked { check_id: next.id, details: next.details })
+        == db.next_check(saved).map(next => Asked { check_id: next.id, details: next.details })
       and if result.offer is some(shown) { names_picker(db, saved, shown) }
   }
 

@@ -73,3 +73,20 @@ test "so does one that had no replies yet, while a new case beside it can be cor
     expect home.is_visible("3 of 4 suspects left") and not home.is_visible(notice)
   })
 }
+
+test "a case that was already saved takes a pick, and its answers are still final"
+    with scenarios, test_tabs {
+  play(() => {
+    start_on_earlier_data()
+    (ann, tom) = (signed_in("ann"), signed_in("tom"))
+    id = copy ann.send(Server.cases.mine())[1].id
+    office = tom.open_tab("/desk/{id}")
+    office.type("Check to pick", "Does the switch click? · 5 minutes")
+    office.click("Pick it")
+    home = ann.open_tab("/cases/{id}")
+    expect home.is_visible("Suggested by tom")
+    answer(home, "No")
+    expect chances(ann, id) == ["Broken switch 100%"] and home.is_visible(notice)
+    expect change(ann, id, 1, :yes) fails e and e.message == notice
+  })
+}

@@ -2,8 +2,9 @@
 import test_tabs { BrowserTab, css }
 import server/scenarios { becomes_true, wait }
 import ./account { joined }
-import ./cases { case_with }
-import ./corrections { change }
+import ./case_view { answer }
+import ./cases { case_with, shown }
+import ./corrections { chances, change }
 import ./desk { counts }
 import ./lamp { three_check_lamp }
 import ./main { play }
@@ -86,5 +87,122 @@ test "a pick doesn't stop another technician's confirmation, and an ended case s
     unas.click("Confirm fault")
     unas.click("Yes, confirm it")
     expect counts(guide) == [0, 0, 1, 0] and unas.count(css(".picking")) == 0
+  })
+}
+
+// ## Her screen
+
+fn card(home: BrowserTab) -> List<Text> { home.texts(css("#question, .suggested")) }
+
+const notice =
+  "This is a different check, and no answer to the last one was saved. Have another look."
+
+test "her open screen offers a pick with its technician's name, and her answer uses it up"
+    with scenarios, test_tabs {
+  play(() => {
+    (guide, ann, bo) = (three_check_lamp(), joined("ann"), joined("bo"))
+    id = case_with(ann, guide.id, [])
+    (home, office) = (ann.open_tab("/cases/{id}"), guide.tom.open_tab("/desk/{id}"))
+    other_home = bo.open_tab("/cases/{case_with(bo, guide.id, [])}")
+    pick(office, listed_click)
+    expect becomes_true(15s, () => card(home) == ["Suggested by tom", click])
+    expect home.texts(css(".suspect .number")) == ["25%", "25%", "25%", "25%"]
+    expect home.is_visible("Nothing yet.") and home.is_visible("In progress")
+
+    answer(home, "Yes")
+    expect chances(ann, id) == ["Unplugged 33%", "Dead bulb 33%", "Blown fuse 33%"]
+    expect card(home) == [plug] and not home.is_visible(notice)
+    wait(15s)
+    expect current_pick(office).is_empty() and card(other_home) == [plug]
+    answer(home, "Yes")
+    expect card(home) == [rattle]
+  })
+}
+
+test "her screen follows picks that come and go, and she declines the last"
+    with scenarios, test_tabs {
+  play(() => {
+    (guide, ann, (una, _)) = (three_check_lamp(), joined("ann"), invited("una", :technician))
+    id = case_with(ann, guide.id, [])
+    (home, office) = (ann.open_tab("/cases/{id}"), guide.tom.open_tab("/desk/{id}"))
+    pick(office, listed_rattle)
+    una.send(picking(guide, id, click))
+    wait(15s)
+    expect card(home) == ["Suggested by una", click]
+    office.click("Take it back")
+    expect becomes_true(15s, () => card(home) == [plug])
+
+    pick(office, listed_click)
+    expect becomes_true(15s, () => card(home) == ["Suggested by tom", click])
+    answer(home, "I'd rather not")
+    expect home.texts(css(".tried li span")) == [click, "Declined"]
+    expect home.is_visible("4 of 4 suspects left") and card(home) == [plug]
+  })
+}
+
+test "if a pick replaces her check, her answer to that isn't saved, and she's asked to look again"
+    with scenarios, test_tabs {
+  play(() => {
+    (guide, ann, is_sent) = (three_check_lamp(), joined("ann"), each(true, false))
+    id = case_with(ann, guide.id, [])
+    home = ann.open_tab("/cases/{id}")
+    home.click(css("label", text: "Yes"))
+    if is_sent {
+      home.set_network(:late_request(each(100ms, 5s)))
+      home.click("Continue")
+    }
+
+    guide.tom.send(picking(guide, id, rattle))
+    wait(30s)
+    home.set_network(:ok)
+    expect shown(ann, id).tried.is_empty() and card(home) == ["Suggested by tom", rattle]
+    expect home.is_visible(notice) and home.is_disabled("Continue")
+
+    answer(home, "No")
+    expect home.texts(css(".tried small")) == ["Ruled out: Dead bulb"] and card(home) == [plug]
+    answer(home, "Yes")
+    expect chances(ann, id) == ["Blown fuse 50%", "Broken switch 50%"] and card(home) == [click]
+  })
+}
+
+test "picking the check that she's on, or the one after her reply, doesn't interrupt her"
+    with scenarios, test_tabs {
+  play(() => {
+    (guide, ann) = (three_check_lamp(), joined("ann"))
+    id = case_with(ann, guide.id, [])
+    home = ann.open_tab("/cases/{id}")
+    home.click(css("label", text: "Yes"))
+    guide.tom.send(picking(guide, id, plug))
+    expect becomes_true(15s, () => card(home) == ["Suggested by tom", plug])
+    expect not home.is_visible(notice)
+
+    home.set_network(:lost_reply(1))
+    home.click("Continue")
+    expect shown(ann, id).tried.size == 1
+    guide.tom.send(picking(guide, id, click))
+    wait(45s)
+    expect card(home) == ["Suggested by tom", click] and not home.is_visible(notice)
+  })
+}
+
+test "her next answer is stopped if the pick on her screen is reworded, retired or taken back"
+    with scenarios, test_tabs {
+  play(() => {
+    (guide, ann) = (three_check_lamp(), joined("ann"))
+    id = case_with(ann, guide.id, [])
+    (home, office) = (ann.open_tab("/cases/{id}"), guide.tom.open_tab("/desk/{id}"))
+    pick(office, listed_click)
+    wait(15s)
+    match each(0..3) {
+      0 => guide.reword(guide.check_ids[click], "Is the switch silent?", :swap)
+      1 => guide.set_check_retired(guide.check_ids[click], true)
+      else => office.click("Take it back")
+    }
+
+    wait(1m)
+    answer(home, "Yes")
+    expect shown(ann, id).tried.is_empty() and home.screen().contains("That wasn't saved")
+    answer(home, "Yes")
+    expect shown(ann, id).tried.size == 1
   })
 }

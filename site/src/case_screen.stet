@@ -66,7 +66,29 @@ const no_check = Asked {
   details: CheckDetails { question: "None", instructions: "", minutes: 1 },
 }
 
+// When a pick takes the place of her check, the card starts over and tells her so. Any other change
+// to her check stops her next answer.
 view NextStep(case: CaseView) {
+  live check_id = case.offer?.asked.check_id
+  var last_check_id: Text? = @check_id
+  var interruptions = 0
+  var is_interrupted = false
+
+  task notice_picks {
+    restart on @check_id
+
+    has_lost_check = @last_check_id is some(last)
+      and last != @check_id
+      and not case.tried.any(tried => tried.check_id == last)
+    @is_interrupted = has_lost_check and case.offer?.suggested_by is not none
+    if @is_interrupted { @interruptions += 1 }
+    @last_check_id = @check_id
+  }
+
+  <StepCard key={@interruptions} case={case} is_interrupted={@is_interrupted}/>
+}
+
+view StepCard(case: CaseView, is_interrupted: Bool) {
   // This outlasts each card, so it notices if one check takes another's place while she's away.
   live decision = calls.deciding_on(case.offer?.asked else no_check)
 
@@ -79,6 +101,7 @@ view NextStep(case: CaseView) {
       key={offer.asked.check_id}
       case={case}
       offer={offer}
+      is_interrupted={is_interrupted}
       on.reply={await Server.cases.reply(case.id, @decision.seen, value)}
     />
   } else if case.suspects.first_where(it => it.report is :untried) is some(suspect) {

@@ -17,7 +17,7 @@ pub view ReplyChoices(edit chosen: Reply?, declining: Str, ...div) {
 }
 
 // A reply stays on record, so it takes a choice and then a press, which leaves room to mend a slip.
-pub view CheckCard(case: CaseView, offer: Offer, on.reply: Reply) {
+pub view CheckCard(case: CaseView, offer: Offer, is_interrupted: Bool, on.reply: Reply) {
   live check = offer.asked.details
   var chosen: Reply? = none
 
@@ -26,8 +26,16 @@ pub view CheckCard(case: CaseView, offer: Offer, on.reply: Reply) {
     data-never-store=""
     on.submit={if @chosen is some(reply) { await on.reply(reply) }}
   >
+    if is_interrupted {
+      <p class="alert warning" role="alert">
+        "This is a different check, and no answer to the last one was saved. Have another look."
+      </p>
+    }
     <div class="row eyebrow">
       <span>"Check {case.tried.size + 1}"</span>
+      if offer.suggested_by is some(name) {
+        <span class="badge primary suggested">"Suggested by {name}"</span>
+      }
       <span class="badge end">
         <Icon name={icons.clock}/>"About {@check.minutes.with_noun("minute", "minutes")}"
       </span>
