@@ -10,6 +10,7 @@ import ./lamp { Lamp, published_lamp }
 import ./main { play }
 import ./messages { ShownMessage }
 import ./people { invited }
+import ./picks { click, picking }
 import ./sample
 
 pub fn confirming(guide: Lamp, id: Str, fault: Str) -> calls.ExportCall<()> {
@@ -90,7 +91,18 @@ fn on_screen(guide: Lamp, id: Str) -> (CaseView, List<ShownMessage>) {
   (shown(guide.tom, id), guide.tom.send(Server.messages.list(id)))
 }
 
-type Move = reply | correct | fail_fix | fix | fix_another | relapse | ask | write | write_back
+type Move =
+  | reply
+  | correct
+  | fail_fix
+  | fix
+  | fix_another
+  | relapse
+  | ask
+  | write
+  | write_back
+  | pick
+  | take_back
 
 // A move may be refused, or change nothing.
 fn try_move(guide: Lamp, ann: TestClient, id: Str, move: Move) {
@@ -113,6 +125,11 @@ fn try_move(guide: Lamp, ann: TestClient, id: Str, move: Move) {
     :ask => ann.post_call(Server.cases.ask_for_help(id))
     :write => ann.post_call(Server.messages.send_to_desk(id, "It smells hot."))
     :write_back => guide.tom.post_call(Server.messages.send_to_customer(id, "Try the fuse."))
+    :pick => guide.tom.post_call(picking(guide, id, click))
+    :take_back => {
+      pick = guide.tom.send(Server.picks.on_desk(id))?.pick else return
+      guide.tom.post_call(Server.picks.take_back(id, Seen.of(pick.saved)))
+    }
   }
 }
 
@@ -129,8 +146,12 @@ test "after any two moves, a case is ended just if the second left its screen as
         (first, first_thread) = on_screen(guide, id)
         try_move(guide, ann, id, later)
         (now, thread) = on_screen(guide, id)
+
+        // A pick changes only the check on offer, and that's no reason to look again.
+        offer = if later is :pick | :take_back { first.offer } else { now.offer }
         is_unchanged =
-          first == CaseView { ..now, standing: first.standing } and first_thread == thread
+          first == CaseView { ..now, standing: first.standing, offer } and first_thread == thread
+        if later is :pick | :take_back { expect is_unchanged }
 
         seen = Seen.of(first.standing)
         ending = if is_confirming {

@@ -15,6 +15,8 @@ import ./knowledge { CheckDetails, Outcome }
 import ./lamp { Lamp, published_lamp }
 import ./main { play }
 import ./messages
+import ./people { invited }
+import ./picks
 import ./queue
 
 // ## The model
@@ -35,6 +37,9 @@ data PlainFix { fault: Text, words: Text }
 // `check` is as it stood when she first replied. Her last reply is the one that stands.
 data PlainStep { check: PlainCheck, replies: List<Reply> }
 
+// `by` is a name.
+data PlainPick { check_id: Text, by: Text }
+
 data PlainCase {
   id: Text,
   starting_faults: List<PlainFault>,
@@ -44,6 +49,7 @@ data PlainCase {
   working_fix: PlainFix? = none,
   needs_help: Bool = false,
   ended_as: Status? = none,
+  pick: PlainPick? = none,
 }
 
 fn PlainCheck.contradicts(self, reply: Reply, fault: Str) -> Bool {
@@ -89,14 +95,16 @@ fn PlainCheck.hourly_score(self, case: PlainCase) -> Int {
   })
 }
 
+fn PlainCase.is_useful(self, check: PlainCheck) -> Bool {
+  not check.is_retired
+    and not @steps.any(step => step.check.id == check.id or step.check.question == check.question)
+    and [Reply.yes, :no].all(reply => not check.ruled_out(self, reply).is_empty())
+}
+
 fn PlainCase.offer(self, checks: [PlainCheck]) -> PlainCheck? {
   if @ended_as is not none or @working_fix is not none { return none }
-  useful = checks.filter(check => {
-    not check.is_retired
-      and not @steps.any(step => step.check.id == check.id or step.check.question == check.question)
-      and [Reply.yes, :no].all(reply => not check.ruled_out(self, reply).is_empty())
-  })
-
+  useful = checks.filter(check => @is_useful(check))
+  if useful.first_where(check => @pick?.check_id == check.id) is some(picked) { return picked }
   useful.sorted_by(check => (-check.hourly_score(self), check.minutes)).first()
 }
 
@@ -136,6 +144,7 @@ fn PlainCase.judge_if_stuck(edit self, faults_now: [PlainFault]) {
 data World {
   guide: Lamp,
   ann: TestClient,
+  una: TestClient,
   faults: List<PlainFault>,
   checks: List<PlainCheck>,
   cases: List<PlainCase> = [],
@@ -154,6 +163,7 @@ fn new_world() -> World {
   World {
     guide,
     ann: joined("ann"),
+    una: invited("una", :technician).0,
     faults: names.values().map(name => PlainFault { name, fix: "The fix for {name}." }),
     checks: listed,
   }
@@ -174,6 +184,8 @@ type CaseAction =
   | write
   | close
   | confirm
+  | pick(check_at: Int, by: Text)
+  | take_back
 
 fn World.act_on_case(edit self, at: Int, fault_at: Int, action: CaseAction) {
   edit case = @cases[at]
@@ -183,6 +195,7 @@ fn World.act_on_case(edit self, at: Int, fault_at: Int, action: CaseAction) {
       check = case.offer(@checks) else return
       @ann.send(Server.cases.reply(id, Seen.of(cases.asked(@ann, id)), reply))
       case.steps.push(PlainStep { check, replies: [reply] })
+      if case.pick?.check_id == check.id { case.pick = none }
       case.judge_if_stuck(@faults)
     }
     :correct(step, reply) => {
@@ -225,6 +238,17 @@ fn World.act_on_case(edit self, at: Int, fault_at: Int, action: CaseAction) {
     :confirm => if is_taken(@guide.tom, confirming(@guide, id, name), is_open) {
       case.ended_as = :confirmed
       @faults[fault_at].count += 1
+    }
+    :pick(check_at, by) => {
+      (check, technician) = (copy @checks[check_at], if by == "una" { @una } else { @guide.tom })
+      if is_taken(technician, Server.picks.make(id, check.id), is_open and case.is_useful(check)) {
+        case.pick = PlainPick { check_id: check.id, by }
+      }
+    }
+    :take_back => {
+      seen = Seen.of(@una.send(Server.picks.on_desk(id))?.pick?.saved else return)
+      @una.send(Server.picks.take_back(id, seen))
+      case.pick = none
     }
   }
 }
@@ -309,6 +333,7 @@ fn World.compare_case(self, case: PlainCase) {
   expect view.failed_fixes.map(plain_fix) == case.failed_fixes
   expect view.working_fix.map(plain_fix) == case.working_fix
   expect view.offer.map(it => Text(it.asked.details.question)) == case.offer(@checks)?.question
+  @compare_pick(case, view.offer?.suggested_by)
   expect view.tried.size == case.steps.size
   for at, step in case.steps {
     tried = view.tried[at]
@@ -334,6 +359,20 @@ fn World.compare_case(self, case: PlainCase) {
   }
 }
 
+fn World.compare_pick(self, case: PlainCase, suggested_by: Text?) {
+  is_offered = case.pick is some(pick) and case.offer(@checks)?.id == pick.check_id
+  expect suggested_by == if is_offered { case.pick?.by } else { none }
+
+  on_desk = @guide.tom.send(Server.picks.on_desk(case.id))
+  expect (on_desk is none) == (case.ended_as is not none)
+  picking = on_desk else return
+  expect picking.choices.map(it => (it.question, it.minutes, it.is_usable))
+    == @checks.map(it => (it.question, it.minutes, case.is_useful(it)))
+  expect picking.pick.map(it => PlainPick { check_id: it.check.check_id, by: it.picker })
+    == case.pick
+  if picking.pick is some(pick) { expect (pick.waiting_reason is none) == is_offered }
+}
+
 const on_guide: List<GuideEdit> = [
   :add_fault, :retire_or_restore, :set_result(:yes), :set_result(:no), :set_result(:either),
   :retime(2), :retime(3), :reword(:keep), :reword(:swap), :reword(:clear),
@@ -349,6 +388,7 @@ test "the server agrees with a plain model, while the guide changes under its ca
     :try_fix(true), :try_fix(true), :try_fix(false), :try_fix(false), :try_fix(false),
     :relapse, :relapse, :ask, :write, :close, :confirm, :confirm,
     :correct(0, :yes), :correct(0, :no), :correct(0, :declined), :correct(1, :yes),
+    :pick(1, "tom"), :pick(2, "una"), :take_back,
   ]
   play(() => {
     var world = new_world(), dice = random.new(seed)
@@ -435,6 +475,34 @@ test "the server agrees with the model, while replies are corrected and the guid
       }
 
       world.compare_case(world.cases[1])
+    }
+  })
+}
+
+// Nor do they often leave a pick waiting, and then bring it back.
+test "the server agrees with the model, while checks are picked and the guide changes" (seed: u64)
+    with scenarios {
+  set_time_limit(5m)
+  play(() => {
+    var world = new_world(), dice = random.new(seed)
+    for at in 0..3 {
+      world.start_case()
+      if world.cases.size <= at { return }  // Every fault has been retired.
+      for _ in 0..18 {
+        (check_at, fault_at, reply) = (dice.below(4), dice.below(4), Reply.all[dice.below(3)])
+        match dice.below(12) {
+          0 => world.edit_guide(check_at, fault_at, on_guide[dice.below(on_guide.size)])
+          1 => world.edit_guide(check_at, fault_at, :retire_or_restore_check)
+          2 => world.act_on_case(at, fault_at, :try_fix(true))
+          3 => world.act_on_case(at, fault_at, :relapse)
+          4 => world.act_on_case(at, fault_at, :take_back)
+          5 | 6 => world.act_on_case(at, fault_at, :reply(reply))
+          7 | 8 => world.act_on_case(at, fault_at, :correct(0, reply))
+          else => world.act_on_case(at, fault_at, :pick(check_at, ["tom", "una"][dice.below(2)]))
+        }
+
+        for case in world.cases[max(at - 1, 0)..] { world.compare_case(case) }
+      }
     }
   })
 }

@@ -13,6 +13,7 @@ import ./lamp { published_lamp, three_check_lamp }
 import ./main { play }
 import ./messages
 import ./people { invited }
+import ./picks { click, offered, picking, rattle }
 
 // Sends two calls together, with each in turn leaving first.
 fn race(one: (TestClient, ExportCall<()>), other: (TestClient, ExportCall<()>)) -> (Reply, Reply) {
@@ -142,6 +143,60 @@ test "a correction races a reply, and no reply that was taken is lost" with scen
       expect replied.contains("no longer the next check")
       expect case.tried.map(it => it.reply) == [:no] and case.suspects.size == 1
     }
+  })
+}
+
+test "a pick races a reply, which is saved just if it's to the check that was then on offer"
+    with scenarios {
+  play(() => {
+    (guide, ann) = (three_check_lamp(), joined("ann"))
+    id = case_with(ann, guide.id, [])
+    replying = Server.cases.reply(id, Seen.of(asked(ann, id)), :yes)
+    (picked, replied) = race((guide.tom, picking(guide, id, rattle)), (ann, replying))
+    expect picked.status() == 200 and offered(ann, id) == "{rattle} (tom)"
+    if replied.status() == 200 {
+      expect shown(ann, id).tried.map(it => it.ruled_out) == [["Unplugged"]]
+    } else {
+      expect replied.contains("no longer the next check") and shown(ann, id).tried.is_empty()
+    }
+  })
+}
+
+test "a pick races her reply to that very check, which never returns" with scenarios {
+  play(() => {
+    (guide, ann) = (three_check_lamp(), joined("ann"))
+    id = case_with(ann, guide.id, [:yes])
+    declining = Server.cases.reply(id, Seen.of(asked(ann, id)), :declined)
+    (picked, declined) = race((guide.tom, picking(guide, id, rattle)), (ann, declining))
+    expect picked.status() == 200 or picked.contains("already answered or declined")
+    expect declined.status() == 200 and offered(ann, id) == "{click} (nobody)"
+    expect guide.tom.send(Server.picks.on_desk(id))?.pick is none
+  })
+}
+
+test "a pick races the taking back of an earlier one, and is never the one that goes"
+    with scenarios {
+  play(() => {
+    (guide, ann, (una, _)) = (three_check_lamp(), joined("ann"), invited("una", :technician))
+    id = case_with(ann, guide.id, [])
+    guide.tom.send(picking(guide, id, rattle))
+    seen = Seen.of(guide.tom.send(Server.picks.on_desk(id))?.pick?.saved else never)
+    (picked, taken_back) =
+      race((una, picking(guide, id, click)), (guide.tom, Server.picks.take_back(id, seen)))
+    expect taken_back.status() == 200 or taken_back.contains("Another pick has replaced that one")
+    expect picked.status() == 200 and offered(ann, id) == "{click} (una)"
+  })
+}
+
+test "a pick races a confirmation, and never holds it up" with scenarios {
+  play(() => {
+    (guide, ann, (una, _)) = (three_check_lamp(), joined("ann"), invited("una", :technician))
+    id = case_with(ann, guide.id, [])
+    (confirmed, picked) =
+      race((guide.tom, confirming(guide, id, "Dead bulb")), (una, picking(guide, id, click)))
+    expect picked.status() == 200 or picked.contains("tom has already confirmed this case as")
+    expect confirmed.status() == 200 and counts(guide) == [0, 1, 0, 0]
+    expect offered(ann, id) == "nothing"
   })
 }
 
