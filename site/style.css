@@ -63,7 +63,7 @@ hgroup { overflow-wrap: anywhere }
 .spotlight > * { margin-block: 0 }
 .spotlight h2 { font-size: 1.5rem; line-height: 1.25; outline: none }
 .eyebrow { color: var(--primary-text); font-weight: 600 }
-.suggested { height: auto; white-space: normal }
+.suggested { max-width: 100%; height: auto; white-space: normal }
 .solved { border-top-color: var(--success-mark) }
 .solved .eyebrow { color: var(--success) }
 .written { white-space: pre-line; font-size: 1rem }
