@@ -99,6 +99,26 @@ def correct_to_the_limit(guide_id, answers):
     call("cases/close", id=id)
 
 
+def pick_every_check(guide_id):
+    """Picks the checks from last to first, taking each back once, and declines them."""
+    id = call("cases/start", guide_id=guide_id)
+    check_ids = [choice["check_id"] for choice in call("picks/on_desk", id=id)["choices"]]
+    assert len(check_ids) == CHECKS
+    while check_ids:
+        desk, usual = call("picks/on_desk", id=id), call("case_view/one", id=id)["offer"]
+        assert [choice["check_id"] for choice in desk["choices"] if choice["is_usable"]] == check_ids
+        assert not desk.get("pick")
+        call("picks/make", id=id, check_id=check_ids[-1])
+        call("picks/take_back", id=id, seen=call("picks/on_desk", id=id)["pick"]["saved"])
+        assert call("case_view/one", id=id)["offer"] == usual
+
+        call("picks/make", id=id, check_id=check_ids[-1])
+        asked = call("case_view/one", id=id)["offer"]["asked"]
+        assert asked["check_id"] == check_ids.pop()
+        call("cases/reply", id=id, seen=asked, answer="declined")
+    call("cases/close", id=id)
+
+
 def find_and_confirm(guide_id, fault_id, answers):
     id = call("cases/start", guide_id=guide_id)
     while (case := call("case_view/one", id=id)).get("offer"):
@@ -115,6 +135,7 @@ def main():
     turn_checks_around(guide_id, answers)
     try_every_fix_in_three_wordings(guide_id)
     correct_to_the_limit(guide_id, answers)
+    pick_every_check(guide_id)
     assert call("publishing/review", guide_id=guide_id)["look_alikes"] == []
     for fault_id in list(answers) * (CASES // FAULTS):
         find_and_confirm(guide_id, fault_id, answers[fault_id])
