@@ -171,7 +171,10 @@ pub fn Case.next_check(self, checks: [Check]) -> Check? {
   // A pick has to be new and useful, like any other check, and waits while it isn't.
   tried = @steps.map(step => step.check_id)
   picked = diagnosis.next_check(unasked.filter(check => @is_picked(check.id)), @suspects, tried)
-  if picked is not none { picked } else { diagnosis.next_check(unasked, @suspects, tried) }
+  if picked is not none { return picked }
+
+  prove every other in checks { not (@could_offer(other) and @is_picked(other.id)) }
+  diagnosis.next_check(unasked, @suspects, tried)
 }
 
 // Whether this is what `was` becomes by one reply, which may hand it to the technicians.

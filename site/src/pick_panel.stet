@@ -21,8 +21,14 @@ pub view PickPanel(case_id: Str, picking: Picking) {
     >
       <select aria-label="Check to pick" value={edit @check_id}>
         <option value="">"Choose a check"</option>
-        <CheckGroup label="Would narrow it down" choices={picking.choices.filter(it => it.is_usable)}/>
-        <CheckGroup label="Can't be offered" choices={picking.choices.filter(it => not it.is_usable)}/>
+        <CheckGroup
+          label="Would narrow it down"
+          choices={picking.choices.filter(it => it.is_usable)}
+        />
+        <CheckGroup
+          label="Can't be offered"
+          choices={picking.choices.filter(it => not it.is_usable)}
+        />
       </select>
       <button disabled={@check_id.is_empty()}>"Pick it"</button>
     </form>
@@ -37,7 +43,7 @@ view CurrentPick(case_id: Str, pick: ShownPick) {
         <small>"Picked by {pick.picker}"</small>
         if pick.waiting_reason is some(reason) { <small>"It's waiting. {reason}"</small> }
       </div>
-      // Another technician's pick may come as he watches, so only the server checks what he saw.
+      // allow(unchecked-edit): others' picks come as he watches, and it's easily picked again.
       <button on.click={await Server.picks.take_back(case_id, Seen.of(pick.saved))}>
         "Take it back"
       </button>
@@ -48,7 +54,9 @@ view CurrentPick(case_id: Str, pick: ShownPick) {
 view CheckGroup(label: Str, choices: List<PickChoice>) {
   if choices.is_empty() { return }
   <optgroup label={label}>
-    for choice in choices { <option value={choice.check_id}>{label_of(choice)}</option> }
+    for choice in choices {
+      <option value={choice.check_id}>{label_of(choice)}</option>
+    }
   </optgroup>
 }
 
