@@ -1,6 +1,6 @@
 # Next Check
 
-A troubleshooting guide for a help desk. Technicians list a machine's faults, the yes-or-no checks that a customer can try, and the result that each fault would give. A customer is offered whichever check rules out the most faults per minute, and watches the suspects shrink. She can correct a reply, which may bring some back. Technicians see what she has tried and which faults just one answer rules out, write to her, and confirm the real fault, which then ranks higher for later customers.
+A troubleshooting guide for a help desk. Technicians list a machine's faults, the yes-or-no checks that a customer can try, and the result that each fault would give. A customer is offered whichever check rules out the most faults per minute, and watches the suspects shrink. She can correct a reply, which may bring some back. Technicians see what she has tried and which faults just one answer rules out, write to her, pick her next check, and confirm the real fault, which then ranks higher for later customers.
 
     ADMIN_EMAIL=you@example.com ADMIN_PASSWORD=… stet run --watch
 
@@ -27,13 +27,15 @@ Of every change that the server can save, where each is also checked as it runs:
 - A fix that was tried stays in the case, whether it worked or not, in the words that it had then. Wordings that read the same count as one.
 - Once a customer has asked for help or written, or her case has been handed over, it never goes back to "In progress".
 - Only its customer works through a case. Only a technician writes a guide or confirms a fault, and that fault is from the case's guide. No guide, fault or check is deleted.
+- Only a technician makes a pick, in their own name, or takes one back, and nothing else in the case changes with it. Otherwise a pick stays until she answers or declines its check, which uses it up.
 - A case that's confirmed or closed says who ended it and when, and never changes again, so it can't be confirmed twice.
 - Only a case's customer and technicians add messages to it, in their own names, and not once it has ended. Once it has 500, its customer can't add more.
 
 Of the case that the server sends to a screen:
-- The check on offer is from the case's guide, isn't retired, and separates two suspects. She hasn't tried it, however it has been reworded, retired, restored or corrected, and she hasn't met its question in another check.
+- The check on offer is from the case's guide, isn't retired, and separates two suspects. She hasn't tried it, however it has been reworded, retired, restored, corrected or picked, and she hasn't met its question in another check.
 - While the guide has such a check, one is offered, unless the case has ended or a fix has worked.
-- No other such check is expected to rule out more faults per minute. A tie goes to the quicker one, and then to the earlier id.
+- If the case's pick is such a check, it's the one on offer, with the name of whoever picked it. Any other offer has no name.
+- Otherwise no other such check is expected to rule out more faults per minute. A tie goes to the quicker one, and then to the earlier id.
 - Just the case's suspects are listed, the commonest first, each with its own name and fix, and its share to the nearest percent.
 - Every check that was tried is listed in order, with its saved words, its standing and earlier replies, and the names of the faults that it ruled out.
 - Every fix that was tried is sent with its saved words. A suspect's fix is marked as tried just if she reported on words that read the same, or if her report was saved before words were kept.
@@ -48,8 +50,9 @@ Of single requests and functions:
 - "The problem is back" is always taken in an open case of hers. If the fix that it names was working, that's then listed as failed.
 - An edit that changes how a question reads is only saved along with the choice to keep, swap or clear its results, which is applied to every fault. Any other edit of a check's details leaves its results alone.
 - Neither an edit nor a result is saved if the question has changed since the revision that the request names. That the page names the one that the technician opened is only tested.
+- A technician's pick is taken just if the case is open, and the check is one of its guide's current ones, separates two suspects, and is new to her, as is its question. A pick is taken back just if the case is open and it's the one that the request names. Neither changes any other case, a count, a message or a guide.
 - A truthful answer never rules out the real fault, if the guide is right. Answering a check that separates two suspects rules out at least one, and leaves at least one.
-- A technician whose screen is up to date can confirm an open case as any of its guide's faults. One who has missed a reply, a correction, a fix, a message or a call for help can't.
+- A technician whose screen is up to date can confirm an open case as any of its guide's faults. One who has missed a reply, a correction, a fix, a message or a call for help can't. Missing a pick makes no difference.
 - A confirmation adds one to its fault's count, and nothing to any other. One that's refused adds nothing. No case is counted unless it's confirmed as that fault.
 - Apart from the rules and the indexes, only two functions can open a saved case or message, and they open it only for its customer or a technician.
 
@@ -64,16 +67,17 @@ Of single requests and functions:
 Only a technician can set someone else's name.
 
 ## What's only tested
-- That a technician who closes a case from a screen that's behind is stopped, and so is a customer whose check, fix or reply changed while she was away.
-- The status that's shown, whether she has tried every fix, the order of suspects that tie, the near misses, the desk's lists, and the warning that an answer ruled out the fault being confirmed. src/model.tests compares most of these with a plain model, on drawn histories in which replies are corrected and the guide changes under open cases.
+- That a technician who closes a case from a screen that's behind is stopped, and so is a customer whose check, fix or reply changed while she was away. If a pick replaced her check, she's shown a notice instead.
+- The status that's shown, whether she has tried every fix, the order of suspects that tie, the near misses, what the desk is shown of a pick and why one is refused or waiting, the desk's lists, and the warning that an answer ruled out the fault being confirmed. src/model.tests compares most of these with a plain model, on drawn histories in which replies are corrected, checks are picked and the guide changes under open cases.
 - That the other routes give away nothing of another customer's case: whether it exists, what she answered or wrote, or what it was confirmed as. The percentages in a new case do reflect the counts, as they're meant to.
-- That reports which were saved with no words still open, and so do cases whose answers are final.
+- That reports which were saved with no words still open, and so do cases whose answers are final, which take picks too.
 - That names and questions are unique, that a retired check keeps its words and results, when a guide may be published, accounts and roles, and all that the page shows.
-- Crashes, lost replies, screens that are behind, and races: two replies, two corrections, two starts, a correction against a reply, two rewordings against an answer, and a confirmation against another, a closing, a reply, a correction or a message. Each race is run in only some of its possible orders.
+- Crashes, lost replies, screens that are behind, and races: two replies, two corrections, two starts, a correction against a reply, two rewordings against an answer, a pick against a reply or a taking back, and a confirmation against another, a closing, a reply, a correction, a pick or a message. Each race is run in only some of its possible orders.
 
 ## Ready-made parts that it doesn't use
 - The grid of results is a data table with a select in each cell. The table's `grid` edits a row's own fields, and these columns are a guide's faults.
 - The real fault is chosen in a plain select and not a combobox, since the list is short and is grouped by whether each is still a suspect.
+- So is a check to pick, since its list is grouped by whether each could be offered, and a technician reads through it more than he searches it.
 - Answers have no keyboard shortcuts, since every reply stays on record and a stray key shouldn't give one.
 
 ## Putting it online
