@@ -1,0 +1,47 @@
+# Reviews
+
+## 2027-01-08, of 3e3afcd
+Three bugs, all on the page. In each, a press is taken where NOTES.md says that the person has to look again. None was found in the server.
+
+### What was tried
+- On the built server: a visitor and another customer on nine of a case's routes, a repeated start, eight confirmations at once on each of 25 cases, and kills with a pick and counts saved. Also odd names, 500 messages of 2,000 emoji, and a guide of 800 faults and 100 checks, where the slowest call took 1.2 s.
+- In Chromium, against that server: double clicks, a pick while she types, and edits that come while a screen is offline, slow or left for 11 minutes.
+- In scenes: picks along with corrections, rewordings and retiring, two technicians editing one check, moving between cases, and inviting an address that's taken.
+
+### Bugs
+Each was seen in Chromium, and starts from TICKET.md's Lamp.
+
+**1. Her answer to a question is saved as the answer to its opposite, which rules out the real fault.** Ann's lamp is unplugged. She starts a case and chooses No for "Is it plugged in?", but doesn't press Continue yet. Then either:
+- Tom rewords it to "Is it unplugged?", swapping its results. Eleven minutes later, she opens Dead bulb's fix and presses "That didn't help". She presses Continue.
+- Or her connection drops, and Tom makes that edit. Still offline, she presses "Ask a technician" or sends a message. The connection returns, and she presses Continue.
+
+*Right:* nothing is saved, and she's asked to look again. NOTES.md: "If the check on her screen is reworded … her next answer isn't saved". She is stopped if she presses only Continue, or if the wait is 30 seconds.
+
+*Seen:* the new question has her old No still chosen, and no notice. "Is it unplugged? No" is saved, and Unplugged is ruled out. After the long wait, correcting an earlier reply in place of reporting on a fix does the same.
+
+**2. A technician confirms a case without being stopped for a message that he missed.** Tom has Ann's case open, with Blown fuse chosen, and his connection drops. Ann writes "It was the plug". Still offline, he picks the click. The connection returns, and he presses "Confirm fault" and "Yes, confirm it".
+
+*Right:* he's stopped once. NOTES.md: "they have to look again if … a message has come, or the status has changed". He is stopped if he makes no pick.
+
+*Seen:* the case is confirmed as Blown fuse at the first try, which can't be undone.
+
+**3. Her report is saved against a fix that she didn't try.** Either:
+- She declines all three checks, and goes off to try Unplugged's fix. Tom rewrites it to "Try another socket." Eleven minutes later, she opens Dead bulb's fix and presses "That didn't help", and then presses the same on Unplugged's card.
+- Or, with the click retired, she answers Yes and No, and goes off to try Blown fuse's fix. Tom restores the click, rewrites that fix to "Call an electrician.", and retires the click again. She presses "That didn't help".
+
+*Right:* the report isn't saved. NOTES.md: "If the fix on her screen is rewritten or replaced by another, her next report isn't saved". She is stopped if he only rewrites it and she reports straight away.
+
+*Seen:* the new words are listed as having failed, so they no longer count as a fix to offer her.
+
+### For the owner to decide
+These are as README.md or NOTES.md describes, but could hurt someone.
+- **Her first answer to a pick is taken** (NOTES.md's second open question). She goes to look at the plug, Tom picks the click, and she comes back and answers No. That leaves Broken switch at 100%. The notice was shown, but nothing stopped her.
+- **A correction uses results that have since been mended.** She declines the plug, and Tom changes Blown fuse's result for it to Either. She then corrects her reply to No, which still rules out Blown fuse.
+- **A declined check can return in nearly the same words.** Once the plug was reworded, a new "Is it plugged in ?" was offered to a customer who had declined "Is it plugged in?".
+- **A fix whose capitals are mended still counts as tried.** After "Enter the code ab12." failed, "Enter the code AB12." was marked as having failed too.
+- **Many accounts can flood the desk.** Seventeen joined from one address, and started and closed 510 cases. That pushed every real case off "Recently ended".
+- **A wrong confirmation stays in the counts for good,** which makes bug 2 cost more.
+
+These two fall between NOTES.md's rules.
+- **A second try of a fix can leave no trace.** She says that a fix didn't help, then that it worked, and then that the problem is back. The case is as it was after her first report, and a technician who missed the other two can confirm it.
+- **A fix that fails and then works is listed twice,** as "Didn't help" and as "Worked". NOTES.md says that each wording is listed once, but also that no report is lost.
