@@ -15,53 +15,69 @@ To check it, run `stet prove --thorough` and `stet test --thorough --scripts`. Y
 - A customer can start 30 cases in 24 hours. But anyone can join, and many accounts together aren't limited.
 
 ## What's proved
-Of every change that the server can save, where each is also checked as it runs:
+The proofs are about the server, and not the page. A case's *starting faults* are its suspects when it began. A *reply* is Yes, No or declining, and it *stands* until she corrects it. A check is *usable* in a case if it's in that guide, isn't retired, separates two suspects, and she hasn't replied to it or to its question.
+
+Starting a case:
 - A case starts from a published guide, with just its current faults, each weighing its count plus one.
-- A customer who has 30 recent cases can't start another. Counting those of the last 24 hours is only tested.
-- When a check is first answered or declined, it's the one on offer, is new to its case, and separates two of its suspects.
-- It's saved with the words that it had then, and its results for all of the case's starting faults. Just the suspects that would have given the other answer are ruled out.
-- The suspects are always just the starting faults that no standing answer contradicts, at their starting weights and order. Without a correction they only shrink, and only as the answers say.
-- After a correction, each ruled-out fault is listed under the earliest check whose standing answer contradicts it, and under no other.
-- A case takes at most 20 corrections. It takes none while a fix is working, or if it was saved before replies could be corrected.
-- A check that was tried keeps its place, its words and its results. No reply is lost: one that's replaced becomes the last of that check's earlier replies.
-- A fix that was tried stays in the case, whether it worked or not, in the words that it had then. Wordings that read the same count as one.
-- Once a customer has asked for help or written, or her case has been handed over, it never goes back to "In progress".
-- Only its customer works through a case. Only a technician writes a guide or confirms a fault, and that fault is from the case's guide. No guide, fault or check is deleted.
-- Only a technician makes a pick, in their own name, or takes one back, and nothing else in the case changes with it. Otherwise a pick stays until she answers or declines its check, which uses it up.
-- A case that's confirmed or closed says who ended it and when, and never changes again, so it can't be confirmed twice.
-- Only a case's customer and technicians add messages to it, in their own names, and not once it has ended. Once it has 500, its customer can't add more.
+- A customer can start one in any such guide that has a current fault, unless she has 20 unsolved cases or 30 recent ones. Counting those of the last 24 hours is only tested.
 
-Of the case that the server sends to a screen:
-- The check on offer is from the case's guide, isn't retired, and separates two suspects. She hasn't tried it, however it has been reworded, retired, restored, corrected or picked, and she hasn't met its question in another check.
-- While the guide has such a check, one is offered, unless the case has ended or a fix has worked.
-- If the case's pick is such a check, it's the one on offer, with the name of whoever picked it. Any other offer has no name.
-- Otherwise no other such check is expected to rule out more faults per minute. A tie goes to the quicker one, and then to the earlier id.
-- Just the case's suspects are listed, the commonest first, each with its own name and fix, and its share to the nearest percent.
-- Every check that was tried is listed in order, with its saved words, its standing and earlier replies, and the names of the faults that it ruled out.
-- Every fix that was tried is sent with its saved words. A suspect's fix is marked as tried just if she reported on words that read the same, or if her report was saved before words were kept.
-- Its customer and the technicians get it, and everyone else is refused. Starting or changing someone else's case makes no difference to what a customer gets, or to how she's refused.
+The next check:
+- The check on offer is always usable, so one that she has answered or declined never returns, however it's reworded, retired, restored, corrected or picked.
+- While a check is usable, one is offered, unless the case has ended or a fix is working.
+- It's the case's pick if that's usable, and only then does it have a technician's name, which is the picker's.
+- Otherwise no usable check is expected to rule out more faults per minute. A tie goes to the quicker one, and then to the one that was added first.
 
-Of single requests and functions:
-- A customer with fewer than 20 unsolved cases, and fewer than 30 recent ones, can start one, in any published guide that has a current fault.
-- Her reply to the check on offer is taken, and the answer that's saved is the one that she sent.
-- Her correction is taken just if her case is open and its answers aren't final, no fix is working, it has had fewer than 20, and the reply is a different one and hasn't been corrected since the count that the request names. It's saved as she sent it, and her other replies and her reports stand. If it leaves no suspects, the case needs a technician.
-- Once all of her standing answers are ones that a starting fault could have given, by the saved results, that fault is a suspect.
-- Her report on a suspect's fix, in an open case, is taken just if it names the fix's current words, and is saved as she sent it.
-- "The problem is back" is always taken in an open case of hers. If the fix that it names was working, that's then listed as failed.
-- An edit that changes how a question reads is only saved along with the choice to keep, swap or clear its results, which is applied to every fault. Any other edit of a check's details leaves its results alone.
-- Neither an edit nor a result is saved if the question has changed since the revision that the request names. That the page names the one that the technician opened is only tested.
-- A technician's pick is taken just if the case is open, and the check is one of its guide's current ones, separates two suspects, and is new to her, as is its question. A pick is taken back just if the case is open and it's the one that the request names. Neither changes any other case, a count, a message or a guide.
-- A truthful answer never rules out the real fault, if the guide is right. Answering a check that separates two suspects rules out at least one, and leaves at least one.
-- A technician whose screen is up to date can confirm an open case as any of its guide's faults. One who has missed a reply, a correction, a fix, a message or a call for help can't. Missing a pick makes no difference.
-- A confirmation adds one to its fault's count, and nothing to any other. One that's refused adds nothing. No case is counted unless it's confirmed as that fault.
-- Apart from the rules and the indexes, only two functions can open a saved case or message, and they open it only for its customer or a technician.
+Replies and suspects:
+- She can reply to the check on offer, and to no other. Her reply is saved as she sent it, with the check's words and results at that time. Those never change, and nor does its place in her list.
+- Her answer to it rules out just the suspects that would have given the other one. That's at least one, and never all.
+- The suspects are always just the starting faults that no standing answer contradicts, at their starting weights and order. Only a correction brings one back.
+- So if her standing answers are true, the real fault is a suspect, provided that it was a starting fault and each check's results were right when she first replied.
+
+Corrections:
+- She can change a reply to a different one, up to 20 times in a case. She's refused only beyond that, or if the case has ended, a fix is working, its answers are final, or her screen has missed a correction of that reply.
+- A correction is saved as she sent it, and the old reply is kept with the earlier ones. Her other replies and her reports on fixes stand.
+- Each ruled-out fault is then listed once, under the earliest check whose standing answer contradicts it. If no suspect is left, the case needs a technician.
+
+Fixes and help:
+- In an open case she can report on any suspect's fix, but only in its current words. Her report is saved as she sent it.
+- A fix that was tried stays in the case, in the words that it had then. Wordings that read the same count as one.
+- "The problem is back" is always taken in an open case of hers. If it's about the fix that was working, that's then listed as failed.
+- Her message calls for a technician, or if a fix is working, will once the problem is back. A case that has needed one never goes back to "In progress". That "Ask a technician" calls for one is only tested.
+
+Picks:
+- A technician can pick any usable check in an open case, and no other. Any technician can take back an open case's pick, unless it's no longer the one on their screen.
+- Neither changes anything else, in that case or any other, or in a count, a message or a guide.
+- A pick stays until a technician replaces it or takes it back, or she replies to its check, which uses it up.
+
+Confirming:
+- A technician whose screen is up to date can confirm an open case as any of its guide's faults, and as no other.
+- They're refused if their screen lacks a reply, a correction, a failed fix or a message, or has the wrong status or working fix. Missing a pick makes no difference, and nor does missing that a failed fix worked and then failed again.
+- A confirmation adds one to its fault's count, and nothing to any other. One that's refused adds nothing, and only cases that were confirmed as a fault count for it.
+- A case that's confirmed or closed records who ended it and when, and never changes again, so it can't be confirmed twice.
+
+Guides:
+- No guide, fault or check is deleted.
+- An edit that changes how a question reads is only saved along with the choice to keep, swap or clear its results, which is applied to every fault. Any other edit of its wording or minutes leaves its results alone.
+- An edit or a result is refused if it was made for a question that has since changed.
+
+Who may do what:
+- Only its customer works through a case. Only a technician writes a guide, confirms a fault, makes a pick or takes one back, and a pick is in their own name.
+- Only a case's customer and technicians add messages to it, in their own names, and not once it has ended. Its customer can't add to one that's full. That it's full at 500 is only tested.
+- A case's screen is sent to its customer and to technicians, and refused to everyone else. Starting or changing someone else's case makes no difference to what she's sent there, or to how she's refused.
+- The server opens a saved case or message only for its customer or a technician, or to check and index its own data.
+
+What a case's screen is sent:
+- Just its suspects, the commonest first, each with its own name and fix, and its share to the nearest percent.
+- Every check that was tried, in order, with its saved words, its standing and earlier replies, and the names of the faults that it ruled out.
+- Every fix that was tried, with its saved words. A suspect's fix is marked as tried just if she reported on words that read the same, or if her report was saved before words were kept.
 
 ### Where the proofs stop
-- They're about calls that return, and not about a panic or the time that a call takes.
-- They trust Stet's libraries: the store, signing in, and that a later id sorts after an earlier one.
-- Whether two questions or two fixes read the same is only tested.
+- The server only knows what the page says was on the screen. If a check, a fix or a case changes on an open screen, it's the page that has to make the person look again. That's only tested, and [REVIEWS.md](REVIEWS.md) has three ways in which it fails.
+- Whether two questions or two fixes read the same is only tested, and so is looking up a person's name.
 - In a technician's own case, it isn't proved that a message calls for help, or that messages are limited.
-- The rules are about changes, so rows that an earlier release saved aren't looked at again. Its cases have no starting faults on record, so of their suspects it's only proved that they shrink as the answers say.
+- Data that an earlier release saved isn't checked again. Cases from before replies could be corrected have no starting faults on record, so of their suspects it's only proved that they shrink as the answers say.
+- The proofs say nothing of a request that panics, or of how long one takes.
+- They trust Stet's libraries: the store, signing in, and that a later id sorts after an earlier one.
 
 ## What's only checked as it runs
 Only a technician can set someone else's name.
@@ -71,6 +87,7 @@ Only a technician can set someone else's name.
 - The status that's shown, whether she has tried every fix, the order of suspects that tie, the near misses, what the desk is shown of a pick and why one is refused or waiting, the desk's lists, and the warning that an answer ruled out the fault being confirmed. src/model.tests compares most of these with a plain model, on drawn histories in which replies are corrected, checks are picked and the guide changes under open cases.
 - That the other routes give away nothing of another customer's case: whether it exists, what she answered or wrote, or what it was confirmed as. The percentages in a new case do reflect the counts, as they're meant to.
 - That reports which were saved with no words still open, and so do cases whose answers are final, which take picks too.
+- That a message, a closing or a result in the grid is taken and saved as it was sent, and what a screen is sent of how a case ended.
 - That names and questions are unique, that a retired check keeps its words and results, when a guide may be published, accounts and roles, and all that the page shows.
 - Crashes, lost replies, screens that are behind, and races: two replies, two corrections, two starts, a correction against a reply, two rewordings against an answer, a pick against a reply or a taking back, and a confirmation against another, a closing, a reply, a correction, a pick or a message. Each race is run in only some of its possible orders.
 
