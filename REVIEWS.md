@@ -45,3 +45,33 @@ These are as README.md or NOTES.md describes, but could hurt someone.
 These two fall between NOTES.md's rules.
 - **A second try of a fix can leave no trace.** She says that a fix didn't help, then that it worked, and then that the problem is back. The case is as it was after her first report, and a technician who missed the other two can confirm it.
 - **A fix that fails and then works is listed twice,** as "Didn't help" and as "Worked". NOTES.md says that each wording is listed once, but also that no report is lost.
+
+## 2027-01-08, second review, of 059206e
+The program is the same as above, so those three bugs are still open. This review looked where that one didn't, and found two more, both on the page.
+
+### What was tried
+- Writing guides, in Chromium against the built server: the grid of results while offline, left unsaved, or edited by someone else; two technicians in one form; and 154 faults with 83 checks, on a wide screen and a phone's. That grid took 6 s to open, and 1 to 3 s for each result.
+- Upgrades: data saved by builds of ac88ca6, f40ed2a and 127c2b6, with deleted checks, reports that have no words, and a screen left open. Every case opened and could be confirmed, and the counts were right after a kill.
+- Accounts: a technician who's demoted or disabled with a case open, two admins demoting each other at once, joining with an invited address, a new ADMIN_EMAIL, and a second person on the same browser.
+- The desk with 3,000 unsolved cases, its search, typing while a message is sent, a correction in two tabs, and every fault of the sample guide.
+- `stet release` passed. Its `--verify`, `stet deploy docker` and so the backups couldn't be tried, since this copy of Stet lacks their tools.
+
+### Bugs
+Each was seen in Chromium, and starts from TICKET.md's Lamp.
+
+**4. A result that was picked for one question is saved for its opposite, so true answers rule out the real fault in later cases.** Dead bulb's result for "Is it plugged in?" is Either. Under Results, Tom opens that cell's list and moves to Yes, but doesn't press Enter yet. Una rewords the check to "Is it unplugged?", swapping its results. Three seconds later, with the list still open, he presses Enter.
+
+*Right:* it isn't saved, and he's told why. NOTES.md says that a result is refused if it "was picked for a question that has since changed". He is refused if he presses before her edit reaches his screen, as he was after half a second.
+
+*Seen:* the question changes beside his open list, with no notice, and the results become Yes, Yes, No, No. Ann, whose bulb is dead, then starts a case and truly answers No to "Is it unplugged?". That rules out Dead bulb, and leaves Blown fuse and Broken switch. Waits of 6 and 15 seconds do the same.
+
+**5. Her report is saved against a rewritten fix if she gives it under "See the fix".** Unlike bug 3, this needs no long wait and no second edit. Ann answers No to the plug, so her card shows Unplugged's fix, and she goes off to try it. Tom rewrites it to "Try another socket." She comes back, presses "See the fix" beside Unplugged, and presses "That didn't help" there.
+
+*Right:* the report isn't saved. NOTES.md: "If the fix on her screen is rewritten or replaced by another, her next report isn't saved". She is stopped if she presses the same button on the card.
+
+*Seen:* the dialog has the new words, but no notice. "Try another socket." is listed as "Didn't help", and her case goes to the technicians as having no fix left to try.
+
+### For the owner to decide
+- **Renaming a fault changes what a case was confirmed as.** After Tom confirmed Blown fuse, Una renamed it "Loose wire", and Ann's ended case then read "Confirmed by Tom" and "Loose wire", with the new fix. If the renaming comes while he's being asked "Was it “Blown fuse”?", his yes confirms Loose wire, and he isn't stopped. NOTES.md says that a confirmed case never changes, but has no rule on renaming.
+- **Instructions can turn a check around, and nothing is asked about its results,** as NOTES.md says. "Answer Yes if it is lit." became "Answer Yes if it is dark.", and the next Yes was read by the old results.
+- **A call for help that the first release saved can still be dropped.** On ac88ca6, Ann said that a fix worked, and then wrote. After the upgrade she pressed "The problem is back", and her case was "In progress", though NOTES.md says that it waits for a technician. Data from the two later builds was right. README.md says that earlier data isn't checked again.
