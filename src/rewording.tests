@@ -5,9 +5,10 @@ import server/scenarios { TestClient, wait }
 import ./account { joined }
 import ./case_view { answer }
 import ./cases { asked, case_with, shown }
+import ./corrections { chances }
 import ./faults
 import ./knowledge { CheckDetails }
-import ./lamp { Lamp, three_fault_lamp }
+import ./lamp { Lamp, three_check_lamp, three_fault_lamp }
 import ./main { play }
 import ./people { invited }
 
@@ -162,5 +163,42 @@ test "a result that was picked for the old words doesn't land on the new ones"
     wait(10s)
     expect guide.results(plug) == [:either, :either, :either]
     expect grid.screen().contains("Someone has changed this question")
+  })
+}
+
+test "a result isn't saved for a question that was turned around beside its open list"
+    with scenarios, test_tabs {
+  set_time_limit(5m)
+  play(() => {
+    (guide, ann, (una, _)) = (three_check_lamp(), joined("ann"), invited("una", :technician))
+    (plug, rattle) =
+      (guide.check_ids["Is it plugged in?"], guide.check_ids["Does the bulb rattle?"])
+    (delay, is_rattle_first) = (each(15s, 11m), each(false, true))
+    guide.set_result(plug, "Dead bulb", :either)
+    grid = guide.tom.open_tab("/guides/{guide.id}?tab=results")
+    if not is_rattle_first {
+      grid.press_in("Dead bulb: Is it plugged in?", "space")
+      grid.press("home")
+    }
+
+    Lamp { ..guide, tom: una }.reword(plug, "Is it unplugged?", :swap)
+    wait(delay)
+    if is_rattle_first {
+      grid.type("Unplugged: Does the bulb rattle?", "either")
+      grid.type("Dead bulb: Is it unplugged?", "yes")
+    } else {
+      grid.press("enter")
+    }
+
+    expect guide.results(plug) == [:yes, :either, :no, :no]
+    expect grid.screen().contains("Someone has changed this question")
+    expect grid.value("Dead bulb: Is it unplugged?") == "either"
+    expect chances(ann, case_with(ann, guide.id, [:no]))
+      == ["Dead bulb 33%", "Blown fuse 33%", "Broken switch 33%"]
+
+    if not is_rattle_first { grid.type("Unplugged: Does the bulb rattle?", "either") }
+    grid.type("Dead bulb: Is it unplugged?", "no")
+    expect guide.results(plug) == [:yes, :no, :no, :no]
+    expect guide.results(rattle) == [:either, :yes, :no, :no]
   })
 }
