@@ -45,6 +45,7 @@
 - A technician who changes how a question reads has to choose what becomes of its results: keep them, swap Yes and No, or clear them all to Either. Nothing is chosen beforehand. The choice covers retired faults too, and is saved together with the new words. Changing only capitals, extra spaces, instructions or minutes asks nothing.
 - A space that splits or joins words is a rewording, of a question or a fix, since "now here" isn't "nowhere". Only the kind and number of spaces between words make no difference.
 - An edit to a check is refused if someone has changed its question since the form was opened, even if they changed it back. So is a result that was picked for a question that has since changed.
+- If someone else changes a check's question while a technician has the grid open, his next result in that row isn't saved. He's told why, and the cell shows what's saved. Going to another of the guide's tabs and back doesn't skip that.
 - A fault or a check can be retired and restored, and a guide unpublished, but none can be deleted.
 - A retired check keeps its words and results, and stays in the guide's list, marked, though not in the grid of results. It's offered in no case, open or new, and counts for nothing in publishing or in telling faults apart. Adding its question again is refused, with a message that says to restore it. Once restored it's the same check, with its old place in ties.
 - A guide can be published once a check separates two of its faults. One that's unpublished, or whose faults are all retired, takes no new cases, and its open ones go on.

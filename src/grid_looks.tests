@@ -71,9 +71,9 @@ test "a result is stopped once for each rewording that he may have missed, and f
         if is_offline { tab.set_network(:offline, optional: true) }
         office.edit_elsewhere(lamp.check_ids.value_at(dice.below(2)), Edit.all[dice.below(3)])
         if is_offline and office.is_on_grid and dice.below(2) == 0 { office.change_tab() }
-        wait(5s)
+        wait(4s)
         tab.set_network(:ok)
-        wait(15s)
+        wait(2s)
       }
 
       id = lamp.check_ids.value_at(dice.below(2))
@@ -81,7 +81,11 @@ test "a result is stopped once for each rewording that he may have missed, and f
         :give_result => office.give_result(id, dice.below(4))
         :change_tab => office.change_tab()
         :reword => office.reword_here(id)
-        :idle => wait(11m)
+        :idle => {
+          tab.hide()  // Chromium gets through the time much sooner.
+          wait(11m)
+          tab.show()
+        }
         :reload => {
           tab.reload()
           office.unread.clear()

@@ -202,3 +202,27 @@ test "a result isn't saved for a question that was turned around beside its open
     expect guide.results(rattle) == [:either, :yes, :no, :no]
   })
 }
+
+test "he's told of a result that was stopped, though another was saved just after it"
+    with scenarios, test_tabs {
+  play(() => {
+    (guide, (una, _)) = (three_check_lamp(), invited("una", :technician))
+    (plug, rattle) =
+      (guide.check_ids["Is it plugged in?"], guide.check_ids["Does the bulb rattle?"])
+    grid = una.open_tab("/guides/{guide.id}?tab=results")
+    grid.set_network(:offline)
+    guide.reword(plug, "Is it unplugged?", :swap)
+    grid.type("Dead bulb: Is it plugged in?", "either")
+    grid.type("Dead bulb: Does the bulb rattle?", "either")
+    grid.set_network(:late_request(1500ms), only: rattle)
+    wait(10s)
+    expect guide.results(rattle) == [:no, :either, :no, :no]
+    expect guide.results(plug) == [:yes, :no, :no, :no]
+    expect grid.screen().contains("Someone has changed this question")
+    expect grid.value("Dead bulb: Is it unplugged?") == "no"
+
+    grid.type("Dead bulb: Is it unplugged?", "either")
+    expect guide.results(plug) == [:yes, :either, :no, :no]
+    expect not grid.screen().contains("Someone has changed this question")
+  })
+}

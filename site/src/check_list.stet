@@ -9,9 +9,10 @@ import widgets/toasts
 import ../../share/wording { wording_key }
 import ../../src/checks { ListedCheck, ResultsChoice }
 import ../../src/knowledge { CheckDetails }
+import ./grid_watch { watching_grid }
 import ./layout { Field, FormButtons, LongField }
 
-pub view CheckList(guide_id: Str, listed: List<ListedCheck>) {
+pub view CheckList(guide_id: Str, listed: List<ListedCheck>, watch: watching_grid) {
   live columns = [
     data_table.column("details.question", "Check", cell_class: "wrap"),
     data_table.column("details.minutes", "Minutes", width: 110),
@@ -44,7 +45,7 @@ pub view CheckList(guide_id: Str, listed: List<ListedCheck>) {
     <NewCheckDialog guide_id={guide_id} on.close={@is_adding = false}/>
   }
   if listed.first_where(it => it.id == @edited_id) is some(check) {
-    <CheckEditor key={check.id} guide_id={guide_id} check={check} on.close={@edited_id = none}/>
+    <CheckEditor key={check.id} guide_id={guide_id} check={check} watch={watch} on.close={@edited_id = none}/>
   }
 }
 
@@ -94,7 +95,7 @@ view NewCheckDialog(guide_id: Str, on.close) {
   </dialog.Dialog>
 }
 
-view CheckEditor(guide_id: Str, check: ListedCheck, on.close) {
+view CheckEditor(guide_id: Str, check: ListedCheck, watch: watching_grid, on.close) {
   var draft = Draft.of(check.details)
 
   // Unlike the draft, this doesn't follow others' edits.
@@ -107,6 +108,7 @@ view CheckEditor(guide_id: Str, check: ListedCheck, on.close) {
       key={check.id}
       on.submit={
         await Server.checks.update(guide_id, check.id, @opened_revision, form)
+        watch.forget_if_read(check.id, @opened_revision)  // His own rewording mustn't stop him.
         on.close()
       }
     >

@@ -7,6 +7,7 @@ import ../../src/guides { ListedGuide }
 import ../../src/publishing
 import ./check_list { CheckList }
 import ./fault_list { FaultList }
+import ./grid_watch { watching_grid }
 import ./guide_review { LookAlikeWarning, PublishedBadge }
 import ./layout { BackLink, Field, FormButtons, LongField, Shell }
 import ./result_grid { ResultGrid }
@@ -24,6 +25,7 @@ view GuideScreen(id: Text, edit tab: Tab = :faults) at "/guides/{id}" in Shell {
   live checks = await Server.checks.list(id)
   live review = await Server.publishing.review(id)
   live current_checks = @checks.filter(check => not check.is_retired)
+  live watch = watching_grid(id, @checks, @tab is :results)
 
   <title>{@guide.details.machine}</title>
   <BackLink href="/guides" label="All guides"/>
@@ -48,8 +50,8 @@ view GuideScreen(id: Text, edit tab: Tab = :faults) at "/guides/{id}" in Shell {
   <tabs.Panel id="guide" class="stack">
     match @tab {
       :faults => <FaultList guide_id={id} listed={@faults}/>
-      :checks => <CheckList guide_id={id} listed={@checks}/>
-      :results => <ResultGrid guide_id={id} rows={@current_checks} across={@faults}/>
+      :checks => <CheckList guide_id={id} listed={@checks} watch={@watch}/>
+      :results => <ResultGrid guide_id={id} rows={@current_checks} across={@faults} watch={@watch}/>
     }
   </tabs.Panel>
 

@@ -3,8 +3,9 @@ import calls { Seen }
 import extra/data_table
 import ../../src/checks { Cell, ListedCheck }
 import ../../src/faults { ListedFault }
+import ./grid_watch { watching_grid }
 
-pub view ResultGrid(guide_id: Str, rows: List<ListedCheck>, across: [ListedFault]) {
+pub view ResultGrid(guide_id: Str, rows: List<ListedCheck>, across: [ListedFault], watch: watching_grid) {
   live columns = columns_for(across)
   live table = data_table.table(rows, check => check.id, @columns, is_paged: false)
 
@@ -22,7 +23,7 @@ pub view ResultGrid(guide_id: Str, rows: List<ListedCheck>, across: [ListedFault
       if field == "details.question" {
         {check.details.question}
       } else if across.first_where(it => it.id == field) is some(fault) {
-        <OutcomePicker guide_id={guide_id} check={check} fault={fault}/>
+        <OutcomePicker guide_id={guide_id} check={check} fault={fault} watch={watch}/>
       }
     }
   </data_table.Table>
@@ -39,7 +40,7 @@ fn columns_for(listed: [ListedFault]) -> List<data_table.Column> {
   columns
 }
 
-view OutcomePicker(guide_id: Str, check: ListedCheck, fault: ListedFault) {
+view OutcomePicker(guide_id: Str, check: ListedCheck, fault: ListedFault, watch: watching_grid) {
   live cell = Cell { guide_id, check_id: check.id, fault_id: fault.id }
   live saved = check.outcomes.first_where(it => it.fault_id == fault.id)?.outcome else :either
   live outcome = Server.checks.set_outcome.pending_for(@cell)?.outcome else @saved
@@ -48,7 +49,7 @@ view OutcomePicker(guide_id: Str, check: ListedCheck, fault: ListedFault) {
     class="outcome answer-{@outcome.name}"
     aria-label="{fault.details.name}: {check.details.question}"
     value={@outcome}
-    on.change={Server.checks.set_outcome(@cell, check.question_revision, value)}
+    on.change={watch.give_result(@cell, value)}
   >
     <option value="yes">"Yes"</option>
     <option value="no">"No"</option>
