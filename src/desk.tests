@@ -1,12 +1,12 @@
 import tasks
-import test_tabs { css }
+import test_tabs { BrowserTab, css }
 import server/scenarios { TestClient, becomes_true }
 import ./account { joined }
 import ./case_view { CaseView }
 import ./cases { asked, case_with, shown }
 import ./corrections { correcting }
 import ./faults
-import ./lamp { Lamp, published_lamp }
+import ./lamp { Lamp, published_lamp, three_check_lamp }
 import ./main { play }
 import ./messages { ShownMessage }
 import ./people { invited }
@@ -198,6 +198,11 @@ test "confirmed faults rank higher for later customers, and earlier ones aren't 
 
 // ## Through the page
 
+pub fn end_case(office: BrowserTab, is_confirming: Bool) {
+  office.click(if is_confirming { "Confirm fault" } else { "Close without a fault" })
+  office.click(if is_confirming { "Yes, confirm it" } else { "Close it" })
+}
+
 test "a technician sees all that was tried, and confirms a fault that was ruled out"
     with scenarios, test_tabs {
   play(() => {
@@ -264,6 +269,43 @@ test "a confirmation waits for a message that came while it was being asked abou
     office.click("Confirm fault")
     office.click("Yes, confirm it")
     expect counts(guide) == [0, 0, 1, 0]
+  })
+}
+
+test "what he does while he's offline doesn't take him past a message that he missed"
+    with scenarios, test_tabs {
+  set_time_limit(5m)
+  play(() => {
+    (guide, ann) = (three_check_lamp(), joined("ann"))
+    (has_written, is_picking, is_confirming) =
+      (each(true, false), each(true, false), each(true, false))
+    id = case_with(ann, guide.id, [])
+    office = guide.tom.open_tab("/desk/{id}")
+    office.type("Real fault", "Blown fuse")
+    office.set_network(:offline)
+    if has_written {
+      ann.send(Server.messages.send_to_desk(id, "It was the plug"))
+    }
+
+    if is_picking {
+      office.type("Check to pick", "{click} · 5 minutes")
+      office.click("Pick it")
+    } else {
+      office.type("Your message", "Any news?")
+      office.click("Send")
+    }
+
+    office.set_network(:ok)
+    scenarios.wait(15s)
+    if has_written {
+      end_case(office, is_confirming)
+      expect shown(ann, id).status is :needs_help and counts(guide) == [0, 0, 0, 0]
+      expect office.screen().contains("Have another look")
+    }
+
+    end_case(office, is_confirming)
+    expect shown(ann, id).status == if is_confirming { :confirmed } else { :closed }
+    expect counts(guide) == [0, 0, if is_confirming { 1 } else { 0 }, 0]
   })
 }
 
