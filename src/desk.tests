@@ -87,11 +87,11 @@ test "a case isn't confirmed as another machine's fault, or from a screen that's
 }
 
 // All that a technician's screen says of a case.
-fn on_screen(guide: Lamp, id: Str) -> (CaseView, List<ShownMessage>) {
+pub fn on_screen(guide: Lamp, id: Str) -> (CaseView, List<ShownMessage>) {
   (shown(guide.tom, id), guide.tom.send(Server.messages.list(id)))
 }
 
-type Move =
+pub type Move =
   | reply
   | correct
   | fail_fix
@@ -105,7 +105,7 @@ type Move =
   | take_back
 
 // A move may be refused, or change nothing.
-fn try_move(guide: Lamp, ann: TestClient, id: Str, move: Move) {
+pub fn try_move(guide: Lamp, ann: TestClient, id: Str, move: Move) {
   _ = match move {
     :reply => {
       offer = shown(ann, id).offer else return
