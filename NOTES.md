@@ -69,7 +69,7 @@
 - "The problem is back" is always taken in an open case, and is about the words that had worked.
 - Rewriting a fix changes no case's status by itself. If that leaves a case in progress with nothing to try, her screen tells her to ask a technician.
 - A case needs a technician once its customer asks for one, writes a message, has tried every remaining suspect's fix, or has no suspects left. She can go on with the checks meanwhile. While a fix is working it's shown as fixed, and it needs one again if the problem comes back.
-- A technician can confirm any fault in the guide, even one that was ruled out, and even in their own case. Before they confirm or close a case, they have to look again if the customer has tried more, she has corrected a reply (even if she changed it back), a message has come, or the status has changed.
+- A technician can confirm any fault in the guide, even one that was ruled out, and even in their own case. Before they confirm or close a case, they have to look again if the customer has tried more, she has corrected a reply (even if she changed it back), a message has come that they didn't write on that screen, or the status has changed.
 - A customer or a technician can close a case with no fault. It adds to no count, and an ended case takes no more messages.
 - A customer can have 20 unsolved cases at a time.
 - A customer may start 30 cases in any 24 hours, ended or not. One more is refused, with a message that gives the limit. A case stops counting exactly 24 hours after it started. Technicians and admins have no such quota.

@@ -309,6 +309,25 @@ test "what he does while he's offline doesn't take him past a message that he mi
   })
 }
 
+test "he's stopped once if the status on his screen has changed and changed back"
+    with scenarios, test_tabs {
+  play(() => {
+    (guide, ann) = (three_check_lamp(), joined("ann"))
+    id = case_with(ann, guide.id, [])
+    try_move(guide, ann, id, :fail_fix)
+    office = guide.tom.open_tab("/desk/{id}")
+    for move in [Move.fix, :relapse] {
+      try_move(guide, ann, id, move)
+      scenarios.wait(15s)
+    }
+
+    end_case(office, is_confirming: false)
+    expect shown(ann, id).status is :checking and office.screen().contains("status has changed")
+    end_case(office, is_confirming: false)
+    expect shown(ann, id).status is :closed
+  })
+}
+
 test "a technician closes a case that was abandoned long ago" with scenarios, test_tabs {
   play(() => {
     guide = published_lamp()

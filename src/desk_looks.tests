@@ -73,7 +73,7 @@ test "ending a case is stopped once for whatever he may have missed, and for not
 
         expect (shown(ann, id).conclusion is none) == desk.has_news
         if not desk.has_news { break }
-        expect tab.count(css("[role=alert]")) == 1
+        expect tab.has_text(css("[role=alert]"), "Have another look")
         desk.has_news = false
       }
 

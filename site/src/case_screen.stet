@@ -51,10 +51,10 @@ view CaseScreen(id: Text) at "/cases/{id}" in Shell {
         }
       </TriedList>
       <Conversation
-        case_id={id}
         thread={@thread}
         side={:customer}
         is_open={@case.conclusion is none}
+        on.send={await Server.messages.send_to_desk(id, value)}
       />
     </div>
   </div>

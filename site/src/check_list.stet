@@ -45,7 +45,13 @@ pub view CheckList(guide_id: Str, listed: List<ListedCheck>, watch: watching_gri
     <NewCheckDialog guide_id={guide_id} on.close={@is_adding = false}/>
   }
   if listed.first_where(it => it.id == @edited_id) is some(check) {
-    <CheckEditor key={check.id} guide_id={guide_id} check={check} watch={watch} on.close={@edited_id = none}/>
+    <CheckEditor
+      key={check.id}
+      guide_id={guide_id}
+      check={check}
+      watch={watch}
+      on.close={@edited_id = none}
+    />
   }
 }
 

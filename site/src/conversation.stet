@@ -1,16 +1,19 @@
 // A case's messages, and the form that adds one.
 import avatar { Avatar }
 import widgets/relative_time { RelativeTime }
+import ../../src/case_file { MessageText }
 import ../../src/messages { ShownMessage }
 
 pub type Side = customer | desk
 
-pub view Conversation(case_id: Str, thread: [ShownMessage], side: Side, is_open: Bool) {
+pub view Conversation(thread: [ShownMessage], side: Side, is_open: Bool, on.send: MessageText) {
   if thread.is_empty() and not is_open { return }
   <section class="stack">
     <h2>"Messages"</h2>
     for i, message in thread key i { <MessageRow message={message}/> }
-    if is_open { <MessageForm case_id={case_id} side={side}/> }
+    if is_open {
+      <MessageForm side={side} on.send={await on.send(value)}/>
+    }
   </section>
 }
 
@@ -28,15 +31,13 @@ view MessageRow(message: ShownMessage) {
   </article>
 }
 
-view MessageForm(case_id: Str, side: Side) {
+view MessageForm(side: Side, on.send: MessageText) {
+  fn send(text: MessageText) { await on.send(text) }
+
   <form
     class="composer"
     on.submit={
-      match side {
-        :customer => await Server.messages.send_to_desk(case_id, form)
-        :desk => await Server.messages.send_to_customer(case_id, form)
-      }
-
+      await send(form)
       form.reset()
     }
   >

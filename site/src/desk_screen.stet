@@ -1,5 +1,4 @@
 // Where a technician reads a case, picks its next check, and confirms its fault.
-import calls
 import widgets/dialog
 import widgets/relative_time { RelativeTime }
 import ../../src/case_view { CaseView }
@@ -9,6 +8,7 @@ import ../../src/picks
 import ./case_parts { ReplyBadge, SuspectList, TriedList }
 import ./case_status { ConclusionCard, StatusBadge }
 import ./conversation { Conversation }
+import ./desk_watch { watching_desk }
 import ./layout { BackLink, Shell }
 import ./pick_panel { PickPanel }
 
@@ -17,6 +17,7 @@ view DeskScreen(id: Text) at "/desk/{id}" in Shell {
   live thread = await Server.messages.list(id)
   live briefing = await Server.desk.briefing(id)
   live picking = await Server.picks.on_desk(id)
+  live watch = watching_desk(@case.standing)
 
   <title>"{@briefing.customer}: {@case.machine}"</title>
   <BackLink href="/desk" label="All cases"/>
@@ -31,20 +32,24 @@ view DeskScreen(id: Text) at "/desk/{id}" in Shell {
     if @case.conclusion is some(conclusion) {
       <ConclusionCard conclusion={conclusion}/>
     } else {
-      <ConfirmCard case={@case} choices={@briefing.choices}/>
+      <ConfirmCard case={@case} choices={@briefing.choices} watch={@watch}/>
     }
     <SuspectList case={@case}/>
     <div class="stack case-past">
       if @picking is some(picking) { <PickPanel case_id={id} picking={picking}/> }
       <NearMissList misses={@briefing.near_misses}/>
       <TriedList case={@case}/>
-      <Conversation case_id={id} thread={@thread} side={:desk} is_open={@case.conclusion is none}/>
+      <Conversation
+        thread={@thread}
+        side={:desk}
+        is_open={@case.conclusion is none}
+        on.send={await @watch.write(value)}
+      />
     </div>
   </div>
 }
 
-view ConfirmCard(case: CaseView, choices: [Choice]) {
-  live decision = calls.deciding_on(case.standing)
+view ConfirmCard(case: CaseView, choices: [Choice], watch: watching_desk) {
   var fault_id: Text = case.working_fix?.fix.fault_id else ""
   live chosen = choices.first_where(choice => choice.fault_id == @fault_id)
 
@@ -54,7 +59,7 @@ view ConfirmCard(case: CaseView, choices: [Choice]) {
     choice = copy (@chosen else return)
     detail = "This ends the case and adds one to the fault's count. It can't be undone."
     if await dialog.confirm("Was it “{choice.name}”?", detail, accept: "Yes, confirm it") {
-      await Server.desk.confirm(@decision.seen, choice.fault_id)
+      await watch.end_case(seen => await Server.desk.confirm(seen, choice.fault_id))
     }
   }
 
@@ -63,7 +68,7 @@ view ConfirmCard(case: CaseView, choices: [Choice]) {
 
     detail = "It won't add to any fault's count, and it can't be reopened."
     if await dialog.confirm("Close this case?", detail, accept: "Close it", is_destructive: true) {
-      await Server.desk.close(@decision.seen)
+      await watch.end_case(seen => await Server.desk.close(seen))
     }
   }
 

@@ -12,7 +12,9 @@ pub helper watching_grid(guide_id: Str, listed: List<ListedCheck>, is_open: Bool
     run while is_open
     restart on listed, @revisions.size
 
-    for check in listed { _ = @revisions.get_or_insert(check.id, check.question_revision) }
+    for check in listed {
+      _ = @revisions.get_or_insert(check.id, check.question_revision)
+    }
   }
 
   // The screen may be behind as he leaves the grid, so only the server can say what was reworded.

@@ -5,7 +5,12 @@ import ../../src/checks { Cell, ListedCheck }
 import ../../src/faults { ListedFault }
 import ./grid_watch { watching_grid }
 
-pub view ResultGrid(guide_id: Str, rows: List<ListedCheck>, across: [ListedFault], watch: watching_grid) {
+pub view ResultGrid(
+  guide_id: Str,
+  rows: List<ListedCheck>,
+  across: [ListedFault],
+  watch: watching_grid,
+) {
   live columns = columns_for(across)
   live table = data_table.table(rows, check => check.id, @columns, is_paged: false)
 
