@@ -20,7 +20,7 @@ fn save_reply(tab: BrowserTab, choice: Str) {
   tab.click("Change my reply")
 }
 
-fn correct(tab: BrowserTab, question: Str, choice: Str) {
+pub fn correct(tab: BrowserTab, question: Str, choice: Str) {
   open_reply(tab, question)
   save_reply(tab, choice)
 }

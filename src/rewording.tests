@@ -5,6 +5,7 @@ import server/scenarios { TestClient, wait }
 import ./account { joined }
 import ./case_view { answer }
 import ./cases { asked, case_with, shown }
+import ./correction_page { correct }
 import ./corrections { chances }
 import ./faults
 import ./knowledge { CheckDetails }
@@ -148,6 +149,60 @@ test "a choice isn't applied to results that were set for a question that she ne
     office.click("Keep them")
     office.click("Save")
     expect guide.listed_check(plug).details.question == "Is the plug out?"
+  })
+}
+
+type Meanwhile = reports_later | asks_offline | writes_offline
+
+test "her other presses don't carry her answer over to the opposite question"
+    with scenarios, test_tabs {
+  set_time_limit(5m)
+  play(() => {
+    (guide, ann) = (three_check_lamp(), joined("ann"))
+    (id, meanwhile) = (case_with(ann, guide.id, []), Meanwhile.all[each(0..3)])
+    home = ann.open_tab("/cases/{id}")
+    home.click(css("label", text: "No"))
+    if meanwhile is not :reports_later { home.set_network(:offline) }
+    guide.reword(guide.check_ids["Is it plugged in?"], "Is it unplugged?", :swap)
+    match meanwhile {
+      :reports_later => {
+        wait(11m)
+        home.click("See the fix for Dead bulb")
+        home.click("That didn't help")
+        expect shown(ann, id).failed_fixes.size == 1
+      }
+      :asks_offline => home.click("Ask a technician")
+      :writes_offline => {
+        home.type("Your message", "It's dark.")
+        home.click("Send")
+      }
+    }
+
+    home.set_network(:ok)
+    wait(15s)
+    home.click("Continue")
+    expect shown(ann, id).tried.is_empty() and home.screen().contains("Have another look")
+    expect home.texts(css(".suspect .number")) == ["25%", "25%", "25%", "25%"]
+    answer(home, "Yes")
+    expect chances(ann, id) == ["Unplugged 100%"]
+  })
+}
+
+test "nor does correcting an earlier reply" with scenarios, test_tabs {
+  play(() => {
+    (guide, ann) = (three_check_lamp(), joined("ann"))
+    id = case_with(ann, guide.id, [])
+    home = ann.open_tab("/cases/{id}")
+    answer(home, "I'd rather not")
+    home.click(css("label", text: "No"))
+    guide.reword(guide.check_ids["Does the bulb rattle?"], "Is the bulb silent when shaken?", :swap)
+    wait(11m)
+    correct(home, "Is it plugged in?", "Yes")
+    home.click("Continue")
+    expect chances(ann, id) == ["Dead bulb 33%", "Blown fuse 33%", "Broken switch 33%"]
+    expect home.screen().contains("Have another look")
+    answer(home, "Yes")
+    expect chances(ann, id) == ["Blown fuse 50%", "Broken switch 50%"]
   })
 }
 
