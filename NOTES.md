@@ -29,6 +29,11 @@
 - No reply that she gave, and no report on a fix, is ever rewritten or lost, even if she corrects a reply or the guide changes.
 - Once a customer has asked for help or written, her case waits for a technician until it ends. A case that needs a technician still does after any correction.
 
+### Looking again
+- Where these rules say that someone has to look again, no wait, lost connection or other press on that screen lets them skip it.
+- A press that's stopped saves nothing, and says why. One stop is enough, and the next press is taken unless something more has changed. The second half of a double click isn't a next press.
+- Nobody is stopped for what they did themselves on that screen. A screen that's newly opened or reloaded starts afresh.
+
 ### Counts
 - A case adds to the fault counts exactly once, when it's confirmed, even if two technicians confirm it together.
 - Nothing else changes a count. A customer's word that a fix worked doesn't.
@@ -40,7 +45,7 @@
 - A suspect's weight is its count of confirmed cases plus one, and its percentage is its share of the remaining suspects' weight. A fault whose result is either is taken to give each answer half of the time.
 - If two checks tie, the quicker one is offered, and then the one that was added first.
 - A case takes its suspects and their weights when it starts. A fault that's added, retired or confirmed later doesn't change them.
-- Edits to checks and fixes reach open cases at once. If the check on her screen is reworded, retimed or replaced by one that wasn't picked, her next answer isn't saved, and she's asked to look again.
+- Edits to checks and fixes reach open cases at once. If the check on her screen is reworded, retimed or replaced by one that wasn't picked, her next answer isn't saved, and she's asked to look again. That holds even if it was changed back, if another card stood in for it meanwhile, or if her own correction has since brought up another check.
 - If only its results change, and it's still the check on offer, her answer is taken and read by the new results. It may then rule out more or fewer faults than her screen said.
 - A technician who changes how a question reads has to choose what becomes of its results: keep them, swap Yes and No, or clear them all to Either. Nothing is chosen beforehand. The choice covers retired faults too, and is saved together with the new words. Changing only capitals, extra spaces, instructions or minutes asks nothing.
 - A space that splits or joins words is a rewording, of a question or a fix, since "now here" isn't "nowhere". Only the kind and number of spaces between words make no difference.

@@ -101,6 +101,50 @@ test "a customer who was away doing a check doesn't answer the one that took its
   })
 }
 
+test "a double click or tap doesn't get past a stop, even if the check was changed back"
+    with scenarios, test_tabs {
+  play(() => {
+    (guide, ann) = (published_lamp(), joined("ann"))
+    id = case_with(ann, guide.id, [])
+    tab = ann.open_tab("/cases/{id}")
+    for question in ["Is it unplugged?", "Is it plugged in?"] {
+      guide.reword(guide.check_ids["Is it plugged in?"], question, :swap)
+      wait(3s)
+    }
+
+    tab.click(css("label", text: "No"))
+    if each(true, false) {
+      tab.double_click("Continue")
+    } else {
+      for _ in 0..2 { tab.tap("Continue") }
+    }
+
+    expect shown(ann, id).tried.is_empty() and tab.screen().contains("Have another look")
+    wait(1s)
+    tab.tap("Continue")
+    expect shown(ann, id).tried.size == 1
+  })
+}
+
+test "she isn't stopped for her own answer, though her screen only shows it later"
+    with scenarios, test_tabs {
+  play(() => {
+    (guide, ann) = (published_lamp(), joined("ann"))
+    id = case_with(ann, guide.id, [])
+    tab = ann.open_tab("/cases/{id}")
+
+    // The page gives up on hearing whether it was saved.
+    tab.set_network(:lost_reply(1_000), only: id)
+    answer(tab, "Yes")
+    wait(2m)
+    expect tab.is_visible("Check 1")
+    tab.set_network(:ok)
+    wait(15s)
+    answer(tab, "No")
+    expect shown(ann, id).tried.size == 2
+  })
+}
+
 type Meanwhile = reworded | slowed | result_changed | replaced | answered_elsewhere
 
 test "an answer is stopped just when the check on offer isn't the one that she first read"

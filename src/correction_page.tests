@@ -12,6 +12,7 @@ import ./main { play }
 
 const plug = "Is it plugged in?"
 const rattle = "Does the bulb rattle?"
+const click = "Does the switch click?"
 
 fn open_reply(tab: BrowserTab, question: Str) { tab.click("Change your reply to “{question}”") }
 
@@ -160,6 +161,28 @@ test "a screen that has missed a correction and its undoing is stopped once"
     wait(15s)
     second.click("Change my reply")
     expect shown(ann, id).tried[0].reply is :declined
+  })
+}
+
+test "after a correction in an outage, she's stopped just if someone else replaced her check"
+    with scenarios, test_tabs {
+  play(() => {
+    var guide = three_check_lamp()
+    (ann, is_retired) = (joined("ann"), each(true, false))
+    id = case_with(ann, guide.id, [:declined, :declined])
+    guide.add_check("Any hum?", 1, [:yes, :no, :no, :no])
+    home = ann.open_tab("/cases/{id}")
+    expect home.texts(css("#question")) == ["Any hum?"]
+
+    // Ruling out Unplugged makes the hum useless, and ruling out Dead bulb doesn't.
+    home.set_network(:offline)
+    if is_retired { guide.set_check_retired(guide.check_ids["Any hum?"], true) }
+    if is_retired { correct(home, rattle, "No") } else { correct(home, plug, "Yes") }
+    home.set_network(:ok)
+    wait(15s)
+    expect home.texts(css("#question")) == [click]
+    answer(home, "Yes")
+    expect shown(ann, id).tried.size == if is_retired { 2 } else { 3 }
   })
 }
 

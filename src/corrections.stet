@@ -3,6 +3,7 @@ import calls { Seen }
 import server/backend { Tx }
 import server/private_rows { Private }
 import ./case_file { most_corrections }
+import ./case_view { Asked }
 import ./cases
 import ./diagnosis { Reply }
 import ./evidence
@@ -11,13 +12,17 @@ import ./state { State }
 // A reply as a screen showed it. The count gives away a change even if it was then changed back.
 pub data ShownReply { check_id: Text, times_corrected: Int }
 
+// The check that was on offer on each side of a correction. A screen that was behind couldn't
+// otherwise tell whether the correction replaced her check, or someone else had.
+pub data Offers { before: Asked?, after: Asked? }
+
 export mutation correct(
   edit db: State,
   edit tx: Tx,
   id: Text,
   seen: Seen<ShownReply>,
   answer: Reply,
-) {
+) -> Offers {
   claim succeeds
     == ((old db).cases.row(id)?.owner == tx.user_id
       and (old db).saved_case(id) is some(was)
@@ -66,9 +71,12 @@ export mutation correct(
   )
   if case.steps[at].reply == answer { fail calls.invalid("That's already your reply.") }
 
+  before = db.next_check(case).map(check => Asked(check))
   case.correct(at, answer)
   case.hand_over_if_stuck(db.current_fixes(case))
+  after = db.next_check(case).map(check => Asked(check))
   spec corrected = case
   db.cases.put(id, Private(tx.user_id, case))
   prove identical(db.saved_case(id), some(corrected))
+  Offers { before, after }
 }

@@ -9,14 +9,14 @@ import ./lamp { three_check_lamp }
 import ./main { play }
 
 // `at` is the check's place under "Already tried".
-pub fn correcting(customer: TestClient, id: Str, at: Int, answer: Reply) -> ExportCall<()> {
+pub fn correcting(customer: TestClient, id: Str, at: Int, answer: Reply) -> ExportCall<Offers> {
   tried = copy shown(customer, id).tried[at]
   seen = ShownReply { check_id: tried.check_id, times_corrected: tried.earlier_replies.size }
   Server.corrections.correct(id, Seen.of(seen), answer)
 }
 
 pub fn change(customer: TestClient, id: Str, at: Int, answer: Reply) {
-  customer.send(correcting(customer, id, at, answer))
+  _ = customer.send(correcting(customer, id, at, answer))
 }
 
 pub fn chances(person: TestClient, id: Str) -> List<Text> {
@@ -141,7 +141,7 @@ test "whoever missed a correction is stopped, even if it was changed back" with 
     }
 
     expect ann.send(plug) fails e and e.message.starts_with("That reply has been corrected")
-    ann.send(rattle)  // That reply is still as her screen showed it.
+    _ = ann.send(rattle)  // That reply is still as her screen showed it.
     guide.tom.send(confirming(guide, id, "Dead bulb"))
     expect counts(guide) == [0, 1, 0, 0]
   })
@@ -163,7 +163,7 @@ test "a correction is refused with the reason, and all of her replies outlast a 
     ann.send(Server.cases.report_fix(id, guide.fix("Unplugged"), true))
     expect ann.send(to_yes) fails e and e.message.starts_with("You've said that a fix worked.")
     ann.send(Server.cases.report_relapse(id, guide.fix("Unplugged").value))
-    ann.send(to_yes)
+    _ = ann.send(to_yes)
 
     replies: List<Reply> = List.filled_by(21, n => if n % 2 == 0 { :no } else { :yes })
     for answer in replies[2..] { change(ann, id, 0, answer) }

@@ -170,8 +170,13 @@ fn new_world() -> World {
 }
 
 // Sends a call, expects the server to take it only if it's valid, and returns whether it was.
-fn is_taken(client: TestClient, call: ExportCall<()>, is_valid: Bool) -> Bool {
-  if is_valid { client.send(call) } else { expect client.send(call) fails e and e.kind is :invalid }
+fn is_taken<T: Owned>(client: TestClient, call: ExportCall<T>, is_valid: Bool) -> Bool {
+  if is_valid {
+    _ = client.send(call)
+  } else {
+    expect client.send(call) fails e and e.kind is :invalid
+  }
+
   is_valid
 }
 

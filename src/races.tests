@@ -16,10 +16,15 @@ import ./people { invited }
 import ./picks { click, offered, picking, rattle }
 
 // Sends two calls together, with each in turn leaving first.
-fn race(one: (TestClient, ExportCall<()>), other: (TestClient, ExportCall<()>)) -> (Reply, Reply) {
+fn race<A: Owned, B: Owned>(
+  one: (TestClient, ExportCall<A>),
+  other: (TestClient, ExportCall<B>),
+) -> (Reply, Reply) {
   first = each(0, 1)
-  sent = if first == 0 { [one, other] } else { [other, one] }
-  replies = simulate(only: [], () => tasks.map_index(2, i => sent[i].0.post_call(sent[i].1)))
+  replies = simulate(only: [], () => tasks.map_index(2, i => {
+    if i == first { one.0.post_call(one.1) } else { other.0.post_call(other.1) }
+  }))
+
   (replies[first], replies[1 - first])
 }
 

@@ -1,16 +1,15 @@
 // Where a customer works through her case.
-import calls
 import icons { Icon }
 import router
 import widgets/dialog
 import widgets/relative_time { RelativeTime }
 import widgets/toasts
-import ../../src/case_view { Asked, CaseView, RankedSuspect }
+import ../../src/case_view { CaseView, RankedSuspect }
 import ../../src/cases
-import ../../src/knowledge { CheckDetails }
 import ../../src/messages
 import ./case_parts { SuspectList, TriedList }
 import ./case_status { ConclusionCard, StatusBadge }
+import ./case_watch { watching_case }
 import ./check_card { CheckCard }
 import ./conversation { Conversation }
 import ./correction { CorrectButton }
@@ -20,6 +19,7 @@ import ./layout { BackLink, Shell }
 view CaseScreen(id: Text) at "/cases/{id}" in Shell {
   live case = await Server.case_view.one(id)
   live thread = await Server.messages.list(id)
+  live watch = watching_case(@case)
 
   // A customer may send a technician the address of her own screen.
   task live {
@@ -36,7 +36,7 @@ view CaseScreen(id: Text) at "/cases/{id}" in Shell {
     if @case.conclusion is none { <CaseButtons case={@case}/> }
   </header>
   <div class="case">
-    <NextStep case={@case}/>
+    <NextStep case={@case} watch={@watch}/>
     <SuspectList case={@case}>
       view buttons(suspect) {
         if @case.conclusion is none { <FixButton case_id={id} suspect={suspect}/> }
@@ -46,7 +46,7 @@ view CaseScreen(id: Text) at "/cases/{id}" in Shell {
       <TriedList case={@case}>
         view buttons(check) {
           if @case.conclusion is none and not @case.has_final_answers {
-            <CorrectButton case_id={id} check={check}/>
+            <CorrectButton check={check} watch={@watch}/>
           }
         }
       </TriedList>
@@ -60,38 +60,7 @@ view CaseScreen(id: Text) at "/cases/{id}" in Shell {
   </div>
 }
 
-// This stands for the check while none is on offer, and is never shown or sent.
-const no_check = Asked {
-  check_id: "",
-  details: CheckDetails { question: "None", instructions: "", minutes: 1 },
-}
-
-// When a pick takes the place of her check, the card starts over and tells her so. Any other change
-// to her check stops her next answer.
-view NextStep(case: CaseView) {
-  live check_id = case.offer?.asked.check_id
-  var last_check_id: Text? = @check_id
-  var interruptions = 0
-  var is_interrupted = false
-
-  task notice_picks {
-    restart on @check_id
-
-    has_lost_check = @last_check_id is some(last)
-      and last != @check_id
-      and not case.tried.any(tried => tried.check_id == last)
-    @is_interrupted = has_lost_check and case.offer?.suggested_by is not none
-    if @is_interrupted { @interruptions += 1 }
-    @last_check_id = @check_id
-  }
-
-  <StepCard key={@interruptions} case={case} is_interrupted={@is_interrupted}/>
-}
-
-view StepCard(case: CaseView, is_interrupted: Bool) {
-  // This outlasts each card, so it notices if one check takes another's place while she's away.
-  live decision = calls.deciding_on(case.offer?.asked else no_check)
-
+view NextStep(case: CaseView, watch: watching_case) {
   if case.conclusion is some(conclusion) {
     <ConclusionCard conclusion={conclusion}/>
   } else if case.working_fix is some(working) {
@@ -101,8 +70,8 @@ view StepCard(case: CaseView, is_interrupted: Bool) {
       key={offer.asked.check_id}
       case={case}
       offer={offer}
-      is_interrupted={is_interrupted}
-      on.reply={await Server.cases.reply(case.id, @decision.seen, value)}
+      is_interrupted={watch.is_interrupted}
+      on.reply={await watch.reply(offer.asked, value)}
     />
   } else if case.suspects.first_where(it => it.report is :untried) is some(suspect) {
     // This has no key, so that it notices if one fix takes another's place while she's away.

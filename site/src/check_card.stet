@@ -3,6 +3,7 @@ import icons { Icon }
 import ../../src/case_view { CaseView, Offer }
 import ../../src/diagnosis { Reply }
 import ./case_parts { reply_label }
+import ./single_press { SinglePressButton }
 
 // `declining` is the label of the choice that gives no answer.
 pub view ReplyChoices(edit chosen: Reply?, declining: Str, ...div) {
@@ -47,7 +48,9 @@ pub view CheckCard(case: CaseView, offer: Offer, is_interrupted: Bool, on.reply:
       <small class="muted">
         "Of {case.suspects.size} suspects, a yes rules out {offer.ruled_out_by_yes} and a no rules out {offer.ruled_out_by_no}."
       </small>
-      <button class="primary end" disabled={@chosen is none}>"Continue"</button>
+      <SinglePressButton class="primary end" disabled={@chosen is none}>
+        "Continue"
+      </SinglePressButton>
     </div>
   </form>
 }

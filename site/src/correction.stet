@@ -5,10 +5,11 @@ import ../../src/case_view { TriedCheck }
 import ../../src/corrections { ShownReply }
 import ../../src/diagnosis { Reply }
 import ./case_parts { reply_label }
+import ./case_watch { watching_case }
 import ./check_card { ReplyChoices }
 import ./layout { FormButtons }
 
-pub view CorrectButton(case_id: Str, check: TriedCheck) {
+pub view CorrectButton(check: TriedCheck, watch: watching_case) {
   var is_open = false
   live decision = calls.deciding_on(ShownReply {
     check_id: check.check_id,
@@ -26,7 +27,7 @@ pub view CorrectButton(case_id: Str, check: TriedCheck) {
     <CorrectionDialog
       check={check}
       on.correct={
-        await Server.corrections.correct(case_id, @decision.seen, value)
+        await watch.correct(@decision.seen, value)
         @is_open = false
       }
       on.close={@is_open = false}
