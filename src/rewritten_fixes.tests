@@ -1,10 +1,10 @@
 // A technician rewrites a fix that customers have read or tried.
-import test_tabs { css }
+import test_tabs { BrowserTab, css }
 import server/scenarios { wait }
 import ./account { joined }
 import ./cases { case_with, shown }
 import ./diagnosis { Reply }
-import ./lamp { three_fault_lamp }
+import ./lamp { three_check_lamp, three_fault_lamp }
 import ./main { play }
 
 test "a failed fix keeps its words, and its new ones are offered as untried"
@@ -128,5 +128,62 @@ test "a fix that's changed back leaves the status alone, and she isn't told that
     expect home.texts(css(".spotlight h2")) == ["You've tried every fix that we have"]
     home.click("Ask a technician")
     expect home.texts(css(".spotlight h2")) == ["A technician will take it from here"]
+  })
+}
+
+// ## Words that she didn't try
+
+fn tried_fixes(home: BrowserTab) -> List<Text> {
+  home.texts(css(".tried-fix small, .tried-fix .badge"))
+}
+
+fn report_in_dialog(home: BrowserTab, button: Str) {
+  home.click(css("dialog button", text: button))
+}
+
+fn is_stopped(home: BrowserTab) -> Bool { home.screen().contains("Have another look") }
+
+test "a fix that was rewritten on her card stops her report under “See the fix”"
+    with scenarios, test_tabs {
+  play(() => {
+    (guide, ann) = (three_check_lamp(), joined("ann"))
+    home = ann.open_tab("/cases/{case_with(ann, guide.id, [:no])}")
+    guide.rewrite_fix("Unplugged", "Try another socket.")
+    wait(15s)
+    home.click("See the fix for Unplugged")
+    report_in_dialog(home, "That didn't help")
+    expect tried_fixes(home).is_empty() and home.is_visible("In progress") and is_stopped(home)
+
+    if each(true, false) {
+      report_in_dialog(home, "That didn't help")
+    } else {
+      home.click("Back to the case")
+      home.click("That didn't help")
+    }
+
+    expect tried_fixes(home) == ["Try another socket.", "Didn't help"]
+    expect home.is_visible("Needs a technician") and not is_stopped(home)
+  })
+}
+
+test "so does one that she read there and closed, but not one that she was never shown"
+    with scenarios, test_tabs {
+  play(() => {
+    (guide, ann) = (three_check_lamp(), joined("ann"))
+    home = ann.open_tab("/cases/{case_with(ann, guide.id, [])}")
+    home.click("See the fix for Dead bulb")
+    home.click("Back to the case")
+    guide.rewrite_fix("Dead bulb", "Replace the bulb.")
+    guide.rewrite_fix("Blown fuse", "Call an electrician.")
+    wait(15s)
+    home.click("See the fix for Blown fuse")
+    home.click("That didn't help")
+    expect tried_fixes(home) == ["Call an electrician.", "Didn't help"]
+
+    home.click("See the fix for Dead bulb")
+    home.click("That fixed it")
+    expect home.is_visible("In progress") and is_stopped(home)
+    home.click("That fixed it")
+    expect tried_fixes(home)[2..] == ["Replace the bulb.", "Worked"]
   })
 }
