@@ -187,3 +187,44 @@ test "so does one that she read there and closed, but not one that she was never
     expect tried_fixes(home)[2..] == ["Replace the bulb.", "Worked"]
   })
 }
+
+test "a report on another fix doesn't take her past the one that was rewritten on her card"
+    with scenarios, test_tabs {
+  play(() => {
+    (guide, ann) = (three_check_lamp(), joined("ann"))
+    home = ann.open_tab("/cases/{case_with(ann, guide.id, [:declined, :declined, :declined])}")
+    guide.rewrite_fix("Unplugged", "Try another socket.")
+    wait(11m)
+    home.click("See the fix for Dead bulb")
+    report_in_dialog(home, "That didn't help")
+    home.click("That didn't help")
+    expect tried_fixes(home) == ["The fix for Dead bulb.", "Didn't help"] and is_stopped(home)
+
+    home.click("That didn't help")
+    expect home.texts(css(".spotlight h2")) == ["Blown fuse"]
+    home.click("That didn't help")
+    expect home.texts(css(".tried-fix small"))
+      == ["The fix for Dead bulb.", "Try another socket.", "The fix for Blown fuse."]
+  })
+}
+
+test "nor does a check that took the card's place meanwhile" with scenarios, test_tabs {
+  play(() => {
+    (guide, ann) = (three_check_lamp(), joined("ann"))
+    click = guide.check_ids["Does the switch click?"]
+    guide.set_check_retired(click, true)
+    home = ann.open_tab("/cases/{case_with(ann, guide.id, [:yes, :no])}")
+    guide.set_check_retired(click, false)
+    wait(15s)
+    guide.rewrite_fix("Blown fuse", "Call an electrician.")
+    wait(15s)
+    guide.set_check_retired(click, true)
+    wait(15s)
+    home.click("That didn't help")
+    expect tried_fixes(home).is_empty() and is_stopped(home)
+
+    home.click("That didn't help")
+    expect tried_fixes(home) == ["Call an electrician.", "Didn't help"]
+    expect home.texts(css(".spotlight h2")) == ["Broken switch"]
+  })
+}
