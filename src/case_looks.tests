@@ -5,7 +5,7 @@ import random
 import test_tabs { BrowserTab, css }
 import server/scenarios { TestClient, wait }
 import ./account { joined }
-import ./case_view { Asked, CaseView, answer }
+import ./case_view { Asked, CaseView, FixReport, RankedSuspect, answer }
 import ./cases { case_with, shown }
 import ./correction_page { correct }
 import ./diagnosis { Reply }
@@ -21,6 +21,15 @@ data Reader {
   last_check_id: Text? = none,  // the last that was on her card
   check: Asked? = none,         // the same, until she moves on from it herself
   is_check_unread: Bool = false,
+  card_fix: Text? = none,  // likewise
+  is_fix_replaced: Bool = false,
+  fixes: Map<Text, Text> = Map(),  // the words of each that she has been shown, by fault id
+  rewritten: Set<Text> = Set(),
+}
+
+fn fix_on_card(case: CaseView) -> RankedSuspect? {
+  if case.offer is not none or case.status is :fixed { return none }
+  case.suspects.first_where(it => it.report is :untried)
 }
 
 // She didn't make whatever differs here from what she last saw.
@@ -28,11 +37,24 @@ fn Reader.compare(edit self, case: CaseView) {
   if @check is some(hers) and case.offer is some(offer) and offer.asked != hers {
     @is_check_unread = true
   }
+
+  if @card_fix is some(hers) and fix_on_card(case) is some(fix) and fix.fault_id != hers {
+    @is_fix_replaced = true
+  }
 }
 
 fn Reader.see(edit self, case: CaseView) {
   @compare(case)
   @screen = case
+  if fix_on_card(case) is some(fix) { @card_fix = fix.fault_id }
+  for suspect in case.suspects {
+    id = copy suspect.fault_id
+    if @fixes.get(id) is some(words) and words != suspect.fix { @rewritten.add(id) }
+    if @fixes.has(id) or suspect.report is not :untried or fix_on_card(case) == suspect {
+      @fixes[id] = suspect.fix
+    }
+  }
+
   offer = case.offer else return
   @check = offer.asked
 
@@ -51,8 +73,8 @@ fn Reader.see(edit self, case: CaseView) {
 
 data Home { guide: Lamp, ann: TestClient, id: Text, tab: BrowserTab, reader: Reader }
 
-type Change = reword | retime | retire_or_restore | pick | take_back | decline
-type Press = answer | correct | report | relapse | ask | write | reload | nothing
+type Change = reword | retime | retire_or_restore | pick | take_back | decline | rewrite | report
+type Press = use_card | correct | report | relapse | ask | write | reload | nothing
 
 fn Home.saved(self) -> CaseView { shown(@ann, @id) }
 
@@ -70,6 +92,15 @@ fn Home.change_elsewhere(self, change: Change, edit dice: random.Rng) {
     :take_back => {
       pick = @guide.tom.send(Server.picks.on_desk(@id))?.pick else return
       @guide.tom.send(Server.picks.take_back(@id, Seen.of(pick.saved)))
+    }
+    :rewrite => {
+      any_fault = @guide.fault_ids.key_at(dice.below(4))
+      name = [fix_on_card(case)?.name else any_fault, any_fault][dice.below(2)]
+      @guide.rewrite_fix(name, ["Tap it.", "Shake it."][dice.below(2)])
+    }
+    :report => {
+      fix = fix_on_card(case) else return
+      @ann.send(Server.cases.report_fix(@id, @guide.fix(fix.name), false))
     }
     :decline => {
       offer = case.offer else return
@@ -94,6 +125,7 @@ fn Home.answer(edit self, choice: Str) {
     expect @tab.screen().contains("wasn't saved")
   } else {
     expect @saved().tried.size == before.tried.size + 1
+    @reader.card_fix = none
   }
 
   // If she's stopped while the screen is still behind, there's more for her to read.
@@ -115,25 +147,51 @@ fn Home.correct(edit self, edit dice: random.Rng) {
   @reconnect()
   expect @saved().standing.corrections == before.standing.corrections + 1
   @reader.compare(before)
+  @reader.card_fix = none
   if @saved().offer?.asked != before.offer?.asked { @reader.check = none }
 }
 
-fn Home.report(edit self, edit dice: random.Rng) {
-  if @reader.screen.suspects.is_empty() { return }
-  suspect = copy @reader.screen.suspects[dice.below(@reader.screen.suspects.size)]
-  @tab.click("See the fix for {suspect.name}")
-  @tab.click(css("dialog button", text: ["That fixed it", "That didn't help"][dice.below(2)]))
+fn Home.report(edit self, suspect: RankedSuspect, is_on_card: Bool, has_worked: Bool) {
+  (before, id) = (@saved(), copy suspect.fault_id)
+  if not is_on_card { @tab.click("See the fix for {suspect.name}") }
+  _ = @reader.fixes.get_or_insert(id, suspect.fix)
+  button = if has_worked { "That fixed it" } else { "That didn't help" }
+  @tab.click(css(if is_on_card { ".spotlight button" } else { "dialog button" }, text: button))
   @reconnect()
+
+  is_her_card = @reader.card_fix == id
+  is_replaced = is_her_card and replace(edit @reader.is_fix_replaced, false)
+  is_unread = @reader.rewritten.swap_remove(id)
+  words = before.suspects.first_where(it => it.fault_id == id)?.fix
+  if is_replaced or is_unread or words != suspect.fix {
+    expect @saved() == before and @tab.count(css("[role=alert]")) > 0
+  } else {
+    expect @saved().suspects.first_where(it => it.fault_id == id)?.report
+      == if has_worked { FixReport.worked } else { FixReport.failed }
+  }
+
+  if not (is_replaced or is_unread) {
+    if words is some(now) { @reader.fixes[id] = now }
+    if is_her_card { @reader.card_fix = none }
+  }
+
   if @tab.is_visible("Back to the case") { @tab.click("Back to the case") }
 }
 
 fn Home.press(edit self, press: Press, edit dice: random.Rng) {
+  (screen, has_worked) = (copy @reader.screen, dice.below(3) == 0)
   match press {
-    :answer => @answer(["I'd rather not", "Yes"][dice.below(2)])
+    :use_card => {
+      @answer(["I'd rather not", "Yes"][dice.below(2)])
+      if fix_on_card(screen) is some(fix) { @report(fix, is_on_card: true, has_worked) }
+    }
     :correct => @correct(edit dice)
-    :report => @report(edit dice)
-    :relapse => if @reader.screen.status is :fixed { @tab.click("The problem is back") }
-    :ask => if @reader.screen.status is :checking { @tab.click("Ask a technician") }
+    :report => {
+      suspect = screen.suspects.get(dice.below(max(screen.suspects.size, 1))) else return
+      @report(suspect, is_on_card: false, has_worked)
+    }
+    :relapse => if screen.status is :fixed { @tab.click("The problem is back") }
+    :ask => if screen.status is :checking { @tab.click("Ask a technician") }
     :write => {
       @tab.type("Your message", "It's dark.")
       @tab.click("Send")
@@ -167,15 +225,15 @@ test "her press is stopped once for whatever she may have missed, and for nothin
     with scenarios, test_tabs {
   set_time_limit(10m)
   play(() => {
-    var dice = random.new(each(1, 2, 3, 4))
+    var dice = random.new(each(1..=6))
     (guide, ann) = (three_check_lamp(), joined("ann"))
-    for _ in 0..16 {
+    for _ in 0..12 {
       for _, check_id in guide.check_ids { guide.set_check_retired(check_id, false) }
-      id = case_with(ann, guide.id, List.filled(dice.below(3), Reply.declined))
+      id = case_with(ann, guide.id, List.filled(dice.below(4), Reply.declined))
       (tab, reader) = (ann.open_tab("/cases/{id}"), Reader { screen: shown(ann, id) })
       var home = Home { guide, ann, id, tab, reader }
       home.catch_up()
-      for _ in 0..2 {
+      for _ in 0..3 {
         for _ in 0..=dice.below(3) {
           change = Change.all.get(dice.below(Change.all.size + 2))
           home.take_turn(change, Press.all[dice.below(Press.all.size)], edit dice)
@@ -183,7 +241,7 @@ test "her press is stopped once for whatever she may have missed, and for nothin
 
         // Whatever she has been doing, she then gets on with her card.
         if home.reader.screen.status is :fixed { home.take_turn(none, :relapse, edit dice) }
-        home.take_turn(none, :answer, edit dice)
+        home.take_turn(none, :use_card, edit dice)
       }
 
       tab.close()
