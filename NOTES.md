@@ -70,7 +70,8 @@
 - A pick isn't a message, and doesn't make another technician look again before confirming or closing.
 - A customer can try any suspect's fix at any time. When no useful check is left, she's offered the fixes, likeliest first. A fix that fails doesn't rule its fault out. If she says that one worked and then that another did, the first is listed as having failed.
 - A report keeps the fix's words as she read them, and her screen and the desk's list each wording that she tried, once. A fix that now reads differently from all of those is untried, both for offering it and for judging whether she has tried every fix. A report that was saved with no words stands for its fault's fix, however that reads.
-- If the fix on her screen is rewritten or replaced by another, her next report isn't saved, and she's asked to look again.
+- If a fix that her open screen has shown her is rewritten, her next report on it isn't saved, wherever she gives it, and she's asked to look again. It may have been shown on her card, under "See the fix" or under "Already tried". A fix that it hasn't shown her stops nothing.
+- If the fix on her card is replaced by another, and not by her own press there, her next report on the card's fix is stopped in the same way.
 - "The problem is back" is always taken in an open case, and is about the words that had worked.
 - Rewriting a fix changes no case's status by itself. If that leaves a case in progress with nothing to try, her screen tells her to ask a technician.
 - A case needs a technician once its customer asks for one, writes a message, has tried every remaining suspect's fix, or has no suspects left. She can go on with the checks meanwhile. While a fix is working it's shown as fixed, and it needs one again if the problem comes back.

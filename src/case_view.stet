@@ -249,6 +249,11 @@ fn ranked_suspects(db: State, case: Case) -> List<RankedSuspect> {
   })
 }
 
+// The fault whose fix she's offered once no check is left.
+pub fn first_untried(db: State, case: Case) -> Text? {
+  ranked_suspects(db, case).first_where(suspect => suspect.report is :untried)?.fault_id
+}
+
 fn fix_report(case: Case, fix: FixWording) -> FixReport {
   if case.is_fixed_by(fix) { return :worked }
   if case.has_failed(fix) { :failed } else { :untried }

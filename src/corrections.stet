@@ -12,9 +12,9 @@ import ./state { State }
 // A reply as a screen showed it. The count gives away a change even if it was then changed back.
 pub data ShownReply { check_id: Text, times_corrected: Int }
 
-// The check that was on offer on each side of a correction. A screen that was behind couldn't
-// otherwise tell whether the correction replaced her check, or someone else had.
-pub data Offers { before: Asked?, after: Asked? }
+// What was on her card just before a correction. A screen that was behind couldn't otherwise tell
+// what the correction changed from what someone else had. `fault_id` is the fix's.
+pub data CardBefore { check: Asked?, fault_id: Text?, is_check_replaced: Bool }
 
 export mutation correct(
   edit db: State,
@@ -22,7 +22,7 @@ export mutation correct(
   id: Text,
   seen: Seen<ShownReply>,
   answer: Reply,
-) -> Offers {
+) -> CardBefore {
   claim succeeds
     == ((old db).cases.row(id)?.owner == tx.user_id
       and (old db).saved_case(id) is some(was)
@@ -71,12 +71,13 @@ export mutation correct(
   )
   if case.steps[at].reply == answer { fail calls.invalid("That's already your reply.") }
 
-  before = db.next_check(case).map(check => Asked(check))
+  check = db.next_check(case).map(next => Asked(next))
+  fault_id = if check is none { case_view.first_untried(db, case) } else { none }
   case.correct(at, answer)
   case.hand_over_if_stuck(db.current_fixes(case))
-  after = db.next_check(case).map(check => Asked(check))
+  is_check_replaced = db.next_check(case)?.id != check?.check_id
   spec corrected = case
   db.cases.put(id, Private(tx.user_id, case))
   prove identical(db.saved_case(id), some(corrected))
-  Offers { before, after }
+  CardBefore { check, fault_id, is_check_replaced }
 }

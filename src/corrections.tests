@@ -9,7 +9,7 @@ import ./lamp { three_check_lamp }
 import ./main { play }
 
 // `at` is the check's place under "Already tried".
-pub fn correcting(customer: TestClient, id: Str, at: Int, answer: Reply) -> ExportCall<Offers> {
+pub fn correcting(customer: TestClient, id: Str, at: Int, answer: Reply) -> ExportCall<CardBefore> {
   tried = copy shown(customer, id).tried[at]
   seen = ShownReply { check_id: tried.check_id, times_corrected: tried.earlier_replies.size }
   Server.corrections.correct(id, Seen.of(seen), answer)

@@ -25,6 +25,10 @@ test "a failed fix keeps its words, and its new ones are offered as untried"
 
     expect ann.send(Server.cases.mine())[0].finding == "Probably: Dead bulb"
     expect home.texts(css(".spotlight .written")) == ["Replace the bulb."]
+
+    // This screen showed her the old words, so she's stopped once, even if she clicks twice.
+    home.double_click("That fixed it")
+    expect home.is_visible("Needs a technician") and is_stopped(home)
     home.click("That fixed it")
     wait(1m)
     for tab in [home, office] {

@@ -9,7 +9,7 @@ import ../../src/cases
 import ../../src/messages
 import ./case_parts { SuspectList, TriedList }
 import ./case_status { ConclusionCard, StatusBadge }
-import ./case_watch { watching_case }
+import ./case_watch { fix_on_card, watching_case }
 import ./check_card { CheckCard }
 import ./conversation { Conversation }
 import ./correction { CorrectButton }
@@ -39,7 +39,7 @@ view CaseScreen(id: Text) at "/cases/{id}" in Shell {
     <NextStep case={@case} watch={@watch}/>
     <SuspectList case={@case}>
       view buttons(suspect) {
-        if @case.conclusion is none { <FixButton case_id={id} suspect={suspect}/> }
+        if @case.conclusion is none { <FixButton suspect={suspect} watch={@watch}/> }
       }
     </SuspectList>
     <div class="stack case-past">
@@ -73,9 +73,8 @@ view NextStep(case: CaseView, watch: watching_case) {
       is_interrupted={watch.is_interrupted}
       on.reply={await watch.reply(offer.asked, value)}
     />
-  } else if case.suspects.first_where(it => it.report is :untried) is some(suspect) {
-    // This has no key, so that it notices if one fix takes another's place while she's away.
-    <FixCard case={case} suspect={suspect}/>
+  } else if fix_on_card(case) is some(suspect) {
+    <FixCard case={case} suspect={suspect} watch={watch}/>
   } else if case.suspects.is_empty() {
     <NoFaultFitsCard/>
   } else if case.status is :checking {
@@ -109,7 +108,7 @@ view CaseButtons(case: CaseView) {
 }
 
 // A customer who has a hunch needn't finish the checks before she tries a fix.
-view FixButton(case_id: Str, suspect: RankedSuspect) {
+view FixButton(suspect: RankedSuspect, watch: watching_case) {
   var is_open = false
 
   <button class="link end" aria-label="See the fix for {suspect.name}" on.click={@is_open = true}>
@@ -124,7 +123,7 @@ view FixButton(case_id: Str, suspect: RankedSuspect) {
             <Icon name={icons.x}/>
           </button>
         </div>
-        <Fix case_id={case_id} suspect={suspect} on.report={@is_open = false}/>
+        <Fix suspect={suspect} watch={watch} on.report={@is_open = false}/>
       </div>
     </dialog.Dialog>
   }

@@ -1,22 +1,30 @@
-// Makes a customer look again at a check that has changed on her open screen.
+// Makes a customer look again at a check or a fix that has changed on her open screen.
 import calls { CallError, Seen }
-import ../../src/case_view { Asked, CaseView }
+import ../../src/case_file { FixWording }
+import ../../src/case_view { Asked, CaseView, RankedSuspect, Standing }
 import ../../src/cases
 import ../../src/corrections { ShownReply }
 import ../../src/diagnosis { Reply }
 import ./watch { Watch }
 
 const check_changed = "That wasn't saved, because your check has changed. Have another look."
+const fix_rewritten = "That wasn't saved, because this fix has been rewritten. Have another look."
+const fix_replaced = "That wasn't saved, because this is a different fix. Have another look."
 
-// A reply or a correction from this screen that was saved, or may have been.
-data OwnMove { moves_before: Int, may_replace_check: Bool }
+pub fn fix_on_card(case: CaseView) -> RankedSuspect? {
+  if case.offer is not none or case.working_fix is not none { return none }
+  case.suspects.first_where(suspect => suspect.report is :untried)
+}
 
-fn moves_in(case: CaseView) -> Int { case.standing.checks_tried + case.standing.corrections }
+// What a press of her own may put on her card.
+data OwnMove { before: Standing, may_replace_check: Bool, may_replace_fix: Bool }
 
 // Her presses go through this, so that it can tell what she changed from what others did. In each,
 // `case` is as it was when she pressed.
 pub helper watching_case(case: CaseView) {
   var check = Watch<Asked>()
+  var card_fault = Watch<Text>()
+  var fixes = Map<Text, Watch<Text>>()  // the words of each that she has been shown, by fault id
   var last_check_id: Text? = none
   var own_move: OwnMove? = none  // until the screen shows it
   var presses_under_way = 0
@@ -29,14 +37,17 @@ pub helper watching_case(case: CaseView) {
     run while @presses_under_way == 0
     restart on case
 
-    if @own_move is some(move) and moves_in(case) > move.moves_before {
+    if @own_move is some(move) and case.standing != move.before {
       is_replaced = case.offer?.asked.check_id != @check.last?.check_id
-      if is_replaced and move.may_replace_check { @check.move_on() }
+      if move.may_replace_check and is_replaced { @check.move_on() }
+      if move.may_replace_fix { @card_fault.move_on() }
       @own_move = none
     }
 
     @check.show(case.offer?.asked)
     notice_pick()
+    @card_fault.show(fix_on_card(case)?.fault_id)
+    follow_fixes()
   }
 
   fn notice_pick() {
@@ -51,40 +62,87 @@ pub helper watching_case(case: CaseView) {
     @last_check_id = offer.asked.check_id
   }
 
-  // `send` returns whether the move has replaced her check.
-  fn make_move(send: fn() -> Bool fails CallError) {
+  // "Already tried" shows her a fix too, unless its report was saved with no words.
+  fn follow_fixes() {
+    var listed = Set<Text>()
+    for tried in case.failed_fixes + [case.working_fix].filter_map(it => it) {
+      if tried.fix.words is not none { listed.add(tried.fix.fault_id) }
+    }
+
+    for suspect in case.suspects {
+      is_listed = suspect.report is not :untried and listed.has(suspect.fault_id)
+      if is_listed or @fixes.has(suspect.fault_id) { show_fix(suspect) }
+    }
+  }
+
+  pub fn show_fix(suspect: RankedSuspect) {
+    @fixes.get_or_insert(suspect.fault_id, Watch()).show(suspect.fix)
+  }
+
+  // `move` is what the press would do, in case she never hears whether it was saved.
+  fn press(move: OwnMove, send: fn() fails CallError) {
     @presses_under_way += 1
     on_exit(() => @presses_under_way -= 1)
 
-    move = OwnMove { moves_before: moves_in(case), may_replace_check: true }
-    may_replace_check = await send() catch failure {
+    await send() catch failure {
       if failure.kind is :uncertain { @own_move = move }
       fail failure
     }
+  }
 
-    @own_move = OwnMove { ..move, may_replace_check }
+  // A correction may be waiting behind this move, so that can't wait for the screen to show it.
+  fn note_saved(move: OwnMove) {
+    if move.may_replace_check { @check.move_on() }
+    if move.may_replace_fix { @card_fault.move_on() }
+    @own_move = move
   }
 
   pub fn reply(asked: Asked, answer: Reply) {
     if @check.take_change() { fail calls.invalid(check_changed) }
 
-    await make_move(() => {
+    move = OwnMove { before: case.standing, may_replace_check: true, may_replace_fix: true }
+    await press(move, () => {
       // allow(unchecked-edit): she has been stopped for any change that a refresh brought.
       await Server.cases.reply(case.id, Seen.of(asked), answer) catch refusal {
         if refusal.kind is :invalid { @check = Watch() }  // One stop is enough.
         fail refusal
       }
 
-      @check.move_on()  // A correction may be waiting behind this.
-      true
+      note_saved(move)
     })
   }
 
   pub fn correct(seen: Seen<ShownReply>, answer: Reply) {
-    await make_move(() => {
-      offers = await Server.corrections.correct(case.id, seen, answer)
-      @check.show(offers.before)  // Her screen may have been behind.
-      offers.after != offers.before
+    move = OwnMove { before: case.standing, may_replace_check: true, may_replace_fix: true }
+    await press(move, () => {
+      card = await Server.corrections.correct(case.id, seen, answer)
+      @check.show(card.check)
+      @card_fault.show(card.fault_id)
+      note_saved(OwnMove { ..move, may_replace_check: card.is_check_replaced })
     })
+  }
+
+  // Returns the reason if she's stopped here. A failure would be shown in a notice, which the
+  // second half of a double click clears.
+  pub fn report(suspect: RankedSuspect, has_worked: Bool) -> Text? {
+    fix = FixWording { fault_id: suspect.fault_id, words: suspect.fix }
+    is_her_card = @card_fault.last == fix.fault_id
+    is_replaced = is_her_card and @card_fault.take_change()
+    if @fixes[fix.fault_id].take_change() { return fix_rewritten }
+    if is_replaced { return fix_replaced }
+
+    move = OwnMove { before: case.standing, may_replace_check: false, may_replace_fix: is_her_card }
+    await press(move, () => {
+      // allow(unchecked-edit): she has been stopped for any change that a refresh brought.
+      await Server.cases.report_fix(case.id, Seen.of(fix), has_worked) catch refusal {
+        if refusal.code == "changed_elsewhere" { @fixes[fix.fault_id] = Watch() }
+        if refusal.kind is :invalid and is_her_card { @card_fault = Watch() }
+        fail refusal
+      }
+
+      note_saved(move)
+    })
+
+    none
   }
 }

@@ -1,10 +1,10 @@
 // What a customer sees in place of a check, once there's a fix to try or the case has an outcome.
-import calls
-import ../../src/case_file { FixWording }
 import ../../src/case_view { CaseView, RankedSuspect, TriedFix }
 import ../../src/cases
+import ./case_watch { watching_case }
+import ./single_press { SinglePressButton }
 
-pub view FixCard(case: CaseView, suspect: RankedSuspect) {
+pub view FixCard(case: CaseView, suspect: RankedSuspect, watch: watching_case) {
   <div class="card spotlight">
     <p class="eyebrow">
       if case.suspects.size == 1 {
@@ -14,18 +14,26 @@ pub view FixCard(case: CaseView, suspect: RankedSuspect) {
       }
     </p>
     <h2 key={suspect.fault_id} tabindex="-1" autofocus>{suspect.name}</h2>
-    <Fix case_id={case.id} suspect={suspect}/>
+    <Fix suspect={suspect} watch={watch}/>
   </div>
 }
 
-pub view Fix(case_id: Str, suspect: RankedSuspect, on.report) {
-  live decision = calls.deciding_on(FixWording { fault_id: suspect.fault_id, words: suspect.fix })
+pub view Fix(suspect: RankedSuspect, watch: watching_case, on.report) {
+  var why_stopped: Text? = none
+
+  task note_shown {
+    restart on suspect.fault_id, suspect.fix
+
+    @why_stopped = none
+    watch.show_fix(suspect)
+  }
 
   action report(has_worked: Bool) {
     skip if running
 
-    await Server.cases.report_fix(case_id, @decision.seen, has_worked)
-    on.report()
+    @why_stopped = none
+    @why_stopped = await watch.report(suspect, has_worked)
+    if @why_stopped is none { on.report() }
   }
 
   <p class="written">
@@ -36,9 +44,10 @@ pub view Fix(case_id: Str, suspect: RankedSuspect, on.report) {
     }
   </p>
   <div class="row">
-    <button class="primary" on.click={report(true)}>"That fixed it"</button>
-    <button on.click={report(false)}>"That didn't help"</button>
+    <SinglePressButton class="primary" on.press={report(true)}>"That fixed it"</SinglePressButton>
+    <SinglePressButton on.press={report(false)}>"That didn't help"</SinglePressButton>
   </div>
+  if @why_stopped is some(reason) { <p class="alert warning" role="alert">{reason}</p> }
 }
 
 // A fix was changed back to words that she has tried, which doesn't hand her case over.
