@@ -164,6 +164,25 @@ test "a screen that has missed a correction and its undoing is stopped once"
   })
 }
 
+test "her other presses don't take her past a correction that she made on another screen"
+    with scenarios, test_tabs {
+  play(() => {
+    (guide, ann) = (three_check_lamp(), joined("ann"))
+    id = case_with(ann, guide.id, [:yes])
+    home = ann.open_tab("/cases/{id}")
+    home.set_network(:offline)
+    change(ann, id, 0, :no)
+    home.click("Ask a technician")
+    home.set_network(:ok)
+    wait(15s)
+    correct(home, plug, "Withdraw my answer")
+    expect shown(ann, id).tried[0].reply is :no and home.screen().contains("wasn't saved")
+
+    home.click("Change my reply")
+    expect shown(ann, id).tried[0].reply is :declined
+  })
+}
+
 test "after a correction in an outage, she's stopped just if someone else replaced her check"
     with scenarios, test_tabs {
   play(() => {
