@@ -8,6 +8,7 @@ import ./account { joined }
 import ./case_view { Asked, CaseView, FixReport, RankedSuspect, answer }
 import ./cases { case_with, shown }
 import ./correction_page { correct }
+import ./corrections
 import ./diagnosis { Reply }
 import ./knowledge { CheckDetails }
 import ./lamp { Lamp, three_check_lamp }
@@ -25,6 +26,7 @@ data Reader {
   is_fix_replaced: Bool = false,
   fixes: Map<Text, Text> = Map(),  // the words of each that she has been shown, by fault id
   rewritten: Set<Text> = Set(),
+  corrected: Set<Text> = Set(),  // the ids of the checks whose replies she has changed elsewhere
 }
 
 fn fix_on_card(case: CaseView) -> RankedSuspect? {
@@ -73,13 +75,23 @@ fn Reader.see(edit self, case: CaseView) {
 
 data Home { guide: Lamp, ann: TestClient, id: Text, tab: BrowserTab, reader: Reader }
 
-type Change = reword | retime | retire_or_restore | pick | take_back | decline | rewrite | report
+type Change =
+  | reword
+  | retime
+  | retire_or_restore
+  | pick
+  | take_back
+  | decline
+  | rewrite
+  | report
+  | correct
+
 type Press = use_card | correct | report | relapse | ask | write | reload | nothing
 
 fn Home.saved(self) -> CaseView { shown(@ann, @id) }
 
 // Tom makes these, or she does on another screen.
-fn Home.change_elsewhere(self, change: Change, edit dice: random.Rng) {
+fn Home.change_elsewhere(edit self, change: Change, edit dice: random.Rng) {
   (case, any_check) = (@saved(), @guide.check_ids.value_at(dice.below(3)))
   check = @guide.listed_check([case.offer?.asked.check_id else any_check, any_check][dice.below(2)])
   match change {
@@ -101,6 +113,11 @@ fn Home.change_elsewhere(self, change: Change, edit dice: random.Rng) {
     :report => {
       fix = fix_on_card(case) else return
       @ann.send(Server.cases.report_fix(@id, @guide.fix(fix.name), false))
+    }
+    :correct => {
+      if case.tried.is_empty() or case.status is :fixed { return }
+      corrections.change(@ann, @id, 0, if case.tried[0].reply is :yes { :declined } else { :yes })
+      @reader.corrected.add(case.tried[0].check_id)
     }
     :decline => {
       offer = case.offer else return
@@ -145,6 +162,12 @@ fn Home.correct(edit self, edit dice: random.Rng) {
 
   correct(@tab, tried.asked.question, choices[dice.below(2)])
   @reconnect()
+  if @reader.corrected.swap_remove(tried.check_id) {
+    expect @saved() == before and @tab.has_text(css("dialog"), "wasn't saved")
+    @tab.click("Cancel")
+    return
+  }
+
   expect @saved().standing.corrections == before.standing.corrections + 1
   @reader.compare(before)
   @reader.card_fix = none
