@@ -28,13 +28,14 @@ pub helper watching_case(case: CaseView) {
   var last_check_id: Text? = none
   var own_move: OwnMove? = none  // until the screen shows it
   var presses_under_way = 0
+  pub live is_saving = @presses_under_way > 0
 
   // A pick has taken her check's place, so she's shown a notice, and isn't stopped.
   pub var is_interrupted = false
 
   // The screen is refreshed just before a press learns how it went, so this waits for that.
   task follow_case {
-    run while @presses_under_way == 0
+    run while not @is_saving
     restart on case
 
     if @own_move is some(move) and case.standing != move.before {

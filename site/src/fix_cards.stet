@@ -22,16 +22,20 @@ pub view Fix(suspect: RankedSuspect, watch: watching_case, on.report) {
   var why_stopped: Text? = none
 
   task note_shown {
-    restart on suspect.fault_id, suspect.fix
+    restart on suspect
+
+    watch.show_fix(suspect)
+  }
+
+  task clear_reason {
+    run while watch.is_saving
 
     @why_stopped = none
-    watch.show_fix(suspect)
   }
 
   action report(has_worked: Bool) {
     skip if running
 
-    @why_stopped = none
     @why_stopped = await watch.report(suspect, has_worked)
     if @why_stopped is none { on.report() }
   }
