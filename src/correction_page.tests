@@ -217,6 +217,47 @@ test "a correction is saved once, whatever the network does" with scenarios, tes
   })
 }
 
+test "she needn't look again for her own correction, though she never heard that it was saved"
+    with scenarios, test_tabs {
+  play(() => {
+    (guide, ann) = (three_check_lamp(), joined("ann"))
+    id = case_with(ann, guide.id, [:yes, :declined])
+    home = ann.open_tab("/cases/{id}")
+    home.set_network(:lost_reply(1_000), only: id)
+    correct(home, rattle, "Yes")
+    wait(2m)
+    home.set_network(:ok)
+    wait(15s)
+    save_reply(home, "No")  // Stet itself stops this, to tell her that the first was saved.
+    expect not home.screen().contains("Have another look")
+    home.click("Change my reply")
+    expect shown(ann, id).tried[1].earlier_replies == [:declined, :yes]
+    answer(home, "Yes")
+    expect shown(ann, id).tried.size == 3
+  })
+}
+
+test "a correction's answer is sent again if it's lost, even with the longest check"
+    with scenarios, test_tabs {
+  play(() => {
+    (guide, ann) = (three_check_lamp(), joined("ann"))
+    longest = CheckDetails {
+      question: "🔌".repeat(200),
+      instructions: "🔌".repeat(2_000),
+      minutes: 1,
+    }
+
+    id = case_with(ann, guide.id, [:yes])
+    guide.edit_check(guide.check_ids[rattle], longest, :keep)
+    home = ann.open_tab("/cases/{id}")
+    home.set_network(:lost_reply(1))
+    correct(home, plug, "Withdraw my answer")
+    wait(45s)
+    expect shown(ann, id).tried[0].reply is :declined
+    expect home.count(css("dialog, [role=alert]")) == 0
+  })
+}
+
 test "she's told why a correction is refused, and an ended case offers none"
     with scenarios, test_tabs {
   play(() => {

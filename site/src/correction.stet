@@ -1,5 +1,5 @@
 // Where a customer changes a reply that she has given.
-import calls
+import calls { Seen }
 import widgets/dialog
 import ../../src/case_view { TriedCheck }
 import ../../src/corrections { ShownReply }
@@ -11,10 +11,41 @@ import ./layout { FormButtons }
 
 pub view CorrectButton(check: TriedCheck, watch: watching_case) {
   var is_open = false
-  live decision = calls.deciding_on(ShownReply {
-    check_id: check.check_id,
-    times_corrected: check.earlier_replies.size,
-  })
+
+  // How often it had been corrected when she last had to look, and her own corrections since. The
+  // server refuses any other number than the latest.
+  var times_read = check.earlier_replies.size
+  var own_reply: Reply? = none  // until the screen shows it
+  var stops = 0
+
+  task look_again {
+    restart on @stops
+
+    @times_read = check.earlier_replies.size
+  }
+
+  task count_own_correction {
+    restart on check
+
+    if check.earlier_replies.size == @times_read + 1 and check.reply == @own_reply {
+      @times_read += 1
+      @own_reply = none
+    }
+  }
+
+  fn correct(answer: Reply) {
+    @own_reply = answer
+
+    // allow(unchecked-edit): no one else's correction changes `times_read`.
+    seen = Seen.of(ShownReply { check_id: check.check_id, times_corrected: @times_read })
+    await watch.correct(seen, answer) catch failure {
+      if failure.kind is not :uncertain { @own_reply = none }
+      if failure.code == "changed_elsewhere" { @stops += 1 }
+      fail failure
+    }
+
+    @is_open = false
+  }
 
   <button
     class="link"
@@ -24,14 +55,7 @@ pub view CorrectButton(check: TriedCheck, watch: watching_case) {
     "Change"
   </button>
   if @is_open {
-    <CorrectionDialog
-      check={check}
-      on.correct={
-        await watch.correct(@decision.seen, value)
-        @is_open = false
-      }
-      on.close={@is_open = false}
-    />
+    <CorrectionDialog check={check} on.correct={await correct(value)} on.close={@is_open = false}/>
   }
 }
 
