@@ -309,6 +309,42 @@ test "what he does while he's offline doesn't take him past a message that he mi
   })
 }
 
+test "he isn't stopped for his own message, though he never heard that it was saved"
+    with scenarios, test_tabs {
+  play(() => {
+    guide = three_check_lamp()
+    id = case_with(joined("ann"), guide.id, [])
+    office = guide.tom.open_tab("/desk/{id}")
+    office.set_network(:lost_reply(1_000), only: id)
+    office.type("Your message", "Any news?")
+    office.click("Send")
+    scenarios.wait(2m)
+    office.set_network(:ok)
+    scenarios.wait(15s)
+    end_case(office, is_confirming: false)
+    expect shown(guide.tom, id).status is :closed
+  })
+}
+
+test "another technician's message stops him, even in the words that he failed to send"
+    with scenarios, test_tabs {
+  play(() => {
+    (guide, (una, _)) = (three_check_lamp(), invited("una", :technician))
+    id = case_with(joined("ann"), guide.id, [])
+    office = guide.tom.open_tab("/desk/{id}")
+    office.set_network(:offline)
+    office.type("Your message", "Any news?")
+    office.click("Send")
+    scenarios.wait(1m)
+    una.send(Server.messages.send_to_customer(id, "Any news?"))
+    office.set_network(:ok)
+    scenarios.wait(15s)
+    expect office.count(css(".message")) == 1 and office.value("Your message") == "Any news?"
+    end_case(office, is_confirming: false)
+    expect shown(una, id).status is :checking and office.screen().contains("Have another look")
+  })
+}
+
 test "he's stopped once if the status on his screen has changed and changed back"
     with scenarios, test_tabs {
   play(() => {

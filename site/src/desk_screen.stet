@@ -17,7 +17,7 @@ view DeskScreen(id: Text) at "/desk/{id}" in Shell {
   live thread = await Server.messages.list(id)
   live briefing = await Server.desk.briefing(id)
   live picking = await Server.picks.on_desk(id)
-  live watch = watching_desk(@case.standing)
+  live watch = watching_desk(@case, @thread)
 
   <title>"{@briefing.customer}: {@case.machine}"</title>
   <BackLink href="/desk" label="All cases"/>

@@ -1,40 +1,53 @@
 // Makes a technician look again at a case that has moved on, before he confirms or closes it.
 import calls { CallError, Seen }
 import ../../src/case_file { MessageText }
-import ../../src/case_view { Standing }
-import ../../src/messages
+import ../../src/case_view { CaseView, Standing }
+import ../../src/messages { ShownMessage }
 
 const status_changed = "That wasn't saved, because the status has changed. Have another look first."
 
-pub helper watching_desk(standing: Standing) {
+pub helper watching_desk(case: CaseView, thread: List<ShownMessage>) {
   // The case when he last had to look, and his own messages since. The server refuses any other
   // than the latest, but can't tell if the status has changed and then changed back.
-  var read = standing
+  var read = case.standing
   var has_status_changed = false
   var stops = 0
+  var own_text: Text? = none  // until the screen shows it
   var is_writing = false
 
   task look_again {
     restart on @stops
 
-    @read = standing
+    @read = case.standing
     @has_status_changed = false
+    @own_text = none
   }
 
   task notice_status {
-    restart on standing.progress
+    restart on case.standing.progress
 
-    if standing.progress != @read.progress { @has_status_changed = true }
+    if case.standing.progress != @read.progress { @has_status_changed = true }
+  }
+
+  task count_own_message {
+    restart on thread.size
+
+    next = thread.get(@read.messages_sent) else return
+    if next.text == @own_text and (case.is_own or not next.is_from_customer) {
+      @read.messages_sent += 1
+      @own_text = none
+    }
   }
 
   pub fn write(text: MessageText) {
     @is_writing = true
     on_exit(() => @is_writing = false)
 
-    // If he's stopped while this waits, `read` may come to include it.
-    with_this = @read.messages_sent + 1
-    await Server.messages.send_to_customer(standing.case_id, text)
-    @read.messages_sent = max(@read.messages_sent, with_this)
+    @own_text = text
+    await Server.messages.send_to_customer(case.id, text) catch failure {
+      if failure.kind is not :uncertain { @own_text = none }
+      fail failure
+    }
   }
 
   pub fn end_case(send: fn(Seen<Standing>) fails CallError) {
