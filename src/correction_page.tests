@@ -205,6 +205,27 @@ test "after a correction in an outage, she's stopped just if someone else replac
   })
 }
 
+test "nor is she stopped for two moves of her own that were saved together"
+    with scenarios, test_tabs {
+  play(() => {
+    (guide, ann, is_on_fix) = (three_check_lamp(), joined("ann"), each(true, false))
+    id = case_with(
+      ann,
+      guide.id,
+      if is_on_fix { [:declined, :declined, :declined] } else { [:declined] },
+    )
+    home = ann.open_tab("/cases/{id}")
+    home.set_network(:offline)
+    if is_on_fix { home.click("That didn't help") } else { answer(home, "No") }
+    correct(home, plug, "Yes")
+    home.set_network(:ok)
+    wait(15s)
+    if is_on_fix { home.click("That didn't help") } else { answer(home, "No") }
+    case = shown(ann, id)
+    expect (case.tried.size, case.failed_fixes.size) == (3, if is_on_fix { 2 } else { 0 })
+  })
+}
+
 test "a correction is saved once, whatever the network does" with scenarios, test_tabs {
   play(() => {
     (guide, ann) = (three_check_lamp(), joined("ann"))

@@ -42,6 +42,10 @@ export mutation correct(
       and now.corrects(was, named, answer)
   }
 
+  claim if succeeds and (old db).saved_case(id) is some(was) {
+    result.check == (old db).next_check(was).map(next => Asked { check_id: next.id, details: next.details })
+  }
+
   // She's never left alone with no suspects.
   claim if succeeds and db.saved_case(id) is some(now) and now.suspects.is_empty() {
     now.progress is :needs_help

@@ -165,6 +165,22 @@ test "if a pick replaces her check, her answer to that isn't saved, and she's as
   })
 }
 
+test "after a rewording, her first answer to a pick is taken, unless it's the reworded check"
+    with scenarios, test_tabs {
+  play(() => {
+    (guide, ann, picked) = (three_check_lamp(), joined("ann"), each(plug, click))
+    id = case_with(ann, guide.id, [])
+    home = ann.open_tab("/cases/{id}")
+    guide.reword(guide.check_ids[plug], "Is it unplugged?", :swap)
+    wait(each(0s, 15s))
+    guide.tom.send(picking(guide, id, picked))
+    wait(15s)
+    expect home.is_visible(notice) == (picked == click)
+    answer(home, "No")
+    expect shown(ann, id).tried.size == if picked == click { 1 } else { 0 }
+  })
+}
+
 test "picking the check that she's on, or the one after her reply, doesn't interrupt her"
     with scenarios, test_tabs {
   play(() => {
