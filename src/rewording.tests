@@ -206,6 +206,26 @@ test "nor does correcting an earlier reply" with scenarios, test_tabs {
   })
 }
 
+test "going Back brings her choice back only for the question that she made it for"
+    with scenarios, test_tabs {
+  play(() => {
+    (guide, ann) = (three_check_lamp(), joined("ann"))
+    (plug, when) = (guide.check_ids["Is it plugged in?"], each("before", "while away", "never"))
+    id = case_with(ann, guide.id, [])
+    home = ann.open_tab("/cases/{id}")
+    home.click(css("label", text: "No"))
+    if when == "before" { guide.reword(plug, "Is it unplugged?", :swap) }
+    wait(15s)
+    home.click("Your cases")
+    if when == "while away" { guide.reword(plug, "Is it unplugged?", :swap) }
+    wait(each(15s, 6m))  // After five minutes, Back doesn't start with what the screen last had.
+    home.back()
+    wait(5s)
+    if home.is_enabled("Continue") { home.click("Continue") }
+    expect shown(ann, id).tried.size == if when == "never" { 1 } else { 0 }
+  })
+}
+
 test "a result that was picked for the old words doesn't land on the new ones"
     with scenarios, test_tabs {
   play(() => {
