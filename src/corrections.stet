@@ -43,7 +43,8 @@ export mutation correct(
   }
 
   claim if succeeds and (old db).saved_case(id) is some(was) {
-    result.check == (old db).next_check(was).map(next => Asked { check_id: next.id, details: next.details })
+    result.check
+      == (old db).next_check(was).map(next => Asked { check_id: next.id, details: next.details })
   }
 
   // She's never left alone with no suspects.

@@ -22,7 +22,11 @@ pub view CheckCard(case: CaseView, offer: Offer, is_interrupted: Bool, on.reply:
   live check = offer.asked.details
   var chosen: Reply? = none
 
+  // Back puts her choice in a form that has the same key, on a screen that knows of no change.
+  var first_read = offer.asked.details
+
   <form
+    key={@first_read}
     class="card spotlight"
     data-never-store=""
     on.submit={if @chosen is some(reply) { await on.reply(reply) }}
