@@ -1,8 +1,7 @@
 # Notes
 
 ## Open questions
-- Should a technician be able to pick a check that she has tried, or one that separates none of her suspects? The ticket lets him pick from the whole guide, but SPEC.md says that neither is ever the next check. For now SPEC.md wins: such a pick is refused, with the reason, and one that stops separating her suspects waits.
-- Should her first answer be stopped once a pick has appeared on her open screen, as it is when an edit replaces her check? The ticket's first case takes that answer, so for now it's taken. Her earlier choice is cleared and a notice asks her to look again, but one who misses the notice could give the pick the answer that she meant for the old check.
+- Should a fix that she has already reported on stop her once it's rewritten? Her screen has shown her its old words, if only under "Already tried", so for now her first report on the new ones is stopped.
 
 ## Rules that always hold
 ### Who may see and do what
@@ -66,7 +65,7 @@
 - A case has one pick at most. A later one replaces it, and any technician can take it back, unless it has changed since their screen showed it. Answering or declining its check uses it up.
 - A pick is refused, with the reason, if the case has ended, or if its check is retired, is another guide's, or separates none of her suspects, or if she has replied to that check or to its question.
 - A pick outlasts a restart, a rewording, her corrections and her replies to other checks. It waits while a fix is working, and can be made then. It also waits while its check is retired, separates none of her suspects, or asks a question that she has replied to. Meanwhile checks are chosen as usual.
-- If a pick replaces the check on her screen, her answer to the old one isn't saved, that check doesn't count as tried, and she's asked to look again. Her answer to the pick is taken the first time. Picking the check that she's already on doesn't interrupt her.
+- If a pick replaces the check on her screen, her answer to the old one isn't saved, that check doesn't count as tried, and she's asked to look again. Her earlier choice is cleared, a notice says so, and her answer to the pick is taken the first time. Picking the check that she's already on doesn't interrupt her.
 - A pick isn't a message, and doesn't make another technician look again before confirming or closing.
 - A customer can try any suspect's fix at any time. When no useful check is left, she's offered the fixes, likeliest first. A fix that fails doesn't rule its fault out. If she says that one worked and then that another did, the first is listed as having failed.
 - A report keeps the fix's words as she read them, and her screen and the desk's list each wording that she tried, once. A fix that now reads differently from all of those is untried, both for offering it and for judging whether she has tried every fix. A report that was saved with no words stands for its fault's fix, however that reads.

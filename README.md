@@ -10,9 +10,11 @@ To check it, run `stet prove --thorough` and `stet test --thorough --scripts`. Y
 
 [NOTES.md](NOTES.md) has the rules and the open questions. In src/, start with diagnosis.stet, which chooses the checks, and then state.stet, rules.stet and access.stet. The screens are in site/src/.
 
-## Two limits
+## Four limits
 - A check that's added in other words is a new one, so it can be offered to a customer who declined the old one. Reword or restore the old one instead.
 - A customer can start 30 cases in 24 hours. But anyone can join, and many accounts together aren't limited.
+- Renaming a fault renames it in confirmed cases too. For a different fault, retire the old one and add another.
+- Editing a check's instructions asks nothing about its results. If the new instructions turn the check around, change its results in the grid too.
 
 ## What's proved
 The proofs are about the server, and not the page. A case's *starting faults* are its suspects when it began. A *reply* is Yes, No or declining, and it *stands* until she corrects it. A check is *usable* in a case if it's in that guide, isn't retired, separates two suspects, and she hasn't replied to it or to its question.
@@ -72,7 +74,7 @@ What a case's screen is sent:
 - Every fix that was tried, with its saved words. A suspect's fix is marked as tried just if she reported on words that read the same, or if her report was saved before words were kept.
 
 ### Where the proofs stop
-- The server only knows what the page says was on the screen. If a check, a fix or a case changes on an open screen, it's the page that has to make the person look again. That's only tested, and [REVIEWS.md](REVIEWS.md) has three ways in which it fails.
+- The server only knows what the page says was on the screen. If a check, a fix or a case changes on an open screen, it's the page that has to make the person look again. That's only tested.
 - Whether two questions or two fixes read the same is only tested, and so is looking up a person's name.
 - In a technician's own case, it isn't proved that a message calls for help, or that messages are limited.
 - Data that an earlier release saved isn't checked again. Cases from before replies could be corrected have no starting faults on record, so of their suspects it's only proved that they shrink as the answers say.
@@ -83,7 +85,8 @@ What a case's screen is sent:
 Only a technician can set someone else's name.
 
 ## What's only tested
-- That a technician who closes a case from a screen that's behind is stopped, and so is a customer whose check, fix or reply changed while she was away. If a pick replaced her check, she's shown a notice instead.
+- That a person is stopped once, and told why, if someone else has changed what their press is about: a check, a fix or a reply on her screen, a case on the desk's, or a question in the grid. If a pick replaced her check, she's shown a notice instead. The three src/*_looks.tests play drawn histories of edits, outages, long waits and other presses, and also check that nobody is stopped for their own.
+- That the server refuses a closing from a screen that's behind.
 - The status that's shown, whether she has tried every fix, the order of suspects that tie, the near misses, what the desk is shown of a pick and why one is refused or waiting, the desk's lists, and the warning that an answer ruled out the fault being confirmed. src/model.tests compares most of these with a plain model, on drawn histories in which replies are corrected, checks are picked and the guide changes under open cases.
 - That the other routes give away nothing of another customer's case: whether it exists, what she answered or wrote, or what it was confirmed as. The percentages in a new case do reflect the counts, as they're meant to.
 - That reports which were saved with no words still open, and so do cases whose answers are final, which take picks too.
@@ -95,6 +98,7 @@ Only a technician can set someone else's name.
 - The grid of results is a data table with a select in each cell. The table's `grid` edits a row's own fields, and these columns are a guide's faults.
 - The real fault is chosen in a plain select and not a combobox, since the list is short and is grouped by whether each is still a suspect.
 - So is a check to pick, since its list is grouped by whether each could be offered, and a technician reads through it more than he searches it.
+- Answers, corrections, reports and ending a case don't use `calls.deciding_on`, which forgets a change after a long wait or another save. site/src/*_watch.stet and correction.stet remember it instead.
 - Answers have no keyboard shortcuts, since every reply stays on record and a stray key shouldn't give one.
 
 ## Putting it online
