@@ -15,14 +15,13 @@ data Desk { guide: Lamp, ann: TestClient, id: Text, tab: BrowserTab, has_news: B
 
 type Press = pick | write | nothing
 
-fn Desk.move_elsewhere(edit self, move: Move) {
+// Returns whether the move is news.
+fn Desk.move_elsewhere(self, move: Move) -> Bool {
   (before, old_thread) = on_screen(@guide, @id)
   try_move(@guide, @ann, @id, move)
   (after, thread) = on_screen(@guide, @id)
-  if before != CaseView { ..after, standing: before.standing, offer: before.offer }
-      or old_thread != thread {
-    @has_news = true
-  }
+  before != CaseView { ..after, standing: before.standing, offer: before.offer }
+    or old_thread != thread
 }
 
 fn Desk.press(self, press: Press) {
@@ -39,11 +38,15 @@ fn Desk.press(self, press: Press) {
   }
 }
 
+fn is_told(tab: BrowserTab) -> Bool {
+  tab.count(css("[role=alert]"), showing: "Have another look") > 0
+}
+
 test "ending a case is stopped once for whatever he may have missed, and for nothing else"
     with scenarios, test_tabs {
   set_time_limit(10m)
   play(() => {
-    var dice = random.new(each(1, 2, 3))
+    var dice = random.new(each(1, 2, 3, 5, 8))
     (guide, ann) = (three_check_lamp(), joined("ann"))
     for _ in 0..12 {
       id = case_with(ann, guide.id, [:declined])
@@ -52,7 +55,8 @@ test "ending a case is stopped once for whatever he may have missed, and for not
       loop {
         (is_offline, is_ending) = (dice.below(2) == 0, dice.below(2) == 0)
         if is_offline { tab.set_network(:offline, optional: true) }
-        if dice.below(2) == 0 { desk.move_elsewhere(Move.all[dice.below(Move.all.size)]) }
+        is_news = dice.below(2) == 0 and desk.move_elsewhere(Move.all[dice.below(Move.all.size)])
+        if is_news { desk.has_news = true }
         wait(if is_offline or dice.below(4) > 0 { 5s } else { 11m })
 
         // In an outage these wait in line, in either order.
@@ -63,6 +67,8 @@ test "ending a case is stopped once for whatever he may have missed, and for not
           end_case(tab, is_confirming: dice.below(2) == 0)
         }
 
+        // The page stops some presses at once, and his next press then clears the notice.
+        was_told_at_once = is_ending and is_told(tab)
         if is_offline and not is_press_first and (desk.has_news or not is_ending) {
           desk.press(press)
         }
@@ -73,8 +79,11 @@ test "ending a case is stopped once for whatever he may have missed, and for not
 
         expect (shown(ann, id).conclusion is none) == desk.has_news
         if not desk.has_news { break }
-        expect tab.has_text(css("[role=alert]"), "Have another look")
-        desk.has_news = false
+        expect was_told_at_once or is_told(tab)
+        if is_told(tab) { tab.click(css("#notices button", text: "Dismiss")) }
+
+        // Such a stop can't cover what his screen hadn't heard of yet.
+        desk.has_news = was_told_at_once and is_offline and is_news
       }
 
       tab.close()
