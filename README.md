@@ -8,7 +8,7 @@ Open http://127.0.0.1:8081 and sign in. Under Guides, add the sample and publish
 
 To check it, run `stet prove --thorough` and `stet test --thorough --scripts`. You need Node 22.15 or later, and the tests also use Chromium and Python 3.9 or later.
 
-[NOTES.md](NOTES.md) has the rules and the open questions. In src/, start with diagnosis.stet, which chooses the checks, and then state.stet, rules.stet and access.stet. The screens are in site/src/.
+[NOTES.md](NOTES.md) has the rules. In src/, start with diagnosis.stet, which chooses the checks, and then state.stet, rules.stet and access.stet. The screens are in site/src/.
 
 ## Four limits
 - A check that's added in other words is a new one, so it can be offered to a customer who declined the old one. Reword or restore the old one instead.
