@@ -10,7 +10,7 @@ import ./desk { confirming }
 import ./diagnosis { Reply }
 import ./guides
 import ./knowledge { GuideDetails }
-import ./lamp { published_lamp }
+import ./lamp { four_check_lamp }
 import ./main { play }
 import ./messages
 import ./people { invited }
@@ -79,7 +79,7 @@ test "another customer can't tell what Ann answered, corrected or wrote" with sc
 test "another customer can't tell that Ann has a case, whether it's open or closed" with scenarios {
   set_time_limit(5m)
   two_worlds.run(play, worlds => {
-    (guide, ann, bo) = (published_lamp(), joined("ann"), joined("bo"))
+    (guide, ann, bo) = (four_check_lamp(), joined("ann"), joined("bo"))
     work_through_a_case(bo, guide.id)
     _ = worlds.secretly(owner: ann, outsiders: [bo, anonymous()], () => {
       ann.send(Server.cases.close(case_with(ann, guide.id, [:no])))
@@ -92,7 +92,7 @@ test "another customer can't tell that Ann has a case, whether it's open or clos
 test "another customer can't tell which fault Ann's case was confirmed as" with scenarios {
   set_time_limit(5m)
   two_worlds.run(play, worlds => {
-    (guide, ann, bo) = (published_lamp(), joined("ann"), joined("bo"))
+    (guide, ann, bo) = (four_check_lamp(), joined("ann"), joined("bo"))
     id = case_with(ann, guide.id, [])
     work_through_a_case(bo, guide.id)
     guide.tom.send(Server.publishing.set_published(guide.id, false))

@@ -4,7 +4,7 @@ import test_tabs { BrowserTab, css, open_tab }
 import server/scenarios { becomes_true, wait }
 import ./account { join_by_form, joined }
 import ./cases { asked, case_with, shown }
-import ./lamp { published_lamp }
+import ./lamp { four_check_lamp, plug, rattle }
 import ./main { play }
 import ./sample
 
@@ -15,11 +15,10 @@ pub fn answer(tab: BrowserTab, choice: Str) {
 
 test "a customer joins, and sees the suspects shrink as she answers" with scenarios, test_tabs {
   play(() => {
-    (_, tab) = (published_lamp(), open_tab("/"))
+    (_, tab) = (four_check_lamp(), open_tab("/"))
     join_by_form(tab, "ann")
     tab.click("Find the fault: Lamp")
-    expect tab.texts(css("#question")) == ["Is it plugged in?"]
-      and tab.is_visible("About 2 minutes")
+    expect tab.texts(css("#question")) == [plug] and tab.is_visible("About 2 minutes")
     expect tab.is_visible("Of 4 suspects, a yes rules out 1 and a no rules out 3.")
     expect tab.texts(css(".suspect .number")) == ["25%", "25%", "25%", "25%"]
 
@@ -45,7 +44,7 @@ test "the first screen lists published guides, and just her own cases, newest fi
     tab = ann.open_tab("/")
     expect tab.is_visible("The help desk hasn't published any guides yet.")
 
-    guide = published_lamp()
+    guide = four_check_lamp()
     _ = guide.tom.send(Server.sample.add())
     _ = case_with(ann, guide.id, [:no])
     _ = case_with(ann, guide.id, [:yes])
@@ -58,14 +57,14 @@ test "the first screen lists published guides, and just her own cases, newest fi
 
 test "an answer is saved once, whatever the network does" with scenarios, test_tabs {
   play(() => {
-    (guide, ann) = (published_lamp(), joined("ann"))
+    (guide, ann) = (four_check_lamp(), joined("ann"))
     id = case_with(ann, guide.id, [])
     tab = ann.open_tab("/cases/{id}")
     tab.set_network(each(:lost_request(1), :lost_reply(1), :repeat(5s)))
     answer(tab, "Yes")
     wait(45s)
     expect shown(ann, id).tried.size == 1
-    expect tab.texts(css("#question")) == ["Does the bulb rattle?"]
+    expect tab.texts(css("#question")) == [rattle]
     answer(tab, "No")
     expect shown(ann, id).tried.size == 2
   })
@@ -73,7 +72,7 @@ test "an answer is saved once, whatever the network does" with scenarios, test_t
 
 test "a choice isn't carried over to a check that takes its place" with scenarios, test_tabs {
   play(() => {
-    var guide = published_lamp()
+    var guide = four_check_lamp()
     ann = joined("ann")
     tab = ann.open_tab("/cases/{case_with(ann, guide.id, [])}")
     tab.click(css("label", text: "Yes"))
@@ -86,11 +85,11 @@ test "a choice isn't carried over to a check that takes its place" with scenario
 test "a customer who was away doing a check doesn't answer the one that took its place"
     with scenarios, test_tabs {
   play(() => {
-    var guide = published_lamp()
+    var guide = four_check_lamp()
     ann = joined("ann")
     id = case_with(ann, guide.id, [])
     tab = ann.open_tab("/cases/{id}")
-    expect tab.is_visible("Is it plugged in?")
+    expect tab.is_visible(plug)
     guide.add_check("Is it warm?", 1, [:yes, :yes, :no, :no])
     wait(2m)
     answer(tab, "Yes")
@@ -104,11 +103,11 @@ test "a customer who was away doing a check doesn't answer the one that took its
 test "a double click or tap doesn't get past a stop, even if the check was changed back"
     with scenarios, test_tabs {
   play(() => {
-    (guide, ann) = (published_lamp(), joined("ann"))
+    (guide, ann) = (four_check_lamp(), joined("ann"))
     id = case_with(ann, guide.id, [])
     tab = ann.open_tab("/cases/{id}")
-    for question in ["Is it unplugged?", "Is it plugged in?"] {
-      guide.reword(guide.check_ids["Is it plugged in?"], question, :swap)
+    for question in ["Is it unplugged?", plug] {
+      guide.reword(guide.check_ids[plug], question, :swap)
       wait(3s)
     }
 
@@ -129,7 +128,7 @@ test "a double click or tap doesn't get past a stop, even if the check was chang
 test "she isn't stopped for her own answer, though her screen only shows it later"
     with scenarios, test_tabs {
   play(() => {
-    (guide, ann) = (published_lamp(), joined("ann"))
+    (guide, ann) = (four_check_lamp(), joined("ann"))
     id = case_with(ann, guide.id, [])
     tab = ann.open_tab("/cases/{id}")
 
@@ -151,7 +150,7 @@ test "an answer is stopped just when the check on offer isn't the one that she f
     with scenarios, test_tabs {
   set_time_limit(5m)
   play(() => {
-    var guide = published_lamp()
+    var guide = four_check_lamp()
     ann = joined("ann")
 
     // She's at the first useful check or the last, which leaves her with none if it goes.
@@ -180,7 +179,7 @@ test "an answer is stopped just when the check on offer isn't the one that she f
 test "a customer whose problem comes back goes straight on with the checks"
     with scenarios, test_tabs {
   play(() => {
-    (guide, ann) = (published_lamp(), joined("ann"))
+    (guide, ann) = (four_check_lamp(), joined("ann"))
     tab = ann.open_tab("/cases/{case_with(ann, guide.id, [])}")
     tab.click("See the fix for Blown fuse")
     tab.click("That fixed it")
@@ -193,7 +192,7 @@ test "a customer whose problem comes back goes straight on with the checks"
 test "fixes are offered in turn, and a case that runs out of them goes to a technician"
     with scenarios, test_tabs {
   play(() => {
-    (guide, ann) = (published_lamp(), joined("ann"))
+    (guide, ann) = (four_check_lamp(), joined("ann"))
     tab = ann.open_tab("/cases/{case_with(ann, guide.id, [:yes, :no, :declined])}")
     expect tab.is_visible("The fix for Blown fuse.")
     tab.double_click("That didn't help")
@@ -210,11 +209,11 @@ test "fixes are offered in turn, and a case that runs out of them goes to a tech
 test "a customer asks for help, goes on checking, tries a hunch and closes her case"
     with scenarios, test_tabs {
   play(() => {
-    (guide, ann) = (published_lamp(), joined("ann"))
+    (guide, ann) = (four_check_lamp(), joined("ann"))
     tab = ann.open_tab("/cases/{case_with(ann, guide.id, [])}")
     tab.click("Ask a technician")
     answer(tab, "Yes")
-    expect tab.is_visible("Needs a technician") and tab.is_visible("Does the bulb rattle?")
+    expect tab.is_visible("Needs a technician") and tab.is_visible(rattle)
     tab.click("See the fix for Blown fuse")
     tab.click("That fixed it")
     expect tab.texts(css(".spotlight h2")) == ["Blown fuse"]

@@ -3,7 +3,7 @@ import server/scenarios { TestClient, anonymous, kill }
 import ./account { joined }
 import ./case_view { CaseView }
 import ./faults
-import ./lamp { published_lamp }
+import ./lamp { click, four_check_lamp, plug, rattle }
 import ./main { play }
 import ./publishing
 import ./queue
@@ -30,13 +30,12 @@ fn suspect_names(customer: TestClient, id: Str) -> List<Text> {
 
 test "each useful check is offered once, quickest first, and the useless one never" with scenarios {
   play(() => {
-    (guide, ann) = (published_lamp(), joined("ann"))
+    (guide, ann) = (four_check_lamp(), joined("ann"))
     id = case_with(ann, guide.id, [:declined, :declined, :declined])
     kill()
     scenarios.start([])
     case = shown(ann, id)
-    expect case.tried.map(it => Text(it.asked.question))
-      == ["Is it plugged in?", "Does the bulb rattle?", "Does the switch click?"]
+    expect case.tried.map(it => Text(it.asked.question)) == [plug, rattle, click]
     expect case.offer is none and case.suspects.size == 4
   })
 }
@@ -45,21 +44,20 @@ test "each useful check is offered once, quickest first, and the useless one nev
 test "checks that tie are offered in the order that they were added, across a restart"
     with scenarios {
   play(() => {
-    var guide = published_lamp()
+    var guide = four_check_lamp()
     guide.add_check("Any hum?", 2, [:no, :no, :yes, :no])
     kill()
     scenarios.start([])
     guide.add_check("A smell?", 2, [:no, :no, :no, :yes])
     ann = joined("ann")
     case = shown(ann, case_with(ann, guide.id, [:declined, :declined, :declined]))
-    expect case.tried.map(it => Text(it.asked.question))
-      == ["Is it plugged in?", "Any hum?", "A smell?"]
+    expect case.tried.map(it => Text(it.asked.question)) == [plug, "Any hum?", "A smell?"]
   })
 }
 
 test "of two replies to one check that are sent together, only one is kept" with scenarios {
   play(() => {
-    (guide, ann) = (published_lamp(), joined("ann"))
+    (guide, ann) = (four_check_lamp(), joined("ann"))
     id = case_with(ann, guide.id, [])
     (seen, answers) = (Seen.of(asked(ann, id)), [Reply.yes, Reply.declined])
     simulate(only: [], () => {
@@ -73,14 +71,14 @@ test "of two replies to one check that are sent together, only one is kept" with
 
 test "editing a guide doesn't change what an answer meant, or bring its check back" with scenarios {
   play(() => {
-    var guide = published_lamp()
+    var guide = four_check_lamp()
     ann = joined("ann")
     id = case_with(ann, guide.id, [:yes])
     before = shown(ann, id)
-    plug = before.tried[0]
+    plug_id = before.tried[0].check_id
 
-    guide.reword(plug.check_id, "Is it unplugged?", :keep)
-    guide.set_result(plug.check_id, "Dead bulb", :no)
+    guide.reword(plug_id, "Is it unplugged?", :keep)
+    guide.set_result(plug_id, "Dead bulb", :no)
     guide.add_fault("Loose wire")
     guide.tom.send(Server.faults.set_retired(guide.id, guide.fault_ids["Blown fuse"], true))
     expect shown(ann, id) == before
@@ -91,7 +89,7 @@ test "editing a guide doesn't change what an answer meant, or bring its check ba
 
 test "an answer to a question that has just been reworded is refused" with scenarios {
   play(() => {
-    (guide, ann) = (published_lamp(), joined("ann"))
+    (guide, ann) = (four_check_lamp(), joined("ann"))
     id = case_with(ann, guide.id, [])
     seen = asked(ann, id)
     guide.reword(seen.check_id, "Is it unplugged?", :swap)
@@ -101,7 +99,7 @@ test "an answer to a question that has just been reworded is refused" with scena
 
 test "an answer to a check that has just been retired is refused" with scenarios {
   play(() => {
-    (guide, ann) = (published_lamp(), joined("ann"))
+    (guide, ann) = (four_check_lamp(), joined("ann"))
     id = case_with(ann, guide.id, [])
     seen = asked(ann, id)
     guide.set_check_retired(seen.check_id, true)
@@ -111,7 +109,7 @@ test "an answer to a check that has just been retired is refused" with scenarios
 
 test "an answer is read by a result that has just been corrected" with scenarios {
   play(() => {
-    (guide, ann) = (published_lamp(), joined("ann"))
+    (guide, ann) = (four_check_lamp(), joined("ann"))
     id = case_with(ann, guide.id, [])
     seen = asked(ann, id)
     guide.set_result(seen.check_id, "Blown fuse", :no)
@@ -122,7 +120,7 @@ test "an answer is read by a result that has just been corrected" with scenarios
 
 test "a stranger can't see a case, and only its customer can reply" with scenarios {
   play(() => {
-    (guide, ann, bo) = (published_lamp(), joined("ann"), joined("bo"))
+    (guide, ann, bo) = (four_check_lamp(), joined("ann"), joined("bo"))
     id = case_with(ann, guide.id, [])
     replying = Server.cases.reply(id, Seen.of(asked(guide.tom, id)), :yes)
     expect bo.send(Server.case_view.one(id)) fails e and e.kind is :not_found
@@ -134,7 +132,7 @@ test "a stranger can't see a case, and only its customer can reply" with scenari
 
 test "a guide that's unpublished, or has no faults left, takes no new cases" with scenarios {
   play(() => {
-    (guide, ann) = (published_lamp(), joined("ann"))
+    (guide, ann) = (four_check_lamp(), joined("ann"))
     earlier = case_with(ann, guide.id, [])
     if each(true, false) {
       guide.tom.send(Server.publishing.set_published(guide.id, false))
@@ -152,7 +150,7 @@ test "a guide that's unpublished, or has no faults left, takes no new cases" wit
 
 test "the server refuses what the page no longer offers" with scenarios {
   play(() => {
-    (guide, ann) = (published_lamp(), joined("ann"))
+    (guide, ann) = (four_check_lamp(), joined("ann"))
     out_of_turn = Seen.of(asked(ann, case_with(ann, guide.id, [:yes, :no])))
     id = case_with(ann, guide.id, [:yes])
     expect ann.send(Server.cases.reply(id, out_of_turn, :no)) fails e and e.message == moved_on
@@ -174,7 +172,7 @@ test "the server refuses what the page no longer offers" with scenarios {
 
 test "a declined question doesn't return when another check takes its old words" with scenarios {
   play(() => {
-    var guide = published_lamp()
+    var guide = four_check_lamp()
     ann = joined("ann")
     before = shown(ann, case_with(ann, guide.id, [:declined]))
     guide.reword(before.tried[0].check_id, "Is the plug in?", :keep)
@@ -185,7 +183,7 @@ test "a declined question doesn't return when another check takes its old words"
 
 test "a customer can have twenty unsolved cases at a time" with scenarios {
   play(() => {
-    (guide, ann) = (published_lamp(), joined("ann"))
+    (guide, ann) = (four_check_lamp(), joined("ann"))
     starting = Server.cases.start(guide.id)
     ids = List.filled_by(20, _ => ann.send(starting))
     expect ann.send(starting) fails e and e.message.starts_with("You have 20 unsolved cases.")
@@ -197,7 +195,7 @@ test "a customer can have twenty unsolved cases at a time" with scenarios {
 
 test "an answer that leaves only a fault whose fix has failed brings a technician" with scenarios {
   play(() => {
-    (guide, ann) = (published_lamp(), joined("ann"))
+    (guide, ann) = (four_check_lamp(), joined("ann"))
     id = case_with(ann, guide.id, [])
     ann.send(Server.cases.report_fix(id, guide.fix("Unplugged"), false))
     expect shown(ann, id).status is :checking
@@ -208,7 +206,7 @@ test "an answer that leaves only a fault whose fix has failed brings a technicia
 
 test "a failed fix doesn't undo a call for help, or another fix that worked" with scenarios {
   play(() => {
-    (guide, ann) = (published_lamp(), joined("ann"))
+    (guide, ann) = (four_check_lamp(), joined("ann"))
     id = case_with(ann, guide.id, [])
     failing = Server.cases.report_fix(id, guide.fix("Unplugged"), false)
     ann.send(Server.cases.ask_for_help(id))
@@ -223,7 +221,7 @@ test "a failed fix doesn't undo a call for help, or another fix that worked" wit
 
 test "a fix that seemed to work is still listed once she says that another did" with scenarios {
   play(() => {
-    (guide, ann) = (published_lamp(), joined("ann"))
+    (guide, ann) = (four_check_lamp(), joined("ann"))
     id = case_with(ann, guide.id, [])
     for name in ["Dead bulb", "Blown fuse", "Blown fuse"] {
       ann.send(Server.cases.report_fix(id, guide.fix(name), true))
@@ -238,7 +236,7 @@ test "a fix that seemed to work is still listed once she says that another did" 
 test "a call for help still stands when a fix works and then the problem comes back"
     with scenarios {
   play(() => {
-    (guide, ann, has_asked) = (published_lamp(), joined("ann"), each(true, false))
+    (guide, ann, has_asked) = (four_check_lamp(), joined("ann"), each(true, false))
     id = case_with(ann, guide.id, [])
     if has_asked { ann.send(Server.cases.ask_for_help(id)) }
     for has_worked in [true, true, false] {

@@ -3,7 +3,7 @@ import server/scenarios { TestClient, wait }
 import ./faults
 import ./guides
 import ./knowledge { FaultDetails, GuideDetails }
-import ./lamp { published_lamp }
+import ./lamp { four_check_lamp, rattle }
 import ./main { play }
 import ./people { invited }
 
@@ -83,9 +83,9 @@ test "a check that has just been rewritten isn't retired unread" with scenarios 
 
 test "the grid shows each fault's own result" with scenarios, test_tabs {
   play(() => {
-    guide = published_lamp()
+    guide = four_check_lamp()
     tab = guide.tom.open_tab("/guides/{guide.id}?tab=results")
-    row = guide.fault_ids.keys().map(name => tab.value("{name}: Does the bulb rattle?"))
+    row = guide.fault_ids.keys().map(name => tab.value("{name}: {rattle}"))
     expect row == ["no", "yes", "no", "no"]
   })
 }

@@ -7,12 +7,8 @@ import ./cases { case_with, shown }
 import ./corrections { change }
 import ./desk { counts }
 import ./knowledge { CheckDetails }
-import ./lamp { three_check_lamp }
+import ./lamp { click, plug, rattle, three_check_lamp }
 import ./main { play }
-
-const plug = "Is it plugged in?"
-const rattle = "Does the bulb rattle?"
-const click = "Does the switch click?"
 
 fn open_reply(tab: BrowserTab, question: Str) { tab.click("Change your reply to “{question}”") }
 
@@ -79,9 +75,9 @@ test "withdrawn answers aren't asked again, and the desk's warning names the ans
     correct(home, plug, "Withdraw my answer")
     office = guide.tom.open_tab("/desk/{id}")
     office.type("Real fault", "Unplugged")
-    expect office.has_text(css(".alert"), "“Does the switch click?” ruled this out")
+    expect office.has_text(css(".alert"), "“{click}” ruled this out")
 
-    correct(home, "Does the switch click?", "Withdraw my answer")
+    correct(home, click, "Withdraw my answer")
     expect home.texts(css(".spotlight h2")) == ["Unplugged"] and home.is_visible("In progress")
     wait(15s)
     expect office.count(css(".alert")) == 0

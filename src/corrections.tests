@@ -5,7 +5,7 @@ import ./account { joined }
 import ./cases { asked, case_with, shown }
 import ./desk { confirming, counts }
 import ./faults
-import ./lamp { three_check_lamp }
+import ./lamp { click, plug, rattle, three_check_lamp }
 import ./main { play }
 
 // `at` is the check's place under "Already tried".
@@ -33,7 +33,7 @@ test "a correction brings suspects back, and the case keeps its fix and its call
 
     change(ann, id, 0, :yes)
     expect chances(ann, id) == ["Dead bulb 33%", "Blown fuse 33%", "Broken switch 33%"]
-    expect asked(ann, id).details.question == "Does the bulb rattle?"
+    expect asked(ann, id).details.question == rattle
     for case in [shown(ann, id), shown(guide.tom, id)] {
       expect case.tried.map(it => (it.reply, it.earlier_replies, it.ruled_out))
         == [(:yes, [:no], ["Unplugged"])]
@@ -50,8 +50,7 @@ test "a withdrawn answer's faults pass to the next answer that contradicts them"
     expect chances(ann, id) == ["Broken switch 100%"]
     expect shown(ann, id).tried.map(it => it.ruled_out.join(", "))
       == ["", "Dead bulb", "Unplugged, Blown fuse"]
-    expect guide.tom.send(Server.desk.briefing(id)).choices[0].ruled_out_by
-      == "Does the switch click?"
+    expect guide.tom.send(Server.desk.briefing(id)).choices[0].ruled_out_by == click
 
     change(ann, id, 2, :declined)
     expect chances(ann, id) == ["Unplugged 33%", "Blown fuse 33%", "Broken switch 33%"]
@@ -91,18 +90,18 @@ test "a correction that leaves only a fault whose fix has failed brings a techni
 test "later edits to the guide make no difference to a correction" with scenarios {
   play(() => {
     var guide = three_check_lamp()
-    (ann, plug) = (joined("ann"), copy guide.check_ids["Is it plugged in?"])
+    (ann, plug_id) = (joined("ann"), copy guide.check_ids[plug])
     id = case_with(ann, guide.id, [:no])
-    guide.reword(plug, "Is it unplugged?", :swap)
-    guide.set_check_retired(plug, true)
+    guide.reword(plug_id, "Is it unplugged?", :swap)
+    guide.set_check_retired(plug_id, true)
     guide.add_fault("Loose shade")
     guide.tom.send(Server.faults.set_retired(guide.id, guide.fault_ids["Blown fuse"], true))
     guide.tom.send(confirming(guide, case_with(joined("bo"), guide.id, []), "Broken switch"))
-    expect shown(ann, id).tried[0].asked.question == "Is it plugged in?"
+    expect shown(ann, id).tried[0].asked.question == plug
 
     change(ann, id, 0, :yes)
     expect chances(ann, id) == ["Dead bulb 33%", "Blown fuse 33%", "Broken switch 33%"]
-    expect asked(ann, id).details.question == "Does the bulb rattle?"
+    expect asked(ann, id).details.question == rattle
   })
 }
 
@@ -118,13 +117,13 @@ test "suspects come back at their starting weights, and a declined check can be 
     change(ann, id, 0, :yes)
     expect chances(ann, id) == ["Broken switch 60%", "Dead bulb 20%", "Blown fuse 20%"]
 
-    rattle = asked(ann, id)
-    expect rattle.details.question == "Does the bulb rattle?"
-    ann.send(Server.cases.reply(id, Seen.of(rattle), :declined))
-    expect asked(ann, id).details.question == "Does the switch click?"
+    offered = asked(ann, id)
+    expect offered.details.question == rattle
+    ann.send(Server.cases.reply(id, Seen.of(offered), :declined))
+    expect asked(ann, id).details.question == click
     change(ann, id, 1, :no)
     expect chances(ann, id) == ["Broken switch 75%", "Blown fuse 25%"]
-    expect asked(ann, id).details.question == "Does the switch click?"
+    expect asked(ann, id).details.question == click
   })
 }
 
@@ -134,14 +133,14 @@ test "whoever missed a correction is stopped, even if it was changed back" with 
     id = case_with(ann, guide.id, [:yes, :declined])
     closing = Server.desk.close(Seen.of(shown(guide.tom, id).standing))
     endings = [confirming(guide, id, "Dead bulb"), closing]
-    (plug, rattle) = (correcting(ann, id, 0, :declined), correcting(ann, id, 1, :yes))
+    (to_plug, to_rattle) = (correcting(ann, id, 0, :declined), correcting(ann, id, 1, :yes))
     for answer in [Reply.no, :yes] { change(ann, id, 0, answer) }
     for call in endings {
       expect guide.tom.send(call) fails e and e.message.starts_with("More has happened")
     }
 
-    expect ann.send(plug) fails e and e.message.starts_with("That reply has been corrected")
-    _ = ann.send(rattle)  // That reply is still as her screen showed it.
+    expect ann.send(to_plug) fails e and e.message.starts_with("That reply has been corrected")
+    _ = ann.send(to_rattle)  // That reply is still as her screen showed it.
     guide.tom.send(confirming(guide, id, "Dead bulb"))
     expect counts(guide) == [0, 1, 0, 0]
   })
@@ -156,7 +155,7 @@ test "a correction is refused with the reason, and all of her replies outlast a 
     expect bo.send(to_yes) fails e and e.kind is :not_found
     expect guide.tom.send(to_yes) fails e and e.kind is :not_found
     expect change(ann, id, 0, :no) fails e and e.message == "That's already your reply."
-    unasked = ShownReply { check_id: guide.check_ids["Does the bulb rattle?"], times_corrected: 0 }
+    unasked = ShownReply { check_id: guide.check_ids[rattle], times_corrected: 0 }
     expect ann.send(Server.corrections.correct(id, Seen.of(unasked), :yes)) fails e
       and e.message == "You haven't replied to that check."
 
@@ -170,8 +169,8 @@ test "a correction is refused with the reason, and all of her replies outlast a 
     expect change(ann, id, 0, :yes) fails e and e.message.contains("up to 20 corrections")
     kill()
     start([])
-    plug = copy shown(ann, id).tried[0]
-    expect plug.reply is :no and plug.earlier_replies == replies[..20]
+    tried = copy shown(ann, id).tried[0]
+    expect tried.reply is :no and tried.earlier_replies == replies[..20]
     expect change(ann, id, 0, :yes) fails e and e.message.contains("up to 20 corrections")
 
     his = case_with(bo, guide.id, [:no])

@@ -6,11 +6,11 @@ import ./case_view { CaseView }
 import ./cases { asked, case_with, shown }
 import ./corrections { correcting }
 import ./faults
-import ./lamp { Lamp, published_lamp, three_check_lamp }
+import ./lamp { Lamp, click, four_check_lamp, plug, rattle, three_check_lamp }
 import ./main { play }
 import ./messages { ShownMessage }
 import ./people { invited }
-import ./picks { click, picking }
+import ./picks { picking }
 import ./sample
 
 pub fn confirming(guide: Lamp, id: Str, fault: Str) -> calls.ExportCall<()> {
@@ -24,7 +24,7 @@ pub fn counts(guide: Lamp) -> List<Int> {
 
 test "three technicians confirm a case together, and it counts once" with scenarios {
   play(() => {
-    (guide, ann) = (published_lamp(), joined("ann"))
+    (guide, ann) = (four_check_lamp(), joined("ann"))
     technicians: List<TestClient> = ["una", "val", "wes"].map(name => invited(name, :technician).0)
     id = case_with(ann, guide.id, [])
     sent = ["Dead bulb", "Dead bulb", "Blown fuse"].map(fault => confirming(guide, id, fault))
@@ -39,7 +39,7 @@ test "three technicians confirm a case together, and it counts once" with scenar
 
 test "a case counts once, even if the server crashes or its disk fails" with scenarios {
   play(() => {
-    guide = published_lamp()
+    guide = four_check_lamp()
     call = confirming(guide, case_with(joined("ann"), guide.id, []), "Dead bulb")
     same_call = guide.tom.with_header("idempotency-key", "first-try")
     _ = simulate(() => same_call.post_call(call))
@@ -52,7 +52,7 @@ test "a case counts once, even if the server crashes or its disk fails" with sce
 
 test "a fix that worked doesn't count, and nor does a closed case" with scenarios {
   play(() => {
-    (guide, ann) = (published_lamp(), joined("ann"))
+    (guide, ann) = (four_check_lamp(), joined("ann"))
     id = case_with(ann, guide.id, [:no])
     ann.send(Server.cases.report_fix(id, guide.fix("Unplugged"), true))
     expect ann.send(confirming(guide, id, "Unplugged")) fails e and e.kind is :forbidden
@@ -66,7 +66,7 @@ test "a fix that worked doesn't count, and nor does a closed case" with scenario
 test "a case isn't confirmed as another machine's fault, or from a screen that's behind"
     with scenarios {
   play(() => {
-    (guide, ann) = (published_lamp(), joined("ann"))
+    (guide, ann) = (four_check_lamp(), joined("ann"))
     id = case_with(ann, guide.id, [])
     seen = Seen.of(shown(guide.tom, id).standing)
     printer_faults = guide.tom.send(Server.faults.list(guide.tom.send(Server.sample.add())))
@@ -137,7 +137,7 @@ test "after any two moves, a case is ended just if the second left its screen as
     with scenarios {
   set_time_limit(5m)
   play(() => {
-    (guide, is_confirming) = (published_lamp(), each(true, false))
+    (guide, is_confirming) = (four_check_lamp(), each(true, false))
     for earlier in Move.all {
       ann = joined("ann-{earlier.name}")  // One customer couldn't start them all in a day.
       for later in Move.all {
@@ -175,7 +175,7 @@ test "after any two moves, a case is ended just if the second left its screen as
 test "confirmed faults rank higher for later customers, and earlier ones aren't disturbed"
     with scenarios, test_tabs {
   play(() => {
-    (guide, ann, bo) = (published_lamp(), joined("ann"), joined("bo"))
+    (guide, ann, bo) = (four_check_lamp(), joined("ann"), joined("bo"))
     earlier = shown(bo, case_with(bo, guide.id, []))
     for _ in 0..3 {
       guide.tom.send(confirming(guide, case_with(ann, guide.id, []), "Dead bulb"))
@@ -184,7 +184,7 @@ test "confirmed faults rank higher for later customers, and earlier ones aren't 
     expect shown(bo, earlier.id) == earlier
 
     tab = bo.open_tab("/cases/{case_with(bo, guide.id, [])}")
-    expect tab.texts(css("#question")) == ["Does the bulb rattle?"]
+    expect tab.texts(css("#question")) == [rattle]
     expect tab.texts(css(".suspect strong"))
       == ["Dead bulb", "Unplugged", "Blown fuse", "Broken switch"]
     expect tab.texts(css(".suspect .number")) == ["57%", "14%", "14%", "14%"]
@@ -192,7 +192,7 @@ test "confirmed faults rank higher for later customers, and earlier ones aren't 
 
     office = guide.tom.open_tab("/guides/{guide.id}")
     expect office.texts(css("td:nth-child(2)")) == ["0", "3", "0", "0"]
-    expect office.texts(css(".stats dd")) == ["4", "4", "3", "Does the bulb rattle?"]
+    expect office.texts(css(".stats dd")) == ["4", "4", "3", rattle]
   })
 }
 
@@ -206,24 +206,18 @@ pub fn end_case(office: BrowserTab, is_confirming: Bool) {
 test "a technician sees all that was tried, and confirms a fault that was ruled out"
     with scenarios, test_tabs {
   play(() => {
-    (guide, ann) = (published_lamp(), joined("ann"))
+    (guide, ann) = (four_check_lamp(), joined("ann"))
     id = case_with(ann, guide.id, [:declined, :yes])
     ann.send(Server.cases.report_fix(id, guide.fix("Dead bulb"), false))
     expect ann.send(Server.cases.mine())[0].finding == "Fix didn't help: Dead bulb"
     (home, office) = (ann.open_tab("/cases/{id}"), guide.tom.open_tab("/desk/{id}"))
-    expect office.texts(css(".tried li span")) == [
-      "Is it plugged in?",
-      "Declined",
-      "Does the bulb rattle?",
-      "Yes",
-      "The fix for Dead bulb",
-      "Didn't help",
-    ]
+    expect office.texts(css(".tried li span"))
+      == [plug, "Declined", rattle, "Yes", "The fix for Dead bulb", "Didn't help"]
     expect office.is_visible("Fix didn't help") and office.is_disabled("Confirm fault")
     expect office.count(css(`optgroup[label="Still suspected"] option`)) == 1
 
     office.type("Real fault", "Blown fuse")
-    expect office.has_text(css(".alert"), "“Does the bulb rattle?” ruled this out")
+    expect office.has_text(css(".alert"), "“{rattle}” ruled this out")
     office.click("Confirm fault")
     office.click("Yes, confirm it")
     expect counts(guide) == [0, 0, 1, 0]
@@ -236,7 +230,7 @@ test "a technician sees all that was tried, and confirms a fault that was ruled 
 
 test "the slower of two technicians is told who confirmed the case" with scenarios, test_tabs {
   play(() => {
-    guide = published_lamp()
+    guide = four_check_lamp()
     id = case_with(joined("ann"), guide.id, [])
     slow = invited("una", :technician).0.open_tab("/desk/{id}")
     slow.type("Real fault", "Blown fuse")
@@ -252,7 +246,7 @@ test "the slower of two technicians is told who confirmed the case" with scenari
 test "a confirmation waits for a message that came while it was being asked about"
     with scenarios, test_tabs {
   play(() => {
-    (guide, ann) = (published_lamp(), joined("ann"))
+    (guide, ann) = (four_check_lamp(), joined("ann"))
     id = case_with(ann, guide.id, [])
     ann.send(Server.cases.report_fix(id, guide.fix("Dead bulb"), true))
     office = guide.tom.open_tab("/desk/{id}")
@@ -366,7 +360,7 @@ test "he's stopped once if the status on his screen has changed and changed back
 
 test "a technician closes a case that was abandoned long ago" with scenarios, test_tabs {
   play(() => {
-    guide = published_lamp()
+    guide = four_check_lamp()
     id = case_with(joined("ann"), guide.id, [:yes])
     scenarios.wait(48h)
     office = account.signed_in("tom").open_tab("/desk/{id}")
@@ -379,7 +373,7 @@ test "a technician closes a case that was abandoned long ago" with scenarios, te
 test "a fix that didn't help is still listed once its fault is ruled out"
     with scenarios, test_tabs {
   play(() => {
-    (guide, ann) = (published_lamp(), joined("ann"))
+    (guide, ann) = (four_check_lamp(), joined("ann"))
     id = case_with(ann, guide.id, [])
     ann.send(Server.cases.report_fix(id, guide.fix("Dead bulb"), false))
     ann.send(Server.cases.reply(id, Seen.of(asked(ann, id)), :no))
@@ -389,7 +383,7 @@ test "a fix that didn't help is still listed once its fault is ruled out"
 
 test "a customer's link takes a technician to the desk" with scenarios, test_tabs {
   play(() => {
-    guide = published_lamp()
+    guide = four_check_lamp()
     id = case_with(joined("ann"), guide.id, [])
     expect guide.tom.open_tab("/cases/{id}").address() == "/desk/{id}"
   })
@@ -398,7 +392,7 @@ test "a customer's link takes a technician to the desk" with scenarios, test_tab
 test "the fix that worked is chosen already, and confirming it shifts the chances"
     with scenarios, test_tabs {
   play(() => {
-    (guide, ann) = (published_lamp(), joined("ann"))
+    (guide, ann) = (four_check_lamp(), joined("ann"))
     id = case_with(ann, guide.id, [])
     ann.send(Server.cases.report_fix(id, guide.fix("Broken switch"), true))
     office = guide.tom.open_tab("/desk/{id}")

@@ -7,9 +7,8 @@ import ./account { joined }
 import ./case_view { CaseView }
 import ./cases { case_with, shown }
 import ./desk { Move, end_case, on_screen, try_move }
-import ./lamp { Lamp, three_check_lamp }
+import ./lamp { Lamp, click, three_check_lamp }
 import ./main { play }
-import ./picks { click }
 
 data Desk { guide: Lamp, ann: TestClient, id: Text, tab: BrowserTab, has_news: Bool = false }
 

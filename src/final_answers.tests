@@ -5,6 +5,7 @@ import ./account { signed_in }
 import ./case_view { answer }
 import ./cases { case_with }
 import ./corrections { chances, change }
+import ./lamp { click, rattle }
 import ./main { play }
 import ./desk
 
@@ -48,7 +49,7 @@ test "a case that was already saved goes on as before, and says that its answers
 
     office.reload()
     office.type("Real fault", "Dead bulb")
-    expect office.has_text(css(".alert"), "“Does the bulb rattle?” ruled this out")
+    expect office.has_text(css(".alert"), "“{rattle}” ruled this out")
     office.click("Confirm fault")
     office.click("Yes, confirm it")
     home.reload()
@@ -81,7 +82,7 @@ test "a case that was already saved takes a pick, and its answers are still fina
     (ann, tom) = (signed_in("ann"), signed_in("tom"))
     id = copy ann.send(Server.cases.mine())[1].id
     office = tom.open_tab("/desk/{id}")
-    office.type("Check to pick", "Does the switch click? · 5 minutes")
+    office.type("Check to pick", "{click} · 5 minutes")
     office.click("Pick it")
     home = ann.open_tab("/cases/{id}")
     expect home.is_visible("Suggested by tom")

@@ -7,7 +7,7 @@ import ./cases { case_with, shown }
 import ./checks
 import ./faults
 import ./knowledge { CheckDetails, FaultDetails }
-import ./lamp { Lamp, published_lamp }
+import ./lamp { Lamp, four_check_lamp, plug }
 import ./main { play }
 import ./people { invited }
 
@@ -55,7 +55,7 @@ test "a guide is renamed, unless someone else has changed it meanwhile" with sce
 
 test "a guide, a fault or a check can't be renamed to match another" with scenarios {
   play(() => {
-    guide = published_lamp()
+    guide = four_check_lamp()
     Lamp { tom, id, .. } = guide
     kettle = GuideDetails { machine: "Kettle", summary: "" }
     kettle_id = tom.send(Server.guides.add(kettle))
@@ -94,8 +94,8 @@ test "words that read the same never make a second guide, fault or check" (seed:
     with scenarios {
   set_time_limit(5m)
   play(() => {
-    var guide = published_lamp()
-    (tom, ann, question) = (copy guide.tom, joined("ann"), retyped("Is it plugged in?", seed))
+    var guide = four_check_lamp()
+    (tom, ann, question) = (copy guide.tom, joined("ann"), retyped(plug, seed))
     _ = tom.send(Server.guides.add(GuideDetails { machine: "Desk fan", summary: "" }))
     for twin in [
       Server.guides.add(GuideDetails { machine: retyped("Desk fan", seed), summary: "" }),
@@ -106,10 +106,10 @@ test "words that read the same never make a second guide, fault or check" (seed:
     }
 
     declined = shown(ann, case_with(ann, guide.id, [:declined]))
-    plug = declined.tried[0].check_id
-    guide.set_check_retired(plug, true)
+    plug_id = declined.tried[0].check_id
+    guide.set_check_retired(plug_id, true)
     expect guide.add_check(question, 1, []) fails e and e.message.contains("Restore it")
-    guide.reword(plug, "Is the plug in?", :keep)
+    guide.reword(plug_id, "Is the plug in?", :keep)
     guide.add_check(question, 1, [:no, :yes, :yes, :yes])
     expect shown(ann, declined.id) == declined
   })

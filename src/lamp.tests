@@ -1,4 +1,5 @@
-// A guide that's small enough to work out by hand, for the scenes of other modules.
+// A guide that's small enough to work out by hand, for the scenes of other modules. It comes in
+// three sizes, and each is published.
 import calls { Edit, Seen }
 import server/scenarios { TestClient }
 import ./case_file { FixWording }
@@ -17,42 +18,50 @@ pub data Lamp {
   check_ids: Map<Text, Text> = Map(),
 }
 
-fn empty_lamp() -> Lamp {
+pub const plug = "Is it plugged in?"
+pub const rattle = "Does the bulb rattle?"
+pub const click = "Does the switch click?"
+
+const fault_names: List<Text> = ["Unplugged", "Dead bulb", "Blown fuse", "Broken switch"]
+
+// `outcomes` is in the order of `fault_names`.
+data LampCheck { question: Text, minutes: Int, outcomes: List<Outcome> }
+
+const plug_check = LampCheck { question: plug, minutes: 1, outcomes: [:no, :yes, :yes, :yes] }
+const rattle_check = LampCheck { question: rattle, minutes: 3, outcomes: [:no, :yes, :no, :no] }
+const click_check = LampCheck { question: click, minutes: 5, outcomes: [:yes, :yes, :yes, :no] }
+
+// This is the usual one. Its checks are offered in this order.
+pub fn three_check_lamp() -> Lamp { write_and_publish([plug_check, rattle_check, click_check]) }
+
+// Its first check is useless, and the rest are offered in the opposite order to this. The plug
+// takes two minutes, so that a quicker check can be added.
+pub fn four_check_lamp() -> Lamp {
+  dust = LampCheck {
+    question: "Is the shade dusty?",
+    minutes: 1,
+    outcomes: [:yes, :yes, :either, :yes],
+  }
+
+  write_and_publish([dust, click_check, rattle_check, LampCheck { ..plug_check, minutes: 2 }])
+}
+
+// It has no switch, and two answers of yes leave Dead bulb.
+pub fn three_fault_lamp() -> Lamp {
+  lamp = write_and_publish([plug_check, rattle_check], fault_count: 3)
+  lamp.rewrite_fix("Dead bulb", "Tighten the bulb.")
+  lamp
+}
+
+fn write_and_publish(lamp_checks: [LampCheck], fault_count: Size = 4) -> Lamp {
   (tom, _) = invited("tom", :technician)
   id = tom.send(Server.guides.add(GuideDetails { machine: "Lamp", summary: "It won't light." }))
-  Lamp { tom, id }
-}
+  var lamp = Lamp { tom, id }
+  for name in fault_names[..fault_count] { lamp.add_fault(name) }
+  for check in lamp_checks {
+    lamp.add_check(check.question, check.minutes, check.outcomes[..fault_count])
+  }
 
-pub fn published_lamp() -> Lamp {
-  var lamp = empty_lamp()
-  for name in ["Unplugged", "Dead bulb", "Blown fuse", "Broken switch"] { lamp.add_fault(name) }
-  lamp.add_check("Is the shade dusty?", 1, [:yes, :yes, :either, :yes])
-  lamp.add_check("Does the switch click?", 5, [:yes, :yes, :yes, :no])
-  lamp.add_check("Does the bulb rattle?", 3, [:no, :yes, :no, :no])
-  lamp.add_check("Is it plugged in?", 2, [:no, :yes, :yes, :yes])
-  lamp.tom.send(Server.publishing.set_published(lamp.id, true))
-  lamp
-}
-
-// Its checks are offered in this order.
-pub fn three_check_lamp() -> Lamp {
-  var lamp = empty_lamp()
-  for name in ["Unplugged", "Dead bulb", "Blown fuse", "Broken switch"] { lamp.add_fault(name) }
-  lamp.add_check("Is it plugged in?", 1, [:no, :yes, :yes, :yes])
-  lamp.add_check("Does the bulb rattle?", 3, [:no, :yes, :no, :no])
-  lamp.add_check("Does the switch click?", 5, [:yes, :yes, :yes, :no])
-  lamp.tom.send(Server.publishing.set_published(lamp.id, true))
-  lamp
-}
-
-// Two answers of yes leave Dead bulb.
-pub fn three_fault_lamp() -> Lamp {
-  var lamp = empty_lamp()
-  lamp.add_fault("Unplugged")
-  lamp.add_fault("Dead bulb", fix: "Tighten the bulb.")
-  lamp.add_fault("Blown fuse")
-  lamp.add_check("Is it plugged in?", 1, [:no, :yes, :yes])
-  lamp.add_check("Does the bulb rattle?", 3, [:no, :yes, :no])
   lamp.tom.send(Server.publishing.set_published(lamp.id, true))
   lamp
 }

@@ -2,13 +2,13 @@ import test_tabs { css }
 import server/scenarios { becomes_true }
 import ./account { joined }
 import ./cases { case_with, shown }
-import ./lamp { published_lamp }
+import ./lamp { four_check_lamp }
 import ./main { play }
 import ./queue
 
 test "a customer's message brings a technician, whose reply she sees" with scenarios, test_tabs {
   play(() => {
-    (guide, ann) = (published_lamp(), joined("ann"))
+    (guide, ann) = (four_check_lamp(), joined("ann"))
     home = ann.open_tab("/cases/{case_with(ann, guide.id, [])}")
     home.type("Your message", "It smells hot.")
     home.click("Send")
@@ -31,7 +31,7 @@ test "a customer's message brings a technician, whose reply she sees" with scena
 test "a message brings a technician, whether she says that the problem is back before it or after"
     with scenarios {
   play(() => {
-    (guide, ann) = (published_lamp(), joined("ann"))
+    (guide, ann) = (four_check_lamp(), joined("ann"))
     (id, bulb) = (case_with(ann, guide.id, []), guide.fix("Dead bulb"))
     ann.send(Server.cases.report_fix(id, bulb, true))
     writing = Server.messages.send_to_desk(id, "It has gone out again. Please help.")
@@ -46,7 +46,7 @@ test "a message brings a technician, whether she says that the problem is back b
 test "a stranger can't read or write messages, and nobody writes once a case has ended"
     with scenarios {
   play(() => {
-    (guide, ann, bo) = (published_lamp(), joined("ann"), joined("bo"))
+    (guide, ann, bo) = (four_check_lamp(), joined("ann"), joined("bo"))
     id = case_with(ann, guide.id, [])
     (asking, replying) =
       (Server.messages.send_to_desk(id, "Help!"), Server.messages.send_to_customer(id, "Hello."))
@@ -66,7 +66,7 @@ test "a stranger can't read or write messages, and nobody writes once a case has
 test "a customer can't bury a case in messages, and the desk can still answer her" with scenarios {
   set_time_limit(5m)
   play(() => {
-    (guide, ann) = (published_lamp(), joined("ann"))
+    (guide, ann) = (four_check_lamp(), joined("ann"))
     id = case_with(ann, guide.id, [])
     writing = Server.messages.send_to_desk(id, "Hello?")
     for _ in 0..500 { ann.send(writing) }

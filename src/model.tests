@@ -12,7 +12,7 @@ import ./desk { confirming, counts }
 import ./diagnosis { Reply }
 import ./faults
 import ./knowledge { CheckDetails, Outcome }
-import ./lamp { Lamp, published_lamp }
+import ./lamp { Lamp, four_check_lamp }
 import ./main { play }
 import ./messages
 import ./people { invited }
@@ -151,7 +151,7 @@ data World {
 }
 
 fn new_world() -> World {
-  guide = published_lamp()
+  guide = four_check_lamp()
   names = Map.of(guide.fault_ids.keys(), name => (guide.fault_ids[name], name))
   listed = guide.tom.send(Server.checks.list(guide.id)).map(check => PlainCheck {
     id: check.id,

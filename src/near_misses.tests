@@ -5,7 +5,7 @@ import ./account { joined }
 import ./cases { case_with }
 import ./corrections { change }
 import ./desk { confirming }
-import ./lamp { Lamp, three_check_lamp }
+import ./lamp { Lamp, click, plug, rattle, three_check_lamp }
 import ./main { play }
 
 fn near_misses(guide: Lamp, id: Str) -> List<Text> {
@@ -21,14 +21,14 @@ test "the desk's screen lists near misses while the case is open, and hers never
     ann.send(Server.cases.report_fix(id, guide.fix("Unplugged"), false))
     (office, rows) = (guide.tom.open_tab("/desk/{id}"), css(".near-misses li :is(span, small)"))
     expect office.texts(rows) == [
-      "Dead bulb", "Is it plugged in?", "No",
-      "Blown fuse", "Is it plugged in?", "No",
-      "Broken switch", "Is it plugged in?", "No",
+      "Dead bulb", plug, "No",
+      "Blown fuse", plug, "No",
+      "Broken switch", plug, "No",
     ]
     expect not ann.open_tab("/cases/{id}").is_visible("Near misses")
 
     change(ann, id, 0, :yes)
-    expect becomes_true(15s, () => office.texts(rows) == ["Unplugged", "Is it plugged in?", "Yes"])
+    expect becomes_true(15s, () => office.texts(rows) == ["Unplugged", plug, "Yes"])
     ann.send(Server.cases.close(id))
     expect becomes_true(15s, () => not office.is_visible("Near misses"))
   })
@@ -38,10 +38,9 @@ test "a fault that two answers contradict is a near miss once one is withdrawn" 
   play(() => {
     (guide, ann) = (three_check_lamp(), joined("ann"))
     id = case_with(ann, guide.id, [:yes, :no, :no])
-    expect near_misses(guide, id) == ["Blown fuse: no to Does the switch click?"]
+    expect near_misses(guide, id) == ["Blown fuse: no to {click}"]
     change(ann, id, 0, :declined)
-    expect near_misses(guide, id)
-      == ["Unplugged: no to Does the switch click?", "Blown fuse: no to Does the switch click?"]
+    expect near_misses(guide, id) == ["Unplugged: no to {click}", "Blown fuse: no to {click}"]
   })
 }
 
@@ -50,8 +49,7 @@ test "a case that no fault fits has near misses" with scenarios {
     (guide, ann) = (three_check_lamp(), joined("ann"))
     id = case_with(ann, guide.id, [:yes, :yes])
     change(ann, id, 0, :no)
-    expect near_misses(guide, id)
-      == ["Unplugged: yes to Does the bulb rattle?", "Dead bulb: no to Is it plugged in?"]
+    expect near_misses(guide, id) == ["Unplugged: yes to {rattle}", "Dead bulb: no to {plug}"]
   })
 }
 
@@ -68,6 +66,6 @@ test "the commonest near miss comes first, by the case's own weights" with scena
     }
 
     expect near_misses(guide, id)
-      == ["Broken switch", "Dead bulb", "Blown fuse"].map(name => "{name}: no to Is it plugged in?")
+      == ["Broken switch", "Dead bulb", "Blown fuse"].map(name => "{name}: no to {plug}")
   })
 }

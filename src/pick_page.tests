@@ -6,14 +6,14 @@ import ./case_view { answer }
 import ./cases { case_with, shown }
 import ./corrections { chances, change }
 import ./desk { counts }
-import ./lamp { three_check_lamp }
+import ./lamp { click, plug, rattle, three_check_lamp }
 import ./main { play }
 import ./people { invited }
-import ./picks { click, offered, picking, plug, rattle }
+import ./picks { offered, picking }
 
-const listed_plug = "Is it plugged in? · 1 minute"
-const listed_rattle = "Does the bulb rattle? · 3 minutes"
-const listed_click = "Does the switch click? · 5 minutes"
+const listed_plug = "{plug} · 1 minute"
+const listed_rattle = "{rattle} · 3 minutes"
+const listed_click = "{click} · 5 minutes"
 
 fn pick(office: BrowserTab, listed: Str) {
   office.type("Check to pick", listed)

@@ -7,16 +7,12 @@ import ./checks
 import ./corrections { chances, change }
 import ./desk { counts }
 import ./diagnosis { Reply }
-import ./lamp { Lamp, three_check_lamp }
+import ./lamp { Lamp, click, plug, rattle, three_check_lamp }
 import ./main { play }
 import ./messages
 import ./people { invited }
 import ./sample
 import ./case_view
-
-pub const plug = "Is it plugged in?"
-pub const rattle = "Does the bulb rattle?"
-pub const click = "Does the switch click?"
 
 pub fn picking(guide: Lamp, id: Str, question: Str) -> ExportCall<()> {
   Server.picks.make(id, guide.check_ids[question])

@@ -2,7 +2,7 @@ import test_tabs { css }
 import server/scenarios
 import ./guides
 import ./knowledge { GuideDetails }
-import ./lamp { published_lamp }
+import ./lamp { click, four_check_lamp, plug }
 import ./main { play }
 import ./people { invited }
 
@@ -17,16 +17,16 @@ test "a guide isn't published until a check separates two of its faults" with sc
 
 test "a technician is told of current faults that no check tells apart" with scenarios, test_tabs {
   play(() => {
-    guide = published_lamp()
-    guide.set_result(guide.check_ids["Does the switch click?"], "Blown fuse", :either)
+    guide = four_check_lamp()
+    guide.set_result(guide.check_ids[click], "Blown fuse", :either)
     tab = guide.tom.open_tab("/guides/{guide.id}")
     expect tab.texts(css(".alert li")) == ["Blown fuse and Broken switch"]
-    expect tab.texts(css(".stats dd")) == ["4", "4", "0", "Is it plugged in?"]
+    expect tab.texts(css(".stats dd")) == ["4", "4", "0", plug]
 
     tab.click("Actions for Blown fuse")
     tab.click("Retire")
     expect tab.count(css(".alert")) == 0
-    expect tab.texts(css(".stats dd")) == ["3", "4", "0", "Is it plugged in?"]
+    expect tab.texts(css(".stats dd")) == ["3", "4", "0", plug]
   })
 }
 
@@ -46,7 +46,7 @@ test "the sample tells all its faults apart, and is a draft until it's published
 // Each new fault looks like the four old ones and the other new one, which makes nine pairs.
 test "a long list of faults that look alike is cut short" with scenarios, test_tabs {
   play(() => {
-    var guide = published_lamp()
+    var guide = four_check_lamp()
     for name in ["Loose wire", "Power cut"] { guide.add_fault(name) }
     lines = guide.tom.open_tab("/guides/{guide.id}").texts(css(".alert li"))
     expect lines.size == 6 and lines[0] == "Unplugged and Loose wire" and lines[5] == "4 more pairs"

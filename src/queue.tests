@@ -2,13 +2,13 @@ import test_tabs { css }
 import server/scenarios { wait }
 import ./account { joined }
 import ./cases { case_with }
-import ./lamp { published_lamp }
+import ./lamp { four_check_lamp }
 import ./main { play }
 
 test "the desk lists unsolved cases by need and then by age, apart from ended ones"
     with scenarios, test_tabs {
   play(() => {
-    (guide, ann, bo) = (published_lamp(), joined("ann"), joined("bo"))
+    (guide, ann, bo) = (four_check_lamp(), joined("ann"), joined("bo"))
     tab = guide.tom.open_tab("/desk")
     expect tab.is_visible("No case is unsolved.")
 
@@ -38,7 +38,7 @@ test "the desk lists unsolved cases by need and then by age, apart from ended on
 
 test "a customer who goes to the desk is turned away" with scenarios, test_tabs {
   play(() => {
-    (guide, ann) = (published_lamp(), joined("ann"))
+    (guide, ann) = (four_check_lamp(), joined("ann"))
     id = case_with(ann, guide.id, [])
     expect guide.tom.send(Server.queue.waiting_count()) == 0
     expect ann.open_tab("/desk").is_visible("Back to the start")

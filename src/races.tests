@@ -9,11 +9,11 @@ import ./checks
 import ./corrections { change, correcting }
 import ./desk { confirming, counts }
 import ./knowledge { CheckDetails }
-import ./lamp { published_lamp, three_check_lamp }
+import ./lamp { click, four_check_lamp, rattle, three_check_lamp }
 import ./main { play }
 import ./messages
 import ./people { invited }
-import ./picks { click, offered, picking, rattle }
+import ./picks { offered, picking }
 
 // Sends two calls together, with each in turn leaving first.
 fn race<A: Owned, B: Owned>(
@@ -30,7 +30,7 @@ fn race<A: Owned, B: Owned>(
 
 test "a confirmation races a closing, and the case ends just one way" with scenarios {
   play(() => {
-    (guide, ann) = (published_lamp(), joined("ann"))
+    (guide, ann) = (four_check_lamp(), joined("ann"))
     id = case_with(ann, guide.id, [])
     name = each("ann", "una")
     closing = if name == "ann" {
@@ -56,7 +56,7 @@ test "a confirmation races a closing, and the case ends just one way" with scena
 // Her answer rules out the very fault that's being confirmed.
 test "a confirmation races a reply, and never passes over an answer unread" with scenarios {
   play(() => {
-    (guide, ann) = (published_lamp(), joined("ann"))
+    (guide, ann) = (four_check_lamp(), joined("ann"))
     id = case_with(ann, guide.id, [])
     replying = Server.cases.reply(id, Seen.of(asked(ann, id)), :no)
     (confirmed, replied) = race((guide.tom, confirming(guide, id, "Dead bulb")), (ann, replying))
@@ -77,7 +77,7 @@ test "a confirmation races a reply, and never passes over an answer unread" with
 
 test "a confirmation races a message, and only one of them is saved" with scenarios {
   play(() => {
-    (guide, ann) = (published_lamp(), joined("ann"))
+    (guide, ann) = (four_check_lamp(), joined("ann"))
     id = case_with(ann, guide.id, [])
     if each(false, true) { ann.send(Server.cases.ask_for_help(id)) }
     writing = Server.messages.send_to_desk(id, "The bulb is new.")
@@ -207,7 +207,7 @@ test "a pick races a confirmation, and never holds it up" with scenarios {
 
 test "two new cases race for a customer's twentieth place, and one gets it" with scenarios {
   play(() => {
-    (guide, ann) = (published_lamp(), joined("ann"))
+    (guide, ann) = (four_check_lamp(), joined("ann"))
     starting = Server.cases.start(guide.id)
     for _ in 0..19 { _ = ann.send(starting) }
     replies = simulate(only: [], () => tasks.map_index(2, _ => ann.post_call(starting)))
@@ -221,19 +221,19 @@ test "two new cases race for a customer's twentieth place, and one gets it" with
 test "two rewordings race an answer, and neither swaps the results twice or misreads her"
     with scenarios {
   play(() => {
-    (guide, ann, (una, _)) = (published_lamp(), joined("ann"), invited("una", :technician))
+    (guide, ann, (una, _)) = (four_check_lamp(), joined("ann"), invited("una", :technician))
     id = case_with(ann, guide.id, [])
-    plug = asked(ann, id)
-    change = Edit.of(plug.details, CheckDetails { ..plug.details, question: "Is it unplugged?" })
-    rewording = Server.checks.update(guide.id, plug.check_id, 0, change, :swap)
-    replying = Server.cases.reply(id, Seen.of(plug), :no)
+    seen = asked(ann, id)
+    change = Edit.of(seen.details, CheckDetails { ..seen.details, question: "Is it unplugged?" })
+    rewording = Server.checks.update(guide.id, seen.check_id, 0, change, :swap)
+    replying = Server.cases.reply(id, Seen.of(seen), :no)
     sent = [guide.tom.new_call(rewording), una.new_call(rewording), ann.new_call(replying)]
     order = if each(true, false) { [0, 1, 2] } else { [2, 1, 0] }
     replies = simulate(only: [], () => tasks.map_index(3, i => sent[order[i]].send()))
     (edits, replied) = ([replies[order[0]], replies[order[1]]], replies[order[2]])
     expect edits.count(it => it.status() == 200) == 1
     expect edits.count(it => it.contains("Someone has changed this question")) == 1
-    expect guide.results(plug.check_id) == [:yes, :no, :no, :no]
+    expect guide.results(seen.check_id) == [:yes, :no, :no, :no]
     if replied.status() == 200 {
       expect shown(ann, id).suspects.map(it => it.name) == ["Unplugged"]
     } else {

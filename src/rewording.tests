@@ -9,7 +9,7 @@ import ./correction_page { correct }
 import ./corrections { chances }
 import ./faults
 import ./knowledge { CheckDetails }
-import ./lamp { Lamp, three_check_lamp, three_fault_lamp }
+import ./lamp { Lamp, plug, rattle, three_check_lamp, three_fault_lamp }
 import ./main { play }
 import ./people { invited }
 
@@ -24,7 +24,7 @@ test "a true answer keeps the real fault, though its question has just been turn
     with scenarios, test_tabs {
   play(() => {
     (guide, ann) = (three_fault_lamp(), joined("ann"))
-    office = open_form(guide.tom, guide, "Is it plugged in?")
+    office = open_form(guide.tom, guide, plug)
     office.type("Yes-or-no question", "Is it unplugged?")
     office.click("Save")
 
@@ -43,11 +43,11 @@ test "a swap comes with the new words, covers a retired fault, and leaves earlie
     (guide, ann, bo) = (three_fault_lamp(), joined("ann"), joined("bo"))
     (hers, his) = (case_with(ann, guide.id, []), case_with(bo, guide.id, [:yes]))
     guide.tom.send(Server.faults.set_retired(guide.id, guide.fault_ids["Blown fuse"], true))
-    office = open_form(guide.tom, guide, "Is it plugged in?")
+    office = open_form(guide.tom, guide, plug)
     office.type("Yes-or-no question", "Is it unplugged?")
     office.click("Swap Yes and No")
     office.click("Save")
-    expect guide.results(guide.check_ids["Is it plugged in?"]) == [:yes, :no, :no]
+    expect guide.results(guide.check_ids[plug]) == [:yes, :no, :no]
 
     home = ann.open_tab("/cases/{hers}")
     expect home.texts(css("#question")) == ["Is it unplugged?"]
@@ -55,8 +55,8 @@ test "a swap comes with the new words, covers a retired fault, and leaves earlie
     expect home.texts(css(".suspect strong, .suspect .number")) == ["Unplugged", "100%"]
 
     expect shown(bo, his).suspects.map(it => it.name) == ["Dead bulb", "Blown fuse"]
-    expect shown(bo, his).tried[0].asked.question == "Is it plugged in?"
-    expect asked(bo, his).details.question == "Does the bulb rattle?"
+    expect shown(bo, his).tried[0].asked.question == plug
+    expect asked(bo, his).details.question == rattle
   })
 }
 
@@ -64,23 +64,23 @@ test "new words aren't saved until there's a choice, and none is made beforehand
     with scenarios, test_tabs {
   play(() => {
     (guide, ann) = (three_fault_lamp(), joined("ann"))
-    plug = guide.listed_check(guide.check_ids["Is it plugged in?"])
-    office = open_form(guide.tom, guide, "Is it plugged in?")
+    listed = guide.listed_check(guide.check_ids[plug])
+    office = open_form(guide.tom, guide, plug)
     office.type("Yes-or-no question", "Is it unplugged?")
     office.click("Swap Yes and No")
     office.reload()
-    office.click("Actions for Is it plugged in?")
+    office.click("Actions for {plug}")
     office.click("Edit")
     office.type("Yes-or-no question", "Is the socket live?")
     office.click("Save")
     expect office.is_visible("Choose what becomes of its results.")
-    expect guide.listed_check(plug.id) == plug
+    expect guide.listed_check(listed.id) == listed
 
     office.click("Clear them all to Either")
     office.click("Save")
-    expect guide.listed_check(plug.id).details.question == "Is the socket live?"
-    expect guide.results(plug.id) == [:either, :either, :either]
-    expect asked(ann, case_with(ann, guide.id, [])).details.question == "Does the bulb rattle?"
+    expect guide.listed_check(listed.id).details.question == "Is the socket live?"
+    expect guide.results(listed.id) == [:either, :either, :either]
+    expect asked(ann, case_with(ann, guide.id, [])).details.question == rattle
   })
 }
 
@@ -88,16 +88,16 @@ test "changing only capitals, spaces, instructions or minutes asks nothing, and 
     with scenarios, test_tabs {
   play(() => {
     guide = three_fault_lamp()
-    rattle = guide.check_ids["Does the bulb rattle?"]
-    office = open_form(guide.tom, guide, "Does the bulb rattle?")
+    rattle_id = guide.check_ids[rattle]
+    office = open_form(guide.tom, guide, rattle)
     office.type("Yes-or-no question", "Does the  BULB rattle?")
     office.type("How to find out", "Shake it.")
     office.type("Minutes it takes", "4")
     expect not office.is_visible("Keep them")
     office.click("Save")
-    expect guide.listed_check(rattle).details
+    expect guide.listed_check(rattle_id).details
       == CheckDetails { question: "Does the  BULB rattle?", instructions: "Shake it.", minutes: 4 }
-    expect guide.results(rattle) == [:no, :yes, :no]
+    expect guide.results(rattle_id) == [:no, :yes, :no]
   })
 }
 
@@ -105,8 +105,7 @@ test "of two technicians who turn a question around, the second is refused"
     with scenarios, test_tabs {
   play(() => {
     (guide, (una, _)) = (three_fault_lamp(), invited("una", :technician))
-    (his, hers) =
-      (open_form(guide.tom, guide, "Is it plugged in?"), open_form(una, guide, "Is it plugged in?"))
+    (his, hers) = (open_form(guide.tom, guide, plug), open_form(una, guide, plug))
     for office in [his, hers] {
       office.type("Yes-or-no question", "Is it unplugged?")
       office.click("Swap Yes and No")
@@ -123,7 +122,7 @@ test "of two technicians who turn a question around, the second is refused"
     }
 
     expect hers.screen().contains("Someone has changed this question")
-    expect guide.results(guide.check_ids["Is it plugged in?"]) == [:yes, :no, :no]
+    expect guide.results(guide.check_ids[plug]) == [:yes, :no, :no]
   })
 }
 
@@ -131,24 +130,24 @@ test "a choice isn't applied to results that were set for a question that she ne
     with scenarios, test_tabs {
   play(() => {
     (guide, (una, _)) = (three_fault_lamp(), invited("una", :technician))
-    plug = guide.check_ids["Is it plugged in?"]
-    office = open_form(una, guide, "Is it plugged in?")
-    guide.reword(plug, "Is it unplugged?", :swap)
-    if each(false, true) { guide.reword(plug, "Is it plugged in?", :keep) }
+    plug_id = guide.check_ids[plug]
+    office = open_form(una, guide, plug)
+    guide.reword(plug_id, "Is it unplugged?", :swap)
+    if each(false, true) { guide.reword(plug_id, plug, :keep) }
     wait(1m)
     office.type("Yes-or-no question", "Is the plug out?")
     office.click("Swap Yes and No")
     office.click("Save")
-    expect guide.results(plug) == [:yes, :no, :no]
+    expect guide.results(plug_id) == [:yes, :no, :no]
     expect office.screen().contains("Someone has changed this question")
 
     office.click("Cancel")
-    office.click("Actions for {guide.listed_check(plug).details.question}")
+    office.click("Actions for {guide.listed_check(plug_id).details.question}")
     office.click("Edit")
     office.type("Yes-or-no question", "Is the plug out?")
     office.click("Keep them")
     office.click("Save")
-    expect guide.listed_check(plug).details.question == "Is the plug out?"
+    expect guide.listed_check(plug_id).details.question == "Is the plug out?"
   })
 }
 
@@ -163,7 +162,7 @@ test "her other presses don't carry her answer over to the opposite question"
     home = ann.open_tab("/cases/{id}")
     home.click(css("label", text: "No"))
     if meanwhile is not :reports_later { home.set_network(:offline) }
-    guide.reword(guide.check_ids["Is it plugged in?"], "Is it unplugged?", :swap)
+    guide.reword(guide.check_ids[plug], "Is it unplugged?", :swap)
     match meanwhile {
       :reports_later => {
         wait(11m)
@@ -195,9 +194,9 @@ test "nor does correcting an earlier reply" with scenarios, test_tabs {
     home = ann.open_tab("/cases/{id}")
     answer(home, "I'd rather not")
     home.click(css("label", text: "No"))
-    guide.reword(guide.check_ids["Does the bulb rattle?"], "Is the bulb silent when shaken?", :swap)
+    guide.reword(guide.check_ids[rattle], "Is the bulb silent when shaken?", :swap)
     wait(11m)
-    correct(home, "Is it plugged in?", "Yes")
+    correct(home, plug, "Yes")
     home.click("Continue")
     expect chances(ann, id) == ["Dead bulb 33%", "Blown fuse 33%", "Broken switch 33%"]
     expect home.screen().contains("Have another look")
@@ -210,14 +209,14 @@ test "going Back brings her choice back only for the question that she made it f
     with scenarios, test_tabs {
   play(() => {
     (guide, ann) = (three_check_lamp(), joined("ann"))
-    (plug, when) = (guide.check_ids["Is it plugged in?"], each("before", "while away", "never"))
+    (plug_id, when) = (guide.check_ids[plug], each("before", "while away", "never"))
     id = case_with(ann, guide.id, [])
     home = ann.open_tab("/cases/{id}")
     home.click(css("label", text: "No"))
-    if when == "before" { guide.reword(plug, "Is it unplugged?", :swap) }
+    if when == "before" { guide.reword(plug_id, "Is it unplugged?", :swap) }
     wait(15s)
     home.click("Your cases")
-    if when == "while away" { guide.reword(plug, "Is it unplugged?", :swap) }
+    if when == "while away" { guide.reword(plug_id, "Is it unplugged?", :swap) }
     wait(each(15s, 6m))  // After five minutes, Back doesn't start with what the screen last had.
     home.back()
     wait(5s)
@@ -230,13 +229,13 @@ test "a result that was picked for the old words doesn't land on the new ones"
     with scenarios, test_tabs {
   play(() => {
     (guide, (una, _)) = (three_fault_lamp(), invited("una", :technician))
-    plug = guide.check_ids["Is it plugged in?"]
+    plug_id = guide.check_ids[plug]
     grid = una.open_tab("/guides/{guide.id}?tab=results")
     grid.set_network(:late_request(5s))
-    grid.type("Blown fuse: Is it plugged in?", "no")
-    guide.reword(plug, "Is the fuse black?", :clear)
+    grid.type("Blown fuse: {plug}", "no")
+    guide.reword(plug_id, "Is the fuse black?", :clear)
     wait(10s)
-    expect guide.results(plug) == [:either, :either, :either]
+    expect guide.results(plug_id) == [:either, :either, :either]
     expect grid.screen().contains("Someone has changed this question")
   })
 }
@@ -246,35 +245,34 @@ test "a result isn't saved for a question that was turned around beside its open
   set_time_limit(5m)
   play(() => {
     (guide, ann, (una, _)) = (three_check_lamp(), joined("ann"), invited("una", :technician))
-    (plug, rattle) =
-      (guide.check_ids["Is it plugged in?"], guide.check_ids["Does the bulb rattle?"])
+    (plug_id, rattle_id) = (guide.check_ids[plug], guide.check_ids[rattle])
     (delay, is_rattle_first) = (each(15s, 11m), each(false, true))
-    guide.set_result(plug, "Dead bulb", :either)
+    guide.set_result(plug_id, "Dead bulb", :either)
     grid = guide.tom.open_tab("/guides/{guide.id}?tab=results")
     if not is_rattle_first {
-      grid.press_in("Dead bulb: Is it plugged in?", "space")
+      grid.press_in("Dead bulb: {plug}", "space")
       grid.press("home")
     }
 
-    Lamp { ..guide, tom: una }.reword(plug, "Is it unplugged?", :swap)
+    Lamp { ..guide, tom: una }.reword(plug_id, "Is it unplugged?", :swap)
     wait(delay)
     if is_rattle_first {
-      grid.type("Unplugged: Does the bulb rattle?", "either")
+      grid.type("Unplugged: {rattle}", "either")
       grid.type("Dead bulb: Is it unplugged?", "yes")
     } else {
       grid.press("enter")
     }
 
-    expect guide.results(plug) == [:yes, :either, :no, :no]
+    expect guide.results(plug_id) == [:yes, :either, :no, :no]
     expect grid.screen().contains("Someone has changed this question")
     expect grid.value("Dead bulb: Is it unplugged?") == "either"
     expect chances(ann, case_with(ann, guide.id, [:no]))
       == ["Dead bulb 33%", "Blown fuse 33%", "Broken switch 33%"]
 
-    if not is_rattle_first { grid.type("Unplugged: Does the bulb rattle?", "either") }
+    if not is_rattle_first { grid.type("Unplugged: {rattle}", "either") }
     grid.type("Dead bulb: Is it unplugged?", "no")
-    expect guide.results(plug) == [:yes, :no, :no, :no]
-    expect guide.results(rattle) == [:either, :yes, :no, :no]
+    expect guide.results(plug_id) == [:yes, :no, :no, :no]
+    expect guide.results(rattle_id) == [:either, :yes, :no, :no]
   })
 }
 
@@ -282,22 +280,21 @@ test "he's told of a result that was stopped, though another was saved just afte
     with scenarios, test_tabs {
   play(() => {
     (guide, (una, _)) = (three_check_lamp(), invited("una", :technician))
-    (plug, rattle) =
-      (guide.check_ids["Is it plugged in?"], guide.check_ids["Does the bulb rattle?"])
+    (plug_id, rattle_id) = (guide.check_ids[plug], guide.check_ids[rattle])
     grid = una.open_tab("/guides/{guide.id}?tab=results")
     grid.set_network(:offline)
-    guide.reword(plug, "Is it unplugged?", :swap)
-    grid.type("Dead bulb: Is it plugged in?", "either")
-    grid.type("Dead bulb: Does the bulb rattle?", "either")
-    grid.set_network(:late_request(1500ms), only: rattle)
+    guide.reword(plug_id, "Is it unplugged?", :swap)
+    grid.type("Dead bulb: {plug}", "either")
+    grid.type("Dead bulb: {rattle}", "either")
+    grid.set_network(:late_request(1500ms), only: rattle_id)
     wait(10s)
-    expect guide.results(rattle) == [:no, :either, :no, :no]
-    expect guide.results(plug) == [:yes, :no, :no, :no]
+    expect guide.results(rattle_id) == [:no, :either, :no, :no]
+    expect guide.results(plug_id) == [:yes, :no, :no, :no]
     expect grid.screen().contains("Someone has changed this question")
     expect grid.value("Dead bulb: Is it unplugged?") == "no"
 
     grid.type("Dead bulb: Is it unplugged?", "either")
-    expect guide.results(plug) == [:yes, :either, :no, :no]
+    expect guide.results(plug_id) == [:yes, :either, :no, :no]
     expect not grid.screen().contains("Someone has changed this question")
   })
 }

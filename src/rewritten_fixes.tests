@@ -4,7 +4,7 @@ import server/scenarios { wait }
 import ./account { joined }
 import ./cases { case_with, shown }
 import ./diagnosis { Reply }
-import ./lamp { three_check_lamp, three_fault_lamp }
+import ./lamp { click, three_check_lamp, three_fault_lamp }
 import ./main { play }
 
 test "a failed fix keeps its words, and its new ones are offered as untried"
@@ -215,14 +215,14 @@ test "a report on another fix doesn't take her past the one that was rewritten o
 test "nor does a check that took the card's place meanwhile" with scenarios, test_tabs {
   play(() => {
     (guide, ann) = (three_check_lamp(), joined("ann"))
-    click = guide.check_ids["Does the switch click?"]
-    guide.set_check_retired(click, true)
+    click_id = guide.check_ids[click]
+    guide.set_check_retired(click_id, true)
     home = ann.open_tab("/cases/{case_with(ann, guide.id, [:yes, :no])}")
-    guide.set_check_retired(click, false)
+    guide.set_check_retired(click_id, false)
     wait(15s)
     guide.rewrite_fix("Blown fuse", "Call an electrician.")
     wait(15s)
-    guide.set_check_retired(click, true)
+    guide.set_check_retired(click_id, true)
     wait(15s)
     home.click("That didn't help")
     expect tried_fixes(home).is_empty() and is_stopped(home)
