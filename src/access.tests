@@ -3,10 +3,9 @@ import server/access_test { Customer }
 import server/scenarios { TestClient, anonymous }
 import server/two_worlds
 import ./account { joined, signed_in }
+import ./by_call { asked, case_with, confirmation_call, shown }
 import ./case_file { FixWording }
-import ./cases { asked, case_with, shown }
-import ./corrections { change }
-import ./desk { confirming }
+import ./cases
 import ./diagnosis { Reply }
 import ./guides
 import ./knowledge { GuideDetails }
@@ -47,7 +46,7 @@ test "only staff can tell what a member's email address is" with scenarios {
 // This shows `two_worlds` what an outsider's calls look like.
 fn work_through_a_case(outsider: TestClient, guide_id: Str) {
   id = case_with(outsider, guide_id, [:no])
-  change(outsider, id, 0, :yes)
+  by_call.correct(outsider, id, 0, :yes)
   suspect = copy shown(outsider, id).suspects[0]
   fix = FixWording { fault_id: suspect.fault_id, words: suspect.fix }
   outsider.send(Server.cases.report_fix(id, Seen.of(fix), false))
@@ -69,7 +68,7 @@ test "another customer can't tell what Ann answered, corrected or wrote" with sc
       },
       () => {
         ann.send(Server.cases.reply(id, seen, :no))
-        change(ann, id, 0, :declined)
+        by_call.correct(ann, id, 0, :declined)
         ann.post_call(Server.messages.send_to_desk(id, "I dropped it."))
       },
     )
@@ -99,8 +98,8 @@ test "another customer can't tell which fault Ann's case was confirmed as" with 
     _ = worlds.secretly_either(
       owner: ann,
       outsiders: [bo, anonymous()],
-      () => guide.tom.post_call(confirming(guide, id, "Dead bulb")),
-      () => guide.tom.post_call(confirming(guide, id, "Blown fuse")),
+      () => guide.tom.post_call(confirmation_call(guide, id, "Dead bulb")),
+      () => guide.tom.post_call(confirmation_call(guide, id, "Blown fuse")),
     )
   })
 }
@@ -119,7 +118,7 @@ fn set_up_users(name: Str) -> Customer {
   ((clerk, _), (leaver, leaver_id)) =
     (invited("clerk-{name}", :technician), invited("left-{name}", :technician))
   case_id = case_with(user, published_sample(admin), [:no])
-  for answer in [Reply.yes, :declined, :no] { change(user, case_id, 0, answer) }
+  for answer in [Reply.yes, :declined, :no] { by_call.correct(user, case_id, 0, answer) }
   suspect = copy shown(user, case_id).suspects[0]
   fix = FixWording { fault_id: suspect.fault_id, words: suspect.fix }
   for has_worked in [false, true] {

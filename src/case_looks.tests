@@ -5,10 +5,10 @@ import random
 import test_tabs { BrowserTab, css }
 import server/scenarios { TestClient, wait }
 import ./account { joined }
+import ./by_call { case_with, shown }
 import ./case_view { Asked, CaseView, FixReport, RankedSuspect, answer }
-import ./cases { case_with, shown }
+import ./cases
 import ./correction_page { correct }
-import ./corrections
 import ./diagnosis { Reply }
 import ./knowledge { CheckDetails }
 import ./lamp { Lamp, three_check_lamp }
@@ -116,7 +116,7 @@ fn Home.change_elsewhere(edit self, change: Change, edit dice: random.Rng) {
     }
     :correct => {
       if case.tried.is_empty() or case.status is :fixed { return }
-      corrections.change(@ann, @id, 0, if case.tried[0].reply is :yes { :declined } else { :yes })
+      by_call.correct(@ann, @id, 0, if case.tried[0].reply is :yes { :declined } else { :yes })
       @reader.corrected.add(case.tried[0].check_id)
     }
     :decline => {

@@ -1,9 +1,10 @@
 // These read a case back from its page.
-import calls { Edit, Seen }
+import calls { Seen }
 import test_tabs { BrowserTab, css, open_tab }
 import server/scenarios { becomes_true, wait }
 import ./account { join_by_form, joined }
-import ./cases { asked, case_with, shown }
+import ./by_call { asked, case_with, shown }
+import ./cases
 import ./lamp { four_check_lamp, plug, rattle }
 import ./main { play }
 import ./sample

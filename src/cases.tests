@@ -1,28 +1,13 @@
 import tasks
 import server/scenarios { TestClient, anonymous, kill }
 import ./account { joined }
-import ./case_view { CaseView }
+import ./by_call { asked, case_with, shown }
+import ./case_view
 import ./faults
 import ./lamp { click, four_check_lamp, plug, rattle }
 import ./main { play }
 import ./publishing
 import ./queue
-
-pub fn shown(person: TestClient, id: Str) -> CaseView { person.send(Server.case_view.one(id)) }
-
-pub fn asked(person: TestClient, id: Str) -> Asked {
-  shown(person, id).offer?.asked else panic("no check is on offer")
-}
-
-// Starts a case, gives these replies in turn, and returns its id.
-pub fn case_with(customer: TestClient, guide_id: Str, replies: [Reply]) -> Text {
-  id = customer.send(Server.cases.start(guide_id))
-  for answer in replies {
-    customer.send(Server.cases.reply(id, Seen.of(asked(customer, id)), answer))
-  }
-
-  id
-}
 
 fn suspect_names(customer: TestClient, id: Str) -> List<Text> {
   shown(customer, id).suspects.map(suspect => suspect.name)
@@ -143,7 +128,7 @@ test "a guide that's unpublished, or has no faults left, takes no new cases" wit
     }
 
     expect ann.send(Server.cases.start(guide.id)) fails e and e.kind is :not_found
-    ann.send(Server.cases.reply(earlier, Seen.of(asked(ann, earlier)), :no))
+    by_call.reply(ann, earlier, :no)
     expect suspect_names(ann, earlier) == ["Unplugged"]
   })
 }
@@ -199,7 +184,7 @@ test "an answer that leaves only a fault whose fix has failed brings a technicia
     id = case_with(ann, guide.id, [])
     ann.send(Server.cases.report_fix(id, guide.fix("Unplugged"), false))
     expect shown(ann, id).status is :checking
-    ann.send(Server.cases.reply(id, Seen.of(asked(ann, id)), :no))
+    by_call.reply(ann, id, :no)
     expect shown(ann, id).status is :needs_help
   })
 }

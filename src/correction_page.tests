@@ -2,10 +2,8 @@
 import test_tabs { BrowserTab, css }
 import server/scenarios { wait }
 import ./account { joined }
+import ./by_call { case_with, counts, shown }
 import ./case_view { answer }
-import ./cases { case_with, shown }
-import ./corrections { change }
-import ./desk { counts }
 import ./knowledge { CheckDetails }
 import ./lamp { click, plug, rattle, three_check_lamp }
 import ./main { play }
@@ -145,8 +143,8 @@ test "a screen that has missed a correction and its undoing is stopped once"
     open_reply(second, plug)
     office.type("Real fault", "Dead bulb")
     office.click("Confirm fault")
-    change(ann, id, 0, :no)
-    change(ann, id, 0, :yes)
+    by_call.correct(ann, id, 0, :no)
+    by_call.correct(ann, id, 0, :yes)
     wait(each(0s, 1m))  // The screens may have heard by now.
 
     office.click("Yes, confirm it")
@@ -167,7 +165,7 @@ test "her other presses don't take her past a correction that she made on anothe
     id = case_with(ann, guide.id, [:yes])
     home = ann.open_tab("/cases/{id}")
     home.set_network(:offline)
-    change(ann, id, 0, :no)
+    by_call.correct(ann, id, 0, :no)
     home.click("Ask a technician")
     home.set_network(:ok)
     wait(15s)

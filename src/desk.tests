@@ -2,32 +2,24 @@ import tasks
 import test_tabs { BrowserTab, css }
 import server/scenarios { TestClient, becomes_true }
 import ./account { joined }
+import ./by_call { asked, case_with, confirmation_call, correction_call, counts, pick_call, shown }
 import ./case_view { CaseView }
-import ./cases { asked, case_with, shown }
-import ./corrections { correcting }
+import ./cases
 import ./faults
 import ./lamp { Lamp, click, four_check_lamp, plug, rattle, three_check_lamp }
 import ./main { play }
 import ./messages { ShownMessage }
 import ./people { invited }
-import ./picks { picking }
+import ./picks
 import ./sample
-
-pub fn confirming(guide: Lamp, id: Str, fault: Str) -> calls.ExportCall<()> {
-  Server.desk.confirm(Seen.of(shown(guide.tom, id).standing), guide.fault_ids[fault])
-}
-
-// The counts of Unplugged, Dead bulb, Blown fuse and Broken switch.
-pub fn counts(guide: Lamp) -> List<Int> {
-  guide.tom.send(Server.faults.list(guide.id)).map(fault => fault.times_confirmed)
-}
 
 test "three technicians confirm a case together, and it counts once" with scenarios {
   play(() => {
     (guide, ann) = (four_check_lamp(), joined("ann"))
     technicians: List<TestClient> = ["una", "val", "wes"].map(name => invited(name, :technician).0)
     id = case_with(ann, guide.id, [])
-    sent = ["Dead bulb", "Dead bulb", "Blown fuse"].map(fault => confirming(guide, id, fault))
+    sent =
+      ["Dead bulb", "Dead bulb", "Blown fuse"].map(fault => confirmation_call(guide, id, fault))
     simulate(only: [], () => {
       replies = tasks.map_index(3, i => technicians[i].post_call(sent[i]))
       expect replies.count(reply => reply.status() == 200) == 1
@@ -40,7 +32,7 @@ test "three technicians confirm a case together, and it counts once" with scenar
 test "a case counts once, even if the server crashes or its disk fails" with scenarios {
   play(() => {
     guide = four_check_lamp()
-    call = confirming(guide, case_with(joined("ann"), guide.id, []), "Dead bulb")
+    call = confirmation_call(guide, case_with(joined("ann"), guide.id, []), "Dead bulb")
     same_call = guide.tom.with_header("idempotency-key", "first-try")
     _ = simulate(() => same_call.post_call(call))
     same_call.send(call)
@@ -55,9 +47,9 @@ test "a fix that worked doesn't count, and nor does a closed case" with scenario
     (guide, ann) = (four_check_lamp(), joined("ann"))
     id = case_with(ann, guide.id, [:no])
     ann.send(Server.cases.report_fix(id, guide.fix("Unplugged"), true))
-    expect ann.send(confirming(guide, id, "Unplugged")) fails e and e.kind is :forbidden
+    expect ann.send(confirmation_call(guide, id, "Unplugged")) fails e and e.kind is :forbidden
     guide.tom.send(Server.desk.close(Seen.of(shown(ann, id).standing)))
-    expect guide.tom.send(confirming(guide, id, "Unplugged")) fails e
+    expect by_call.confirm(guide, id, "Unplugged") fails e
       and e.message == "tom has already closed this case."
     expect counts(guide) == [0, 0, 0, 0]
   })
@@ -113,7 +105,7 @@ pub fn try_move(guide: Lamp, ann: TestClient, id: Str, move: Move) {
     }
     :correct => {
       first = copy shown(ann, id).tried[0]
-      ann.post_call(correcting(ann, id, 0, if first.reply is :yes { :declined } else { :yes }))
+      ann.post_call(correction_call(ann, id, 0, if first.reply is :yes { :declined } else { :yes }))
     }
     :fail_fix => ann.post_call(Server.cases.report_fix(id, guide.fix("Dead bulb"), false))
     :fix => ann.post_call(Server.cases.report_fix(id, guide.fix("Dead bulb"), true))
@@ -125,7 +117,7 @@ pub fn try_move(guide: Lamp, ann: TestClient, id: Str, move: Move) {
     :ask => ann.post_call(Server.cases.ask_for_help(id))
     :write => ann.post_call(Server.messages.send_to_desk(id, "It smells hot."))
     :write_back => guide.tom.post_call(Server.messages.send_to_customer(id, "Try the fuse."))
-    :pick => guide.tom.post_call(picking(guide, id, click))
+    :pick => guide.tom.post_call(pick_call(guide, id, click))
     :take_back => {
       pick = guide.tom.send(Server.picks.on_desk(id))?.pick else return
       guide.tom.post_call(Server.picks.take_back(id, Seen.of(pick.saved)))
@@ -178,7 +170,7 @@ test "confirmed faults rank higher for later customers, and earlier ones aren't 
     (guide, ann, bo) = (four_check_lamp(), joined("ann"), joined("bo"))
     earlier = shown(bo, case_with(bo, guide.id, []))
     for _ in 0..3 {
-      guide.tom.send(confirming(guide, case_with(ann, guide.id, []), "Dead bulb"))
+      by_call.confirm(guide, case_with(ann, guide.id, []), "Dead bulb")
     }
 
     expect shown(bo, earlier.id) == earlier
@@ -237,7 +229,7 @@ test "the slower of two technicians is told who confirmed the case" with scenari
     slow.click("Confirm fault")
     slow.set_network(:late_request(2s))
     slow.click("Yes, confirm it")
-    guide.tom.send(confirming(guide, id, "Dead bulb"))
+    by_call.confirm(guide, id, "Dead bulb")
     expect becomes_true(15s, () => slow.screen().contains("tom has already confirmed this case"))
     expect counts(guide) == [0, 1, 0, 0]
   })
@@ -376,7 +368,7 @@ test "a fix that didn't help is still listed once its fault is ruled out"
     (guide, ann) = (four_check_lamp(), joined("ann"))
     id = case_with(ann, guide.id, [])
     ann.send(Server.cases.report_fix(id, guide.fix("Dead bulb"), false))
-    ann.send(Server.cases.reply(id, Seen.of(asked(ann, id)), :no))
+    by_call.reply(ann, id, :no)
     expect guide.tom.open_tab("/desk/{id}").is_visible("The fix for Dead bulb")
   })
 }

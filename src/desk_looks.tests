@@ -4,8 +4,8 @@ import random
 import test_tabs { BrowserTab, css }
 import server/scenarios { TestClient, wait }
 import ./account { joined }
+import ./by_call { case_with, shown }
 import ./case_view { CaseView }
-import ./cases { case_with, shown }
 import ./desk { Move, end_case, on_screen, try_move }
 import ./lamp { Lamp, click, three_check_lamp }
 import ./main { play }

@@ -2,9 +2,9 @@
 import test_tabs { css }
 import server/scenarios { kill, start, wait, write_file }
 import ./account { signed_in }
+import ./by_call { case_with, chances }
 import ./case_view { answer }
-import ./cases { case_with }
-import ./corrections { chances, change }
+import ./cases
 import ./lamp { click, rattle }
 import ./main { play }
 import ./desk
@@ -40,11 +40,11 @@ test "a case that was already saved goes on as before, and says that its answers
       expect tab.count(css(".tried button")) == 0 and not tab.is_visible("Near misses")
     }
 
-    expect change(ann, id, 0, :no) fails e and e.message == notice
+    expect by_call.correct(ann, id, 0, :no) fails e and e.message == notice
     answer(home, "No")
     expect chances(ann, id) == ["Blown fuse 50%", "Broken switch 50%"]
     expect home.texts(css(".tried small")) == ["Ruled out: Unplugged", "Ruled out: Dead bulb"]
-    expect change(ann, id, 1, :yes) fails e and e.message == notice
+    expect by_call.correct(ann, id, 1, :yes) fails e and e.message == notice
     expect tom.send(Server.desk.briefing(id)).near_misses.is_empty()
 
     office.reload()
@@ -66,10 +66,10 @@ test "so does one that had no replies yet, while a new case beside it can be cor
     home = ann.open_tab("/cases/{earlier}")
     expect home.is_visible(notice)
     answer(home, "No")
-    expect change(ann, earlier, 0, :yes) fails e and e.message == notice
+    expect by_call.correct(ann, earlier, 0, :yes) fails e and e.message == notice
 
     later = case_with(ann, ann.send(Server.cases.machines())[0].guide_id, [:no])
-    change(ann, later, 0, :yes)
+    by_call.correct(ann, later, 0, :yes)
     home.visit("/cases/{later}")
     expect home.is_visible("3 of 4 suspects left") and not home.is_visible(notice)
   })
@@ -88,6 +88,6 @@ test "a case that was already saved takes a pick, and its answers are still fina
     expect home.is_visible("Suggested by tom")
     answer(home, "No")
     expect chances(ann, id) == ["Broken switch 100%"] and home.is_visible(notice)
-    expect change(ann, id, 1, :yes) fails e and e.message == notice
+    expect by_call.correct(ann, id, 1, :yes) fails e and e.message == notice
   })
 }

@@ -3,7 +3,7 @@ import test_tabs { css }
 import unicode
 import server/scenarios
 import ./account { joined }
-import ./cases { case_with, shown }
+import ./by_call { case_with, shown }
 import ./checks
 import ./faults
 import ./knowledge { CheckDetails, FaultDetails }

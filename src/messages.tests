@@ -1,7 +1,8 @@
 import test_tabs { css }
 import server/scenarios { becomes_true }
 import ./account { joined }
-import ./cases { case_with, shown }
+import ./by_call { case_with, shown }
+import ./cases
 import ./lamp { four_check_lamp }
 import ./main { play }
 import ./queue

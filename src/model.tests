@@ -1,14 +1,14 @@
 // Plays drawn actions on the server and on a plain model of NOTES.md, and compares what a
 // technician sees after each. The model calls none of the server's code.
-import calls { Edit, ExportCall, Seen }
+import calls { ExportCall, Seen }
 import random
 import server/scenarios { TestClient, kill, start }
 import ./account { joined }
+import ./by_call { confirmation_call, correction_call, counts, shown }
 import ./case_view { FixReport, Status, TriedFix }
-import ./cases { shown }
-import ./checks { Cell, ResultsChoice }
-import ./corrections { correcting }
-import ./desk { confirming, counts }
+import ./cases
+import ./checks { ResultsChoice }
+import ./desk
 import ./diagnosis { Reply }
 import ./faults
 import ./knowledge { CheckDetails, Outcome }
@@ -198,7 +198,7 @@ fn World.act_on_case(edit self, at: Int, fault_at: Int, action: CaseAction) {
   match action {
     :reply(reply) => {
       check = case.offer(@checks) else return
-      @ann.send(Server.cases.reply(id, Seen.of(cases.asked(@ann, id)), reply))
+      by_call.reply(@ann, id, reply)
       case.steps.push(PlainStep { check, replies: [reply] })
       if case.pick?.check_id == check.id { case.pick = none }
       case.judge_if_stuck(@faults)
@@ -206,7 +206,7 @@ fn World.act_on_case(edit self, at: Int, fault_at: Int, action: CaseAction) {
     :correct(step, reply) => {
       is_change = (case.steps.get(step) else return).reply() != reply
       is_valid = is_open and case.working_fix is none and is_change and case.corrections < 20
-      if not is_taken(@ann, correcting(@ann, id, step, reply), is_valid) { return }
+      if not is_taken(@ann, correction_call(@ann, id, step, reply), is_valid) { return }
       case.steps[step].replies.push(reply)
       case.corrections += 1
       if case.suspects().is_empty() { case.needs_help = true }
@@ -240,7 +240,7 @@ fn World.act_on_case(edit self, at: Int, fault_at: Int, action: CaseAction) {
       case.needs_help = true
     }
     :close => if is_taken(@ann, Server.cases.close(id), is_open) { case.ended_as = :closed }
-    :confirm => if is_taken(@guide.tom, confirming(@guide, id, name), is_open) {
+    :confirm => if is_taken(@guide.tom, confirmation_call(@guide, id, name), is_open) {
       case.ended_as = :confirmed
       @faults[fault_at].count += 1
     }

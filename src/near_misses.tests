@@ -2,9 +2,9 @@
 import test_tabs { css }
 import server/scenarios { becomes_true }
 import ./account { joined }
-import ./cases { case_with }
-import ./corrections { change }
-import ./desk { confirming }
+import ./by_call { case_with }
+import ./cases
+import ./desk
 import ./lamp { Lamp, click, plug, rattle, three_check_lamp }
 import ./main { play }
 
@@ -27,7 +27,7 @@ test "the desk's screen lists near misses while the case is open, and hers never
     ]
     expect not ann.open_tab("/cases/{id}").is_visible("Near misses")
 
-    change(ann, id, 0, :yes)
+    by_call.correct(ann, id, 0, :yes)
     expect becomes_true(15s, () => office.texts(rows) == ["Unplugged", plug, "Yes"])
     ann.send(Server.cases.close(id))
     expect becomes_true(15s, () => not office.is_visible("Near misses"))
@@ -39,7 +39,7 @@ test "a fault that two answers contradict is a near miss once one is withdrawn" 
     (guide, ann) = (three_check_lamp(), joined("ann"))
     id = case_with(ann, guide.id, [:yes, :no, :no])
     expect near_misses(guide, id) == ["Blown fuse: no to {click}"]
-    change(ann, id, 0, :declined)
+    by_call.correct(ann, id, 0, :declined)
     expect near_misses(guide, id) == ["Unplugged: no to {click}", "Blown fuse: no to {click}"]
   })
 }
@@ -48,7 +48,7 @@ test "a case that no fault fits has near misses" with scenarios {
   play(() => {
     (guide, ann) = (three_check_lamp(), joined("ann"))
     id = case_with(ann, guide.id, [:yes, :yes])
-    change(ann, id, 0, :no)
+    by_call.correct(ann, id, 0, :no)
     expect near_misses(guide, id) == ["Unplugged: yes to {rattle}", "Dead bulb: no to {plug}"]
   })
 }
@@ -57,12 +57,12 @@ test "the commonest near miss comes first, by the case's own weights" with scena
   play(() => {
     (guide, ann) = (three_check_lamp(), joined("ann"))
     for _ in 0..2 {
-      guide.tom.send(confirming(guide, case_with(ann, guide.id, []), "Broken switch"))
+      by_call.confirm(guide, case_with(ann, guide.id, []), "Broken switch")
     }
 
     id = case_with(ann, guide.id, [:no])
     for _ in 0..3 {
-      guide.tom.send(confirming(guide, case_with(ann, guide.id, []), "Blown fuse"))
+      by_call.confirm(guide, case_with(ann, guide.id, []), "Blown fuse")
     }
 
     expect near_misses(guide, id)

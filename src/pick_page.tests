@@ -2,14 +2,12 @@
 import test_tabs { BrowserTab, css }
 import server/scenarios { becomes_true, wait }
 import ./account { joined }
+import ./by_call { case_with, chances, counts, offered, pick_call, shown }
 import ./case_view { answer }
-import ./cases { case_with, shown }
-import ./corrections { chances, change }
-import ./desk { counts }
+import ./cases
 import ./lamp { click, plug, rattle, three_check_lamp }
 import ./main { play }
 import ./people { invited }
-import ./picks { offered, picking }
 
 const listed_plug = "{plug} · 1 minute"
 const listed_rattle = "{rattle} · 3 minutes"
@@ -61,7 +59,7 @@ test "the desk's screen says why a pick is refused, and why one is waiting"
         "That check is retired."
       }
       1 => {
-        change(ann, id, 0, :no)
+        by_call.correct(ann, id, 0, :no)
         "That check can't tell the remaining suspects apart."
       }
       else => {
@@ -81,7 +79,7 @@ test "a pick doesn't stop another technician's confirmation, and an ended case s
     (guide, ann) = (three_check_lamp(), joined("ann"))
     id = case_with(ann, guide.id, [])
     unas = invited("una", :technician).0.open_tab("/desk/{id}")
-    guide.tom.send(picking(guide, id, click))
+    by_call.pick(guide, id, click)
     wait(each(0s, 1m))  // Her screen may have heard by now.
     unas.type("Real fault", "Blown fuse")
     unas.click("Confirm fault")
@@ -126,7 +124,7 @@ test "her screen follows picks that come and go, and she declines the last"
     id = case_with(ann, guide.id, [])
     (home, office) = (ann.open_tab("/cases/{id}"), guide.tom.open_tab("/desk/{id}"))
     pick(office, listed_rattle)
-    una.send(picking(guide, id, click))
+    una.send(pick_call(guide, id, click))
     wait(15s)
     expect card(home) == ["Suggested by una", click]
     office.click("Take it back")
@@ -152,7 +150,7 @@ test "if a pick replaces her check, her answer to that isn't saved, and she's as
       home.click("Continue")
     }
 
-    guide.tom.send(picking(guide, id, rattle))
+    by_call.pick(guide, id, rattle)
     wait(30s)
     home.set_network(:ok)
     expect shown(ann, id).tried.is_empty() and card(home) == ["Suggested by tom", rattle]
@@ -173,7 +171,7 @@ test "after a rewording, her first answer to a pick is taken, unless it's the re
     home = ann.open_tab("/cases/{id}")
     guide.reword(guide.check_ids[plug], "Is it unplugged?", :swap)
     wait(each(0s, 15s))
-    guide.tom.send(picking(guide, id, picked))
+    by_call.pick(guide, id, picked)
     wait(15s)
     expect home.is_visible(notice) == (picked == click)
     answer(home, "No")
@@ -188,14 +186,14 @@ test "picking the check that she's on, or the one after her reply, doesn't inter
     id = case_with(ann, guide.id, [])
     home = ann.open_tab("/cases/{id}")
     home.click(css("label", text: "Yes"))
-    guide.tom.send(picking(guide, id, plug))
+    by_call.pick(guide, id, plug)
     expect becomes_true(15s, () => card(home) == ["Suggested by tom", plug])
     expect not home.is_visible(notice)
 
     home.set_network(:lost_reply(1))
     home.click("Continue")
     expect shown(ann, id).tried.size == 1
-    guide.tom.send(picking(guide, id, click))
+    by_call.pick(guide, id, click)
     wait(45s)
     expect card(home) == ["Suggested by tom", click] and not home.is_visible(notice)
   })

@@ -1,46 +1,28 @@
 // A technician picks a customer's next check.
-import calls { ExportCall }
-import server/scenarios { TestClient, kill, start }
+import server/scenarios { kill, start }
 import ./account { joined }
-import ./cases { asked, case_with, shown }
+import ./by_call { asked, case_with, chances, counts, offered, pick_call, shown }
+import ./cases
 import ./checks
-import ./corrections { chances, change }
-import ./desk { counts }
-import ./diagnosis { Reply }
-import ./lamp { Lamp, click, plug, rattle, three_check_lamp }
+import ./desk
+import ./lamp { click, plug, rattle, three_check_lamp }
 import ./main { play }
 import ./messages
 import ./people { invited }
 import ./sample
 import ./case_view
 
-pub fn picking(guide: Lamp, id: Str, question: Str) -> ExportCall<()> {
-  Server.picks.make(id, guide.check_ids[question])
-}
-
-fn pick(guide: Lamp, id: Str, question: Str) { guide.tom.send(picking(guide, id, question)) }
-
-// The question on offer, and who suggested it.
-pub fn offered(customer: TestClient, id: Str) -> Text {
-  offer = shown(customer, id).offer else return "nothing"
-  "{offer.asked.details.question} ({offer.suggested_by else "nobody"})"
-}
-
-fn reply(customer: TestClient, id: Str, answer: Reply) {
-  customer.send(Server.cases.reply(id, Seen.of(asked(customer, id)), answer))
-}
-
 test "a pick is offered next, changes nothing else, and is used up by her answer" with scenarios {
   play(() => {
     (guide, ann, bo) = (three_check_lamp(), joined("ann"), joined("bo"))
     (id, other) = (case_with(ann, guide.id, []), case_with(bo, guide.id, []))
     (hers, his) = (shown(ann, id), shown(bo, other))
-    pick(guide, id, click)
+    by_call.pick(guide, id, click)
     expect offered(ann, id) == "{click} (tom)" and offered(bo, other) == "{plug} (nobody)"
     expect case_view.CaseView { ..shown(ann, id), offer: hers.offer } == hers
     expect shown(bo, other) == his and counts(guide) == [0, 0, 0, 0]
 
-    reply(ann, id, :yes)
+    by_call.reply(ann, id, :yes)
     expect chances(ann, id) == ["Unplugged 33%", "Dead bulb 33%", "Blown fuse 33%"]
     expect offered(ann, id) == "{plug} (nobody)"
   })
@@ -52,17 +34,17 @@ test "a later pick replaces it, any technician takes it back, and she may declin
     (guide, ann, (una, una_id)) = (three_check_lamp(), joined("ann"), invited("una", :technician))
     id = case_with(ann, guide.id, [])
     unas = Seen.of(Pick { check_id: guide.check_ids[click], by: una_id })
-    pick(guide, id, rattle)
+    by_call.pick(guide, id, rattle)
     expect una.send(Server.picks.take_back(id, unas)) fails e and e.code == "changed_elsewhere"
-    una.send(picking(guide, id, click))
+    una.send(pick_call(guide, id, click))
     expect offered(ann, id) == "{click} (una)"
     guide.tom.send(Server.picks.take_back(id, unas))
     expect offered(ann, id) == "{plug} (nobody)"
     expect una.send(Server.picks.take_back(id, unas)) fails e
       and e.message == "That pick has already been used up or taken back."
 
-    pick(guide, id, click)
-    reply(ann, id, :declined)
+    by_call.pick(guide, id, click)
+    by_call.reply(ann, id, :declined)
     case = shown(ann, id)
     expect case.tried.map(it => (Text(it.asked.question), it.reply)) == [(click, :declined)]
     expect case.suspects.size == 4 and offered(ann, id) == "{plug} (nobody)"
@@ -75,14 +57,14 @@ test "her answer to the check that a pick replaced isn't saved, and that check c
     (guide, ann) = (three_check_lamp(), joined("ann"))
     id = case_with(ann, guide.id, [])
     late = Server.cases.reply(id, Seen.of(asked(ann, id)), :yes)
-    pick(guide, id, rattle)
+    by_call.pick(guide, id, rattle)
     expect ann.send(late) fails e and e.message.ends_with("wasn't saved. Have another look.")
     expect shown(ann, id).tried.is_empty()
 
-    reply(ann, id, :no)
+    by_call.reply(ann, id, :no)
     expect shown(ann, id).tried[0].ruled_out == ["Dead bulb"]
     expect offered(ann, id) == "{plug} (nobody)"
-    reply(ann, id, :yes)
+    by_call.reply(ann, id, :yes)
     expect chances(ann, id) == ["Blown fuse 50%", "Broken switch 50%"]
     expect offered(ann, id) == "{click} (nobody)"
   })
@@ -93,8 +75,8 @@ test "a pick outlasts a correction, a restart and a rewording, and waits while i
   play(() => {
     (guide, ann) = (three_check_lamp(), joined("ann"))
     (id, click_id) = (case_with(ann, guide.id, [:yes]), copy guide.check_ids[click])
-    pick(guide, id, click)
-    change(ann, id, 0, :declined)
+    by_call.pick(guide, id, click)
+    by_call.correct(ann, id, 0, :declined)
     expect shown(ann, id).suspects.size == 4
     kill()
     start([])
@@ -103,7 +85,7 @@ test "a pick outlasts a correction, a restart and a rewording, and waits while i
 
     guide.set_check_retired(click_id, true)
     expect offered(ann, id) == "{rattle} (nobody)"
-    if each(false, true) { reply(ann, id, :no) }
+    if each(false, true) { by_call.reply(ann, id, :no) }
     guide.set_check_retired(click_id, false)
     expect offered(ann, id) == "Can you hear the switch click? (tom)"
   })
@@ -114,11 +96,11 @@ test "a pick waits while a fix is working, and is neither a message nor help" wi
     (guide, ann, is_picked_first) = (three_check_lamp(), joined("ann"), each(true, false))
     id = case_with(ann, guide.id, [:yes])
     ann.send(Server.cases.ask_for_help(id))
-    if is_picked_first { pick(guide, id, click) }
+    if is_picked_first { by_call.pick(guide, id, click) }
     expect shown(ann, id).status is :needs_help
 
     ann.send(Server.cases.report_fix(id, guide.fix("Dead bulb"), true))
-    if not is_picked_first { pick(guide, id, click) }
+    if not is_picked_first { by_call.pick(guide, id, click) }
     expect offered(ann, id) == "nothing"
     ann.send(Server.cases.report_relapse(id, guide.fix("Dead bulb").value))
     expect offered(ann, id) == "{click} (tom)" and shown(ann, id).status is :needs_help
@@ -133,20 +115,20 @@ test "only technicians pick, from the guide's current checks, until the case end
     id = case_with(ann, guide.id, [])
     opened = Seen.of(shown(una, id).standing)
     guide.set_check_retired(guide.check_ids[rattle], true)
-    expect pick(guide, id, rattle) fails e and e.message == "That check is retired."
+    expect by_call.pick(guide, id, rattle) fails e and e.message == "That check is retired."
     printer_checks = guide.tom.send(Server.checks.list(guide.tom.send(Server.sample.add())))
     expect guide.tom.send(Server.picks.make(id, printer_checks[0].id)) fails e
       and e.message == "That check isn't in this guide."
 
-    una.send(picking(guide, id, click))
+    una.send(pick_call(guide, id, click))
     taking_back =
       Server.picks.take_back(id, Seen.of(Pick { check_id: guide.check_ids[click], by: una_id }))
-    calls = [picking(guide, id, plug), taking_back]
+    calls = [pick_call(guide, id, plug), taking_back]
     for customer in [ann, bo] {
       for call in calls { expect customer.send(call) fails e and e.kind is :forbidden }
     }
 
-    pick(guide, id, click)
+    by_call.pick(guide, id, click)
     una.send(Server.desk.confirm(opened, guide.fault_ids["Blown fuse"]))
     expect counts(guide) == [0, 0, 1, 0] and offered(ann, id) == "nothing"
     for call in calls {
@@ -164,11 +146,11 @@ test "a check that she has tried can't be picked, and nor can its question in an
     var guide = three_check_lamp()
     ann = joined("ann")
     id = case_with(ann, guide.id, [each(:yes, :declined)])
-    pick(guide, id, click)
+    by_call.pick(guide, id, click)
     guide.reword(guide.check_ids[plug], "Is the plug in?", :keep)
     guide.add_check("is it  plugged in?", 1, [:no, :no, :yes, :yes])
     for question in [plug, "is it  plugged in?"] {
-      expect pick(guide, id, question) fails e
+      expect by_call.pick(guide, id, question) fails e
         and e.message == "The customer has already answered or declined that."
     }
 
@@ -181,12 +163,12 @@ test "a check that separates no suspects can't be picked, and a pick waits while
   play(() => {
     (guide, ann) = (three_check_lamp(), joined("ann"))
     id = case_with(ann, guide.id, [:yes])
-    pick(guide, id, click)
-    change(ann, id, 0, :no)
+    by_call.pick(guide, id, click)
+    by_call.correct(ann, id, 0, :no)
     expect offered(ann, id) == "nothing"
-    expect pick(guide, id, rattle) fails e
+    expect by_call.pick(guide, id, rattle) fails e
       and e.message == "That check can't tell the remaining suspects apart."
-    change(ann, id, 0, :yes)
+    by_call.correct(ann, id, 0, :yes)
     expect offered(ann, id) == "{click} (tom)"
 
     guide.set_result(guide.check_ids[click], "Broken switch", :either)

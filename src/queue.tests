@@ -1,7 +1,8 @@
 import test_tabs { css }
 import server/scenarios { wait }
 import ./account { joined }
-import ./cases { case_with }
+import ./by_call { case_with }
+import ./cases
 import ./lamp { four_check_lamp }
 import ./main { play }
 

@@ -2,7 +2,8 @@
 import tasks
 import server/scenarios { TestClient, kill, start, wait }
 import ./account { joined, signed_in }
-import ./cases { case_with }
+import ./by_call { case_with }
+import ./cases
 import ./lamp { three_fault_lamp }
 import ./main { play }
 

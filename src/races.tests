@@ -4,16 +4,18 @@ import calls { Edit, ExportCall, Seen }
 import tasks
 import server/scenarios { Reply, TestClient }
 import ./account { joined }
-import ./cases { asked, case_with, shown }
+import ./by_call {
+  asked, case_with, confirmation_call, correction_call, counts, offered, pick_call, shown,
+}
+import ./cases
 import ./checks
-import ./corrections { change, correcting }
-import ./desk { confirming, counts }
+import ./desk
 import ./knowledge { CheckDetails }
 import ./lamp { click, four_check_lamp, rattle, three_check_lamp }
 import ./main { play }
 import ./messages
 import ./people { invited }
-import ./picks { offered, picking }
+import ./picks
 
 // Sends two calls together, with each in turn leaving first.
 fn race<A: Owned, B: Owned>(
@@ -39,7 +41,7 @@ test "a confirmation races a closing, and the case ends just one way" with scena
       (invited(name, :technician).0, Server.desk.close(Seen.of(shown(ann, id).standing)))
     }
 
-    (confirmed, closed) = race((guide.tom, confirming(guide, id, "Dead bulb")), closing)
+    (confirmed, closed) = race((guide.tom, confirmation_call(guide, id, "Dead bulb")), closing)
     case = shown(ann, id)
     if confirmed.status() == 200 {
       expect closed.contains("tom has already confirmed this case as")
@@ -59,7 +61,8 @@ test "a confirmation races a reply, and never passes over an answer unread" with
     (guide, ann) = (four_check_lamp(), joined("ann"))
     id = case_with(ann, guide.id, [])
     replying = Server.cases.reply(id, Seen.of(asked(ann, id)), :no)
-    (confirmed, replied) = race((guide.tom, confirming(guide, id, "Dead bulb")), (ann, replying))
+    (confirmed, replied) =
+      race((guide.tom, confirmation_call(guide, id, "Dead bulb")), (ann, replying))
     case = shown(ann, id)
     if confirmed.status() == 200 {
       expect replied.contains("tom has already confirmed this case as")
@@ -68,7 +71,7 @@ test "a confirmation races a reply, and never passes over an answer unread" with
       expect replied.status() == 200 and confirmed.contains("More has happened")
       expect case.status is :checking and case.tried.size == 1 and case.suspects.size == 1
       expect counts(guide) == [0, 0, 0, 0]
-      guide.tom.send(confirming(guide, id, "Dead bulb"))
+      by_call.confirm(guide, id, "Dead bulb")
     }
 
     expect counts(guide) == [0, 1, 0, 0]
@@ -81,7 +84,8 @@ test "a confirmation races a message, and only one of them is saved" with scenar
     id = case_with(ann, guide.id, [])
     if each(false, true) { ann.send(Server.cases.ask_for_help(id)) }
     writing = Server.messages.send_to_desk(id, "The bulb is new.")
-    (confirmed, written) = race((guide.tom, confirming(guide, id, "Dead bulb")), (ann, writing))
+    (confirmed, written) =
+      race((guide.tom, confirmation_call(guide, id, "Dead bulb")), (ann, writing))
     (status, thread) = (shown(ann, id).status, ann.send(Server.messages.list(id)))
     if confirmed.status() == 200 {
       expect written.contains("tom has already confirmed this case as")
@@ -97,10 +101,10 @@ test "two corrections of one reply race, and just one is taken" with scenarios {
   play(() => {
     (guide, ann) = (three_check_lamp(), joined("ann"))
     id = case_with(ann, guide.id, [:yes])
-    change(ann, id, 0, :no)
-    change(ann, id, 0, :yes)
+    by_call.correct(ann, id, 0, :no)
+    by_call.correct(ann, id, 0, :yes)
     (turned, withdrawn) =
-      race((ann, correcting(ann, id, 0, :no)), (ann, correcting(ann, id, 0, :declined)))
+      race((ann, correction_call(ann, id, 0, :no)), (ann, correction_call(ann, id, 0, :declined)))
     case = shown(ann, id)
     expect case.tried[0].earlier_replies == [:yes, :no, :yes]
     if turned.status() == 200 {
@@ -117,9 +121,11 @@ test "a confirmation races a correction, and the count goes up only if it wins" 
   play(() => {
     (guide, ann) = (three_check_lamp(), joined("ann"))
     id = case_with(ann, guide.id, [:no])
-    change(ann, id, 0, :yes)
-    (confirmed, corrected) =
-      race((guide.tom, confirming(guide, id, "Dead bulb")), (ann, correcting(ann, id, 0, :no)))
+    by_call.correct(ann, id, 0, :yes)
+    (confirmed, corrected) = race(
+      (guide.tom, confirmation_call(guide, id, "Dead bulb")),
+      (ann, correction_call(ann, id, 0, :no)),
+    )
     case = shown(ann, id)
     if confirmed.status() == 200 {
       expect corrected.contains("tom has already confirmed this case as")
@@ -139,7 +145,7 @@ test "a correction races a reply, and no reply that was taken is lost" with scen
     (guide, ann) = (three_check_lamp(), joined("ann"))
     id = case_with(ann, guide.id, [:yes])
     replying = Server.cases.reply(id, Seen.of(asked(ann, id)), :yes)
-    (corrected, replied) = race((ann, correcting(ann, id, 0, :no)), (ann, replying))
+    (corrected, replied) = race((ann, correction_call(ann, id, 0, :no)), (ann, replying))
     case = shown(ann, id)
     expect corrected.status() == 200
     if replied.status() == 200 {
@@ -157,7 +163,7 @@ test "a pick races a reply, which is saved just if it's to the check that was th
     (guide, ann) = (three_check_lamp(), joined("ann"))
     id = case_with(ann, guide.id, [])
     replying = Server.cases.reply(id, Seen.of(asked(ann, id)), :yes)
-    (picked, replied) = race((guide.tom, picking(guide, id, rattle)), (ann, replying))
+    (picked, replied) = race((guide.tom, pick_call(guide, id, rattle)), (ann, replying))
     expect picked.status() == 200 and offered(ann, id) == "{rattle} (tom)"
     if replied.status() == 200 {
       expect shown(ann, id).tried.map(it => it.ruled_out) == [["Unplugged"]]
@@ -172,7 +178,7 @@ test "a pick races her reply to that very check, which never returns" with scena
     (guide, ann) = (three_check_lamp(), joined("ann"))
     id = case_with(ann, guide.id, [:yes])
     declining = Server.cases.reply(id, Seen.of(asked(ann, id)), :declined)
-    (picked, declined) = race((guide.tom, picking(guide, id, rattle)), (ann, declining))
+    (picked, declined) = race((guide.tom, pick_call(guide, id, rattle)), (ann, declining))
     expect picked.status() == 200 or picked.contains("already answered or declined")
     expect declined.status() == 200 and offered(ann, id) == "{click} (nobody)"
     expect guide.tom.send(Server.picks.on_desk(id))?.pick is none
@@ -184,10 +190,10 @@ test "a pick races the taking back of an earlier one, and is never the one that 
   play(() => {
     (guide, ann, (una, _)) = (three_check_lamp(), joined("ann"), invited("una", :technician))
     id = case_with(ann, guide.id, [])
-    guide.tom.send(picking(guide, id, rattle))
+    by_call.pick(guide, id, rattle)
     seen = Seen.of(guide.tom.send(Server.picks.on_desk(id))?.pick?.saved else never)
     (picked, taken_back) =
-      race((una, picking(guide, id, click)), (guide.tom, Server.picks.take_back(id, seen)))
+      race((una, pick_call(guide, id, click)), (guide.tom, Server.picks.take_back(id, seen)))
     expect taken_back.status() == 200 or taken_back.contains("Another pick has replaced that one")
     expect picked.status() == 200 and offered(ann, id) == "{click} (una)"
   })
@@ -197,8 +203,10 @@ test "a pick races a confirmation, and never holds it up" with scenarios {
   play(() => {
     (guide, ann, (una, _)) = (three_check_lamp(), joined("ann"), invited("una", :technician))
     id = case_with(ann, guide.id, [])
-    (confirmed, picked) =
-      race((guide.tom, confirming(guide, id, "Dead bulb")), (una, picking(guide, id, click)))
+    (confirmed, picked) = race(
+      (guide.tom, confirmation_call(guide, id, "Dead bulb")),
+      (una, pick_call(guide, id, click)),
+    )
     expect picked.status() == 200 or picked.contains("tom has already confirmed this case as")
     expect confirmed.status() == 200 and counts(guide) == [0, 1, 0, 0]
     expect offered(ann, id) == "nothing"

@@ -2,7 +2,7 @@
 import test_tabs { css }
 import server/scenarios
 import ./account { joined }
-import ./cases { asked, case_with }
+import ./by_call { asked, case_with }
 import ./lamp { plug, rattle, three_fault_lamp }
 import ./main { play }
 import ./publishing

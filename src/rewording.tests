@@ -3,10 +3,10 @@ import calls { Seen }
 import test_tabs { BrowserTab, css }
 import server/scenarios { TestClient, wait }
 import ./account { joined }
+import ./by_call { asked, case_with, chances, shown }
 import ./case_view { answer }
-import ./cases { asked, case_with, shown }
+import ./cases
 import ./correction_page { correct }
-import ./corrections { chances }
 import ./faults
 import ./knowledge { CheckDetails }
 import ./lamp { Lamp, plug, rattle, three_check_lamp, three_fault_lamp }

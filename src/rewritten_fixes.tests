@@ -2,7 +2,8 @@
 import test_tabs { BrowserTab, css }
 import server/scenarios { wait }
 import ./account { joined }
-import ./cases { case_with, shown }
+import ./by_call { case_with, shown }
+import ./cases
 import ./diagnosis { Reply }
 import ./lamp { click, three_check_lamp, three_fault_lamp }
 import ./main { play }
