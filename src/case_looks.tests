@@ -6,13 +6,13 @@ import test_tabs { BrowserTab, css }
 import server/scenarios { TestClient, wait }
 import ./account { joined }
 import ./by_call { case_with, shown }
-import ./case_view { Asked, CaseView, FixReport, RankedSuspect, answer }
+import ./case_view { Asked, CaseView, FixReport, RankedSuspect }
 import ./cases
-import ./correction_page { correct }
 import ./diagnosis { Reply }
 import ./knowledge { CheckDetails }
 import ./lamp { Lamp, three_check_lamp }
 import ./main { play }
+import ./on_page
 import ./picks
 
 // ## The model
@@ -135,7 +135,7 @@ fn Home.answer(edit self, choice: Str) {
   offer = copy (@reader.screen.offer else return)
   before = @saved()
   is_behind = before.offer?.asked != offer.asked
-  answer(@tab, choice)
+  on_page.answer(@tab, choice)
   @reconnect()
   if @reader.is_check_unread or is_behind {
     expect @saved() == before
@@ -160,7 +160,7 @@ fn Home.correct(edit self, edit dice: random.Rng) {
     :declined => ["Yes", "No"]
   }
 
-  correct(@tab, tried.asked.question, choices[dice.below(2)])
+  on_page.correct(@tab, tried.asked.question, choices[dice.below(2)])
   @reconnect()
   if @reader.corrected.swap_remove(tried.check_id) {
     expect @saved() == before and @tab.has_text(css("dialog"), "wasn't saved")
@@ -215,10 +215,7 @@ fn Home.press(edit self, press: Press, edit dice: random.Rng) {
     }
     :relapse => if screen.status is :fixed { @tab.click("The problem is back") }
     :ask => if screen.status is :checking { @tab.click("Ask a technician") }
-    :write => {
-      @tab.type("Your message", "It's dark.")
-      @tab.click("Send")
-    }
+    :write => { on_page.write(@tab, "It's dark.") }
     :reload => {
       @reconnect()
       @tab.reload()

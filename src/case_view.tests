@@ -1,18 +1,14 @@
 // These read a case back from its page.
 import calls { Seen }
-import test_tabs { BrowserTab, css, open_tab }
+import test_tabs { css, open_tab }
 import server/scenarios { becomes_true, wait }
 import ./account { join_by_form, joined }
 import ./by_call { asked, case_with, shown }
 import ./cases
 import ./lamp { four_check_lamp, plug, rattle }
 import ./main { play }
+import ./on_page { card_title, is_stopped }
 import ./sample
-
-pub fn answer(tab: BrowserTab, choice: Str) {
-  tab.click(css("label", text: choice))
-  tab.click("Continue")
-}
 
 test "a customer joins, and sees the suspects shrink as she answers" with scenarios, test_tabs {
   play(() => {
@@ -23,11 +19,11 @@ test "a customer joins, and sees the suspects shrink as she answers" with scenar
     expect tab.is_visible("Of 4 suspects, a yes rules out 1 and a no rules out 3.")
     expect tab.texts(css(".suspect .number")) == ["25%", "25%", "25%", "25%"]
 
-    answer(tab, "Yes")
+    on_page.answer(tab, "Yes")
     expect tab.is_visible("Check 2") and tab.is_visible("3 of 4 suspects left")
     expect tab.is_disabled("Continue")
-    answer(tab, "I'd rather not")
-    answer(tab, "No")
+    on_page.answer(tab, "I'd rather not")
+    on_page.answer(tab, "No")
     expect tab.count(css("#question")) == 0
     expect tab.texts(css(".suspect strong")) == ["Broken switch"]
     expect tab.texts(css(".ruled-out li")) == ["Unplugged", "Dead bulb", "Blown fuse"]
@@ -62,11 +58,11 @@ test "an answer is saved once, whatever the network does" with scenarios, test_t
     id = case_with(ann, guide.id, [])
     tab = ann.open_tab("/cases/{id}")
     tab.set_network(each(:lost_request(1), :lost_reply(1), :repeat(5s)))
-    answer(tab, "Yes")
+    on_page.answer(tab, "Yes")
     wait(45s)
     expect shown(ann, id).tried.size == 1
     expect tab.texts(css("#question")) == [rattle]
-    answer(tab, "No")
+    on_page.answer(tab, "No")
     expect shown(ann, id).tried.size == 2
   })
 }
@@ -93,10 +89,10 @@ test "a customer who was away doing a check doesn't answer the one that took its
     expect tab.is_visible(plug)
     guide.add_check("Is it warm?", 1, [:yes, :yes, :no, :no])
     wait(2m)
-    answer(tab, "Yes")
+    on_page.answer(tab, "Yes")
     expect shown(ann, id).tried.is_empty() and tab.screen().contains("That wasn't saved")
 
-    answer(tab, "No")
+    on_page.answer(tab, "No")
     expect tab.texts(css(".tried li span")) == ["Is it warm?", "No"]
   })
 }
@@ -119,7 +115,7 @@ test "a double click or tap doesn't get past a stop, even if the check was chang
       for _ in 0..2 { tab.tap("Continue") }
     }
 
-    expect shown(ann, id).tried.is_empty() and tab.screen().contains("Have another look")
+    expect shown(ann, id).tried.is_empty() and is_stopped(tab)
     wait(1s)
     tab.tap("Continue")
     expect shown(ann, id).tried.size == 1
@@ -135,12 +131,12 @@ test "she isn't stopped for her own answer, though her screen only shows it late
 
     // The page gives up on hearing whether it was saved.
     tab.set_network(:lost_reply(1_000), only: id)
-    answer(tab, "Yes")
+    on_page.answer(tab, "Yes")
     wait(2m)
     expect tab.is_visible("Check 1")
     tab.set_network(:ok)
     wait(15s)
-    answer(tab, "No")
+    on_page.answer(tab, "No")
     expect shown(ann, id).tried.size == 2
   })
 }
@@ -172,7 +168,7 @@ test "an answer is stopped just when the check on offer isn't the one that she f
     guide.add_check("Any hum?", 30, [:yes, :yes, :no, :no])  // so that she still has one to answer
     wait(1m)
     (is_same, steps) = (asked(ann, id) == first_read, shown(ann, id).tried.size)
-    answer(tab, "Yes")
+    on_page.answer(tab, "Yes")
     expect shown(ann, id).tried.size == if is_same { steps + 1 } else { steps }
   })
 }
@@ -185,7 +181,7 @@ test "a customer whose problem comes back goes straight on with the checks"
     tab.click("See the fix for Blown fuse")
     tab.click("That fixed it")
     tab.click("The problem is back")
-    answer(tab, "Yes")
+    on_page.answer(tab, "Yes")
     expect tab.is_visible("Check 2") and tab.is_focused(css("#question"))
   })
 }
@@ -213,11 +209,11 @@ test "a customer asks for help, goes on checking, tries a hunch and closes her c
     (guide, ann) = (four_check_lamp(), joined("ann"))
     tab = ann.open_tab("/cases/{case_with(ann, guide.id, [])}")
     tab.click("Ask a technician")
-    answer(tab, "Yes")
+    on_page.answer(tab, "Yes")
     expect tab.is_visible("Needs a technician") and tab.is_visible(rattle)
     tab.click("See the fix for Blown fuse")
     tab.click("That fixed it")
-    expect tab.texts(css(".spotlight h2")) == ["Blown fuse"]
+    expect card_title(tab) == ["Blown fuse"]
     tab.click("Close case")
     tab.click("Close it")
     expect tab.has_text(css(".spotlight"), "Closed by ann")

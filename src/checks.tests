@@ -44,7 +44,7 @@ test "a technician adds, edits and retires a check" with scenarios, test_tabs {
   })
 }
 
-test "a result is either until it's picked, and goes back if it can't be saved"
+test "a result is either until it's chosen, and goes back if it can't be saved"
     with scenarios, test_tabs {
   play(() => {
     (tom, _) = invited("tom", :technician)

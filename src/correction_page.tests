@@ -3,24 +3,10 @@ import test_tabs { BrowserTab, css }
 import server/scenarios { wait }
 import ./account { joined }
 import ./by_call { case_with, counts, shown }
-import ./case_view { answer }
 import ./knowledge { CheckDetails }
 import ./lamp { click, plug, rattle, three_check_lamp }
 import ./main { play }
-
-fn open_reply(tab: BrowserTab, question: Str) { tab.click("Change your reply to “{question}”") }
-
-fn save_reply(tab: BrowserTab, choice: Str) {
-  tab.click(css("dialog label", text: choice))
-  tab.click("Change my reply")
-}
-
-pub fn correct(tab: BrowserTab, question: Str, choice: Str) {
-  open_reply(tab, question)
-  save_reply(tab, choice)
-}
-
-fn suspects(tab: BrowserTab) -> List<Text> { tab.texts(css(".suspect strong, .suspect .number")) }
+import ./on_page { card_title, is_stopped, suspects }
 
 fn tried(tab: BrowserTab) -> List<Text> { tab.texts(css(".tried li span, .tried li small")) }
 
@@ -30,9 +16,9 @@ test "both screens show a corrected reply with its earlier ones, and she carries
     (guide, ann) = (three_check_lamp(), joined("ann"))
     id = case_with(ann, guide.id, [])
     home = ann.open_tab("/cases/{id}")
-    answer(home, "No")
+    on_page.answer(home, "No")
     home.click("That didn't help")
-    correct(home, plug, "Yes")
+    on_page.correct(home, plug, "Yes")
     expect home.count(css("dialog")) == 0 and home.texts(css("#question")) == [rattle]
 
     office = guide.tom.open_tab("/desk/{id}")
@@ -46,9 +32,9 @@ test "both screens show a corrected reply with its earlier ones, and she carries
     }
 
     expect office.count(css(".tried button")) == 0
-    answer(home, "I'd rather not")
-    correct(home, plug, "Withdraw my answer")
-    correct(home, rattle, "Yes")
+    on_page.answer(home, "I'd rather not")
+    on_page.correct(home, plug, "Withdraw my answer")
+    on_page.correct(home, rattle, "Yes")
     expect tried(home)[..7] == [
       plug,
       "Earlier: No, Yes",
@@ -70,13 +56,13 @@ test "withdrawn answers aren't asked again, and the desk's warning names the ans
     (guide, ann) = (three_check_lamp(), joined("ann"))
     id = case_with(ann, guide.id, [:yes, :no, :no])
     home = ann.open_tab("/cases/{id}")
-    correct(home, plug, "Withdraw my answer")
+    on_page.correct(home, plug, "Withdraw my answer")
     office = guide.tom.open_tab("/desk/{id}")
     office.type("Real fault", "Unplugged")
     expect office.has_text(css(".alert"), "“{click}” ruled this out")
 
-    correct(home, click, "Withdraw my answer")
-    expect home.texts(css(".spotlight h2")) == ["Unplugged"] and home.is_visible("In progress")
+    on_page.correct(home, click, "Withdraw my answer")
+    expect card_title(home) == ["Unplugged"] and home.is_visible("In progress")
     wait(15s)
     expect office.count(css(".alert")) == 0
       and office.value("Real fault") == guide.fault_ids["Unplugged"]
@@ -89,8 +75,8 @@ test "both screens and both lists say when no fault fits, and either side can go
     (guide, ann) = (three_check_lamp(), joined("ann"))
     id = case_with(ann, guide.id, [:yes, :yes])
     home = ann.open_tab("/cases/{id}")
-    correct(home, plug, "No")
-    expect home.texts(css(".spotlight h2")) == ["No fault fits your answers"]
+    on_page.correct(home, plug, "No")
+    expect card_title(home) == ["No fault fits your answers"]
     expect home.count(css(".spotlight button, .suspects button")) == 0
     office = guide.tom.open_tab("/desk/{id}")
     for tab in [home, office] {
@@ -104,13 +90,12 @@ test "both screens and both lists say when no fault fits, and either side can go
     }
 
     if each(true, false) {
-      correct(home, rattle, "No")
+      on_page.correct(home, rattle, "No")
       expect suspects(home) == ["Unplugged", "100%"] and home.is_visible("The fix for Unplugged.")
       expect home.is_visible("Needs a technician")
     } else {
       office.type("Real fault", "Dead bulb")
-      office.click("Confirm fault")
-      office.click("Yes, confirm it")
+      on_page.end_case(office, is_confirming: true)
       expect counts(guide) == [0, 1, 0, 0]
     }
   })
@@ -127,9 +112,9 @@ test "she corrects a retired check in the words that she was asked" with scenari
     guide.set_check_retired(check.id, true)
     wait(15s)
 
-    open_reply(home, plug)
+    on_page.begin_correction(home, plug)
     expect home.texts(css("dialog h2, dialog p")) == [plug, "Look."]
-    save_reply(home, "Yes")
+    on_page.finish_correction(home, "Yes")
     expect home.texts(css("#question")) == [rattle]
   })
 }
@@ -140,15 +125,15 @@ test "a screen that has missed a correction and its undoing is stopped once"
     (guide, ann) = (three_check_lamp(), joined("ann"))
     id = case_with(ann, guide.id, [:yes])
     (second, office) = (ann.open_tab("/cases/{id}"), guide.tom.open_tab("/desk/{id}"))
-    open_reply(second, plug)
+    on_page.begin_correction(second, plug)
     office.type("Real fault", "Dead bulb")
-    office.click("Confirm fault")
+    on_page.begin_ending(office, is_confirming: true)
     by_call.correct(ann, id, 0, :no)
     by_call.correct(ann, id, 0, :yes)
     wait(each(0s, 1m))  // The screens may have heard by now.
 
-    office.click("Yes, confirm it")
-    save_reply(second, "Withdraw my answer")
+    on_page.finish_ending(office, is_confirming: true)
+    on_page.finish_correction(second, "Withdraw my answer")
     expect counts(guide) == [0, 0, 0, 0] and shown(ann, id).tried[0].earlier_replies == [:yes, :no]
     expect second.count(css("dialog [role=alert]")) == 1
 
@@ -169,7 +154,7 @@ test "her other presses don't take her past a correction that she made on anothe
     home.click("Ask a technician")
     home.set_network(:ok)
     wait(15s)
-    correct(home, plug, "Withdraw my answer")
+    on_page.correct(home, plug, "Withdraw my answer")
     expect shown(ann, id).tried[0].reply is :no and home.screen().contains("wasn't saved")
 
     home.click("Change my reply")
@@ -190,16 +175,21 @@ test "after a correction in an outage, she's stopped just if someone else replac
     // Ruling out Unplugged makes the hum useless, and ruling out Dead bulb doesn't.
     home.set_network(:offline)
     if is_retired { guide.set_check_retired(guide.check_ids["Any hum?"], true) }
-    if is_retired { correct(home, rattle, "No") } else { correct(home, plug, "Yes") }
+    if is_retired {
+      on_page.correct(home, rattle, "No")
+    } else {
+      on_page.correct(home, plug, "Yes")
+    }
+
     home.set_network(:ok)
     wait(15s)
     expect home.texts(css("#question")) == [click]
-    answer(home, "Yes")
+    on_page.answer(home, "Yes")
     expect shown(ann, id).tried.size == if is_retired { 2 } else { 3 }
   })
 }
 
-test "nor is she stopped for two moves of her own that were saved together"
+test "she isn't stopped for two moves of her own that were saved together"
     with scenarios, test_tabs {
   play(() => {
     (guide, ann, is_on_fix) = (three_check_lamp(), joined("ann"), each(true, false))
@@ -210,11 +200,11 @@ test "nor is she stopped for two moves of her own that were saved together"
     )
     home = ann.open_tab("/cases/{id}")
     home.set_network(:offline)
-    if is_on_fix { home.click("That didn't help") } else { answer(home, "No") }
-    correct(home, plug, "Yes")
+    if is_on_fix { home.click("That didn't help") } else { on_page.answer(home, "No") }
+    on_page.correct(home, plug, "Yes")
     home.set_network(:ok)
     wait(15s)
-    if is_on_fix { home.click("That didn't help") } else { answer(home, "No") }
+    if is_on_fix { home.click("That didn't help") } else { on_page.answer(home, "No") }
     case = shown(ann, id)
     expect (case.tried.size, case.failed_fixes.size) == (3, if is_on_fix { 2 } else { 0 })
   })
@@ -225,7 +215,7 @@ test "a correction is saved once, whatever the network does" with scenarios, tes
     (guide, ann) = (three_check_lamp(), joined("ann"))
     home = ann.open_tab("/cases/{case_with(ann, guide.id, [:no])}")
     home.set_network(each(:lost_request(1), :lost_reply(1), :repeat(5s)))
-    correct(home, plug, "Yes")
+    on_page.correct(home, plug, "Yes")
     wait(45s)
     expect tried(home) == [plug, "Ruled out: Unplugged", "Earlier: No", "Yes"]
     expect home.count(css("dialog")) == 0
@@ -239,15 +229,17 @@ test "she needn't look again for her own correction, though she never heard that
     id = case_with(ann, guide.id, [:yes, :declined])
     home = ann.open_tab("/cases/{id}")
     home.set_network(:lost_reply(1_000), only: id)
-    correct(home, rattle, "Yes")
+    on_page.correct(home, rattle, "Yes")
     wait(2m)
     home.set_network(:ok)
     wait(15s)
-    save_reply(home, "No")  // Stet itself stops this, to tell her that the first was saved.
-    expect not home.screen().contains("Have another look")
+
+    // Stet itself stops this, to tell her that the first was saved.
+    on_page.finish_correction(home, "No")
+    expect not is_stopped(home)
     home.click("Change my reply")
     expect shown(ann, id).tried[1].earlier_replies == [:declined, :yes]
-    answer(home, "Yes")
+    on_page.answer(home, "Yes")
     expect shown(ann, id).tried.size == 3
   })
 }
@@ -266,7 +258,7 @@ test "a correction's answer is sent again if it's lost, even with the longest ch
     guide.edit_check(guide.check_ids[rattle], longest, :keep)
     home = ann.open_tab("/cases/{id}")
     home.set_network(:lost_reply(1))
-    correct(home, plug, "Withdraw my answer")
+    on_page.correct(home, plug, "Withdraw my answer")
     wait(45s)
     expect shown(ann, id).tried[0].reply is :declined
     expect home.count(css("dialog, [role=alert]")) == 0
@@ -278,17 +270,17 @@ test "she's told why a correction is refused, and an ended case offers none"
   play(() => {
     (guide, ann) = (three_check_lamp(), joined("ann"))
     home = ann.open_tab("/cases/{case_with(ann, guide.id, [:no])}")
-    correct(home, plug, "No")
+    on_page.correct(home, plug, "No")
     expect home.has_text(css("dialog"), "That's already your reply.")
     home.click("Cancel")
 
     home.click("That fixed it")
-    correct(home, plug, "Yes")
+    on_page.correct(home, plug, "Yes")
     expect home.has_text(css("dialog"), "You've said that a fix worked.")
     home.click("Cancel")
 
     home.click("The problem is back")
-    correct(home, plug, "Yes")
+    on_page.correct(home, plug, "Yes")
     home.click("Close case")
     home.click("Close it")
     expect home.is_visible("Earlier: No") and home.count(css(".tried button")) == 0

@@ -1,5 +1,5 @@
 import tasks
-import test_tabs { BrowserTab, css }
+import test_tabs { css }
 import server/scenarios { TestClient, becomes_true }
 import ./account { joined }
 import ./by_call { asked, case_with, confirmation_call, correction_call, counts, pick_call, shown }
@@ -9,6 +9,7 @@ import ./faults
 import ./lamp { Lamp, click, four_check_lamp, plug, rattle, three_check_lamp }
 import ./main { play }
 import ./messages { ShownMessage }
+import ./on_page { is_stopped, listed_click }
 import ./people { invited }
 import ./picks
 import ./sample
@@ -190,11 +191,6 @@ test "confirmed faults rank higher for later customers, and earlier ones aren't 
 
 // ## Through the page
 
-pub fn end_case(office: BrowserTab, is_confirming: Bool) {
-  office.click(if is_confirming { "Confirm fault" } else { "Close without a fault" })
-  office.click(if is_confirming { "Yes, confirm it" } else { "Close it" })
-}
-
 test "a technician sees all that was tried, and confirms a fault that was ruled out"
     with scenarios, test_tabs {
   play(() => {
@@ -210,8 +206,7 @@ test "a technician sees all that was tried, and confirms a fault that was ruled 
 
     office.type("Real fault", "Blown fuse")
     expect office.has_text(css(".alert"), "“{rattle}” ruled this out")
-    office.click("Confirm fault")
-    office.click("Yes, confirm it")
+    on_page.end_case(office, is_confirming: true)
     expect counts(guide) == [0, 0, 1, 0]
     expect becomes_true(15s, () => home.is_visible("The fix for Blown fuse."))
     expect home.has_text(css(".spotlight"), "Confirmed by tom")
@@ -226,9 +221,9 @@ test "the slower of two technicians is told who confirmed the case" with scenari
     id = case_with(joined("ann"), guide.id, [])
     slow = invited("una", :technician).0.open_tab("/desk/{id}")
     slow.type("Real fault", "Blown fuse")
-    slow.click("Confirm fault")
+    on_page.begin_ending(slow, is_confirming: true)
     slow.set_network(:late_request(2s))
-    slow.click("Yes, confirm it")
+    on_page.finish_ending(slow, is_confirming: true)
     by_call.confirm(guide, id, "Dead bulb")
     expect becomes_true(15s, () => slow.screen().contains("tom has already confirmed this case"))
     expect counts(guide) == [0, 1, 0, 0]
@@ -242,18 +237,16 @@ test "a confirmation waits for a message that came while it was being asked abou
     id = case_with(ann, guide.id, [])
     ann.send(Server.cases.report_fix(id, guide.fix("Dead bulb"), true))
     office = guide.tom.open_tab("/desk/{id}")
-    office.click("Confirm fault")
+    on_page.begin_ending(office, is_confirming: true)
     ann.send(Server.messages.send_to_desk(id, "Sorry, it was the fuse that I changed."))
     scenarios.wait(each(0s, 1m))
-    office.click("Yes, confirm it")
+    on_page.finish_ending(office, is_confirming: true)
     expect counts(guide) == [0, 0, 0, 0]
 
     // His own message doesn't hold him up.
-    office.type("Your message", "Thanks for saying.")
-    office.click("Send")
+    on_page.write(office, "Thanks for saying.")
     office.type("Real fault", "Blown fuse")
-    office.click("Confirm fault")
-    office.click("Yes, confirm it")
+    on_page.end_case(office, is_confirming: true)
     expect counts(guide) == [0, 0, 1, 0]
   })
 }
@@ -273,23 +266,17 @@ test "what he does while he's offline doesn't take him past a message that he mi
       ann.send(Server.messages.send_to_desk(id, "It was the plug"))
     }
 
-    if is_picking {
-      office.type("Check to pick", "{click} · 5 minutes")
-      office.click("Pick it")
-    } else {
-      office.type("Your message", "Any news?")
-      office.click("Send")
-    }
+    if is_picking { on_page.pick(office, listed_click) } else { on_page.write(office, "Any news?") }
 
     office.set_network(:ok)
     scenarios.wait(15s)
     if has_written {
-      end_case(office, is_confirming)
+      on_page.end_case(office, is_confirming)
       expect shown(ann, id).status is :needs_help and counts(guide) == [0, 0, 0, 0]
-      expect office.screen().contains("Have another look")
+      expect is_stopped(office)
     }
 
-    end_case(office, is_confirming)
+    on_page.end_case(office, is_confirming)
     expect shown(ann, id).status == if is_confirming { :confirmed } else { :closed }
     expect counts(guide) == [0, 0, if is_confirming { 1 } else { 0 }, 0]
   })
@@ -302,12 +289,11 @@ test "he isn't stopped for his own message, though he never heard that it was sa
     id = case_with(joined("ann"), guide.id, [])
     office = guide.tom.open_tab("/desk/{id}")
     office.set_network(:lost_reply(1_000), only: id)
-    office.type("Your message", "Any news?")
-    office.click("Send")
+    on_page.write(office, "Any news?")
     scenarios.wait(2m)
     office.set_network(:ok)
     scenarios.wait(15s)
-    end_case(office, is_confirming: false)
+    on_page.end_case(office, is_confirming: false)
     expect shown(guide.tom, id).status is :closed
   })
 }
@@ -319,15 +305,14 @@ test "another technician's message stops him, even in the words that he failed t
     id = case_with(joined("ann"), guide.id, [])
     office = guide.tom.open_tab("/desk/{id}")
     office.set_network(:offline)
-    office.type("Your message", "Any news?")
-    office.click("Send")
+    on_page.write(office, "Any news?")
     scenarios.wait(1m)
     una.send(Server.messages.send_to_customer(id, "Any news?"))
     office.set_network(:ok)
     scenarios.wait(15s)
     expect office.count(css(".message")) == 1 and office.value("Your message") == "Any news?"
-    end_case(office, is_confirming: false)
-    expect shown(una, id).status is :checking and office.screen().contains("Have another look")
+    on_page.end_case(office, is_confirming: false)
+    expect shown(una, id).status is :checking and is_stopped(office)
   })
 }
 
@@ -343,9 +328,9 @@ test "he's stopped once if the status on his screen has changed and changed back
       scenarios.wait(15s)
     }
 
-    end_case(office, is_confirming: false)
+    on_page.end_case(office, is_confirming: false)
     expect shown(ann, id).status is :checking and office.screen().contains("status has changed")
-    end_case(office, is_confirming: false)
+    on_page.end_case(office, is_confirming: false)
     expect shown(ann, id).status is :closed
   })
 }
@@ -356,8 +341,7 @@ test "a technician closes a case that was abandoned long ago" with scenarios, te
     id = case_with(joined("ann"), guide.id, [:yes])
     scenarios.wait(48h)
     office = account.signed_in("tom").open_tab("/desk/{id}")
-    office.click("Close without a fault")
-    office.click("Close it")
+    on_page.end_case(office, is_confirming: false)
     expect office.is_visible("No fault was confirmed") and counts(guide) == [0, 0, 0, 0]
   })
 }
@@ -388,8 +372,7 @@ test "the fix that worked is chosen already, and confirming it shifts the chance
     id = case_with(ann, guide.id, [])
     ann.send(Server.cases.report_fix(id, guide.fix("Broken switch"), true))
     office = guide.tom.open_tab("/desk/{id}")
-    office.click("Confirm fault")
-    office.click("Yes, confirm it")
+    on_page.end_case(office, is_confirming: true)
     expect counts(guide) == [0, 0, 0, 1]
 
     home = ann.open_tab("/cases/{case_with(ann, guide.id, [:yes, :no, :declined])}")

@@ -6,9 +6,10 @@ import server/scenarios { TestClient, wait }
 import ./account { joined }
 import ./by_call { case_with, shown }
 import ./case_view { CaseView }
-import ./desk { Move, end_case, on_screen, try_move }
-import ./lamp { Lamp, click, three_check_lamp }
+import ./desk { Move, on_screen, try_move }
+import ./lamp { Lamp, three_check_lamp }
 import ./main { play }
+import ./on_page { listed_click }
 
 data Desk { guide: Lamp, ann: TestClient, id: Text, tab: BrowserTab, has_news: Bool = false }
 
@@ -25,14 +26,8 @@ fn Desk.move_elsewhere(self, move: Move) -> Bool {
 
 fn Desk.press(self, press: Press) {
   match press {
-    :pick => {
-      @tab.type("Check to pick", "{click} · 5 minutes")
-      @tab.click("Pick it")
-    }
-    :write => {
-      @tab.type("Your message", "Any news?")
-      @tab.click("Send")
-    }
+    :pick => { on_page.pick(@tab, listed_click) }
+    :write => { on_page.write(@tab, "Any news?") }
     :nothing => {}
   }
 }
@@ -63,7 +58,7 @@ test "ending a case is stopped once for whatever he may have missed, and for not
         if is_press_first or not is_offline { desk.press(press) }
         if is_ending {
           tab.type("Real fault", "Blown fuse")
-          end_case(tab, is_confirming: dice.below(2) == 0)
+          on_page.end_case(tab, is_confirming: dice.below(2) == 0)
         }
 
         // The page stops some presses at once, and his next press then clears the notice.

@@ -3,11 +3,11 @@ import test_tabs { css }
 import server/scenarios { kill, start, wait, write_file }
 import ./account { signed_in }
 import ./by_call { case_with, chances }
-import ./case_view { answer }
 import ./cases
-import ./lamp { click, rattle }
+import ./lamp { rattle }
 import ./main { play }
 import ./desk
+import ./on_page { listed_click }
 
 // The last release without corrections saved these in a scene. They have `three_check_lamp`, and
 // two cases of Ann's. The older has Yes to the plug, and the newer has no replies.
@@ -41,7 +41,7 @@ test "a case that was already saved goes on as before, and says that its answers
     }
 
     expect by_call.correct(ann, id, 0, :no) fails e and e.message == notice
-    answer(home, "No")
+    on_page.answer(home, "No")
     expect chances(ann, id) == ["Blown fuse 50%", "Broken switch 50%"]
     expect home.texts(css(".tried small")) == ["Ruled out: Unplugged", "Ruled out: Dead bulb"]
     expect by_call.correct(ann, id, 1, :yes) fails e and e.message == notice
@@ -50,14 +50,13 @@ test "a case that was already saved goes on as before, and says that its answers
     office.reload()
     office.type("Real fault", "Dead bulb")
     expect office.has_text(css(".alert"), "“{rattle}” ruled this out")
-    office.click("Confirm fault")
-    office.click("Yes, confirm it")
+    on_page.end_case(office, is_confirming: true)
     home.reload()
     expect home.has_text(css(".spotlight"), "Confirmed by tom") and not home.is_visible(notice)
   })
 }
 
-test "so does one that had no replies yet, while a new case beside it can be corrected"
+test "an earlier case with no replies has final answers, while a new case can be corrected"
     with scenarios, test_tabs {
   play(() => {
     start_on_earlier_data()
@@ -65,7 +64,7 @@ test "so does one that had no replies yet, while a new case beside it can be cor
     earlier = copy ann.send(Server.cases.mine())[0].id
     home = ann.open_tab("/cases/{earlier}")
     expect home.is_visible(notice)
-    answer(home, "No")
+    on_page.answer(home, "No")
     expect by_call.correct(ann, earlier, 0, :yes) fails e and e.message == notice
 
     later = case_with(ann, ann.send(Server.cases.machines())[0].guide_id, [:no])
@@ -82,11 +81,10 @@ test "a case that was already saved takes a pick, and its answers are still fina
     (ann, tom) = (signed_in("ann"), signed_in("tom"))
     id = copy ann.send(Server.cases.mine())[1].id
     office = tom.open_tab("/desk/{id}")
-    office.type("Check to pick", "{click} · 5 minutes")
-    office.click("Pick it")
+    on_page.pick(office, listed_click)
     home = ann.open_tab("/cases/{id}")
     expect home.is_visible("Suggested by tom")
-    answer(home, "No")
+    on_page.answer(home, "No")
     expect chances(ann, id) == ["Broken switch 100%"] and home.is_visible(notice)
     expect by_call.correct(ann, id, 1, :yes) fails e and e.message == notice
   })

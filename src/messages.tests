@@ -5,21 +5,20 @@ import ./by_call { case_with, shown }
 import ./cases
 import ./lamp { four_check_lamp }
 import ./main { play }
+import ./on_page
 import ./queue
 
 test "a customer's message brings a technician, whose reply she sees" with scenarios, test_tabs {
   play(() => {
     (guide, ann) = (four_check_lamp(), joined("ann"))
     home = ann.open_tab("/cases/{case_with(ann, guide.id, [])}")
-    home.type("Your message", "It smells hot.")
-    home.click("Send")
+    on_page.write(home, "It smells hot.")
     expect home.is_visible("Needs a technician") and home.value("Your message") == ""
 
     office = guide.tom.open_tab("/desk")
     expect office.is_visible("Unanswered")
     office.click("ann")
-    office.type("Your message", "Unplug it now.")
-    office.click("Send")
+    on_page.write(office, "Unplug it now.")
     office.click("All cases")
     expect not office.is_visible("Unanswered")
 

@@ -3,20 +3,11 @@ import test_tabs { BrowserTab, css }
 import server/scenarios { becomes_true, wait }
 import ./account { joined }
 import ./by_call { case_with, chances, counts, offered, pick_call, shown }
-import ./case_view { answer }
 import ./cases
 import ./lamp { click, plug, rattle, three_check_lamp }
 import ./main { play }
+import ./on_page { listed_click, listed_plug, listed_rattle }
 import ./people { invited }
-
-const listed_plug = "{plug} · 1 minute"
-const listed_rattle = "{rattle} · 3 minutes"
-const listed_click = "{click} · 5 minutes"
-
-fn pick(office: BrowserTab, listed: Str) {
-  office.type("Check to pick", listed)
-  office.click("Pick it")
-}
 
 fn current_pick(office: BrowserTab) -> List<Text> { office.texts(css(".picking li > div > *")) }
 
@@ -30,10 +21,10 @@ test "the desk's screen shows the latest pick and who made it, and anyone there 
     (toms, unas) = (guide.tom.open_tab("/desk/{id}"), una.open_tab("/desk/{id}"))
     expect toms.texts(css(".picking optgroup option")) == [listed_plug, listed_rattle, listed_click]
     expect current_pick(toms).is_empty() and toms.is_disabled("Pick it")
-    pick(toms, listed_rattle)
+    on_page.pick(toms, listed_rattle)
     expect current_pick(toms) == [listed_rattle, "Picked by tom"]
 
-    pick(unas, listed_click)
+    on_page.pick(unas, listed_click)
     expect becomes_true(15s, () => current_pick(toms) == [listed_click, "Picked by una"])
     toms.click("Take it back")
     expect current_pick(toms).is_empty() and offered(ann, id) == "{plug} (nobody)"
@@ -47,9 +38,9 @@ test "the desk's screen says why a pick is refused, and why one is waiting"
     id = case_with(ann, guide.id, [:yes])
     office = guide.tom.open_tab("/desk/{id}")
     guide.set_check_retired(guide.check_ids[rattle], true)
-    pick(office, listed_rattle)
+    on_page.pick(office, listed_rattle)
     expect office.has_text(css(".picking form"), "That check is retired.")
-    pick(office, listed_click)
+    on_page.pick(office, listed_click)
     expect office.texts(css(`optgroup[label="Can't be offered"] option`))
       == [listed_plug, listed_rattle]
 
@@ -82,8 +73,7 @@ test "a pick doesn't stop another technician's confirmation, and an ended case s
     by_call.pick(guide, id, click)
     wait(each(0s, 1m))  // Her screen may have heard by now.
     unas.type("Real fault", "Blown fuse")
-    unas.click("Confirm fault")
-    unas.click("Yes, confirm it")
+    on_page.end_case(unas, is_confirming: true)
     expect counts(guide) == [0, 0, 1, 0] and unas.count(css(".picking")) == 0
   })
 }
@@ -102,17 +92,17 @@ test "her open screen offers a pick with its technician's name, and her answer u
     id = case_with(ann, guide.id, [])
     (home, office) = (ann.open_tab("/cases/{id}"), guide.tom.open_tab("/desk/{id}"))
     other_home = bo.open_tab("/cases/{case_with(bo, guide.id, [])}")
-    pick(office, listed_click)
+    on_page.pick(office, listed_click)
     expect becomes_true(15s, () => card(home) == ["Suggested by tom", click])
     expect home.texts(css(".suspect .number")) == ["25%", "25%", "25%", "25%"]
     expect home.is_visible("Nothing yet.") and home.is_visible("In progress")
 
-    answer(home, "Yes")
+    on_page.answer(home, "Yes")
     expect chances(ann, id) == ["Unplugged 33%", "Dead bulb 33%", "Blown fuse 33%"]
     expect card(home) == [plug] and not home.is_visible(notice)
     wait(15s)
     expect current_pick(office).is_empty() and card(other_home) == [plug]
-    answer(home, "Yes")
+    on_page.answer(home, "Yes")
     expect card(home) == [rattle]
   })
 }
@@ -123,16 +113,16 @@ test "her screen follows picks that come and go, and she declines the last"
     (guide, ann, (una, _)) = (three_check_lamp(), joined("ann"), invited("una", :technician))
     id = case_with(ann, guide.id, [])
     (home, office) = (ann.open_tab("/cases/{id}"), guide.tom.open_tab("/desk/{id}"))
-    pick(office, listed_rattle)
+    on_page.pick(office, listed_rattle)
     una.send(pick_call(guide, id, click))
     wait(15s)
     expect card(home) == ["Suggested by una", click]
     office.click("Take it back")
     expect becomes_true(15s, () => card(home) == [plug])
 
-    pick(office, listed_click)
+    on_page.pick(office, listed_click)
     expect becomes_true(15s, () => card(home) == ["Suggested by tom", click])
-    answer(home, "I'd rather not")
+    on_page.answer(home, "I'd rather not")
     expect home.texts(css(".tried li span")) == [click, "Declined"]
     expect home.is_visible("4 of 4 suspects left") and card(home) == [plug]
   })
@@ -156,9 +146,9 @@ test "if a pick replaces her check, her answer to that isn't saved, and she's as
     expect shown(ann, id).tried.is_empty() and card(home) == ["Suggested by tom", rattle]
     expect home.is_visible(notice) and home.is_disabled("Continue")
 
-    answer(home, "No")
+    on_page.answer(home, "No")
     expect home.texts(css(".tried small")) == ["Ruled out: Dead bulb"] and card(home) == [plug]
-    answer(home, "Yes")
+    on_page.answer(home, "Yes")
     expect chances(ann, id) == ["Blown fuse 50%", "Broken switch 50%"] and card(home) == [click]
   })
 }
@@ -174,7 +164,7 @@ test "after a rewording, her first answer to a pick is taken, unless it's the re
     by_call.pick(guide, id, picked)
     wait(15s)
     expect home.is_visible(notice) == (picked == click)
-    answer(home, "No")
+    on_page.answer(home, "No")
     expect shown(ann, id).tried.size == if picked == click { 1 } else { 0 }
   })
 }
@@ -205,7 +195,7 @@ test "her next answer is stopped if the pick on her screen is reworded, retired 
     (guide, ann) = (three_check_lamp(), joined("ann"))
     id = case_with(ann, guide.id, [])
     (home, office) = (ann.open_tab("/cases/{id}"), guide.tom.open_tab("/desk/{id}"))
-    pick(office, listed_click)
+    on_page.pick(office, listed_click)
     wait(15s)
     match each(0..3) {
       0 => guide.reword(guide.check_ids[click], "Is the switch silent?", :swap)
@@ -214,9 +204,9 @@ test "her next answer is stopped if the pick on her screen is reworded, retired 
     }
 
     wait(1m)
-    answer(home, "Yes")
+    on_page.answer(home, "Yes")
     expect shown(ann, id).tried.is_empty() and home.screen().contains("That wasn't saved")
-    answer(home, "Yes")
+    on_page.answer(home, "Yes")
     expect shown(ann, id).tried.size == 1
   })
 }

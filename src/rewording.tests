@@ -4,13 +4,12 @@ import test_tabs { BrowserTab, css }
 import server/scenarios { TestClient, wait }
 import ./account { joined }
 import ./by_call { asked, case_with, chances, shown }
-import ./case_view { answer }
 import ./cases
-import ./correction_page { correct }
 import ./faults
 import ./knowledge { CheckDetails }
 import ./lamp { Lamp, plug, rattle, three_check_lamp, three_fault_lamp }
 import ./main { play }
+import ./on_page { is_stopped, suspects }
 import ./people { invited }
 
 fn open_form(technician: TestClient, guide: Lamp, question: Str) -> BrowserTab {
@@ -51,8 +50,8 @@ test "a swap comes with the new words, covers a retired fault, and leaves earlie
 
     home = ann.open_tab("/cases/{hers}")
     expect home.texts(css("#question")) == ["Is it unplugged?"]
-    answer(home, "Yes")
-    expect home.texts(css(".suspect strong, .suspect .number")) == ["Unplugged", "100%"]
+    on_page.answer(home, "Yes")
+    expect suspects(home) == ["Unplugged", "100%"]
 
     expect shown(bo, his).suspects.map(it => it.name) == ["Dead bulb", "Blown fuse"]
     expect shown(bo, his).tried[0].asked.question == plug
@@ -171,36 +170,34 @@ test "her other presses don't carry her answer over to the opposite question"
         expect shown(ann, id).failed_fixes.size == 1
       }
       :asks_offline => home.click("Ask a technician")
-      :writes_offline => {
-        home.type("Your message", "It's dark.")
-        home.click("Send")
-      }
+      :writes_offline => { on_page.write(home, "It's dark.") }
     }
 
     home.set_network(:ok)
     wait(15s)
     home.click("Continue")
-    expect shown(ann, id).tried.is_empty() and home.screen().contains("Have another look")
+    expect shown(ann, id).tried.is_empty() and is_stopped(home)
     expect home.texts(css(".suspect .number")) == ["25%", "25%", "25%", "25%"]
-    answer(home, "Yes")
+    on_page.answer(home, "Yes")
     expect chances(ann, id) == ["Unplugged 100%"]
   })
 }
 
-test "nor does correcting an earlier reply" with scenarios, test_tabs {
+test "correcting an earlier reply doesn't carry her answer over to the opposite question"
+    with scenarios, test_tabs {
   play(() => {
     (guide, ann) = (three_check_lamp(), joined("ann"))
     id = case_with(ann, guide.id, [])
     home = ann.open_tab("/cases/{id}")
-    answer(home, "I'd rather not")
+    on_page.answer(home, "I'd rather not")
     home.click(css("label", text: "No"))
     guide.reword(guide.check_ids[rattle], "Is the bulb silent when shaken?", :swap)
     wait(11m)
-    correct(home, plug, "Yes")
+    on_page.correct(home, plug, "Yes")
     home.click("Continue")
     expect chances(ann, id) == ["Dead bulb 33%", "Blown fuse 33%", "Broken switch 33%"]
-    expect home.screen().contains("Have another look")
-    answer(home, "Yes")
+    expect is_stopped(home)
+    on_page.answer(home, "Yes")
     expect chances(ann, id) == ["Blown fuse 50%", "Broken switch 50%"]
   })
 }
@@ -225,7 +222,7 @@ test "going Back brings her choice back only for the question that she made it f
   })
 }
 
-test "a result that was picked for the old words doesn't land on the new ones"
+test "a result that was chosen for the old words doesn't land on the new ones"
     with scenarios, test_tabs {
   play(() => {
     (guide, (una, _)) = (three_fault_lamp(), invited("una", :technician))

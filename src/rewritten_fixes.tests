@@ -1,5 +1,5 @@
 // A technician rewrites a fix that customers have read or tried.
-import test_tabs { BrowserTab, css }
+import test_tabs { css }
 import server/scenarios { wait }
 import ./account { joined }
 import ./by_call { case_with, shown }
@@ -7,6 +7,7 @@ import ./cases
 import ./diagnosis { Reply }
 import ./lamp { click, three_check_lamp, three_fault_lamp }
 import ./main { play }
+import ./on_page { card_title, is_stopped, tried_fixes }
 
 test "a failed fix keeps its words, and its new ones are offered as untried"
     with scenarios, test_tabs {
@@ -20,8 +21,7 @@ test "a failed fix keeps its words, and its new ones are offered as untried"
     wait(1m)
     for tab in [home, office] {
       expect not tab.is_visible("Fix didn't help") and tab.is_visible("Needs a technician")
-      expect tab.texts(css(".tried-fix small, .tried-fix .badge"))
-        == ["Tighten the bulb.", "Didn't help"]
+      expect tried_fixes(tab) == ["Tighten the bulb.", "Didn't help"]
     }
 
     expect ann.send(Server.cases.mine())[0].finding == "Probably: Dead bulb"
@@ -34,8 +34,7 @@ test "a failed fix keeps its words, and its new ones are offered as untried"
     wait(1m)
     for tab in [home, office] {
       expect tab.is_visible("Fixed, to be confirmed")
-      expect tab.texts(css(".tried-fix small, .tried-fix .badge"))
-        == ["Tighten the bulb.", "Didn't help", "Replace the bulb.", "Worked"]
+      expect tried_fixes(tab) == ["Tighten the bulb.", "Didn't help", "Replace the bulb.", "Worked"]
     }
   })
 }
@@ -52,14 +51,12 @@ test "a problem that comes back is about the words that had worked" with scenari
     office = guide.tom.open_tab("/desk/{id}")
     for tab in [home, office] {
       expect tab.is_visible("Fixed, to be confirmed")
-      expect tab.texts(css(".tried-fix small, .tried-fix .badge"))
-        == ["Tighten the bulb.", "Worked"]
+      expect tried_fixes(tab) == ["Tighten the bulb.", "Worked"]
     }
 
     expect office.value("Real fault") == guide.fault_ids["Dead bulb"]
     home.click("The problem is back")
-    expect home.texts(css(".tried-fix small, .tried-fix .badge"))
-      == ["Tighten the bulb.", "Didn't help"]
+    expect tried_fixes(home) == ["Tighten the bulb.", "Didn't help"]
     expect home.texts(css(".spotlight .written")) == ["Replace the bulb."]
     expect home.is_visible("In progress")
   })
@@ -99,7 +96,8 @@ test "a report on words that have just been replaced is stopped" with scenarios,
 
     wait(5s)
     home.click(button)
-    expect home.texts(css(".tried-fix small")) == ["Replace the bulb."]
+    expect tried_fixes(home)
+      == ["Replace the bulb.", if button == "That fixed it" { "Worked" } else { "Didn't help" }]
   })
 }
 
@@ -109,8 +107,7 @@ test "a customer who was away trying a fix doesn't report on the one that took i
     (guide, ann) = (three_fault_lamp(), joined("ann"))
     home = ann.open_tab("/cases/{case_with(ann, guide.id, [:yes, :declined])}")
     home.click("That didn't help")
-    expect home.texts(css(".spotlight h2")) == ["Blown fuse"]
-      and home.is_focused(css(".spotlight h2"))
+    expect card_title(home) == ["Blown fuse"] and home.is_focused(css(".spotlight h2"))
     wait(1m)
     guide.rewrite_fix("Dead bulb", "Replace the bulb.")
     wait(1m)
@@ -130,23 +127,13 @@ test "a fix that's changed back leaves the status alone, and she isn't told that
     guide.rewrite_fix("Dead bulb", "tighten  the bulb.")
     home = bo.open_tab("/cases/{id}")
     expect home.is_visible("In progress")
-    expect home.texts(css(".spotlight h2")) == ["You've tried every fix that we have"]
+    expect card_title(home) == ["You've tried every fix that we have"]
     home.click("Ask a technician")
-    expect home.texts(css(".spotlight h2")) == ["A technician will take it from here"]
+    expect card_title(home) == ["A technician will take it from here"]
   })
 }
 
 // ## Words that she didn't try
-
-fn tried_fixes(home: BrowserTab) -> List<Text> {
-  home.texts(css(".tried-fix small, .tried-fix .badge"))
-}
-
-fn report_in_dialog(home: BrowserTab, button: Str) {
-  home.click(css("dialog button", text: button))
-}
-
-fn is_stopped(home: BrowserTab) -> Bool { home.screen().contains("Have another look") }
 
 test "a fix that was rewritten on her card stops her report under “See the fix”"
     with scenarios, test_tabs {
@@ -156,11 +143,11 @@ test "a fix that was rewritten on her card stops her report under “See the fix
     guide.rewrite_fix("Unplugged", "Try another socket.")
     wait(15s)
     home.click("See the fix for Unplugged")
-    report_in_dialog(home, "That didn't help")
+    on_page.report_in_dialog(home, "That didn't help")
     expect tried_fixes(home).is_empty() and home.is_visible("In progress") and is_stopped(home)
 
     if each(true, false) {
-      report_in_dialog(home, "That didn't help")
+      on_page.report_in_dialog(home, "That didn't help")
     } else {
       home.click("Back to the case")
       home.click("That didn't help")
@@ -171,7 +158,7 @@ test "a fix that was rewritten on her card stops her report under “See the fix
   })
 }
 
-test "so does one that she read there and closed, but not one that she was never shown"
+test "a rewritten fix stops her if she had read it under “See the fix”, but not if she never saw it"
     with scenarios, test_tabs {
   play(() => {
     (guide, ann) = (three_check_lamp(), joined("ann"))
@@ -201,19 +188,23 @@ test "a report on another fix doesn't take her past the one that was rewritten o
     guide.rewrite_fix("Unplugged", "Try another socket.")
     wait(11m)
     home.click("See the fix for Dead bulb")
-    report_in_dialog(home, "That didn't help")
+    on_page.report_in_dialog(home, "That didn't help")
     home.click("That didn't help")
     expect tried_fixes(home) == ["The fix for Dead bulb.", "Didn't help"] and is_stopped(home)
 
     home.click("That didn't help")
-    expect home.texts(css(".spotlight h2")) == ["Blown fuse"]
+    expect card_title(home) == ["Blown fuse"]
     home.click("That didn't help")
-    expect home.texts(css(".tried-fix small"))
-      == ["The fix for Dead bulb.", "Try another socket.", "The fix for Blown fuse."]
+    expect tried_fixes(home) == [
+      "The fix for Dead bulb.", "Didn't help",
+      "Try another socket.", "Didn't help",
+      "The fix for Blown fuse.", "Didn't help",
+    ]
   })
 }
 
-test "nor does a check that took the card's place meanwhile" with scenarios, test_tabs {
+test "a check that took her card's place for a while doesn't take her past a rewritten fix"
+    with scenarios, test_tabs {
   play(() => {
     (guide, ann) = (three_check_lamp(), joined("ann"))
     click_id = guide.check_ids[click]
@@ -230,6 +221,6 @@ test "nor does a check that took the card's place meanwhile" with scenarios, tes
 
     home.click("That didn't help")
     expect tried_fixes(home) == ["Call an electrician.", "Didn't help"]
-    expect home.texts(css(".spotlight h2")) == ["Broken switch"]
+    expect card_title(home) == ["Broken switch"]
   })
 }
