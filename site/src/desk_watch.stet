@@ -1,66 +1,43 @@
 // Makes a technician look again at a case that has moved on, before he confirms or closes it.
 import calls { CallError, Seen }
-import ../../src/case_file { MessageText }
+import ../../src/case_file { MessageText, Progress }
 import ../../src/case_view { CaseView, Standing }
 import ../../src/messages { ShownMessage }
+import ./record_watch { watching_record }
+import ./watch { Watch, stop }
 
 const status_changed = "That wasn't saved, because the status has changed. Have another look first."
 
 pub helper watching_desk(case: CaseView, thread: List<ShownMessage>) {
-  // The case when he last had to look, and his own messages since. The server refuses any other
-  // than the latest, but can't tell if the status has changed and then changed back.
-  var read = case.standing
-  var has_status_changed = false
-  var stops = 0
-  var own_text: Text? = none  // until the screen shows it
-  var is_writing = false
+  // The server can't tell if this has changed and then changed back.
+  var progress = Watch<Progress>()
+  live standing = watching_record<Standing, Text>(case.standing, on.stop: @progress = Watch())
 
-  task look_again {
-    restart on @stops
+  task follow {
+    restart on case.standing.progress, @progress.last is none
 
-    @read = case.standing
-    @has_status_changed = false
-    @own_text = none
-  }
-
-  task notice_status {
-    restart on case.standing.progress
-
-    if case.standing.progress != @read.progress { @has_status_changed = true }
+    @progress.show(case.standing.progress)
   }
 
   task count_own_message {
     restart on thread.size
 
-    next = thread.get(@read.messages_sent) else return
-    if next.text == @own_text and (case.is_own or not next.is_from_customer) {
-      @read.messages_sent += 1
-      @own_text = none
+    was = copy @standing.as_read
+    next = thread.get(was.messages_sent) else return
+    if next.text == @standing.own_change and (case.is_own or not next.is_from_customer) {
+      @standing.count_own(Standing { ..was, messages_sent: was.messages_sent + 1 })
     }
   }
 
   pub fn write(text: MessageText) {
-    @is_writing = true
-    on_exit(() => @is_writing = false)
-
-    @own_text = text
-    await Server.messages.send_to_customer(case.id, text) catch failure {
-      if failure.kind is not :uncertain { @own_text = none }
-      fail failure
-    }
+    await @standing.save(text, () => await Server.messages.send_to_customer(case.id, text))
   }
 
   pub fn end_case(send: fn(Seen<Standing>) fails CallError) {
-    await until not @is_writing
-    if @has_status_changed {
-      @stops += 1
-      fail calls.invalid(status_changed)
-    }
-
-    // allow(unchecked-edit): no refresh changes `read`.
-    await send(Seen.of(@read)) catch refusal {
-      if refusal.code == "changed_elsewhere" { @stops += 1 }
-      fail refusal
-    }
+    await until not @standing.is_saving
+    await @standing.decide(seen => {
+      if @progress.take_change() { fail stop(status_changed) }
+      await send(seen)
+    })
   }
 }

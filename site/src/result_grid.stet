@@ -1,4 +1,4 @@
-// The result that each fault would give for each check. A pick is saved at once.
+// The result that each fault would give for each check. Each is saved as soon as it's chosen.
 import calls { Seen }
 import extra/data_table
 import ../../src/checks { Cell, ListedCheck }
@@ -28,7 +28,7 @@ pub view ResultGrid(
       if field == "details.question" {
         {check.details.question}
       } else if across.first_where(it => it.id == field) is some(fault) {
-        <OutcomePicker guide_id={guide_id} check={check} fault={fault} watch={watch}/>
+        <OutcomeSelect guide_id={guide_id} check={check} fault={fault} watch={watch}/>
       }
     }
   </data_table.Table>
@@ -45,7 +45,7 @@ fn columns_for(listed: [ListedFault]) -> List<data_table.Column> {
   columns
 }
 
-view OutcomePicker(guide_id: Str, check: ListedCheck, fault: ListedFault, watch: watching_grid) {
+view OutcomeSelect(guide_id: Str, check: ListedCheck, fault: ListedFault, watch: watching_grid) {
   live cell = Cell { guide_id, check_id: check.id, fault_id: fault.id }
   live saved = check.outcomes.first_where(it => it.fault_id == fault.id)?.outcome else :either
   live outcome = Server.checks.set_outcome.pending_for(@cell)?.outcome else @saved
