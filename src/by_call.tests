@@ -4,7 +4,7 @@ import calls { ExportCall, Seen }
 import server/scenarios { TestClient }
 import ./case_view { Asked, CaseView }
 import ./cases
-import ./corrections { CardBefore, ShownReply }
+import ./corrections { CardChange, ShownReply }
 import ./desk
 import ./diagnosis { Reply }
 import ./faults
@@ -65,7 +65,7 @@ pub fn correction_call(
   id: Str,
   at: Int,
   answer: Reply,
-) -> ExportCall<CardBefore> {
+) -> ExportCall<CardChange> {
   tried = copy shown(customer, id).tried[at]
   seen = ShownReply { check_id: tried.check_id, times_corrected: tried.earlier_replies.size }
   Server.corrections.correct(id, Seen.of(seen), answer)

@@ -45,6 +45,17 @@ pub type Status = needs_help | fixed | checking | confirmed | closed
 // `by` is a name.
 pub data Conclusion { by: Text, at: Moment, fault: FaultDetails? }
 
+// What her screen puts first. `nothing_left` means that she has tried every fix, but her case isn't
+// with the technicians.
+pub type Card =
+  | conclusion(Conclusion)
+  | working_fix(TriedFix)
+  | check(Offer)
+  | fix(RankedSuspect)
+  | no_fault_fits
+  | nothing_left
+  | waiting
+
 // How far a case had got when a technician decided on it.
 pub data Standing {
   case_id: Text,
@@ -73,6 +84,7 @@ pub data CaseView {
   started_at: Moment,
   status: Status,
   standing: Standing,
+  card: Card,
   conclusion: Conclusion?,
   offer: Offer?,
   suspects: List<RankedSuspect>,
@@ -116,6 +128,7 @@ export query one(user: User, db: State, id: Text) -> CaseView {
   }
 
   case = access.case_to_read(db, user, id)
+  card = card_of(db, case)
   CaseView {
     id,
     is_own: access.owns_case(db, user, id),
@@ -123,14 +136,38 @@ export query one(user: User, db: State, id: Text) -> CaseView {
     started_at: case.started_at,
     status: status(case),
     standing: Standing(db, id, case),
+    card,
     conclusion: case.ending.map(ending => conclusion(db, case.guide_id, ending)),
-    offer: db.next_check(case).map(check => offer(db, case, check)),
+    offer: if card is :check(shown) { shown } else { none },
     suspects: ranked_suspects(db, case),
     tried: case.steps.map(step => tried_check(db, case, step)),
     has_final_answers: case.has_final_answers(),
     failed_fixes: case.failed_fixes.map(fix => tried_fix(db, case, fix)),
     working_fix: case.working_fix().map(fix => tried_fix(db, case, fix)),
   }
+}
+
+pub fn card_of(db: State, case: Case) -> Card {
+  if case.ending is some(ending) { return :conclusion(conclusion(db, case.guide_id, ending)) }
+  if case.working_fix() is some(fix) { return :working_fix(tried_fix(db, case, fix)) }
+  if db.next_check(case) is some(check) { return :check(offer(db, case, check)) }
+  if likeliest_untried(db, case) is some(suspect) {
+    return :fix(ranked_suspect(db, case, suspect, total_weight(case)))
+  }
+
+  if case.suspects.is_empty() { return :no_fault_fits }
+  if case.progress is :checking { :nothing_left } else { :waiting }
+}
+
+// Of those that tie, it's the first. A fix is only looked up for a suspect that would take the lead.
+fn likeliest_untried(db: State, case: Case) -> Suspect? {
+  var best: Suspect? = none
+  for suspect in case.suspects {
+    if best is some(leader) and leader.weight >= suspect.weight { continue }
+    if not case.has_failed(db.current_fix(case.guide_id, suspect.fault_id)) { best = suspect }
+  }
+
+  best
 }
 
 pub fn status(case: Case) -> Status {
@@ -235,23 +272,23 @@ fn ranked_suspects(db: State, case: Case) -> List<RankedSuspect> {
   claim shows_own_fixes(db, case.guide_id, result)
   claim shows_reports(case, result)
 
-  total = case.suspects.sum(suspect => suspect.weight)
-  case.suspects.sorted_by(suspect => -suspect.weight).map(suspect => {
-    fault = db.fault_details(case.guide_id, suspect.fault_id)
-    percent = (suspect.weight * 100 + total / 2) / total
-    RankedSuspect {
-      fault_id: suspect.fault_id,
-      name: fault.name,
-      fix: fault.fix,
-      percent,
-      report: fix_report(case, FixWording { fault_id: suspect.fault_id, words: fault.fix }),
-    }
-  })
+  total = total_weight(case)
+  case.suspects
+    .sorted_by(suspect => -suspect.weight)
+    .map(suspect => ranked_suspect(db, case, suspect, total))
 }
 
-// The fault whose fix she's offered once no check is left.
-pub fn first_untried(db: State, case: Case) -> Text? {
-  ranked_suspects(db, case).first_where(suspect => suspect.report is :untried)?.fault_id
+fn total_weight(case: Case) -> Int { case.suspects.sum(suspect => suspect.weight) }
+
+fn ranked_suspect(db: State, case: Case, suspect: Suspect, total: Int) -> RankedSuspect {
+  fault = db.fault_details(case.guide_id, suspect.fault_id)
+  RankedSuspect {
+    fault_id: suspect.fault_id,
+    name: fault.name,
+    fix: fault.fix,
+    percent: (suspect.weight * 100 + total / 2) / total,
+    report: fix_report(case, FixWording { fault_id: suspect.fault_id, words: fault.fix }),
+  }
 }
 
 fn fix_report(case: Case, fix: FixWording) -> FixReport {

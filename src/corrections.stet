@@ -3,7 +3,7 @@ import calls { Seen }
 import server/backend { Tx }
 import server/private_rows { Private }
 import ./case_file { most_corrections }
-import ./case_view { Asked }
+import ./case_view { Asked, Card, card_of }
 import ./cases
 import ./diagnosis { Reply }
 import ./evidence
@@ -12,9 +12,9 @@ import ./state { State }
 // A reply as a screen showed it. The count gives away a change even if it was then changed back.
 pub data ShownReply { check_id: Text, times_corrected: Int }
 
-// What was on her card just before a correction. A screen that was behind couldn't otherwise tell
-// what the correction changed from what someone else had. `fault_id` is the fix's.
-pub data CardBefore { check: Asked?, fault_id: Text?, is_check_replaced: Bool }
+// Her card just before a correction, and just after. A screen that was behind couldn't otherwise
+// tell what the correction changed from what someone else had.
+pub data CardChange { before: Card, after: Card }
 
 export mutation correct(
   edit db: State,
@@ -22,7 +22,7 @@ export mutation correct(
   id: Text,
   seen: Seen<ShownReply>,
   answer: Reply,
-) -> CardBefore {
+) -> CardChange {
   claim succeeds
     == ((old db).cases.row(id)?.owner == tx.user_id
       and (old db).saved_case(id) is some(was)
@@ -43,7 +43,7 @@ export mutation correct(
   }
 
   claim if succeeds and (old db).saved_case(id) is some(was) {
-    result.check
+    (if result.before is :check(offer) { some(offer.asked) } else { none })
       == (old db).next_check(was).map(next => Asked { check_id: next.id, details: next.details })
   }
 
@@ -76,13 +76,12 @@ export mutation correct(
   )
   if case.steps[at].reply == answer { fail calls.invalid("That's already your reply.") }
 
-  check = db.next_check(case).map(next => Asked(next))
-  fault_id = if check is none { case_view.first_untried(db, case) } else { none }
+  before = card_of(db, case)
   case.correct(at, answer)
   case.hand_over_if_stuck(db.current_fixes(case))
-  is_check_replaced = db.next_check(case)?.id != check?.check_id
+  after = card_of(db, case)
   spec corrected = case
   db.cases.put(id, Private(tx.user_id, case))
   prove identical(db.saved_case(id), some(corrected))
-  CardBefore { check, fault_id, is_check_replaced }
+  CardChange { before, after }
 }

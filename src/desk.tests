@@ -141,9 +141,9 @@ test "after any two moves, a case is ended just if the second left its screen as
         (now, thread) = on_screen(guide, id)
 
         // A pick changes only the check on offer, and that's no reason to look again.
-        offer = if later is :pick | :take_back { first.offer } else { now.offer }
-        is_unchanged =
-          first == CaseView { ..now, standing: first.standing, offer } and first_thread == thread
+        CaseView { card, offer, .. } = if later is :pick | :take_back { first } else { now }
+        is_unchanged = first == CaseView { ..now, standing: first.standing, card, offer }
+          and first_thread == thread
         if later is :pick | :take_back { expect is_unchanged }
 
         seen = Seen.of(first.standing)

@@ -20,7 +20,7 @@ fn Desk.move_elsewhere(self, move: Move) -> Bool {
   (before, old_thread) = on_screen(@guide, @id)
   try_move(@guide, @ann, @id, move)
   (after, thread) = on_screen(@guide, @id)
-  before != CaseView { ..after, standing: before.standing, offer: before.offer }
+  before != CaseView { ..after, standing: before.standing, card: before.card, offer: before.offer }
     or old_thread != thread
 }
 

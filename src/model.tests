@@ -5,7 +5,7 @@ import random
 import server/scenarios { TestClient, kill, start }
 import ./account { joined }
 import ./by_call { confirmation_call, correction_call, counts, shown }
-import ./case_view { FixReport, Status, TriedFix }
+import ./case_view { Card, CaseView, FixReport, Status, TriedFix }
 import ./cases
 import ./checks { ResultsChoice }
 import ./desk
@@ -356,12 +356,34 @@ fn World.compare_case(self, case: PlainCase) {
     expect suspect.report == case.report_on(fault)
   }
 
+  compare_card(view)
   briefing = @guide.tom.send(Server.desk.briefing(case.id))
   expect briefing.near_misses.map(it => (it.name, it.question, it.answer)) == case.near_misses()
   for choice in briefing.choices {
     expect choice.is_suspect == case.suspects().any(it => it.name == choice.name)
     expect choice.ruled_out_by == case.steps_against(choice.name).first()?.check.question
   }
+}
+
+// The rest of `view` has been compared with the model by now.
+fn compare_card(view: CaseView) {
+  expected: Card = if view.conclusion is some(conclusion) {
+    :conclusion(conclusion)
+  } else if view.working_fix is some(working) {
+    :working_fix(working)
+  } else if view.offer is some(offer) {
+    :check(offer)
+  } else if view.suspects.first_where(it => it.report is :untried) is some(suspect) {
+    :fix(suspect)
+  } else if view.suspects.is_empty() {
+    :no_fault_fits
+  } else if view.status is :checking {
+    :nothing_left
+  } else {
+    :waiting
+  }
+
+  expect view.card == expected
 }
 
 fn World.compare_pick(self, case: PlainCase, suggested_by: Text?) {

@@ -19,7 +19,7 @@ test "a pick is offered next, changes nothing else, and is used up by her answer
     (hers, his) = (shown(ann, id), shown(bo, other))
     by_call.pick(guide, id, click)
     expect offered(ann, id) == "{click} (tom)" and offered(bo, other) == "{plug} (nobody)"
-    expect case_view.CaseView { ..shown(ann, id), offer: hers.offer } == hers
+    expect case_view.CaseView { ..shown(ann, id), card: hers.card, offer: hers.offer } == hers
     expect shown(bo, other) == his and counts(guide) == [0, 0, 0, 0]
 
     by_call.reply(ann, id, :yes)

@@ -9,7 +9,7 @@ import ../../src/cases
 import ../../src/messages
 import ./case_parts { SuspectList, TriedList }
 import ./case_status { ConclusionCard, StatusBadge }
-import ./case_watch { fix_on_card, watching_case }
+import ./case_watch { watching_case }
 import ./check_card { CheckCard }
 import ./conversation { Conversation }
 import ./correction { CorrectButton }
@@ -61,26 +61,20 @@ view CaseScreen(id: Text) at "/cases/{id}" in Shell {
 }
 
 view NextStep(case: CaseView, watch: watching_case) {
-  if case.conclusion is some(conclusion) {
-    <ConclusionCard conclusion={conclusion}/>
-  } else if case.working_fix is some(working) {
-    <FixedCard case_id={case.id} working={working}/>
-  } else if case.offer is some(offer) {
-    <CheckCard
+  match case.card {
+    :conclusion(conclusion) => <ConclusionCard conclusion={conclusion}/>
+    :working_fix(working) => <FixedCard case_id={case.id} working={working}/>
+    :check(offer) => <CheckCard
       key={offer.asked.check_id}
       case={case}
       offer={offer}
       is_interrupted={watch.is_interrupted}
       on.reply={await watch.reply(offer.asked, value)}
     />
-  } else if fix_on_card(case) is some(suspect) {
-    <FixCard case={case} suspect={suspect} watch={watch}/>
-  } else if case.suspects.is_empty() {
-    <NoFaultFitsCard/>
-  } else if case.status is :checking {
-    <NothingLeftCard/>
-  } else {
-    <WaitingCard/>
+    :fix(suspect) => <FixCard case={case} suspect={suspect} watch={watch}/>
+    :no_fault_fits => <NoFaultFitsCard/>
+    :nothing_left => <NothingLeftCard/>
+    :waiting => <WaitingCard/>
   }
 }
 

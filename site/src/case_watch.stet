@@ -1,9 +1,9 @@
 // Makes a customer look again at a check or a fix that has changed on her open screen.
 import calls { CallError, Seen }
 import ../../src/case_file { FixWording }
-import ../../src/case_view { Asked, CaseView, RankedSuspect, Standing }
+import ../../src/case_view { Asked, Card, CaseView, RankedSuspect, Standing }
 import ../../src/cases
-import ../../src/corrections { ShownReply }
+import ../../src/corrections { CardChange, ShownReply }
 import ../../src/diagnosis { Reply }
 import ./watch { Watch }
 
@@ -11,9 +11,12 @@ const check_changed = "That wasn't saved, because your check has changed. Have a
 const fix_rewritten = "That wasn't saved, because this fix has been rewritten. Have another look."
 const fix_replaced = "That wasn't saved, because this is a different fix. Have another look."
 
-pub fn fix_on_card(case: CaseView) -> RankedSuspect? {
-  if case.offer is not none or case.working_fix is not none { return none }
-  case.suspects.first_where(suspect => suspect.report is :untried)
+fn check_on(card: Card) -> Asked? {
+  if card is :check(offer) { offer.asked } else { none }
+}
+
+fn fault_on(card: Card) -> Text? {
+  if card is :fix(suspect) { suspect.fault_id } else { none }
 }
 
 // What a press of her own may put on her card.
@@ -47,7 +50,7 @@ pub helper watching_case(case: CaseView) {
 
     @check.show(case.offer?.asked)
     notice_pick()
-    @card_fault.show(fix_on_card(case)?.fault_id)
+    @card_fault.show(fault_on(case.card))
     follow_fixes()
   }
 
@@ -116,10 +119,11 @@ pub helper watching_case(case: CaseView) {
   pub fn correct(seen: Seen<ShownReply>, answer: Reply) {
     move = OwnMove { before: case.standing, may_replace_check: true, may_replace_fix: true }
     await press(move, () => {
-      card = await Server.corrections.correct(case.id, seen, answer)
-      @check.show(card.check)
-      @card_fault.show(card.fault_id)
-      note_saved(OwnMove { ..move, may_replace_check: card.is_check_replaced })
+      CardChange { before, after } = await Server.corrections.correct(case.id, seen, answer)
+      @check.show(check_on(before))
+      @card_fault.show(fault_on(before))
+      is_replaced = check_on(after)?.check_id != check_on(before)?.check_id
+      note_saved(OwnMove { ..move, may_replace_check: is_replaced })
     })
   }
 
