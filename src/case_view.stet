@@ -159,7 +159,8 @@ pub fn card_of(db: State, case: Case) -> Card {
   if case.progress is :checking { :nothing_left } else { :waiting }
 }
 
-// Of those that tie, it's the first. A fix is only looked up for a suspect that would take the lead.
+// Of those that tie, it's the first. A fix is only looked up for a suspect that would take the
+// lead.
 fn likeliest_untried(db: State, case: Case) -> Suspect? {
   var best: Suspect? = none
   for suspect in case.suspects {

@@ -3,6 +3,7 @@ import ../../src/case_view { CaseView, RankedSuspect, TriedFix }
 import ../../src/cases
 import ./case_watch { watching_case }
 import ./single_press { SinglePressButton }
+import ./watch { is_page_stop }
 
 pub view FixCard(case: CaseView, suspect: RankedSuspect, watch: watching_case) {
   <div class="card spotlight">
@@ -36,8 +37,16 @@ pub view Fix(suspect: RankedSuspect, watch: watching_case, on.report) {
   action report(has_worked: Bool) {
     skip if running
 
-    @why_stopped = await watch.report(suspect, has_worked)
-    if @why_stopped is none { on.report() }
+    await watch.report(suspect, has_worked) catch failure {
+      if not is_page_stop(failure) { fail failure }
+
+      // Left uncaught, it would be shown in a notice, which a double click's second half clears.
+      @why_stopped = failure.message
+      return
+    }
+
+    @why_stopped = none
+    on.report()
   }
 
   <p class="written">
