@@ -136,14 +136,20 @@ pub spec fn Case.could_offer(self, check: Check) -> Bool {
 // Why a check can't be offered, even if it's picked.
 pub type Obstacle = retired | tried | useless
 
-pub fn Case.obstacle_to(self, check: Check) -> Obstacle? {
+// Once a check is reworded, another can take its old question, and would be the same one to her.
+pub fn Case.question_keys(self) -> List<Text> {
+  @steps.map(step => wording_key(step.asked.question))
+}
+
+// The caller passes `question_keys`, which are too slow to work out again for each check.
+pub fn Case.obstacle_to(self, check: Check, question_keys: [Text]) -> Obstacle? {
+  proved require question_keys == @question_keys()
   claim (result is none) == @could_use(check)
 
   if check.is_retired { return :retired }
   if @has_tried(check.id) { return :tried }
   if not diagnosis.separates(check, @suspects) { return :useless }
-  question = wording_key(check.details.question)
-  if @steps.any(step => wording_key(step.asked.question) == question) { :tried } else { none }
+  if question_keys.has(wording_key(check.details.question)) { :tried } else { none }
 }
 
 // A pick goes ahead of every other check, and the rest go by faults per minute.
@@ -162,19 +168,12 @@ pub fn Case.next_check(self, checks: [Check]) -> Check? {
 
   if @ending is not none or @progress is :fixed(_) { return none }
 
-  // Once a check is reworded, another can take its old question, and would be the same one to her.
-  asked = @steps.map(step => wording_key(step.asked.question))
-  unasked = checks.filter(
-    check => not check.is_retired and not asked.has(wording_key(check.details.question))
-  )
+  keys = @question_keys()
+  if checks.first_where(it => @is_picked(it.id) and @obstacle_to(it, keys) is none) is some(picked) {
+    return picked
+  }
 
-  // A pick has to be new and useful, like any other check, and waits while it isn't.
-  tried = @steps.map(step => step.check_id)
-  picked = diagnosis.next_check(unasked.filter(check => @is_picked(check.id)), @suspects, tried)
-  if picked is not none { return picked }
-
-  prove every other in checks { not (@could_offer(other) and @is_picked(other.id)) }
-  diagnosis.next_check(unasked, @suspects, tried)
+  diagnosis.best_check(checks.filter(it => @obstacle_to(it, keys) is none), @suspects)
 }
 
 // Whether this is what `was` becomes by one reply, which may hand it to the technicians.

@@ -135,29 +135,17 @@ fn beats(check: Check, other: Check, suspects: [Suspect]) -> Bool {
   minutes < other_minutes or (minutes == other_minutes and check.id < other.id)
 }
 
-// `tried` has the ids of the checks that were answered or declined.
-pub fn next_check(checks: [Check], suspects: [Suspect], tried: [Text]) -> Check? {
-  claim if result is some(next) {
-    checks.has(next) and separates(next, suspects) and not tried.has(next.id)
-  }
-
-  // While a useful check is left, one is offered, and no other is better.
-  claim every other in checks {
-    if separates(other, suspects) and not tried.has(other.id) {
-      result is some(next) and is_as_good(next, other, suspects)
-    }
-  }
+// It's for the caller to leave out the checks that can't be offered.
+pub fn best_check(checks: [Check], suspects: [Suspect]) -> Check? {
+  claim if result is some(best) { checks.has(best) }
+  claim every other in checks { result is some(best) and is_as_good(best, other, suspects) }
 
   var best: Check? = none
   for at, check in checks {
-    // `best` is as good as every useful check so far.
     invariant every other in checks[..at] {
-      if separates(other, suspects) and not tried.has(other.id) {
-        best is some(leader) and is_as_good(leader, other, suspects)
-      }
+      best is some(leader) and is_as_good(leader, other, suspects)
     }
 
-    if tried.has(check.id) or not separates(check, suspects) { continue }
     if best is some(leader) and not beats(check, leader, suspects) { continue }
     best = check
   }

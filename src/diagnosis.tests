@@ -1,4 +1,5 @@
 import random
+import ./case_file { Case, Step }
 import ./knowledge { CheckDetails, Minutes }
 
 // The faults' ids are "0", "1" and so on, in the order of `outcomes`.
@@ -10,6 +11,13 @@ pub fn check_with(id: Str, minutes: Minutes, outcomes: [Outcome]) -> Check {
 
 pub fn weighing(weights: [Int]) -> List<Suspect> {
   List.filled_by(weights.size, i => Suspect { fault_id: "{i}", weight: weights[i] })
+}
+
+// What a case offers, if it has these suspects and has declined the checks with these ids.
+fn next_check(checks: [Check], suspects: [Suspect], tried: [Text]) -> Check? {
+  asked = CheckDetails { question: "Was it reworded since?", instructions: "", minutes: 1 }
+  steps = tried.map(check_id => Step { check_id, asked, reply: :declined, ruled_out: [] })
+  Case { guide_id: "", started_at: Moment.epoch(), suspects, steps }.next_check(checks)
 }
 
 fn chosen(checks: [Check], weights: [Int], tried: [Text] = []) -> Text? {

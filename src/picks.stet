@@ -22,31 +22,33 @@ pub data Picking { choices: List<PickChoice>, pick: ShownPick? }
 export query on_desk(staff: Staff, db: State, id: Text) -> Picking? {
   (_, case) = access.owner_and_case(db, staff, id)
   if case.ending is not none { return none }
+  keys = case.question_keys()
   Picking {
-    choices: db.checks_of(case.guide_id).map(check => choice(case, check)),
+    choices: db.checks_of(case.guide_id).map(check => choice(check, case.obstacle_to(check, keys))),
     pick: case.pick.map(pick => shown_pick(db, case, pick)),
   }
 }
 
-fn choice(case: Case, check: Check) -> PickChoice {
+fn choice(check: Check, obstacle: Obstacle?) -> PickChoice {
   PickChoice {
     check_id: check.id,
     question: check.details.question,
     minutes: check.details.minutes,
-    is_usable: case.obstacle_to(check) is none,
+    is_usable: obstacle is none,
   }
 }
 
 fn shown_pick(db: State, case: Case, pick: Pick) -> ShownPick {
   check = db.checks.get((case.guide_id, pick.check_id)) else panic("a check is never deleted")
+  obstacle = case.obstacle_to(check, case.question_keys())
   ShownPick {
     saved: pick,
-    check: choice(case, check),
+    check: choice(check, obstacle),
     picker: account.name_of(db, pick.by),
     waiting_reason: if case.progress is :fixed(_) {
       "A fix is working."
     } else {
-      case.obstacle_to(check).map(obstacle => Text(reason(obstacle)))
+      obstacle.map(it => Text(reason(it)))
     },
   }
 }
@@ -88,7 +90,9 @@ export mutation make(staff: Staff, edit db: State, edit tx: Tx, id: Text, check_
   (owner, case) = access.owner_and_case(db, staff, id)
   cases.check_still_open(db, case)
   check = access.check(db, staff, case.guide_id, check_id)
-  if case.obstacle_to(check) is some(obstacle) { fail calls.invalid(reason(obstacle)) }
+  if case.obstacle_to(check, case.question_keys()) is some(obstacle) {
+    fail calls.invalid(reason(obstacle))
+  }
 
   db.cases.put(id, Private(owner, Case { ..case, pick: Pick { check_id, by: tx.user_id } }))
 }

@@ -28,7 +28,10 @@ export mutation set_published(staff: Staff, edit db: State, id: Text, is_publish
 }
 
 fn first_check(db: State, guide_id: Str) -> Check? {
-  diagnosis.next_check(db.current_checks(guide_id), db.first_suspects(guide_id), [])
+  suspects = db.first_suspects(guide_id)
+  var useful = db.current_checks(guide_id)
+  useful.retain(check => diagnosis.separates(check, suspects))
+  diagnosis.best_check(useful, suspects)
 }
 
 fn look_alikes(faults: [Fault], checks: [Check]) -> List<LookAlikes> {
