@@ -40,7 +40,7 @@ fn FixWording.stands_for(self, fix: FixWording) -> Bool {
   if @words is none { @fault_id == fix.fault_id } else { @reads_as(fix) }
 }
 
-// How it's going, in the customer's opinion.
+// How it's going, in the customer's opinion. A case saved this before its second version.
 pub type Progress = checking | needs_help | fixed(FixWording)
 
 // Who ended a case, and when. It has a fault if a technician confirmed one.
@@ -70,9 +70,9 @@ pub data Case {
   suspects: List<Suspect>,
   steps: List<Step> = [],
   failed_fixes: List<FixWording> = [],
-  progress: Progress = :checking,
+  working_fix: FixWording? = none,
+  needs_help: Bool = false,  // Once it's set it stays so, even while a fix is working.
   ending: Ending? = none,
-  needed_help_before_fix: Bool = false,  // or she has written since it
 
   // An earlier release didn't save these, or its steps' outcomes, so its answers can't be
   // corrected.
@@ -80,18 +80,60 @@ pub data Case {
   pick: Pick? = none,
 }
 
+pub Case is store.Row {
+  version = 2
+  fn upgrade(take saved: CaseV1) -> Case {
+    Case {
+      guide_id: saved.guide_id,
+      started_at: saved.started_at,
+      suspects: saved.suspects,
+      steps: saved.steps,
+      failed_fixes: saved.failed_fixes,
+      working_fix: if saved.progress is :fixed(fix) { fix } else { none },
+      needs_help: saved.progress is :needs_help or saved.needed_help_before_fix,
+      ending: saved.ending,
+      starting_suspects: saved.starting_suspects,
+      pick: saved.pick,
+    }
+  }
+}
+
+// A case as earlier releases saved it. While a fix was working, a call for help was in the flag.
+data CaseV1 {
+  guide_id: Text,
+  started_at: Moment,
+  suspects: List<Suspect>,
+  steps: List<Step> = [],
+  failed_fixes: List<FixWording> = [],
+  progress: Progress = :checking,
+  ending: Ending? = none,
+  needed_help_before_fix: Bool = false,
+  starting_suspects: List<Suspect>? = none,
+  pick: Pick? = none,
+}
+
+pub CaseV1 is store.Row
+
 pub fn Case.confirmed_fault(self) -> Text? { @ending?.fault_id }
 
 pub fn Case.is_suspected(self, fault_id: Str) -> Bool {
   @suspects.any(suspect => suspect.fault_id == fault_id)
 }
 
-pub fn Case.working_fix(self) -> FixWording? {
-  if @progress is :fixed(fix) { fix } else { none }
+// While a fix is working, a call for help waits for the problem to come back.
+pub fn Case.progress(self) -> Progress {
+  claim match result {
+    :checking => @working_fix is none and not @needs_help
+    :needs_help => @working_fix is none and @needs_help
+    :fixed(fix) => @working_fix == fix
+  }
+
+  if @working_fix is some(fix) { return :fixed(fix) }
+  if @needs_help { :needs_help } else { :checking }
 }
 
 pub fn Case.is_fixed_by(self, fix: FixWording) -> Bool {
-  @progress is :fixed(working) and working.stands_for(fix)
+  @working_fix is some(working) and working.stands_for(fix)
 }
 
 pub fn Case.has_failed(self, fix: FixWording) -> Bool {
@@ -130,7 +172,7 @@ pub spec fn Case.could_use(self, check: Check) -> Bool {
 }
 
 pub spec fn Case.could_offer(self, check: Check) -> Bool {
-  @ending is none and @progress is not :fixed(_) and @could_use(check)
+  @ending is none and @working_fix is none and @could_use(check)
 }
 
 // Why a check can't be offered, even if it's picked.
@@ -166,10 +208,11 @@ pub fn Case.next_check(self, checks: [Check]) -> Check? {
     if @could_offer(other) { result is some(next) and @may_go_ahead(next, other) }
   }
 
-  if @ending is not none or @progress is :fixed(_) { return none }
+  if @ending is not none or @working_fix is not none { return none }
 
   keys = @question_keys()
-  if checks.first_where(it => @is_picked(it.id) and @obstacle_to(it, keys) is none) is some(picked) {
+  if checks.first_where(it => @is_picked(it.id) and @obstacle_to(it, keys) is none)
+      is some(picked) {
     return picked
   }
 
@@ -188,9 +231,10 @@ pub spec fn Case.follows(self, was: Case, check: Check, reply: Reply) -> Bool {
     and step.outcomes == was.outcomes_of(check)
     and step.ruled_out == diagnosis.contradicted(was.suspects, check, reply)
     and @suspects == diagnosis.narrow(was.suspects, check, reply)
-    and (@progress == was.progress or (was.progress is :checking and @progress is :needs_help))
+    and (@needs_help == was.needs_help or (was.working_fix is none and @needs_help))
     and (if was.pick?.check_id == check.id { @pick is none } else { @pick == was.pick })
-    and self == Case { ..was, steps: @steps, suspects: @suspects, progress: @progress, pick: @pick }
+    and self
+      == Case { ..was, steps: @steps, suspects: @suspects, needs_help: @needs_help, pick: @pick }
 }
 
 pub fn Case.record(edit self, check: Check, reply: Reply) {
@@ -232,8 +276,8 @@ pub spec fn Case.corrects(self, was: Case, step_at: Int, reply: Reply) -> Bool {
     and evidence.corrections_in(@steps) == evidence.corrections_in(was.steps) + 1
     and evidence.has_right_suspects(self)
     and evidence.has_right_lists(self)
-    and (@progress == was.progress or (was.progress is :checking and @progress is :needs_help))
-    and self == Case { ..was, steps: @steps, suspects: @suspects, progress: @progress }
+    and (@needs_help == was.needs_help or (was.working_fix is none and @needs_help))
+    and self == Case { ..was, steps: @steps, suspects: @suspects, needs_help: @needs_help }
 }
 
 // Replaces one step's reply, and then goes through all of the answers again from the start.
@@ -272,17 +316,13 @@ pub fn Case.correct(edit self, step_at: Int, reply: Reply) {
   }
 }
 
-// While a fix is working, the call waits for the problem to come back.
-pub fn Case.call_for_help(edit self) {
-  if @progress is :fixed(_) { @needed_help_before_fix = true } else { @progress = :needs_help }
-}
+pub fn Case.call_for_help(edit self) { @needs_help = true }
 
 pub fn Case.record_working_fix(edit self, fix: FixWording) {
   if @is_fixed_by(fix) { return }
 
   @record_relapse()  // If it took another fix, the one that had seemed to work didn't.
-  if @progress is :needs_help { @needed_help_before_fix = true }
-  @progress = :fixed(fix)
+  @working_fix = fix
 }
 
 // The fault stays a suspect, since its fix may have been done wrong.
@@ -293,9 +333,8 @@ pub fn Case.record_failed_fix(edit self, fix: FixWording) {
 
 // If a fix was working, it has failed after all.
 pub fn Case.record_relapse(edit self) {
-  fix = @working_fix() else return
+  fix = @working_fix.take() else return
   @list_as_failed(fix)
-  @progress = if @needed_help_before_fix { :needs_help } else { :checking }
 }
 
 fn Case.list_as_failed(edit self, fix: FixWording) {
@@ -305,7 +344,5 @@ fn Case.list_as_failed(edit self, fix: FixWording) {
 // A customer who has tried every suspect's fix, or has no suspects left, goes to the technicians
 // without having to ask.
 pub fn Case.hand_over_if_stuck(edit self, current_fixes: [FixWording]) {
-  if @progress is :checking and current_fixes.all(fix => @has_failed(fix)) {
-    @progress = :needs_help
-  }
+  if @progress() is :checking and current_fixes.all(fix => @has_failed(fix)) { @call_for_help() }
 }

@@ -73,7 +73,7 @@ pub fn Standing.new(db: State, case_id: Str, case: Case) -> Standing {
     corrections: case.times_corrected(),
     fixes_failed: case.failed_fixes.size,
     messages_sent: db.message_count(case_id),
-    progress: case.progress,
+    progress: case.progress(),
   }
 }
 
@@ -117,7 +117,7 @@ export query one(user: User, db: State, id: Text) -> CaseView {
 
   claim if succeeds and db.saved_case(id) is some(saved) {
     result.failed_fixes.map(tried => tried.fix) == saved.failed_fixes
-      and result.working_fix?.fix == if saved.progress is :fixed(fix) { some(fix) } else { none }
+      and result.working_fix?.fix == saved.working_fix
   }
 
   claim if succeeds and db.saved_case(id) is some(saved) { shows_reports(saved, result.suspects) }
@@ -143,20 +143,20 @@ export query one(user: User, db: State, id: Text) -> CaseView {
     tried: case.steps.map(step => tried_check(db, case, step)),
     has_final_answers: case.has_final_answers(),
     failed_fixes: case.failed_fixes.map(fix => tried_fix(db, case, fix)),
-    working_fix: case.working_fix().map(fix => tried_fix(db, case, fix)),
+    working_fix: case.working_fix.map(fix => tried_fix(db, case, fix)),
   }
 }
 
 pub fn card_of(db: State, case: Case) -> Card {
   if case.ending is some(ending) { return :conclusion(conclusion(db, case.guide_id, ending)) }
-  if case.working_fix() is some(fix) { return :working_fix(tried_fix(db, case, fix)) }
+  if case.working_fix is some(fix) { return :working_fix(tried_fix(db, case, fix)) }
   if db.next_check(case) is some(check) { return :check(offer(db, case, check)) }
   if likeliest_untried(db, case) is some(suspect) {
     return :fix(ranked_suspect(db, case, suspect, total_weight(case)))
   }
 
   if case.suspects.is_empty() { return :no_fault_fits }
-  if case.progress is :checking { :nothing_left } else { :waiting }
+  if case.needs_help { :waiting } else { :nothing_left }
 }
 
 // Of those that tie, it's the first. A fix is only looked up for a suspect that would take the
@@ -174,7 +174,7 @@ fn likeliest_untried(db: State, case: Case) -> Suspect? {
 pub fn status(case: Case) -> Status {
   if case.confirmed_fault() is not none { return :confirmed }
   if case.ending is not none { return :closed }
-  match case.progress {
+  match case.progress() {
     :checking => :checking
     :needs_help => :needs_help
     :fixed(_) => :fixed
@@ -189,7 +189,7 @@ fn conclusion(db: State, guide_id: Str, ending: Ending) -> Conclusion {
 // What a case has found, in a few words for a list.
 pub fn finding(db: State, case: Case) -> Text {
   if case.confirmed_fault() is some(id) { return fault_name(db, case, id) }
-  if case.progress is :fixed(fix) { return "Probably: {fault_name(db, case, fix.fault_id)}" }
+  if case.working_fix is some(fix) { return "Probably: {fault_name(db, case, fix.fault_id)}" }
 
   if case.suspects.is_empty() { return "No fault fits the answers" }
 
@@ -256,7 +256,7 @@ spec fn shows_own_fixes(db: State, guide_id: Str, shown: [RankedSuspect]) -> Boo
 // A fix is marked just if she has reported on it in the words that are shown.
 spec fn shows_reports(case: Case, shown: [RankedSuspect]) -> Bool {
   every suspect in shown {
-    has_worked = case.progress is :fixed(working) and is_about(working, suspect)
+    has_worked = case.working_fix is some(working) and is_about(working, suspect)
     has_failed = any failed in case.failed_fixes { is_about(failed, suspect) }
     (suspect.report == :worked) == has_worked
       and (suspect.report == :untried) == not (has_worked or has_failed)

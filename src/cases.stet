@@ -156,9 +156,9 @@ export mutation report_relapse(edit db: State, edit tx: Tx, id: Text, fix: FixWo
     == ((old db).cases.row(id)?.owner == tx.user_id
       and (old db).saved_case(id) is some(was)
       and was.ending is none)
-  claim if succeeds and (old db).saved_case(id)?.progress == :fixed(fix) {
+  claim if succeeds and (old db).saved_case(id)?.working_fix == fix {
     db.saved_case(id) is some(now)
-      and now.progress is not :fixed(_)
+      and now.working_fix is none
       and (any failed in now.failed_fixes { failed.reads_as(fix) })
   }
 
@@ -175,12 +175,13 @@ export mutation report_relapse(edit db: State, edit tx: Tx, id: Text, fix: FixWo
 }
 
 export mutation ask_for_help(edit db: State, edit tx: Tx, id: Text) {
-  case = open_case(db, tx, id)
-  if case.progress is :fixed(_) {
+  var case = open_case(db, tx, id)
+  if case.working_fix is not none {
     fail calls.invalid("You've already said that this is fixed.")
   }
 
-  db.cases.put(id, Private(tx.user_id, Case { ..case, progress: :needs_help }))
+  case.call_for_help()
+  db.cases.put(id, Private(tx.user_id, case))
 }
 
 export mutation close(edit db: State, edit tx: Tx, id: Text) {

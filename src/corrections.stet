@@ -28,7 +28,7 @@ export mutation correct(
       and (old db).saved_case(id) is some(was)
       and was.ending is none
       and was.starting_suspects is not none
-      and was.progress is not :fixed(_)
+      and was.working_fix is none
       and evidence.corrections_in(was.steps) < 20
       and was.steps.find_where(step => step.check_id == seen.value.check_id) is some(named)
       and was.steps[named].earlier_replies.size == seen.value.times_corrected
@@ -49,7 +49,7 @@ export mutation correct(
 
   // She's never left alone with no suspects.
   claim if succeeds and db.saved_case(id) is some(now) and now.suspects.is_empty() {
-    now.progress is :needs_help
+    now.needs_help and now.working_fix is none
   }
 
   var case = cases.open_case(db, tx, id)
@@ -64,7 +64,7 @@ export mutation correct(
     )
   }
 
-  if case.progress is :fixed(_) {
+  if case.working_fix is not none {
     fail calls.invalid("You've said that a fix worked. If the problem is back, say so first.")
   }
 

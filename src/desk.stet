@@ -77,7 +77,7 @@ export mutation confirm(
         and seen.value.corrections == evidence.corrections_in(was.steps)
         and seen.value.fixes_failed == was.failed_fixes.size
         and seen.value.messages_sent == (old db).messages.all().under(seen.value.case_id).count()
-        and seen.value.progress == was.progress)
+        and seen.value.progress == was.progress())
   }
 
   claim if succeeds {

@@ -25,8 +25,7 @@ export query list(user: User, db: State, case_id: Text) -> List<ShownMessage> {
 
 // Writing is a way of asking for help, since technicians look at cases in progress last.
 export mutation send_to_desk(edit db: State, edit tx: Tx, case_id: Text, text: MessageText) {
-  var case = access.own_case(db, tx, case_id)
-  cases.check_still_open(db, case)
+  var case = cases.open_case(db, tx, case_id)
   if db.message_count(case_id) >= most_messages {
     fail calls.invalid("This case has {most_messages} messages. Start another case to write more.")
   }

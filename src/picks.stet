@@ -45,7 +45,7 @@ fn shown_pick(db: State, case: Case, pick: Pick) -> ShownPick {
     saved: pick,
     check: choice(check, obstacle),
     picker: account.name_of(db, pick.by),
-    waiting_reason: if case.progress is :fixed(_) {
+    waiting_reason: if case.working_fix is not none {
       "A fix is working."
     } else {
       obstacle.map(it => Text(reason(it)))

@@ -114,19 +114,19 @@ fn keeps_step(was: Step, now: Step) -> Bool {
 
 // A fix that was said to work stays in the case, either as that or as one that failed after all.
 fn keeps_working_fix(was: Case, now: Case) -> Bool {
-  :fixed(fix) = was.progress else return true
-  now.progress == was.progress or now.failed_fixes.any(failed => failed.reads_as(fix))
+  fix = was.working_fix else return true
+  now.working_fix == fix or now.failed_fixes.any(failed => failed.reads_as(fix))
 }
 
 pub fn records_fixes_truly(before: State, after: State) -> Bool {
   all_case_edits(before, after, (_, was, now) => {
     now.failed_fixes.all(fix => was.failed_fixes.has(fix) or could_report(before, was, fix))
-      and could_report(before, was, now.working_fix() else return true)
+      and could_report(before, was, now.working_fix else return true)
   })
 }
 
 fn could_report(before: State, case: Case, fix: FixWording) -> Bool {
-  if case.progress == :fixed(fix) { return true }
+  if case.working_fix == fix { return true }
   fault = before.faults.get((case.guide_id, fix.fault_id)) else return false
   case.is_suspected(fix.fault_id) and fix.words == fault.details.fix
 }
@@ -170,7 +170,7 @@ pub fn limits_corrections(before: State, after: State) -> Bool {
   all_case_edits(before, after, (_, was, now) => {
     if not is_correction(was, now) { return true }
     was.starting_suspects is not none
-      and was.progress is not :fixed(_)
+      and was.working_fix is none
       and now.steps.size == was.steps.size
       and now.times_corrected() == was.times_corrected() + 1
       and now.times_corrected() <= case_file.most_corrections
@@ -245,7 +245,8 @@ fn all_case_edits(before: State, after: State, rule: fn(Str, Case, Case) -> Bool
       guide_id: now.guide_id,
       started_at: now.started_at,
       suspects: now.suspects,
-      needed_help_before_fix: false,
+      working_fix: none,
+      needs_help: false,
       starting_suspects: now.starting_suspects,
       pick: none,
     }
@@ -287,9 +288,7 @@ pub fn keeps_calls_for_help(before: State, after: State, tx: Tx) -> Bool {
 }
 
 // Whether it needs a technician, or will if the problem comes back.
-fn wants_help(case: Case) -> Bool {
-  case.progress is :needs_help or (case.progress is :fixed(_) and case.needed_help_before_fix)
-}
+fn wants_help(case: Case) -> Bool { case.needs_help }
 
 // The rules have to look inside every row. The claim in main.stet stops a query from calling this.
 pub fn opened<T>(stored: Private<T>) -> read T {

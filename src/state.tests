@@ -136,7 +136,7 @@ test "only its customer works through a case" {
   )
 
   expect breaks(rule, "tom", technician, current => {
-    edit_case(edit current, case => { case.progress = :fixed(fix_for("1")) })
+    edit_case(edit current, case => { case.working_fix = fix_for("1") })
     confirm(edit current, "1")
   })
 }
@@ -284,8 +284,8 @@ test "what was tried is never rewritten or lost" {
 
   edit_case(edit before, case => case.record_working_fix(fix_for("1")))
   expect breaks(rule, "ann", before: before, current => edit_case(edit current, case => {
-    case.progress =
-      each(:checking, :needs_help, :fixed(fix_for("2")), :fixed(fix_for("1", "Shake it.")))
+    case.working_fix = each(none, fix_for("2"), fix_for("1", "Shake it."))
+    case.needs_help = each(false, true)
   }))
 }
 
@@ -500,7 +500,7 @@ fn add_message(edit current: State, author_id: Str, owner: Str = "ann") {
 
 fn waiting_state() -> State {
   var waiting = sample_state()
-  edit_case(edit waiting, case => { case.progress = :needs_help })
+  edit_case(edit waiting, case => { case.needs_help = true })
   waiting
 }
 
@@ -541,13 +541,13 @@ test "a customer can't write in a case that's full" {
 
 test "a customer who has asked for help or written is never left to carry on alone" {
   rule = "a customer who has asked for help or written is never left to carry on alone"
-  forgetful: case_file.Progress = each(:checking, :fixed(fix_for("1")))
+  working_fix: FixWording? = each(none, fix_for("1"))
   expect breaks(rule, "ann", before: waiting_state(), current => {
-    edit_case(edit current, case => { case.progress = forgetful })
+    edit_case(edit current, case => { (case.needs_help, case.working_fix) = (false, working_fix) })
   })
 
   expect breaks(rule, "ann", current => {
-    edit_case(edit current, case => { case.progress = forgetful })
+    edit_case(edit current, case => { (case.needs_help, case.working_fix) = (false, working_fix) })
     add_message(edit current, "ann")
   })
 }
