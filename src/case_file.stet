@@ -343,6 +343,7 @@ fn Case.list_as_failed(edit self, fix: FixWording) {
 
 // A customer who has tried every suspect's fix, or has no suspects left, goes to the technicians
 // without having to ask.
-pub fn Case.hand_over_if_stuck(edit self, current_fixes: [FixWording]) {
-  if @progress() is :checking and current_fixes.all(fix => @has_failed(fix)) { @call_for_help() }
+pub fn Case.hand_over_if_stuck(edit self, current_fix: fn(Str) -> FixWording) {
+  if @progress() is not :checking { return }
+  if @suspects.all(suspect => @has_failed(current_fix(suspect.fault_id))) { @call_for_help() }
 }

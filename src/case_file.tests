@@ -24,7 +24,8 @@ test "a report that was saved with no words stands, however its fix now reads" {
   expect not case.has_failed(bulb)
 
   case.record_relapse()
-  case.hand_over_if_stuck([fuse, bulb])
+  case.suspects = [fuse, bulb].map(fix => Suspect { fault_id: fix.fault_id, weight: 1 })
+  case.hand_over_if_stuck(fault_id => FixWording { ..fuse, fault_id })
   expect case.progress() is :needs_help
 
   case.record_failed_fix(fuse)

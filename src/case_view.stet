@@ -159,8 +159,7 @@ pub fn card_of(db: State, case: Case) -> Card {
   if case.needs_help { :waiting } else { :nothing_left }
 }
 
-// Of those that tie, it's the first. A fix is only looked up for a suspect that would take the
-// lead.
+// Of those that tie, it's the first, as in the list of suspects.
 fn likeliest_untried(db: State, case: Case) -> Suspect? {
   var best: Suspect? = none
   for suspect in case.suspects {

@@ -105,10 +105,7 @@ export mutation reply(edit db: State, edit tx: Tx, id: Text, seen: Seen<Asked>, 
   // `next_check` only makes its claims of `offered`.
   proof diagnosis.equal_checks_separate_alike(offered, check, case.suspects)
   case.record(check, answer)
-  case.hand_over_if_stuck(db.current_fixes(case))
-  spec recorded = case
-  db.cases.put(id, Private(tx.user_id, case))
-  prove identical(db.saved_case(id), some(recorded))
+  save_move(edit db, tx, id, case)
 }
 
 // A fix can only be reported on as the customer read it.
@@ -144,10 +141,7 @@ export mutation report_fix(
     "That fix has been rewritten, so your report wasn't saved. Have another look.",
   )
   if has_worked { case.record_working_fix(fix) } else { case.record_failed_fix(fix) }
-  case.hand_over_if_stuck(db.current_fixes(case))
-  spec recorded = case
-  db.cases.put(id, Private(tx.user_id, case))
-  prove identical(db.saved_case(id), some(recorded))
+  save_move(edit db, tx, id, case)
 }
 
 // The problem is back. `fix` is the one that had worked, whatever the guide says now.
@@ -168,10 +162,7 @@ export mutation report_relapse(edit db: State, edit tx: Tx, id: Text, fix: FixWo
   if not case.is_fixed_by(fix) { return }
 
   case.record_relapse()
-  case.hand_over_if_stuck(db.current_fixes(case))
-  spec recorded = case
-  db.cases.put(id, Private(tx.user_id, case))
-  prove identical(db.saved_case(id), some(recorded))
+  save_move(edit db, tx, id, case)
 }
 
 export mutation ask_for_help(edit db: State, edit tx: Tx, id: Text) {
@@ -181,7 +172,7 @@ export mutation ask_for_help(edit db: State, edit tx: Tx, id: Text) {
   }
 
   case.call_for_help()
-  db.cases.put(id, Private(tx.user_id, case))
+  save_move(edit db, tx, id, case)
 }
 
 export mutation close(edit db: State, edit tx: Tx, id: Text) {
@@ -193,6 +184,18 @@ pub fn open_case(db: State, tx: Tx, id: Str) -> Case {
   case = access.own_case(db, tx, id)
   check_still_open(db, case)
   case
+}
+
+// Each move of hers that leaves the case open ends with this, so that none can leave her stuck.
+pub fn save_move(edit db: State, tx: Tx, id: Str, take case: Case) {
+  guide_id = copy case.guide_id
+  case.hand_over_if_stuck(fault_id => db.current_fix(guide_id, fault_id))
+
+  // The callers' claims are about the row that's read back. This tells the prover that it's this
+  // very case, which has to be noted before `put` takes it.
+  spec moved = case
+  db.cases.put(id, Private(tx.user_id, case))
+  prove identical(db.saved_case(id), some(moved))
 }
 
 pub fn check_still_open(db: State, case: Case) {

@@ -1,7 +1,7 @@
 // How a customer changes a reply that she has given.
 import calls { Seen }
 import server/backend { Tx }
-import server/private_rows { Private }
+import ./access
 import ./case_file { most_corrections }
 import ./case_view { Asked, Card, card_of }
 import ./cases
@@ -78,10 +78,6 @@ export mutation correct(
 
   before = card_of(db, case)
   case.correct(at, answer)
-  case.hand_over_if_stuck(db.current_fixes(case))
-  after = card_of(db, case)
-  spec corrected = case
-  db.cases.put(id, Private(tx.user_id, case))
-  prove identical(db.saved_case(id), some(corrected))
-  CardChange { before, after }
+  cases.save_move(edit db, tx, id, case)
+  CardChange { before, after: card_of(db, access.own_case(db, tx, id)) }
 }

@@ -31,7 +31,7 @@ export mutation send_to_desk(edit db: State, edit tx: Tx, case_id: Text, text: M
   }
 
   case.call_for_help()
-  db.cases.put(case_id, Private(tx.user_id, case))
+  cases.save_move(edit db, tx, case_id, case)
   save(edit db, edit tx, case_id, owner: copy tx.user_id, text)
 }
 

@@ -70,11 +70,6 @@ pub fn State.current_fix(self, guide_id: Str, fault_id: Str) -> FixWording {
   FixWording { fault_id, words: @fault_details(guide_id, fault_id).fix }
 }
 
-// The fixes for the suspects that are left, as they read now.
-pub fn State.current_fixes(self, case: Case) -> List<FixWording> {
-  case.suspects.map(suspect => @current_fix(case.guide_id, suspect.fault_id))
-}
-
 pub fn State.faults_of(self, guide_id: Str) -> List<Fault> {
   @faults.all().under(guide_id).values()
 }
