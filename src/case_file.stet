@@ -185,8 +185,9 @@ pub fn Case.question_keys(self) -> List<Text> {
 
 // The caller passes `question_keys`, which are too slow to work out again for each check.
 pub fn Case.obstacle_to(self, check: Check, question_keys: [Text]) -> Obstacle? {
-  proved require question_keys == @question_keys()
-  claim (result is none) == @could_use(check)
+  spec are_her_keys = question_keys.size == @steps.size
+    and (every i in 0..@steps.size { question_keys[i] == wording_key(@steps[i].asked.question) })
+  claim if are_her_keys { (result is none) == @could_use(check) }
 
   if check.is_retired { return :retired }
   if @has_tried(check.id) { return :tried }
@@ -216,7 +217,14 @@ pub fn Case.next_check(self, checks: [Check]) -> Check? {
     return picked
   }
 
-  diagnosis.best_check(checks.filter(it => @obstacle_to(it, keys) is none), @suspects)
+  usable = checks.filter(it => @obstacle_to(it, keys) is none)
+  prove every other in checks {
+    if @could_use(other) {
+      not @is_picked(other.id) and (any it in usable { identical(it, other) })
+    }
+  }
+
+  diagnosis.best_check(usable, @suspects)
 }
 
 // Whether this is what `was` becomes by one reply, which may hand it to the technicians.

@@ -56,6 +56,10 @@ pub type Card =
   | nothing_left
   | waiting
 
+pub fn Card.offer(self) -> Offer? {
+  if self is :check(shown) { shown } else { none }
+}
+
 // How far a case had got when a technician decided on it.
 pub data Standing {
   case_id: Text,
@@ -122,6 +126,13 @@ export query one(user: User, db: State, id: Text) -> CaseView {
 
   claim if succeeds and db.saved_case(id) is some(saved) { shows_reports(saved, result.suspects) }
 
+  // Her screen draws the card, so what's claimed above has to hold of that too.
+  claim if succeeds and db.saved_case(id) is some(saved) {
+    result.card.offer() == result.offer
+      and (if result.card is :working_fix(shown) { shown.fix == saved.working_fix })
+      and (if result.card is :fix(shown) { shows_untried_fix(db, saved, shown) })
+  }
+
   // This is what `desk.confirm` takes for a screen that's up to date.
   claim if succeeds and db.saved_case(id) is some(saved) {
     result.standing == Standing(db, id, saved)
@@ -138,7 +149,7 @@ export query one(user: User, db: State, id: Text) -> CaseView {
     standing: Standing(db, id, case),
     card,
     conclusion: case.ending.map(ending => conclusion(db, case.guide_id, ending)),
-    offer: if card is :check(shown) { shown } else { none },
+    offer: card.offer(),
     suspects: ranked_suspects(db, case),
     tried: case.steps.map(step => tried_check(db, case, step)),
     has_final_answers: case.has_final_answers(),
@@ -148,6 +159,12 @@ export query one(user: User, db: State, id: Text) -> CaseView {
 }
 
 pub fn card_of(db: State, case: Case) -> Card {
+  claim result.offer()?.asked
+    == db.next_check(case).map(next => Asked { check_id: next.id, details: next.details })
+  claim if result is :check(shown) { names_picker(db, case, shown) }
+  claim if result is :working_fix(shown) { shown.fix == case.working_fix }
+  claim if result is :fix(shown) { shows_untried_fix(db, case, shown) }
+
   if case.ending is some(ending) { return :conclusion(conclusion(db, case.guide_id, ending)) }
   if case.working_fix is some(fix) { return :working_fix(tried_fix(db, case, fix)) }
   if db.next_check(case) is some(check) { return :check(offer(db, case, check)) }
@@ -159,8 +176,22 @@ pub fn card_of(db: State, case: Case) -> Card {
   if case.needs_help { :waiting } else { :nothing_left }
 }
 
+// It's a suspect's own fix, as that reads now, and she hasn't reported on those words.
+spec fn shows_untried_fix(db: State, case: Case, shown: RankedSuspect) -> Bool {
+  case.is_suspected(shown.fault_id)
+    and db.faults.row((case.guide_id, shown.fault_id)) is some(fault)
+    and shown.name == fault.details.name
+    and shown.fix == fault.details.fix
+    and case.working_fix is none
+    and (every failed in case.failed_fixes { not is_about(failed, shown) })
+}
+
 // Of those that tie, it's the first, as in the list of suspects.
 fn likeliest_untried(db: State, case: Case) -> Suspect? {
+  claim if result is some(found) {
+    case.suspects.has(found) and not case.has_failed(db.current_fix(case.guide_id, found.fault_id))
+  }
+
   var best: Suspect? = none
   for suspect in case.suspects {
     if best is some(leader) and leader.weight >= suspect.weight { continue }

@@ -43,7 +43,7 @@ export mutation correct(
   }
 
   claim if succeeds and (old db).saved_case(id) is some(was) {
-    (if result.before is :check(offer) { some(offer.asked) } else { none })
+    result.before.offer()?.asked
       == (old db).next_check(was).map(next => Asked { check_id: next.id, details: next.details })
   }
 
