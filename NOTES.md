@@ -1,11 +1,11 @@
 # Notes
 
-README.md gives more rules, under "The proofs in detail" and "Limits". It also explains *starting faults*, a *reply* that *stands*, a *usable* check and a *pick*.
+README.md gives more rules, under "The proofs in detail" and "Limits". It also explains *starting faults*, a *reply* that *stands*, a *usable* check, a *pick* and her *card*.
 
 ## Rules that always hold
 ### Who may see and do what
 - A visitor can only join, sign in and reset a password.
-- A customer sees the published guides' names and summaries, and her own cases. She learns from other people's cases only through the counts, which don't say whose they were.
+- A customer sees the published guides' names and summaries, and her own cases, and never anyone else's. She learns from other people's cases only through the counts, which don't say whose they were.
 - Only a case's customer answers or declines its checks, or corrects a reply.
 - Only technicians write guides, see every case, confirm faults, and make a pick or take one back. A pick is in its maker's name.
 - Only a case's customer and the technicians read or write its messages, each in their own name.
