@@ -40,7 +40,7 @@ fn FixWording.stands_for(self, fix: FixWording) -> Bool {
   if @words is none { @fault_id == fix.fault_id } else { @reads_as(fix) }
 }
 
-// How it's going, in the customer's opinion. A case saved this before its second version.
+// How it's going, in the customer's opinion. A Case works this out, and a CaseV1 saved it.
 pub type Progress = checking | needs_help | fixed(FixWording)
 
 // Who ended a case, and when. It has a fault if a technician confirmed one.
@@ -212,12 +212,14 @@ pub fn Case.next_check(self, checks: [Check]) -> Check? {
   if @ending is not none or @working_fix is not none { return none }
 
   keys = @question_keys()
-  if checks.first_where(it => @is_picked(it.id) and @obstacle_to(it, keys) is none)
-      is some(picked) {
-    return picked
-  }
+  picked: read Check? =
+    checks.first_where(it => @is_picked(it.id) and @obstacle_to(it, keys) is none)
+  if picked is some(check) { return check }
 
   usable = checks.filter(it => @obstacle_to(it, keys) is none)
+
+  // These are just the checks that she could use, and the pick isn't one of them.
+  prove every it in usable { checks.has(it) and @could_use(it) }
   prove every other in checks {
     if @could_use(other) {
       not @is_picked(other.id) and (any it in usable { identical(it, other) })
